@@ -1,0 +1,45 @@
+# Notes
+
+## Open questions about the spec
+Each has the answer that the app gives today.
+- **May the family pin, or give things away?** No. The spec says "she can pin", so pinning and giving are the collector's. A second person can be made a collector.
+- **What if two specimens tie on all three measures?** Neither is better on one, so neither makes the other a spare.
+- **What if a promised spare stops being a spare,** because a grade was corrected or the better specimen was removed? The promise goes on hold. It can't be handed over until it's a spare again, and the collector may take the promise back.
+- **Do friends see the specimen that outdoes a spare?** No, since it's a keeper.
+
+## Rules that must always hold
+
+### Who may see and do what
+| Person | Sees | Does |
+|-|-|-|
+| Someone who has joined and is waiting | Their own name | Nothing, until the collector lets them in |
+| A club friend | The spares on offer, their own requests, and what they've been given | Asks for a spare, and withdraws their request |
+| The family | The whole collection, its notes, and all requests | Lists specimens, and corrects or removes the ones they listed |
+| The collector | All that, and everyone's email address | Corrects or removes any specimen, pins, promises, declines, hands over, and lets people in |
+
+### Keepers and spares
+1. A specimen is a spare exactly when it isn't pinned, and another in the drawer, of the same kind and bed, is at least its equal in size, completeness and detail, and better in one of them.
+2. The specimen shown beside a spare outdoes it, and nothing outdoes that one.
+3. Giving a spare away never costs the collection its best: one that outdoes it stays in the drawer.
+4. A pinned specimen is never promised, given away or removed.
+
+### Giving
+5. Only a spare can be asked for, promised or handed over.
+6. Each spare goes to one person, who asked for it.
+7. A hand-over is final. The specimen's record never changes again, and it outdoes nothing.
+
+### Privacy
+8. A friend is never shown a keeper. Asking for one gets the same answer as asking for a number that doesn't exist.
+9. A friend never sees the family's notes, or who else has asked for something.
+
+## Other rules that a user would notice
+- Kinds and beds match whatever their capitals and spacing. Any other difference in spelling makes a different kind or bed.
+- Size is the longest dimension, in whole millimeters from 1 to 10,000, and bigger is better. Grades run from 1 to 5, and 5 is best.
+- A pinned specimen still outdoes others.
+- If several keepers outdo a spare, it's shown beside the one whose size and grades add up to most, and then the earliest.
+- Catalog numbers go up by one and are never used twice. So a friend can tell from a spare's number roughly how many specimens have been listed.
+- A promised spare leaves the friends' list. If the promise is taken back or the friend withdraws, it returns, and the other requests for it still stand.
+- A promised specimen can't be pinned or removed until the promise is taken back.
+- If a specimen that a friend asked for stops being a spare, their request shows it only as it was when they asked.
+- A friend has one request for a spare at a time. If it's declined, they can clear it and ask again.
+- Nothing is promised to someone who is no longer a club friend, or whose account is disabled.
