@@ -1,0 +1,33 @@
+// Who may see and do what. Queries and mutations get their rows from these functions, and don't
+// test the user themselves.
+part of state
+
+pub type Action = see_drawer | list
+
+table may(role: Role, action: Action) -> Bool {
+  :family or :collector | :see_drawer or :list => true
+  _                     | _                    => false
+}
+
+table refusal(action: Action) -> Str {
+  :see_drawer => "Only the family can look in the drawer."
+  :list       => "Only the family can list specimens."
+}
+
+pub fn is_allowed(user: User, action: Action) -> Bool { may(roles.with_rank(user.role), action) }
+
+pub fn permit(user: User, action: Action) {
+  if is_allowed(user, action) { return }
+  if roles.with_rank(user.role) is :waiting {
+    fail calls.forbidden("The collector hasn't let you in yet.")
+  }
+
+  fail calls.forbidden(refusal(action))
+}
+
+// ## What the family sees
+
+pub fn State.all_specimens(self, user: User) -> List<Specimen> {
+  permit(user, :see_drawer)
+  @specimens.all().values()
+}

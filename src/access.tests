@@ -1,0 +1,57 @@
+import server/access_test { Customer }
+import server/scenarios { anonymous }
+import server/two_worlds
+import ./account { joined }
+import ./drawer { ammonite }
+import ./main { play }
+import ./people { collector, invited }
+
+// This fails if a friend can see or change what's another's, or anyone can use what's above their
+// role. It finds each export by itself, so it covers the ones that are added later.
+test "each route keeps people apart" with scenarios {
+  set_time_limit(5m)
+  access_test.run(play, set_up_people, [
+    :shared("/_calls/account/join"),
+    :shared("/_calls/reset/*"),
+  ])
+}
+
+// A test of two worlds plays a scene twice, changing only a secret, and fails if any route then
+// sends an outsider something different.
+test "only a collector can tell what someone's email address is" with scenarios {
+  set_time_limit(5m)
+  two_worlds.run(play, worlds => {
+    (mary, (joe, _)) = (collector(), invited("joe", :family))
+    _ = worlds.secretly_either(
+      owner: mary,
+      outsiders: [joe, anonymous()],
+      () => mary.post_call(Server.people.invite("Ann", "ann@example.com", :friend)),
+      () => mary.post_call(Server.people.invite("Ann", "amy@example.com", :friend)),
+    )
+  })
+}
+
+// What a role may use comes after `except`, so that a route that's added later is refused too.
+const refused_while_waiting = """
+  /_calls/* except /_calls/account/* /_calls/reset/* /_calls/session /_calls/sign_out
+  """
+
+// This is called for each of two friends, on one server.
+fn set_up_people(name: Str) -> Customer {
+  (mary, newcomer, signed_out) = (collector(), joined("new-{name}"), joined("old-{name}"))
+  expect signed_out.post("/_calls/sign_out", "").status() == 204
+  ((friend, _), (relative, _)) = (invited(name, :friend), invited("kin-{name}", :family))
+  (leaver, leaver_id) = invited("left-{name}", :collector)
+  _ = relative.send(Server.drawer.add(ammonite(40, 3, 3)))
+  Customer {
+    people: [friend],
+    staff: [copy mary, copy relative],
+    staff_only: ["/_calls/people/*", "/_calls/drawer/*"],
+    refused: [
+      (signed_out, "/_calls/account/my_name"),
+      (newcomer, refused_while_waiting),
+      (relative, "/_calls/people/*"),
+    ],
+    leavers: [(leaver, mary.new_call(Server.people.set_disabled(leaver_id, true)))],
+  }
+}

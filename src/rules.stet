@@ -1,0 +1,25 @@
+// The rules about saved data. They run after every change, whichever mutation made it, and if one
+// is broken, nothing is saved.
+part of state
+
+pub State is saved_state.Stored {
+  keeps_members = true
+  keeps_jobs = true
+  staff_role = Role.collector.rank()
+
+  fn rules(before: State, after: State, edit tx: saved_state.Tx) {
+    // A new table won't compile until it's listed here.
+    State { names, specimens, last_number: _ } = after
+    role = roles.with_rank(tx.role)
+
+    only_own_name = names.all_changes(before.names, (id, _, _) => id == tx.user_id)
+    tx.guard_rule("only a collector names someone else", only_own_name or role is :collector)
+
+    listed_by_family = specimens.all_new_values(
+      before.specimens,
+      specimen => specimen.listed_by,
+      id => id == tx.user_id and role is :family | :collector,
+    )
+    tx.guard_rule("only the family lists specimens, each in their own name", listed_by_family)
+  }
+}

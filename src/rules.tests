@@ -1,0 +1,31 @@
+// These tests break each rule on purpose. The mutations never do, so nothing else would notice if a
+// rule were weakened or removed.
+import ./drawer { ammonite }
+
+// Mary is the collector, Joe and Liz are family, Bo and Cy are friends, and anyone else is waiting.
+table role_of(person: Str) -> Role {
+  "mary"         => :collector
+  "joe" or "liz" => :family
+  "bo" or "cy"   => :friend
+  else           => :waiting
+}
+
+// Returns whether the rules let this person make this edit.
+fn passes(person: Str, make_edit: fn(edit State)) -> Bool {
+  before = State {}
+  var after = copy before, tx = saved_state.fake_tx(person, Moment.epoch(), role_of(person).rank())
+  make_edit(edit after)
+  saved_state.run_rules(before, after, edit tx)
+  tx.broken_rule is none
+}
+
+test "only a collector names someone else" {
+  expect passes(each("bo", "mary"), db => db.names.put("bo", "Bo"))
+  expect not passes("joe", db => db.names.put("bo", "Bo"))
+}
+
+test "only the family lists specimens, each in their own name" {
+  expect passes("joe", db => { _ = db.add_specimen(ammonite(9, 1, 1), "joe") })
+  expect not passes("joe", db => { _ = db.add_specimen(ammonite(9, 1, 1), "liz") })
+  expect not passes("bo", db => { _ = db.add_specimen(ammonite(9, 1, 1), "bo") })
+}

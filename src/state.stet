@@ -1,0 +1,49 @@
+// What the server saves. Rows are held in memory, and each change is synced to a log on disk before
+// the reply is sent. rules.stet has the rules that every change must keep, and access.stet says who
+// may see and do what.
+part access
+part rules
+
+import calls
+import server/backend { User }
+import server/members
+import server/saved_state
+import server/store
+import ../share/fossils { Fossil }
+import ./roles
+import ./roles { Role }
+
+pub type UserName = Text
+  where not it.is_blank() and it.char_count() <= 100, "Enter a name of up to 100 characters."
+
+pub data Specimen { number: Int, fossil: Fossil, listed_by: Text }
+
+// Only this module can read the fields that aren't `pub`, so a query has to go through access.stet.
+pub type State {
+  // By user id. Show these to others, and not email addresses.
+  pub names: store.Table<Text, UserName> = store.Table(),
+  specimens: store.Table<Int, Specimen> = store.Table(),  // by catalog number
+  last_number: Int = 0,
+}
+
+pub State is store.Tables
+
+pub const database = saved_state.Database<State>.new()
+
+// Users sign in with an email address that they've shown is theirs. Their session is in a cookie.
+pub const store_options: saved_state.Options = saved_state.Options {
+  members: members.Options {
+    token_transport: :cookie,
+    names: :confirmed_emails,
+    top_role: Role.collector.rank(),  // so that one collector can remove another who has left
+  },
+}
+
+// ## Changing rows
+
+// Returns the new specimen's catalog number.
+pub fn State.add_specimen(edit self, take fossil: Fossil, listed_by: Str) -> Int {
+  @last_number += 1
+  @specimens.insert(@last_number, Specimen { number: @last_number, fossil, listed_by })
+  @last_number
+}
