@@ -27,7 +27,11 @@ pub fn permit(user: User, action: Action) {
 
 // ## What the family sees
 
-pub fn State.all_specimens(self, user: User) -> List<Specimen> {
+// The specimens in the drawer, a tray at a time, in order of kind and then bed.
+pub fn State.trays(self, user: User) -> List<List<Specimen>> {
   permit(user, :see_drawer)
-  @specimens.all().values()
+  keys = Set.of(@specimens.all_by(it => it.tray).map(row => tray_of(row.value().fossil)))
+  var trays = List<List<Specimen>>()
+  for key in keys { trays.push(@tray(key)) }
+  trays
 }

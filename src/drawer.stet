@@ -1,12 +1,24 @@
 // The family's list of specimens.
 import server/backend { User }
 import ../share/fossils { Fossil }
+import ./entries { Entry }
 import ./state { State }
 
-pub data Entry { key number: Int, fossil: Fossil }
+// The specimens of one kind from one bed, with keepers first and the largest first among those.
+pub data Tray { key first_number: Int, kind: Text, bed: Text, entries: List<Entry> }
 
-export query entries(user: User, db: State) -> List<Entry> {
-  db.all_specimens(user).map(specimen => Entry { number: specimen.number, fossil: specimen.fossil })
+export query trays(user: User, db: State) -> List<Tray> {
+  db.trays(user).map(specimens => {
+    // The names are spelled as they are on the tray's earliest specimen.
+    first = specimens[0]
+    Tray {
+      first_number: first.number,
+      kind: first.fossil.kind,
+      bed: first.fossil.bed,
+      entries: entries.of_tray(specimens)
+        .sorted_by(entry => { (entry.status is :spare, -Int(entry.fossil.measures.size)) }),
+    }
+  })
 }
 
 // Returns the new specimen's catalog number.

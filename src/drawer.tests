@@ -1,5 +1,5 @@
 import test_tabs { css }
-import server/scenarios { anonymous, kill, start }
+import server/scenarios { TestClient, anonymous, kill, start }
 import ./account { joined }
 import ./main { play }
 import ./people { collector, invited }
@@ -7,6 +7,44 @@ import ../share/fossils { Grade, Measures, Millimeters }
 
 pub fn ammonite(size: Millimeters, completeness: Grade, detail: Grade) -> Fossil {
   Fossil { kind: "Ammonite", bed: "Blue Lias", measures: Measures { size, completeness, detail } }
+}
+
+pub fn list_all(person: TestClient, found: [Fossil]) {
+  for fossil in found { _ = person.send(Server.drawer.add(fossil)) }
+}
+
+// Gives a line for each specimen in the drawer, such as "2 spare, outdone by 1".
+pub fn verdicts(person: TestClient) -> List<Text> {
+  listed = person.send(Server.drawer.trays()).flat_map(tray => tray.entries)
+  listed.sorted_by(entry => entry.number).map(entry => match entry.outdone_by {
+    some(rival) => "{entry.number} {entry.status.name}, outdone by {rival.number}"
+    none => "{entry.number} {entry.status.name}"
+  })
+}
+
+test "a specimen is compared only with those of its own kind and bed" with scenarios {
+  play(() => {
+    (mary, giant) = (collector(), ammonite(300, 5, 5))
+    list_all(mary, [
+      ammonite(40, 3, 3),
+      Fossil { ..giant, bed: "Gault" },
+      Fossil { ..giant, kind: "Nautilus" },
+    ])
+    expect verdicts(mary) == ["1 keeper", "2 keeper", "3 keeper"]
+
+    list_all(mary, [Fossil { ..giant, kind: " ammonite", bed: "BLUE  LIAS" }])
+    expect verdicts(mary) == ["1 spare, outdone by 4", "2 keeper", "3 keeper", "4 keeper"]
+  })
+}
+
+test "ties and trade-offs are kept, and each spare is shown beside a keeper" with scenarios {
+  play(() => {
+    mary = collector()
+    list_all(mary, [ammonite(20, 2, 2), ammonite(30, 3, 3), ammonite(40, 4, 4)])
+    list_all(mary, [ammonite(40, 4, 4), ammonite(10, 5, 1)])
+    expect verdicts(mary)
+      == ["1 spare, outdone by 3", "2 spare, outdone by 3", "3 keeper", "4 keeper", "5 keeper"]
+  })
 }
 
 test "a specimen is listed once, even if it's sent again after a restart" with scenarios {
@@ -17,24 +55,24 @@ test "a specimen is listed once, even if it's sent again after a restart" with s
     kill()
     start([])
     expect same_call.send(Server.drawer.add(ammonite(40, 3, 3))) == 1
-    expect mary.send(Server.drawer.entries()).size == 1
+    expect mary.send(Server.drawer.trays())[0].entries.size == 1
   })
 }
 
 test "only the family can open the drawer or add to it" with scenarios {
   play(() => {
     for outsider in [joined("mal"), invited("bo", :friend).0] {
-      expect outsider.send(Server.drawer.entries()) fails e and e.kind is :forbidden
+      expect outsider.send(Server.drawer.trays()) fails e and e.kind is :forbidden
       expect outsider.send(Server.drawer.add(ammonite(40, 3, 3))) fails e and e.kind is :forbidden
     }
 
-    expect anonymous().send(Server.drawer.entries()) fails e and e.kind is :signed_out
+    expect anonymous().send(Server.drawer.trays()) fails e and e.kind is :signed_out
   })
 }
 
 test "the drawer shows what anyone in the family has listed" with scenarios, test_tabs {
   play(() => {
     _ = invited("joe", :family).0.send(Server.drawer.add(ammonite(40, 3, 3)))
-    expect collector().open_tab("/").texts(css("li")) == ["No. 1: Ammonite"]
+    expect collector().open_tab("/").texts(css("li")) == ["No. 1: Ammonite, keeper"]
   })
 }

@@ -10,19 +10,28 @@ import server/members
 import server/saved_state
 import server/store
 import ../share/fossils { Fossil }
+import ./ranking { TrayKey, tray_of }
 import ./roles
 import ./roles { Role }
 
 pub type UserName = Text
   where not it.is_blank() and it.char_count() <= 100, "Enter a name of up to 100 characters."
 
+// Whether a specimen is a spare isn't saved, but worked out from its tray each time.
 pub data Specimen { number: Int, fossil: Fossil, listed_by: Text }
+
+pub data SpecimenIndexes { tray: store.Index<TrayKey> }
+
+pub SpecimenIndexes is store.Indexes<Int, Specimen> {
+  fn add_keys(edit self, _number: Int, specimen: Specimen) { @tray.add(tray_of(specimen.fossil)) }
+}
 
 // Only this module can read the fields that aren't `pub`, so a query has to go through access.stet.
 pub type State {
   // By user id. Show these to others, and not email addresses.
   pub names: store.Table<Text, UserName> = store.Table(),
-  specimens: store.Table<Int, Specimen> = store.Table(),  // by catalog number
+  // By catalog number.
+  specimens: store.Table<Int, Specimen, store.InMemory, SpecimenIndexes> = store.Table(),
   last_number: Int = 0,
 }
 
@@ -37,6 +46,10 @@ pub const store_options: saved_state.Options = saved_state.Options {
     names: :confirmed_emails,
     top_role: Role.collector.rank(),  // so that one collector can remove another who has left
   },
+}
+
+fn State.tray(self, key: TrayKey) -> List<Specimen> {
+  @specimens.all_with_key(it => it.tray, key).values()
 }
 
 // ## Changing rows

@@ -4,11 +4,15 @@ import ../../src/drawer
 import ./layout { Layout }
 
 view DrawerScreen() at "/" in Layout {
-  live entries = await Server.drawer.entries()
+  live trays = await Server.drawer.trays()
 
   <h1>"The drawer"</h1>
   <ul class="list">
-    for entry in @entries { <li>"No. {entry.number}: {entry.fossil.kind}"</li> }
+    for tray in @trays {
+      for entry in tray.entries {
+        <li>"No. {entry.number}: {tray.kind}, {entry.status.name}"</li>
+      }
+    }
   </ul>
   <button on.click={Server.sign_out("/")}>"Sign out"</button>
 }

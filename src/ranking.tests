@@ -1,0 +1,34 @@
+import ../share/fossils { Bed, Grade, Kind, Millimeters }
+
+fn measured(size: Millimeters, completeness: Grade, detail: Grade) -> Measures {
+  Measures { size, completeness, detail }
+}
+
+fn tray(kind: Kind, bed: Bed) -> TrayKey {
+  tray_of(Fossil { kind, bed, measures: measured(9, 1, 1) })
+}
+
+test "being better in any one measure is enough" {
+  better = each(measured(41, 3, 3), measured(40, 4, 3), measured(40, 3, 4))
+  expect outdoes(better, measured(40, 3, 3))
+}
+
+test "a tie outdoes nothing, and nor does a fossil that's worse in any one measure" {
+  rival = each(measured(40, 3, 3), measured(39, 5, 5), measured(900, 2, 5), measured(900, 5, 2))
+  expect not outdoes(rival, measured(40, 3, 3))
+}
+
+test "the rival that's shown is a keeper, and the earliest of equals" {
+  rivals = [measured(45, 3, 3), measured(90, 1, 1), measured(50, 4, 4), measured(50, 4, 4)]
+  expect best_rival(measured(40, 3, 3), rivals) == some(2)
+  expect best_rival(measured(50, 4, 4), rivals) is none
+  expect best_rival(measured(40, 3, 3), []) is none
+}
+
+test "capitals and spacing don't make a new tray, but another kind or bed does" {
+  expect tray(" shark  TOOTH", "london clay ") == tray("Shark tooth", "London Clay")
+  expect tray("Échinide", "Craie") == tray("échinide", "craie")
+  expect tray("Ammonite", "Gault") != tray("Ammonite", "Chalk")
+  expect tray("Ammonite", "Gault") != tray("Belemnite", "Gault")
+  expect tray("Sea urchin", "Chalk") != tray("Sea", "urchin Chalk")
+}
