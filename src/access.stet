@@ -2,16 +2,16 @@
 // test the user themselves.
 part of state
 
-pub type Action = see_drawer | list
-
 table may(role: Role, action: Action) -> Bool {
-  :family or :collector | :see_drawer or :list => true
-  _                     | _                    => false
+  :collector | _                    => true
+  :family    | :see_drawer or :list => true
+  _          | _                    => false
 }
 
 table refusal(action: Action) -> Str {
-  :see_drawer => "Only the family can look in the drawer."
-  :list       => "Only the family can list specimens."
+  :see_drawer    => "Only the family can look in the drawer."
+  :list          => "Only the family can list specimens."
+  :manage_people => "Only the collector can do that."
 }
 
 pub fn is_allowed(user: User, action: Action) -> Bool { may(roles.with_rank(user.role), action) }

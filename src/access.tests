@@ -48,7 +48,7 @@ fn set_up_people(name: Str) -> Customer {
     staff: [copy mary, copy relative],
     staff_only: ["/_calls/people/*", "/_calls/drawer/*"],
     refused: [
-      (signed_out, "/_calls/account/my_name"),
+      (signed_out, "/_calls/account/me"),
       (newcomer, refused_while_waiting),
       (relative, "/_calls/people/*"),
     ],

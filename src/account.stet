@@ -1,18 +1,26 @@
 // Joining, signing in, and a user's own account.
-import calls
+import calls { Edit }
 import server/backend { Password, Session, User }
+import ../share/actions { Action, Me, UserName }
 import ../share/joining { anyone_may_join }
 import ./account_mail
-import ./roles { Role }
 import ./state { database, State }
-
-pub type UserName = state.UserName
 
 pub fn name_of(db: State, user_id: Str) -> Text { db.names.get(user_id) else "" }
 
-export query my_name(user: User, db: State) -> Text { name_of(db, user.id) }
+export query me(user: User, db: State) -> Me {
+  Me {
+    name: db.names.get(user.id) else panic("every account is saved with a name"),
+    allowed: Action.all.filter(action => state.is_allowed(user, action)),
+  }
+}
 
-export query is_collector(user: User) -> Bool { user.role >= Role.collector.rank() }
+export mutation rename(user: User, edit db: State, name: Edit<UserName>) -> UserName {
+  saved = db.names.get(user.id) else fail calls.not_found()
+  new_name = name.over(saved)
+  db.names.put(user.id, new_name)
+  new_name
+}
 
 // The page calls this twice: the first call mails a code, and the second brings it. Without that, a
 // stranger could take someone's address, and be let in by a collector who goes by it. The

@@ -4,7 +4,7 @@ import server/scenarios {
   Checkpoint, Reply, TestClient, anonymous, as_user, becomes_true, checkpoint, last_as_reply,
 }
 import ./main { play }
-import ./people { invited }
+import ./people { collector, invited }
 
 // `Server.FILE.NAME(…)` makes the call that the page would. A client's `send` sends it and returns
 // the result, or fails as it would on the page. `post_call` returns the whole reply.
@@ -77,5 +77,28 @@ test "nobody joins without the code that was mailed to their address" with scena
     refusal = if anyone_may_join { "That code is wrong" } else { "You need an invitation" }
     expect post_join("bo", code).contains(refusal)
     expect anonymous().send(Server.account.sign_in("bo@example.com", "a-password")) fails _
+  })
+}
+
+test "a newcomer waits, and their page opens up once they're let in" with scenarios, test_tabs {
+  play(() => {
+    tab = open_tab("/")
+    join_by_form(tab, "joe")
+    expect tab.is_visible("You're on the list") and not tab.is_visible("Drawer")
+    collector().open_tab("/people", browser: "hers").click("Make joe@example.com family")
+    expect becomes_true(15s, () => tab.address() == "/drawer")
+    expect not tab.is_visible("People")
+  })
+}
+
+test "someone changes their own name, and signs out" with scenarios, test_tabs {
+  play(() => {
+    mary = collector()
+    tab = mary.open_tab("/account")
+    tab.type("Your name", "Mary Anning")
+    tab.click("Change name")
+    expect mary.send(Server.account.me()).name == "Mary Anning"
+    tab.click("Sign out")
+    expect tab.is_visible("Sign in")
   })
 }

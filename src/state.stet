@@ -9,13 +9,11 @@ import server/backend { User }
 import server/members
 import server/saved_state
 import server/store
+import ../share/actions { Action, UserName }
 import ../share/fossils { Fossil }
 import ./ranking { TrayKey, tray_of }
 import ./roles
 import ./roles { Role }
-
-pub type UserName = Text
-  where not it.is_blank() and it.char_count() <= 100, "Enter a name of up to 100 characters."
 
 // Whether a specimen is a spare isn't saved, but worked out from its tray each time.
 pub data Specimen { number: Int, fossil: Fossil, listed_by: Text }

@@ -1,9 +1,8 @@
 // The family's first screen, which lists the specimens.
-import ../../src/account
 import ../../src/drawer
-import ./layout { Layout }
+import ./layout { Shell }
 
-view DrawerScreen() at "/" in Layout {
+view DrawerScreen() at "/drawer" in Shell {
   live trays = await Server.drawer.trays()
 
   <h1>"The drawer"</h1>
@@ -14,5 +13,4 @@ view DrawerScreen() at "/" in Layout {
       }
     }
   </ul>
-  <button on.click={Server.sign_out("/")}>"Sign out"</button>
 }
