@@ -11,6 +11,7 @@
 }
 
 body, .shell { background: var(--paper) }
+h2, h3 { font-family: var(--font-heading); font-size: 1.2rem }
 .brand { font-family: var(--font-heading); font-size: 1.15rem; white-space: nowrap }
 .brand svg.sketch { width: 1.9rem; height: 1.9rem }
 .own-account { display: flex; align-items: center; gap: 0.5rem; margin-inline-start: auto; color: inherit; text-decoration: none }
@@ -19,6 +20,7 @@ body, .shell { background: var(--paper) }
 
 .welcome { display: flex; flex-wrap: wrap; place-content: center; align-items: center; gap: 2rem 5rem; min-height: 100dvh; padding: 1.5rem }
 .welcome > div:first-child { flex: 0 1 28rem }
+.welcome .sign-in { margin: 0 }
 .welcome h1 { font-size: clamp(2rem, 8vw, 3rem) }
 .welcome h1 + p { font-size: 1.15rem; color: var(--muted-foreground) }
 .on-show { display: grid; grid-template-columns: repeat(5, 1fr); gap: 0.75rem; padding: 1rem; border: 1px solid var(--tray-edge); border-radius: var(--radius); background: var(--tray) }
@@ -30,3 +32,7 @@ body, .shell { background: var(--paper) }
 .sign-in-again > .row { order: -1 }
 .sign-in-again::backdrop { background: var(--background) }
 fieldset[name=code] { display: contents }
+
+.search { width: 100% }
+@media (min-width: 50rem) { .search { max-width: 20rem } }
+.catalog-number { font-family: var(--font-heading); font-weight: 600; white-space: nowrap }

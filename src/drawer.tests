@@ -1,8 +1,9 @@
 import test_tabs { css }
-import server/scenarios { TestClient, anonymous, kill, start }
+import server/scenarios { TestClient, anonymous, becomes_true, kill, start }
 import ./account { joined }
 import ./main { play }
 import ./people { collector, invited }
+import ./samples { sample_finds }
 import ../share/fossils { Grade, Measures, Millimeters }
 
 pub fn ammonite(size: Millimeters, completeness: Grade, detail: Grade) -> Fossil {
@@ -70,9 +71,43 @@ test "only the family can open the drawer or add to it" with scenarios {
   })
 }
 
-test "the drawer shows what anyone in the family has listed" with scenarios, test_tabs {
+// ## Through the page
+
+test "the drawer counts keepers and spares, and lays out each tray" with scenarios, test_tabs {
   play(() => {
-    _ = invited("joe", :family).0.send(Server.drawer.add(ammonite(40, 3, 3)))
-    expect collector().open_tab("/").texts(css("li")) == ["No. 1: Ammonite, keeper"]
+    tab = collector().open_tab("/")
+    expect tab.is_visible("The drawer is empty")
+    list_all(invited("joe", :family).0, sample_finds())
+    expect becomes_true(15s, () => tab.texts(css(".stats dd")) == ["20", "14", "6"])
+    expect tab.texts(css(".tray h2"))[..3] == ["Ammonite", "Ammonite", "Belemnite"]
+
+    tab.type("Find a kind or a bed", "lias ammo")
+    expect tab.texts(css(".tile .catalog-number")) == ["No. 1", "No. 3", "No. 4", "No. 2"]
+    expect tab.texts(css(".tile .badge")) == ["Keeper", "Keeper", "Spare", "Spare"]
+    expect tab.texts(css(".tile dd"))[9..] == ["52 mm", "3 of 5", "4 of 5"]
+    expect tab.count(css(".tile .filled")) == 8 + 10 + 4 + 7
+
+    // The drawings are to one scale, and show the grades.
+    drawing = css(".tile:last-child .drawing.whole-3.sharp-4 svg")
+    expect (tab.attribute(drawing, "style") else "").contains("61%")
+
+    tab.type("Find a kind or a bed", "mammoth")
+    expect tab.is_visible("No tray matches “mammoth”.")
+  })
+}
+
+test "a long drawer is in pages, and a search covers them all" with scenarios, test_tabs {
+  play(() => {
+    mary = collector()
+    for bed in 10..36 {
+      list_all(mary, [Fossil { ..ammonite(40, 3, 3), bed: "Bed {bed}" }])
+    }
+
+    tab = mary.open_tab("/drawer")
+    expect tab.count(css(".tray")) == 24
+    tab.click(css("main nav button", text: "2"))
+    expect tab.texts(css(".tray hgroup p")) == ["Bed 34", "Bed 35"]
+    tab.type("Find a kind or a bed", "12")
+    expect tab.texts(css(".tray hgroup p")) == ["Bed 12"]
   })
 }

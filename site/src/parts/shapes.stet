@@ -70,7 +70,7 @@ fn point(center: (F64, F64), angle: F64, radius: F64) -> Text {
 // A point on an ammonite's seam, this many whorls in from its mouth. Each whorl is about half as
 // wide as the one outside it.
 fn on_whorl(whorls: F64) -> Text {
-  point((47.0, 43.0), 1.1 - whorls * turn, 56.0 * (-0.62 * whorls).exp())
+  point((45.0, 46.0), 1.1 - whorls * turn, 54.0 * (-0.62 * whorls).exp())
 }
 
 fn spiral(from: F64, to: F64) -> Text {

@@ -1,0 +1,27 @@
+// Searching a long list, and showing it a page at a time.
+import text_search
+import extra/data_table/pagination { Pagination }
+
+const page_size = 24
+
+// Each word of the search has to be somewhere in the text.
+pub fn matches(text: Str, search: Str) -> Bool {
+  search.words().all(word => text_search.contains(text, word))
+}
+
+pub view SearchBox(label: Str, edit search: Text) {
+  <input class="search" type="search" aria-label={label} placeholder={label} value={edit @search}/>
+}
+
+// Gives `shown` one page of the items. Give it the search as its key, so that it starts over.
+pub view Paged<T: Owned + Copy>(items: List<T>, shown: view([T])) {
+  var chosen = 1
+  live page_count = max(1, items.size.ceil_div(page_size))
+  live page = min(@chosen, @page_count)
+  live start = (@page - 1) * page_size
+
+  shown(items[@start..min(items.size, @start + page_size)])
+  if @page_count > 1 {
+    <Pagination page={@page} page_count={@page_count} on.change={@chosen = value}/>
+  }
+}
