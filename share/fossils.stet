@@ -1,10 +1,8 @@
 // How a fossil is described. A form shows the message that follows each `where`.
 
-pub type Kind = Text
-  where not it.is_blank() and it.char_count() <= 80, "Name the kind, in up to 80 characters."
-
-pub type Bed = Text
-  where not it.is_blank() and it.char_count() <= 80, "Name the rock bed, in up to 80 characters."
+// The name of a kind of fossil, or of a rock bed.
+pub type Name = Text
+  where not it.is_blank() and it.char_count() <= 80, "Enter a name of up to 80 characters."
 
 pub type Millimeters = Int where 1 <= it <= 10_000, "Enter whole millimeters, from 1 to 10,000."
 pub type Grade = Int where 1 <= it <= 5, "Choose a grade from 1 to 5."
@@ -13,4 +11,13 @@ pub type Grade = Int where 1 <= it <= 5, "Choose a grade from 1 to 5."
 pub data Measures { size: Millimeters, completeness: Grade, detail: Grade }
 
 // All that decides how a fossil ranks, and all that a friend is told about a spare.
-pub data Fossil { kind: Kind, bed: Bed, measures: Measures }
+pub data Fossil { kind: Name, bed: Name, measures: Measures }
+
+pub type ShortNote = Text where it.char_count() <= 80, "Keep this to 80 characters."
+pub type LongNote = Text where it.char_count() <= 1_000, "Keep this to 1,000 characters."
+
+// What only the family may read. The story may well say where the good finds are.
+pub data Notes { finder: ShortNote = "", place: ShortNote = "", story: LongNote = "" }
+
+// All that the family writes about a specimen.
+pub data Label { fossil: Fossil, notes: Notes = Notes {} }

@@ -35,3 +35,9 @@ pub fn State.trays(self, user: User) -> List<List<Specimen>> {
   for key in keys { trays.push(@tray(key)) }
   trays
 }
+
+// The specimens that a fossil is, or would be, compared with.
+pub fn State.tray_for(self, user: User, fossil: Fossil) -> List<Specimen> {
+  permit(user, :see_drawer)
+  @tray(tray_of(fossil))
+}

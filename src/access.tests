@@ -2,7 +2,7 @@ import server/access_test { Customer }
 import server/scenarios { anonymous }
 import server/two_worlds
 import ./account { joined }
-import ./drawer { ammonite }
+import ./drawer { ammonite, listing }
 import ./main { play }
 import ./people { collector, invited }
 
@@ -42,7 +42,7 @@ fn set_up_people(name: Str) -> Customer {
   expect signed_out.post("/_calls/sign_out", "").status() == 204
   ((friend, _), (relative, _)) = (invited(name, :friend), invited("kin-{name}", :family))
   (leaver, leaver_id) = invited("left-{name}", :collector)
-  _ = relative.send(Server.drawer.add(ammonite(40, 3, 3)))
+  _ = relative.send(listing(ammonite(40, 3, 3)))
   Customer {
     people: [friend],
     staff: [copy mary, copy relative],

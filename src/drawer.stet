@@ -1,7 +1,8 @@
 // The family's list of specimens.
 import server/backend { User }
-import ../share/fossils { Fossil }
-import ./entries { Entry }
+import ../share/fossils { Fossil, Label }
+import ./entries { Entry, Rival }
+import ./ranking
 import ./state { State }
 
 // The specimens of one kind from one bed, with keepers first and the largest first among those.
@@ -21,8 +22,37 @@ export query trays(user: User, db: State) -> List<Tray> {
   })
 }
 
+pub data NamesInUse { kinds: List<Text>, beds: List<Text> }
+
+export query names_in_use(user: User, db: State) -> NamesInUse {
+  firsts = db.trays(user).map(tray => tray[0].fossil)
+  NamesInUse {
+    kinds: distinct(firsts.map(fossil => Text(fossil.kind))),
+    beds: distinct(firsts.map(fossil => Text(fossil.bed))),
+  }
+}
+
+fn distinct(names: [Text]) -> List<Text> {
+  Map.of(names, name => (ranking.name_key(name), name)).values().sorted_by(ranking.name_key)
+}
+
+// What listing a fossil would do. `new_spares` are the numbers of the keepers that it would outdo.
+pub data Forecast { is_first: Bool, outdone_by: Rival?, new_spares: List<Int> }
+
+export query forecast(user: User, db: State, fossil: Fossil) -> Forecast {
+  tray = db.tray_for(user, fossil)
+  best = ranking.best_rival(fossil.measures, tray.map(specimen => specimen.fossil.measures))
+  Forecast {
+    is_first: tray.is_empty(),
+    outdone_by: best.map(position => Rival(tray[position])),
+    new_spares: entries.of_tray(tray)
+      .filter(it => it.status is :keeper and ranking.outdoes(fossil.measures, it.fossil.measures))
+      .map(entry => entry.number),
+  }
+}
+
 // Returns the new specimen's catalog number.
-export mutation add(user: User, edit db: State, fossil: Fossil) -> Int {
+export mutation add(user: User, edit db: State, label: Label) -> Int {
   state.permit(user, :list)
-  db.add_specimen(fossil, user.id)
+  db.add_specimen(label, user.id)
 }

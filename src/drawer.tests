@@ -1,17 +1,20 @@
-import test_tabs { css }
-import server/scenarios { TestClient, anonymous, becomes_true, kill, start }
+import calls { ExportCall }
+import test_tabs { BrowserTab, css }
+import server/scenarios { TestClient, anonymous, becomes_true, kill, start, wait }
 import ./account { joined }
 import ./main { play }
 import ./people { collector, invited }
-import ./samples { sample_finds }
+import ./samples { sample_finds, stocked }
 import ../share/fossils { Grade, Measures, Millimeters }
 
 pub fn ammonite(size: Millimeters, completeness: Grade, detail: Grade) -> Fossil {
   Fossil { kind: "Ammonite", bed: "Blue Lias", measures: Measures { size, completeness, detail } }
 }
 
+pub fn listing(fossil: Fossil) -> ExportCall<Int> { Server.drawer.add(Label { fossil }) }
+
 pub fn list_all(person: TestClient, found: [Fossil]) {
-  for fossil in found { _ = person.send(Server.drawer.add(fossil)) }
+  for fossil in found { _ = person.send(listing(fossil)) }
 }
 
 // Gives a line for each specimen in the drawer, such as "2 spare, outdone by 1".
@@ -52,10 +55,10 @@ test "a specimen is listed once, even if it's sent again after a restart" with s
   play(() => {
     mary = collector()
     same_call = mary.with_header("idempotency-key", "k1")
-    expect same_call.send(Server.drawer.add(ammonite(40, 3, 3))) == 1
+    expect same_call.send(listing(ammonite(40, 3, 3))) == 1
     kill()
     start([])
-    expect same_call.send(Server.drawer.add(ammonite(40, 3, 3))) == 1
+    expect same_call.send(listing(ammonite(40, 3, 3))) == 1
     expect mary.send(Server.drawer.trays())[0].entries.size == 1
   })
 }
@@ -64,7 +67,7 @@ test "only the family can open the drawer or add to it" with scenarios {
   play(() => {
     for outsider in [joined("mal"), invited("bo", :friend).0] {
       expect outsider.send(Server.drawer.trays()) fails e and e.kind is :forbidden
-      expect outsider.send(Server.drawer.add(ammonite(40, 3, 3))) fails e and e.kind is :forbidden
+      expect outsider.send(listing(ammonite(40, 3, 3))) fails e and e.kind is :forbidden
     }
 
     expect anonymous().send(Server.drawer.trays()) fails e and e.kind is :signed_out
@@ -109,5 +112,67 @@ test "a long drawer is in pages, and a search covers them all" with scenarios, t
     expect tab.texts(css(".tray hgroup p")) == ["Bed 34", "Bed 35"]
     tab.type("Find a kind or a bed", "12")
     expect tab.texts(css(".tray hgroup p")) == ["Bed 12"]
+  })
+}
+
+fn fill_in(tab: BrowserTab, size: Str, completeness: Str, detail: Str) {
+  tab.type("Kind", "Ammonite")
+  tab.type("Rock bed", "Blue Lias")
+  tab.type("Longest side, in mm", size)
+  tab.click("Completeness {completeness}")
+  tab.click("Detail {detail}")
+}
+
+test "the form says what a find would be before it's listed" with scenarios, test_tabs {
+  play(() => {
+    tab = stocked().open_tab("/drawer/add")
+    fill_in(tab, "70", "4, Chipped", "2, Faint")
+    expect tab.is_visible("This would be a spare") and tab.is_visible("No. 1 outdoes it.")
+    expect tab.texts(css(".lead")) == ["+14", "same", "+2"]
+
+    fill_in(tab, "84", "4, Chipped", "4, Crisp")
+    expect tab.is_visible("This would be a keeper")
+    expect tab.is_visible("Nothing in its tray outdoes it.")
+    fill_in(tab, "84", "5, Whole", "5, Pristine")
+    expect tab.is_visible("It would make spares of No. 1, No. 3.")
+    tab.type("Rock bed", "Oxford Clay")
+    expect tab.is_visible("It's your first of this kind from this bed.")
+  })
+}
+
+test "the form offers known names, and keeps the kind and bed for the next find"
+    with scenarios, test_tabs {
+  play(() => {
+    tab = stocked().open_tab("/drawer/add")
+    fill_in(tab, "70", "4, Chipped", "2, Faint")
+    tab.type("Rock bed", "clay")
+    expect tab.texts(css("[role=option]")) == ["Barton Clay", "Gault Clay", "London Clay"]
+    tab.click(css("[role=option]", text: "Gault Clay"))
+    tab.click("Add to the drawer")
+    expect tab.is_visible("Listed as No. 21.")
+    expect tab.value("Rock bed") == "Gault Clay" and tab.value("Longest side, in mm") == ""
+  })
+}
+
+test "a mistake in the form is explained, and what was typed stays" with scenarios, test_tabs {
+  play(() => {
+    mary = collector()
+    tab = mary.open_tab("/drawer/add")
+    fill_in(tab, "0", "4, Chipped", "2, Faint")
+    tab.click("Add to the drawer")
+    expect tab.is_visible("Enter whole millimeters, from 1 to 10,000.")
+    expect tab.value("Kind") == "Ammonite" and verdicts(mary).is_empty()
+  })
+}
+
+test "a find is listed once, whatever the network does" with scenarios, test_tabs {
+  play(() => {
+    mary = collector()
+    tab = mary.open_tab("/drawer/add")
+    fill_in(tab, "70", "4, Chipped", "2, Faint")
+    tab.set_network(each(:lost_request(1), :lost_reply(1), :repeat(5s)))
+    tab.click("Add to the drawer")
+    wait(45s)
+    expect verdicts(mary) == ["1 keeper"]
   })
 }

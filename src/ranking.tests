@@ -1,10 +1,10 @@
-import ../share/fossils { Bed, Grade, Kind, Millimeters }
+import ../share/fossils { Grade, Millimeters, Name }
 
 fn measured(size: Millimeters, completeness: Grade, detail: Grade) -> Measures {
   Measures { size, completeness, detail }
 }
 
-fn tray(kind: Kind, bed: Bed) -> TrayKey {
+fn tray(kind: Name, bed: Name) -> TrayKey {
   tray_of(Fossil { kind, bed, measures: measured(9, 1, 1) })
 }
 

@@ -9,7 +9,7 @@ pub State is saved_state.Stored {
 
   fn rules(before: State, after: State, edit tx: saved_state.Tx) {
     // A new table won't compile until it's listed here.
-    State { names, specimens, last_number: _ } = after
+    State { names, specimens, notes, last_number: _ } = after
     role = roles.with_rank(tx.role)
 
     only_own_name = names.all_changes(before.names, (id, _, _) => id == tx.user_id)
@@ -21,5 +21,8 @@ pub State is saved_state.Stored {
       id => id == tx.user_id and role is :family | :collector,
     )
     tx.guard_rule("only the family lists specimens, each in their own name", listed_by_family)
+
+    notes_by_family = notes.all_changes(before.notes, (_, _, _) => role is :family | :collector)
+    tx.guard_rule("only the family writes notes", notes_by_family)
   }
 }

@@ -25,7 +25,21 @@ test "only a collector names someone else" {
 }
 
 test "only the family lists specimens, each in their own name" {
-  expect passes("joe", db => { _ = db.add_specimen(ammonite(9, 1, 1), "joe") })
-  expect not passes("joe", db => { _ = db.add_specimen(ammonite(9, 1, 1), "liz") })
-  expect not passes("bo", db => { _ = db.add_specimen(ammonite(9, 1, 1), "bo") })
+  expect passes("joe", db => {
+    _ = db.add_specimen(Label { fossil: ammonite(9, 1, 1) }, "joe")
+  })
+
+  expect not passes("joe", db => {
+    _ = db.add_specimen(Label { fossil: ammonite(9, 1, 1) }, "liz")
+  })
+
+  expect not passes("bo", db => {
+    _ = db.add_specimen(Label { fossil: ammonite(9, 1, 1) }, "bo")
+  })
+}
+
+test "only the family writes notes" {
+  written = Private(the_family, SavedNotes { notes: Notes { story: "A wet day" } })
+  expect passes("joe", db => db.notes.put(1, written))
+  expect not passes("bo", db => db.notes.put(1, written))
 }

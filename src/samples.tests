@@ -2,9 +2,9 @@
 import server/scenarios { TestClient }
 import ./drawer { list_all }
 import ./people { collector }
-import ../share/fossils { Bed, Fossil, Grade, Kind, Measures, Millimeters }
+import ../share/fossils { Fossil, Grade, Measures, Millimeters, Name }
 
-fn find(kind: Kind, bed: Bed, size: Millimeters, completeness: Grade, detail: Grade) -> Fossil {
+fn find(kind: Name, bed: Name, size: Millimeters, completeness: Grade, detail: Grade) -> Fossil {
   Fossil { kind, bed, measures: Measures { size, completeness, detail } }
 }
 

@@ -7,10 +7,11 @@ part rules
 import calls
 import server/backend { User }
 import server/members
+import server/private_rows { Private }
 import server/saved_state
 import server/store
 import ../share/actions { Action, UserName }
-import ../share/fossils { Fossil }
+import ../share/fossils { Fossil, Label, Notes }
 import ./ranking { TrayKey, tray_of }
 import ./roles
 import ./roles { Role }
@@ -24,16 +25,23 @@ pub SpecimenIndexes is store.Indexes<Int, Specimen> {
   fn add_keys(edit self, _number: Int, specimen: Specimen) { @tray.add(tray_of(specimen.fossil)) }
 }
 
+// A row can't be sent to a page, so anything that's added to this one stays on the server.
+data SavedNotes { notes: Notes }
+
 // Only this module can read the fields that aren't `pub`, so a query has to go through access.stet.
 pub type State {
   // By user id. Show these to others, and not email addresses.
   pub names: store.Table<Text, UserName> = store.Table(),
   // By catalog number.
   specimens: store.Table<Int, Specimen, store.InMemory, SpecimenIndexes> = store.Table(),
+  notes: store.Table<Int, Private<SavedNotes>> = store.Table(),  // by catalog number
   last_number: Int = 0,
 }
 
 pub State is store.Tables
+
+// The owner of every row of notes.
+const the_family = "family"
 
 pub const database = saved_state.Database<State>.new()
 
@@ -53,8 +61,14 @@ fn State.tray(self, key: TrayKey) -> List<Specimen> {
 // ## Changing rows
 
 // Returns the new specimen's catalog number.
-pub fn State.add_specimen(edit self, take fossil: Fossil, listed_by: Str) -> Int {
+pub fn State.add_specimen(edit self, label: Label, listed_by: Str) -> Int {
   @last_number += 1
-  @specimens.insert(@last_number, Specimen { number: @last_number, fossil, listed_by })
+  @specimens.insert(@last_number, Specimen {
+    number: @last_number,
+    fossil: label.fossil,
+    listed_by,
+  })
+
+  @notes.insert(@last_number, Private(the_family, SavedNotes { notes: label.notes }))
   @last_number
 }

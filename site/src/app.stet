@@ -4,6 +4,7 @@ import calls { CallError }
 import site
 import ./layout { Empty, Layout }
 import ./account_screen
+import ./add_screen
 import ./drawer_screen
 import ./home_screen
 import ./people_screen

@@ -1,4 +1,5 @@
 // The family's first screen: a tray for each kind and bed, with its keepers and its spares.
+import icons { Icon }
 import ../../src/drawer { Tray }
 import ./layout { Empty, Shell }
 import ./parts/browsing { Paged, SearchBox, matches }
@@ -14,6 +15,7 @@ view DrawerScreen(edit search: Text = "") at "/drawer" in Shell {
       <h1>"The drawer"</h1>
       <p>"A tray for each kind and bed. A specimen stays unless another in its tray outdoes it."</p>
     </hgroup>
+    <a class="button primary" href="/drawer/add"><Icon name={icons.plus}/>"List a find"</a>
   </header>
   if @trays.is_empty() {
     <Empty title="The drawer is empty">
@@ -50,7 +52,11 @@ view Totals(trays: List<Tray>) {
 view TrayBox(tray: Tray) {
   live largest = tray.entries.map(entry => Int(entry.fossil.measures.size)).max() else 0
 
-  <article class="tray" style.flex-grow={tray.entries.size} style.flex-basis="{tray.entries.size * 10 + 2}rem">
+  <article
+    class="tray"
+    style.flex-grow={tray.entries.size}
+    style.flex-basis="{tray.entries.size * 10 + 2}rem"
+  >
     <hgroup>
       <h2>{tray.kind}</h2>
       <p>{tray.bed}</p>

@@ -1,5 +1,6 @@
 // The ways that a fossil's three measures are shown.
 import ../../../share/fossils { Grade, Measures }
+import ../../../src/entries { Rival }
 
 pub type Scale = completeness | detail
 
@@ -37,4 +38,35 @@ pub view Pips(scale: Scale, grade: Grade) {
     for pip in 1..=5 { <i class.filled={pip <= grade}></i> }
     <span class="sr-only">"{grade} of 5"</span>
   </span>
+}
+
+// Sets a fossil's measures against those of the one that outdoes it, and says by how much.
+pub view Comparison(own: Measures, own_name: Str, rival: Rival) {
+  live other = rival.measures
+
+  <div class="comparison">
+    <span></span>
+    <b>{own_name}</b>
+    <b>"No. {rival.number}"</b>
+    <span></span>
+
+    <span class="muted">"Size"</span>
+    <span>"{own.size} mm"</span>
+    <span>"{@other.size} mm"</span>
+    <Lead by={Int(@other.size) - own.size}/>
+
+    <span class="muted">"Complete"</span>
+    <Pips scale={:completeness} grade={own.completeness}/>
+    <Pips scale={:completeness} grade={@other.completeness}/>
+    <Lead by={Int(@other.completeness) - own.completeness}/>
+
+    <span class="muted">"Detail"</span>
+    <Pips scale={:detail} grade={own.detail}/>
+    <Pips scale={:detail} grade={@other.detail}/>
+    <Lead by={Int(@other.detail) - own.detail}/>
+  </div>
+}
+
+view Lead(by: Int) {
+  if by == 0 { <span class="lead muted">"same"</span> } else { <b class="lead success">"+{by}"</b> }
 }
