@@ -11,6 +11,7 @@ table may(role: Role, action: Action) -> Bool {
 table refusal(action: Action) -> Str {
   :see_drawer    => "Only the family can look in the drawer."
   :list          => "Only the family can list specimens."
+  :change_any    => "Only the collector, or whoever listed a specimen, can change it."
   :manage_people => "Only the collector can do that."
 }
 
@@ -40,4 +41,30 @@ pub fn State.trays(self, user: User) -> List<List<Specimen>> {
 pub fn State.tray_for(self, user: User, fossil: Fossil) -> List<Specimen> {
   permit(user, :see_drawer)
   @tray(tray_of(fossil))
+}
+
+pub fn State.specimen(self, user: User, number: Int) -> Specimen {
+  permit(user, :see_drawer)
+  @specimens.get(number) else fail calls.not_found("There's no No. {number} in the drawer.")
+}
+
+// This is the only function that can look inside the notes, as the claim in main.stet says.
+pub fn State.notes_on(self, user: User, number: Int) -> Notes {
+  claim if succeeds { user.role >= Role.family.rank() }
+
+  permit(user, :see_drawer)
+  saved = @notes.get(number) else panic("every specimen is saved with its notes")
+  saved.read(private_rows.read_as(the_family))?.notes else panic("the family owns all notes")
+}
+
+// Returns why the user may not correct or remove this specimen, or none if they may.
+pub fn change_refusal(user: User, specimen: Specimen) -> Str? {
+  if specimen.listed_by == user.id or is_allowed(user, :change_any) { return none }
+  refusal(:change_any)
+}
+
+pub fn State.specimen_to_change(self, user: User, number: Int) -> Specimen {
+  specimen = @specimen(user, number)
+  if change_refusal(user, specimen) is some(reason) { fail calls.forbidden(reason) }
+  specimen
 }

@@ -46,7 +46,7 @@ fn set_up_people(name: Str) -> Customer {
   Customer {
     people: [friend],
     staff: [copy mary, copy relative],
-    staff_only: ["/_calls/people/*", "/_calls/drawer/*"],
+    staff_only: ["/_calls/people/*", "/_calls/drawer/*", "/_calls/specimens/*"],
     refused: [
       (signed_out, "/_calls/account/me"),
       (newcomer, refused_while_waiting),

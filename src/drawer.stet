@@ -5,7 +5,7 @@ import ./entries { Entry, Rival }
 import ./ranking
 import ./state { State }
 
-// The specimens of one kind from one bed, with keepers first and the largest first among those.
+// The specimens of one kind from one bed.
 pub data Tray { key first_number: Int, kind: Text, bed: Text, entries: List<Entry> }
 
 export query trays(user: User, db: State) -> List<Tray> {
@@ -16,8 +16,7 @@ export query trays(user: User, db: State) -> List<Tray> {
       first_number: first.number,
       kind: first.fossil.kind,
       bed: first.fossil.bed,
-      entries: entries.of_tray(specimens)
-        .sorted_by(entry => { (entry.status is :spare, -Int(entry.fossil.measures.size)) }),
+      entries: entries.of_tray(specimens),
     }
   })
 }
@@ -41,10 +40,9 @@ pub data Forecast { is_first: Bool, outdone_by: Rival?, new_spares: List<Int> }
 
 export query forecast(user: User, db: State, fossil: Fossil) -> Forecast {
   tray = db.tray_for(user, fossil)
-  best = ranking.best_rival(fossil.measures, tray.map(specimen => specimen.fossil.measures))
   Forecast {
     is_first: tray.is_empty(),
-    outdone_by: best.map(position => Rival(tray[position])),
+    outdone_by: entries.best_rival(fossil, tray),
     new_spares: entries.of_tray(tray)
       .filter(it => it.status is :keeper and ranking.outdoes(fossil.measures, it.fossil.measures))
       .map(entry => entry.number),

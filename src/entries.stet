@@ -10,19 +10,24 @@ pub data Rival { key number: Int, measures: Measures }
 
 pub data Entry { key number: Int, fossil: Fossil, status: Status, outdone_by: Rival? }
 
-pub fn of_tray(tray: [Specimen]) -> List<Entry> {
-  measures = tray.map(specimen => specimen.fossil.measures)
-  tray.map(specimen => {
-    best = ranking.best_rival(specimen.fossil.measures, measures)
-    Entry {
-      number: specimen.number,
-      fossil: specimen.fossil,
-      status: if best is none { :keeper } else { :spare },
-      outdone_by: best.map(position => Rival(tray[position])),
-    }
-  })
+pub fn Entry.new(specimen: Specimen, tray: [Specimen]) -> Entry {
+  outdone_by = best_rival(specimen.fossil, tray)
+  Entry {
+    number: specimen.number,
+    fossil: specimen.fossil,
+    status: if outdone_by is none { :keeper } else { :spare },
+    outdone_by,
+  }
 }
 
-pub fn Rival.new(specimen: Specimen) -> Rival {
-  Rival { number: specimen.number, measures: specimen.fossil.measures }
+// Gives the keepers and then the spares, each with the largest first.
+pub fn of_tray(tray: [Specimen]) -> List<Entry> {
+  tray
+    .map(specimen => Entry(specimen, tray))
+    .sorted_by(entry => (entry.status is :spare, -Int(entry.fossil.measures.size)))
+}
+
+pub fn best_rival(fossil: Fossil, tray: [Specimen]) -> Rival? {
+  best = tray[try ranking.best_rival(fossil.measures, tray.map(other => other.fossil.measures))]
+  Rival { number: best.number, measures: best.fossil.measures }
 }

@@ -22,6 +22,18 @@ pub State is saved_state.Stored {
     )
     tx.guard_rule("only the family lists specimens, each in their own name", listed_by_family)
 
+    changed_by_lister = specimens.all_changes(before.specimens, (_, old_row, new_row) => {
+      was = old_row else return true
+      new_row?.fossil == was.fossil
+        or role is :collector
+        or (role is :family and was.listed_by == tx.user_id)
+    })
+
+    tx.guard_rule(
+      "only the collector, or whoever listed a specimen, corrects or removes it",
+      changed_by_lister,
+    )
+
     notes_by_family = notes.all_changes(before.notes, (_, _, _) => role is :family | :collector)
     tx.guard_rule("only the family writes notes", notes_by_family)
   }

@@ -10,9 +10,17 @@ table role_of(person: Str) -> Role {
   else           => :waiting
 }
 
+// Joe has listed two ammonites, and No. 1 outdoes No. 2.
+fn sample_state() -> State {
+  var db = State {}
+  _ = db.add_specimen(Label { fossil: ammonite(50, 4, 4) }, "joe")
+  _ = db.add_specimen(Label { fossil: ammonite(40, 3, 3) }, "joe")
+  db
+}
+
 // Returns whether the rules let this person make this edit.
 fn passes(person: Str, make_edit: fn(edit State)) -> Bool {
-  before = State {}
+  before = sample_state()
   var after = copy before, tx = saved_state.fake_tx(person, Moment.epoch(), role_of(person).rank())
   make_edit(edit after)
   saved_state.run_rules(before, after, edit tx)
@@ -36,6 +44,17 @@ test "only the family lists specimens, each in their own name" {
   expect not passes("bo", db => {
     _ = db.add_specimen(Label { fossil: ammonite(9, 1, 1) }, "bo")
   })
+}
+
+fn regrade(edit db: State, number: Int, fossil: Fossil) {
+  _ = db.specimens.update(number, specimen => { specimen.fossil = fossil })
+}
+
+test "only the collector, or whoever listed a specimen, corrects or removes it" {
+  person = each("mary", "joe", "liz", "bo")
+  is_theirs = person == "mary" or person == "joe"
+  expect passes(person, db => regrade(edit db, 1, ammonite(9, 1, 1))) == is_theirs
+  expect passes(person, db => db.specimens.remove(1)) == is_theirs
 }
 
 test "only the family writes notes" {

@@ -72,3 +72,13 @@ pub fn State.add_specimen(edit self, label: Label, listed_by: Str) -> Int {
   @notes.insert(@last_number, Private(the_family, SavedNotes { notes: label.notes }))
   @last_number
 }
+
+pub fn State.relabel(edit self, specimen: Specimen, label: Label) {
+  @specimens.put(specimen.number, Specimen { ..specimen, fossil: label.fossil })
+  @notes.put(specimen.number, Private(the_family, SavedNotes { notes: label.notes }))
+}
+
+pub fn State.remove_specimen(edit self, number: Int) {
+  @specimens.remove(number)
+  @notes.remove(number)
+}

@@ -6,4 +6,3 @@
 .tray hgroup { margin: 0; overflow-wrap: anywhere }
 .tray h2 { font-size: 1.1rem }
 .tray hgroup p { margin: 0; font-size: 0.85rem }
-.tray ul { display: grid; grid-template-columns: repeat(auto-fit, minmax(9.2rem, 1fr)); gap: 0.6rem; margin: 0; padding: 0; list-style: none }

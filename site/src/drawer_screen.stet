@@ -3,7 +3,7 @@ import icons { Icon }
 import ../../src/drawer { Tray }
 import ./layout { Empty, Shell }
 import ./parts/browsing { Paged, SearchBox, matches }
-import ./parts/tile { Tile }
+import ./parts/tile { Tiles }
 
 view DrawerScreen(edit search: Text = "") at "/drawer" in Shell {
   live trays = await Server.drawer.trays()
@@ -50,8 +50,6 @@ view Totals(trays: List<Tray>) {
 }
 
 view TrayBox(tray: Tray) {
-  live largest = tray.entries.map(entry => Int(entry.fossil.measures.size)).max() else 0
-
   <article
     class="tray"
     style.flex-grow={tray.entries.size}
@@ -61,8 +59,6 @@ view TrayBox(tray: Tray) {
       <h2>{tray.kind}</h2>
       <p>{tray.bed}</p>
     </hgroup>
-    <ul>
-      for entry in tray.entries { <Tile entry={entry} largest={@largest}/> }
-    </ul>
+    <Tiles entries={tray.entries}/>
   </article>
 }

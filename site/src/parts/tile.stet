@@ -3,10 +3,27 @@ import ../../../src/entries { Entry, Status }
 import ./drawing { Drawing }
 import ./measures { MeasureList }
 
-pub view Tile(entry: Entry, largest: Int) {
+// A tray's specimens, drawn to one scale. `current` is the number of the one whose screen this is.
+pub view Tiles(entries: List<Entry>, current: Int? = none, ...ul) {
+  live largest = entries.map(entry => Int(entry.fossil.measures.size)).max() else 0
+
+  <ul class="tiles" ...>
+    for entry in entries {
+      <Tile entry={entry} largest={@largest} is_current={current == entry.number}/>
+    }
+  </ul>
+}
+
+view Tile(entry: Entry, largest: Int, is_current: Bool) {
   <li class="tile is-{entry.status.name}">
     <div class="tile-top">
-      <span class="catalog-number">"No. {entry.number}"</span>
+      <a
+        class="catalog-number"
+        href="/drawer/{entry.number}"
+        aria-current={if is_current { "page" }}
+      >
+        "No. {entry.number}"
+      </a>
       <StatusBadge status={entry.status}/>
     </div>
     <Drawing fossil={entry.fossil} largest={largest}/>

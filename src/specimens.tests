@@ -1,0 +1,111 @@
+import test_tabs { css }
+import server/scenarios { TestClient }
+import ../share/fossils { Fossil, Notes }
+import ./drawer { ammonite, list_all, verdicts }
+import ./main { play }
+import ./people { collector, invited }
+import ./samples { stocked }
+
+pub fn correct_to(person: TestClient, number: Int, fossil: Fossil) {
+  saved = person.send(Server.specimens.record(number)).listing.label
+  _ = person.send(Server.specimens.correct(number, Edit.of(saved, Label { ..saved, fossil })))
+}
+
+pub fn remove_now(person: TestClient, number: Int) {
+  seen = person.send(Server.specimens.record(number)).listing
+  person.send(Server.specimens.remove(Seen.of(seen)))
+}
+
+test "correcting or removing a keeper changes the verdicts of its tray" with scenarios {
+  play(() => {
+    mary = collector()
+    list_all(mary, [ammonite(40, 3, 3), ammonite(50, 3, 3), ammonite(30, 3, 3)])
+    correct_to(mary, 2, ammonite(35, 3, 3))
+    expect verdicts(mary) == ["1 keeper", "2 spare, outdone by 1", "3 spare, outdone by 1"]
+    correct_to(mary, 1, Fossil { ..ammonite(40, 3, 3), bed: "Gault" })
+    expect verdicts(mary) == ["1 keeper", "2 keeper", "3 spare, outdone by 2"]
+    remove_now(mary, 2)
+    expect verdicts(mary) == ["1 keeper", "3 keeper"]
+  })
+}
+
+test "a removed specimen's number isn't used again" with scenarios {
+  play(() => {
+    mary = collector()
+    list_all(mary, [ammonite(40, 3, 3)])
+    remove_now(mary, 1)
+    list_all(mary, [ammonite(40, 3, 3)])
+    expect verdicts(mary) == ["2 keeper"]
+  })
+}
+
+test "only whoever listed a specimen, or the collector, can change it" with scenarios {
+  play(() => {
+    (joe, liz) = (invited("joe", :family).0, invited("liz", :family).0)
+    list_all(joe, [ammonite(40, 3, 3)])
+    expect not liz.send(Server.specimens.record(1)).may_change
+    expect correct_to(liz, 1, ammonite(9, 1, 1)) fails e and e.kind is :forbidden
+    expect remove_now(liz, 1) fails e and e.kind is :forbidden
+    correct_to(joe, 1, ammonite(41, 3, 3))
+    remove_now(collector(), 1)
+  })
+}
+
+test "a specimen isn't removed from a screen that's out of date" with scenarios {
+  play(() => {
+    mary = stocked()
+    seen = mary.send(Server.specimens.record(2)).listing
+    correct_to(mary, 2, ammonite(520, 3, 4))
+    expect mary.send(Server.specimens.remove(Seen.of(seen))) fails e
+      and e.code == "changed_elsewhere"
+  })
+}
+
+// ## Through the page
+
+test "a specimen's screen has its measures, its notes and its verdict" with scenarios, test_tabs {
+  play(() => {
+    (_, joe) = (stocked(), invited("joe", :family).0)
+    notes = Notes { finder: "Gran", place: "Top drawer", story: "Under Black Ven" }
+    _ = joe.send(Server.drawer.add(Label { fossil: ammonite(80, 2, 4), notes }))
+    tab = joe.open_tab("/drawer")
+    tab.click("No. 21")
+    expect tab.is_visible("Blue Lias · listed by joe") and tab.is_visible("Outdone by No. 1")
+    expect tab.texts(css(".facts dd"))
+      == ["80 mm", "2 of 5 · About half", "4 of 5 · Crisp", "Gran", "Top drawer", "Under Black Ven"]
+    expect tab.texts(css(".lead")) == ["+4", "+2", "same"] and tab.count(css(".tile")) == 5
+
+    tab.click(css(".verdict a"))
+    expect tab.is_visible("Nothing outdoes it") and not tab.is_visible("Correct")
+  })
+}
+
+test "a specimen is corrected, and then removed after a question" with scenarios, test_tabs {
+  play(() => {
+    tab = stocked().open_tab("/drawer/2")
+    tab.click("Correct")
+    tab.type("Longest side, in mm", "85")
+    tab.type("Kept in", "The hall")
+    tab.click("Save")
+    expect tab.is_visible("Nothing outdoes it") and tab.is_visible("The hall")
+
+    tab.click("Remove")
+    tab.click("Cancel")
+    expect tab.address() == "/drawer/2"
+    tab.click("Remove")
+    tab.click("Remove it")
+    expect tab.address() == "/drawer" and tab.texts(css(".stats dd")) == ["19", "14", "5"]
+  })
+}
+
+test "two people's corrections don't overwrite each other unasked" with scenarios, test_tabs {
+  play(() => {
+    mary = stocked()
+    tab = mary.open_tab("/drawer/2/correct")
+    tab.type("Longest side, in mm", "53")
+    correct_to(mary, 2, ammonite(54, 3, 4))
+    tab.click("Save")
+    expect tab.has_text(css("body"), "while you were editing")
+    expect mary.send(Server.specimens.record(2)).entry.fossil.measures.size == 54
+  })
+}
