@@ -12,6 +12,7 @@ table refusal(action: Action) -> Str {
   :see_drawer    => "Only the family can look in the drawer."
   :list          => "Only the family can list specimens."
   :change_any    => "Only the collector, or whoever listed a specimen, can change it."
+  :pin           => "Only the collector can pin or unpin a specimen."
   :manage_people => "Only the collector can do that."
 }
 

@@ -1,9 +1,10 @@
 // A specimen as the family's screens show it, with its verdict.
 import ../share/fossils { Fossil, Measures }
 import ./ranking
-import ./state { Specimen }
+import ./state { Specimen, Standing }
 
-pub type Status = keeper | spare
+// A pinned specimen is a keeper too, whether or not it's outdone.
+pub type Status = keeper | pinned | spare
 
 // Another specimen from the same tray.
 pub data Rival { key number: Int, measures: Measures }
@@ -15,9 +16,15 @@ pub fn Entry.new(specimen: Specimen, tray: [Specimen]) -> Entry {
   Entry {
     number: specimen.number,
     fossil: specimen.fossil,
-    status: if outdone_by is none { :keeper } else { :spare },
+    status: status_of(specimen.standing, is_outdone: outdone_by is not none),
     outdone_by,
   }
+}
+
+table status_of(standing: Standing, is_outdone: Bool) -> Status {
+  :pinned | _     => :pinned
+  _       | true  => :spare
+  _       | false => :keeper
 }
 
 // Gives the keepers and then the spares, each with the largest first.

@@ -34,6 +34,19 @@ pub State is saved_state.Stored {
       changed_by_lister,
     )
 
+    decided_by_collector = specimens.all_changes(before.specimens, (_, old_row, new_row) => {
+      now = new_row else return true
+      now.standing == (old_row?.standing else :unpinned) or role is :collector
+    })
+
+    tx.guard_rule("only the collector pins", decided_by_collector)
+
+    pinned_stays = specimens.all_changes(before.specimens, (_, old_row, new_row) => {
+      old_row?.standing != :pinned or new_row is not none
+    })
+
+    tx.guard_rule("a pinned specimen is never removed", pinned_stays)
+
     notes_by_family = notes.all_changes(before.notes, (_, _, _) => role is :family | :collector)
     tx.guard_rule("only the family writes notes", notes_by_family)
   }

@@ -10,11 +10,13 @@ table role_of(person: Str) -> Role {
   else           => :waiting
 }
 
-// Joe has listed two ammonites, and No. 1 outdoes No. 2.
+// Joe has listed some ammonites. No. 1 outdoes the rest, and No. 3 is pinned.
 fn sample_state() -> State {
   var db = State {}
   _ = db.add_specimen(Label { fossil: ammonite(50, 4, 4) }, "joe")
   _ = db.add_specimen(Label { fossil: ammonite(40, 3, 3) }, "joe")
+  _ = db.add_specimen(Label { fossil: ammonite(30, 3, 3) }, "joe")
+  decide(edit db, 3, :pinned)
   db
 }
 
@@ -61,4 +63,18 @@ test "only the family writes notes" {
   written = Private(the_family, SavedNotes { notes: Notes { story: "A wet day" } })
   expect passes("joe", db => db.notes.put(1, written))
   expect not passes("bo", db => db.notes.put(1, written))
+}
+
+fn decide(edit db: State, number: Int, standing: Standing) {
+  _ = db.specimens.update(number, specimen => { specimen.standing = standing })
+}
+
+test "only the collector pins" {
+  person = each("mary", "joe", "bo")
+  expect passes(person, db => decide(edit db, 2, :pinned)) == (person == "mary")
+  expect passes(person, db => decide(edit db, 3, :unpinned)) == (person == "mary")
+}
+
+test "a pinned specimen is never removed" {
+  expect not passes("mary", db => db.specimens.remove(3))
 }

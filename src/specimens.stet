@@ -1,4 +1,4 @@
-// One specimen's own screen, where it's corrected or removed.
+// One specimen's own screen, where it's corrected, pinned or removed.
 import calls { Edit, Seen }
 import server/backend { User }
 import ../share/fossils { Label }
@@ -15,6 +15,7 @@ pub data Record {
   listed_by: Text,
   tray: List<Entry>,
   may_change: Bool,
+  may_pin: Bool,
 }
 
 export query record(user: User, db: State, number: Int) -> Record {
@@ -26,6 +27,7 @@ export query record(user: User, db: State, number: Int) -> Record {
     listed_by: account.name_of(db, specimen.listed_by),
     tray: entries.of_tray(tray),
     may_change: state.change_refusal(user, specimen) is none,
+    may_pin: state.is_allowed(user, :pin),
   }
 }
 
@@ -44,5 +46,14 @@ export mutation correct(user: User, edit db: State, number: Int, label: Edit<Lab
 export mutation remove(user: User, edit db: State, seen: Seen<Listing>) {
   specimen = db.specimen_to_change(user, seen.value.number)
   seen.check_unchanged(listing_of(db, user, specimen))
+  if specimen.standing is :pinned {
+    fail calls.invalid("It's pinned, so the collector has to unpin it first.")
+  }
+
   db.remove_specimen(specimen.number)
+}
+
+export mutation set_pinned(user: User, edit db: State, number: Int, is_pinned: Bool) {
+  state.permit(user, :pin)
+  db.set_standing(db.specimen(user, number), if is_pinned { :pinned } else { :unpinned })
 }

@@ -61,7 +61,31 @@ test "a specimen isn't removed from a screen that's out of date" with scenarios 
   })
 }
 
+test "a pinned specimen is never a spare, but still outdoes others" with scenarios {
+  play(() => {
+    mary = collector()
+    list_all(mary, [ammonite(50, 3, 3), ammonite(40, 3, 3), ammonite(30, 3, 3)])
+    for number in 1..=2 { mary.send(Server.specimens.set_pinned(number, true)) }
+    expect verdicts(mary) == ["1 pinned", "2 pinned, outdone by 1", "3 spare, outdone by 1"]
+    expect remove_now(mary, 2) fails e and e.message.contains("unpin it first")
+  })
+}
+
 // ## Through the page
+
+test "the collector pins and unpins, and the rest of the family can't" with scenarios, test_tabs {
+  play(() => {
+    (tab, joe) = (stocked().open_tab("/drawer/2"), invited("joe", :family).0)
+    expect not joe.open_tab("/drawer/2").is_visible("Pin No. 2")
+    expect joe.send(Server.specimens.set_pinned(2, true)) fails e and e.kind is :forbidden
+
+    tab.click("Pin No. 2")
+    expect tab.is_visible("It's a favorite, so it stays all the same.")
+    expect joe.open_tab("/drawer").texts(css(".stats dd")) == ["20", "15", "5"]
+    tab.click("Unpin No. 2")
+    expect tab.texts(css(".verdict .badge")) == ["Spare"]
+  })
+}
 
 test "a specimen's screen has its measures, its notes and its verdict" with scenarios, test_tabs {
   play(() => {

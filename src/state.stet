@@ -16,8 +16,11 @@ import ./ranking { TrayKey, tray_of }
 import ./roles
 import ./roles { Role }
 
+// What the collector has decided about a specimen.
+pub type Standing = unpinned | pinned
+
 // Whether a specimen is a spare isn't saved, but worked out from its tray each time.
-pub data Specimen { number: Int, fossil: Fossil, listed_by: Text }
+pub data Specimen { number: Int, fossil: Fossil, listed_by: Text, standing: Standing = :unpinned }
 
 pub data SpecimenIndexes { tray: store.Index<TrayKey> }
 
@@ -76,6 +79,10 @@ pub fn State.add_specimen(edit self, label: Label, listed_by: Str) -> Int {
 pub fn State.relabel(edit self, specimen: Specimen, label: Label) {
   @specimens.put(specimen.number, Specimen { ..specimen, fossil: label.fossil })
   @notes.put(specimen.number, Private(the_family, SavedNotes { notes: label.notes }))
+}
+
+pub fn State.set_standing(edit self, specimen: Specimen, take standing: Standing) {
+  @specimens.put(specimen.number, Specimen { ..specimen, standing })
 }
 
 pub fn State.remove_specimen(edit self, number: Int) {

@@ -9,6 +9,7 @@ import ../../src/specimens { Record }
 import ./layout { Shell }
 import ./parts/drawing { Drawing }
 import ./parts/measures { Comparison, grade_word }
+import ./parts/pin_button { PinButton }
 import ./parts/tile { StatusBadge, Tiles }
 
 view SpecimenScreen(number: Int) at "/drawer/{number}" in Shell {
@@ -60,6 +61,7 @@ view Buttons(record: Record) {
   }
 
   <div class="row">
+    if record.may_pin { <PinButton entry={record.entry}/> }
     if record.may_change {
       <a class="button" href="/drawer/{@number}/correct"><Icon name={icons.pencil}/>"Correct"</a>
       <button class="ghost" on.click={await remove()}><Icon name={icons.trash_2}/>"Remove"</button>
@@ -96,6 +98,9 @@ view Verdict(entry: Entry) {
   if entry.outdone_by is some(rival) {
     <h2>"Outdone by " <a href="/drawer/{rival.number}">"No. {rival.number}"</a></h2>
     <Comparison own={entry.fossil.measures} own_name="No. {entry.number}" rival={rival}/>
+    if entry.status is :pinned {
+      <p class="muted">"It's a favorite, so it stays all the same."</p>
+    }
   } else {
     <h2>"Nothing outdoes it"</h2>
     <p class="muted">

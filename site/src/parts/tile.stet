@@ -1,4 +1,5 @@
 // A specimen as it lies in its tray.
+import icons { Icon }
 import ../../../src/entries { Entry, Status }
 import ./drawing { Drawing }
 import ./measures { MeasureList }
@@ -34,6 +35,7 @@ view Tile(entry: Entry, largest: Int, is_current: Bool) {
 pub view StatusBadge(status: Status) {
   match status {
     :keeper => <span class="badge success">"Keeper"</span>
+    :pinned => <span class="badge primary"><Icon name={icons.pin}/>"Pinned"</span>
     :spare => <span class="badge warning">"Spare"</span>
   }
 }
