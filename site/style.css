@@ -36,3 +36,10 @@ fieldset[name=code] { display: contents }
 .search { width: 100% }
 @media (min-width: 50rem) { .search { max-width: 20rem } }
 .catalog-number { font-family: var(--font-heading); font-weight: 600; white-space: nowrap }
+
+.cards { display: grid; grid-template-columns: repeat(auto-fill, minmax(min(100%, 14rem), 1fr)); gap: 1rem }
+.cards.wide-cards { grid-template-columns: repeat(auto-fill, minmax(min(100%, 22rem), 1fr)) }
+.cards > .card { align-content: start; padding: 0.9rem }
+.card hgroup { margin: 0; overflow-wrap: anywhere }
+.card hgroup p { margin: 0; font-size: 0.85rem }
+.card-top { display: flex; align-items: start; justify-content: space-between; gap: 0.5rem }

@@ -3,12 +3,15 @@
 part of state
 
 table may(role: Role, action: Action) -> Bool {
+  :friend    | :browse              => true
+  _          | :browse              => false
   :collector | _                    => true
   :family    | :see_drawer or :list => true
   _          | _                    => false
 }
 
 table refusal(action: Action) -> Str {
+  :browse        => "That page is for friends from the club."
   :see_drawer    => "Only the family can look in the drawer."
   :list          => "Only the family can list specimens."
   :change_any    => "Only the collector, or whoever listed a specimen, can change it."
@@ -68,4 +71,15 @@ pub fn State.specimen_to_change(self, user: User, number: Int) -> Specimen {
   specimen = @specimen(user, number)
   if change_refusal(user, specimen) is some(reason) { fail calls.forbidden(reason) }
   specimen
+}
+
+// ## What a friend sees
+
+pub fn State.spares_on_offer(self, user: User) -> List<Specimen> {
+  claim if succeeds {
+    every specimen in result { @is_spare(specimen) }
+  }
+
+  permit(user, :browse)
+  @specimens.all().values().filter(specimen => @is_spare(specimen))
 }

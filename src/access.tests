@@ -1,8 +1,9 @@
 import server/access_test { Customer }
-import server/scenarios { anonymous }
+import server/scenarios { Reply, TestClient, anonymous }
 import server/two_worlds
+import ../share/fossils { LongNote }
 import ./account { joined }
-import ./drawer { ammonite, listing }
+import ./drawer { ammonite, list_all, listing }
 import ./main { play }
 import ./people { collector, invited }
 
@@ -13,6 +14,7 @@ test "each route keeps people apart" with scenarios {
   access_test.run(play, set_up_people, [
     :shared("/_calls/account/join"),
     :shared("/_calls/reset/*"),
+    :shared_reply("/_calls/offers/list"),
   ])
 }
 
@@ -31,6 +33,25 @@ test "only a collector can tell what someone's email address is" with scenarios 
   })
 }
 
+test "a friend can't tell anything about a keeper, or what's in a spare's notes" with scenarios {
+  set_time_limit(5m)
+  two_worlds.run(play, worlds => {
+    (mary, (bo, _)) = (collector(), invited("bo", :friend))
+    list_all(mary, [ammonite(40, 3, 3)])
+    _ = worlds.secretly_either(
+      owner: mary,
+      outsiders: [bo, joined("mal"), anonymous()],
+      () => list_secrets(mary, story: "Under Black Ven", keeper: ammonite(50, 4, 4)),
+      () => list_secrets(mary, story: "By the Cobb", keeper: ammonite(900, 5, 3)),
+    )
+  })
+}
+
+fn list_secrets(mary: TestClient, story: LongNote, keeper: Fossil) -> Reply {
+  _ = mary.send(Server.drawer.add(Label { fossil: ammonite(30, 2, 2), notes: Notes { story } }))
+  mary.post_call(listing(keeper))
+}
+
 // What a role may use comes after `except`, so that a route that's added later is refused too.
 const refused_while_waiting = """
   /_calls/* except /_calls/account/* /_calls/reset/* /_calls/session /_calls/sign_out
@@ -42,7 +63,7 @@ fn set_up_people(name: Str) -> Customer {
   expect signed_out.post("/_calls/sign_out", "").status() == 204
   ((friend, _), (relative, _)) = (invited(name, :friend), invited("kin-{name}", :family))
   (leaver, leaver_id) = invited("left-{name}", :collector)
-  _ = relative.send(listing(ammonite(40, 3, 3)))
+  list_all(relative, [ammonite(50, 4, 4), ammonite(40, 3, 3), ammonite(30, 3, 3)])
   Customer {
     people: [friend],
     staff: [copy mary, copy relative],

@@ -127,8 +127,8 @@ test "the form says what a find would be before it's listed" with scenarios, tes
   play(() => {
     tab = stocked().open_tab("/drawer/add")
     fill_in(tab, "70", "4, Chipped", "2, Faint")
-    expect tab.is_visible("This would be a spare") and tab.is_visible("No. 1 outdoes it.")
-    expect tab.texts(css(".lead")) == ["+14", "same", "+2"]
+    expect tab.is_visible("This would be a spare") and tab.is_visible("Outdone by No. 1")
+    expect tab.texts(css(".keeper-side dt")) == ["Size +14", "Complete", "Detail +2"]
 
     fill_in(tab, "84", "4, Chipped", "4, Crisp")
     expect tab.is_visible("This would be a keeper")

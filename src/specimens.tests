@@ -97,9 +97,10 @@ test "a specimen's screen has its measures, its notes and its verdict" with scen
     expect tab.is_visible("Blue Lias · listed by joe") and tab.is_visible("Outdone by No. 1")
     expect tab.texts(css(".facts dd"))
       == ["80 mm", "2 of 5 · About half", "4 of 5 · Crisp", "Gran", "Top drawer", "Under Black Ven"]
-    expect tab.texts(css(".lead")) == ["+4", "+2", "same"] and tab.count(css(".tile")) == 5
+    expect tab.texts(css(".keeper-side dt")) == ["Size +4", "Complete +2", "Detail"]
+    expect tab.count(css(".tile")) == 5
 
-    tab.click(css(".verdict a"))
+    tab.click(css(".keeper-side a"))
     expect tab.is_visible("Nothing outdoes it") and not tab.is_visible("Correct")
   })
 }

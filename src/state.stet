@@ -12,7 +12,7 @@ import server/saved_state
 import server/store
 import ../share/actions { Action, UserName }
 import ../share/fossils { Fossil, Label, Notes }
-import ./ranking { TrayKey, tray_of }
+import ./ranking { TrayKey, outdoes, tray_of }
 import ./roles
 import ./roles { Role }
 
@@ -59,6 +59,21 @@ pub const store_options: saved_state.Options = saved_state.Options {
 
 fn State.tray(self, key: TrayKey) -> List<Specimen> {
   @specimens.all_with_key(it => it.tray, key).values()
+}
+
+// Whether a specimen of the same kind and bed outdoes this fossil.
+fn State.is_outdone(self, fossil: Fossil) -> Bool {
+  claim result == any number: Int {
+    @specimens.row(number) is some(other)
+      and tray_of(other.fossil) == tray_of(fossil)
+      and outdoes(other.fossil.measures, fossil.measures)
+  }
+
+  @tray(tray_of(fossil)).any(other => outdoes(other.fossil.measures, fossil.measures))
+}
+
+fn State.is_spare(self, specimen: Specimen) -> Bool {
+  specimen.standing is :unpinned and @is_outdone(specimen.fossil)
 }
 
 // ## Changing rows

@@ -6,7 +6,7 @@ import ../../src/drawer
 import ./layout { Shell }
 import ./parts/drawing { Drawing, Sketch }
 import ./parts/label_fields { LabelFields }
-import ./parts/measures { Comparison }
+import ./parts/pairing { Pairing }
 
 view AddScreen() at "/drawer/add" in Shell {
   // This query is refused for anyone outside the family, who then isn't shown the form.
@@ -56,15 +56,13 @@ view AddScreen() at "/drawer/add" in Shell {
 view Forecast(fossil: Fossil) {
   live answer = Server.drawer.forecast(fossil)
 
-  <Drawing fossil={fossil}/>
-
   forecast = @answer else return
 
   if forecast.outdone_by is some(rival) {
     <h2>"This would be a spare"</h2>
-    <p>"No. {rival.number} outdoes it."</p>
-    <Comparison own={fossil.measures} own_name="This one" rival={rival}/>
+    <Pairing fossil={fossil} number={none} rival={rival}/>
   } else {
+    <Drawing fossil={fossil}/>
     <h2>"This would be a keeper"</h2>
     if forecast.is_first {
       <p>"It's your first of this kind from this bed."</p>

@@ -5,12 +5,14 @@ import site
 import ./layout { Empty, Layout }
 import ./account_screen
 import ./add_screen
+import ./browse_screen
 import ./correct_screen
 import ./drawer_screen
 import ./home_screen
 import ./people_screen
 import ./reset_screens
 import ./sign_in { Welcome }
+import ./spares_screen
 import ./specimen_screen
 
 const config = site.Config {}

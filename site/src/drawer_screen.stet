@@ -26,7 +26,7 @@ view DrawerScreen(edit search: Text = "") at "/drawer" in Shell {
 
   <div class="summary">
     <Totals trays={@trays}/>
-    <SearchBox label="Find a kind or a bed" search={edit @search}/>
+    <SearchBox search={edit @search}/>
   </div>
   if @found.is_empty() { <p class="empty">"No tray matches “{@search}”."</p> }
   <Paged items={@found} key={@search}>

@@ -10,6 +10,7 @@ view HomeScreen() at "/" in Shell {
     restart on @me
 
     if @me.may(:see_drawer) { router.replace("/drawer") }
+    if @me.may(:browse) { router.replace("/browse") }
   }
 
   if @me.allowed.is_empty() {

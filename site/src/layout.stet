@@ -35,7 +35,9 @@ pub view Shell(children: view()) in Layout {
       <nav>
         if @me.may(:see_drawer) {
           <NavLink to="drawer" icon={icons.layout_grid} label="Drawer"/>
+          <NavLink to="spares" icon={icons.gift} label="Spares"/>
         }
+        if @me.may(:browse) { <NavLink to="browse" icon={icons.gift} label="Spares"/> }
         if @me.may(:manage_people) { <NavLink to="people" icon={icons.users} label="People"/> }
       </nav>
       <a class="own-account" href="/account" aria-label="Your account">

@@ -2,4 +2,4 @@
 .facts { display: grid; flex: 1 1 16rem; grid-template-columns: auto 1fr; gap: 0.5rem 1.5rem; margin: 0 }
 .facts dt { color: var(--muted-foreground); font-weight: normal }
 .facts dd { margin: 0; white-space: pre-line; overflow-wrap: anywhere }
-.verdict { align-content: start; background: var(--tray) }
+.verdict { align-content: start }

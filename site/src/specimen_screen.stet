@@ -8,7 +8,8 @@ import ../../src/entries { Entry }
 import ../../src/specimens { Record }
 import ./layout { Shell }
 import ./parts/drawing { Drawing }
-import ./parts/measures { Comparison, grade_word }
+import ./parts/measures { grade_word }
+import ./parts/pairing { Pairing }
 import ./parts/pin_button { PinButton }
 import ./parts/tile { StatusBadge, Tiles }
 
@@ -96,8 +97,7 @@ view Fact(name: Str, value: Str) {
 view Verdict(entry: Entry) {
   <div><StatusBadge status={entry.status}/></div>
   if entry.outdone_by is some(rival) {
-    <h2>"Outdone by " <a href="/drawer/{rival.number}">"No. {rival.number}"</a></h2>
-    <Comparison own={entry.fossil.measures} own_name="No. {entry.number}" rival={rival}/>
+    <Pairing fossil={entry.fossil} number={entry.number} rival={rival}/>
     if entry.status is :pinned {
       <p class="muted">"It's a favorite, so it stays all the same."</p>
     }

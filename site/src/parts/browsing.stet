@@ -1,6 +1,7 @@
 // Searching a long list, and showing it a page at a time.
 import text_search
 import extra/data_table/pagination { Pagination }
+import ../../../share/fossils { Fossil }
 
 const page_size = 24
 
@@ -9,7 +10,13 @@ pub fn matches(text: Str, search: Str) -> Bool {
   search.words().all(word => text_search.contains(text, word))
 }
 
-pub view SearchBox(label: Str, edit search: Text) {
+pub fn fossil_matches(fossil: Fossil, search: Str) -> Bool {
+  matches("{fossil.kind} {fossil.bed}", search)
+}
+
+pub view SearchBox(edit search: Text) {
+  label = "Find a kind or a bed"
+
   <input class="search" type="search" aria-label={label} placeholder={label} value={edit @search}/>
 }
 

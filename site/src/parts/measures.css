@@ -5,5 +5,3 @@
 .pips { position: relative; display: inline-flex; gap: 2px; vertical-align: middle }
 .pips i { width: 0.55rem; height: 0.55rem; border: 1px solid var(--primary-text); border-radius: 50%; opacity: 0.45 }
 .pips .filled { background: var(--primary-text); opacity: 1; print-color-adjust: exact }
-
-.comparison { display: grid; grid-template-columns: repeat(4, auto); align-items: center; justify-content: start; gap: 0.25rem 1.1rem; font-size: 0.85rem; text-align: start; white-space: nowrap; font-variant-numeric: tabular-nums }

@@ -1,6 +1,5 @@
 // The ways that a fossil's three measures are shown.
 import ../../../share/fossils { Grade, Measures }
-import ../../../src/entries { Rival }
 
 pub type Scale = completeness | detail
 
@@ -22,15 +21,22 @@ pub table grade_word(scale: Scale, grade: Int) -> Str {
   :detail       | _ => "Pristine"
 }
 
-pub view MeasureList(measures: Measures) {
+// With `ahead_of`, each measure that's better than that fossil's says by how much.
+pub view MeasureList(measures: Measures, ahead_of: Measures? = none) {
+  live other = ahead_of else measures
+
   <dl class="measures">
-    <dt>"Size"</dt>
+    <dt>"Size" <Gain by={Int(measures.size) - @other.size}/></dt>
     <dd>"{measures.size} mm"</dd>
-    <dt>"Complete"</dt>
+    <dt>"Complete" <Gain by={Int(measures.completeness) - @other.completeness}/></dt>
     <dd><Pips scale={:completeness} grade={measures.completeness}/></dd>
-    <dt>"Detail"</dt>
+    <dt>"Detail" <Gain by={Int(measures.detail) - @other.detail}/></dt>
     <dd><Pips scale={:detail} grade={measures.detail}/></dd>
   </dl>
+}
+
+view Gain(by: Int) {
+  if by > 0 { " " <b class="lead success">"+{by}"</b> }
 }
 
 pub view Pips(scale: Scale, grade: Grade) {
@@ -38,35 +44,4 @@ pub view Pips(scale: Scale, grade: Grade) {
     for pip in 1..=5 { <i class.filled={pip <= grade}></i> }
     <span class="sr-only">"{grade} of 5"</span>
   </span>
-}
-
-// Sets a fossil's measures against those of the one that outdoes it, and says by how much.
-pub view Comparison(own: Measures, own_name: Str, rival: Rival) {
-  live other = rival.measures
-
-  <div class="comparison">
-    <span></span>
-    <b>{own_name}</b>
-    <b>"No. {rival.number}"</b>
-    <span></span>
-
-    <span class="muted">"Size"</span>
-    <span>"{own.size} mm"</span>
-    <span>"{@other.size} mm"</span>
-    <Lead by={Int(@other.size) - own.size}/>
-
-    <span class="muted">"Complete"</span>
-    <Pips scale={:completeness} grade={own.completeness}/>
-    <Pips scale={:completeness} grade={@other.completeness}/>
-    <Lead by={Int(@other.completeness) - own.completeness}/>
-
-    <span class="muted">"Detail"</span>
-    <Pips scale={:detail} grade={own.detail}/>
-    <Pips scale={:detail} grade={@other.detail}/>
-    <Lead by={Int(@other.detail) - own.detail}/>
-  </div>
-}
-
-view Lead(by: Int) {
-  if by == 0 { <span class="lead muted">"same"</span> } else { <b class="lead success">"+{by}"</b> }
 }
