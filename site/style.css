@@ -43,3 +43,7 @@ fieldset[name=code] { display: contents }
 .card hgroup { margin: 0; overflow-wrap: anywhere }
 .card hgroup p { margin: 0; font-size: 0.85rem }
 .card-top { display: flex; align-items: start; justify-content: space-between; gap: 0.5rem }
+.card-top > .grow { flex: 1; margin-inline-start: 0.25rem }
+.card-foot { display: flex; align-items: center; justify-content: space-between; gap: 0.75rem; margin-top: auto }
+.card-foot > button, .card-top > .badge { flex: none }
+.message { padding-inline-start: 0.6rem; border-inline-start: 2px solid var(--tray-edge); font-style: italic; white-space: pre-line; overflow-wrap: anywhere }

@@ -83,3 +83,30 @@ pub fn State.spares_on_offer(self, user: User) -> List<Specimen> {
   permit(user, :browse)
   @specimens.all().values().filter(specimen => @is_spare(specimen))
 }
+
+// A keeper gets the same refusal as a number that was never used.
+pub fn State.spare_on_offer(self, user: User, number: Int) -> Specimen {
+  claim if succeeds { @is_spare(result) }
+
+  permit(user, :browse)
+  if @specimens.get(number) is some(specimen) and @is_spare(specimen) { return specimen }
+  fail calls.not_found("That one isn't on offer any more.")
+}
+
+// A friend's own request, with as much as they may know of the specimen.
+pub data OwnAsk { number: Int, ask: Ask, fossil: Fossil, progress: Progress }
+
+pub fn State.own_ask(self, user: User, number: Int) -> OwnAsk? {
+  permit(user, :browse)
+  ask = try @asks.get((number, user.id))
+  if @specimens.get(number) is some(specimen) and @is_spare(specimen) {
+    return OwnAsk { number, ask, fossil: specimen.fossil, progress: :waiting }
+  }
+
+  OwnAsk { number, fossil: ask.fossil, ask, progress: :unavailable }
+}
+
+pub fn State.own_asks(self, user: User) -> List<OwnAsk> {
+  permit(user, :browse)
+  @asks.all_with_key(it => it.friend, user.id).keys().filter_map(key => @own_ask(user, key.0))
+}

@@ -5,6 +5,7 @@ import ../share/fossils { LongNote }
 import ./account { joined }
 import ./drawer { ammonite, list_all, listing }
 import ./main { play }
+import ./offers { ask_for }
 import ./people { collector, invited }
 
 // This fails if a friend can see or change what's another's, or anyone can use what's above their
@@ -15,6 +16,7 @@ test "each route keeps people apart" with scenarios {
     :shared("/_calls/account/join"),
     :shared("/_calls/reset/*"),
     :shared_reply("/_calls/offers/list"),
+    :shared_input("/_calls/offers/ask", "number"),
   ])
 }
 
@@ -64,6 +66,11 @@ fn set_up_people(name: Str) -> Customer {
   ((friend, _), (relative, _)) = (invited(name, :friend), invited("kin-{name}", :family))
   (leaver, leaver_id) = invited("left-{name}", :collector)
   list_all(relative, [ammonite(50, 4, 4), ammonite(40, 3, 3), ammonite(30, 3, 3)])
+  ask_for(
+    friend,
+    friend.send(Server.offers.list())[0].offer.number,
+    Message.of("From {name}") else never,
+  )
   Customer {
     people: [friend],
     staff: [copy mary, copy relative],

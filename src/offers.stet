@@ -1,15 +1,57 @@
-// What a club friend sees: the spares that are on offer.
-import server/backend { User }
+// What a club friend does: browsing the spares, asking for one, and following their requests.
+import calls { Seen }
+import server/backend { Now, User }
 import ../share/fossils { Fossil }
-import ./state { Specimen, State }
+import ../share/progress { Progress }
+import ./state { Ask, Message, OwnAsk, Specimen, State }
 
-pub data Offer { key number: Int, fossil: Fossil }
+pub data Offer { number: Int, fossil: Fossil }
+pub data ListedOffer { offer: Offer, is_asked_for: Bool }
 
 fn Offer.new(specimen: Specimen) -> Offer {
   Offer { number: specimen.number, fossil: specimen.fossil }
 }
 
 // Gives the newest first.
-export query list(user: User, db: State) -> List<Offer> {
-  db.spares_on_offer(user).reversed().map(specimen => Offer(specimen))
+export query list(user: User, db: State) -> List<ListedOffer> {
+  db.spares_on_offer(user).reversed().map(specimen => ListedOffer {
+    offer: Offer(specimen),
+    is_asked_for: db.own_ask(user, specimen.number) is not none,
+  })
+}
+
+export mutation ask(user: User, now: Now, edit db: State, seen: Seen<Offer>, message: Message) {
+  // This refuses a keeper before anything is compared, so a guess at its measures learns nothing.
+  specimen = db.spare_on_offer(user, seen.value.number)
+  seen.check_unchanged(Offer(specimen))
+  if db.own_ask(user, specimen.number) is not none {
+    fail calls.invalid("You've already asked for this one.")
+  }
+
+  db.put_ask(specimen.number, user.id, Ask { fossil: specimen.fossil, message, asked_at: now })
+}
+
+pub data MyRequest {
+  key number: Int,
+  fossil: Fossil,
+  message: Text,
+  asked_at: Moment,
+  progress: Progress,
+}
+
+fn MyRequest.new(own: OwnAsk) -> MyRequest {
+  OwnAsk { number, ask, fossil, progress } = own
+  MyRequest { number, fossil, message: ask.message, asked_at: ask.asked_at, progress }
+}
+
+// Gives the newest first.
+export query my_requests(user: User, db: State) -> List<MyRequest> {
+  db.own_asks(user).map(own => MyRequest(own)).sorted_by(request => request.asked_at).reversed()
+}
+
+export mutation withdraw(user: User, edit db: State, seen: Seen<MyRequest>) {
+  own = db.own_ask(user, seen.value.number)
+    else fail calls.not_found("You have no request for that one.")
+  seen.check_unchanged(MyRequest(own))
+  db.remove_ask(own.number, user.id)
 }

@@ -5,10 +5,65 @@ import ./drawer { ammonite, listing }
 import ./main { play }
 import ./people { collector, invited }
 import ./samples { stocked }
-import ./specimens { remove_now }
+import ./specimens { correct_to, remove_now }
 
 pub fn on_offer(friend: TestClient) -> List<Int> {
-  friend.send(Server.offers.list()).map(offer => offer.number).sorted()
+  friend.send(Server.offers.list()).map(listed => listed.offer.number).sorted()
+}
+
+pub fn offer_of(friend: TestClient, number: Int) -> Offer {
+  found = friend.send(Server.offers.list()).first_where(listed => listed.offer.number == number)
+  copy (found else panic("it isn't on offer")).offer
+}
+
+pub fn ask_for(friend: TestClient, number: Int, message: Message = "") {
+  friend.send(Server.offers.ask(Seen.of(offer_of(friend, number)), message))
+}
+
+// Gives what has become of each of their requests, in order of catalog number.
+pub fn progress_of(friend: TestClient) -> List<Progress> {
+  friend.send(Server.offers.my_requests()).sorted_by(it => it.number).map(it => it.progress)
+}
+
+test "asking for a keeper, a favorite or an unused number gets the same answer" with scenarios {
+  play(() => {
+    (mary, bo) = (stocked(), invited("bo", :friend).0)
+    mary.send(Server.specimens.set_pinned(2, true))
+    for guess in [
+      Offer { number: 1, fossil: ammonite(84, 4, 4) },
+      Offer { number: 1, fossil: ammonite(85, 4, 4) },
+      Offer { number: 2, fossil: ammonite(52, 3, 4) },
+      Offer { number: 99, fossil: ammonite(84, 4, 4) },
+    ] {
+      expect bo.send(Server.offers.ask(Seen.of(guess), "")) fails e
+        and e.message == "That one isn't on offer any more."
+    }
+  })
+}
+
+test "only a friend asks, once, and for a spare as it is now" with scenarios {
+  play(() => {
+    (mary, bo) = (stocked(), invited("bo", :friend).0)
+    asking = Server.offers.ask(Seen.of(offer_of(bo, 2)), "")
+    expect invited("joe", :family).0.send(asking) fails e and e.kind is :forbidden
+    correct_to(mary, 2, ammonite(5, 1, 1))
+    expect bo.send(asking) fails e and e.code == "changed_elsewhere"
+    ask_for(bo, 2)
+    expect ask_for(bo, 2) fails e and e.message == "You've already asked for this one."
+  })
+}
+
+test "a request shows nothing new once its specimen is a keeper, and revives after" with scenarios {
+  play(() => {
+    (mary, bo) = (stocked(), invited("bo", :friend).0)
+    ask_for(bo, 2)
+    correct_to(mary, 2, ammonite(520, 3, 4))
+    expect progress_of(bo) == [:unavailable]
+    expect bo.send(Server.offers.my_requests())[0].fossil == ammonite(52, 3, 4)
+    correct_to(mary, 2, ammonite(53, 3, 4))
+    expect progress_of(bo) == [:waiting]
+    expect bo.send(Server.offers.my_requests())[0].fossil == ammonite(53, 3, 4)
+  })
 }
 
 // Few values, so that ties and shared trays are common.
@@ -92,5 +147,38 @@ test "the family sees each spare beside its keeper, until it's pinned" with scen
     expect tab.texts(css(".lead")) == ["+26"]
     tab.click("Pin No. 7")
     expect tab.is_visible("5 spares") and on_offer(invited("bo", :friend).0) == [2, 4, 9, 11, 14]
+  })
+}
+
+test "a friend asks for a spare, finds it in their requests, and withdraws"
+    with scenarios, test_tabs {
+  play(() => {
+    (_, tab, cy) = (stocked(), invited("bo", :friend).0.open_tab("/"), invited("cy", :friend).0)
+    ask_for(cy, 2)
+    tab.click("Ask for No. 7")
+    tab.type("Message, if you like", "For my class")
+    tab.click("Send request")
+    expect tab.count(css(".offer a")) == 1 and tab.is_visible("Ask for No. 2")
+
+    tab.click("You've asked")
+    expect tab.texts(css(".card h2")) == ["Belemnite"]
+      and tab.texts(css(".card .badge")) == ["Asked"]
+    expect tab.is_visible("Charmouth Mudstone · 70 mm · No. 7") and tab.is_visible("For my class")
+    tab.click("Withdraw No. 7")
+    expect tab.is_visible("You haven't asked for anything") and progress_of(cy) == [:waiting]
+  })
+}
+
+test "a friend is told if a spare is pinned while their request is on its way"
+    with scenarios, test_tabs {
+  play(() => {
+    (mary, bo) = (stocked(), invited("bo", :friend).0)
+    tab = bo.open_tab("/")
+    tab.click("Ask for No. 7")
+    tab.set_network(:late_request(2s))
+    tab.click("Send request")
+    mary.send(Server.specimens.set_pinned(7, true))
+    expect becomes_true(10s, () => tab.has_text(css("body"), "That one isn't on offer any more."))
+    expect progress_of(bo).is_empty()
   })
 }

@@ -9,7 +9,7 @@ pub State is saved_state.Stored {
 
   fn rules(before: State, after: State, edit tx: saved_state.Tx) {
     // A new table won't compile until it's listed here.
-    State { names, specimens, notes, last_number: _ } = after
+    State { names, specimens, notes, asks, last_number: _ } = after
     role = roles.with_rank(tx.role)
 
     only_own_name = names.all_changes(before.names, (id, _, _) => id == tx.user_id)
@@ -49,5 +49,16 @@ pub State is saved_state.Stored {
 
     notes_by_family = notes.all_changes(before.notes, (_, _, _) => role is :family | :collector)
     tx.guard_rule("only the family writes notes", notes_by_family)
+
+    own_asks = asks.all_changes(before.asks, (key, _, _) => key.1 == tx.user_id and role is :friend)
+    tx.guard_rule("only a friend asks, and only in their own name", own_asks)
+
+    asked_for_spares = asks.all_changes(before.asks, (key, old_ask, new_ask) => {
+      old_ask is not none
+        or new_ask is none
+        or (before.specimens.get(key.0) is some(specimen) and before.is_spare(specimen))
+    })
+
+    tx.guard_rule("only a spare is asked for", asked_for_spares)
   }
 }

@@ -10,13 +10,15 @@ table role_of(person: Str) -> Role {
   else           => :waiting
 }
 
-// Joe has listed some ammonites. No. 1 outdoes the rest, and No. 3 is pinned.
+// Joe has listed some ammonites. No. 1 outdoes the rest, Bo has asked for No. 2, and No. 3 is
+// pinned.
 fn sample_state() -> State {
   var db = State {}
   _ = db.add_specimen(Label { fossil: ammonite(50, 4, 4) }, "joe")
   _ = db.add_specimen(Label { fossil: ammonite(40, 3, 3) }, "joe")
   _ = db.add_specimen(Label { fossil: ammonite(30, 3, 3) }, "joe")
   decide(edit db, 3, :pinned)
+  force_ask(edit db, 2, "bo")
   db
 }
 
@@ -77,4 +79,23 @@ test "only the collector pins" {
 
 test "a pinned specimen is never removed" {
   expect not passes("mary", db => db.specimens.remove(3))
+}
+
+fn force_ask(edit db: State, number: Int, friend_id: Str) {
+  db.asks.put((number, friend_id), Ask {
+    fossil: ammonite(40, 3, 3),
+    message: "",
+    asked_at: Moment.epoch(),
+  })
+}
+
+test "only a friend asks, and only in their own name" {
+  expect passes("cy", db => force_ask(edit db, 2, "cy"))
+  expect not passes(each("bo", "mary"), db => force_ask(edit db, 2, "cy"))
+  expect not passes("mal", db => force_ask(edit db, 2, "mal"))
+  expect not passes("cy", db => db.asks.remove((2, "bo")))
+}
+
+test "only a spare is asked for" {
+  expect not passes("cy", db => force_ask(edit db, each(1, 3, 99), "cy"))
 }

@@ -12,6 +12,7 @@ import server/saved_state
 import server/store
 import ../share/actions { Action, UserName }
 import ../share/fossils { Fossil, Label, Notes }
+import ../share/progress { Progress }
 import ./ranking { TrayKey, outdoes, tray_of }
 import ./roles
 import ./roles { Role }
@@ -28,6 +29,21 @@ pub SpecimenIndexes is store.Indexes<Int, Specimen> {
   fn add_keys(edit self, _number: Int, specimen: Specimen) { @tray.add(tray_of(specimen.fossil)) }
 }
 
+pub type Message = Text where it.char_count() <= 300, "Keep the message to 300 characters."
+
+// A friend's request for a spare. It keeps the fossil as it was offered, to show them if it stops
+// being a spare.
+pub data Ask { fossil: Fossil, message: Message, asked_at: Moment }
+
+// A catalog number, and a friend's user id.
+pub type AskKey = (Int, Text)
+
+pub data AskIndexes { friend: store.Index<Text> }
+
+pub AskIndexes is store.Indexes<AskKey, Ask> {
+  fn add_keys(edit self, key: AskKey, _ask: Ask) { @friend.add(key.1) }
+}
+
 // A row can't be sent to a page, so anything that's added to this one stays on the server.
 data SavedNotes { notes: Notes }
 
@@ -38,6 +54,7 @@ pub type State {
   // By catalog number.
   specimens: store.Table<Int, Specimen, store.InMemory, SpecimenIndexes> = store.Table(),
   notes: store.Table<Int, Private<SavedNotes>> = store.Table(),  // by catalog number
+  asks: store.Table<AskKey, Ask, store.InMemory, AskIndexes> = store.Table(),
   last_number: Int = 0,
 }
 
@@ -100,7 +117,17 @@ pub fn State.set_standing(edit self, specimen: Specimen, take standing: Standing
   @specimens.put(specimen.number, Specimen { ..specimen, standing })
 }
 
+// Requests for it stay, as they would if it had become a keeper, so no friend can tell which it
+// was.
 pub fn State.remove_specimen(edit self, number: Int) {
   @specimens.remove(number)
   @notes.remove(number)
+}
+
+pub fn State.put_ask(edit self, number: Int, friend_id: Str, take ask: Ask) {
+  @asks.put((number, friend_id), ask)
+}
+
+pub fn State.remove_ask(edit self, number: Int, friend_id: Str) {
+  @asks.remove((number, friend_id))
 }

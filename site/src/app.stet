@@ -9,6 +9,7 @@ import ./browse_screen
 import ./correct_screen
 import ./drawer_screen
 import ./home_screen
+import ./my_requests_screen
 import ./people_screen
 import ./reset_screens
 import ./sign_in { Welcome }

@@ -37,7 +37,10 @@ pub view Shell(children: view()) in Layout {
           <NavLink to="drawer" icon={icons.layout_grid} label="Drawer"/>
           <NavLink to="spares" icon={icons.gift} label="Spares"/>
         }
-        if @me.may(:browse) { <NavLink to="browse" icon={icons.gift} label="Spares"/> }
+        if @me.may(:browse) {
+          <NavLink to="browse" icon={icons.gift} label="Spares"/>
+          <NavLink to="my-requests" icon={icons.inbox} label="My requests"/>
+        }
         if @me.may(:manage_people) { <NavLink to="people" icon={icons.users} label="People"/> }
       </nav>
       <a class="own-account" href="/account" aria-label="Your account">

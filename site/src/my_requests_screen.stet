@@ -1,0 +1,52 @@
+// A club friend's own requests, and what has become of each.
+import calls
+import widgets/relative_time { RelativeTime }
+import ../../src/offers { MyRequest }
+import ./layout { Empty, Shell }
+import ./parts/drawing { Drawing }
+
+view MyRequestsScreen() at "/my-requests" in Shell {
+  live requests = await Server.offers.my_requests()
+
+  <title>"My requests"</title>
+  <h1>"My requests"</h1>
+  if @requests.is_empty() {
+    <Empty title="You haven't asked for anything">
+      <a class="button" href="/browse">"Browse the spares"</a>
+    </Empty>
+  }
+  <div class="cards wide-cards">
+    for request in @requests { <RequestCard request={request}/> }
+  </div>
+}
+
+view RequestCard(request: MyRequest) {
+  live decision = calls.deciding_on(request)
+  live progress = request.progress
+  live fossil = request.fossil
+
+  <article class="card stack">
+    <div class="card-top">
+      <Drawing fossil={@fossil}/>
+      <hgroup class="grow">
+        <h2>{@fossil.kind}</h2>
+        <p>"{@fossil.bed} · {@fossil.measures.size} mm · No. {request.number}"</p>
+        <p>"Asked " <RelativeTime at={request.asked_at} is_past={true}/></p>
+      </hgroup>
+      <span class="badge {@progress.tone}">{@progress.badge}</span>
+    </div>
+    if not request.message.is_blank() { <p class="message">{request.message}</p> }
+    <div class="card-foot">
+      <p>{@progress.explanation}</p>
+      if @progress.button is some(verb) {
+        <button
+          class="small"
+          aria-label="{verb} No. {request.number}"
+          on.click={await Server.offers.withdraw(@decision.seen)}
+        >
+          {verb}
+        </button>
+      }
+    </div>
+  </article>
+}
