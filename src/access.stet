@@ -16,6 +16,7 @@ table refusal(action: Action) -> Str {
   :list          => "Only the family can list specimens."
   :change_any    => "Only the collector, or whoever listed a specimen, can change it."
   :pin           => "Only the collector can pin or unpin a specimen."
+  :give          => "Only the collector decides who gets a spare."
   :manage_people => "Only the collector can do that."
 }
 
@@ -63,6 +64,7 @@ pub fn State.notes_on(self, user: User, number: Int) -> Notes {
 
 // Returns why the user may not correct or remove this specimen, or none if they may.
 pub fn change_refusal(user: User, specimen: Specimen) -> Str? {
+  if specimen.standing is :given(_) { return "It has been given away, so its record is final." }
   if specimen.listed_by == user.id or is_allowed(user, :change_any) { return none }
   refusal(:change_any)
 }
@@ -73,7 +75,19 @@ pub fn State.specimen_to_change(self, user: User, number: Int) -> Specimen {
   specimen
 }
 
+// A specimen for the collector to pin or to give, which has to be in the drawer still.
+pub fn State.specimen_to_decide(self, user: User, number: Int, action: Action) -> Specimen {
+  permit(user, action)
+  specimen = @specimen(user, number)
+  if specimen.standing is :given(_) { fail calls.invalid("No. {number} has been given away.") }
+  specimen
+}
+
 // ## What a friend sees
+
+fn State.is_on_offer(self, specimen: Specimen) -> Bool {
+  specimen.standing is :unpinned and @is_spare(specimen)
+}
 
 pub fn State.spares_on_offer(self, user: User) -> List<Specimen> {
   claim if succeeds {
@@ -81,7 +95,7 @@ pub fn State.spares_on_offer(self, user: User) -> List<Specimen> {
   }
 
   permit(user, :browse)
-  @specimens.all().values().filter(specimen => @is_spare(specimen))
+  @specimens.all().values().filter(specimen => @is_on_offer(specimen))
 }
 
 // A keeper gets the same refusal as a number that was never used.
@@ -89,7 +103,7 @@ pub fn State.spare_on_offer(self, user: User, number: Int) -> Specimen {
   claim if succeeds { @is_spare(result) }
 
   permit(user, :browse)
-  if @specimens.get(number) is some(specimen) and @is_spare(specimen) { return specimen }
+  if @specimens.get(number) is some(specimen) and @is_on_offer(specimen) { return specimen }
   fail calls.not_found("That one isn't on offer any more.")
 }
 
@@ -97,13 +111,31 @@ pub fn State.spare_on_offer(self, user: User, number: Int) -> Specimen {
 pub data OwnAsk { number: Int, ask: Ask, fossil: Fossil, progress: Progress }
 
 pub fn State.own_ask(self, user: User, number: Int) -> OwnAsk? {
-  permit(user, :browse)
-  ask = try @asks.get((number, user.id))
-  if @specimens.get(number) is some(specimen) and @is_spare(specimen) {
-    return OwnAsk { number, ask, fossil: specimen.fossil, progress: :waiting }
+  // It shows the fossil as it was offered, or else as it is while it's a spare or it's theirs.
+  claim if succeeds and result is some(own) {
+    @asks.row((number, user.id)) == own.ask
+      and (own.fossil == own.ask.fossil
+        or (@specimens.row(number) is some(now)
+          and (@is_spare(now) or (now.standing is :given(gift) and gift.friend_id == user.id))))
   }
 
-  OwnAsk { number, fossil: ask.fossil, ask, progress: :unavailable }
+  permit(user, :browse)
+  ask = try @asks.get((number, user.id))
+  specimen = @specimens.get(number)
+  progress = @progress_of(ask, user.id, specimen)
+  current = if progress is :waiting | :promised | :received { specimen?.fossil } else { none }
+  OwnAsk { number, fossil: current else ask.fossil, ask, progress }
+}
+
+fn State.progress_of(self, ask: Ask, friend_id: Str, found: Specimen?) -> Progress {
+  if ask.is_declined { return :declined }
+  specimen = found else return :unavailable
+  match specimen.standing {
+    :given(gift) => if gift.friend_id == friend_id { :received } else { :taken }
+    :promised(chosen) if chosen != friend_id => :taken
+    :promised(_) => if @is_spare(specimen) { :promised } else { :on_hold }
+    :unpinned | :pinned => if @is_spare(specimen) { :waiting } else { :unavailable }
+  }
 }
 
 pub fn State.own_asks(self, user: User) -> List<OwnAsk> {

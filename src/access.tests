@@ -74,11 +74,11 @@ fn set_up_people(name: Str) -> Customer {
   Customer {
     people: [friend],
     staff: [copy mary, copy relative],
-    staff_only: ["/_calls/people/*", "/_calls/drawer/*", "/_calls/specimens/*"],
+    staff_only: ["/_calls/people/*", "/_calls/drawer/*", "/_calls/specimens/*", "/_calls/giving/*"],
     refused: [
       (signed_out, "/_calls/account/me"),
       (newcomer, refused_while_waiting),
-      (relative, "/_calls/people/*"),
+      (relative, "/_calls/people/* /_calls/giving/* /_calls/specimens/set_pinned"),
     ],
     leavers: [(leaver, mary.new_call(Server.people.set_disabled(leaver_id, true)))],
   }

@@ -4,12 +4,18 @@ import ./ranking
 import ./state { Specimen, Standing }
 
 // A pinned specimen is a keeper too, whether or not it's outdone.
-pub type Status = keeper | pinned | spare
+pub type Status = keeper | pinned | spare | given
 
 // Another specimen from the same tray.
 pub data Rival { key number: Int, measures: Measures }
 
-pub data Entry { key number: Int, fossil: Fossil, status: Status, outdone_by: Rival? }
+pub data Entry {
+  key number: Int,
+  fossil: Fossil,
+  status: Status,
+  outdone_by: Rival?,
+  is_promised: Bool,
+}
 
 pub fn Entry.new(specimen: Specimen, tray: [Specimen]) -> Entry {
   outdone_by = best_rival(specimen.fossil, tray)
@@ -18,13 +24,15 @@ pub fn Entry.new(specimen: Specimen, tray: [Specimen]) -> Entry {
     fossil: specimen.fossil,
     status: status_of(specimen.standing, is_outdone: outdone_by is not none),
     outdone_by,
+    is_promised: specimen.standing is :promised(_),
   }
 }
 
 table status_of(standing: Standing, is_outdone: Bool) -> Status {
-  :pinned | _     => :pinned
-  _       | true  => :spare
-  _       | false => :keeper
+  :given(_) | _     => :given
+  :pinned   | _     => :pinned
+  _         | true  => :spare
+  _         | false => :keeper
 }
 
 // Gives the keepers and then the spares, each with the largest first.

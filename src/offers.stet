@@ -53,5 +53,6 @@ export mutation withdraw(user: User, edit db: State, seen: Seen<MyRequest>) {
   own = db.own_ask(user, seen.value.number)
     else fail calls.not_found("You have no request for that one.")
   seen.check_unchanged(MyRequest(own))
+  if own.progress is :received { fail calls.invalid("It's yours already.") }
   db.remove_ask(own.number, user.id)
 }

@@ -35,23 +35,60 @@ pub State is saved_state.Stored {
     )
 
     decided_by_collector = specimens.all_changes(before.specimens, (_, old_row, new_row) => {
+      (was, now) = (old_row?.standing else :unpinned, new_row?.standing else :unpinned)
+      now == was or role is :collector or (was == :promised(tx.user_id) and now is :unpinned)
+    })
+
+    tx.guard_rule(
+      "only the collector pins or gives, though a friend may let go",
+      decided_by_collector,
+    )
+
+    spoken_for_stays = specimens.all_changes(before.specimens, (_, old_row, new_row) => {
+      new_row is not none or old_row?.standing == :unpinned
+    })
+
+    tx.guard_rule("a specimen that's pinned or promised is never removed", spoken_for_stays)
+
+    only_spares_go = specimens.all_changes(before.specimens, (_, old_row, new_row) => {
       now = new_row else return true
-      now.standing == (old_row?.standing else :unpinned) or role is :collector
+      now.standing is :unpinned | :pinned
+        or old_row?.standing == now.standing
+        or after.is_outdone(now.fossil)
     })
 
-    tx.guard_rule("only the collector pins", decided_by_collector)
+    tx.guard_rule(
+      "whatever is promised or handed over is outdone by one that stays",
+      only_spares_go,
+    )
 
-    pinned_stays = specimens.all_changes(before.specimens, (_, old_row, new_row) => {
-      old_row?.standing != :pinned or new_row is not none
+    to_one_asker = specimens.all_changes(before.specimens, (number, old_row, new_row) => {
+      (was, now) = (old_row?.standing, new_row?.standing else :unpinned)
+      was == now or match now {
+        :promised(friend_id) =>
+          was == :unpinned and asks.get((number, friend_id))?.is_declined == false
+        :given(gift) => was == :promised(gift.friend_id)
+        :unpinned | :pinned => true
+      }
     })
 
-    tx.guard_rule("a pinned specimen is never removed", pinned_stays)
+    tx.guard_rule(
+      "an unpinned specimen is promised to one who asked, and goes only to them",
+      to_one_asker,
+    )
+
+    gifts_are_final = specimens.all_old_rows(before.specimens, was => was.standing is not :given(_))
+    tx.guard_rule("a hand-over is final", gifts_are_final)
 
     notes_by_family = notes.all_changes(before.notes, (_, _, _) => role is :family | :collector)
     tx.guard_rule("only the family writes notes", notes_by_family)
 
-    own_asks = asks.all_changes(before.asks, (key, _, _) => key.1 == tx.user_id and role is :friend)
-    tx.guard_rule("only a friend asks, and only in their own name", own_asks)
+    own_asks = asks.all_changes(before.asks, (key, old_ask, new_ask) => {
+      is_declining = old_ask is some(was) and new_ask == Ask { ..was, is_declined: true }
+      (role is :friend and key.1 == tx.user_id) or (role is :collector and is_declining)
+    })
+
+    tx.guard_rule("a friend asks in their own name, and the collector can only decline", own_asks)
 
     asked_for_spares = asks.all_changes(before.asks, (key, old_ask, new_ask) => {
       old_ask is not none

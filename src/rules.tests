@@ -10,17 +10,23 @@ table role_of(person: Str) -> Role {
   else           => :waiting
 }
 
-// Joe has listed some ammonites. No. 1 outdoes the rest, Bo has asked for No. 2, and No. 3 is
-// pinned.
+// Joe has listed five ammonites, each smaller than the last, and Bo has asked for them all. No. 3
+// is pinned, No. 4 is promised to Bo though Cy asked too, and No. 5 has been given to Bo.
 fn sample_state() -> State {
   var db = State {}
-  _ = db.add_specimen(Label { fossil: ammonite(50, 4, 4) }, "joe")
-  _ = db.add_specimen(Label { fossil: ammonite(40, 3, 3) }, "joe")
-  _ = db.add_specimen(Label { fossil: ammonite(30, 3, 3) }, "joe")
-  decide(edit db, 3, :pinned)
-  force_ask(edit db, 2, "bo")
+  for size in [50, 40, 30, 20, 10] {
+    number = db.add_specimen(Label { fossil: ammonite(size, 3, 3) }, "joe")
+    force_ask(edit db, number, "bo")
+  }
+
+  force_ask(edit db, 4, "cy")
+  db.set_standing(3, :pinned)
+  db.set_standing(4, :promised("bo"))
+  db.set_standing(5, given_to("bo"))
   db
 }
+
+fn given_to(friend_id: Str) -> Standing { :given(Gift { friend_id, given_at: Moment.epoch() }) }
 
 // Returns whether the rules let this person make this edit.
 fn passes(person: Str, make_edit: fn(edit State)) -> Bool {
@@ -67,18 +73,37 @@ test "only the family writes notes" {
   expect not passes("bo", db => db.notes.put(1, written))
 }
 
-fn decide(edit db: State, number: Int, standing: Standing) {
-  _ = db.specimens.update(number, specimen => { specimen.standing = standing })
-}
-
-test "only the collector pins" {
+test "only the collector pins or gives, though a friend may let go" {
   person = each("mary", "joe", "bo")
-  expect passes(person, db => decide(edit db, 2, :pinned)) == (person == "mary")
-  expect passes(person, db => decide(edit db, 3, :unpinned)) == (person == "mary")
+  expect passes(person, db => db.set_standing(2, :pinned)) == (person == "mary")
+  expect passes(person, db => db.set_standing(3, :unpinned)) == (person == "mary")
+  expect passes(person, db => db.set_standing(2, :promised("bo"))) == (person == "mary")
+  expect passes(person, db => db.set_standing(4, given_to("bo"))) == (person == "mary")
+  expect passes(person, db => db.set_standing(4, :unpinned)) == (person != "joe")
+  expect not passes("cy", db => db.set_standing(4, :unpinned))
 }
 
-test "a pinned specimen is never removed" {
-  expect not passes("mary", db => db.specimens.remove(3))
+test "a specimen that's pinned or promised is never removed" {
+  expect not passes("mary", db => db.specimens.remove(each(3, 4)))
+}
+
+test "whatever is promised or handed over is outdone by one that stays" {
+  expect not passes("mary", db => db.set_standing(1, :promised("bo")))
+  expect not passes("mary", db => {
+    db.set_standing(4, given_to("bo"))
+    for number in 1..=3 { regrade(edit db, number, ammonite(1, 1, 1)) }
+  })
+}
+
+test "an unpinned specimen is promised to one who asked, and goes only to them" {
+  expect not passes("mary", db => db.set_standing(2, each(Standing.promised("di"), given_to("bo"))))
+  expect not passes("mary", db => db.set_standing(3, :promised("bo")))
+  expect not passes("mary", db => db.set_standing(4, each(Standing.promised("cy"), given_to("cy"))))
+}
+
+test "a hand-over is final" {
+  expect not passes("mary", db => db.set_standing(5, :unpinned))
+  expect not passes("mary", db => regrade(edit db, 5, ammonite(1, 1, 1)))
 }
 
 fn force_ask(edit db: State, number: Int, friend_id: Str) {
@@ -89,13 +114,15 @@ fn force_ask(edit db: State, number: Int, friend_id: Str) {
   })
 }
 
-test "only a friend asks, and only in their own name" {
+test "a friend asks in their own name, and the collector can only decline" {
   expect passes("cy", db => force_ask(edit db, 2, "cy"))
   expect not passes(each("bo", "mary"), db => force_ask(edit db, 2, "cy"))
   expect not passes("mal", db => force_ask(edit db, 2, "mal"))
-  expect not passes("cy", db => db.asks.remove((2, "bo")))
+  expect not passes(each("cy", "mary"), db => db.asks.remove((2, "bo")))
+  expect passes("mary", db => db.decline_ask(2, "bo"))
+  expect not passes("joe", db => db.decline_ask(2, "bo"))
 }
 
 test "only a spare is asked for" {
-  expect not passes("cy", db => force_ask(edit db, each(1, 3, 99), "cy"))
+  expect not passes("cy", db => force_ask(edit db, each(1, 3, 5, 99), "cy"))
 }

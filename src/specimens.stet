@@ -27,7 +27,7 @@ export query record(user: User, db: State, number: Int) -> Record {
     listed_by: account.name_of(db, specimen.listed_by),
     tray: entries.of_tray(tray),
     may_change: state.change_refusal(user, specimen) is none,
-    may_pin: state.is_allowed(user, :pin),
+    may_pin: state.is_allowed(user, :pin) and specimen.standing is :unpinned | :pinned,
   }
 }
 
@@ -39,21 +39,28 @@ fn listing_of(db: State, user: User, specimen: Specimen) -> Listing {
 export mutation correct(user: User, edit db: State, number: Int, label: Edit<Label>) -> Label {
   specimen = db.specimen_to_change(user, number)
   corrected = label.over(listing_of(db, user, specimen).label)
-  db.relabel(specimen, corrected)
+  db.relabel(number, corrected)
   corrected
 }
 
-export mutation remove(user: User, edit db: State, seen: Seen<Listing>) {
-  specimen = db.specimen_to_change(user, seen.value.number)
-  seen.check_unchanged(listing_of(db, user, specimen))
-  if specimen.standing is :pinned {
-    fail calls.invalid("It's pinned, so the collector has to unpin it first.")
-  }
+const promised_refusal = "It's promised to a friend, so the collector has to take that back first."
 
-  db.remove_specimen(specimen.number)
+export mutation remove(user: User, edit db: State, seen: Seen<Listing>) {
+  number = seen.value.number
+  specimen = db.specimen_to_change(user, number)
+  seen.check_unchanged(listing_of(db, user, specimen))
+  match specimen.standing {
+    :pinned => fail calls.invalid("It's pinned, so the collector has to unpin it first.")
+    :promised(_) => fail calls.invalid(promised_refusal)
+    else => db.remove_specimen(number)
+  }
 }
 
 export mutation set_pinned(user: User, edit db: State, number: Int, is_pinned: Bool) {
-  state.permit(user, :pin)
-  db.set_standing(db.specimen(user, number), if is_pinned { :pinned } else { :unpinned })
+  if db.specimen_to_decide(user, number, :pin).standing is :promised(_) {
+    if is_pinned { fail calls.invalid(promised_refusal) }
+    return
+  }
+
+  db.set_standing(number, if is_pinned { :pinned } else { :unpinned })
 }

@@ -17,8 +17,11 @@ import ./ranking { TrayKey, outdoes, tray_of }
 import ./roles
 import ./roles { Role }
 
-// What the collector has decided about a specimen.
-pub type Standing = unpinned | pinned
+pub data Gift { friend_id: Text, given_at: Moment }
+
+// What the collector has decided about a specimen. There's room for just one friend, and for none
+// on a pinned specimen.
+pub type Standing = unpinned | pinned | promised(friend_id: Text) | given(Gift)
 
 // Whether a specimen is a spare isn't saved, but worked out from its tray each time.
 pub data Specimen { number: Int, fossil: Fossil, listed_by: Text, standing: Standing = :unpinned }
@@ -26,14 +29,16 @@ pub data Specimen { number: Int, fossil: Fossil, listed_by: Text, standing: Stan
 pub data SpecimenIndexes { tray: store.Index<TrayKey> }
 
 pub SpecimenIndexes is store.Indexes<Int, Specimen> {
-  fn add_keys(edit self, _number: Int, specimen: Specimen) { @tray.add(tray_of(specimen.fossil)) }
+  fn add_keys(edit self, _number: Int, specimen: Specimen) {
+    if specimen.standing is not :given(_) { @tray.add(tray_of(specimen.fossil)) }
+  }
 }
 
 pub type Message = Text where it.char_count() <= 300, "Keep the message to 300 characters."
 
 // A friend's request for a spare. It keeps the fossil as it was offered, to show them if it stops
 // being a spare.
-pub data Ask { fossil: Fossil, message: Message, asked_at: Moment }
+pub data Ask { fossil: Fossil, message: Message, asked_at: Moment, is_declined: Bool = false }
 
 // A catalog number, and a friend's user id.
 pub type AskKey = (Int, Text)
@@ -78,10 +83,11 @@ fn State.tray(self, key: TrayKey) -> List<Specimen> {
   @specimens.all_with_key(it => it.tray, key).values()
 }
 
-// Whether a specimen of the same kind and bed outdoes this fossil.
+// Whether a specimen that's still in the drawer, of the same kind and bed, outdoes this fossil.
 fn State.is_outdone(self, fossil: Fossil) -> Bool {
   claim result == any number: Int {
     @specimens.row(number) is some(other)
+      and other.standing is not :given(_)
       and tray_of(other.fossil) == tray_of(fossil)
       and outdoes(other.fossil.measures, fossil.measures)
   }
@@ -90,7 +96,30 @@ fn State.is_outdone(self, fossil: Fossil) -> Bool {
 }
 
 fn State.is_spare(self, specimen: Specimen) -> Bool {
-  specimen.standing is :unpinned and @is_outdone(specimen.fossil)
+  specimen.standing is :unpinned | :promised(_) and @is_outdone(specimen.fossil)
+}
+
+pub fn State.check_still_spare(self, specimen: Specimen) {
+  if not @is_spare(specimen) {
+    fail calls.invalid("It can't be given away, since it's a keeper now.")
+  }
+}
+
+// The rules would all hold if every promise were refused, so this claims exactly when one is
+// allowed.
+pub fn State.check_promise(self, number: Int, friend_id: Str) {
+  claim succeeds
+    == (@specimens.row(number) is some(wanted)
+      and wanted.standing is :unpinned
+      and @is_outdone(wanted.fossil)
+      and @asks.row((number, friend_id))?.is_declined == false)
+
+  specimen = @specimens.get(number) else fail calls.not_found()
+  if specimen.standing is :promised(_) { fail calls.invalid("It's already promised.") }
+  @check_still_spare(specimen)
+  if @asks.get((number, friend_id))?.is_declined != false {
+    fail calls.invalid("They're no longer asking for it.")
+  }
 }
 
 // ## Changing rows
@@ -108,13 +137,13 @@ pub fn State.add_specimen(edit self, label: Label, listed_by: Str) -> Int {
   @last_number
 }
 
-pub fn State.relabel(edit self, specimen: Specimen, label: Label) {
-  @specimens.put(specimen.number, Specimen { ..specimen, fossil: label.fossil })
-  @notes.put(specimen.number, Private(the_family, SavedNotes { notes: label.notes }))
+pub fn State.relabel(edit self, number: Int, label: Label) {
+  _ = @specimens.update(number, specimen => { specimen.fossil = label.fossil })
+  @notes.put(number, Private(the_family, SavedNotes { notes: label.notes }))
 }
 
-pub fn State.set_standing(edit self, specimen: Specimen, take standing: Standing) {
-  @specimens.put(specimen.number, Specimen { ..specimen, standing })
+pub fn State.set_standing(edit self, number: Int, standing: Standing) {
+  _ = @specimens.update(number, specimen => { specimen.standing = standing })
 }
 
 // Requests for it stay, as they would if it had become a keeper, so no friend can tell which it
@@ -128,6 +157,12 @@ pub fn State.put_ask(edit self, number: Int, friend_id: Str, take ask: Ask) {
   @asks.put((number, friend_id), ask)
 }
 
+pub fn State.decline_ask(edit self, number: Int, friend_id: Str) {
+  _ = @asks.update((number, friend_id), ask => { ask.is_declined = true })
+}
+
+// This also ends a promise that was made to them.
 pub fn State.remove_ask(edit self, number: Int, friend_id: Str) {
+  if @specimens.get(number)?.standing == :promised(friend_id) { @set_standing(number, :unpinned) }
   @asks.remove((number, friend_id))
 }

@@ -6,6 +6,7 @@ import ./layout { Empty, Shell }
 import ./parts/browsing { Paged, SearchBox, fossil_matches }
 import ./parts/pairing { Pairing }
 import ./parts/pin_button { PinButton }
+import ./parts/tile { StatusBadge }
 
 view SparesScreen(edit search: Text = "") at "/spares" in Shell {
   live me = await Server.account.me()
@@ -46,7 +47,11 @@ view SpareCard(entry: Entry, may_pin: Bool) {
         <h2>{entry.fossil.kind}</h2>
         <p>{entry.fossil.bed}</p>
       </hgroup>
-      if may_pin { <PinButton class="ghost small" entry={entry}/> }
+      if entry.is_promised {
+        <StatusBadge entry={entry}/>
+      } else if may_pin {
+        <PinButton class="ghost small" entry={entry}/>
+      }
     </div>
     if entry.outdone_by is some(rival) {
       <Pairing fossil={entry.fossil} number={entry.number} rival={rival}/>

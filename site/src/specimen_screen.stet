@@ -95,7 +95,7 @@ view Fact(name: Str, value: Str) {
 }
 
 view Verdict(entry: Entry) {
-  <div><StatusBadge status={entry.status}/></div>
+  <div><StatusBadge entry={entry}/></div>
   if entry.outdone_by is some(rival) {
     <Pairing fossil={entry.fossil} number={entry.number} rival={rival}/>
     if entry.status is :pinned {

@@ -1,6 +1,6 @@
 // A specimen as it lies in its tray.
 import icons { Icon }
-import ../../../src/entries { Entry, Status }
+import ../../../src/entries { Entry }
 import ./drawing { Drawing }
 import ./measures { MeasureList }
 
@@ -25,17 +25,19 @@ view Tile(entry: Entry, largest: Int, is_current: Bool) {
       >
         "No. {entry.number}"
       </a>
-      <StatusBadge status={entry.status}/>
+      <StatusBadge entry={entry}/>
     </div>
     <Drawing fossil={entry.fossil} largest={largest}/>
     <MeasureList measures={entry.fossil.measures}/>
   </li>
 }
 
-pub view StatusBadge(status: Status) {
-  match status {
+pub view StatusBadge(entry: Entry) {
+  match entry.status {
     :keeper => <span class="badge success">"Keeper"</span>
     :pinned => <span class="badge primary"><Icon name={icons.pin}/>"Pinned"</span>
+    :spare if entry.is_promised => <span class="badge hue-1">"Promised"</span>
     :spare => <span class="badge warning">"Spare"</span>
+    :given => <span class="badge">"Given away"</span>
   }
 }

@@ -1,0 +1,58 @@
+// The collector's decisions: promising a spare to one of the friends who asked, and handing it
+// over.
+import calls { Seen }
+import server/backend { Tx, User }
+import ./entries { Entry }
+import ./roles
+import ./state { Gift, Specimen, State }
+
+// What the collector has looked at when she decides: the spare, the keeper beside it, and the
+// friend.
+pub data Choice { entry: Entry, friend_id: Text }
+
+fn check_as_seen(db: State, user: User, seen: Seen<Choice>, specimen: Specimen) {
+  entry = Entry(specimen, db.tray_for(user, specimen.fossil))
+  seen.check_unchanged(Choice { entry, friend_id: seen.value.friend_id })
+}
+
+export mutation promise(user: User, edit db: State, edit tx: Tx, seen: Seen<Choice>) {
+  (number, friend_id) = (seen.value.entry.number, seen.value.friend_id)
+  specimen = db.specimen_to_decide(user, number, :give)
+  db.check_promise(number, friend_id)
+  check_as_seen(db, user, seen, specimen)
+  friend = tx.members.get(friend_id)
+  if friend?.disabled != false or roles.with_rank(friend?.role else 0) is not :friend {
+    fail calls.invalid("They're no longer a friend here, so decline their request.")
+  }
+
+  db.set_standing(number, :promised(friend_id))
+}
+
+export mutation take_back(user: User, edit db: State, seen: Seen<Choice>) {
+  (number, friend_id) = (seen.value.entry.number, seen.value.friend_id)
+  check_promised(db.specimen_to_decide(user, number, :give), friend_id)
+  db.set_standing(number, :unpinned)
+}
+
+export mutation hand_over(user: User, edit db: State, edit tx: Tx, seen: Seen<Choice>) {
+  (number, friend_id) = (seen.value.entry.number, seen.value.friend_id)
+  specimen = db.specimen_to_decide(user, number, :give)
+  check_promised(specimen, friend_id)
+  db.check_still_spare(specimen)
+  check_as_seen(db, user, seen, specimen)
+  db.set_standing(number, :given(Gift { friend_id, given_at: tx.now }))
+}
+
+fn check_promised(specimen: Specimen, friend_id: Str) {
+  if specimen.standing != :promised(friend_id) {
+    fail calls.invalid("It isn't promised to them any more.")
+  }
+}
+
+export mutation decline(user: User, edit db: State, number: Int, friend_id: Text) {
+  if db.specimen_to_decide(user, number, :give).standing == :promised(friend_id) {
+    fail calls.invalid("It's promised to them, so take the promise back first.")
+  }
+
+  db.decline_ask(number, friend_id)
+}
