@@ -33,6 +33,12 @@ pub fn permit(user: User, action: Action) {
 
 // ## What the family sees
 
+// This includes the ones that have been given away.
+pub fn State.all_specimens(self, user: User) -> List<Specimen> {
+  permit(user, :see_drawer)
+  @specimens.all().values()
+}
+
 // The specimens in the drawer, a tray at a time, in order of kind and then bed.
 pub fn State.trays(self, user: User) -> List<List<Specimen>> {
   permit(user, :see_drawer)
@@ -60,6 +66,21 @@ pub fn State.notes_on(self, user: User, number: Int) -> Notes {
   permit(user, :see_drawer)
   saved = @notes.get(number) else panic("every specimen is saved with its notes")
   saved.read(private_rows.read_as(the_family))?.notes else panic("the family owns all notes")
+}
+
+// The requests for a specimen that haven't been declined, each with its friend's id.
+pub fn State.open_asks(self, user: User, number: Int) -> List<(Text, Ask)> {
+  permit(user, :see_drawer)
+  asks = @asks.all().under(number).to_list()
+  asks.filter(((_, ask)) => not ask.is_declined).map(((key, ask)) => (key.1, ask))
+}
+
+// The specimens that are promised, and the spares that someone is waiting to hear about.
+pub fn State.wanted_specimens(self, user: User) -> List<Specimen> {
+  @all_specimens(user).filter(specimen => {
+    specimen.standing is :promised(_)
+      or (not @open_asks(user, specimen.number).is_empty() and @is_on_offer(specimen))
+  })
 }
 
 // Returns why the user may not correct or remove this specimen, or none if they may.

@@ -74,7 +74,10 @@ fn set_up_people(name: Str) -> Customer {
   Customer {
     people: [friend],
     staff: [copy mary, copy relative],
-    staff_only: ["/_calls/people/*", "/_calls/drawer/*", "/_calls/specimens/*", "/_calls/giving/*"],
+    staff_only: [
+      "/_calls/people/*", "/_calls/drawer/*", "/_calls/specimens/*", "/_calls/giving/*",
+      "/_calls/requests/*",
+    ],
     refused: [
       (signed_out, "/_calls/account/me"),
       (newcomer, refused_while_waiting),

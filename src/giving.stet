@@ -28,8 +28,7 @@ export mutation promise(user: User, edit db: State, edit tx: Tx, seen: Seen<Choi
   db.set_standing(number, :promised(friend_id))
 }
 
-export mutation take_back(user: User, edit db: State, seen: Seen<Choice>) {
-  (number, friend_id) = (seen.value.entry.number, seen.value.friend_id)
+export mutation take_back(user: User, edit db: State, number: Int, friend_id: Text) {
   check_promised(db.specimen_to_decide(user, number, :give), friend_id)
   db.set_standing(number, :unpinned)
 }

@@ -49,7 +49,7 @@ test "a spare goes to one friend, for good" with scenarios {
     expect progress_of(bo) == [:received] and verdicts(mary) == ["1 keeper"]
     gone = "No. 2 has been given away."
     expect promise_now(mary, 2, cy_id) fails e and e.message == gone
-    expect mary.send(Server.giving.take_back(choice(mary, 2, bo_id))) fails e and e.message == gone
+    expect mary.send(Server.giving.take_back(2, bo_id)) fails e and e.message == gone
     expect mary.send(Server.specimens.set_pinned(2, true)) fails e and e.message == gone
     expect remove_now(mary, 2) fails e and e.message.contains("given away")
     expect withdraw_now(bo) fails e and e.message == "It's yours already."
@@ -105,11 +105,7 @@ test "a promise that either side ends puts the spare back on offer" with scenari
     mary.send(Server.specimens.set_pinned(2, false))
     expect progress_of(bo) == [:promised]
 
-    if each(true, false) {
-      withdraw_now(bo)
-    } else {
-      mary.send(Server.giving.take_back(choice(mary, 2, bo_id)))
-    }
+    if each(true, false) { withdraw_now(bo) } else { mary.send(Server.giving.take_back(2, bo_id)) }
 
     expect on_offer(cy) == [2] and progress_of(cy) == [:waiting]
     promise_now(mary, 2, cy_id)
@@ -166,7 +162,7 @@ test "neither the family nor a friend can decide" with scenarios {
       for call in [
         Server.giving.promise(seen),
         Server.giving.hand_over(seen),
-        Server.giving.take_back(seen),
+        Server.giving.take_back(2, bo_id),
         Server.giving.decline(2, cy_id),
       ] {
         expect person.send(call) fails e and e.kind is :forbidden

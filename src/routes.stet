@@ -7,6 +7,7 @@ import ./drawer
 import ./giving
 import ./offers
 import ./people
+import ./requests
 import ./reset
 import ./specimens
 import ./state { database }
@@ -25,6 +26,7 @@ pub fn add(edit router: backend.Router) {
   giving.add_routes(edit router)
   offers.add_routes(edit router)
   people.add_routes(edit router)
+  requests.add_routes(edit router)
   reset.add_routes(edit router)
   specimens.add_routes(edit router)
   backend.add_sign_out(edit router, database)

@@ -13,6 +13,7 @@ pub data Record {
   listing: Listing,
   entry: Entry,
   listed_by: Text,
+  recipient: Text?,
   tray: List<Entry>,
   may_change: Bool,
   may_pin: Bool,
@@ -25,6 +26,7 @@ export query record(user: User, db: State, number: Int) -> Record {
     listing: listing_of(db, user, specimen),
     entry: Entry(specimen, tray),
     listed_by: account.name_of(db, specimen.listed_by),
+    recipient: specimen.standing.friend_id().map(id => account.name_of(db, id)),
     tray: entries.of_tray(tray),
     may_change: state.change_refusal(user, specimen) is none,
     may_pin: state.is_allowed(user, :pin) and specimen.standing is :unpinned | :pinned,

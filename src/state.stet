@@ -23,6 +23,15 @@ pub data Gift { friend_id: Text, given_at: Moment }
 // on a pinned specimen.
 pub type Standing = unpinned | pinned | promised(friend_id: Text) | given(Gift)
 
+// The friend that it's promised to, or was given to.
+pub fn Standing.friend_id(self) -> Text? {
+  match self {
+    :promised(friend_id) => friend_id
+    :given(gift) => gift.friend_id
+    :unpinned | :pinned => none
+  }
+}
+
 // Whether a specimen is a spare isn't saved, but worked out from its tray each time.
 pub data Specimen { number: Int, fossil: Fossil, listed_by: Text, standing: Standing = :unpinned }
 

@@ -11,6 +11,7 @@ import ./drawer_screen
 import ./home_screen
 import ./my_requests_screen
 import ./people_screen
+import ./requests_screen
 import ./reset_screens
 import ./sign_in { Welcome }
 import ./spares_screen

@@ -5,6 +5,7 @@ import router
 import widgets/dialog
 import widgets/toasts
 import ../../src/account
+import ../../src/requests
 import ./parts/drawing { Sketch }
 import ./sign_in { SignInAgain }
 
@@ -36,6 +37,7 @@ pub view Shell(children: view()) in Layout {
         if @me.may(:see_drawer) {
           <NavLink to="drawer" icon={icons.layout_grid} label="Drawer"/>
           <NavLink to="spares" icon={icons.gift} label="Spares"/>
+          <RequestsLink/>
         }
         if @me.may(:browse) {
           <NavLink to="browse" icon={icons.gift} label="Spares"/>
@@ -52,10 +54,18 @@ pub view Shell(children: view()) in Layout {
   </div>
 }
 
-view NavLink(to: Str, icon: icons.Drawing, label: Str) {
+view RequestsLink() {
+  live count = Server.requests.undecided_count()
+
+  <NavLink to="requests" icon={icons.inbox} label="Requests" count={@count else 0}/>
+}
+
+// `count` is how many things are waiting on that screen.
+view NavLink(to: Str, icon: icons.Drawing, label: Str, count: Int = 0) {
   <a href="/{to}" aria-current={if router.segments().first() == to { "page" }}>
     <Icon name={icon}/>
     {label}
+    if count > 0 { <span class="badge primary">{count}</span> }
   </a>
 }
 

@@ -30,7 +30,9 @@ view SpecimenScreen(number: Int) at "/drawer/{number}" in Shell {
       <Drawing fossil={@fossil}/>
       <Facts record={@record}/>
     </article>
-    <article class="card stack verdict"><Verdict entry={@record.entry}/></article>
+    <article class="card stack verdict">
+      <Verdict entry={@record.entry} recipient={@record.recipient}/>
+    </article>
   </div>
   if @record.tray.size > 1 {
     <section>
@@ -65,6 +67,8 @@ view Buttons(record: Record) {
     if record.may_pin { <PinButton entry={record.entry}/> }
     if record.may_change {
       <a class="button" href="/drawer/{@number}/correct"><Icon name={icons.pencil}/>"Correct"</a>
+    }
+    if record.may_change and record.entry.status is not :pinned and not record.entry.is_promised {
       <button class="ghost" on.click={await remove()}><Icon name={icons.trash_2}/>"Remove"</button>
     }
   </div>
@@ -94,8 +98,16 @@ view Fact(name: Str, value: Str) {
   }
 }
 
-view Verdict(entry: Entry) {
+view Verdict(entry: Entry, recipient: Text?) {
   <div><StatusBadge entry={entry}/></div>
+  if recipient is some(name) {
+    if entry.status is :given {
+      <h2>"Given to {name}"</h2>
+      return
+    }
+
+    <p>"It's promised to " <a href="/requests">{name}</a> "."</p>
+  }
   if entry.outdone_by is some(rival) {
     <Pairing fossil={entry.fossil} number={entry.number} rival={rival}/>
     if entry.status is :pinned {

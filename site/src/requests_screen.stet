@@ -1,0 +1,67 @@
+// The friends' requests, in the order that they move: to decide, to hand over, and given away.
+import extra/data_table { DataTable }
+import ../../src/account
+import ../../src/requests { GiftRow, Wanted }
+import ./layout { Empty, Shell }
+import ./parts/wanted_card { WantedCard }
+
+view RequestsScreen() at "/requests" in Shell {
+  live me = await Server.account.me()
+  live open = await Server.requests.open()
+  live gifts = await Server.requests.gifts()
+  live undecided = @open.filter(wanted => wanted.promised_to is none)
+  live promised = @open.filter(wanted => wanted.promised_to is not none)
+
+  <title>"Requests"</title>
+  <header>
+    <hgroup>
+      <h1>"Requests"</h1>
+      <p>
+        "The collector promises each spare to one friend, and records it when it's handed over."
+      </p>
+    </hgroup>
+  </header>
+  if @open.is_empty() {
+    <Empty title="Nobody is waiting">
+      <p>"When a club friend asks for a spare, it appears here."</p>
+    </Empty>
+  }
+  <Pile title="To decide" pile={@undecided} may_give={@me.may(:give)}/>
+  <Pile title="To hand over" pile={@promised} may_give={@me.may(:give)}/>
+  if not @gifts.is_empty() {
+    <section>
+      <h2>"Given away"</h2>
+      <GiftTable gifts={@gifts}/>
+    </section>
+  }
+}
+
+view Pile(title: Str, pile: List<Wanted>, may_give: Bool) {
+  if pile.is_empty() { return }
+
+  <section>
+    <h2>"{title} ({pile.size})"</h2>
+    for wanted in pile key wanted.entry.number { <WantedCard wanted={wanted} may_give={may_give}/> }
+  </section>
+}
+
+view GiftTable(gifts: List<GiftRow>) {
+  live columns = [
+    data_table.column("kind", "Specimen", also_shows: ["number"]),
+    data_table.column("bed", "Rock bed"),
+    data_table.column("friend", "Given to", filter: true),
+    data_table.column("given_at", "When"),
+  ]
+  live table = data_table.table(gifts, gift => "{gift.number}", @columns, default_sort: "-given_at")
+
+  <DataTable table={@table} label="Given away">
+    view cell(gift, field) {
+      match field {
+        "kind" => <a class="row-link" href="/drawer/{gift.number}">
+          "No. {gift.number}, {gift.kind}"
+        </a>
+        else => "{@table.cell_text(gift, field)}"
+      }
+    }
+  </DataTable>
+}

@@ -1,0 +1,60 @@
+// What the family sees of the friends' requests, and of what has been given away.
+import fields
+import server/backend { User }
+import ./account
+import ./entries { Entry }
+import ./state { Specimen, State }
+
+// `gift_count` is how many specimens they've been given or promised, to help share fairly.
+pub data Asker { key id: Text, name: Text, message: Text, asked_at: Moment, gift_count: Int }
+
+// A spare that's waiting for a decision, or a specimen that's promised. `askers` has the earliest
+// first.
+pub data Wanted { entry: Entry, place: Text, askers: List<Asker>, promised_to: Asker? }
+
+export query open(user: User, db: State) -> List<Wanted> {
+  recipients = db.all_specimens(user).filter_map(specimen => specimen.standing.friend_id())
+  db.wanted_specimens(user).map(specimen => {
+    askers = askers_of(db, user, specimen, recipients)
+    Wanted {
+      entry: Entry(specimen, db.tray_for(user, specimen.fossil)),
+      place: db.notes_on(user, specimen.number).place,
+      promised_to: askers.first_where(asker => specimen.standing == :promised(asker.id)),
+      askers,
+    }
+  })
+}
+
+fn askers_of(db: State, user: User, specimen: Specimen, recipients: [Text]) -> List<Asker> {
+  askers = db.open_asks(user, specimen.number).map(((id, ask)) => Asker {
+    id,
+    name: account.name_of(db, id),
+    message: ask.message,
+    asked_at: ask.asked_at,
+    gift_count: recipients.count(recipient => recipient == id),
+  })
+
+  askers.sorted_by(asker => asker.asked_at)
+}
+
+// How many spares are waiting for a decision.
+export query undecided_count(user: User, db: State) -> Int {
+  db.wanted_specimens(user).count(specimen => specimen.standing is :unpinned)
+}
+
+pub data GiftRow { number: Int, kind: Text, bed: Text, friend: Text, given_at: Moment }
+
+pub GiftRow is fields.Fields
+
+export query gifts(user: User, db: State) -> List<GiftRow> {
+  db.all_specimens(user).filter_map(specimen => {
+    :given(gift) = specimen.standing else return none
+    GiftRow {
+      number: specimen.number,
+      kind: specimen.fossil.kind,
+      bed: specimen.fossil.bed,
+      friend: account.name_of(db, gift.friend_id),
+      given_at: gift.given_at,
+    }
+  })
+}

@@ -1,0 +1,93 @@
+import test_tabs { css }
+import server/scenarios { becomes_true, wait }
+import ./drawer { ammonite, list_all }
+import ./giving { Club, club, hand_over_now, promise_now }
+import ./main { play }
+import ./offers { ask_for, progress_of }
+import ./people { invited }
+import ./specimens { remove_now }
+
+test "the collector promises a spare and hands it over, as the friends watch"
+    with scenarios, test_tabs {
+  play(() => {
+    Club { mary, bo, cy, .. } = club()
+    (tab, bos, cys) =
+      (mary.open_tab("/requests"), bo.open_tab("/my-requests"), cy.open_tab("/my-requests"))
+    expect tab.is_visible("To decide (1)") and tab.texts(css("nav .badge")) == ["1"]
+    expect tab.is_visible("For my class") and tab.is_visible("Outdone by No. 1")
+
+    tab.click("Promise No. 2 to cy")
+    expect tab.is_visible("Promised to cy") and tab.is_visible("1 other friend asked too.")
+    expect tab.count(css("nav .badge")) == 0
+    expect becomes_true(15s, () => cys.is_visible("Promised") and bos.is_visible("Taken"))
+
+    tab.click("Hand over No. 2")
+    tab.click("Yes, it's theirs")
+    expect tab.is_visible("Nobody is waiting")
+    expect tab.texts(css("tbody td"))[..3] == ["No. 2, Ammonite", "Blue Lias", "cy"]
+    expect becomes_true(15s, () => cys.is_visible("Yours")) and cys.count(css(".card button")) == 0
+    tab.click("No. 2, Ammonite")
+    expect tab.is_visible("Given to cy") and tab.count(css("main button")) == 0
+  })
+}
+
+test "askers are listed earliest first, with how many each has had" with scenarios, test_tabs {
+  play(() => {
+    Club { mary, bo, bo_id, cy, .. } = club()
+    list_all(mary, [ammonite(30, 3, 3), ammonite(20, 3, 3), ammonite(10, 3, 3)])
+    for number in 3..=5 {
+      ask_for(cy, number)
+      wait(1s)
+      ask_for(bo, number)
+    }
+
+    promise_now(mary, 2, bo_id)
+    hand_over_now(mary, 2, bo_id)
+    promise_now(mary, 3, bo_id)
+    mary.send(Server.specimens.set_pinned(5, true))
+    tab = mary.open_tab("/requests")
+    expect tab.texts(css("section > h2")) == ["To decide (1)", "To hand over (1)", "Given away"]
+    expect tab.texts(css(".asker b")) == ["cy", "bo"]
+    tallies = tab.texts(css(".asker small"))
+    expect tallies[0].ends_with("nothing from you yet")
+      and tallies[1].ends_with("2 from you so far")
+
+    tab.click("Decline cy for No. 4")
+    tab.click("Decline it")
+    expect tab.texts(css(".asker b")) == ["bo"]
+  })
+}
+
+test "a promise that's on hold can be taken back, but not handed over" with scenarios, test_tabs {
+  play(() => {
+    Club { mary, bo, bo_id, .. } = club()
+    promise_now(mary, 2, bo_id)
+    expect mary.open_tab("/drawer").texts(css(".tile .badge")) == ["Keeper", "Promised"]
+    remove_now(mary, 1)
+    tab = mary.open_tab("/requests")
+    expect tab.has_text(css(".alert"), "On hold") and not tab.is_visible("Hand over No. 2")
+    tab.click("Take back No. 2")
+    expect tab.is_visible("Nobody is waiting") and progress_of(bo) == [:unavailable]
+  })
+}
+
+test "a promise is made once, whatever the network does" with scenarios, test_tabs {
+  play(() => {
+    tab = club().mary.open_tab("/requests")
+    tab.set_network(each(:lost_request(1), :lost_reply(1), :repeat(5s)))
+    tab.click("Promise No. 2 to bo")
+    wait(45s)
+    expect tab.is_visible("Promised to bo") and not tab.has_text(css("body"), "already promised")
+  })
+}
+
+test "the family sees the requests without the buttons, and a friend can't"
+    with scenarios, test_tabs {
+  play(() => {
+    bo = club().bo
+    tab = invited("joe", :family).0.open_tab("/requests")
+    expect tab.texts(css(".asker b")).size == 2 and tab.count(css("main button")) == 0
+    expect bo.send(Server.requests.open()) fails e and e.kind is :forbidden
+    expect bo.send(Server.requests.gifts()) fails e and e.kind is :forbidden
+  })
+}
