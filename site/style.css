@@ -47,3 +47,6 @@ fieldset[name=code] { display: contents }
 .card-foot { display: flex; align-items: center; justify-content: space-between; gap: 0.75rem; margin-top: auto }
 .card-foot > button, .card-top > .badge { flex: none }
 .message { padding-inline-start: 0.6rem; border-inline-start: 2px solid var(--tray-edge); font-style: italic; white-space: pre-line; overflow-wrap: anywhere }
+
+.newcomer { flex-wrap: wrap }
+.newcomer > div { flex: 1 1 14rem }

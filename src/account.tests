@@ -1,5 +1,5 @@
 // Scenes get their users from `joined`, `signed_in` and `join_by_form`, and from people.tests.
-import test_tabs { BrowserTab, open_tab }
+import test_tabs { BrowserTab, css, open_tab }
 import server/scenarios {
   Checkpoint, Reply, TestClient, anonymous, as_user, becomes_true, checkpoint, last_as_reply,
 }
@@ -85,7 +85,9 @@ test "a newcomer waits, and their page opens up once they're let in" with scenar
     tab = open_tab("/")
     join_by_form(tab, "joe")
     expect tab.is_visible("You're on the list") and not tab.is_visible("Drawer")
-    collector().open_tab("/people", browser: "hers").click("Make joe@example.com family")
+    hers = collector().open_tab("/people", browser: "hers")
+    expect hers.texts(css("nav .badge")) == ["1"]
+    hers.click("Let joe@example.com in as family")
     expect becomes_true(15s, () => tab.address() == "/drawer")
     expect not tab.is_visible("People")
   })

@@ -1,4 +1,4 @@
-import test_tabs { open_tab }
+import test_tabs { BrowserTab, css }
 import server/scenarios { TestClient, anonymous, checkpoint }
 import ./account { mailed_code, signed_in }
 import ./main { play }
@@ -23,21 +23,31 @@ fn id_of(asker: TestClient, name: Str) -> Text {
   copy (everyone.first_where(it => it.email.lower_ascii() == email) else panic("not listed")).id
 }
 
-test "a collector invites another, demotes them, and disables them" with scenarios, test_tabs {
+fn pick(tab: BrowserTab, item: Str) {
+  tab.click("Change ann@example.com")
+  tab.click(css("[role=menu] button", text: item))
+}
+
+test "a collector invites someone, changes their role, and disables them"
+    with scenarios, test_tabs {
   play(() => {
     (tab, since) = (collector().open_tab("/account"), checkpoint())
     tab.click("People")
     tab.type("Their name", "ann")
     tab.type("Their email", "ann@example.com")
-    tab.type("Their role", "collector")
+    tab.type("Their role", "family")
     tab.click("Invite")
     anonymous().send(Server.reset.set_password(mailed_code("ann", since), "a-password"))
 
     ann = signed_in("ann")
+    pick(tab, "Collector")
+    tab.click("OK")
     expect ann.send(Server.people.list()).size == 2
-    tab.click("Make ann@example.com family")
+    pick(tab, "Club friend")
     expect ann.send(Server.people.list()) fails e and e.kind is :forbidden
-    tab.click("Disable ann@example.com")
+    pick(tab, "Disable")
+    expect tab.texts(css("tbody tr:first-child td"))[..3]
+      == ["ann", "ann@example.com", "Club friend Disabled"]
     expect ann.send(Server.people.list()) fails e and e.kind is :signed_out
   })
 }

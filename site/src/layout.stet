@@ -5,6 +5,7 @@ import router
 import widgets/dialog
 import widgets/toasts
 import ../../src/account
+import ../../src/people
 import ../../src/requests
 import ./parts/drawing { Sketch }
 import ./sign_in { SignInAgain }
@@ -43,7 +44,7 @@ pub view Shell(children: view()) in Layout {
           <NavLink to="browse" icon={icons.gift} label="Spares"/>
           <NavLink to="my-requests" icon={icons.inbox} label="My requests"/>
         }
-        if @me.may(:manage_people) { <NavLink to="people" icon={icons.users} label="People"/> }
+        if @me.may(:manage_people) { <PeopleLink/> }
       </nav>
       <a class="own-account" href="/account" aria-label="Your account">
         <Avatar name={@me.name}/>
@@ -58,6 +59,13 @@ view RequestsLink() {
   live count = Server.requests.undecided_count()
 
   <NavLink to="requests" icon={icons.inbox} label="Requests" count={@count else 0}/>
+}
+
+view PeopleLink() {
+  live everyone = Server.people.list()
+  live count = (@everyone else []).count(person => person.is_waiting)
+
+  <NavLink to="people" icon={icons.users} label="People" count={@count}/>
 }
 
 // `count` is how many things are waiting on that screen.
