@@ -75,8 +75,8 @@ fn set_up_people(name: Str) -> Customer {
     people: [friend],
     staff: [copy mary, copy relative],
     staff_only: [
-      "/_calls/people/*", "/_calls/drawer/*", "/_calls/specimens/*", "/_calls/giving/*",
-      "/_calls/requests/*",
+      "/_calls/people/*", "/_calls/catalog/*", "/_calls/drawer/*", "/_calls/specimens/*",
+      "/_calls/giving/*", "/_calls/requests/*",
     ],
     refused: [
       (signed_out, "/_calls/account/me"),

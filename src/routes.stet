@@ -3,6 +3,7 @@ import server/backend
 import server/http
 import ./account
 import ./account_mail
+import ./catalog
 import ./drawer
 import ./giving
 import ./offers
@@ -22,6 +23,7 @@ pub fn config() -> http.Config {
 // A file's add_routes serves its queries and mutations.
 pub fn add(edit router: backend.Router) {
   account.add_routes(edit router)
+  catalog.add_routes(edit router)
   drawer.add_routes(edit router)
   giving.add_routes(edit router)
   offers.add_routes(edit router)

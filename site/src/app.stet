@@ -6,6 +6,7 @@ import ./layout { Empty, Layout }
 import ./account_screen
 import ./add_screen
 import ./browse_screen
+import ./catalog_screen
 import ./correct_screen
 import ./drawer_screen
 import ./home_screen

@@ -39,6 +39,7 @@ pub view Shell(children: view()) in Layout {
           <NavLink to="drawer" icon={icons.layout_grid} label="Drawer"/>
           <NavLink to="spares" icon={icons.gift} label="Spares"/>
           <RequestsLink/>
+          <NavLink to="catalog" icon={icons.book_open} label="Catalog"/>
         }
         if @me.may(:browse) {
           <NavLink to="browse" icon={icons.gift} label="Spares"/>

@@ -1,7 +1,7 @@
 // The collector's list of accounts. For anyone else the query is refused, and they get the error
 // page.
-import extra/data_table
 import icons { Icon }
+import extra/data_table
 import widgets/dialog
 import widgets/menus
 import widgets/toasts
@@ -10,9 +10,9 @@ import ../../src/roles { Role }
 import ./layout { Field, Shell }
 
 table role_label(role: Role) -> Str {
-  :waiting => "Waiting"
-  :friend => "Club friend"
-  :family => "Family"
+  :waiting   => "Waiting"
+  :friend    => "Club friend"
+  :family    => "Family"
   :collector => "Collector"
 }
 
@@ -46,9 +46,25 @@ view NewcomerRow(person: Person) {
   <li class="newcomer">
     <div>{person.name} <small>{person.email}</small></div>
     <span class="row">
-      <button aria-label="Let {person.email} in as a friend" on.click={await Server.people.set_role(person.id, :friend)}>"Club friend"</button>
-      <button aria-label="Let {person.email} in as family" on.click={await Server.people.set_role(person.id, :family)}>"Family"</button>
-      <button class="ghost" aria-label="Turn {person.email} away" on.click={await Server.people.set_disabled(person.id, true)}>"Turn away"</button>
+      <button
+        aria-label="Let {person.email} in as a friend"
+        on.click={await Server.people.set_role(person.id, :friend)}
+      >
+        "Club friend"
+      </button>
+      <button
+        aria-label="Let {person.email} in as family"
+        on.click={await Server.people.set_role(person.id, :family)}
+      >
+        "Family"
+      </button>
+      <button
+        class="ghost"
+        aria-label="Turn {person.email} away"
+        on.click={await Server.people.set_disabled(person.id, true)}
+      >
+        "Turn away"
+      </button>
     </span>
   </li>
 }
@@ -81,7 +97,8 @@ view PeopleTable(people: List<Person>) {
 view PersonMenu(person: Person) {
   fn give_role(role: Role) {
     warning = "They'll be able to give specimens away, and to demote or disable you."
-    if role is not :collector or await dialog.confirm("Make {person.name} a collector?", detail: warning) {
+    if role is not :collector
+        or await dialog.confirm("Make {person.name} a collector?", detail: warning) {
       await Server.people.set_role(person.id, role)
     }
   }
@@ -89,13 +106,17 @@ view PersonMenu(person: Person) {
   <menus.Menu class="ghost icon" aria-label="Change {person.email}">
     view label() { <Icon name={icons.ellipsis}/> }
     for role in Role.all if role is not :waiting {
-      <menus.RadioItem checked={role == person.role} on.click={await give_role(role)}>{role_label(role)}</menus.RadioItem>
+      <menus.RadioItem checked={role == person.role} on.click={await give_role(role)}>
+        {role_label(role)}
+      </menus.RadioItem>
     }
     <menus.MenuItem on.click={await Server.people.set_disabled(person.id, not person.is_disabled)}>
       if person.is_disabled { "Enable" } else { "Disable" }
     </menus.MenuItem>
     if person.is_invited {
-      <menus.MenuItem on.click={await Server.people.withdraw(person.id)}>"Withdraw the invitation"</menus.MenuItem>
+      <menus.MenuItem on.click={await Server.people.withdraw(person.id)}>
+        "Withdraw the invitation"
+      </menus.MenuItem>
     }
   </menus.Menu>
 }
@@ -108,14 +129,18 @@ view InviteForm() {
       toasts.show("The invitation is on its way.", kind: :success)
     }
   >
-    <p class="muted">"They'll be mailed a link. Or give them this site's address, and let them in when they join."</p>
+    <p class="muted">
+      "They'll be mailed a link. Or give them this site's address, and let them in when they join."
+    </p>
     <div class="columns top">
       <Field label="Their name" name="name" required autocomplete="off"/>
       <Field label="Their email" name="email" type="email" required autocomplete="off"/>
       <label>
         "Their role"
         <select name="role">
-          for role in [Role.friend, Role.family] { <option value={role}>{role_label(role)}</option> }
+          for role in [Role.friend, Role.family] {
+            <option value={role}>{role_label(role)}</option>
+          }
         </select>
       </label>
     </div>

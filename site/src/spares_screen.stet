@@ -48,7 +48,7 @@ view SpareCard(entry: Entry, may_pin: Bool) {
         <p>{entry.fossil.bed}</p>
       </hgroup>
       if entry.is_promised {
-        <StatusBadge entry={entry}/>
+        <StatusBadge status={entry.status} is_promised={entry.is_promised}/>
       } else if may_pin {
         <PinButton class="ghost small" entry={entry}/>
       }

@@ -99,7 +99,7 @@ view Fact(name: Str, value: Str) {
 }
 
 view Verdict(entry: Entry, recipient: Text?) {
-  <div><StatusBadge entry={entry}/></div>
+  <div><StatusBadge status={entry.status} is_promised={entry.is_promised}/></div>
   if recipient is some(name) {
     if entry.status is :given {
       <h2>"Given to {name}"</h2>

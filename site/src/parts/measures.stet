@@ -1,5 +1,5 @@
 // The ways that a fossil's three measures are shown.
-import ../../../share/fossils { Grade, Measures }
+import ../../../share/fossils { Measures }
 
 pub type Scale = completeness | detail
 
@@ -39,7 +39,7 @@ view Gain(by: Int) {
   if by > 0 { " " <b class="lead success">"+{by}"</b> }
 }
 
-pub view Pips(scale: Scale, grade: Grade) {
+pub view Pips(scale: Scale, grade: Int) {
   <span class="pips" title={grade_word(scale, grade)}>
     for pip in 1..=5 { <i class.filled={pip <= grade}></i> }
     <span class="sr-only">"{grade} of 5"</span>

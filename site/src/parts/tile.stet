@@ -1,6 +1,6 @@
 // A specimen as it lies in its tray.
 import icons { Icon }
-import ../../../src/entries { Entry }
+import ../../../src/entries { Entry, Status }
 import ./drawing { Drawing }
 import ./measures { MeasureList }
 
@@ -25,18 +25,18 @@ view Tile(entry: Entry, largest: Int, is_current: Bool) {
       >
         "No. {entry.number}"
       </a>
-      <StatusBadge entry={entry}/>
+      <StatusBadge status={entry.status} is_promised={entry.is_promised}/>
     </div>
     <Drawing fossil={entry.fossil} largest={largest}/>
     <MeasureList measures={entry.fossil.measures}/>
   </li>
 }
 
-pub view StatusBadge(entry: Entry) {
-  match entry.status {
+pub view StatusBadge(status: Status, is_promised: Bool) {
+  match status {
     :keeper => <span class="badge success">"Keeper"</span>
     :pinned => <span class="badge primary"><Icon name={icons.pin}/>"Pinned"</span>
-    :spare if entry.is_promised => <span class="badge hue-1">"Promised"</span>
+    :spare if is_promised => <span class="badge hue-1">"Promised"</span>
     :spare => <span class="badge warning">"Spare"</span>
     :given => <span class="badge">"Given away"</span>
   }

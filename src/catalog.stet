@@ -1,0 +1,47 @@
+// Every specimen as a flat row, to sort, filter or download.
+import fields
+import server/backend { User }
+import ./account
+import ./entries { Entry, Status }
+import ./state { Specimen, State }
+
+// `friend` is whom it's promised to or was given to, or else "".
+pub data CatalogRow {
+  number: Int,
+  kind: Text,
+  bed: Text,
+  size: Int,
+  completeness: Int,
+  detail: Int,
+  status: Status,
+  friend: Text,
+  finder: Text,
+  place: Text,
+  story: Text,
+}
+
+pub CatalogRow is fields.Fields
+
+export query rows(user: User, db: State) -> List<CatalogRow> {
+  in_drawer = db.trays(user).flat_map(tray => entries.of_tray(tray))
+  statuses = Map.of(in_drawer, entry => (entry.number, entry.status))
+  db.all_specimens(user)
+    .map(specimen => row_for(db, user, specimen, statuses.get(specimen.number) else :given))
+}
+
+fn row_for(db: State, user: User, specimen: Specimen, status: Status) -> CatalogRow {
+  (fossil, notes) = (specimen.fossil, db.notes_on(user, specimen.number))
+  CatalogRow {
+    number: specimen.number,
+    kind: fossil.kind,
+    bed: fossil.bed,
+    size: fossil.measures.size,
+    completeness: fossil.measures.completeness,
+    detail: fossil.measures.detail,
+    status,
+    friend: specimen.standing.friend_id().map(id => account.name_of(db, id)) else "",
+    finder: notes.finder,
+    place: notes.place,
+    story: notes.story,
+  }
+}
