@@ -5,18 +5,21 @@
 
 :root {
   --font-heading: "Iowan Old Style", "Palatino Linotype", Palatino, Charter, Georgia, serif;
-  --paper: light-dark(#faf6ee, #191613);
+  --background: light-dark(#faf6ee, #191613);
   --tray: light-dark(#efe6d4, #2a241d);
   --tray-edge: light-dark(#d9cab0, #453b2f);
 }
 
-body, .shell { background: var(--paper) }
+main.flow > section { border-color: var(--tray-edge) }
+.shell nav .badge { background: var(--primary); color: var(--primary-foreground) }
 h2, h3 { font-family: var(--font-heading); font-size: 1.2rem }
 .brand { font-family: var(--font-heading); font-size: 1.15rem; white-space: nowrap }
 .brand svg.sketch { width: 1.9rem; height: 1.9rem }
 .own-account { display: flex; align-items: center; gap: 0.5rem; margin-inline-start: auto; color: inherit; text-decoration: none }
 .empty svg.sketch { width: 4rem; height: 4rem }
 .top { align-items: start }
+.with-aside { display: grid; gap: 1.25rem }
+@media (min-width: 56rem) { .with-aside { grid-template-columns: 1fr 25rem } }
 
 .welcome { display: flex; flex-wrap: wrap; place-content: center; align-items: center; gap: 2rem 5rem; min-height: 100dvh; padding: 1.5rem }
 .welcome > div:first-child { flex: 0 1 28rem }
@@ -42,10 +45,11 @@ fieldset[name=code] { display: contents }
 .cards > .card { align-content: start; padding: 0.9rem }
 .card hgroup { margin: 0; overflow-wrap: anywhere }
 .card hgroup p { margin: 0; font-size: 0.85rem }
-.card-top { display: flex; align-items: start; justify-content: space-between; gap: 0.5rem }
-.card-top > .grow { flex: 1; margin-inline-start: 0.25rem }
+.card-head { display: flex; align-items: start; justify-content: space-between; gap: 0.5rem }
+.card-head > .grow { flex: 1; margin-inline-start: 0.25rem }
 .card-foot { display: flex; align-items: center; justify-content: space-between; gap: 0.75rem; margin-top: auto }
-.card-foot > button, .card-top > .badge { flex: none }
+.card-foot > p { margin: 0 }
+.card-foot > button, .card-head > .badge { flex: none }
 .message { padding-inline-start: 0.6rem; border-inline-start: 2px solid var(--tray-edge); font-style: italic; white-space: pre-line; overflow-wrap: anywhere }
 
 .newcomer { flex-wrap: wrap }

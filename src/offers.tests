@@ -147,6 +147,8 @@ test "the family sees each spare beside its keeper, until it's pinned" with scen
     expect tab.texts(css(".lead")) == ["+26"]
     tab.click("Pin No. 7")
     expect tab.is_visible("5 spares") and on_offer(invited("bo", :friend).0) == [2, 4, 9, 11, 14]
+    tab.click("Undo")
+    expect tab.is_visible("6 spares")
   })
 }
 
@@ -163,7 +165,7 @@ test "a friend asks for a spare, finds it in their requests, and withdraws"
     tab.click("You've asked")
     expect tab.texts(css(".card h2")) == ["Belemnite"]
       and tab.texts(css(".card .badge")) == ["Asked"]
-    expect tab.is_visible("Charmouth Mudstone · 70 mm · No. 7") and tab.is_visible("For my class")
+    expect tab.is_visible("No. 7 · 70 mm") and tab.is_visible("For my class")
     tab.click("Withdraw No. 7")
     expect tab.is_visible("You haven't asked for anything") and progress_of(cy) == [:waiting]
   })

@@ -12,7 +12,7 @@ pub fn collector() -> TestClient { signed_in("mary") }
 // Returns someone whom the collector has invited, and their account's id.
 pub fn invited(name: Str, role: Role) -> (TestClient, Text) {
   (mary, since) = (collector(), checkpoint())
-  mary.send(Server.people.invite(name, "{name}@example.com", role))
+  mary.send(Server.people.invite(name, "{name.lower_ascii()}@example.com", role))
   anonymous().send(Server.reset.set_password(mailed_code(name, since), "a-password"))
   (signed_in(name), id_of(mary, name))
 }

@@ -91,3 +91,18 @@ test "the family sees the requests without the buttons, and a friend can't"
     expect bo.send(Server.requests.gifts()) fails e and e.kind is :forbidden
   })
 }
+
+test "a friend is asked before letting a promised spare go" with scenarios, test_tabs {
+  play(() => {
+    Club { mary, bo, bo_id, cy, .. } = club()
+    promise_now(mary, 2, bo_id)
+    tab = bo.open_tab("/my-requests")
+    expect tab.texts(css("nav .badge")) == ["1"]
+    tab.click("Withdraw No. 2")
+    tab.click("Cancel")
+    expect progress_of(bo) == [:promised]
+    tab.click("Withdraw No. 2")
+    tab.click("Let it go")
+    expect progress_of(bo).is_empty() and progress_of(cy) == [:waiting]
+  })
+}

@@ -1,8 +1,12 @@
 // A realistic drawer, for tests and for taking screenshots with `stet eval`.
-import server/scenarios { TestClient }
+import server/scenarios { TestClient, wait }
+import ../share/fossils { Fossil, Grade, Label, Measures, Millimeters, Name, Notes }
+import ./account { joined }
 import ./drawer { list_all }
-import ./people { collector }
-import ../share/fossils { Fossil, Grade, Measures, Millimeters, Name }
+import ./giving { hand_over_now, promise_now }
+import ./offers { ask_for }
+import ./people { collector, invited }
+import ./specimens
 
 fn find(kind: Name, bed: Name, size: Millimeters, completeness: Grade, detail: Grade) -> Fossil {
   Fossil { kind, bed, measures: Measures { size, completeness, detail } }
@@ -39,4 +43,26 @@ pub fn stocked() -> TestClient {
   mary = collector()
   list_all(mary, sample_finds())
   mary
+}
+
+// The same drawer a few days on, with a request at each stage. It returns Mary and Elizabeth.
+pub fn busy() -> (TestClient, TestClient) {
+  mary = stocked()
+  ((liz, liz_id), (henry, henry_id)) = (invited("Elizabeth", :friend), invited("Henry", :friend))
+  notes = Notes {
+    finder: "Joseph",
+    place: "Second drawer",
+    story: "Below Black Ven, after the January storm.",
+  }
+
+  _ = mary.send(Server.drawer.add(Label { fossil: find("Ammonite", "Blue Lias", 30, 3, 3), notes }))
+  mary.send(Server.specimens.set_pinned(4, true))
+  for number in [7, 9, 14, 21] { ask_for(liz, number, "My class is doing fossils this term.") }
+  wait(3h)
+  for number in [14, 21] { ask_for(henry, number) }
+  for number in [7, 9] { promise_now(mary, number, liz_id) }
+  promise_now(mary, 14, henry_id)
+  hand_over_now(mary, 9, liz_id)
+  _ = joined("William")
+  (mary, liz)
 }

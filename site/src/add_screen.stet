@@ -26,9 +26,9 @@ view AddScreen() at "/drawer/add" in Shell {
     <h1>"List a find"</h1>
     <a class="button" href="/drawer">"Back to the drawer"</a>
   </header>
-  <div class="columns top">
+  <div class="with-aside top">
     <form
-      class="card wide"
+      class="card"
       edits={edit @draft}
       key={1}
       on.submit={

@@ -78,7 +78,7 @@ view OfferCard(offer: Offer, is_asked_for: Bool) {
 }
 
 view AskFields(offer: Offer) {
-  <div class="card-top">
+  <div class="card-head">
     <Drawing fossil={offer.fossil}/>
     <hgroup class="grow">
       <h2>"Ask for No. {offer.number}"</h2>

@@ -1,12 +1,9 @@
 // What goes around the screens.
 import avatar { Avatar }
-import icons { Icon }
-import router
 import widgets/dialog
 import widgets/toasts
 import ../../src/account
-import ../../src/people
-import ../../src/requests
+import ./navigation { Navigation }
 import ./parts/drawing { Sketch }
 import ./sign_in { SignInAgain }
 
@@ -34,19 +31,7 @@ pub view Shell(children: view()) in Layout {
   <div class="shell">
     <header>
       <a class="brand" href="/"><Sketch shape={:ammonite}/>"Keepers & Spares"</a>
-      <nav>
-        if @me.may(:see_drawer) {
-          <NavLink to="drawer" icon={icons.layout_grid} label="Drawer"/>
-          <NavLink to="spares" icon={icons.gift} label="Spares"/>
-          <RequestsLink/>
-          <NavLink to="catalog" icon={icons.book_open} label="Catalog"/>
-        }
-        if @me.may(:browse) {
-          <NavLink to="browse" icon={icons.gift} label="Spares"/>
-          <NavLink to="my-requests" icon={icons.inbox} label="My requests"/>
-        }
-        if @me.may(:manage_people) { <PeopleLink/> }
-      </nav>
+      <Navigation me={@me}/>
       <a class="own-account" href="/account" aria-label="Your account">
         <Avatar name={@me.name}/>
         <span class="wide-only">{@me.name}</span>
@@ -54,28 +39,6 @@ pub view Shell(children: view()) in Layout {
     </header>
     <main class="flow">children()</main>
   </div>
-}
-
-view RequestsLink() {
-  live count = Server.requests.undecided_count()
-
-  <NavLink to="requests" icon={icons.inbox} label="Requests" count={@count else 0}/>
-}
-
-view PeopleLink() {
-  live everyone = Server.people.list()
-  live count = (@everyone else []).count(person => person.is_waiting)
-
-  <NavLink to="people" icon={icons.users} label="People" count={@count}/>
-}
-
-// `count` is how many things are waiting on that screen.
-view NavLink(to: Str, icon: icons.Drawing, label: Str, count: Int = 0) {
-  <a href="/{to}" aria-current={if router.segments().first() == to { "page" }}>
-    <Icon name={icon}/>
-    {label}
-    if count > 0 { <span class="badge primary">{count}</span> }
-  </a>
 }
 
 // An input and its label. If what's typed is refused, Stet puts the reason after the label, inside

@@ -1,5 +1,6 @@
 // A club friend's own requests, and what has become of each.
 import calls
+import widgets/dialog
 import widgets/relative_time { RelativeTime }
 import ../../src/offers { MyRequest }
 import ./layout { Empty, Shell }
@@ -25,12 +26,28 @@ view RequestCard(request: MyRequest) {
   live progress = request.progress
   live fossil = request.fossil
 
+  fn withdraw() {
+    if @progress is :promised | :on_hold {
+      detail = "It has been promised to you, and may then go to someone else."
+      if not await dialog.confirm(
+        "Let No. {request.number} go?",
+        detail: detail,
+        accept: "Let it go",
+      ) {
+        return
+      }
+    }
+
+    await Server.offers.withdraw(@decision.seen)
+  }
+
   <article class="card stack">
-    <div class="card-top">
+    <div class="card-head">
       <Drawing fossil={@fossil}/>
       <hgroup class="grow">
         <h2>{@fossil.kind}</h2>
-        <p>"{@fossil.bed} · {@fossil.measures.size} mm · No. {request.number}"</p>
+        <p>{@fossil.bed}</p>
+        <p>"No. {request.number} · {@fossil.measures.size} mm"</p>
         <p>"Asked " <RelativeTime at={request.asked_at} is_past={true}/></p>
       </hgroup>
       <span class="badge {@progress.tone}">{@progress.badge}</span>
@@ -39,11 +56,7 @@ view RequestCard(request: MyRequest) {
     <div class="card-foot">
       <p>{@progress.explanation}</p>
       if @progress.button is some(verb) {
-        <button
-          class="small"
-          aria-label="{verb} No. {request.number}"
-          on.click={await Server.offers.withdraw(@decision.seen)}
-        >
+        <button class="small" aria-label="{verb} No. {request.number}" on.click={await withdraw()}>
           {verb}
         </button>
       }

@@ -35,7 +35,10 @@ view PeopleScreen() at "/people" in Shell {
       </ul>
     </section>
   }
-  <PeopleTable people={@everyone.filter(person => not person.is_waiting)}/>
+  <section>
+    <h2>"Everyone"</h2>
+    <PeopleTable people={@everyone.filter(person => not person.is_waiting)}/>
+  </section>
   <section>
     <h2>"Invite someone"</h2>
     <InviteForm/>
@@ -46,6 +49,7 @@ view NewcomerRow(person: Person) {
   <li class="newcomer">
     <div>{person.name} <small>{person.email}</small></div>
     <span class="row">
+      <span class="muted">"Let in as"</span>
       <button
         aria-label="Let {person.email} in as a friend"
         on.click={await Server.people.set_role(person.id, :friend)}

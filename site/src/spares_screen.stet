@@ -42,7 +42,7 @@ view SparesScreen(edit search: Text = "") at "/spares" in Shell {
 
 view SpareCard(entry: Entry, may_pin: Bool) {
   <article class="card stack">
-    <div class="card-top">
+    <div class="card-head">
       <hgroup>
         <h2>{entry.fossil.kind}</h2>
         <p>{entry.fossil.bed}</p>

@@ -25,8 +25,8 @@ view SpecimenScreen(number: Int) at "/drawer/{number}" in Shell {
     </hgroup>
     <Buttons record={@record}/>
   </header>
-  <div class="columns">
-    <article class="card portrait wide">
+  <div class="with-aside">
+    <article class="card portrait">
       <Drawing fossil={@fossil}/>
       <Facts record={@record}/>
     </article>

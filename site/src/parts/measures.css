@@ -3,5 +3,5 @@
 .measures dd { margin: 0; text-align: end; font-weight: 600; font-variant-numeric: tabular-nums }
 
 .pips { position: relative; display: inline-flex; gap: 2px; vertical-align: middle }
-.pips i { width: 0.55rem; height: 0.55rem; border: 1px solid var(--primary-text); border-radius: 50%; opacity: 0.45 }
+.pips i { width: 0.5rem; height: 0.5rem; border: 1px solid var(--primary-text); border-radius: 50%; opacity: 0.45 }
 .pips .filled { background: var(--primary-text); opacity: 1; print-color-adjust: exact }
