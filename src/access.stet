@@ -121,7 +121,7 @@ pub fn State.spares_on_offer(self, user: User) -> List<Specimen> {
 
 // A keeper gets the same refusal as a number that was never used.
 pub fn State.spare_on_offer(self, user: User, number: Int) -> Specimen {
-  claim if succeeds { @is_spare(result) }
+  claim if succeeds { result.standing is :unpinned and @is_outdone(result.fossil) }
 
   permit(user, :browse)
   if @specimens.get(number) is some(specimen) and @is_on_offer(specimen) { return specimen }

@@ -1,6 +1,6 @@
 // A specimen as the family's screens show it, with its verdict.
 import ../share/fossils { Fossil, Measures }
-import ./ranking
+import ./ranking { outdoes }
 import ./state { Specimen, Standing }
 
 // A pinned specimen is a keeper too, whether or not it's outdone.
@@ -18,6 +18,15 @@ pub data Entry {
 }
 
 pub fn Entry.new(specimen: Specimen, tray: [Specimen]) -> Entry {
+  claim (result.status is :spare)
+    == (specimen.standing is :unpinned | :promised(_)
+      and any other in tray { outdoes(other.fossil.measures, specimen.fossil.measures) })
+  claim if result.status is :spare { result.outdone_by is not none }
+  claim if result.outdone_by is some(rival) {
+    outdoes(rival.measures, specimen.fossil.measures)
+      and every other in tray { not outdoes(other.fossil.measures, rival.measures) }
+  }
+
   outdone_by = best_rival(specimen.fossil, tray)
   Entry {
     number: specimen.number,

@@ -22,13 +22,14 @@ export query list(user: User, db: State) -> List<ListedOffer> {
 
 export mutation ask(user: User, now: Now, edit db: State, seen: Seen<Offer>, message: Message) {
   // This refuses a keeper before anything is compared, so a guess at its measures learns nothing.
-  specimen = db.spare_on_offer(user, seen.value.number)
+  number = seen.value.number
+  specimen = db.spare_on_offer(user, number)
   seen.check_unchanged(Offer(specimen))
-  if db.own_ask(user, specimen.number) is not none {
+  if db.own_ask(user, number) is not none {
     fail calls.invalid("You've already asked for this one.")
   }
 
-  db.put_ask(specimen.number, user.id, Ask { fossil: specimen.fossil, message, asked_at: now })
+  db.put_ask(number, user.id, Ask { fossil: specimen.fossil, message, asked_at: now })
 }
 
 pub data MyRequest {

@@ -1,5 +1,6 @@
 // The rules about saved data. They run after every change, whichever mutation made it, and if one
-// is broken, nothing is saved.
+// is broken, nothing is saved. Each `proved require` has the prover show that no mutation can break
+// that rule, including one that's added later.
 part of state
 
 pub State is saved_state.Stored {
@@ -11,91 +12,122 @@ pub State is saved_state.Stored {
     // A new table won't compile until it's listed here.
     State { names, specimens, notes, asks, last_number: _ } = after
     role = roles.with_rank(tx.role)
+    is_family = role is :family | :collector
+
+    // ## Who may change what
 
     only_own_name = names.all_changes(before.names, (id, _, _) => id == tx.user_id)
     tx.guard_rule("only a collector names someone else", only_own_name or role is :collector)
 
-    listed_by_family = specimens.all_new_values(
+    listed = specimens.all_new_values(
       before.specimens,
-      specimen => specimen.listed_by,
-      id => id == tx.user_id and role is :family | :collector,
+      it => it.listed_by,
+      id => id == tx.user_id and is_family,
     )
-    tx.guard_rule("only the family lists specimens, each in their own name", listed_by_family)
+    kept_listed = tx.keeps_rule("only the family lists specimens, each in their own name", listed)
+    proved require kept_listed
 
-    changed_by_lister = specimens.all_changes(before.specimens, (_, old_row, new_row) => {
-      was = old_row else return true
-      new_row?.fossil == was.fossil
-        or role is :collector
-        or (role is :family and was.listed_by == tx.user_id)
-    })
-
-    tx.guard_rule(
+    corrected = specimens.all_changes(
+      before.specimens,
+      (_, was, now) => may_correct(role, tx.user_id, was, now),
+    )
+    kept_corrected = tx.keeps_rule(
       "only the collector, or whoever listed a specimen, corrects or removes it",
-      changed_by_lister,
+      corrected,
     )
+    proved require kept_corrected
 
-    decided_by_collector = specimens.all_changes(before.specimens, (_, old_row, new_row) => {
-      (was, now) = (old_row?.standing else :unpinned, new_row?.standing else :unpinned)
-      now == was or role is :collector or (was == :promised(tx.user_id) and now is :unpinned)
-    })
+    noted = notes.all_changes(before.notes, (_, _, _) => is_family)
+    kept_noted = tx.keeps_rule("only the family writes notes", noted)
+    proved require kept_noted
 
-    tx.guard_rule(
-      "only the collector pins or gives, though a friend may let go",
-      decided_by_collector,
+    decided = specimens.all_changes(
+      before.specimens,
+      (_, was, now) => may_decide(role, tx.user_id, was, now),
     )
+    kept_decided =
+      tx.keeps_rule("only the collector pins or gives, though a friend may let go", decided)
+    proved require kept_decided
 
-    spoken_for_stays = specimens.all_changes(before.specimens, (_, old_row, new_row) => {
-      new_row is not none or old_row?.standing == :unpinned
+    asked = asks.all_changes(before.asks, (key, was, now) => {
+      (role is :friend and key.1 == tx.user_id) or (role is :collector and is_declining(was, now))
     })
 
-    tx.guard_rule("a specimen that's pinned or promised is never removed", spoken_for_stays)
+    kept_asked =
+      tx.keeps_rule("a friend asks in their own name, and the collector can only decline", asked)
+    proved require kept_asked
 
-    only_spares_go = specimens.all_changes(before.specimens, (_, old_row, new_row) => {
-      now = new_row else return true
-      now.standing is :unpinned | :pinned
-        or old_row?.standing == now.standing
-        or after.is_outdone(now.fossil)
+    // ## What may leave the drawer
+
+    for_spares = asks.all_changes(before.asks, (key, was, now) => {
+      was is not none
+        or now is none
+        or (before.specimens.get(key.0) is some(wanted) and before.is_spare(wanted))
     })
 
-    tx.guard_rule(
-      "whatever is promised or handed over is outdone by one that stays",
-      only_spares_go,
+    kept_for_spares = tx.keeps_rule("only a spare is asked for", for_spares)
+    proved require kept_for_spares
+
+    best_stays =
+      specimens.all_changes(before.specimens, (_, was, now) => after.keeps_a_better(was, now))
+    kept_best =
+      tx.keeps_rule("whatever is promised or handed over is outdone by one that stays", best_stays)
+    proved require kept_best
+
+    to_one = specimens.all_changes(
+      before.specimens,
+      (number, was, now) => after.goes_to_one_asker(number, was, now),
     )
-
-    to_one_asker = specimens.all_changes(before.specimens, (number, old_row, new_row) => {
-      (was, now) = (old_row?.standing, new_row?.standing else :unpinned)
-      was == now or match now {
-        :promised(friend_id) =>
-          was == :unpinned and asks.get((number, friend_id))?.is_declined == false
-        :given(gift) => was == :promised(gift.friend_id)
-        :unpinned | :pinned => true
-      }
-    })
-
-    tx.guard_rule(
+    kept_to_one = tx.keeps_rule(
       "an unpinned specimen is promised to one who asked, and goes only to them",
-      to_one_asker,
+      to_one,
     )
+    proved require kept_to_one
 
-    gifts_are_final = specimens.all_old_rows(before.specimens, was => was.standing is not :given(_))
-    tx.guard_rule("a hand-over is final", gifts_are_final)
+    stays = specimens.all_changes(
+      before.specimens,
+      (_, was, now) => now is not none or was?.standing == :unpinned,
+    )
+    kept_stays = tx.keeps_rule("a specimen that's pinned or promised is never removed", stays)
+    proved require kept_stays
 
-    notes_by_family = notes.all_changes(before.notes, (_, _, _) => role is :family | :collector)
-    tx.guard_rule("only the family writes notes", notes_by_family)
+    is_final = specimens.all_old_rows(before.specimens, was => was.standing is not :given(_))
+    kept_final = tx.keeps_rule("a hand-over is final", is_final)
+    proved require kept_final
+  }
+}
 
-    own_asks = asks.all_changes(before.asks, (key, old_ask, new_ask) => {
-      is_declining = old_ask is some(was) and new_ask == Ask { ..was, is_declined: true }
-      (role is :friend and key.1 == tx.user_id) or (role is :collector and is_declining)
-    })
+// In these, `was` is none for a row that's being added, and `now` for one that's being removed.
 
-    tx.guard_rule("a friend asks in their own name, and the collector can only decline", own_asks)
+fn may_correct(role: Role, user_id: Str, was: Specimen?, now: Specimen?) -> Bool {
+  saved = was else return true
+  now?.fossil == saved.fossil
+    or role is :collector
+    or (role is :family and saved.listed_by == user_id)
+}
 
-    asked_for_spares = asks.all_changes(before.asks, (key, old_ask, new_ask) => {
-      old_ask is not none
-        or new_ask is none
-        or (before.specimens.get(key.0) is some(specimen) and before.is_spare(specimen))
-    })
+fn may_decide(role: Role, user_id: Str, was: Specimen?, now: Specimen?) -> Bool {
+  (from, to) = (was?.standing else :unpinned, now?.standing else :unpinned)
+  to == from or role is :collector or (from == :promised(user_id) and to is :unpinned)
+}
 
-    tx.guard_rule("only a spare is asked for", asked_for_spares)
+fn is_declining(was: Ask?, now: Ask?) -> Bool {
+  was is some(ask) and now == Ask { ..ask, is_declined: true }
+}
+
+fn State.keeps_a_better(self, was: Specimen?, now: Specimen?) -> Bool {
+  leaving = now else return true
+  leaving.standing is :unpinned | :pinned
+    or was?.standing == leaving.standing
+    or @is_outdone(leaving.fossil)
+}
+
+fn State.goes_to_one_asker(self, number: Int, was: Specimen?, now: Specimen?) -> Bool {
+  (from, to) = (was?.standing, now?.standing else :unpinned)
+  from == to or match to {
+    :promised(friend_id) =>
+      from == :unpinned and @asks.get((number, friend_id))?.is_declined == false
+    :given(gift) => from == :promised(gift.friend_id)
+    :unpinned | :pinned => true
   }
 }

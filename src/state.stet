@@ -101,10 +101,20 @@ fn State.is_outdone(self, fossil: Fossil) -> Bool {
       and outdoes(other.fossil.measures, fossil.measures)
   }
 
-  @tray(tray_of(fossil)).any(other => outdoes(other.fossil.measures, fossil.measures))
+  for row in @specimens.all_with_key(it => it.tray, tray_of(fossil)) {
+    if outdoes(row.value().fossil.measures, fossil.measures) {
+      prove @specimens.row(row.key()) == row.value()
+      return true
+    }
+  }
+
+  false
 }
 
 fn State.is_spare(self, specimen: Specimen) -> Bool {
+  // The rules and the code both call this, so only this claim would notice a mistake in it.
+  claim result == (specimen.standing is not (:pinned | :given(_)) and @is_outdone(specimen.fossil))
+
   specimen.standing is :unpinned | :promised(_) and @is_outdone(specimen.fossil)
 }
 
