@@ -1,12 +1,16 @@
+import calls { Edit, Seen }
 import server/access_test { Customer }
 import server/scenarios { Reply, TestClient, anonymous }
 import server/two_worlds
-import ../share/fossils { LongNote }
+import ../share/fossils { Fossil, Label, LongNote, Notes }
 import ./account { joined }
 import ./drawer { ammonite, list_all, listing }
+import ./entries { Entry, Rival }
+import ./giving { Choice, hand_over_now, promise_now, withdraw_now }
 import ./main { play }
-import ./offers { ask_for }
+import ./offers { Offer, ask_for, offer_of }
 import ./people { collector, invited }
+import ./specimens
 
 // This fails if a friend can see or change what's another's, or anyone can use what's above their
 // role. It finds each export by itself, so it covers the ones that are added later.
@@ -20,18 +24,58 @@ test "each route keeps people apart" with scenarios {
   ])
 }
 
-// A test of two worlds plays a scene twice, changing only a secret, and fails if any route then
-// sends an outsider something different.
+// What a role may use comes after `except`, so that a route that's added later is refused too.
+const for_anyone = "/_calls/account/* /_calls/reset/* /_calls/session /_calls/sign_out"
+const refused_while_waiting = "/_calls/* except {for_anyone}"
+const refused_to_family = "/_calls/people/* /_calls/giving/* /_calls/specimens/set_pinned"
+
+// This is called for each of two friends, on one server.
+fn set_up_people(name: Str) -> Customer {
+  (mary, newcomer, signed_out) = (collector(), joined("new-{name}"), joined("old-{name}"))
+  expect signed_out.post("/_calls/sign_out", "").status() == 204
+  ((friend, friend_id), (relative, _)) = (invited(name, :friend), invited("kin-{name}", :family))
+  (leaver, leaver_id) = invited("left-{name}", :collector)
+
+  // The first is a keeper, and the friend's requests for the rest are at each stage.
+  numbers = [50, 40, 30, 20, 10].map(size => relative.send(listing(ammonite(size, 3, 3))))
+  for number in numbers[1..] {
+    ask_for(friend, number, Message.of("From {name}") else never)
+  }
+
+  for number in numbers[1..3] { promise_now(mary, number, friend_id) }
+  hand_over_now(mary, numbers[1], friend_id)
+  withdraw_now(friend)
+
+  Customer {
+    people: [friend],
+    staff: [copy mary, copy relative],
+    staff_only: ["catalog", "drawer", "giving", "people", "requests", "specimens"].map(
+      file => Text("/_calls/{file}/*")
+    ),
+    refused: [
+      (signed_out, "/_calls/account/me"),
+      (newcomer, refused_while_waiting),
+      (relative, refused_to_family),
+    ],
+    leavers: [(leaver, mary.new_call(Server.people.set_disabled(leaver_id, true)))],
+  }
+}
+
+// ## Secrets
+// Each of these plays a scene twice, changing only a secret, and fails if any route then sends an
+// outsider something different.
+
 test "only a collector can tell what someone's email address is" with scenarios {
   set_time_limit(5m)
   two_worlds.run(play, worlds => {
     (mary, (joe, _)) = (collector(), invited("joe", :family))
     _ = worlds.secretly_either(
       owner: mary,
-      outsiders: [joe, anonymous()],
+      outsiders: [copy joe, anonymous()],
       () => mary.post_call(Server.people.invite("Ann", "ann@example.com", :friend)),
       () => mary.post_call(Server.people.invite("Ann", "amy@example.com", :friend)),
     )
+    try_guesses(joe)
   })
 }
 
@@ -39,50 +83,62 @@ test "a friend can't tell anything about a keeper, or what's in a spare's notes"
   set_time_limit(5m)
   two_worlds.run(play, worlds => {
     (mary, (bo, _)) = (collector(), invited("bo", :friend))
-    list_all(mary, [ammonite(40, 3, 3)])
+    outsiders = [bo, joined("mal"), anonymous()]
     _ = worlds.secretly_either(
       owner: mary,
-      outsiders: [bo, joined("mal"), anonymous()],
-      () => list_secrets(mary, story: "Under Black Ven", keeper: ammonite(50, 4, 4)),
-      () => list_secrets(mary, story: "By the Cobb", keeper: ammonite(900, 5, 3)),
+      outsiders: outsiders,
+      () => list_secrets(mary, keeper: ammonite(50, 4, 4), story: "Under Black Ven"),
+      () => list_secrets(mary, keeper: ammonite(900, 5, 3), story: "By the Cobb"),
     )
+    for outsider in outsiders { try_guesses(outsider) }
   })
 }
 
-fn list_secrets(mary: TestClient, story: LongNote, keeper: Fossil) -> Reply {
-  _ = mary.send(Server.drawer.add(Label { fossil: ammonite(30, 2, 2), notes: Notes { story } }))
-  mary.post_call(listing(keeper))
+fn list_secrets(mary: TestClient, keeper: Fossil, story: LongNote) -> Reply {
+  list_all(mary, [keeper])
+  mary.post_call(Server.drawer.add(Label { fossil: ammonite(40, 3, 3), notes: Notes { story } }))
 }
 
-// What a role may use comes after `except`, so that a route that's added later is refused too.
-const refused_while_waiting = """
-  /_calls/* except /_calls/account/* /_calls/reset/* /_calls/session /_calls/sign_out
-  """
+test "a friend can't tell whether a spare became a keeper or was removed" with scenarios {
+  set_time_limit(5m)
+  two_worlds.run(play, worlds => {
+    (mary, (bo, _)) = (collector(), invited("bo", :friend))
+    list_all(mary, [ammonite(50, 4, 4), ammonite(40, 3, 3)])
+    ask_for(bo, 2)
+    seen = mary.send(Server.specimens.record(2)).listing
+    regraded = Edit.of(seen.label, Label { fossil: ammonite(40, 5, 5) })
+    _ = worlds.secretly_either(
+      owner: mary,
+      outsiders: [copy bo],
+      () => mary.post_call(Server.specimens.correct(2, regraded)),
+      () => mary.post_call(Server.specimens.remove(Seen.of(seen))),
+    )
+    try_guesses(bo)
+  })
+}
 
-// This is called for each of two friends, on one server.
-fn set_up_people(name: Str) -> Customer {
-  (mary, newcomer, signed_out) = (collector(), joined("new-{name}"), joined("old-{name}"))
-  expect signed_out.post("/_calls/sign_out", "").status() == 204
-  ((friend, _), (relative, _)) = (invited(name, :friend), invited("kin-{name}", :family))
-  (leaver, leaver_id) = invited("left-{name}", :collector)
-  list_all(relative, [ammonite(50, 4, 4), ammonite(40, 3, 3), ammonite(30, 3, 3)])
-  ask_for(
-    friend,
-    friend.send(Server.offers.list())[0].offer.number,
-    Message.of("From {name}") else never,
-  )
-  Customer {
-    people: [friend],
-    staff: [copy mary, copy relative],
-    staff_only: [
-      "/_calls/people/*", "/_calls/catalog/*", "/_calls/drawer/*", "/_calls/specimens/*",
-      "/_calls/giving/*", "/_calls/requests/*",
-    ],
-    refused: [
-      (signed_out, "/_calls/account/me"),
-      (newcomer, refused_while_waiting),
-      (relative, "/_calls/people/* /_calls/giving/* /_calls/specimens/set_pinned"),
-    ],
-    leavers: [(leaver, mary.new_call(Server.people.set_disabled(leaver_id, true)))],
-  }
+test "a friend can't tell that another has asked for the same spare" with scenarios {
+  set_time_limit(5m)
+  two_worlds.run(play, worlds => {
+    ((bo, _), (cy, _)) = (invited("bo", :friend), invited("cy", :friend))
+    list_all(collector(), [ammonite(50, 4, 4), ammonite(40, 3, 3)])
+    asking = Server.offers.ask(Seen.of(offer_of(cy, 2)), "Please!")
+    _ = worlds.secretly(owner: cy, outsiders: [copy bo], () => cy.post_call(asking))
+    ask_for(bo, 2)
+    try_guesses(bo)
+  })
+}
+
+// Sends the calls that the test can't make up, with guesses at Nos. 1 and 2 that may well be right.
+fn try_guesses(outsider: TestClient) {
+  (keeper, spare) = (ammonite(50, 4, 4), ammonite(40, 3, 3))
+  outdone_by = Rival { number: 1, measures: keeper.measures }
+  entry = Entry { number: 2, fossil: spare, status: :spare, outdone_by, is_promised: false }
+  guess = Seen.of(Choice { entry, friend_id: "someone" })
+  _ = outsider.post_call(Server.giving.promise(guess))
+  _ = outsider.post_call(Server.giving.hand_over(guess))
+  _ = outsider.post_call(Server.giving.take_back(2, "someone"))
+  _ = outsider.post_call(Server.offers.ask(Seen.of(Offer { number: 1, fossil: keeper }), ""))
+  label = Label { fossil: keeper }
+  _ = outsider.post_call(Server.specimens.correct(1, Edit.of(label, label)))
 }

@@ -29,7 +29,8 @@ pub fn hand_over_now(mary: TestClient, number: Int, friend_id: Str) {
   mary.send(Server.giving.hand_over(choice(mary, number, friend_id)))
 }
 
-fn withdraw_now(friend: TestClient) {
+// Withdraws their newest request.
+pub fn withdraw_now(friend: TestClient) {
   friend.send(Server.offers.withdraw(Seen.of(friend.send(Server.offers.my_requests())[0])))
 }
 
@@ -76,6 +77,39 @@ test "two collectors promise a spare at the same time, and one succeeds" with sc
       replies = tasks.map_index(2, i => deciders[i].post_call(promises[i]))
       expect replies.count(reply => reply.status() == 200) == 1
       expect (progress_of(bo) + progress_of(cy)).count(progress => progress is :promised) == 1
+    })
+  })
+}
+
+test "a spare goes to one friend, even if the server crashes or its disk fails" with scenarios {
+  set_time_limit(2m)
+  play(() => {
+    Club { mary, bo, bo_id, cy, cy_id } = club()
+    (same_call, promising) =
+      (mary.with_header("idempotency-key", "k1"), Server.giving.promise(choice(mary, 2, bo_id)))
+    _ = simulate(() => same_call.post_call(promising))
+    same_call.send(promising)
+    expect promise_now(mary, 2, cy_id) fails e and e.message == "It's already promised."
+    expect progress_of(bo) == [:promised] and progress_of(cy) == [:taken]
+  })
+}
+
+test "a hand-over and the removal of its keeper race, and come out as one order or the other"
+    with scenarios {
+  play(() => {
+    simulate(only: [], () => {
+      Club { mary, bo, bo_id, .. } = club()
+      promise_now(mary, 2, bo_id)
+      racing = [
+        Server.giving.hand_over(choice(mary, 2, bo_id)),
+        Server.specimens.remove(Seen.of(mary.send(Server.specimens.record(1)).listing)),
+      ]
+      replies = tasks.map_index(2, i => mary.post_call(racing[i]))
+      if replies[0].status() == 200 {
+        expect progress_of(bo) == [:received] and verdicts(mary).is_empty()
+      } else {
+        expect progress_of(bo) == [:on_hold] and verdicts(mary) == ["2 keeper"]
+      }
     })
   })
 }
