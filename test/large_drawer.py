@@ -1,0 +1,95 @@
+#!/usr/bin/env python3
+"""Lists a lifetime's finds in the built server, and checks its spares against a plain model."""
+import http.client
+import json
+import os
+import random
+import re
+import subprocess
+import time
+
+PORT = int(os.environ["PORT"])
+PASSWORD = "a-long-test-password"
+
+
+class Client:
+    def __init__(self):
+        self.connection = http.client.HTTPConnection("127.0.0.1", PORT, timeout=60)
+        self.headers = {"content-type": "application/json", "origin": f"http://127.0.0.1:{PORT}"}
+
+    def call(self, export, **arguments):
+        self.connection.request("POST", f"/_calls/{export}", json.dumps(arguments), self.headers)
+        reply = self.connection.getresponse()
+        body = reply.read()
+        assert reply.status < 300, (export, reply.status, body)
+        if cookie := reply.getheader("set-cookie"):
+            self.headers["cookie"] = cookie.split(";")[0]
+        return json.loads(body) if body else None
+
+    def timed(self, export, **arguments):
+        start = time.monotonic()
+        result = self.call(export, **arguments)
+        print(f"{export}: {(time.monotonic() - start) * 1000:.0f} ms")
+        return result
+
+
+def signed_in(name):
+    client = Client()
+    client.call("account/sign_in", email=f"{name}@example.com", password=PASSWORD)
+    return client
+
+
+def wait_for_log(pattern):
+    for _ in range(300):
+        with open("server.log") as log:
+            if found := re.search(pattern, log.read()):
+                return found
+        time.sleep(0.1)
+    raise SystemExit(f"The server never printed {pattern}")
+
+
+def make_finds():
+    """Makes 3,000 finds, of which 1,000 share one tray, as a beach's commonest fossil would."""
+    draw = random.Random(1).randint
+    trays = [("Ammonite", "Blue Lias")] * 1000
+    trays += [(f"Kind {draw(1, 40)}", f"Bed {draw(1, 8)}") for _ in range(2000)]
+    return [(tray, (draw(5, 200), draw(1, 5), draw(1, 5))) for tray in trays]
+
+
+def model_spares(finds):
+    def outdoes(a, b):
+        return a != b and all(x >= y for x, y in zip(a, b))
+
+    return {
+        number
+        for number, (tray, own) in enumerate(finds, 1)
+        if any(other_tray == tray and outdoes(other, own) for other_tray, other in finds)
+    }
+
+
+def check():
+    wait_for_log("listening")
+    mary, finds = signed_in("mary"), make_finds()
+    for (kind, bed), (size, completeness, detail) in finds:
+        measures = {"size": size, "completeness": completeness, "detail": detail}
+        mary.call("drawer/add", label={"fossil": {"kind": kind, "bed": bed, "measures": measures}})
+
+    mary.call("people/invite", name="Bo", email="bo@example.com", role="friend")
+    Client().call("reset/set_password", code=wait_for_log(r"/reset#([\w.-]+)")[1], password=PASSWORD)
+
+    offered = {listed["offer"]["number"] for listed in signed_in("bo").timed("offers/list")}
+    entries = [entry for tray in mary.timed("drawer/trays") for entry in tray["entries"]]
+    shown = {entry["number"] for entry in entries if entry["status"] == "spare"}
+    assert offered == shown == model_spares(finds)
+    assert len(mary.timed("catalog/rows")) == len(finds)
+    assert mary.timed("requests/open") == []
+
+
+settings = {"ADMIN_EMAIL": "mary@example.com", "ADMIN_PASSWORD": PASSWORD, "SMTP": "log"}
+with open("server.log", "w") as log:
+    server = subprocess.Popen(os.environ["PROGRAM"], env=os.environ | settings, stdout=log, stderr=log)
+try:
+    check()
+finally:
+    server.terminate()
+    server.wait()
