@@ -137,6 +137,7 @@ pub fn State.own_ask(self, user: User, number: Int) -> OwnAsk? {
     @asks.row((number, user.id)) == own.ask
       and (own.fossil == own.ask.fossil
         or (@specimens.row(number) is some(now)
+          and own.fossil == now.fossil
           and (@is_spare(now) or (now.standing is :given(gift) and gift.friend_id == user.id))))
   }
 

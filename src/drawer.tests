@@ -115,6 +115,19 @@ test "a long drawer is in pages, and a search covers them all" with scenarios, t
   })
 }
 
+test "a crowded tray shows its keepers first, and the rest on request" with scenarios, test_tabs {
+  play(() => {
+    mary = collector()
+    list_all(mary, [ammonite(1, 5, 5)])
+    for size in 11..=29 { list_all(mary, [ammonite(size, 3, 3)]) }
+    tab = mary.open_tab("/drawer")
+    expect tab.count(css(".tile")) == 14
+      and tab.texts(css(".tile a"))[..3] == ["No. 20", "No. 1", "No. 19"]
+    tab.click("Show more of the 20")
+    expect tab.count(css(".tile")) == 20
+  })
+}
+
 fn fill_in(tab: BrowserTab, size: Str, completeness: Str, detail: Str) {
   tab.type("Kind", "Ammonite")
   tab.type("Rock bed", "Blue Lias")

@@ -9,26 +9,30 @@ import ./state { Specimen, State }
 // What someone has looked at when they decide to remove a specimen.
 pub data Listing { number: Int, label: Label }
 
+// `recipient` is the name of the friend that it's promised to or was given to.
 pub data Record {
   listing: Listing,
   entry: Entry,
   listed_by: Text,
   recipient: Text?,
   tray: List<Entry>,
-  may_change: Bool,
+  change_refusal: Text?,
+  may_remove: Bool,
   may_pin: Bool,
 }
 
 export query record(user: User, db: State, number: Int) -> Record {
   specimen = db.specimen(user, number)
   tray = db.tray_for(user, specimen.fossil)
+  change_refusal = state.change_refusal(user, specimen).map(reason => Text(reason))
   Record {
     listing: listing_of(db, user, specimen),
     entry: Entry(specimen, tray),
     listed_by: account.name_of(db, specimen.listed_by),
     recipient: specimen.standing.friend_id().map(id => account.name_of(db, id)),
     tray: entries.of_tray(tray),
-    may_change: state.change_refusal(user, specimen) is none,
+    change_refusal,
+    may_remove: change_refusal is none and specimen.standing is :unpinned,
     may_pin: state.is_allowed(user, :pin) and specimen.standing is :unpinned | :pinned,
   }
 }

@@ -43,7 +43,7 @@ test "only whoever listed a specimen, or the collector, can change it" with scen
   play(() => {
     (joe, liz) = (invited("joe", :family).0, invited("liz", :family).0)
     list_all(joe, [ammonite(40, 3, 3)])
-    expect not liz.send(Server.specimens.record(1)).may_change
+    expect not liz.send(Server.specimens.record(1)).may_remove
     expect correct_to(liz, 1, ammonite(9, 1, 1)) fails e and e.kind is :forbidden
     expect remove_now(liz, 1) fails e and e.kind is :forbidden
     correct_to(joe, 1, ammonite(41, 3, 3))
@@ -102,6 +102,8 @@ test "a specimen's screen has its measures, its notes and its verdict" with scen
 
     tab.click(css(".keeper-side a"))
     expect tab.is_visible("Nothing outdoes it") and not tab.is_visible("Correct")
+    tab.visit("/drawer/1/correct")
+    expect tab.is_visible("Only the collector, or whoever listed a specimen, can change it.")
   })
 }
 

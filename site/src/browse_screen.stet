@@ -17,7 +17,9 @@ view BrowseScreen(edit search: Text = "") at "/browse" in Shell {
   <header>
     <hgroup>
       <h1>"{@on_offer.size.with_noun("spare", "spares")} on offer"</h1>
-      <p>"Ask for any that you'd like. The collector chooses one person for each."</p>
+      <p>
+        "Ask for any that you'd like. The collector chooses one person for each. The pictures are sketches, not photos."
+      </p>
     </hgroup>
     if not @on_offer.is_empty() { <SearchBox search={edit @search}/> }
   </header>

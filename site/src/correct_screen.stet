@@ -13,6 +13,11 @@ view CorrectScreen(number: Int) at "/drawer/{number}/correct" in Shell {
 
   <title>"Correct No. {number}"</title>
   <h1>"Correct No. {number}"</h1>
+  if @record.change_refusal is some(reason) {
+    <p class="alert">{reason}</p>
+    return
+  }
+
   <form
     class="card"
     style.max-width="44rem"

@@ -30,7 +30,9 @@ pub view Shell(children: view()) in Layout {
 
   <div class="shell">
     <header>
-      <a class="brand" href="/"><Sketch shape={:ammonite}/>"Keepers & Spares"</a>
+      <a class="brand" href="/" aria-label="Keepers & Spares">
+        <Sketch shape={:ammonite}/><span>"Keepers & Spares"</span>
+      </a>
       <Navigation me={@me}/>
       <a class="own-account" href="/account" aria-label="Your account">
         <Avatar name={@me.name}/>

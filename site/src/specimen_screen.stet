@@ -65,10 +65,10 @@ view Buttons(record: Record) {
 
   <div class="row">
     if record.may_pin { <PinButton entry={record.entry}/> }
-    if record.may_change {
+    if record.change_refusal is none {
       <a class="button" href="/drawer/{@number}/correct"><Icon name={icons.pencil}/>"Correct"</a>
     }
-    if record.may_change and record.entry.status is not :pinned and not record.entry.is_promised {
+    if record.may_remove {
       <button class="ghost" on.click={await remove()}><Icon name={icons.trash_2}/>"Remove"</button>
     }
   </div>

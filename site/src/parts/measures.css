@@ -1,5 +1,5 @@
-.measures { display: grid; grid-template-columns: auto auto; justify-content: space-between; align-items: center; gap: 0.1rem 0.6rem; margin: 0; font-size: 0.8rem }
-.measures dt { color: var(--muted-foreground); font-weight: normal }
+.measures { display: grid; grid-template-columns: auto auto; justify-content: space-between; align-items: center; gap: 0.1rem 0.3rem; margin: 0; font-size: 0.8rem }
+.measures dt { color: var(--muted-foreground); font-weight: normal; white-space: nowrap }
 .measures dd { margin: 0; text-align: end; font-weight: 600; font-variant-numeric: tabular-nums }
 
 .pips { position: relative; display: inline-flex; gap: 2px; vertical-align: middle }

@@ -4,15 +4,25 @@ import ../../../src/entries { Entry, Status }
 import ./drawing { Drawing }
 import ./measures { MeasureList }
 
+// A beach's commonest fossil can fill a tray with hundreds, which would bury the other trays.
+const first_few = 14
+
 // A tray's specimens, drawn to one scale. `current` is the number of the one whose screen this is.
 pub view Tiles(entries: List<Entry>, current: Int? = none, ...ul) {
   live largest = entries.map(entry => Int(entry.fossil.measures.size)).max() else 0
+  var limit = first_few
+  live shown_count = min(@limit, entries.size)
 
   <ul class="tiles" ...>
-    for entry in entries {
+    for entry in entries[..@shown_count] {
       <Tile entry={entry} largest={@largest} is_current={current == entry.number}/>
     }
   </ul>
+  if @shown_count < entries.size {
+    <button class="ghost" on.click={@limit += 4 * first_few}>
+      "Show more of the {entries.size.with_commas()}"
+    </button>
+  }
 }
 
 view Tile(entry: Entry, largest: Int, is_current: Bool) {
