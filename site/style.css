@@ -17,7 +17,7 @@ h2, h3 { font-family: var(--font-heading); font-size: 1.2rem }
 .brand svg.sketch { width: 1.9rem; height: 1.9rem }
 .own-account { display: flex; align-items: center; gap: 0.5rem; margin-inline-start: auto; color: inherit; text-decoration: none }
 /* On a tablet, the links need the whole bar. */
-@media (40rem <= width < 64rem) { .brand > span, .own-account > .wide-only { display: none } }
+@media (48rem <= width < 64rem) { .brand > span, .own-account > .wide-only { display: none } }
 .empty svg.sketch { width: 4rem; height: 4rem }
 .top { align-items: start }
 .with-aside { display: grid; gap: 1.25rem }

@@ -6,6 +6,7 @@ import ./main { play }
 import ./people { collector, invited }
 import ./samples { sample_finds, stocked }
 import ../share/fossils { Grade, Measures, Millimeters }
+import ./specimens
 
 pub fn ammonite(size: Millimeters, completeness: Grade, detail: Grade) -> Fossil {
   Fossil { kind: "Ammonite", bed: "Blue Lias", measures: Measures { size, completeness, detail } }
@@ -138,7 +139,8 @@ fn fill_in(tab: BrowserTab, size: Str, completeness: Str, detail: Str) {
 
 test "the form says what a find would be before it's listed" with scenarios, test_tabs {
   play(() => {
-    tab = stocked().open_tab("/drawer/add")
+    mary = stocked()
+    tab = mary.open_tab("/drawer/add")
     fill_in(tab, "70", "4, Chipped", "2, Faint")
     expect tab.is_visible("This would be a spare") and tab.is_visible("Outdone by No. 1")
     expect tab.texts(css(".keeper-side dt")) == ["Size +14", "Complete", "Detail +2"]
@@ -148,6 +150,8 @@ test "the form says what a find would be before it's listed" with scenarios, tes
     expect tab.is_visible("Nothing in its tray outdoes it.")
     fill_in(tab, "84", "5, Whole", "5, Pristine")
     expect tab.is_visible("It would make spares of No. 1, No. 3.")
+    mary.send(Server.specimens.set_pinned(1, true))
+    expect becomes_true(15s, () => tab.is_visible("It would make a spare of No. 3."))
     tab.type("Rock bed", "Oxford Clay")
     expect tab.is_visible("It's your first of this kind from this bed.")
   })

@@ -1,11 +1,12 @@
 import test_tabs { css }
-import server/scenarios { TestClient, becomes_true }
+import server/scenarios { TestClient, becomes_true, wait }
 import ../share/fossils { Name }
 import ./drawer { ammonite, listing }
 import ./main { play }
 import ./people { collector, invited }
 import ./samples { stocked }
 import ./specimens { correct_to, remove_now }
+import ./giving
 
 pub fn on_offer(friend: TestClient) -> List<Int> {
   friend.send(Server.offers.list()).map(listed => listed.offer.number).sorted()
@@ -145,6 +146,7 @@ test "the family sees each spare beside its keeper, until it's pinned" with scen
     expect tab.texts(css(".spare-side dd")) == ["70 mm", "4 of 5", "3 of 5"]
     expect tab.texts(css(".keeper-side dd")) == ["96 mm", "4 of 5", "3 of 5"]
     expect tab.texts(css(".lead")) == ["+26"]
+    expect (tab.attribute(css(".spare-side svg"), "style") else "").contains("72%")
     tab.click("Pin No. 7")
     expect tab.is_visible("5 spares") and on_offer(invited("bo", :friend).0) == [2, 4, 9, 11, 14]
     tab.click("Undo")
@@ -168,6 +170,25 @@ test "a friend asks for a spare, finds it in their requests, and withdraws"
     expect tab.is_visible("No. 7 · 70 mm") and tab.is_visible("For my class")
     tab.click("Withdraw No. 7")
     expect tab.is_visible("You haven't asked for anything") and progress_of(cy) == [:waiting]
+  })
+}
+
+test "a friend's requests are newest first, and each says what became of it"
+    with scenarios, test_tabs {
+  play(() => {
+    (mary, (bo, bo_id)) = (stocked(), invited("bo", :friend))
+    for number in [9, 2, 14] {
+      ask_for(bo, number)
+      wait(1m)
+    }
+
+    mary.send(Server.giving.decline(9, bo_id))
+    mary.send(Server.specimens.set_pinned(2, true))
+    tab = bo.open_tab("/my-requests")
+    expect tab.texts(css(".card h2")) == ["Sea urchin", "Ammonite", "Shark tooth"]
+    expect tab.texts(css(".card .badge")) == ["Asked", "Not on offer", "Declined"]
+    tab.click("Clear No. 9")
+    ask_for(bo, 9)
   })
 }
 
