@@ -15,12 +15,12 @@ Each has the answer that the app gives today.
 | Someone who has joined and is waiting | Their own name | Nothing, until the collector lets them in |
 | A club friend | The spares on offer, their own requests, and what they've been given | Asks for a spare, and withdraws their request |
 | The family | The whole collection, its notes, and all requests | Lists specimens, and corrects or removes the ones they listed |
-| The collector | All that, and everyone's email address | Corrects or removes any specimen, pins, promises, declines, hands over, and lets people in |
+| The collector | All that, and everyone's email address | All that the family does. She also corrects or removes any specimen, pins, promises, declines, hands over, and lets people in |
 
 ### Keepers and spares
 1. A specimen is a spare exactly when it isn't pinned, and another in the drawer, of the same kind and bed, is at least its equal in size, completeness and detail, and better in one of them.
 2. The specimen shown beside a spare outdoes it, and nothing outdoes that one.
-3. Giving a spare away never costs the collection its best: one that outdoes it stays in the drawer.
+3. Giving a spare away never costs the collection its best: when it's handed over, one that outdoes it is still in the drawer.
 4. A pinned specimen is never promised, given away or removed.
 
 ### Giving
@@ -39,6 +39,7 @@ Each has the answer that the app gives today.
 - If several keepers outdo a spare, it's shown beside the one whose size and grades add up to most, and then the earliest.
 - Catalog numbers go up by one and are never used twice. So a friend can tell from a spare's number roughly how many specimens have been listed.
 - A promised spare leaves the friends' list. If the promise is taken back or the friend withdraws, it returns, and the other requests for it still stand.
+- Those who asked for a spare are listed earliest first, but the collector may choose any of them.
 - A promised specimen can't be pinned or removed until the promise is taken back.
 - If a specimen that a friend asked for stops being a spare, their request shows it only as it was when they asked.
 - A friend has one request for a spare at a time. If it's declined, they can clear it and ask again.
