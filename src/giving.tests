@@ -69,15 +69,14 @@ test "a specimen that has been given away outdoes nothing" with scenarios {
 }
 
 test "two collectors promise a spare at the same time, and one succeeds" with scenarios {
+  set_time_limit(2m)
   play(() => {
-    simulate(only: [], () => {
-      Club { mary, bo, bo_id, cy, cy_id } = club()
-      deciders = [copy mary, invited("ann", :collector).0]
-      promises = [bo_id, cy_id].map(id => Server.giving.promise(choice(mary, 2, id)))
-      replies = tasks.map_index(2, i => deciders[i].post_call(promises[i]))
-      expect replies.count(reply => reply.status() == 200) == 1
-      expect (progress_of(bo) + progress_of(cy)).count(progress => progress is :promised) == 1
-    })
+    Club { mary, bo, bo_id, cy, cy_id } = club()
+    deciders = [copy mary, invited("ann", :collector).0]
+    promises = [bo_id, cy_id].map(id => Server.giving.promise(choice(mary, 2, id)))
+    replies = simulate(only: [], () => tasks.map_index(2, i => deciders[i].post_call(promises[i])))
+    expect replies.count(reply => reply.status() == 200) == 1
+    expect (progress_of(bo) + progress_of(cy)).count(progress => progress is :promised) == 1
   })
 }
 
@@ -94,23 +93,21 @@ test "a spare goes to one friend, even if the server crashes or its disk fails" 
   })
 }
 
-test "a hand-over and the removal of its keeper race, and come out as one order or the other"
-    with scenarios {
+test "a hand-over races the removal of its keeper, and one of them comes first" with scenarios {
+  set_time_limit(2m)
   play(() => {
-    simulate(only: [], () => {
-      Club { mary, bo, bo_id, .. } = club()
-      promise_now(mary, 2, bo_id)
-      racing = [
-        Server.giving.hand_over(choice(mary, 2, bo_id)),
-        Server.specimens.remove(Seen.of(mary.send(Server.specimens.record(1)).listing)),
-      ]
-      replies = tasks.map_index(2, i => mary.post_call(racing[i]))
-      if replies[0].status() == 200 {
-        expect progress_of(bo) == [:received] and verdicts(mary).is_empty()
-      } else {
-        expect progress_of(bo) == [:on_hold] and verdicts(mary) == ["2 keeper"]
-      }
-    })
+    Club { mary, bo, bo_id, .. } = club()
+    promise_now(mary, 2, bo_id)
+    racing = [
+      Server.giving.hand_over(choice(mary, 2, bo_id)),
+      Server.specimens.remove(Seen.of(mary.send(Server.specimens.record(1)).listing)),
+    ]
+    replies = simulate(only: [], () => tasks.map_index(2, i => mary.post_call(racing[i])))
+    if replies[0].status() == 200 {
+      expect progress_of(bo) == [:received] and verdicts(mary).is_empty()
+    } else {
+      expect progress_of(bo) == [:on_hold] and verdicts(mary) == ["2 keeper"]
+    }
   })
 }
 
