@@ -8,7 +8,7 @@ pub type TrayKey = (Text, Text)
 pub fn tray_of(fossil: Fossil) -> TrayKey { (name_key(fossil.kind), name_key(fossil.bed)) }
 
 // Names match whatever their capitals and spacing.
-pub fn name_key(name: Str) -> Text { unicode.name_key(name).words().list().join(" ") }
+pub fn name_key(name: Str) -> Text { unicode.words(unicode.name_key(name)).join(" ") }
 
 pub fn outdoes(a: Measures, b: Measures) -> Bool {
   // This is the spec's wording: at least equal on all three measures, and better on one.

@@ -32,3 +32,9 @@ test "capitals and spacing don't make a new tray, but another kind or bed does" 
   expect tray("Ammonite", "Gault") != tray("Belemnite", "Gault")
   expect tray("Sea urchin", "Chalk") != tray("Sea", "urchin Chalk")
 }
+
+test "a space that isn't ASCII doesn't make a new tray" {
+  space = each("\u{a0}", "\u{2009}", "\u{202f}", "\u{3000}", " \u{a0}\t")
+  kind = Name.of("Shark{space}tooth") else never
+  expect tray(kind, "London Clay") == tray("Shark tooth", "London Clay")
+}
