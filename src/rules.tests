@@ -1,5 +1,6 @@
 // These tests break each rule on purpose. The mutations never do, so nothing else would notice if a
-// rule were weakened or removed.
+// rule were weakened or removed. Each names the rule that has to refuse the edit, so that one rule
+// can't cover for another.
 import ./drawer { ammonite }
 
 // Mary is the collector, Joe and Liz are family, Bo and Cy are friends, and anyone else is waiting.
@@ -28,32 +29,34 @@ fn sample_state() -> State {
 
 fn given_to(friend_id: Str) -> Standing { :given(Gift { friend_id, given_at: Moment.epoch() }) }
 
-// Returns whether the rules let this person make this edit.
-fn passes(person: Str, make_edit: fn(edit State)) -> Bool {
+// Returns the first rule that stops this person from making this edit, or none if they may.
+fn refusing(person: Str, make_edit: fn(edit State)) -> Text? {
   before = sample_state()
   var after = copy before, tx = saved_state.fake_tx(person, Moment.epoch(), role_of(person).rank())
   make_edit(edit after)
   saved_state.run_rules(before, after, edit tx)
-  tx.broken_rule is none
+  tx.broken_rule.map(broken => Text(broken.text()))
+}
+
+fn unless(is_allowed: Bool, rule: Str) -> Text? {
+  if is_allowed { none } else { rule }
 }
 
 test "only a collector names someone else" {
-  expect passes(each("bo", "mary"), db => db.names.put("bo", "Bo"))
-  expect not passes("joe", db => db.names.put("bo", "Bo"))
+  person = each("mary", "joe", "bo")
+  expect refusing(person, db => db.names.put("bo", "Bo"))
+    == unless(person != "joe", "only a collector names someone else")
+}
+
+fn list_one(edit db: State, listed_by: Str) {
+  _ = db.add_specimen(Label { fossil: ammonite(9, 1, 1) }, listed_by)
 }
 
 test "only the family lists specimens, each in their own name" {
-  expect passes("joe", db => {
-    _ = db.add_specimen(Label { fossil: ammonite(9, 1, 1) }, "joe")
-  })
-
-  expect not passes("joe", db => {
-    _ = db.add_specimen(Label { fossil: ammonite(9, 1, 1) }, "liz")
-  })
-
-  expect not passes("bo", db => {
-    _ = db.add_specimen(Label { fossil: ammonite(9, 1, 1) }, "bo")
-  })
+  rule = "only the family lists specimens, each in their own name"
+  expect refusing("joe", db => list_one(edit db, "joe")) is none
+  expect refusing("joe", db => list_one(edit db, "liz")) == rule
+  expect refusing("bo", db => list_one(edit db, "bo")) == rule
 }
 
 fn regrade(edit db: State, number: Int, fossil: Fossil) {
@@ -62,48 +65,62 @@ fn regrade(edit db: State, number: Int, fossil: Fossil) {
 
 test "only the collector, or whoever listed a specimen, corrects or removes it" {
   person = each("mary", "joe", "liz", "bo")
-  is_theirs = person == "mary" or person == "joe"
-  expect passes(person, db => regrade(edit db, 1, ammonite(9, 1, 1))) == is_theirs
-  expect passes(person, db => db.specimens.remove(1)) == is_theirs
+  expected = unless(
+    person == "mary" or person == "joe",
+    "only the collector, or whoever listed a specimen, corrects or removes it",
+  )
+  expect refusing(person, db => regrade(edit db, 1, ammonite(9, 1, 1))) == expected
+  expect refusing(person, db => db.specimens.remove(1)) == expected
 }
 
 test "only the family writes notes" {
   written = Private(the_family, SavedNotes { notes: Notes { story: "A wet day" } })
-  expect passes("joe", db => db.notes.put(1, written))
-  expect not passes("bo", db => db.notes.put(1, written))
+  expect refusing("joe", db => db.notes.put(1, written)) is none
+  expect refusing("bo", db => db.notes.put(1, written)) == "only the family writes notes"
 }
 
 test "only the collector pins or gives, though a friend may let go" {
-  person = each("mary", "joe", "bo")
-  expect passes(person, db => db.set_standing(2, :pinned)) == (person == "mary")
-  expect passes(person, db => db.set_standing(3, :unpinned)) == (person == "mary")
-  expect passes(person, db => db.set_standing(2, :promised("bo"))) == (person == "mary")
-  expect passes(person, db => db.set_standing(4, given_to("bo"))) == (person == "mary")
-  expect passes(person, db => db.set_standing(4, :unpinned)) == (person != "joe")
-  expect not passes("cy", db => db.set_standing(4, :unpinned))
+  (person, rule) =
+    (each("mary", "joe", "bo"), "only the collector pins or gives, though a friend may let go")
+  expected = unless(person == "mary", rule)
+  expect refusing(person, db => db.set_standing(2, :pinned)) == expected
+  expect refusing(person, db => db.set_standing(3, :unpinned)) == expected
+  expect refusing(person, db => db.set_standing(2, :promised("bo"))) == expected
+  expect refusing(person, db => db.set_standing(4, given_to("bo"))) == expected
+  expect refusing(person, db => db.set_standing(4, :unpinned)) == unless(person != "joe", rule)
+  expect refusing("cy", db => db.set_standing(4, :unpinned)) == rule
 }
 
 test "a specimen that's pinned or promised is never removed" {
-  expect not passes("mary", db => db.specimens.remove(each(3, 4)))
+  expect refusing("mary", db => db.specimens.remove(each(3, 4)))
+    == "a specimen that's pinned or promised is never removed"
 }
 
 test "whatever is promised or handed over is outdone by one that stays" {
-  expect not passes("mary", db => db.set_standing(1, :promised("bo")))
-  expect not passes("mary", db => {
+  rule = "whatever is promised or handed over is outdone by one that stays"
+  expect refusing("mary", db => db.set_standing(1, :promised("bo"))) == rule
+  expect refusing("mary", db => {
     db.set_standing(4, given_to("bo"))
     for number in 1..=3 { regrade(edit db, number, ammonite(1, 1, 1)) }
-  })
+  }) == rule
 }
 
 test "an unpinned specimen is promised to one who asked, and goes only to them" {
-  expect not passes("mary", db => db.set_standing(2, each(Standing.promised("di"), given_to("bo"))))
-  expect not passes("mary", db => db.set_standing(3, :promised("bo")))
-  expect not passes("mary", db => db.set_standing(4, each(Standing.promised("cy"), given_to("cy"))))
+  (number, standing) = each(
+    (2, Standing.promised("di")),
+    (2, given_to("bo")),
+    (3, Standing.promised("bo")),
+    (4, Standing.promised("cy")),
+    (4, given_to("cy")),
+  )
+  expect refusing("mary", db => db.set_standing(number, standing))
+    == "an unpinned specimen is promised to one who asked, and goes only to them"
 }
 
 test "a hand-over is final" {
-  expect not passes("mary", db => db.set_standing(5, :unpinned))
-  expect not passes("mary", db => regrade(edit db, 5, ammonite(1, 1, 1)))
+  rule = "a hand-over is final"
+  expect refusing("mary", db => db.set_standing(5, :unpinned)) == rule
+  expect refusing("mary", db => regrade(edit db, 5, ammonite(1, 1, 1))) == rule
 }
 
 fn force_ask(edit db: State, number: Int, friend_id: Str) {
@@ -115,14 +132,16 @@ fn force_ask(edit db: State, number: Int, friend_id: Str) {
 }
 
 test "a friend asks in their own name, and the collector can only decline" {
-  expect passes("cy", db => force_ask(edit db, 2, "cy"))
-  expect not passes(each("bo", "mary"), db => force_ask(edit db, 2, "cy"))
-  expect not passes("mal", db => force_ask(edit db, 2, "mal"))
-  expect not passes(each("cy", "mary"), db => db.asks.remove((2, "bo")))
-  expect passes("mary", db => db.decline_ask(2, "bo"))
-  expect not passes("joe", db => db.decline_ask(2, "bo"))
+  rule = "a friend asks in their own name, and the collector can only decline"
+  expect refusing("cy", db => force_ask(edit db, 2, "cy")) is none
+  expect refusing(each("bo", "mary"), db => force_ask(edit db, 2, "cy")) == rule
+  expect refusing("mal", db => force_ask(edit db, 2, "mal")) == rule
+  expect refusing(each("cy", "mary"), db => db.asks.remove((2, "bo"))) == rule
+  expect refusing("mary", db => db.decline_ask(2, "bo")) is none
+  expect refusing("joe", db => db.decline_ask(2, "bo")) == rule
 }
 
 test "only a spare is asked for" {
-  expect not passes("cy", db => force_ask(edit db, each(1, 3, 5, 99), "cy"))
+  expect refusing("cy", db => force_ask(edit db, each(1, 3, 5, 99), "cy"))
+    == "only a spare is asked for"
 }
