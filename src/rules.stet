@@ -57,16 +57,30 @@ pub State is saved_state.Stored {
       tx.keeps_rule("a friend asks in their own name, and the collector can only decline", asked)
     proved require kept_asked
 
-    // ## What may leave the drawer
+    // ## What a request records
 
     for_spares = asks.all_changes(before.asks, (key, was, now) => {
-      was is not none
-        or now is none
-        or (before.specimens.get(key.0) is some(wanted) and before.is_spare(wanted))
+      was is not none or now is none or before.offers(key.0)
     })
 
-    kept_for_spares = tx.keeps_rule("only a spare is asked for", for_spares)
+    kept_for_spares = tx.keeps_rule("only a spare that's on offer is asked for", for_spares)
     proved require kept_for_spares
+
+    as_offered = asks.all_changes(before.asks, (key, was, now) => {
+      was is not none or now is none or now?.fossil == before.specimens.get(key.0)?.fossil
+    })
+
+    kept_as_offered = tx.keeps_rule("a request records the fossil as it was offered", as_offered)
+    proved require kept_as_offered
+
+    as_asked = asks.all_changes(
+      before.asks,
+      (_, was, now) => was is none or now is none or is_declining(was, now),
+    )
+    kept_as_asked = tx.keeps_rule("a request can be declined, but never rewritten", as_asked)
+    proved require kept_as_asked
+
+    // ## What may leave the drawer
 
     best_stays =
       specimens.all_changes(before.specimens, (_, was, now) => after.keeps_a_better(was, now))
@@ -95,7 +109,45 @@ pub State is saved_state.Stored {
     kept_final = tx.keeps_rule("a hand-over is final", is_final)
     proved require kept_final
   }
+
+  // These are true of all the rows. A new release also tests them on the rows that it starts with.
+  fn invariants(before: State, after: State, edit checks: saved_state.Checks) {
+    State { specimens, asks, .. } = after
+
+    // This can be broken from either table, so it takes two rules.
+    answers = specimens.all_changes(before.specimens, (number, was, now) => {
+      friend_id = now?.standing.friend_id() else return true
+      was?.standing.friend_id() == friend_id or is_open(asks.get((number, friend_id)))
+    })
+
+    kept_answers = checks.keeps_rule("a promise or a gift answers an open request", answers)
+    proved require kept_answers
+
+    stays_open = asks.all_changes(before.asks, (key, was, now) => {
+      is_open(now) or not is_open(was) or specimens.get(key.0)?.standing.friend_id() != key.1
+    })
+
+    kept_open = checks.keeps_rule("a request stays open while it's promised or given", stays_open)
+    proved require kept_open
+
+    proved require if before.is_valid() and checks.have_passed() { after.is_valid() }
+  }
 }
+
+// What the invariants add up to. They look only at the rows that changed, and this is about all.
+spec fn State.is_valid(self) -> Bool {
+  every number: Int {
+    if @specimens.row(number) is some(specimen) {
+      match specimen.standing {
+        :promised(friend_id) => @asks.row((number, friend_id))?.is_declined == false
+        :given(gift) => @asks.row((number, gift.friend_id))?.is_declined == false
+        :unpinned | :pinned => true
+      }
+    }
+  }
+}
+
+pub proof fn new_state_is_valid() { claim State {}.is_valid() }
 
 // In these, `was` is none for a row that's being added, and `now` for one that's being removed.
 
@@ -109,6 +161,12 @@ fn may_correct(role: Role, user_id: Str, was: Specimen?, now: Specimen?) -> Bool
 fn may_decide(role: Role, user_id: Str, was: Specimen?, now: Specimen?) -> Bool {
   (from, to) = (was?.standing else :unpinned, now?.standing else :unpinned)
   to == from or role is :collector or (from == :promised(user_id) and to is :unpinned)
+}
+
+fn is_open(ask: Ask?) -> Bool { ask?.is_declined == false }
+
+fn State.offers(self, number: Int) -> Bool {
+  @specimens.get(number) is some(it) and it.standing is :unpinned and @is_outdone(it.fossil)
 }
 
 fn is_declining(was: Ask?, now: Ask?) -> Bool {
@@ -125,8 +183,7 @@ fn State.keeps_a_better(self, was: Specimen?, now: Specimen?) -> Bool {
 fn State.goes_to_one_asker(self, number: Int, was: Specimen?, now: Specimen?) -> Bool {
   (from, to) = (was?.standing, now?.standing else :unpinned)
   from == to or match to {
-    :promised(friend_id) =>
-      from == :unpinned and @asks.get((number, friend_id))?.is_declined == false
+    :promised(friend_id) => from == :unpinned and is_open(@asks.get((number, friend_id)))
     :given(gift) => from == :promised(gift.friend_id)
     :unpinned | :pinned => true
   }

@@ -3,16 +3,17 @@
 // can't cover for another.
 import ./drawer { ammonite }
 
-// Mary is the collector, Joe and Liz are family, Bo and Cy are friends, and anyone else is waiting.
+// Mary is the collector, Joe and Liz are family, Bo, Cy and Di are friends, and the rest wait.
 table role_of(person: Str) -> Role {
-  "mary"         => :collector
-  "joe" or "liz" => :family
-  "bo" or "cy"   => :friend
-  else           => :waiting
+  "mary"               => :collector
+  "joe" or "liz"       => :family
+  "bo" or "cy" or "di" => :friend
+  else                 => :waiting
 }
 
 // Joe has listed five ammonites, each smaller than the last, and Bo has asked for them all. No. 3
-// is pinned, No. 4 is promised to Bo though Cy asked too, and No. 5 has been given to Bo.
+// is pinned and Di was declined for it, No. 4 is promised to Bo though Cy asked too, and No. 5 has
+// been given to Bo.
 fn sample_state() -> State {
   var db = State {}
   for size in [50, 40, 30, 20, 10] {
@@ -21,6 +22,8 @@ fn sample_state() -> State {
   }
 
   force_ask(edit db, 4, "cy")
+  force_ask(edit db, 3, "di")
+  db.decline_ask(3, "di")
   db.set_standing(3, :pinned)
   db.set_standing(4, :promised("bo"))
   db.set_standing(5, given_to("bo"))
@@ -141,7 +144,39 @@ test "a friend asks in their own name, and the collector can only decline" {
   expect refusing("joe", db => db.decline_ask(2, "bo")) == rule
 }
 
-test "only a spare is asked for" {
-  expect refusing("cy", db => force_ask(edit db, each(1, 3, 5, 99), "cy"))
-    == "only a spare is asked for"
+test "only a spare that's on offer is asked for" {
+  rule = "only a spare that's on offer is asked for"
+  expect refusing("cy", db => force_ask(edit db, each(1, 3, 5, 99), "cy")) == rule
+  expect refusing("di", db => force_ask(edit db, 4, "di")) == rule
+}
+
+fn rewrite_ask(edit db: State, number: Int, friend_id: Str, rewrite: fn(edit Ask)) {
+  _ = db.asks.update((number, friend_id), ask => rewrite(edit ask))
+}
+
+test "a request records the fossil as it was offered" {
+  fossil = each(ammonite(41, 3, 3), Fossil { ..ammonite(40, 3, 3), bed: "Gault" })
+  expect refusing("cy", db => {
+    force_ask(edit db, 2, "cy")
+    rewrite_ask(edit db, 2, "cy", ask => { ask.fossil = fossil })
+  }) == "a request records the fossil as it was offered"
+}
+
+test "a request can be declined, but never rewritten" {
+  rule = "a request can be declined, but never rewritten"
+  expect refusing("bo", db => rewrite_ask(edit db, 2, "bo", ask => {
+    ask.fossil = ammonite(50, 3, 3)
+  })) == rule
+
+  expect refusing("bo", db => rewrite_ask(edit db, 2, "bo", ask => { ask.asked_at -= 1h })) == rule
+  expect refusing("di", db => rewrite_ask(edit db, 3, "di", ask => { ask.is_declined = false }))
+    == rule
+}
+
+test "a request stays open while it's promised or given" {
+  rule = "a request stays open while it's promised or given"
+  expect refusing("bo", db => db.asks.remove((each(4, 5), "bo"))) == rule
+  expect refusing("mary", db => db.decline_ask(each(4, 5), "bo")) == rule
+  expect refusing("bo", db => db.remove_ask(4, "bo")) is none
+  expect refusing("cy", db => db.remove_ask(4, "cy")) is none
 }
