@@ -37,8 +37,21 @@ pub State is saved_state.Stored {
     )
     proved require kept_corrected
 
-    noted = notes.all_changes(before.notes, (_, _, _) => is_family)
-    kept_noted = tx.keeps_rule("only the family writes notes", noted)
+    // Otherwise one of the family could take a specimen over, and then correct it.
+    same_lister = specimens.all_changes(
+      before.specimens,
+      (_, was, now) => was is none or now is none or was?.listed_by == now?.listed_by,
+    )
+    kept_lister = tx.keeps_rule("a specimen stays in the name of whoever listed it", same_lister)
+    proved require kept_lister
+
+    noted = notes.all_changes(before.notes, (number, _, _) => {
+      specimen = before.specimens.get(number) else return is_family
+      is_in_charge(role, tx.user_id, specimen)
+    })
+
+    kept_noted =
+      tx.keeps_rule("only the collector, or whoever listed a specimen, writes its notes", noted)
     proved require kept_noted
 
     decided = specimens.all_changes(
@@ -108,11 +121,18 @@ pub State is saved_state.Stored {
     is_final = specimens.all_old_rows(before.specimens, was => was.standing is not :given(_))
     kept_final = tx.keeps_rule("a hand-over is final", is_final)
     proved require kept_final
+
+    notes_are_final = notes.all_changes(
+      before.notes,
+      (number, _, _) => before.specimens.get(number)?.standing is not some(:given(_)),
+    )
+    kept_final_notes = tx.keeps_rule("the notes on a gift are final", notes_are_final)
+    proved require kept_final_notes
   }
 
   // These are true of all the rows. A new release also tests them on the rows that it starts with.
   fn invariants(before: State, after: State, edit checks: saved_state.Checks) {
-    State { specimens, asks, .. } = after
+    State { specimens, notes, asks, .. } = after
 
     // This can be broken from either table, so it takes two rules.
     answers = specimens.all_changes(before.specimens, (number, was, now) => {
@@ -130,6 +150,13 @@ pub State is saved_state.Stored {
     kept_open = checks.keeps_rule("a request stays open while it's promised or given", stays_open)
     proved require kept_open
 
+    has_notes = specimens.all_changes(before.specimens, (number, was, now) => {
+      (was is none) == (now is none) or after.has_own_notes(number)
+    }) and notes.all_changes(before.notes, (number, _, _) => after.has_own_notes(number))
+
+    kept_has_notes = checks.keeps_rule("a specimen and its notes come and go together", has_notes)
+    proved require kept_has_notes
+
     proved require if before.is_valid() and checks.have_passed() { after.is_valid() }
   }
 }
@@ -137,12 +164,13 @@ pub State is saved_state.Stored {
 // What the invariants add up to. They look only at the rows that changed, and this is about all.
 spec fn State.is_valid(self) -> Bool {
   every number: Int {
-    if @specimens.row(number) is some(specimen) {
-      match specimen.standing {
+    match @specimens.row(number) {
+      some(specimen) => @notes.row(number)?.owner == the_family and match specimen.standing {
         :promised(friend_id) => @asks.row((number, friend_id))?.is_declined == false
         :given(gift) => @asks.row((number, gift.friend_id))?.is_declined == false
         :unpinned | :pinned => true
       }
+      none => @notes.row(number) is none
     }
   }
 }
@@ -153,9 +181,11 @@ pub proof fn new_state_is_valid() { claim State {}.is_valid() }
 
 fn may_correct(role: Role, user_id: Str, was: Specimen?, now: Specimen?) -> Bool {
   saved = was else return true
-  now?.fossil == saved.fossil
-    or role is :collector
-    or (role is :family and saved.listed_by == user_id)
+  now?.fossil == saved.fossil or is_in_charge(role, user_id, saved)
+}
+
+fn is_in_charge(role: Role, user_id: Str, specimen: Specimen) -> Bool {
+  role is :collector or (role is :family and specimen.listed_by == user_id)
 }
 
 fn may_decide(role: Role, user_id: Str, was: Specimen?, now: Specimen?) -> Bool {
@@ -167,6 +197,14 @@ fn is_open(ask: Ask?) -> Bool { ask?.is_declined == false }
 
 fn State.offers(self, number: Int) -> Bool {
   @specimens.get(number) is some(it) and it.standing is :unpinned and @is_outdone(it.fossil)
+}
+
+fn State.has_own_notes(self, number: Int) -> Bool {
+  if @specimens.has(number) {
+    @notes.get(number)?.owner == the_family
+  } else {
+    not @notes.has(number)
+  }
 }
 
 fn is_declining(was: Ask?, now: Ask?) -> Bool {

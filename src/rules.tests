@@ -73,13 +73,36 @@ test "only the collector, or whoever listed a specimen, corrects or removes it" 
     "only the collector, or whoever listed a specimen, corrects or removes it",
   )
   expect refusing(person, db => regrade(edit db, 1, ammonite(9, 1, 1))) == expected
-  expect refusing(person, db => db.specimens.remove(1)) == expected
+  expect refusing(person, db => db.remove_specimen(1)) == expected
 }
 
-test "only the family writes notes" {
-  written = Private(the_family, SavedNotes { notes: Notes { story: "A wet day" } })
-  expect refusing("joe", db => db.notes.put(1, written)) is none
-  expect refusing("bo", db => db.notes.put(1, written)) == "only the family writes notes"
+test "a specimen stays in the name of whoever listed it" {
+  person = each("mary", "liz")
+  expect refusing(person, db => {
+    _ = db.specimens.update(1, specimen => { specimen.listed_by = person })
+  }) == "a specimen stays in the name of whoever listed it"
+}
+
+fn write_notes(edit db: State, number: Int, owner: Str = the_family) {
+  db.notes.put(number, Private(owner, SavedNotes { notes: Notes { story: "A wet day" } }))
+}
+
+test "only the collector, or whoever listed a specimen, writes its notes" {
+  (person, rule) = (
+    each("mary", "joe", "liz", "bo"),
+    "only the collector, or whoever listed a specimen, writes its notes",
+  )
+  expect refusing(person, db => write_notes(edit db, 1))
+    == unless(person == "mary" or person == "joe", rule)
+  expect refusing("bo", db => write_notes(edit db, 99)) == rule
+}
+
+test "a specimen and its notes come and go together" {
+  rule = "a specimen and its notes come and go together"
+  expect refusing("mary", db => db.specimens.remove(1)) == rule
+  expect refusing("mary", db => db.notes.remove(1)) == rule
+  expect refusing("mary", db => write_notes(edit db, 99)) == rule
+  expect refusing("mary", db => write_notes(edit db, 1, owner: "mary")) == rule
 }
 
 test "only the collector pins or gives, though a friend may let go" {
@@ -124,6 +147,8 @@ test "a hand-over is final" {
   rule = "a hand-over is final"
   expect refusing("mary", db => db.set_standing(5, :unpinned)) == rule
   expect refusing("mary", db => regrade(edit db, 5, ammonite(1, 1, 1))) == rule
+  expect refusing(each("mary", "joe"), db => write_notes(edit db, 5))
+    == "the notes on a gift are final"
 }
 
 fn force_ask(edit db: State, number: Int, friend_id: Str) {
