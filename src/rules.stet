@@ -70,6 +70,16 @@ pub State is saved_state.Stored {
       tx.keeps_rule("a friend asks in their own name, and the collector can only decline", asked)
     proved require kept_asked
 
+    // ## Catalog numbers
+
+    // With the invariants on `last_number`, this rules out the number of one that was removed.
+    is_unused = specimens.all_changes(
+      before.specimens,
+      (number, was, _) => was is not none or number > before.last_number,
+    )
+    kept_unused = tx.keeps_rule("a new specimen gets a number that was never used", is_unused)
+    proved require kept_unused
+
     // ## What a request records
 
     for_spares = asks.all_changes(before.asks, (key, was, now) => {
@@ -132,7 +142,20 @@ pub State is saved_state.Stored {
 
   // These are true of all the rows. A new release also tests them on the rows that it starts with.
   fn invariants(before: State, after: State, edit checks: saved_state.Checks) {
-    State { specimens, notes, asks, .. } = after
+    State { specimens, notes, asks, last_number, .. } = after
+
+    kept_counting = checks.keeps_rule(
+      "the last catalog number never goes down",
+      last_number >= before.last_number,
+    )
+    proved require kept_counting
+
+    numbered = specimens.all_changes(before.specimens, (number, was, now) => {
+      now is none or was?.number == now?.number or (now?.number == number and number <= last_number)
+    })
+
+    kept_numbered = checks.keeps_rule("a specimen is saved under its own, counted number", numbered)
+    proved require kept_numbered
 
     // This can be broken from either table, so it takes two rules.
     answers = specimens.all_changes(before.specimens, (number, was, now) => {
@@ -165,11 +188,14 @@ pub State is saved_state.Stored {
 spec fn State.is_valid(self) -> Bool {
   every number: Int {
     match @specimens.row(number) {
-      some(specimen) => @notes.row(number)?.owner == the_family and match specimen.standing {
-        :promised(friend_id) => @asks.row((number, friend_id))?.is_declined == false
-        :given(gift) => @asks.row((number, gift.friend_id))?.is_declined == false
-        :unpinned | :pinned => true
-      }
+      some(specimen) => specimen.number == number
+        and number <= @last_number
+        and @notes.row(number)?.owner == the_family
+        and match specimen.standing {
+          :promised(friend_id) => @asks.row((number, friend_id))?.is_declined == false
+          :given(gift) => @asks.row((number, gift.friend_id))?.is_declined == false
+          :unpinned | :pinned => true
+        }
       none => @notes.row(number) is none
     }
   }

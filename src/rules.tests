@@ -11,12 +11,12 @@ table role_of(person: Str) -> Role {
   else                 => :waiting
 }
 
-// Joe has listed five ammonites, each smaller than the last, and Bo has asked for them all. No. 3
-// is pinned and Di was declined for it, No. 4 is promised to Bo though Cy asked too, and No. 5 has
-// been given to Bo.
+// Joe has listed six ammonites, each smaller than the last, and Bo has asked for them all. No. 3
+// is pinned and Di was declined for it, No. 4 is promised to Bo though Cy asked too, No. 5 has been
+// given to Bo, and No. 6 has been removed.
 fn sample_state() -> State {
   var db = State {}
-  for size in [50, 40, 30, 20, 10] {
+  for size in [50, 40, 30, 20, 10, 5] {
     number = db.add_specimen(Label { fossil: ammonite(size, 3, 3) }, "joe")
     force_ask(edit db, number, "bo")
   }
@@ -27,6 +27,7 @@ fn sample_state() -> State {
   db.set_standing(3, :pinned)
   db.set_standing(4, :promised("bo"))
   db.set_standing(5, given_to("bo"))
+  db.remove_specimen(6)
   db
 }
 
@@ -103,6 +104,22 @@ test "a specimen and its notes come and go together" {
   expect refusing("mary", db => db.notes.remove(1)) == rule
   expect refusing("mary", db => write_notes(edit db, 99)) == rule
   expect refusing("mary", db => write_notes(edit db, 1, owner: "mary")) == rule
+}
+
+// Saves a copy of No. 1 under `key`, without counting it.
+fn force_specimen(edit db: State, key: Int, number: Int) {
+  db.specimens.put(key, Specimen { number, fossil: ammonite(50, 3, 3), listed_by: "joe" })
+  write_notes(edit db, key)
+}
+
+test "a catalog number is never used twice" {
+  expect refusing("joe", db => force_specimen(edit db, 6, number: 6))
+    == "a new specimen gets a number that was never used"
+  expect refusing("joe", db => { db.last_number -= 1 }) == "the last catalog number never goes down"
+
+  rule = "a specimen is saved under its own, counted number"
+  expect refusing("joe", db => force_specimen(edit db, 7, number: 7)) == rule
+  expect refusing("joe", db => force_specimen(edit db, 1, number: 2)) == rule
 }
 
 test "only the collector pins or gives, though a friend may let go" {

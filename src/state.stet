@@ -145,6 +145,8 @@ pub fn State.check_promise(self, number: Int, friend_id: Str) {
 
 // Returns the new specimen's catalog number.
 pub fn State.add_specimen(edit self, label: Label, listed_by: Str) -> Int {
+  claim result == old @last_number + 1 and @last_number == result
+
   @last_number += 1
   @specimens.insert(@last_number, Specimen {
     number: @last_number,
