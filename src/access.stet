@@ -20,7 +20,15 @@ table refusal(action: Action) -> Str {
   :manage_people => "Only the collector can do that."
 }
 
-pub fn is_allowed(user: User, action: Action) -> Bool { may(roles.with_rank(user.role), action) }
+pub fn is_allowed(user: User, action: Action) -> Bool {
+  claim result == match action {
+    :browse => is_friend(user)
+    :see_drawer | :list => is_of_family(user)
+    :change_any | :pin | :give | :manage_people => is_collector(user)
+  }
+
+  may(roles.with_rank(user.role), action)
+}
 
 pub fn permit(user: User, action: Action) {
   if is_allowed(user, action) { return }
@@ -35,12 +43,16 @@ pub fn permit(user: User, action: Action) {
 
 // This includes the ones that have been given away.
 pub fn State.all_specimens(self, user: User) -> List<Specimen> {
+  claim succeeds == is_of_family(user)
+
   permit(user, :see_drawer)
   @specimens.all().values()
 }
 
 // The specimens in the drawer, a tray at a time, in order of kind and then bed.
 pub fn State.trays(self, user: User) -> List<List<Specimen>> {
+  claim succeeds == is_of_family(user)
+
   permit(user, :see_drawer)
   keys = Set.of(@specimens.all_by(it => it.tray).map(row => tray_of(row.value().fossil)))
   var trays = List<List<Specimen>>()
@@ -50,18 +62,23 @@ pub fn State.trays(self, user: User) -> List<List<Specimen>> {
 
 // The specimens that a fossil is, or would be, compared with.
 pub fn State.tray_for(self, user: User, fossil: Fossil) -> List<Specimen> {
+  claim succeeds == is_of_family(user)
+
   permit(user, :see_drawer)
   @tray(tray_of(fossil))
 }
 
 pub fn State.specimen(self, user: User, number: Int) -> Specimen {
+  claim succeeds == (is_of_family(user) and @specimens.row(number) is not none)
+  claim if succeeds { @specimens.row(number) == result }
+
   permit(user, :see_drawer)
   @specimens.get(number) else fail calls.not_found("There's no No. {number} in the drawer.")
 }
 
 // This is the only function that can look inside the notes, as the claim in main.stet says.
 pub fn State.notes_on(self, user: User, number: Int) -> Notes {
-  claim if succeeds { user.role >= Role.family.rank() }
+  claim succeeds == is_of_family(user)
 
   permit(user, :see_drawer)
   saved = @notes.get(number) else panic("every specimen is saved with its notes")
@@ -70,6 +87,8 @@ pub fn State.notes_on(self, user: User, number: Int) -> Notes {
 
 // The requests for a specimen that haven't been declined, each with its friend's id.
 pub fn State.open_asks(self, user: User, number: Int) -> List<(Text, Ask)> {
+  claim succeeds == is_of_family(user)
+
   permit(user, :see_drawer)
   asks = @asks.all().under(number).to_list()
   asks.filter(((_, ask)) => not ask.is_declined).map(((key, ask)) => (key.1, ask))
@@ -77,6 +96,8 @@ pub fn State.open_asks(self, user: User, number: Int) -> List<(Text, Ask)> {
 
 // The specimens that are promised, and the spares that someone is waiting to hear about.
 pub fn State.wanted_specimens(self, user: User) -> List<Specimen> {
+  claim succeeds == is_of_family(user)
+
   @all_specimens(user).filter(specimen => {
     specimen.standing is :promised(_)
       or (not @open_asks(user, specimen.number).is_empty() and @is_on_offer(specimen))
@@ -91,6 +112,8 @@ pub fn change_refusal(user: User, specimen: Specimen) -> Str? {
 }
 
 pub fn State.specimen_to_change(self, user: User, number: Int) -> Specimen {
+  claim if succeeds { is_of_family(user) }
+
   specimen = @specimen(user, number)
   if change_refusal(user, specimen) is some(reason) { fail calls.forbidden(reason) }
   specimen
@@ -98,6 +121,8 @@ pub fn State.specimen_to_change(self, user: User, number: Int) -> Specimen {
 
 // A specimen for the collector to pin or to give, which has to be in the drawer still.
 pub fn State.specimen_to_decide(self, user: User, number: Int, action: Action) -> Specimen {
+  claim if succeeds { is_of_family(user) }
+
   permit(user, action)
   specimen = @specimen(user, number)
   if specimen.standing is :given(_) { fail calls.invalid("No. {number} has been given away.") }
@@ -111,6 +136,7 @@ fn State.is_on_offer(self, specimen: Specimen) -> Bool {
 }
 
 pub fn State.spares_on_offer(self, user: User) -> List<Specimen> {
+  claim succeeds == is_friend(user)
   claim if succeeds {
     every specimen in result { @is_spare(specimen) }
   }
@@ -132,6 +158,8 @@ pub fn State.spare_on_offer(self, user: User, number: Int) -> Specimen {
 pub data OwnAsk { number: Int, ask: Ask, fossil: Fossil, progress: Progress }
 
 pub fn State.own_ask(self, user: User, number: Int) -> OwnAsk? {
+  claim succeeds == is_friend(user)
+
   // It shows the fossil as it was offered, or else as it is while it's a spare or it's theirs.
   claim if succeeds and result is some(own) {
     @asks.row((number, user.id)) == own.ask
@@ -161,6 +189,8 @@ fn State.progress_of(self, ask: Ask, friend_id: Str, found: Specimen?) -> Progre
 }
 
 pub fn State.own_asks(self, user: User) -> List<OwnAsk> {
+  claim succeeds == is_friend(user)
+
   permit(user, :browse)
   @asks.all_with_key(it => it.friend, user.id).keys().filter_map(key => @own_ask(user, key.0))
 }

@@ -23,6 +23,8 @@ pub data CatalogRow {
 pub CatalogRow is fields.Fields
 
 export query rows(user: User, db: State) -> List<CatalogRow> {
+  claim succeeds == state.is_of_family(user)
+
   in_drawer = db.trays(user).flat_map(tray => entries.of_tray(tray))
   statuses = Map.of(in_drawer, entry => (entry.number, entry.status))
   db.all_specimens(user)

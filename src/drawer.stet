@@ -9,6 +9,8 @@ import ./state { State }
 pub data Tray { key first_number: Int, kind: Text, bed: Text, entries: List<Entry> }
 
 export query trays(user: User, db: State) -> List<Tray> {
+  claim succeeds == state.is_of_family(user)
+
   db.trays(user).map(specimens => {
     // The names are spelled as they are on the tray's earliest specimen.
     first = specimens[0]
@@ -24,6 +26,8 @@ export query trays(user: User, db: State) -> List<Tray> {
 pub data NamesInUse { kinds: List<Text>, beds: List<Text> }
 
 export query names_in_use(user: User, db: State) -> NamesInUse {
+  claim succeeds == state.is_of_family(user)
+
   firsts = db.trays(user).map(tray => tray[0].fossil)
   NamesInUse {
     kinds: distinct(firsts.map(fossil => Text(fossil.kind))),
@@ -39,6 +43,8 @@ fn distinct(names: [Text]) -> List<Text> {
 pub data Forecast { is_first: Bool, outdone_by: Rival?, new_spares: List<Int> }
 
 export query forecast(user: User, db: State, fossil: Fossil) -> Forecast {
+  claim succeeds == state.is_of_family(user)
+
   tray = db.tray_for(user, fossil)
   Forecast {
     is_first: tray.is_empty(),

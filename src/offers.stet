@@ -14,6 +14,8 @@ fn Offer.new(specimen: Specimen) -> Offer {
 
 // Gives the newest first.
 export query list(user: User, db: State) -> List<ListedOffer> {
+  claim succeeds == state.is_friend(user)
+
   db.spares_on_offer(user).reversed().map(specimen => ListedOffer {
     offer: Offer(specimen),
     is_asked_for: db.own_ask(user, specimen.number) is not none,
@@ -47,6 +49,8 @@ fn MyRequest.new(own: OwnAsk) -> MyRequest {
 
 // Gives the newest first.
 export query my_requests(user: User, db: State) -> List<MyRequest> {
+  claim succeeds == state.is_friend(user)
+
   db.own_asks(user).map(own => MyRequest(own)).sorted_by(request => request.asked_at).reversed()
 }
 

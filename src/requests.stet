@@ -13,6 +13,8 @@ pub data Asker { key id: Text, name: Text, message: Text, asked_at: Moment, gift
 pub data Wanted { entry: Entry, place: Text, askers: List<Asker>, promised_to: Asker? }
 
 export query open(user: User, db: State) -> List<Wanted> {
+  claim succeeds == state.is_of_family(user)
+
   recipients = db.all_specimens(user).filter_map(specimen => specimen.standing.friend_id())
   db.wanted_specimens(user).map(specimen => {
     askers = askers_of(db, user, specimen, recipients)
@@ -39,6 +41,8 @@ fn askers_of(db: State, user: User, specimen: Specimen, recipients: [Text]) -> L
 
 // How many spares are waiting for a decision.
 export query undecided_count(user: User, db: State) -> Int {
+  claim succeeds == state.is_of_family(user)
+
   db.wanted_specimens(user).count(specimen => specimen.standing is :unpinned)
 }
 
@@ -47,6 +51,8 @@ pub data GiftRow { number: Int, kind: Text, bed: Text, friend: Text, given_at: M
 pub GiftRow is fields.Fields
 
 export query gifts(user: User, db: State) -> List<GiftRow> {
+  claim succeeds == state.is_of_family(user)
+
   db.all_specimens(user).filter_map(specimen => {
     :given(gift) = specimen.standing else return none
     GiftRow {

@@ -12,6 +12,10 @@ pub table Role.rank(self) -> Int {
 }
 
 pub fn with_rank(rank: Int) -> Role {
+  // The rules and the code both call this, so only these claims would notice a mistake in it.
+  claim result is :waiting or result.rank() <= rank
+  claim every role: Role { role.rank() > rank or role.rank() <= result.rank() }
+
   if rank >= Role.collector.rank() { return :collector }
   if rank >= Role.family.rank() { return :family }
   if rank >= Role.friend.rank() { :friend } else { :waiting }

@@ -22,6 +22,8 @@ pub data Record {
 }
 
 export query record(user: User, db: State, number: Int) -> Record {
+  claim if succeeds { state.is_of_family(user) }
+
   specimen = db.specimen(user, number)
   tray = db.tray_for(user, specimen.fossil)
   change_refusal = state.change_refusal(user, specimen).map(reason => Text(reason))

@@ -3,6 +3,7 @@
 // may see and do what.
 part access
 part rules
+part terms
 
 import calls
 import server/backend { User }
