@@ -44,6 +44,7 @@ pub fn permit(user: User, action: Action) {
 // This includes the ones that have been given away.
 pub fn State.all_specimens(self, user: User) -> List<Specimen> {
   claim succeeds == is_of_family(user)
+  claim if succeeds { result == @specimens.entries().map(row => row.1) }
 
   permit(user, :see_drawer)
   @specimens.all().values()
@@ -52,17 +53,29 @@ pub fn State.all_specimens(self, user: User) -> List<Specimen> {
 // The specimens in the drawer, a tray at a time, in order of kind and then bed.
 pub fn State.trays(self, user: User) -> List<List<Specimen>> {
   claim succeeds == is_of_family(user)
+  claim if succeeds {
+    every tray in result { tray.size > 0 and @is_tray(tray, tray_of(tray[0].fossil)) }
+  }
+
+  // No specimen is left out, and no tray comes twice.
+  claim if succeeds {
+    every number: Int {
+      if @saved(number) is some(specimen) and specimen.standing is not :given(_) {
+        any tray in result { tray.has(specimen) }
+      }
+    }
+  }
+
+  claim if succeeds { result.all_distinct(tray => tray_of(tray[0].fossil)) }
 
   permit(user, :see_drawer)
-  keys = Set.of(@specimens.all_by(it => it.tray).map(row => tray_of(row.value().fossil)))
-  var trays = List<List<Specimen>>()
-  for key in keys { trays.push(@tray(key)) }
-  trays
+  @tray_keys().map(key => @tray(key))
 }
 
 // The specimens that a fossil is, or would be, compared with.
 pub fn State.tray_for(self, user: User, fossil: Fossil) -> List<Specimen> {
   claim succeeds == is_of_family(user)
+  claim if succeeds { @is_tray(result, tray_of(fossil)) }
 
   permit(user, :see_drawer)
   @tray(tray_of(fossil))

@@ -23,7 +23,10 @@ pub fn Entry.new(specimen: Specimen, tray: [Specimen]) -> Entry {
       and any other in tray { outdoes(other.fossil.measures, specimen.fossil.measures) })
   claim if result.status is :spare { result.outdone_by is not none }
   claim if result.outdone_by is some(rival) {
-    outdoes(rival.measures, specimen.fossil.measures)
+    (any other in tray {
+      other.number == rival.number and other.fossil.measures == rival.measures
+    })
+      and outdoes(rival.measures, specimen.fossil.measures)
       and every other in tray { not outdoes(other.fossil.measures, rival.measures) }
   }
 

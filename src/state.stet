@@ -90,7 +90,26 @@ pub const store_options: saved_state.Options = saved_state.Options {
 }
 
 fn State.tray(self, key: TrayKey) -> List<Specimen> {
+  claim @is_tray(result, key)
+
   @specimens.all_with_key(it => it.tray, key).values()
+}
+
+// The trays that have anything in them, in order.
+fn State.tray_keys(self) -> List<TrayKey> {
+  claim every key in result {
+    any number: Int { @saved(number)?.lies_in(key) == true }
+  }
+
+  claim every number: Int {
+    if @saved(number) is some(specimen) and specimen.standing is not :given(_) {
+      result.has(tray_of(specimen.fossil))
+    }
+  }
+
+  claim result.all_distinct(key => key)
+
+  Set.of(@specimens.all_by(it => it.tray).values().map(it => tray_of(it.fossil))).into_list()
 }
 
 // Whether a specimen that's still in the drawer, of the same kind and bed, outdoes this fossil.

@@ -10,3 +10,24 @@ pub spec fn is_collector(user: User) -> Bool { user.role >= Role.collector.rank(
 pub spec fn is_of_family(user: User) -> Bool { user.role >= Role.family.rank() }
 
 pub spec fn is_friend(user: User) -> Bool { Role.friend.rank() <= user.role < Role.family.rank() }
+
+// ## The drawer
+
+pub spec fn State.saved(self, number: Int) -> Specimen? { @specimens.row(number) }
+
+// Whether this is a saved specimen, which may have been given away.
+pub spec fn State.holds(self, specimen: Specimen) -> Bool {
+  any number: Int { @specimens.row(number) == specimen }
+}
+
+// Whether a specimen is still in the drawer, and has this kind and bed.
+pub spec fn Specimen.lies_in(self, key: TrayKey) -> Bool {
+  @standing is not :given(_) and tray_of(@fossil) == key
+}
+
+// Whether these are all of the drawer's specimens of one kind and bed, and no others.
+pub spec fn State.is_tray(self, tray: [Specimen], key: TrayKey) -> Bool {
+  (every specimen in tray { @holds(specimen) and specimen.lies_in(key) }) and every number: Int {
+    if @specimens.row(number) is some(specimen) and specimen.lies_in(key) { tray.has(specimen) }
+  }
+}
