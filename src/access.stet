@@ -54,19 +54,23 @@ pub fn State.all_specimens(self, user: User) -> List<Specimen> {
 pub fn State.trays(self, user: User) -> List<List<Specimen>> {
   claim succeeds == is_of_family(user)
   claim if succeeds {
-    every tray in result { tray.size > 0 and @is_tray(tray, tray_of(tray[0].fossil)) }
+    every tray in result {
+      tray.size > 0 and tray[0].tray_key() is some(key) and @is_tray(tray, key)
+    }
   }
 
   // No specimen is left out, and no tray comes twice.
   claim if succeeds {
     every number: Int {
       if @saved(number) is some(specimen) and specimen.standing is not :given(_) {
-        any tray in result { tray.has(specimen) }
+        any tray in result {
+          any it in tray { identical(it, specimen) }
+        }
       }
     }
   }
 
-  claim if succeeds { result.all_distinct(tray => tray_of(tray[0].fossil)) }
+  claim if succeeds { result.all_distinct(tray => tray[0].tray_key()) }
 
   permit(user, :see_drawer)
   @tray_keys().map(key => @tray(key))

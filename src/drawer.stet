@@ -3,24 +3,79 @@ import server/backend { User }
 import ../share/fossils { Fossil, Label }
 import ./entries { Entry, Rival }
 import ./ranking
-import ./state { State }
+import ./state { Specimen, State }
 
 // The specimens of one kind from one bed.
 pub data Tray { key first_number: Int, kind: Text, bed: Text, entries: List<Entry> }
 
+// Whether it's labeled from one of its specimens, and describes just those of that kind and bed.
+spec fn Tray.is_true_to(self, db: State) -> Bool {
+  opaque
+
+  any first: Specimen {
+    db.holds(first)
+      and (first.number, first.fossil.kind, first.fossil.bed) == (@first_number, @kind, @bed)
+      and first.tray_key() is some(key)
+      and entries.describe_tray(@entries, db, key)
+  }
+}
+
+spec fn Tray.shows(self, db: State, specimen: Specimen) -> Bool {
+  opaque
+
+  any entry in @entries { entry.describes(db, specimen) }
+}
+
+// The names are spelled as they are on the tray's earliest specimen.
+fn Tray.new(specimens: [Specimen]) -> Tray {
+  require specimens.size > 0
+  claim every db: State {
+    if specimens[0].tray_key() is some(key) and db.is_tray(specimens, key) {
+      result.is_true_to(db) and every specimen in specimens { result.shows(db, specimen) }
+    }
+  }
+
+  first = specimens[0]
+  Tray {
+    first_number: first.number,
+    kind: first.fossil.kind,
+    bed: first.fossil.bed,
+    entries: entries.of_tray(specimens),
+  }
+}
+
 export query trays(user: User, db: State) -> List<Tray> {
   claim succeeds == state.is_of_family(user)
+  claim if succeeds {
+    every tray in result { tray.is_true_to(db) }
+  }
 
-  db.trays(user).map(specimens => {
-    // The names are spelled as they are on the tray's earliest specimen.
-    first = specimens[0]
-    Tray {
-      first_number: first.number,
-      kind: first.fossil.kind,
-      bed: first.fossil.bed,
-      entries: entries.of_tray(specimens),
+  // Nothing in the drawer is left out, so the family's list of spares misses none.
+  claim if succeeds {
+    every number: Int {
+      if db.saved(number) is some(specimen) and specimen.standing is not :given(_) {
+        any tray in result { tray.shows(db, specimen) }
+      }
     }
-  })
+  }
+
+  groups = db.trays(user)
+  shown = groups.map(specimens => Tray(specimens))
+  prove every i in 0..groups.size {
+    groups[i][0].tray_key() is some(key)
+      and db.is_tray(groups[i], key)
+      and shown[i].is_true_to(db)
+      and every specimen in groups[i] { shown[i].shows(db, specimen) }
+  }
+
+  prove every i in 0..shown.size { shown[i].is_true_to(db) }
+  prove every group in groups {
+    every specimen in group {
+      any tray in shown { tray.shows(db, specimen) }
+    }
+  }
+
+  shown
 }
 
 pub data NamesInUse { kinds: List<Text>, beds: List<Text> }

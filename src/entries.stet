@@ -1,7 +1,7 @@
 // A specimen as the family's screens show it, with its verdict.
 import ../share/fossils { Fossil, Measures }
-import ./ranking { outdoes }
-import ./state { Specimen, Standing }
+import ./ranking { TrayKey, outdoes, tray_of }
+import ./state { Specimen, Standing, State }
 
 // A pinned specimen is a keeper too, whether or not it's outdone.
 pub type Status = keeper | pinned | spare | given
@@ -17,7 +17,47 @@ pub data Entry {
   is_promised: Bool,
 }
 
+// Whether an entry tells the truth about a specimen, judged against all that's saved.
+pub spec fn Entry.describes(self, db: State, specimen: Specimen) -> Bool {
+  opaque
+
+  @number == specimen.number
+    and @fossil == specimen.fossil
+    and @is_promised == (specimen.standing is :promised(_))
+    and @status.fits(db, specimen)
+    and match @outdone_by {
+      some(rival) => rival.is_best_for(db, specimen.fossil)
+      none => not db.has_better(specimen.fossil)
+    }
+}
+
+pub spec fn Status.fits(self, db: State, specimen: Specimen) -> Bool {
+  (self is :spare) == db.has_as_spare(specimen)
+    and (self is :pinned) == (specimen.standing is :pinned)
+    and (self is :given) == (specimen.standing is :given(_))
+}
+
+// Rule 2: it's a specimen in the same tray, it outdoes the fossil, and nothing outdoes it.
+pub spec fn Rival.is_best_for(self, db: State, fossil: Fossil) -> Bool {
+  any number: Int {
+    db.saved(number) is some(other)
+      and other.number == @number
+      and other.fossil.measures == @measures
+      and other.lies_in(tray_of(fossil))
+      and outdoes(@measures, fossil.measures)
+      and not db.has_better(other.fossil)
+  }
+}
+
 pub fn Entry.new(specimen: Specimen, tray: [Specimen]) -> Entry {
+  claim every db: State {
+    every key: TrayKey {
+      if db.is_tray(tray, key) and tray_of(specimen.fossil) == key {
+        result.describes(db, specimen)
+      }
+    }
+  }
+
   claim (result.status is :spare)
     == (specimen.standing is :unpinned | :promised(_)
       and any other in tray { outdoes(other.fossil.measures, specimen.fossil.measures) })
@@ -47,8 +87,36 @@ table status_of(standing: Standing, is_outdone: Bool) -> Status {
   _         | false => :keeper
 }
 
+// Whether these describe all of the drawer's specimens of one kind and bed, and no others.
+pub spec fn describe_tray(entries: [Entry], db: State, key: TrayKey) -> Bool {
+  opaque
+
+  (every entry in entries {
+    any number: Int {
+      db.saved(number) is some(it) and it.lies_in(key) and entry.describes(db, it)
+    }
+  })
+    and every number: Int {
+      if db.saved(number) is some(it) and it.lies_in(key) {
+        any entry in entries { entry.describes(db, it) }
+      }
+    }
+}
+
 // Gives the keepers and then the spares, each with the largest first.
 pub fn of_tray(tray: [Specimen]) -> List<Entry> {
+  claim result.size == tray.size
+  claim every entry in result {
+    any specimen in tray { entry == Entry(specimen, tray) }
+  }
+
+  claim every specimen in tray { result.has(Entry(specimen, tray)) }
+  claim every db: State {
+    every key: TrayKey {
+      if db.is_tray(tray, key) { describe_tray(result, db, key) }
+    }
+  }
+
   tray
     .map(specimen => Entry(specimen, tray))
     .sorted_by(entry => (entry.status is :spare, -Int(entry.fossil.measures.size)))

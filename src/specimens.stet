@@ -22,7 +22,10 @@ pub data Record {
 }
 
 export query record(user: User, db: State, number: Int) -> Record {
-  claim if succeeds { state.is_of_family(user) }
+  claim succeeds == (state.is_of_family(user) and db.saved(number) is not none)
+  claim if succeeds {
+    db.saved(number) is some(saved) and result.entry.describes(db, saved)
+  }
 
   specimen = db.specimen(user, number)
   tray = db.tray_for(user, specimen.fossil)

@@ -36,11 +36,18 @@ pub fn Standing.friend_id(self) -> Text? {
 // Whether a specimen is a spare isn't saved, but worked out from its tray each time.
 pub data Specimen { number: Int, fossil: Fossil, listed_by: Text, standing: Standing = :unpinned }
 
+// The tray that it's in, or none once it has been given away.
+pub fn Specimen.tray_key(self) -> TrayKey? {
+  claim result == if @standing is :given(_) { none } else { some(tray_of(@fossil)) }
+
+  if @standing is :given(_) { none } else { tray_of(@fossil) }
+}
+
 pub data SpecimenIndexes { tray: store.Index<TrayKey> }
 
 pub SpecimenIndexes is store.Indexes<Int, Specimen> {
   fn add_keys(edit self, _number: Int, specimen: Specimen) {
-    if specimen.standing is not :given(_) { @tray.add(tray_of(specimen.fossil)) }
+    if specimen.tray_key() is some(key) { @tray.add(key) }
   }
 }
 
@@ -114,12 +121,7 @@ fn State.tray_keys(self) -> List<TrayKey> {
 
 // Whether a specimen that's still in the drawer, of the same kind and bed, outdoes this fossil.
 fn State.is_outdone(self, fossil: Fossil) -> Bool {
-  claim result == any number: Int {
-    @specimens.row(number) is some(other)
-      and other.standing is not :given(_)
-      and tray_of(other.fossil) == tray_of(fossil)
-      and outdoes(other.fossil.measures, fossil.measures)
-  }
+  claim result == @has_better(fossil)
 
   for row in @specimens.all_with_key(it => it.tray, tray_of(fossil)) {
     if outdoes(row.value().fossil.measures, fossil.measures) {
@@ -133,7 +135,7 @@ fn State.is_outdone(self, fossil: Fossil) -> Bool {
 
 fn State.is_spare(self, specimen: Specimen) -> Bool {
   // The rules and the code both call this, so only this claim would notice a mistake in it.
-  claim result == (specimen.standing is not (:pinned | :given(_)) and @is_outdone(specimen.fossil))
+  claim result == @has_as_spare(specimen)
 
   specimen.standing is :unpinned | :promised(_) and @is_outdone(specimen.fossil)
 }

@@ -21,13 +21,26 @@ pub spec fn State.holds(self, specimen: Specimen) -> Bool {
 }
 
 // Whether a specimen is still in the drawer, and has this kind and bed.
-pub spec fn Specimen.lies_in(self, key: TrayKey) -> Bool {
-  @standing is not :given(_) and tray_of(@fossil) == key
-}
+pub spec fn Specimen.lies_in(self, key: TrayKey) -> Bool { @tray_key() == key }
 
 // Whether these are all of the drawer's specimens of one kind and bed, and no others.
 pub spec fn State.is_tray(self, tray: [Specimen], key: TrayKey) -> Bool {
   (every specimen in tray { @holds(specimen) and specimen.lies_in(key) }) and every number: Int {
     if @specimens.row(number) is some(specimen) and specimen.lies_in(key) { tray.has(specimen) }
   }
+}
+
+// ## Keepers and spares
+
+pub spec fn State.has_better(self, fossil: Fossil) -> Bool {
+  any number: Int {
+    @specimens.row(number) is some(other)
+      and other.lies_in(tray_of(fossil))
+      and outdoes(other.fossil.measures, fossil.measures)
+  }
+}
+
+// Rule 1. What the family is shown and what the friends are offered are both held to this.
+pub spec fn State.has_as_spare(self, specimen: Specimen) -> Bool {
+  specimen.standing is :unpinned | :promised(_) and @has_better(specimen.fossil)
 }
