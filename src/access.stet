@@ -149,13 +149,21 @@ pub fn State.specimen_to_decide(self, user: User, number: Int, action: Action) -
 // ## What a friend sees
 
 fn State.is_on_offer(self, specimen: Specimen) -> Bool {
+  claim result == @has_on_offer(specimen)
+
   specimen.standing is :unpinned and @is_spare(specimen)
 }
 
 pub fn State.spares_on_offer(self, user: User) -> List<Specimen> {
   claim succeeds == is_friend(user)
   claim if succeeds {
-    every specimen in result { @is_spare(specimen) }
+    every specimen in result { @holds(specimen) and @has_on_offer(specimen) }
+  }
+
+  claim if succeeds {
+    every number: Int {
+      if @saved(number) is some(specimen) and @has_on_offer(specimen) { result.has(specimen) }
+    }
   }
 
   permit(user, :browse)
@@ -164,7 +172,8 @@ pub fn State.spares_on_offer(self, user: User) -> List<Specimen> {
 
 // A keeper gets the same refusal as a number that was never used.
 pub fn State.spare_on_offer(self, user: User, number: Int) -> Specimen {
-  claim if succeeds { result.standing is :unpinned and @is_outdone(result.fossil) }
+  claim succeeds == (is_friend(user) and @saved(number) is some(saved) and @has_on_offer(saved))
+  claim if succeeds { @saved(number) == result }
 
   permit(user, :browse)
   if @specimens.get(number) is some(specimen) and @is_on_offer(specimen) { return specimen }
@@ -174,17 +183,15 @@ pub fn State.spare_on_offer(self, user: User, number: Int) -> Specimen {
 // A friend's own request, with as much as they may know of the specimen.
 pub data OwnAsk { number: Int, ask: Ask, fossil: Fossil, progress: Progress }
 
+pub spec fn OwnAsk.is_fit_for(self, db: State, user: User) -> Bool {
+  db.saved_ask(@number, user.id) == @ask and db.may_show_asker(@number, user.id, @fossil)
+}
+
 pub fn State.own_ask(self, user: User, number: Int) -> OwnAsk? {
   claim succeeds == is_friend(user)
 
-  // It shows the fossil as it was offered, or else as it is while it's a spare or it's theirs.
-  claim if succeeds and result is some(own) {
-    @asks.row((number, user.id)) == own.ask
-      and (own.fossil == own.ask.fossil
-        or (@specimens.row(number) is some(now)
-          and own.fossil == now.fossil
-          and (@is_spare(now) or (now.standing is :given(gift) and gift.friend_id == user.id))))
-  }
+  claim if succeeds { (result is none) == (@saved_ask(number, user.id) is none) }
+  claim if succeeds and result is some(own) { own.is_fit_for(self, user) and own.number == number }
 
   permit(user, :browse)
   ask = try @asks.get((number, user.id))
@@ -207,6 +214,9 @@ fn State.progress_of(self, ask: Ask, friend_id: Str, found: Specimen?) -> Progre
 
 pub fn State.own_asks(self, user: User) -> List<OwnAsk> {
   claim succeeds == is_friend(user)
+  claim if succeeds {
+    every own in result { own.is_fit_for(self, user) }
+  }
 
   permit(user, :browse)
   @asks.all_with_key(it => it.friend, user.id).keys().filter_map(key => @own_ask(user, key.0))

@@ -12,9 +12,32 @@ fn Offer.new(specimen: Specimen) -> Offer {
   Offer { number: specimen.number, fossil: specimen.fossil }
 }
 
+spec fn Offer.is_of(self, specimen: Specimen) -> Bool {
+  @number == specimen.number and @fossil == specimen.fossil
+}
+
 // Gives the newest first.
 export query list(user: User, db: State) -> List<ListedOffer> {
   claim succeeds == state.is_friend(user)
+
+  // It has all the spares that aren't promised, and nothing else.
+  claim if succeeds {
+    every listed in result {
+      any number: Int {
+        db.saved(number) is some(specimen)
+          and db.has_on_offer(specimen)
+          and listed.offer.is_of(specimen)
+      }
+    }
+  }
+
+  claim if succeeds {
+    every number: Int {
+      if db.saved(number) is some(specimen) and db.has_on_offer(specimen) {
+        any listed in result { listed.offer.is_of(specimen) }
+      }
+    }
+  }
 
   db.spares_on_offer(user).reversed().map(specimen => ListedOffer {
     offer: Offer(specimen),
@@ -50,6 +73,12 @@ fn MyRequest.new(own: OwnAsk) -> MyRequest {
 // Gives the newest first.
 export query my_requests(user: User, db: State) -> List<MyRequest> {
   claim succeeds == state.is_friend(user)
+  claim if succeeds {
+    every request in result {
+      db.saved_ask(request.number, user.id)?.message == request.message
+        and db.may_show_asker(request.number, user.id, request.fossil)
+    }
+  }
 
   db.own_asks(user).map(own => MyRequest(own)).sorted_by(request => request.asked_at).reversed()
 }

@@ -44,3 +44,26 @@ pub spec fn State.has_better(self, fossil: Fossil) -> Bool {
 pub spec fn State.has_as_spare(self, specimen: Specimen) -> Bool {
   specimen.standing is :unpinned | :promised(_) and @has_better(specimen.fossil)
 }
+
+// A promised spare leaves the friends' list.
+pub spec fn State.has_on_offer(self, specimen: Specimen) -> Bool {
+  opaque
+
+  @has_as_spare(specimen) and specimen.standing is not :promised(_)
+}
+
+// ## Requests
+
+pub spec fn State.saved_ask(self, number: Int, friend_id: Str) -> Ask? {
+  @asks.row((number, friend_id))
+}
+
+// Rule 8: a request shows its fossil as it was offered, or as it is while it's a spare or theirs.
+pub spec fn State.may_show_asker(self, number: Int, friend_id: Str, fossil: Fossil) -> Bool {
+  opaque
+
+  @saved_ask(number, friend_id)?.fossil == fossil
+    or (@saved(number) is some(now)
+      and fossil == now.fossil
+      and (@has_as_spare(now) or (now.standing is :given(gift) and gift.friend_id == friend_id)))
+}
