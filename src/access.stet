@@ -129,7 +129,11 @@ pub fn change_refusal(user: User, specimen: Specimen) -> Str? {
 }
 
 pub fn State.specimen_to_change(self, user: User, number: Int) -> Specimen {
-  claim if succeeds { is_of_family(user) }
+  claim succeeds
+    == (@saved(number) is some(saved)
+      and saved.standing is not :given(_)
+      and (is_collector(user) or (is_of_family(user) and saved.listed_by == user.id)))
+  claim if succeeds { @saved(number) == result }
 
   specimen = @specimen(user, number)
   if change_refusal(user, specimen) is some(reason) { fail calls.forbidden(reason) }

@@ -112,6 +112,12 @@ export query forecast(user: User, db: State, fossil: Fossil) -> Forecast {
 
 // Returns the new specimen's catalog number.
 export mutation add(user: User, edit db: State, label: Label) -> Int {
+  claim succeeds == state.is_of_family(user)
+  claim if succeeds {
+    db.saved(result) == Specimen { number: result, fossil: label.fossil, listed_by: user.id }
+      and db.has_notes(result, label.notes)
+  }
+
   state.permit(user, :list)
   db.add_specimen(label, user.id)
 }

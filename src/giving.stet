@@ -4,6 +4,7 @@ import calls { Seen }
 import server/backend { Tx, User }
 import ./entries { Entry }
 import ./roles
+import ./roles { Role }
 import ./state { Gift, Specimen, State }
 
 // What the collector has looked at when she decides: the spare, the keeper beside it, and the
@@ -16,6 +17,16 @@ fn check_as_seen(db: State, user: User, seen: Seen<Choice>, specimen: Specimen) 
 }
 
 export mutation promise(user: User, edit db: State, edit tx: Tx, seen: Seen<Choice>) {
+  claim if succeeds {
+    db.has_decided(old db, seen.value.entry.number, :promised(seen.value.friend_id))
+  }
+
+  claim if succeeds {
+    old tx.members.get(seen.value.friend_id) is some(member)
+      and not member.disabled
+      and Role.friend.rank() <= member.role < Role.family.rank()
+  }
+
   (number, friend_id) = (seen.value.entry.number, seen.value.friend_id)
   specimen = db.specimen_to_decide(user, number, :give)
   db.check_promise(number, friend_id)
@@ -29,11 +40,22 @@ export mutation promise(user: User, edit db: State, edit tx: Tx, seen: Seen<Choi
 }
 
 export mutation take_back(user: User, edit db: State, number: Int, friend_id: Text) {
+  claim succeeds
+    == (state.is_collector(user) and old db.saved(number)?.standing == :promised(friend_id))
+  claim if succeeds { db.has_decided(old db, number, :unpinned) }
+
   check_promised(db.specimen_to_decide(user, number, :give), friend_id)
   db.set_standing(number, :unpinned)
 }
 
 export mutation hand_over(user: User, edit db: State, edit tx: Tx, seen: Seen<Choice>) {
+  claim if succeeds {
+    db.has_decided(old db, seen.value.entry.number, :given(Gift {
+      friend_id: seen.value.friend_id,
+      given_at: tx.now,
+    }))
+  }
+
   (number, friend_id) = (seen.value.entry.number, seen.value.friend_id)
   specimen = db.specimen_to_decide(user, number, :give)
   check_promised(specimen, friend_id)
@@ -49,6 +71,13 @@ fn check_promised(specimen: Specimen, friend_id: Str) {
 }
 
 export mutation decline(user: User, edit db: State, number: Int, friend_id: Text) {
+  claim succeeds
+    == (state.is_collector(user)
+      and (old db).saved(number) is some(specimen)
+      and specimen.standing is not :given(_)
+      and specimen.standing != :promised(friend_id))
+  claim if succeeds { db.saved_ask(number, friend_id)?.is_declined != false }
+
   if db.specimen_to_decide(user, number, :give).standing == :promised(friend_id) {
     fail calls.invalid("It's promised to them, so take the promise back first.")
   }

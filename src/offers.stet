@@ -46,6 +46,17 @@ export query list(user: User, db: State) -> List<ListedOffer> {
 }
 
 export mutation ask(user: User, now: Now, edit db: State, seen: Seen<Offer>, message: Message) {
+  claim succeeds
+    == (state.is_friend(user)
+      and (old db).saved(seen.value.number) is some(specimen)
+      and (old db).has_on_offer(specimen)
+      and seen.value.is_of(specimen)
+      and (old db).saved_ask(seen.value.number, user.id) is none)
+  claim if succeeds {
+    db.saved_ask(seen.value.number, user.id)
+      == Ask { fossil: seen.value.fossil, message, asked_at: now }
+  }
+
   // This refuses a keeper before anything is compared, so a guess at its measures learns nothing.
   number = seen.value.number
   specimen = db.spare_on_offer(user, number)
@@ -84,6 +95,8 @@ export query my_requests(user: User, db: State) -> List<MyRequest> {
 }
 
 export mutation withdraw(user: User, edit db: State, seen: Seen<MyRequest>) {
+  claim if succeeds { db.saved_ask(seen.value.number, user.id) is none }
+
   own = db.own_ask(user, seen.value.number)
     else fail calls.not_found("You have no request for that one.")
   seen.check_unchanged(MyRequest(own))

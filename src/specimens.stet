@@ -48,6 +48,10 @@ fn listing_of(db: State, user: User, specimen: Specimen) -> Listing {
 }
 
 export mutation correct(user: User, edit db: State, number: Int, label: Edit<Label>) -> Label {
+  claim if succeeds {
+    db.saved(number)?.fossil == result.fossil and db.has_notes(number, result.notes)
+  }
+
   specimen = db.specimen_to_change(user, number)
   corrected = label.over(listing_of(db, user, specimen).label)
   db.relabel(number, corrected)
@@ -57,6 +61,8 @@ export mutation correct(user: User, edit db: State, number: Int, label: Edit<Lab
 const promised_refusal = "It's promised to a friend, so the collector has to take that back first."
 
 export mutation remove(user: User, edit db: State, seen: Seen<Listing>) {
+  claim if succeeds { db.saved(seen.value.number) is none }
+
   number = seen.value.number
   specimen = db.specimen_to_change(user, number)
   seen.check_unchanged(listing_of(db, user, specimen))
@@ -68,6 +74,13 @@ export mutation remove(user: User, edit db: State, seen: Seen<Listing>) {
 }
 
 export mutation set_pinned(user: User, edit db: State, number: Int, is_pinned: Bool) {
+  claim if is_pinned {
+    succeeds
+      == (state.is_collector(user) and old db.saved(number)?.standing is some(:unpinned | :pinned))
+  }
+
+  claim if is_pinned and succeeds { db.has_decided(old db, number, :pinned) }
+
   if db.specimen_to_decide(user, number, :pin).standing is :promised(_) {
     if is_pinned { fail calls.invalid(promised_refusal) }
     return

@@ -67,3 +67,16 @@ pub spec fn State.may_show_asker(self, number: Int, friend_id: Str, fossil: Foss
       and fossil == now.fossil
       and (@has_as_spare(now) or (now.standing is :given(gift) and gift.friend_id == friend_id)))
 }
+
+// ## Changes
+
+// Whether one specimen has been given this standing, and nothing else about any specimen changed.
+pub spec fn State.has_decided(self, before: State, number: Int, standing: Standing) -> Bool {
+  before.saved(number) is some(was)
+    and @saved(number) == Specimen { ..was, standing }
+    and @specimens.differs_only_at(before.specimens, number)
+}
+
+pub spec fn State.has_notes(self, number: Int, notes: Notes) -> Bool {
+  @notes.row(number) == Private(the_family, SavedNotes { notes })
+}
