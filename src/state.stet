@@ -2,6 +2,7 @@
 // the reply is sent. rules.stet has the rules that every change must keep, and access.stet says who
 // may see and do what.
 part access
+part privacy
 part rules
 part terms
 

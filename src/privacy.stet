@@ -1,0 +1,179 @@
+// Proofs that a reply doesn't depend on a secret. Each makes the same call on two states and
+// compares what comes back, refusals included. Nothing calls this code, and `stet prove` proves it.
+// Add a case here for each new export that reads the drawer.
+part of state
+
+import calls { Edit, Seen }
+import server/backend { Now, Tx }
+import ../share/actions { Me }
+import ./account
+import ./catalog
+import ./drawer
+import ./giving { Choice }
+import ./offers { ListedOffer, MyRequest, Offer }
+import ./requests
+import ./specimens { Listing }
+
+type Outcome<T, E> = replied(T) | refused(E)
+
+fn outcome<T, E>(call: fn() -> T fails E) -> Outcome<T, E> {
+  :replied(call() catch refusal { return :refused(refusal) })
+}
+
+// ## The family's exports
+
+pub type FamilyCall =
+  | rows
+  | trays
+  | names_in_use
+  | forecast(Fossil)
+  | add(Label)
+  | record(Int)
+  | correct(Int, Edit<Label>)
+  | remove(Seen<Listing>)
+  | set_pinned(Int, Bool)
+  | open
+  | undecided_count
+  | gifts
+  | promise(Seen<Choice>)
+  | take_back(Int, Text)
+  | hand_over(Seen<Choice>)
+  | decline(Int, Text)
+
+fn call_as_family(call: FamilyCall, user: User, edit db: State, edit tx: Tx) {
+  match call {
+    :rows => _ = catalog.rows(user, db)
+    :trays => _ = drawer.trays(user, db)
+    :names_in_use => _ = drawer.names_in_use(user, db)
+    :forecast(fossil) => _ = drawer.forecast(user, db, fossil)
+    :add(label) => _ = drawer.add(user, edit db, label)
+    :record(number) => _ = specimens.record(user, db, number)
+    :correct(number, label) => _ = specimens.correct(user, edit db, number, label)
+    :remove(seen) => specimens.remove(user, edit db, seen)
+    :set_pinned(number, is_pinned) => specimens.set_pinned(user, edit db, number, is_pinned)
+    :open => _ = requests.open(user, db)
+    :undecided_count => _ = requests.undecided_count(user, db)
+    :gifts => _ = requests.gifts(user, db)
+    :promise(seen) => giving.promise(user, edit db, edit tx, seen)
+    :take_back(number, friend_id) => giving.take_back(user, edit db, number, friend_id)
+    :hand_over(seen) => giving.hand_over(user, edit db, edit tx, seen)
+    :decline(number, friend_id) => giving.decline(user, edit db, number, friend_id)
+  }
+}
+
+// Anyone outside the family is refused, in the same words whatever is saved.
+pub fn outsiders_learn_nothing(
+  call: FamilyCall,
+  user: User,
+  edit one: State,
+  edit other: State,
+  edit tx: Tx,
+) -> ProofOnly<Bool> fails nothing {
+  claim result
+
+  first = outcome(() => call_as_family(call, user, edit one, edit tx))
+  second = outcome(() => call_as_family(call, user, edit other, edit tx))
+  proof_only(is_of_family(user) or (first is :refused(_) and identical(first, second)))
+}
+
+// ## The friends' exports
+
+pub type FriendCall =
+  | me
+  | list
+  | my_requests
+  | one_request(Int)
+  | ask(Now, Seen<Offer>, Message)
+  | withdraw(Seen<MyRequest>)
+
+type Reply =
+  | me(Me)
+  | spares(List<ListedOffer>)
+  | requests(List<MyRequest>)
+  | request(OwnAsk?)
+  | done
+
+fn reply_to(call: FriendCall, user: User, take db: State) -> Reply {
+  match call {
+    :me => :me(account.me(user, db))
+    :list => :spares(offers.list(user, db))
+    :my_requests => :requests(offers.my_requests(user, db))
+    :one_request(number) => :request(db.own_ask(user, number))
+    :ask(now, seen, message) => {
+      // allow(lost-edit): only the reply is compared
+      offers.ask(user, now, edit db, seen, message)
+      :done
+    }
+    :withdraw(seen) => {
+      offers.withdraw(user, edit db, seen)
+      :done
+    }
+  }
+}
+
+// No reply to a friend depends on the family's notes.
+pub fn notes_are_hidden(
+  call: FriendCall,
+  user: User,
+  edit db: State,
+  other: State,
+) -> ProofOnly<Bool> fails nothing {
+  claim result
+
+  before = outcome(() => reply_to(call, user, copy db))
+  db.notes = copy other.notes
+  after = outcome(() => reply_to(call, user, copy db))
+  proof_only(identical(before, after))
+}
+
+// Nor on whether someone else has asked for something, or what they wrote.
+pub fn other_askers_are_hidden(
+  call: FriendCall,
+  user: User,
+  edit db: State,
+  key: AskKey,
+  ask: Ask?,
+) -> ProofOnly<Bool> fails nothing {
+  claim result
+
+  // A proof can't follow the walk in `my_requests` through a changed table. `one_request` covers
+  // each row of its reply, and its own claim says that they're all the caller's.
+  if key.1 == user.id or call is :my_requests { return proof_only(true) }
+  before = outcome(() => reply_to(call, user, copy db))
+  if ask is some(saved) { db.asks.put(key, saved) } else { db.asks.remove(key) }
+  after = outcome(() => reply_to(call, user, copy db))
+  proof_only(identical(before, after))
+}
+
+// Asking for anything that isn't on offer gets the answer that an empty drawer would give.
+pub fn keepers_look_unlisted(
+  user: User,
+  db: State,
+  now: Now,
+  seen: Seen<Offer>,
+  message: Message,
+) -> ProofOnly<Bool> fails nothing {
+  claim result
+
+  call = FriendCall.ask(now, seen, message)
+  reply = outcome(() => reply_to(call, user, copy db))
+  if_empty = outcome(() => reply_to(call, user, State {}))
+  proof_only(
+    (db.saved(seen.value.number) is some(specimen) and db.has_on_offer(specimen))
+      or identical(reply, if_empty)
+  )
+}
+
+// A request for what is now a keeper, and isn't promised, reads just as it would if that specimen
+// had been removed.
+pub fn keepers_look_removed(user: User, edit db: State, number: Int) -> ProofOnly<Bool>
+    fails nothing {
+  claim result
+
+  specimen = db.specimens.get(number) else return proof_only(true)
+  if specimen.standing.friend_id() is not none or db.is_spare(specimen) { return proof_only(true) }
+  before = outcome(() => db.own_ask(user, number))
+  db.specimens.remove(number)
+  after = outcome(() => db.own_ask(user, number))
+  proof_only(identical(before, after))
+}
