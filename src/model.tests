@@ -1,0 +1,309 @@
+// Plays generated histories on the real server and on a plain model of NOTES.md, which uses none of
+// the app's rules. After each step, they have to agree on whether it was allowed, and on what the
+// family and each friend are shown.
+import calls { Edit, Seen }
+import server/scenarios { TestClient, wait }
+import ../share/fossils { Fossil, Label, Measures }
+import ../share/progress { Progress }
+import ./catalog
+import ./drawer { listing }
+import ./entries { Entry, Status }
+import ./giving { hand_over_now, promise_now }
+import ./main { play }
+import ./offers { Offer }
+import ./people { collector, invited }
+import ./requests
+import ./specimens { correct_to, remove_now }
+
+// Few values, so that steps often meet on one specimen, and ties are common.
+type Small = Int where 1 <= it <= 3
+type Number = Int where 1 <= it <= 4
+type Friend = bo | cy
+type Relative = mary | joe
+type Bed = lias | shouted_lias | gault
+
+data Find { bed: Bed, size: Small, detail: Small }
+
+type Step =
+  | list(Relative, Find)
+  | correct(Relative, Number, Find)
+  | remove(Relative, Number)
+  | pin(Number, Bool)
+  | ask(Friend, Number)
+  | withdraw(Friend, Number)
+  | decline(Friend, Number)
+  | promise(Friend, Number)
+  | take_back(Friend, Number)
+  | hand_over(Friend, Number)
+
+fn Find.fossil(self) -> Fossil {
+  Fossil {
+    kind: "Ammonite",
+    bed: match @bed {
+      :lias => "Lias"
+      :shouted_lias => "LIAS"
+      :gault => "Gault"
+    },
+    measures: Measures { size: @size, completeness: 3, detail: @detail },
+  }
+}
+
+fn Find.shares_tray(self, other: Find) -> Bool { (@bed is :gault) == (other.bed is :gault) }
+
+fn Find.beats(self, other: Find) -> Bool {
+  @shares_tray(other)
+    and @size >= other.size
+    and @detail >= other.detail
+    and (@size > other.size or @detail > other.detail)
+}
+
+// ## The model
+
+data Item {
+  number: Int,
+  find: Find,
+  lister: Relative,
+  is_pinned: Bool = false,
+  chosen: Friend? = none,
+  is_given: Bool = false,
+}
+
+data Request { number: Int, friend: Friend, offered: Find, is_declined: Bool = false }
+data Model { items: List<Item> = [], requests: List<Request> = [], listed: Int = 0 }
+
+fn Model.item(self, number: Int) -> Item? { copy @items.first_where(it => it.number == number) }
+
+fn Model.in_drawer(self) -> List<Item> { @items.filter(it => not it.is_given) }
+
+fn Model.is_beaten(self, find: Find) -> Bool { @in_drawer().any(it => it.find.beats(find)) }
+
+fn Model.status(self, item: Item) -> Status {
+  if item.is_given { return :given }
+  if item.is_pinned { return :pinned }
+  if @is_beaten(item.find) { :spare } else { :keeper }
+}
+
+fn Model.is_offered(self, item: Item) -> Bool { @status(item) is :spare and item.chosen is none }
+
+// Of the keepers that beat it, the one whose measures add up to most, and then the earliest.
+fn Model.rival(self, find: Find) -> Int? {
+  best = @in_drawer().filter(it => it.find.beats(find) and not @is_beaten(it.find))
+  best.min_by(it => (-Int(it.find.size) - it.find.detail, it.number))?.number
+}
+
+fn Model.request(self, friend: Friend, number: Int) -> Request? {
+  copy @requests.first_where(it => it.friend == friend and it.number == number)
+}
+
+fn Model.askers(self, number: Int) -> List<Friend> {
+  @requests.filter(it => it.number == number and not it.is_declined).map(it => it.friend)
+}
+
+fn Model.progress(self, request: Request) -> Progress {
+  if request.is_declined { return :declined }
+  item = @item(request.number) else return :unavailable
+  is_spare = @status(item) is :spare
+  chosen = item.chosen else return if is_spare { :waiting } else { :unavailable }
+  if chosen != request.friend { return :taken }
+  if item.is_given { return :received }
+  if is_spare { :promised } else { :on_hold }
+}
+
+fn Model.allows(self, step: Step) -> Bool {
+  if step is :list(_, _) { return true }
+  if step is :withdraw(friend, number) {
+    return @request(friend, number) is some(request) and @progress(request) is not :received
+  }
+
+  item = @item(step.number()) else return false
+  not item.is_given and match step {
+    :correct(by, _, _) => by is :mary or by == item.lister
+    :remove(by, _) =>
+      (by is :mary or by == item.lister) and not item.is_pinned and item.chosen is none
+    :pin(_, is_pinned) => not is_pinned or item.chosen is none
+    :ask(friend, number) => @is_offered(item) and @request(friend, number) is none
+    :decline(friend, _) => item.chosen != friend
+    :promise(friend, number) => @is_offered(item) and @askers(number).has(friend)
+    :take_back(friend, _) => item.chosen == friend
+    :hand_over(friend, _) => item.chosen == friend and @status(item) is :spare
+    :list(_, _) | :withdraw(_, _) => never
+  }
+}
+
+fn Step.number(self) -> Int {
+  match self {
+    :list(_, _) => 0
+    :correct(_, number, _) | :remove(_, number) | :pin(number, _) => number
+    :ask(_, number) | :withdraw(_, number) | :decline(_, number) => number
+    :promise(_, number) | :take_back(_, number) | :hand_over(_, number) => number
+  }
+}
+
+fn Model.apply(edit self, step: Step) {
+  for edit item in @items {
+    if item.number != step.number() { continue }
+    match step {
+      :correct(_, _, find) => item.find = find
+      :pin(_, is_pinned) => item.is_pinned = is_pinned
+      :promise(friend, _) => item.chosen = friend
+      :take_back(friend, _) | :withdraw(friend, _) => if item.chosen == friend {
+        item.chosen = none
+      }
+      :hand_over(_, _) => item.is_given = true
+      else => {}
+    }
+  }
+
+  match step {
+    :list(lister, find) => {
+      @listed += 1
+      @items.push(Item { number: @listed, find, lister })
+    }
+    :remove(_, number) => @items.retain(it => it.number != number)
+    :ask(friend, number) =>
+      @requests.push(Request { number, friend, offered: (@item(number) else never).find })
+    :withdraw(friend, number) => @requests.retain(it => it.friend != friend or it.number != number)
+    :decline(friend, number) => for edit request in @requests {
+      if request.friend == friend and request.number == number { request.is_declined = true }
+    }
+    else => {}
+  }
+}
+
+// ## The server
+
+data Cast { relatives: List<TestClient>, friends: List<TestClient>, friend_ids: List<Text> }
+
+fn Cast.send(self, step: Step, model: Model) {
+  mary = @relatives[0]
+  match step {
+    :list(by, find) => expect @relatives[Int(by)].send(listing(find.fossil())) == model.listed + 1
+    :correct(by, number, find) => correct_to(@relatives[Int(by)], number, find.fossil())
+    :remove(by, number) => remove_now(@relatives[Int(by)], number)
+    :pin(number, is_pinned) => mary.send(Server.specimens.set_pinned(number, is_pinned))
+    :ask(friend, number) => {
+      // Even for a keeper, they guess its measures right.
+      find = model.item(number)?.find else Find { bed: :lias, size: 1, detail: 1 }
+      @friends[Int(friend)].send(
+        Server.offers.ask(Seen.of(Offer { number, fossil: find.fossil() }), "")
+      )
+    }
+    :withdraw(friend, number) => {
+      own = @friends[Int(friend)].send(Server.offers.my_requests())
+      request = own.first_where(it => it.number == number) else fail calls.not_found()
+      @friends[Int(friend)].send(Server.offers.withdraw(Seen.of(request)))
+    }
+    :decline(friend, number) => mary.send(Server.giving.decline(number, @friend_ids[Int(friend)]))
+    :promise(friend, number) => promise_now(mary, number, @friend_ids[Int(friend)])
+    :take_back(friend, number) =>
+      mary.send(Server.giving.take_back(number, @friend_ids[Int(friend)]))
+    :hand_over(friend, number) => hand_over_now(mary, number, @friend_ids[Int(friend)])
+  }
+}
+
+// A broken rule or a panic is no way to refuse.
+fn Cast.is_accepted(self, step: Step, model: Model) -> Bool {
+  @send(step, model) catch refusal {
+    expect refusal.kind is :invalid | :forbidden | :not_found
+    return false
+  }
+
+  true
+}
+
+fn Model.expect_entry(self, entry: Entry) {
+  item = @item(entry.number) else panic("it isn't in the model")
+  expect entry.fossil == item.find.fossil() and entry.status == @status(item)
+  expect entry.outdone_by?.number == @rival(item.find)
+}
+
+fn Model.expect_family_view(self, relative: TestClient) {
+  shown = relative.send(Server.drawer.trays()).flat_map(tray => tray.entries)
+  expect shown.map(it => it.number).sorted() == @in_drawer().map(it => it.number)
+  for entry in shown { @expect_entry(entry) }
+
+  expect relative.send(Server.catalog.rows()).map(it => (it.number, it.status, it.friend))
+    == @items.map(it => (it.number, @status(it), Text(it.chosen?.name else "")))
+  expect relative.send(Server.requests.gifts()).map(it => (it.number, it.friend))
+    == @items.filter(it => it.is_given).map(it => (it.number, Text(it.chosen?.name else "")))
+
+  wanted = @in_drawer().filter(it => {
+    it.chosen is not none or (@is_offered(it) and not @askers(it.number).is_empty())
+  })
+
+  open = relative.send(Server.requests.open())
+  expect open.map(it => (it.entry.number, it.askers.map(asker => asker.name), it.promised_to?.name))
+    == wanted.map(
+      it => (
+        it.number,
+        @askers(it.number).map(friend => Text(friend.name)),
+        it.chosen.map(friend => Text(friend.name)),
+      )
+    )
+  for it in open { @expect_entry(it.entry) }
+  expect relative.send(Server.requests.undecided_count()) == wanted.count(it => it.chosen is none)
+}
+
+fn Model.expect_forecast(self, relative: TestClient, find: Find) {
+  forecast = relative.send(Server.drawer.forecast(find.fossil()))
+  expect forecast.is_first == not @in_drawer().any(it => it.find.shares_tray(find))
+  expect forecast.outdone_by?.number == @rival(find)
+  expect forecast.new_spares.sorted()
+    == @items.filter(it => @status(it) is :keeper and find.beats(it.find)).map(it => it.number)
+}
+
+fn Model.expect_friend_view(self, friend: Friend, client: TestClient) {
+  expect client.send(Server.offers.list())
+      .map(it => (it.offer.number, it.offer.fossil, it.is_asked_for))
+    == @items.reversed()
+      .filter(it => @is_offered(it))
+      .map(it => (it.number, it.find.fossil(), @request(friend, it.number) is not none))
+
+  expect client.send(Server.offers.my_requests()).map(it => (it.number, it.progress, it.fossil))
+    == @requests.reversed().filter(it => it.friend == friend).map(request => {
+      progress = @progress(request)
+      now = if progress is :waiting | :promised | :received {
+        @item(request.number)?.find
+      } else {
+        none
+      }
+
+      (request.number, progress, (now else request.offered).fossil())
+    })
+}
+
+// Generated steps alone would seldom get as far as a hand-over, so each history starts with these.
+const opening: List<Step> = [
+  :list(:mary, Find { bed: :lias, size: 3, detail: 2 }),
+  :list(:joe, Find { bed: :lias, size: 2, detail: 2 }),
+  :list(:joe, Find { bed: :shouted_lias, size: 1, detail: 2 }),
+  :ask(:cy, 2),
+  :ask(:bo, 2),
+  :ask(:bo, 3),
+  :promise(:bo, 3),
+]
+
+fn expect_agreement(steps: [Step]) {
+  ((bo, bo_id), (cy, cy_id)) = (invited("bo", :friend), invited("cy", :friend))
+  cast = Cast {
+    relatives: [collector(), invited("joe", :family).0],
+    friends: [bo, cy],
+    friend_ids: [bo_id, cy_id],
+  }
+
+  var model = Model {}
+  for position, step in opening + steps {
+    wait(1s)  // so that no two requests are made at the same time
+    if step is :list(_, find) { model.expect_forecast(cast.relatives[1], find) }
+    expect cast.is_accepted(step, model) == model.allows(step)
+    if model.allows(step) { model.apply(step) }
+    if position + 1 < opening.size { continue }
+    model.expect_family_view(cast.relatives[1])
+    for friend in Friend.all { model.expect_friend_view(friend, cast.friends[Int(friend)]) }
+  }
+}
+
+test "the server agrees with a plain model, whatever happens" (steps: [Step; 24]) with scenarios {
+  set_time_limit(2m)
+  play(() => expect_agreement(steps))
+}
