@@ -1,5 +1,5 @@
 import tasks
-import server/scenarios { TestClient, kill, start }
+import server/scenarios { Reply, TestClient, kill, start, wait }
 import ./drawer { ammonite, list_all, verdicts }
 import ./main { play }
 import ./offers { ask_for, on_offer, progress_of }
@@ -68,15 +68,30 @@ test "a specimen that has been given away outdoes nothing" with scenarios {
   })
 }
 
-test "two collectors promise a spare at the same time, and one succeeds" with scenarios {
+// A scene is too long for one `simulate` to try many orders of its tasks. But a test that has a
+// parameter is run many times, each in another order, so each race takes a head start.
+type HeadStart = Int where -3 <= it <= 3
+
+// Makes two calls at once, with the first that many milliseconds ahead, and returns their replies.
+fn race(head_start: HeadStart, post: concurrent fn(Int) -> Reply) -> List<Reply> {
+  simulate(only: [], () => tasks.map_index(2, i => {
+    wait(1ms * max(0, if i == 0 { -head_start } else { head_start }))
+    post(i)
+  }))
+}
+
+test "two collectors promise a spare at the same time, and one succeeds" (head_start: HeadStart)
+    with scenarios {
   set_time_limit(2m)
   play(() => {
     Club { mary, bo, bo_id, cy, cy_id } = club()
     deciders = [copy mary, invited("ann", :collector).0]
     promises = [bo_id, cy_id].map(id => Server.giving.promise(choice(mary, 2, id)))
-    replies = simulate(only: [], () => tasks.map_index(2, i => deciders[i].post_call(promises[i])))
-    expect replies.count(reply => reply.status() == 200) == 1
-    expect (progress_of(bo) + progress_of(cy)).count(progress => progress is :promised) == 1
+    replies = race(head_start, i => deciders[i].post_call(promises[i]))
+    (winner, loser) = if replies[0].status() == 200 { (0, 1) } else { (1, 0) }
+    expect replies[winner].status() == 200 and replies[loser].contains("It's already promised.")
+    friends = [bo, cy]
+    expect progress_of(friends[winner]) == [:promised] and progress_of(friends[loser]) == [:taken]
   })
 }
 
@@ -93,7 +108,9 @@ test "a spare goes to one friend, even if the server crashes or its disk fails" 
   })
 }
 
-test "a hand-over races the removal of its keeper, and one of them comes first" with scenarios {
+test "a hand-over races the removal of its keeper, and one of them comes first" (
+  head_start: HeadStart,
+) with scenarios {
   set_time_limit(2m)
   play(() => {
     Club { mary, bo, bo_id, .. } = club()
@@ -102,11 +119,50 @@ test "a hand-over races the removal of its keeper, and one of them comes first" 
       Server.giving.hand_over(choice(mary, 2, bo_id)),
       Server.specimens.remove(Seen.of(mary.send(Server.specimens.record(1)).listing)),
     ]
-    replies = simulate(only: [], () => tasks.map_index(2, i => mary.post_call(racing[i])))
+    replies = race(head_start, i => mary.post_call(racing[i]))
+    expect replies[1].status() == 200
     if replies[0].status() == 200 {
       expect progress_of(bo) == [:received] and verdicts(mary).is_empty()
     } else {
+      expect replies[0].contains("it's a keeper now")
       expect progress_of(bo) == [:on_hold] and verdicts(mary) == ["2 keeper"]
+    }
+  })
+}
+
+test "a promise races a pin, and just one of them is saved" (head_start: HeadStart) with scenarios {
+  set_time_limit(2m)
+  play(() => {
+    Club { mary, bo, bo_id, .. } = club()
+    racing = [Server.giving.promise(choice(mary, 2, bo_id)), Server.specimens.set_pinned(2, true)]
+    replies = race(head_start, i => mary.post_call(racing[i]))
+    if replies[0].status() == 200 {
+      expect replies[1].contains("It's promised to a friend") and progress_of(bo) == [:promised]
+    } else {
+      expect replies[0].contains("it's a keeper now") and replies[1].status() == 200
+      expect verdicts(mary) == ["1 keeper", "2 pinned, outdone by 1"]
+    }
+  })
+}
+
+test "a hand-over races the friend's withdrawal, and just one of them is saved" (
+  head_start: HeadStart,
+) with scenarios {
+  set_time_limit(2m)
+  play(() => {
+    Club { mary, bo, bo_id, cy, .. } = club()
+    promise_now(mary, 2, bo_id)
+    racing = [
+      Server.giving.hand_over(choice(mary, 2, bo_id)),
+      Server.offers.withdraw(Seen.of(bo.send(Server.offers.my_requests())[0])),
+    ]
+    people = [copy mary, copy bo]
+    replies = race(head_start, i => people[i].post_call(racing[i]))
+    if replies[0].status() == 200 {
+      expect replies[1].contains("changed_elsewhere") and progress_of(bo) == [:received]
+    } else {
+      expect replies[0].contains("isn't promised to them") and replies[1].status() == 200
+      expect progress_of(bo).is_empty() and on_offer(cy) == [2]
     }
   })
 }
