@@ -171,7 +171,10 @@ pub fn keepers_look_removed(user: User, edit db: State, number: Int) -> ProofOnl
   claim result
 
   specimen = db.specimens.get(number) else return proof_only(true)
-  if specimen.standing.friend_id() is not none or db.is_spare(specimen) { return proof_only(true) }
+  if specimen.standing is :promised(_) | :given(_) or db.is_spare(specimen) {
+    return proof_only(true)
+  }
+
   before = outcome(() => db.own_ask(user, number))
   db.specimens.remove(number)
   after = outcome(() => db.own_ask(user, number))

@@ -5,7 +5,12 @@ import ../share/fossils { Fossil, Measures }
 // Fossils are compared only within a tray, which holds those of one kind from one bed.
 pub type TrayKey = (Text, Text)
 
-pub fn tray_of(fossil: Fossil) -> TrayKey { (name_key(fossil.kind), name_key(fossil.bed)) }
+pub fn tray_of(fossil: Fossil) -> TrayKey {
+  // The claims and the code both call this, so only this claim would notice a mistake in it.
+  claim result.0 == name_key(fossil.kind) and result.1 == name_key(fossil.bed)
+
+  (name_key(fossil.kind), name_key(fossil.bed))
+}
 
 // Names match whatever their capitals and spacing.
 pub fn name_key(name: Str) -> Text { unicode.words(unicode.name_key(name)).join(" ") }

@@ -1,5 +1,5 @@
-// The words that the claims use, written from SPEC.md and NOTES.md. None of this is built, and it
-// calls none of the code that it's used to judge.
+// The words that the claims use, written from SPEC.md and NOTES.md. None of this is built. It
+// shares only `outdoes`, `tray_of` and `tray_key` with the code, and each of those has a claim.
 part of state
 
 // ## People
