@@ -25,15 +25,15 @@ Each has the answer that the app gives today.
 
 ### Giving
 5. Only a spare can be asked for, promised or handed over.
-6. Each spare goes to one person, who asked for it.
-7. A hand-over is final. The specimen's record never changes again, and it outdoes nothing.
+6. Each spare goes to one person, who asked for it. A promise or a gift never outlives the request that it answers.
+7. A hand-over is final. The specimen's record, including its notes, never changes again, and it outdoes nothing.
 
 ### Privacy
 8. A friend is never shown a keeper. Asking for one gets the same answer as asking for a number that doesn't exist.
 9. A friend never sees the family's notes, or who else has asked for something.
 
 ## Other rules that a user would notice
-- Kinds and beds match whatever their capitals and spacing. Any other difference in spelling makes a different kind or bed.
+- Kinds and beds match whatever their capitals, and whatever spaces come around or between their words, even no-break ones. Any other difference, such as "Sharktooth" for "Shark tooth", makes a different kind or bed.
 - Size is the longest dimension, in whole millimeters from 1 to 10,000, and bigger is better. Grades run from 1 to 5, and 5 is best.
 - A pinned specimen still outdoes others.
 - If several keepers outdo a spare, it's shown beside the one whose size and grades add up to most, and then the earliest.

@@ -7,27 +7,49 @@ A family's fossil drawer. They list each find by kind and rock bed, with its siz
 Open http://127.0.0.1:8081 and sign in with those, as the collector. Invite the family and friends under People, or let them in there once they've joined. Mail is printed instead of sent. The server also starts with no settings, but then there's nobody to let anyone in. `stet run --watch` and the tests need Node 22.15 or later, and one script needs Python 3.
 
 ## What's proved
-For every mutation, in src/rules.stet:
-- A specimen is only promised or handed over while another in the drawer, of its kind and bed, outdoes it. Only a spare can be asked for.
-- It's promised only if it's unpinned, and only to someone who asked. It's handed over only to that person, and that's final.
-- A pinned or promised specimen is never removed.
-- Only the family lists specimens and writes notes. Only whoever listed one, or the collector, changes its kind, bed or measures, or removes it. Only the collector pins, promises or hands over.
+**For every mutation,** including one that's added later (src/rules.stet):
+- A specimen is only promised or handed over while another in the drawer, of its kind and bed, outdoes it.
+- Only a spare that's on offer can be asked for. The request records the fossil as it was offered, and is never rewritten.
+- A specimen is promised only if it's unpinned, and only to someone who asked. Their request stays open for as long as the promise or the gift stands.
+- It's handed over only to that person. After that, neither its record nor its notes change.
+- A pinned or promised specimen is never removed, and a catalog number is never used twice.
+- Only the family lists specimens, each in their own name for good. Only whoever listed one, or the collector, changes its kind, bed, measures or notes, or removes it. Only the collector pins, promises or hands over.
 
-For the functions that decide what's shown:
-- Given its tray, a specimen is called a spare exactly when the spec says so, and the one beside it outdoes it and is outdone by nothing.
-- All that a friend is offered is a spare. Their own request shows a fossil as it was offered, or as it is while it's a spare or theirs.
-- Only one function can read the family's notes, and it refuses anyone outside the family.
+**For today's mutations:**
+- Listing, asking, pinning, promising, taking back and handing over each save what was asked for. Nothing is promised to someone who is disabled, or is no longer a club friend.
+- Listing, asking, pinning, declining and taking back are accepted exactly when NOTES.md allows them.
+
+**For what's shown,** judged against all that's saved:
+- Each of the family's trays has exactly the specimens of one kind and bed that are in the drawer, and no specimen is left out.
+- There, and on a specimen's own screen, it's called a spare exactly when the spec says so. The one beside it is a specimen from its tray, which outdoes it and is outdone by nothing.
+- A friend is offered all the spares that aren't promised, and nothing else, by the same definition of a spare.
+- The requests that a friend sees are their own. Each shows the fossil as it was offered, or as it is while it's a spare or theirs.
+
+**For secrets,** with refusals included (src/privacy.stet):
+- Each of the family's queries and mutations on the drawer refuses anyone else, in the same words whatever is saved.
+- Nothing that a friend is sent about the spares or their requests depends on the family's notes. Only one function can read those, and it refuses anyone outside the family.
+- Nor does the list of spares, any one request, or the answer to asking or withdrawing depend on who else has asked.
+- Asking for a keeper gets the answer that an empty drawer would give. A request for what is now a keeper, and isn't promised, reads as if it had been removed.
+
+### Where the proofs stop
+- They end at the server's replies, and say nothing of the page, of timing, or of a call that panics. They trust Stet's store, and take a person's id and role from its sign-in.
+- "The same kind and bed" means that `ranking.name_key` gives the same keys. Which spellings do is only tested.
+- The claims about replies cover the exports that there are today. A new one is only tested, by src/access.tests, until it has claims and a case in src/privacy.stet.
+
+## What's checked at run time
+- That only a collector names someone else is checked at each change, and isn't proved.
+- The rules above are checked at each change too. A new release won't start on saved rows that break those in `State.invariants`: a promise or gift with no open request, a specimen without its notes, or a catalog number that's out of step.
 
 ## What's only tested
-- Which spellings count as the same kind or bed, gathering the trays for the family's screens, and that no spare is left off a list. The spares are compared with a plain model, on generated drawers and on one of 3,000 finds.
-- That no other reply or refusal tells a friend about a keeper, the notes or who else has asked.
-- That what's allowed is then saved, and saved once, through races, lost replies, crashes and screens that are out of date.
-- Accounts and roles, and everything on the page.
+- The catalog, the requests screen, the form's forecast, and each request's progress. Also that a fair correction, removal, unpinning, withdrawal, promise or hand-over is accepted, the order of lists, that no list has a row twice, and which of several keepers is shown. src/model.tests compares most of that with a plain model, on generated histories, and a script checks the spares among 3,000 finds.
+- That a friend's list of requests misses none and, as a whole, doesn't depend on who else has asked. Also that nothing else in a reply, such as its order, tells a friend about a keeper.
+- That a change is saved once, through races, lost replies, crashes and screens that are out of date.
+- Accounts and roles, who sees email addresses, and everything on the page.
 
 Run `stet prove`, and `stet test --scripts`.
 
 ## The code
-- src/ is the server. Start with ranking.stet, then state.stet, rules.stet and access.stet. Most of the others export what a screen calls.
+- src/ is the server. Start with ranking.stet, then state.stet, rules.stet and access.stet. Most of the others export what a screen calls. terms.stet defines the words that the claims use.
 - site/src/ has a file for each screen, and parts/ has what they share. share/ has the types that both sides use.
 - After changing a saved type, run `stet accept`.
 
