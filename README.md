@@ -38,7 +38,7 @@ Open http://127.0.0.1:8081 and sign in with those, as the collector. Invite the 
 
 ## What's checked at run time
 - That only a collector names someone else is checked at each change, and isn't proved.
-- The rules above are checked at each change too. A new release won't start on saved rows that break those in `State.invariants`: a promise or gift with no open request, a specimen without its notes, or a catalog number that's out of step.
+- The other rules in src/rules.stet are checked at each change, as well as proved. A new release won't start on saved rows that break those in `State.invariants`: a promise or gift with no open request, a specimen without its notes, or a catalog number that's out of step.
 
 ## What's only tested
 - The catalog, the requests screen, the form's forecast, and each request's progress. Also that a fair correction, removal, unpinning, withdrawal, promise or hand-over is accepted, the order of lists, that no list has a row twice, and which of several keepers is shown. src/model.tests compares most of that with a plain model, on generated histories, and a script checks the spares among 3,000 finds.
