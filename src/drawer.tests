@@ -42,6 +42,14 @@ test "a specimen is compared only with those of its own kind and bed" with scena
   })
 }
 
+test "a name that was pasted with an invisible character is in the same tray" with scenarios {
+  play(() => {
+    mary = collector()
+    list_all(mary, [ammonite(40, 3, 3), Fossil { ..ammonite(50, 3, 3), kind: "Ammo\u{ad}nite" }])
+    expect verdicts(mary) == ["1 spare, outdone by 2", "2 keeper"]
+  })
+}
+
 test "ties and trade-offs are kept, and each spare is shown beside a keeper" with scenarios {
   play(() => {
     mary = collector()
