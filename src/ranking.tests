@@ -38,3 +38,26 @@ test "a space that isn't ASCII doesn't make a new tray" {
   kind = Name.of("Shark{space}tooth") else never
   expect tray(kind, "London Clay") == tray("Shark tooth", "London Clay")
 }
+
+// Names that look alike have to match, wherever the character is. Unicode lists the invisible ones.
+test "no invisible character makes a new tray" {
+  (start, end) = each(
+    ("", "Shark tooth"),
+    ("Sha", "rk tooth"),
+    ("Shark ", " tooth"),
+    ("Shark tooth ", ""),
+    ("E", "\u{301}chinide"),
+  )
+
+  for range in (unicode.property_ranges("Default_Ignorable_Code_Point") else never).chunks(2) {
+    for code in range[0]..=range[1] {
+      expect name_key("{start}{Char.of(code) else never}{end}") == name_key("{start}{end}")
+    }
+  }
+}
+
+// The opposite mistake is worse, since it would give away the only specimen of its kind.
+test "every letter, digit and sign in a name counts" (extra: Char) {
+  if extra.is_space() or unicode.is_default_ignorable(extra) { return }
+  expect name_key("Bed 1{extra}") != name_key("Bed 1")
+}
