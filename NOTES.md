@@ -33,7 +33,7 @@ Each has the answer that the app gives today.
 9. A friend never sees the family's notes, or who else has asked for something.
 
 ## Other rules that a user would notice
-- Kinds and beds match whatever their capitals, and whatever spaces come around or between their words, even no-break ones. Any other difference, such as "Sharktooth" for "Shark tooth", makes a different kind or bed.
+- Kinds and beds match whatever their capitals, and whatever spaces come around or between their words, even no-break ones. Invisible characters, such as a pasted soft hyphen, are ignored. Any other difference, such as "Sharktooth" for "Shark tooth", makes a different kind or bed.
 - Size is the longest dimension, in whole millimeters from 1 to 10,000, and bigger is better. Grades run from 1 to 5, and 5 is best.
 - A pinned specimen still outdoes others.
 - If several keepers outdo a spare, it's shown beside the one whose size and grades add up to most, and then the earliest.

@@ -12,8 +12,11 @@ pub fn tray_of(fossil: Fossil) -> TrayKey {
   (name_key(fossil.kind), name_key(fossil.bed))
 }
 
-// Names match whatever their capitals and spacing.
-pub fn name_key(name: Str) -> Text { unicode.words(unicode.name_key(name)).join(" ") }
+// Names match whatever their capitals, their spacing and any invisible characters in them.
+pub fn name_key(name: Str) -> Text {
+  visible = unicode.split_where(name, unicode.is_default_ignorable).join("")
+  unicode.words(unicode.name_key(visible)).join(" ")
+}
 
 pub fn outdoes(a: Measures, b: Measures) -> Bool {
   // This is the spec's wording: at least equal on all three measures, and better on one.
