@@ -7,6 +7,7 @@ import random
 import re
 import subprocess
 import time
+import timeit
 
 PORT = int(os.environ["PORT"])
 PASSWORD = "a-long-test-password"
@@ -31,6 +32,12 @@ class Client:
         result = self.call(export, **arguments)
         print(f"{export}: {(time.monotonic() - start) * 1000:.0f} ms")
         return result
+
+    def expect_quick(self, export, **arguments):
+        """Takes the best of three tries, since a busy machine can stall any one."""
+        seconds = min(timeit.repeat(lambda: self.call(export, **arguments), number=1, repeat=3))
+        print(f"{export}: {seconds * 1000:.0f} ms")
+        assert seconds < 1, f"{export} took {seconds:.1f} s"
 
 
 def signed_in(name):
@@ -67,12 +74,15 @@ def model_spares(finds):
     }
 
 
-def check():
-    wait_for_log("listening")
+def fossil(kind, bed, size, completeness, detail):
+    measures = {"size": size, "completeness": completeness, "detail": detail}
+    return {"kind": kind, "bed": bed, "measures": measures}
+
+
+def check_spares():
     mary, finds = signed_in("mary"), make_finds()
-    for (kind, bed), (size, completeness, detail) in finds:
-        measures = {"size": size, "completeness": completeness, "detail": detail}
-        mary.call("drawer/add", label={"fossil": {"kind": kind, "bed": bed, "measures": measures}})
+    for tray, measures in finds:
+        mary.call("drawer/add", label={"fossil": fossil(*tray, *measures)})
 
     mary.call("people/invite", name="Bo", email="bo@example.com", role="friend")
     Client().call("reset/set_password", code=wait_for_log(r"/reset#([\w.-]+)")[1], password=PASSWORD)
@@ -85,11 +95,21 @@ def check():
     assert mary.timed("requests/open") == []
 
 
+def check_crowded_tray():
+    """A sieved bucket of small teeth, and then a better one, which makes spares of them all."""
+    mary, bo = signed_in("mary"), signed_in("bo")
+    for size in [10] * 3000 + [11]:
+        mary.call("drawer/add", label={"fossil": fossil("Shark tooth", "London Clay", size, 3, 3)})
+    bo.expect_quick("offers/list")
+
+
 settings = {"ADMIN_EMAIL": "mary@example.com", "ADMIN_PASSWORD": PASSWORD, "SMTP": "log"}
 with open("server.log", "w") as log:
     server = subprocess.Popen(os.environ["PROGRAM"], env=os.environ | settings, stdout=log, stderr=log)
 try:
-    check()
+    wait_for_log("listening")
+    check_spares()
+    check_crowded_tray()
 finally:
     server.terminate()
     server.wait()
