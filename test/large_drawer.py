@@ -1,8 +1,9 @@
 #!/usr/bin/env python3
-"""Lists a lifetime's finds in the built server, and checks its spares against a plain model."""
+"""Lists a lifetime's finds in the built server, and checks its spares and its speed."""
 import http.client
 import json
 import os
+import pathlib
 import random
 import re
 import subprocess
@@ -27,17 +28,11 @@ class Client:
             self.headers["cookie"] = cookie.split(";")[0]
         return json.loads(body) if body else None
 
-    def timed(self, export, **arguments):
-        start = time.monotonic()
-        result = self.call(export, **arguments)
-        print(f"{export}: {(time.monotonic() - start) * 1000:.0f} ms")
-        return result
-
-    def expect_quick(self, export, **arguments):
-        """Takes the best of three tries, since a busy machine can stall any one."""
+    def time(self, export, **arguments):
+        """Returns the seconds that the best of three tries took, since a busy machine can stall one."""
         seconds = min(timeit.repeat(lambda: self.call(export, **arguments), number=1, repeat=3))
         print(f"{export}: {seconds * 1000:.0f} ms")
-        assert seconds < 1, f"{export} took {seconds:.1f} s"
+        return seconds
 
 
 def signed_in(name):
@@ -87,20 +82,45 @@ def check_spares():
     mary.call("people/invite", name="Bo", email="bo@example.com", role="friend")
     Client().call("reset/set_password", code=wait_for_log(r"/reset#([\w.-]+)")[1], password=PASSWORD)
 
-    offered = {listed["offer"]["number"] for listed in signed_in("bo").timed("offers/list")}
-    entries = [entry for tray in mary.timed("drawer/trays") for entry in tray["entries"]]
+    offered = {listed["offer"]["number"] for listed in signed_in("bo").call("offers/list")}
+    entries = [entry for tray in mary.call("drawer/trays") for entry in tray["entries"]]
     shown = {entry["number"] for entry in entries if entry["status"] == "spare"}
     assert offered == shown == model_spares(finds)
-    assert len(mary.timed("catalog/rows")) == len(finds)
-    assert mary.timed("requests/open") == []
+    assert len(mary.call("catalog/rows")) == len(finds)
+    assert mary.call("requests/open") == []
 
 
-def check_crowded_tray():
-    """A sieved bucket of small teeth, and then a better one, which makes spares of them all."""
+def exported_queries():
+    return [
+        f"{path.stem}/{name}"
+        for path in sorted((pathlib.Path(__file__).resolve().parent.parent / "src").glob("*.stet"))
+        for name in re.findall(r"^export query (\w+)", path.read_text(), re.MULTILINE)
+    ]
+
+
+def check_speed():
+    """Every query has to stay quick at its worst, including one that's added later."""
     mary, bo = signed_in("mary"), signed_in("bo")
+
+    # A sieved bucket of small teeth, and then a better one, which makes spares of them all.
     for size in [10] * 3000 + [11]:
-        mary.call("drawer/add", label={"fossil": fossil("Shark tooth", "London Clay", size, 3, 3)})
-    bo.expect_quick("offers/list")
+        tooth = fossil("Shark tooth", "London Clay", size, 3, 3)
+        number = mary.call("drawer/add", label={"fossil": tooth})
+
+    # These all tie, so nothing cuts short the search for a better one.
+    for _ in range(3000):
+        mary.call("drawer/add", label={"fossil": fossil("Crinoid stem", "Blue Lias", 5, 3, 3)})
+
+    for listed in bo.call("offers/list"):
+        bo.call("offers/ask", seen=listed["offer"], message="x" * 300)
+
+    arguments = {"drawer/forecast": {"fossil": tooth}, "specimens/record": {"number": number}}
+    seconds = {
+        query: (bo if query.startswith("offers/") else mary).time(query, **arguments.get(query, {}))
+        for query in exported_queries()
+    }
+    slow = {query: f"{taken:.1f} s" for query, taken in seconds.items() if taken >= 1}
+    assert "requests/open" in seconds and not slow, slow
 
 
 settings = {"ADMIN_EMAIL": "mary@example.com", "ADMIN_PASSWORD": PASSWORD, "SMTP": "log"}
@@ -109,7 +129,7 @@ with open("server.log", "w") as log:
 try:
     wait_for_log("listening")
     check_spares()
-    check_crowded_tray()
+    check_speed()
 finally:
     server.terminate()
     server.wait()
