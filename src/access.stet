@@ -115,9 +115,10 @@ pub fn State.open_asks(self, user: User, number: Int) -> List<(Text, Ask)> {
 pub fn State.wanted_specimens(self, user: User) -> List<Specimen> {
   claim succeeds == is_of_family(user)
 
+  spares = @spare_set()
   @all_specimens(user).filter(specimen => {
     specimen.standing is :promised(_)
-      or (not @open_asks(user, specimen.number).is_empty() and @is_on_offer(specimen))
+      or (spares.has(specimen) and not @open_asks(user, specimen.number).is_empty())
   })
 }
 
@@ -171,7 +172,9 @@ pub fn State.spares_on_offer(self, user: User) -> List<Specimen> {
   }
 
   permit(user, :browse)
-  @specimens.all().values().filter(specimen => @is_on_offer(specimen))
+  spares = @spares()
+  prove every it in spares { @has_on_offer(it) == (it.standing is :unpinned) }
+  spares.filter(specimen => specimen.standing is :unpinned)
 }
 
 // A keeper gets the same refusal as a number that was never used.
@@ -198,21 +201,34 @@ pub fn State.own_ask(self, user: User, number: Int) -> OwnAsk? {
   claim if succeeds and result is some(own) { own.is_fit_for(self, user) and own.number == number }
 
   permit(user, :browse)
-  ask = try @asks.get((number, user.id))
+  @ask_of(user.id, number, is_spare: @specimens.get(number) is some(it) and @is_spare(it))
+}
+
+pub fn State.has_own_ask(self, user: User, number: Int) -> Bool {
+  claim succeeds == is_friend(user)
+  claim if succeeds { result == (@saved_ask(number, user.id) is not none) }
+
+  permit(user, :browse)
+  @asks.has((number, user.id))
+}
+
+// `is_spare` is passed in, so that a list of requests can work out all the spares just once.
+fn State.ask_of(self, friend_id: Str, number: Int, is_spare: Bool) -> OwnAsk? {
+  ask = try @asks.get((number, friend_id))
   specimen = @specimens.get(number)
-  progress = @progress_of(ask, user.id, specimen)
+  progress = progress_of(ask, friend_id, specimen, is_spare)
   current = if progress is :waiting | :promised | :received { specimen?.fossil } else { none }
   OwnAsk { number, fossil: current else ask.fossil, ask, progress }
 }
 
-fn State.progress_of(self, ask: Ask, friend_id: Str, found: Specimen?) -> Progress {
+fn progress_of(ask: Ask, friend_id: Str, found: Specimen?, is_spare: Bool) -> Progress {
   if ask.is_declined { return :declined }
   specimen = found else return :unavailable
   match specimen.standing {
     :given(gift) => if gift.friend_id == friend_id { :received } else { :taken }
     :promised(chosen) if chosen != friend_id => :taken
-    :promised(_) => if @is_spare(specimen) { :promised } else { :on_hold }
-    :unpinned | :pinned => if @is_spare(specimen) { :waiting } else { :unavailable }
+    :promised(_) => if is_spare { :promised } else { :on_hold }
+    :unpinned | :pinned => if is_spare { :waiting } else { :unavailable }
   }
 }
 
@@ -222,6 +238,14 @@ pub fn State.own_asks(self, user: User) -> List<OwnAsk> {
     every own in result { own.is_fit_for(self, user) }
   }
 
+  // So what privacy.stet proves of one request is true of each of these.
+  claim if succeeds {
+    every own in result { @own_ask(user, own.number) == own }
+  }
+
   permit(user, :browse)
-  @asks.all_with_key(it => it.friend, user.id).keys().filter_map(key => @own_ask(user, key.0))
+  spares = @spare_set()
+  @asks.all_with_key(it => it.friend, user.id).keys().filter_map(((number, _)) => {
+    @ask_of(user.id, number, is_spare: @specimens.get(number) is some(it) and spares.has(it))
+  })
 }

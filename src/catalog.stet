@@ -25,10 +25,10 @@ pub CatalogRow is fields.Fields
 export query rows(user: User, db: State) -> List<CatalogRow> {
   claim succeeds == state.is_of_family(user)
 
-  in_drawer = db.trays(user).flat_map(tray => entries.of_tray(tray))
-  statuses = Map.of(in_drawer, entry => (entry.number, entry.status))
-  db.all_specimens(user)
-    .map(specimen => row_for(db, user, specimen, statuses.get(specimen.number) else :given))
+  in_drawer = entries.by_number(db.trays(user))
+  db.all_specimens(user).map(
+    specimen => row_for(db, user, specimen, in_drawer.get(specimen.number)?.status else :given)
+  )
 }
 
 fn row_for(db: State, user: User, specimen: Specimen, status: Status) -> CatalogRow {

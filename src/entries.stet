@@ -49,10 +49,11 @@ pub spec fn Rival.is_best_for(self, db: State, fossil: Fossil) -> Bool {
   }
 }
 
-pub fn Entry.new(specimen: Specimen, tray: [Specimen]) -> Entry {
+// Judges a specimen by the leaders of its tray.
+pub fn Entry.new(specimen: Specimen, leaders: [Specimen]) -> Entry {
   claim every db: State {
     every key: TrayKey {
-      if db.is_tray(tray, key) and tray_of(specimen.fossil) == key {
+      if db.are_leaders(leaders, key) and tray_of(specimen.fossil) == key {
         result.describes(db, specimen)
       }
     }
@@ -60,17 +61,17 @@ pub fn Entry.new(specimen: Specimen, tray: [Specimen]) -> Entry {
 
   claim (result.status is :spare)
     == (specimen.standing is :unpinned | :promised(_)
-      and any other in tray { outdoes(other.fossil.measures, specimen.fossil.measures) })
+      and any other in leaders { outdoes(other.fossil.measures, specimen.fossil.measures) })
   claim if result.status is :spare { result.outdone_by is not none }
   claim if result.outdone_by is some(rival) {
-    (any other in tray {
+    (any other in leaders {
       other.number == rival.number and other.fossil.measures == rival.measures
     })
       and outdoes(rival.measures, specimen.fossil.measures)
-      and every other in tray { not outdoes(other.fossil.measures, rival.measures) }
+      and every other in leaders { not outdoes(other.fossil.measures, rival.measures) }
   }
 
-  outdone_by = best_rival(specimen.fossil, tray)
+  outdone_by = best_rival(specimen.fossil, leaders)
   Entry {
     number: specimen.number,
     fossil: specimen.fossil,
@@ -107,22 +108,36 @@ pub spec fn describe_tray(entries: [Entry], db: State, key: TrayKey) -> Bool {
 pub fn of_tray(tray: [Specimen]) -> List<Entry> {
   claim result.size == tray.size
   claim every entry in result {
-    any specimen in tray { entry == Entry(specimen, tray) }
+    any specimen in tray { entry == Entry(specimen, state.leaders(tray)) }
   }
 
-  claim every specimen in tray { result.has(Entry(specimen, tray)) }
+  claim every specimen in tray { result.has(Entry(specimen, state.leaders(tray))) }
   claim every db: State {
     every key: TrayKey {
       if db.is_tray(tray, key) { describe_tray(result, db, key) }
     }
   }
 
+  leaders = state.leaders(tray)
   tray
-    .map(specimen => Entry(specimen, tray))
+    .map(specimen => Entry(specimen, leaders))
     .sorted_by(entry => (entry.status is :spare, -Int(entry.fossil.measures.size)))
 }
 
+pub fn by_number(trays: [List<Specimen>]) -> Map<Int, Entry> {
+  Map.of(trays.flat_map(tray => of_tray(tray)), entry => (entry.number, entry))
+}
+
 pub fn best_rival(fossil: Fossil, tray: [Specimen]) -> Rival? {
+  claim (result is none) == (every it in tray { not outdoes(it.fossil.measures, fossil.measures) })
+  claim if result is some(rival) {
+    (any it in tray {
+      it.number == rival.number and it.fossil.measures == rival.measures
+    })
+      and outdoes(rival.measures, fossil.measures)
+      and every it in tray { not outdoes(it.fossil.measures, rival.measures) }
+  }
+
   best = tray[try ranking.best_rival(fossil.measures, tray.map(other => other.fossil.measures))]
   Rival { number: best.number, measures: best.fossil.measures }
 }

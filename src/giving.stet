@@ -12,7 +12,7 @@ import ./state { Gift, Specimen, State }
 pub data Choice { entry: Entry, friend_id: Text }
 
 fn check_as_seen(db: State, user: User, seen: Seen<Choice>, specimen: Specimen) {
-  entry = Entry(specimen, db.tray_for(user, specimen.fossil))
+  entry = Entry(specimen, state.leaders(db.tray_for(user, specimen.fossil)))
   seen.check_unchanged(Choice { entry, friend_id: seen.value.friend_id })
 }
 

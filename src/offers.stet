@@ -41,7 +41,7 @@ export query list(user: User, db: State) -> List<ListedOffer> {
 
   db.spares_on_offer(user).reversed().map(specimen => ListedOffer {
     offer: Offer(specimen),
-    is_asked_for: db.own_ask(user, specimen.number) is not none,
+    is_asked_for: db.has_own_ask(user, specimen.number),
   })
 }
 
@@ -61,9 +61,7 @@ export mutation ask(user: User, now: Now, edit db: State, seen: Seen<Offer>, mes
   number = seen.value.number
   specimen = db.spare_on_offer(user, number)
   seen.check_unchanged(Offer(specimen))
-  if db.own_ask(user, number) is not none {
-    fail calls.invalid("You've already asked for this one.")
-  }
+  if db.has_own_ask(user, number) { fail calls.invalid("You've already asked for this one.") }
 
   db.put_ask(number, user.id, Ask { fossil: specimen.fossil, message, asked_at: now })
 }

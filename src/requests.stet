@@ -15,11 +15,16 @@ pub data Wanted { entry: Entry, place: Text, askers: List<Asker>, promised_to: A
 export query open(user: User, db: State) -> List<Wanted> {
   claim succeeds == state.is_of_family(user)
 
-  recipients = db.all_specimens(user).filter_map(specimen => specimen.standing.friend_id())
+  var gift_counts = Map<Text, Int>()
+  for specimen in db.all_specimens(user) {
+    if specimen.standing.friend_id() is some(id) { gift_counts.get_or_insert(id, 0) += 1 }
+  }
+
+  in_drawer = entries.by_number(db.trays(user))
   db.wanted_specimens(user).map(specimen => {
-    askers = askers_of(db, user, specimen, recipients)
+    askers = askers_of(db, user, specimen, gift_counts)
     Wanted {
-      entry: Entry(specimen, db.tray_for(user, specimen.fossil)),
+      entry: in_drawer.get(specimen.number) else panic("whatever is wanted is in the drawer"),
       place: db.notes_on(user, specimen.number).place,
       promised_to: askers.first_where(asker => specimen.standing == :promised(asker.id)),
       askers,
@@ -27,13 +32,18 @@ export query open(user: User, db: State) -> List<Wanted> {
   })
 }
 
-fn askers_of(db: State, user: User, specimen: Specimen, recipients: [Text]) -> List<Asker> {
+fn askers_of(
+  db: State,
+  user: User,
+  specimen: Specimen,
+  gift_counts: Map<Text, Int>,
+) -> List<Asker> {
   askers = db.open_asks(user, specimen.number).map(((id, ask)) => Asker {
     id,
     name: account.name_of(db, id),
     message: ask.message,
     asked_at: ask.asked_at,
-    gift_count: recipients.count(recipient => recipient == id),
+    gift_count: gift_counts.get(id) else 0,
   })
 
   askers.sorted_by(asker => asker.asked_at)

@@ -32,7 +32,7 @@ export query record(user: User, db: State, number: Int) -> Record {
   change_refusal = state.change_refusal(user, specimen).map(reason => Text(reason))
   Record {
     listing: listing_of(db, user, specimen),
-    entry: Entry(specimen, tray),
+    entry: Entry(specimen, state.leaders(tray)),
     listed_by: account.name_of(db, specimen.listed_by),
     recipient: specimen.standing.friend_id().map(id => account.name_of(db, id)),
     tray: entries.of_tray(tray),

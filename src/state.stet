@@ -141,6 +141,85 @@ fn State.is_spare(self, specimen: Specimen) -> Bool {
   specimen.standing is :unpinned | :promised(_) and @is_outdone(specimen.fossil)
 }
 
+// The specimens that nothing in their tray outdoes, with just the earliest of any that tie. They're
+// enough to judge the rest by, and no two share both grades, so a crowded tray has only a few.
+pub fn leaders(tray: [Specimen]) -> List<Specimen> {
+  claim every leader in result { tray.has(leader) }
+  claim every specimen in tray {
+    any leader in result { leader.is_as_good_as(specimen) }
+  }
+
+  claim every db: State {
+    every key: TrayKey {
+      if db.is_tray(tray, key) { db.are_leaders(result, key) }
+    }
+  }
+
+  var found = List<Specimen>()
+  for position, specimen in tray {
+    invariant every leader in found { tray.has(leader) }
+    invariant every earlier in tray[..position] {
+      any leader in found { leader.is_as_good_as(earlier) }
+    }
+
+    own = specimen.fossil.measures
+    if found.any(it => it.fossil.measures == own or outdoes(it.fossil.measures, own)) { continue }
+    found.retain(it => not outdoes(own, it.fossil.measures))
+    found.push(specimen)
+  }
+
+  found
+}
+
+// All the spares, earliest first. Calling `is_spare` for each would read its whole tray each time.
+fn State.spares(self) -> List<Specimen> {
+  claim every specimen in result { @holds(specimen) and @has_as_spare(specimen) }
+  claim every number: Int {
+    if @saved(number) is some(specimen) and @has_as_spare(specimen) { result.has(specimen) }
+  }
+
+  var found = List<Specimen>()
+  keys = @tray_keys()
+  for done, key in keys {
+    invariant every specimen in found { @holds(specimen) and @has_as_spare(specimen) }
+    invariant every number: Int {
+      if @saved(number) is some(specimen)
+          and @has_as_spare(specimen)
+          and keys[..done].has(tray_of(specimen.fossil)) {
+        found.has(specimen)
+      }
+    }
+
+    found.append(@spares_in(key))
+  }
+
+  found.sorted_by(specimen => specimen.number)
+}
+
+fn State.spare_set(self) -> Set<Specimen> {
+  claim every number: Int {
+    if @saved(number) is some(specimen) { result.has(specimen) == @has_as_spare(specimen) }
+  }
+
+  Set.of(@spares())
+}
+
+fn State.spares_in(self, key: TrayKey) -> List<Specimen> {
+  claim every specimen in result { @holds(specimen) and @has_as_spare(specimen) }
+  claim every number: Int {
+    if @saved(number) is some(specimen) and specimen.lies_in(key) and @has_as_spare(specimen) {
+      result.has(specimen)
+    }
+  }
+
+  tray = @tray(key)
+  rivals = leaders(tray)
+  tray.filter(specimen => {
+    specimen.standing is :unpinned | :promised(_)
+      and rivals.any(rival => outdoes(rival.fossil.measures, specimen.fossil.measures))
+  })
+}
+
 pub fn State.check_still_spare(self, specimen: Specimen) {
   if not @is_spare(specimen) {
     fail calls.invalid("It can't be given away, since it's a keeper now.")

@@ -30,6 +30,24 @@ pub spec fn State.is_tray(self, tray: [Specimen], key: TrayKey) -> Bool {
   }
 }
 
+// Whether these are from one tray, and each specimen there is matched or outdone by one of them.
+pub spec fn State.are_leaders(self, some_of_tray: [Specimen], key: TrayKey) -> Bool {
+  opaque
+
+  (every leader in some_of_tray { @holds(leader) and leader.lies_in(key) }) and every number: Int {
+    if @specimens.row(number) is some(specimen) and specimen.lies_in(key) {
+      any leader in some_of_tray { leader.is_as_good_as(specimen) }
+    }
+  }
+}
+
+pub spec fn Specimen.is_as_good_as(self, other: Specimen) -> Bool {
+  (own, theirs) = (@fossil.measures, other.fossil.measures)
+  own.size >= theirs.size
+    and own.completeness >= theirs.completeness
+    and own.detail >= theirs.detail
+}
+
 // ## Keepers and spares
 
 pub spec fn State.has_better(self, fossil: Fossil) -> Bool {
@@ -42,6 +60,8 @@ pub spec fn State.has_better(self, fossil: Fossil) -> Bool {
 
 // Rule 1. What the family is shown and what the friends are offered are both held to this.
 pub spec fn State.has_as_spare(self, specimen: Specimen) -> Bool {
+  opaque
+
   specimen.standing is :unpinned | :promised(_) and @has_better(specimen.fossil)
 }
 

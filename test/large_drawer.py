@@ -102,17 +102,22 @@ def check_speed():
     """Every query has to stay quick at its worst, including one that's added later."""
     mary, bo = signed_in("mary"), signed_in("bo")
 
-    # A sieved bucket of small teeth, and then a better one, which makes spares of them all.
-    for size in [10] * 3000 + [11]:
-        tooth = fossil("Shark tooth", "London Clay", size, 3, 3)
-        number = mary.call("drawer/add", label={"fossil": tooth})
+    # A sieved bucket of small teeth, all spares, and a friend who asks for everything.
+    def list_tooth(size):
+        return mary.call("drawer/add", label={"fossil": fossil("Tooth", "London Clay", size, 3, 3)})
 
-    # These all tie, so nothing cuts short the search for a better one.
+    first = list_tooth(11)
     for _ in range(3000):
-        mary.call("drawer/add", label={"fossil": fossil("Crinoid stem", "Blue Lias", 5, 3, 3)})
-
+        list_tooth(10)
     for listed in bo.call("offers/list"):
         bo.call("offers/ask", seen=listed["offer"], message="x" * 300)
+
+    # The search for a better specimen is longest when it comes last, or when they all tie.
+    listing = mary.call("specimens/record", number=first)["listing"]
+    mary.call("specimens/remove", seen=listing)
+    number, tooth = list_tooth(11), listing["label"]["fossil"]
+    for _ in range(3000):
+        mary.call("drawer/add", label={"fossil": fossil("Crinoid stem", "Blue Lias", 5, 3, 3)})
 
     arguments = {"drawer/forecast": {"fossil": tooth}, "specimens/record": {"number": number}}
     seconds = {
