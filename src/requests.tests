@@ -58,6 +58,24 @@ test "askers are listed earliest first, with how many each has had" with scenari
   })
 }
 
+test "a long list of requests is in pages" with scenarios, test_tabs {
+  play(() => {
+    Club { mary, bo, .. } = club()
+    for number in 3..=27 {
+      list_all(mary, [ammonite(10, 3, 3)])
+      ask_for(bo, number)
+    }
+
+    tab = mary.open_tab("/requests")
+    expect tab.is_visible("To decide (26)") and tab.count(css(".wanted")) == 24
+    tab.click(css("main nav button", text: "2"))
+    expect tab.texts(css(".spare-side a")) == ["No. 26", "No. 27"]
+    tab.click("Promise No. 27 to bo")
+    expect tab.is_visible("Promised to bo")
+      and tab.texts(css(".spare-side a")) == ["No. 26", "No. 27"]
+  })
+}
+
 test "a promise that's on hold can be taken back, but not handed over" with scenarios, test_tabs {
   play(() => {
     Club { mary, bo, bo_id, .. } = club()
