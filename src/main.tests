@@ -1,6 +1,11 @@
 // Scenes run the real main on a simulated network, disk and clock. drawer.tests has examples.
+import test_tabs { css }
 import server/scenarios
-import ./account { joined }             // so that stet eval has it
+import ../share/fossils { Fossil }
+import ./account { joined }  // so that stet eval has it
+import ./drawer { ammonite, list_all }
+import ./giving { hand_over_now, promise_now }
+import ./offers { ask_for }
 import ./people { collector, invited }  // so that stet eval has it
 import ./samples { busy, stocked }      // so that stet eval has it
 
@@ -15,4 +20,48 @@ pub fn play(scene: fn()) {
   ]
 
   scenarios.run(main, settings: settings, scene)
+}
+
+// Friends and strangers can lengthen some of these lists, and a browser takes many seconds to draw
+// thousands of cards. Add each new screen here.
+test "no screen draws the whole of a long list" with scenarios, test_tabs {
+  set_time_limit(2m)
+  play(() => {
+    (mary, (bo, bo_id), many) = (collector(), invited("bo", :friend), 60)
+    list_all(mary, [ammonite(50, 4, 4)])
+    for i in 0..many {
+      list_all(mary, [Fossil { ..ammonite(40, 3, 3), bed: "Bed {i}" }])
+      mary.send(Server.people.invite("Stranger", "stranger{i}@example.com", :waiting))
+      mary.send(Server.people.invite("Friend", "friend{i}@example.com", :friend))
+
+      // One is waiting for a decision, one is promised, and one has been given away.
+      for stage in 0..3 {
+        number = mary.send(drawer.listing(ammonite(10, 3, 3)))
+        ask_for(bo, number)
+        if stage >= 1 { promise_now(mary, number, bo_id) }
+        if stage == 2 { hand_over_now(mary, number, bo_id) }
+      }
+    }
+
+    hers = ["/drawer", "/drawer/1", "/spares", "/requests", "/catalog", "/people"]
+    screens = hers.map(path => (copy mary, Text(path)))
+      + ["/browse", "/my-requests"].map(path => (copy bo, Text(path)))
+    var too_long = List<Text>()
+    for (person, path) in screens {
+      tab = person.open_tab(path)
+      rows = [
+        ".wanted:has(.asker)",
+        ".wanted:has(.promise)",
+        "article:not(.wanted)",
+        "main li:not(.wanted li)",
+        "tbody tr",
+      ]
+      counts = rows.map(row => tab.count(css(row)))
+      expect counts.sum() > 0
+      if counts.any(count => count >= many) { too_long.push(path) }
+      tab.close()
+    }
+
+    expect too_long == []
+  })
 }
