@@ -4,6 +4,7 @@ import widgets/dialog
 import widgets/relative_time { RelativeTime }
 import ../../src/offers { MyRequest }
 import ./layout { Empty, Shell }
+import ./parts/browsing { Paged }
 import ./parts/drawing { Drawing }
 
 view MyRequestsScreen() at "/my-requests" in Shell {
@@ -16,9 +17,13 @@ view MyRequestsScreen() at "/my-requests" in Shell {
       <a class="button" href="/browse">"Browse the spares"</a>
     </Empty>
   }
-  <div class="cards wide-cards">
-    for request in @requests { <RequestCard request={request}/> }
-  </div>
+  <Paged items={@requests}>
+    view shown(page) {
+      <div class="cards wide-cards">
+        for request in page { <RequestCard request={request}/> }
+      </div>
+    }
+  </Paged>
 }
 
 view RequestCard(request: MyRequest) {

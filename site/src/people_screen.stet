@@ -8,6 +8,7 @@ import widgets/toasts
 import ../../src/people { Person }
 import ../../src/roles { Role }
 import ./layout { Field, Shell }
+import ./parts/browsing { Paged }
 
 table role_label(role: Role) -> Str {
   :waiting   => "Waiting"
@@ -30,9 +31,13 @@ view PeopleScreen() at "/people" in Shell {
   if not @newcomers.is_empty() {
     <section>
       <h2>"Waiting to be let in"</h2>
-      <ul class="list">
-        for person in @newcomers { <NewcomerRow person={person}/> }
-      </ul>
+      <Paged items={@newcomers}>
+        view shown(page) {
+          <ul class="list">
+            for person in page { <NewcomerRow person={person}/> }
+          </ul>
+        }
+      </Paged>
     </section>
   }
   <section>

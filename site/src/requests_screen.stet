@@ -3,6 +3,7 @@ import extra/data_table { DataTable }
 import ../../src/account
 import ../../src/requests { GiftRow, Wanted }
 import ./layout { Empty, Shell }
+import ./parts/browsing { Paged }
 import ./parts/wanted_card { WantedCard }
 
 view RequestsScreen() at "/requests" in Shell {
@@ -41,7 +42,13 @@ view Pile(title: Str, pile: List<Wanted>, may_give: Bool) {
 
   <section>
     <h2>"{title} ({pile.size})"</h2>
-    for wanted in pile key wanted.entry.number { <WantedCard wanted={wanted} may_give={may_give}/> }
+    <Paged items={pile}>
+      view shown(page) {
+        for wanted in page key wanted.entry.number {
+          <WantedCard wanted={wanted} may_give={may_give}/>
+        }
+      }
+    </Paged>
   </section>
 }
 

@@ -20,7 +20,7 @@ pub view SearchBox(edit search: Text) {
   <input class="search" type="search" aria-label={label} placeholder={label} value={edit @search}/>
 }
 
-// Gives `shown` one page of the items. Give it the search as its key, so that it starts over.
+// Gives `shown` one page of the items. If there's a search, make that its key, so it starts over.
 pub view Paged<T: Owned + Copy>(items: List<T>, shown: view([T])) {
   var chosen = 1
   live page_count = max(1, items.size.ceil_div(page_size))
