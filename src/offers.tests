@@ -1,4 +1,4 @@
-import test_tabs { css }
+import test_tabs { BrowserTab, css }
 import server/scenarios { TestClient, becomes_true, wait }
 import ../share/fossils { Name }
 import ./drawer { ammonite, listing }
@@ -7,6 +7,7 @@ import ./people { collector, invited }
 import ./samples { stocked }
 import ./specimens { correct_to, remove_now }
 import ./giving
+import ./requests
 
 pub fn on_offer(friend: TestClient) -> List<Int> {
   friend.send(Server.offers.list()).map(listed => listed.offer.number).sorted()
@@ -203,5 +204,27 @@ test "a friend is told if a spare is pinned while their request is on its way"
     mary.send(Server.specimens.set_pinned(7, true))
     expect becomes_true(10s, () => tab.has_text(css("body"), "That one isn't on offer any more."))
     expect progress_of(bo).is_empty()
+  })
+}
+
+// No. 1 outdoes the next 24, which just fill a page, with No. 2 at its end. Bo is asking for that.
+fn start_asking(mary: TestClient) -> BrowserTab {
+  for size in reverse 26..=50 { _ = mary.send(listing(ammonite(size, 3, 3))) }
+  tab = invited("bo", :friend).0.open_tab("/browse")
+  tab.click("Ask for No. 2")
+  tab.type("Message, if you like", "For my class")
+  tab
+}
+
+test "a friend can finish asking for a spare that a new find pushes off the page"
+    with scenarios, test_tabs {
+  play(() => {
+    mary = collector()
+    tab = start_asking(mary)
+    _ = mary.send(listing(ammonite(5, 3, 3)))
+    expect becomes_true(15s, () => tab.is_visible("25 spares on offer"))
+    tab.click("Send request")
+    expect mary.send(Server.requests.open()).map(it => (it.entry.number, it.askers[0].message))
+      == [(2, "For my class")]
   })
 }
