@@ -228,3 +228,43 @@ test "a friend can finish asking for a spare that a new find pushes off the page
       == [(2, "For my class")]
   })
 }
+
+type Meanwhile = pushed_off | corrected | made_keeper | pinned | removed | promised | off_and_back
+
+test "whatever happens to a spare meanwhile, a friend's form stays and tells them the truth"
+    with scenarios, test_tabs {
+  play(() => {
+    (mary, (cy, cy_id)) = (collector(), invited("cy", :friend))
+    (tab, meanwhile) = (start_asking(mary), each(Meanwhile.all))
+    match meanwhile {
+      :pushed_off => for _ in 0..30 { _ = mary.send(listing(ammonite(5, 3, 3))) }
+      :corrected => correct_to(mary, 2, ammonite(49, 1, 2))
+      :made_keeper => correct_to(mary, 2, ammonite(777, 3, 3))
+      :removed => remove_now(mary, 2)
+      :pinned | :off_and_back => mary.send(Server.specimens.set_pinned(2, true))
+      :promised => {
+        ask_for(cy, 2)
+        giving.promise_now(mary, 2, cy_id)
+      }
+    }
+
+    wait(15s)
+    if meanwhile is :off_and_back { mary.send(Server.specimens.set_pinned(2, false)) }
+    wait(15s)
+    expect tab.value("Message, if you like") == "For my class"
+    expect not tab.has_text(css("body"), "777")
+
+    tab.click("Send request")
+    if meanwhile is :corrected {
+      // They're stopped once, and shown what they'd be asking for.
+      expect tab.texts(css("dialog dd")) == ["49 mm", "1 of 5", "2 of 5"]
+      tab.click("Send request")
+    }
+
+    if meanwhile is :pushed_off | :corrected | :off_and_back {
+      expect tab.is_visible("You've asked for No. 2.") and not tab.is_visible("Send request")
+    } else {
+      expect tab.has_text(css("dialog"), "That one isn't on offer any more.")
+    }
+  })
+}
