@@ -13,6 +13,9 @@ view BrowseScreen(edit search: Text = "") at "/browse" in Shell {
   live on_offer = await Server.offers.list()
   live found = @on_offer.filter(listed => fossil_matches(listed.offer.fossil, @search))
 
+  // The form isn't in the spare's card, which a change by the family can take off the page.
+  var asking: Offer? = none
+
   <title>"Spares"</title>
   <header>
     <hgroup>
@@ -34,17 +37,22 @@ view BrowseScreen(edit search: Text = "") at "/browse" in Shell {
     view shown(page) {
       <div class="cards">
         for listed in page key listed.offer.number {
-          <OfferCard offer={listed.offer} is_asked_for={listed.is_asked_for}/>
+          <OfferCard
+            offer={listed.offer}
+            is_asked_for={listed.is_asked_for}
+            on.ask={@asking = listed.offer}
+          />
         }
       </div>
     }
   </Paged>
+  if @asking is some(chosen) {
+    current = @on_offer.first_where(listed => listed.offer.number == chosen.number)?.offer
+    <AskDialog key={chosen.number} offer={current else chosen} on.close={@asking = none}/>
+  }
 }
 
-view OfferCard(offer: Offer, is_asked_for: Bool) {
-  live decision = calls.deciding_on(offer)
-  var is_asking = false
-
+view OfferCard(offer: Offer, is_asked_for: Bool, on.ask) {
   <article class="card offer">
     <div class="plinth"><Drawing fossil={offer.fossil}/></div>
     <hgroup>
@@ -55,28 +63,31 @@ view OfferCard(offer: Offer, is_asked_for: Bool) {
     if is_asked_for {
       <a class="button ghost" href="/my-requests"><Icon name={icons.check}/>"You've asked"</a>
     } else {
-      <button aria-label="Ask for No. {offer.number}" on.click={@is_asking = true}>
-        "Ask for it"
-      </button>
-    }
-    if @is_asking {
-      <dialog.Dialog aria-label="Ask for this spare" on.close={@is_asking = false}>
-        <form
-          on.submit={
-            await Server.offers.ask(@decision.seen, form)
-            @is_asking = false
-            toasts.show("You've asked for No. {offer.number}.", kind: :success)
-          }
-        >
-          <AskFields offer={offer}/>
-          <footer>
-            <button class="primary">"Send request"</button>
-            <button type="button" on.click={@is_asking = false}>"Cancel"</button>
-          </footer>
-        </form>
-      </dialog.Dialog>
+      <button aria-label="Ask for No. {offer.number}" on.click={on.ask()}>"Ask for it"</button>
     }
   </article>
+}
+
+// If the spare is no longer on offer, the server says so when this is sent.
+view AskDialog(offer: Offer, on.close) {
+  live decision = calls.deciding_on(offer)
+
+  <dialog.Dialog aria-label="Ask for this spare" on.close={on.close()}>
+    <form
+      key={offer.number}
+      on.submit={
+        await Server.offers.ask(@decision.seen, form)
+        toasts.show("You've asked for No. {offer.number}.", kind: :success)
+        on.close()
+      }
+    >
+      <AskFields offer={offer}/>
+      <footer>
+        <button class="primary">"Send request"</button>
+        <button type="button" on.click={on.close()}>"Cancel"</button>
+      </footer>
+    </form>
+  </dialog.Dialog>
 }
 
 view AskFields(offer: Offer) {
@@ -84,9 +95,10 @@ view AskFields(offer: Offer) {
     <Drawing fossil={offer.fossil}/>
     <hgroup class="grow">
       <h2>"Ask for No. {offer.number}"</h2>
-      <p>"{offer.fossil.kind}, {offer.fossil.bed}, {offer.fossil.measures.size} mm"</p>
+      <p>"{offer.fossil.kind}, {offer.fossil.bed}"</p>
     </hgroup>
   </div>
+  <MeasureList measures={offer.fossil.measures}/>
   <div>
     <label>
       "Message, if you like" <textarea name="message" placeholder="Why this one?"></textarea>
