@@ -116,6 +116,7 @@ export mutation add(user: User, edit db: State, label: Label) -> Int {
   claim if succeeds {
     db.saved(result) == Specimen { number: result, fossil: label.fossil, listed_by: user.id }
       and db.has_notes(result, label.notes)
+      and db.only_changed(old db, result)
   }
 
   state.permit(user, :list)

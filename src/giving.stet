@@ -19,6 +19,7 @@ fn check_as_seen(db: State, user: User, seen: Seen<Choice>, specimen: Specimen) 
 export mutation promise(user: User, edit db: State, edit tx: Tx, seen: Seen<Choice>) {
   claim if succeeds {
     db.has_decided(old db, seen.value.entry.number, :promised(seen.value.friend_id))
+      and db.has_same_asks(old db)
   }
 
   claim if succeeds {
@@ -42,7 +43,9 @@ export mutation promise(user: User, edit db: State, edit tx: Tx, seen: Seen<Choi
 export mutation take_back(user: User, edit db: State, number: Int, friend_id: Text) {
   claim succeeds
     == (state.is_collector(user) and old db.saved(number)?.standing == :promised(friend_id))
-  claim if succeeds { db.has_decided(old db, number, :unpinned) }
+  claim if succeeds {
+    db.has_decided(old db, number, :unpinned) and db.has_same_asks(old db)
+  }
 
   check_promised(db.specimen_to_decide(user, number, :give), friend_id)
   db.set_standing(number, :unpinned)
@@ -53,7 +56,7 @@ export mutation hand_over(user: User, edit db: State, edit tx: Tx, seen: Seen<Ch
     db.has_decided(old db, seen.value.entry.number, :given(Gift {
       friend_id: seen.value.friend_id,
       given_at: tx.now,
-    }))
+    })) and db.has_same_asks(old db)
   }
 
   (number, friend_id) = (seen.value.entry.number, seen.value.friend_id)
@@ -77,6 +80,7 @@ export mutation decline(user: User, edit db: State, number: Int, friend_id: Text
       and specimen.standing is not :given(_)
       and specimen.standing != :promised(friend_id))
   claim if succeeds { db.saved_ask(number, friend_id)?.is_declined != false }
+  claim db.has_same_specimens(old db) and db.only_changed_ask(old db, number, friend_id)
 
   if db.specimen_to_decide(user, number, :give).standing == :promised(friend_id) {
     fail calls.invalid("It's promised to them, so take the promise back first.")

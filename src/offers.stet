@@ -57,6 +57,8 @@ export mutation ask(user: User, now: Now, edit db: State, seen: Seen<Offer>, mes
       == Ask { fossil: seen.value.fossil, message, asked_at: now }
   }
 
+  claim db.has_same_specimens(old db) and db.only_changed_ask(old db, seen.value.number, user.id)
+
   // This refuses a keeper before anything is compared, so a guess at its measures learns nothing.
   number = seen.value.number
   specimen = db.spare_on_offer(user, number)
@@ -93,7 +95,18 @@ export query my_requests(user: User, db: State) -> List<MyRequest> {
 }
 
 export mutation withdraw(user: User, edit db: State, seen: Seen<MyRequest>) {
+  claim succeeds
+    == (state.is_friend(user)
+      and (old db).own_ask(user, seen.value.number) is some(own)
+      and seen.value == MyRequest(own)
+      and own.progress is not :received)
   claim if succeeds { db.saved_ask(seen.value.number, user.id) is none }
+  claim db.only_changed_ask(old db, seen.value.number, user.id)
+  claim if succeeds and old db.saved(seen.value.number)?.standing == :promised(user.id) {
+    db.has_decided(old db, seen.value.number, :unpinned)
+  } else {
+    db.has_same_specimens(old db)
+  }
 
   own = db.own_ask(user, seen.value.number)
     else fail calls.not_found("You have no request for that one.")

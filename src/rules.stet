@@ -17,7 +17,9 @@ pub State is saved_state.Stored {
     // ## Who may change what
 
     only_own_name = names.all_changes(before.names, (id, _, _) => id == tx.user_id)
-    tx.guard_rule("only a collector names someone else", only_own_name or role is :collector)
+    kept_names =
+      tx.keeps_rule("only a collector names someone else", only_own_name or role is :collector)
+    proved require kept_names
 
     listed = specimens.all_new_values(
       before.specimens,

@@ -52,6 +52,13 @@ export mutation correct(user: User, edit db: State, number: Int, label: Edit<Lab
     db.saved(number)?.fossil == result.fossil and db.has_notes(number, result.notes)
   }
 
+  claim if succeeds {
+    label.over(listing_of(old db, user, (old db).specimen(user, number)).label) == result
+  }
+
+  claim db.only_changed(old db, number)
+    and db.saved(number)?.standing == old db.saved(number)?.standing
+
   specimen = db.specimen_to_change(user, number)
   corrected = label.over(listing_of(db, user, specimen).label)
   db.relabel(number, corrected)
@@ -61,7 +68,13 @@ export mutation correct(user: User, edit db: State, number: Int, label: Edit<Lab
 const promised_refusal = "It's promised to a friend, so the collector has to take that back first."
 
 export mutation remove(user: User, edit db: State, seen: Seen<Listing>) {
+  claim succeeds
+    == ((old db).saved(seen.value.number) is some(saved)
+      and saved.standing is :unpinned
+      and (state.is_collector(user) or (state.is_of_family(user) and saved.listed_by == user.id))
+      and seen.value == listing_of(old db, user, saved))
   claim if succeeds { db.saved(seen.value.number) is none }
+  claim db.only_changed(old db, seen.value.number)
 
   number = seen.value.number
   specimen = db.specimen_to_change(user, number)
@@ -74,12 +87,21 @@ export mutation remove(user: User, edit db: State, seen: Seen<Listing>) {
 }
 
 export mutation set_pinned(user: User, edit db: State, number: Int, is_pinned: Bool) {
-  claim if is_pinned {
-    succeeds
-      == (state.is_collector(user) and old db.saved(number)?.standing is some(:unpinned | :pinned))
-  }
+  claim succeeds
+    == (state.is_collector(user) and match old db.saved(number)?.standing {
+      some(:unpinned | :pinned) => true
+      some(:promised(_)) => not is_pinned
+      some(:given(_)) | none => false
+    })
 
-  claim if is_pinned and succeeds { db.has_decided(old db, number, :pinned) }
+  claim db.has_same_asks(old db)
+  claim if succeeds {
+    if old db.saved(number)?.standing is some(:promised(_)) {
+      db.has_same_specimens(old db)
+    } else {
+      db.has_decided(old db, number, if is_pinned { :pinned } else { :unpinned })
+    }
+  }
 
   if db.specimen_to_decide(user, number, :pin).standing is :promised(_) {
     if is_pinned { fail calls.invalid(promised_refusal) }

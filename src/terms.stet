@@ -90,12 +90,31 @@ pub spec fn State.may_show_asker(self, number: Int, friend_id: Str, fossil: Foss
 
 // ## Changes
 
+// Whether every other specimen is as it was, with its notes, and so is every request.
+pub spec fn State.only_changed(self, before: State, number: Int) -> Bool {
+  @specimens.differs_only_at(before.specimens, number)
+    and @notes.differs_only_at(before.notes, number)
+    and identical(@asks, before.asks)
+}
+
+// Whether every other request is as it was.
+pub spec fn State.only_changed_ask(self, before: State, number: Int, friend_id: Str) -> Bool {
+  @asks.differs_only_at(before.asks, (number, friend_id))
+}
+
+pub spec fn State.has_same_specimens(self, before: State) -> Bool {
+  identical(@specimens, before.specimens) and identical(@notes, before.notes)
+}
+
 // Whether one specimen has been given this standing, and nothing else about any specimen changed.
 pub spec fn State.has_decided(self, before: State, number: Int, standing: Standing) -> Bool {
   before.saved(number) is some(was)
     and @saved(number) == Specimen { ..was, standing }
     and @specimens.differs_only_at(before.specimens, number)
+    and identical(@notes, before.notes)
 }
+
+pub spec fn State.has_same_asks(self, before: State) -> Bool { identical(@asks, before.asks) }
 
 pub spec fn State.has_notes(self, number: Int, notes: Notes) -> Bool {
   @notes.row(number) == Private(the_family, SavedNotes { notes })
