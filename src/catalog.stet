@@ -26,9 +26,11 @@ export query rows(user: User, db: State) -> List<CatalogRow> {
   claim succeeds == state.is_of_family(user)
 
   in_drawer = entries.by_number(db.trays(user))
-  db.all_specimens(user).map(
-    specimen => row_for(db, user, specimen, in_drawer.get(specimen.number)?.status else :given)
-  )
+  db.all_specimens(user).map(specimen => {
+    if specimen.standing is :given(_) { return row_for(db, user, specimen, :given) }
+    entry = in_drawer.get(specimen.number) else panic("whatever hasn't been given is in a tray")
+    row_for(db, user, specimen, entry.status)
+  })
 }
 
 fn row_for(db: State, user: User, specimen: Specimen, status: Status) -> CatalogRow {
