@@ -238,6 +238,14 @@ pub fn State.own_asks(self, user: User) -> List<OwnAsk> {
     every own in result { own.is_fit_for(self, user) }
   }
 
+  claim if succeeds {
+    every number: Int {
+      if @saved_ask(number, user.id) is not none {
+        any own in result { own.number == number }
+      }
+    }
+  }
+
   // So what privacy.stet proves of one request is true of each of these.
   claim if succeeds {
     every own in result { @own_ask(user, own.number) == own }

@@ -11,9 +11,15 @@ import ./state { Gift, Specimen, State }
 // friend.
 pub data Choice { entry: Entry, friend_id: Text }
 
+fn entry_now(db: State, user: User, specimen: Specimen) -> Entry {
+  claim succeeds == state.is_of_family(user)
+  claim if succeeds { result.describes(db, specimen) }
+
+  Entry(specimen, state.leaders(db.tray_for(user, specimen.fossil)))
+}
+
 fn check_as_seen(db: State, user: User, seen: Seen<Choice>, specimen: Specimen) {
-  entry = Entry(specimen, state.leaders(db.tray_for(user, specimen.fossil)))
-  seen.check_unchanged(Choice { entry, friend_id: seen.value.friend_id })
+  seen.check_unchanged(Choice { ..seen.value, entry: entry_now(db, user, specimen) })
 }
 
 export mutation promise(user: User, edit db: State, edit tx: Tx, seen: Seen<Choice>) {
@@ -22,11 +28,16 @@ export mutation promise(user: User, edit db: State, edit tx: Tx, seen: Seen<Choi
       and db.has_same_asks(old db)
   }
 
-  claim if succeeds {
-    old tx.members.get(seen.value.friend_id) is some(member)
+  claim succeeds
+    == (state.is_collector(user)
+      and (old db).saved(seen.value.entry.number) is some(specimen)
+      and specimen.standing is :unpinned
+      and (old db).has_better(specimen.fossil)
+      and (old db).saved_ask(seen.value.entry.number, seen.value.friend_id)?.is_declined == false
+      and seen.value.entry == entry_now(old db, user, specimen)
+      and old tx.members.get(seen.value.friend_id) is some(member)
       and not member.disabled
-      and Role.friend.rank() <= member.role < Role.family.rank()
-  }
+      and Role.friend.rank() <= member.role < Role.family.rank())
 
   (number, friend_id) = (seen.value.entry.number, seen.value.friend_id)
   specimen = db.specimen_to_decide(user, number, :give)
@@ -52,6 +63,12 @@ export mutation take_back(user: User, edit db: State, number: Int, friend_id: Te
 }
 
 export mutation hand_over(user: User, edit db: State, edit tx: Tx, seen: Seen<Choice>) {
+  claim succeeds
+    == (state.is_collector(user)
+      and (old db).saved(seen.value.entry.number) is some(specimen)
+      and specimen.standing == :promised(seen.value.friend_id)
+      and (old db).has_as_spare(specimen)
+      and seen.value.entry == entry_now(old db, user, specimen))
   claim if succeeds {
     db.has_decided(old db, seen.value.entry.number, :given(Gift {
       friend_id: seen.value.friend_id,

@@ -91,6 +91,14 @@ export query my_requests(user: User, db: State) -> List<MyRequest> {
     }
   }
 
+  claim if succeeds {
+    every number: Int {
+      if db.saved_ask(number, user.id) is not none {
+        any request in result { request.number == number }
+      }
+    }
+  }
+
   db.own_asks(user).map(own => MyRequest(own)).sorted_by(request => request.asked_at).reversed()
 }
 

@@ -48,6 +48,11 @@ fn listing_of(db: State, user: User, specimen: Specimen) -> Listing {
 }
 
 export mutation correct(user: User, edit db: State, number: Int, label: Edit<Label>) -> Label {
+  claim succeeds
+    == ((old db).saved(number) is some(saved)
+      and saved.standing is not :given(_)
+      and (state.is_collector(user) or (state.is_of_family(user) and saved.listed_by == user.id))
+      and label.over(listing_of(old db, user, saved).label) succeeds)
   claim if succeeds {
     db.saved(number)?.fossil == result.fossil and db.has_notes(number, result.notes)
   }
