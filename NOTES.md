@@ -6,6 +6,13 @@ Each has the answer that the app gives today.
 - **What if two specimens tie on all three measures?** Neither is better on one, so neither makes the other a spare.
 - **What if a promised spare stops being a spare,** because a grade was corrected or the better specimen was removed? The promise goes on hold. It can't be handed over until it's a spare again, and the collector may take the promise back.
 - **Do friends see the specimen that outdoes a spare?** No, since it's a keeper.
+- **Should a friend still see a request for what is now a keeper?** They do, with the fossil as it was when they asked. If it was only pinned, those are still its measures. The alternative is to show just its number, or to drop the request.
+- **How does the collector tell two friends of the same name apart?** She can't. Anyone may take any name, even another friend's, and Requests shows only names, so a spare could be promised to the wrong one. Past gifts also show a friend's current name. The alternatives are to show her their email addresses there, or to let only her change names.
+- **May a spare be handed over to someone who has been disabled, or is no longer a club friend, since it was promised?** Yes, with no warning. The alternative is to put the promise on hold.
+- **Does a request stand if its specimen is corrected?** Yes, and so does a promise, even if the kind changes. The friend sees the new description, but the collector isn't told that they asked for something else. The alternative is to have them ask again.
+- **May whoever listed a specimen correct it once it's pinned or promised?** Yes. The alternative is to leave that to the collector.
+- **What if a friend withdraws and asks again while the collector is declining them?** The new request is declined, though she may not have read its message. They can clear it and ask again. The alternative is to stop her once.
+- **May friends work out the size of the collection?** They can, roughly, from a spare's catalog number. The alternative is to show them another number.
 
 ## Rules that must always hold
 
@@ -29,7 +36,7 @@ Each has the answer that the app gives today.
 7. A hand-over is final. The specimen's record, including its notes, never changes again, and it outdoes nothing.
 
 ### Privacy
-8. A friend is never shown a keeper. Asking for one gets the same answer as asking for a number that doesn't exist.
+8. A friend is never shown a keeper, beyond what they saw of it while it was a spare. Asking for one gets the same answer as asking for a number that doesn't exist.
 9. A friend never sees the family's notes, or who else has asked for something.
 
 ## Other rules that a user would notice
@@ -37,7 +44,7 @@ Each has the answer that the app gives today.
 - Size is the longest dimension, in whole millimeters from 1 to 10,000, and bigger is better. Grades run from 1 to 5, and 5 is best.
 - A pinned specimen still outdoes others.
 - If several keepers outdo a spare, it's shown beside the one whose size and grades add up to most, and then the earliest.
-- Catalog numbers go up by one and are never used twice. So a friend can tell from a spare's number roughly how many specimens have been listed.
+- Catalog numbers go up by one and are never used twice.
 - A promised spare leaves the friends' list. If the promise is taken back or the friend withdraws, it returns, and the other requests for it still stand.
 - Those who asked for a spare are listed earliest first, but the collector may choose any of them.
 - A promised specimen can't be pinned or removed until the promise is taken back.

@@ -14,21 +14,22 @@ Open http://127.0.0.1:8081 and sign in with those, as the collector. Invite the 
 - It's handed over only to that person. After that, neither its record nor its notes change.
 - A pinned or promised specimen is never removed, and a catalog number is never used twice.
 - Only the family lists specimens, each in their own name for good. Only whoever listed one, or the collector, changes its kind, bed, measures or notes, or removes it. Only the collector pins, promises or hands over.
+- Only a collector changes someone else's name.
 
 **For today's mutations:**
-- Listing, asking, pinning, promising, taking back and handing over each save what was asked for. Nothing is promised to someone who is disabled, or is no longer a club friend.
-- Listing, asking, pinning, declining and taking back are accepted exactly when NOTES.md allows them.
+- Each one on the drawer saves what was asked for, and leaves every other specimen and request as it was. A correction or a decline never undoes a pin or a promise.
+- Each is accepted exactly when NOTES.md allows it and, if it sends what the person saw, that's still up to date. So nothing is promised to someone who is disabled, or is no longer a club friend.
 
 **For what's shown,** judged against all that's saved:
 - Each of the family's trays has exactly the specimens of one kind and bed that are in the drawer, and no specimen is left out.
 - There, and on a specimen's own screen, it's called a spare exactly when the spec says so. The one beside it is a specimen from its tray, which outdoes it and is outdone by nothing.
 - A friend is offered all the spares that aren't promised, and nothing else, by the same definition of a spare.
-- The requests that a friend sees are their own. Each shows the fossil as it was offered, or as it is while it's a spare or theirs.
+- A friend sees all their own requests, and no others. Each shows the fossil as it was offered, or as it is while it's a spare or theirs.
 
 **For secrets,** with refusals included (src/privacy.stet):
 - Each of the family's queries and mutations on the drawer refuses anyone else, in the same words whatever is saved.
 - Nothing that a friend is sent about the spares or their requests depends on the family's notes. Only one function can read those, and it refuses anyone outside the family.
-- Nor does the list of spares, any one request, or the answer to asking or withdrawing depend on who else has asked.
+- Nor does the list of spares, any one request, or the answer to asking or withdrawing depend on who else has asked. A friend is told if a spare that they asked for is promised or given to someone else, but not to whom.
 - Asking for a keeper gets the answer that an empty drawer would give. A request for what is now a keeper, and isn't promised, reads as if it had been removed.
 
 ### Where the proofs stop
@@ -37,12 +38,12 @@ Open http://127.0.0.1:8081 and sign in with those, as the collector. Invite the 
 - The claims about replies cover the exports that there are today. A new one is only tested, by src/access.tests, until it has claims and a case in src/privacy.stet.
 
 ## What's checked at run time
-- That only a collector names someone else is checked at each change, and isn't proved.
-- The other rules in src/rules.stet are checked at each change, as well as proved. A new release won't start on saved rows that break those in `State.invariants`: a promise or gift with no open request, a specimen without its notes, or a catalog number that's out of step.
+- The rules in src/rules.stet are checked at each change, as well as proved. A new release won't start on saved rows that break those in `State.invariants`: a promise or gift with no open request, a specimen without its notes, or a catalog number that's out of step.
 
 ## What's only tested
-- The catalog, the requests screen, the form's forecast, and each request's progress. Also that a fair correction, removal, unpinning, withdrawal, promise or hand-over is accepted, the order of lists, that no list has a row twice, and which of several keepers is shown. src/model.tests compares most of that with a plain model, on generated histories, and a script checks the spares among 3,000 finds.
-- That a friend's list of requests misses none and, as a whole, doesn't depend on who else has asked. Also that nothing else in a reply, such as its order, tells a friend about a keeper.
+- The catalog, the requests screen, the form's forecast, and each request's progress. Also the order of lists, that no list has a row twice, and which of several keepers is shown. src/model.tests compares most of that with a plain model, on generated histories, and a script checks the spares among 3,000 finds.
+- That every query takes under a second with 9,000 finds, crowded trays and 5,000 requests, and that no screen draws the whole of a long list.
+- That a friend's list of requests, as a whole, doesn't depend on who else has asked. Also that nothing else in a reply, such as its order, tells a friend about a keeper.
 - That a change is saved once, through races, lost replies, crashes and screens that are out of date.
 - Accounts and roles, who sees email addresses, and everything on the page.
 

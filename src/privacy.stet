@@ -137,7 +137,7 @@ pub fn other_askers_are_hidden(
   claim result
 
   // A proof can't follow the walk in `my_requests` through a changed table. `one_request` covers
-  // each row of its reply, and its own claim says that they're all the caller's.
+  // each row of its reply, and its own claims say that they're just the caller's, and all of those.
   if key.1 == user.id or call is :my_requests { return proof_only(true) }
   before = outcome(() => reply_to(call, user, copy db))
   if ask is some(saved) { db.asks.put(key, saved) } else { db.asks.remove(key) }

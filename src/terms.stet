@@ -102,6 +102,7 @@ pub spec fn State.only_changed_ask(self, before: State, number: Int, friend_id: 
   @asks.differs_only_at(before.asks, (number, friend_id))
 }
 
+// Whether every specimen is as it was, with its notes.
 pub spec fn State.has_same_specimens(self, before: State) -> Bool {
   identical(@specimens, before.specimens) and identical(@notes, before.notes)
 }
