@@ -71,9 +71,10 @@ pub fn outsiders_learn_nothing(
 ) -> ProofOnly<Bool> fails nothing {
   claim result
 
+  if is_allowed(user, :see_drawer) { return proof_only(is_of_family(user)) }
   first = outcome(() => call_as_family(call, user, edit one, edit tx))
   second = outcome(() => call_as_family(call, user, edit other, edit tx))
-  proof_only(is_of_family(user) or (first is :refused(_) and identical(first, second)))
+  proof_only(first is :refused(_) and identical(first, second))
 }
 
 // ## The friends' exports
