@@ -2,17 +2,9 @@
 
 ## Open questions about the spec
 Each has the answer that the app gives today.
-- **May the family pin, or give things away?** No. The spec says "she can pin", so pinning and giving are the collector's. A second person can be made a collector.
-- **What if two specimens tie on all three measures?** Neither is better on one, so neither makes the other a spare.
-- **What if a promised spare stops being a spare,** because a grade was corrected or the better specimen was removed? The promise goes on hold. It can't be handed over until it's a spare again, and the collector may take the promise back.
-- **Do friends see the specimen that outdoes a spare?** No, since it's a keeper.
-- **Should a friend still see a request for what is now a keeper?** They do, with the fossil as it was when they asked. If it was only pinned, those are still its measures. The alternative is to show just its number, or to drop the request.
 - **How does the collector tell two friends of the same name apart?** She can't. Anyone may take any name, even another friend's, and Requests shows only names, so a spare could be promised to the wrong one. Past gifts also show a friend's current name. The alternatives are to show her their email addresses there, or to let only her change names.
 - **May a spare be handed over to someone who has been disabled, or is no longer a club friend, since it was promised?** Yes, with no warning. The alternative is to put the promise on hold.
 - **Does a request stand if its specimen is corrected?** Yes, and so does a promise, even if the kind changes. The friend sees the new description, but the collector isn't told that they asked for something else. The alternative is to have them ask again.
-- **May whoever listed a specimen correct it once it's pinned or promised?** Yes. The alternative is to leave that to the collector.
-- **What if a friend withdraws and asks again while the collector is declining them?** The new request is declined, though she may not have read its message. They can clear it and ask again. The alternative is to stop her once.
-- **May friends work out the size of the collection?** They can, roughly, from a spare's catalog number. The alternative is to show them another number.
 
 ## Rules that must always hold
 
@@ -43,11 +35,18 @@ Each has the answer that the app gives today.
 - Kinds and beds match whatever their capitals, and whatever spaces come around or between their words, even no-break ones. Invisible characters, such as a pasted soft hyphen, are ignored. Any other difference, such as "Sharktooth" for "Shark tooth", makes a different kind or bed.
 - Size is the longest dimension, in whole millimeters from 1 to 10,000, and bigger is better. Grades run from 1 to 5, and 5 is best.
 - A pinned specimen still outdoes others.
+- Two specimens that tie on all three measures don't make each other spares.
+- There may be more than one collector.
+- Whoever listed a specimen may still correct it once it's pinned or promised.
 - If several keepers outdo a spare, it's shown beside the one whose size and grades add up to most, and then the earliest.
-- Catalog numbers go up by one and are never used twice.
+- Catalog numbers go up by one and are never used twice. Friends see a spare's, so they can tell roughly how large the collection is.
 - A promised spare leaves the friends' list. If the promise is taken back or the friend withdraws, it returns, and the other requests for it still stand.
 - Those who asked for a spare are listed earliest first, but the collector may choose any of them.
 - A promised specimen can't be pinned or removed until the promise is taken back.
-- If a specimen that a friend asked for stops being a spare, their request shows it only as it was when they asked.
+- If a promised spare becomes a keeper, the promise is on hold. It can't be handed over until it's a spare again, and the collector may take the promise back.
+- Friends don't see the specimen that outdoes a spare, since that's a keeper.
+- If a specimen that a friend asked for stops being a spare, their request shows it only as it was when they asked. If it was only pinned, those are still its measures.
 - A friend has one request for a spare at a time. If it's declined, they can clear it and ask again.
+- If a friend withdraws and asks again while the collector is declining them, the new request is declined.
+- A past gift shows the friend's current name.
 - Nothing is promised to someone who is no longer a club friend, or whose account is disabled.
