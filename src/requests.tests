@@ -5,6 +5,7 @@ import ./giving { Club, club, hand_over_now, promise_now }
 import ./main { play }
 import ./offers { ask_for, progress_of }
 import ./people { invited }
+import ./samples { Circle, rename_to, small_drawer }
 import ./specimens { remove_now }
 
 test "the collector promises a spare and hands it over, as the friends watch"
@@ -122,5 +123,35 @@ test "a friend is asked before letting a promised spare go" with scenarios, test
     tab.click("Withdraw No. 2")
     tab.click("Let it go")
     expect progress_of(bo).is_empty() and progress_of(cy) == [:waiting]
+  })
+}
+
+// ## Friends who share a name
+
+test "the collector tells two friends of one name apart, and the family sees names alone"
+    with scenarios, test_tabs {
+  play(() => {
+    Circle { mary, joe, a, b, .. } = small_drawer()
+    rename_to(b, "A")
+    ask_for(a, 2)
+    wait(1s)
+    ask_for(b, 2)
+    (tab, joes) = (mary.open_tab("/requests"), joe.open_tab("/requests"))
+    expect tab.texts(css(".asker b")) == ["A (a@example.com)", "A (b@example.com)"]
+    expect joes.texts(css(".asker b")) == ["A", "A"]
+
+    tab.click("Promise No. 2 to A (a@example.com)")
+    expect tab.is_visible("Promised to A (a@example.com)")
+    expect becomes_true(15s, () => joes.is_visible("Promised to A"))
+    expect mary.open_tab("/drawer/2").is_visible("It's promised to A (a@example.com).")
+    expect joe.open_tab("/drawer/2").is_visible("It's promised to A.")
+
+    tab.click("Hand over No. 2")
+    expect tab.is_visible("Has A (a@example.com) got No. 2?")
+    tab.click("Yes, it's theirs")
+    expect tab.texts(css("tbody td"))[2] == "A (a@example.com)"
+    expect becomes_true(15s, () => joes.texts(css("tbody td")).get(2) == "A")
+    expect mary.open_tab("/drawer/2").is_visible("Given to A (a@example.com)")
+    expect joe.open_tab("/drawer/2").is_visible("Given to A")
   })
 }

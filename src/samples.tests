@@ -1,5 +1,7 @@
 // A realistic drawer, for tests and for taking screenshots with `stet eval`.
+import calls { Edit }
 import server/scenarios { TestClient, wait }
+import ../share/actions { UserName }
 import ../share/fossils { Fossil, Grade, Label, Measures, Millimeters, Name, Notes }
 import ./account { joined }
 import ./drawer { list_all }
@@ -8,7 +10,7 @@ import ./offers { ask_for }
 import ./people { collector, invited }
 import ./specimens
 
-fn find(kind: Name, bed: Name, size: Millimeters, completeness: Grade, detail: Grade) -> Fossil {
+pub fn find(kind: Name, bed: Name, size: Millimeters, completeness: Grade, detail: Grade) -> Fossil {
   Fossil { kind, bed, measures: Measures { size, completeness, detail } }
 }
 
@@ -65,4 +67,30 @@ pub fn busy() -> (TestClient, TestClient) {
   hand_over_now(mary, 9, liz_id)
   _ = joined("William")
   (mary, liz)
+}
+
+// Mary is the collector and Joe is family. The friends are a@example.com and b@example.com.
+pub data Circle {
+  mary: TestClient,
+  joe: TestClient,
+  a: TestClient,
+  a_id: Text,
+  b: TestClient,
+  b_id: Text,
+}
+
+// No. 1 outdoes No. 2, which is the only spare, and nobody has asked for it yet.
+pub fn small_drawer() -> Circle {
+  (mary, (joe, _)) = (collector(), invited("joe", :family))
+  ((a, a_id), (b, b_id)) = (invited("A", :friend), invited("B", :friend))
+  list_all(mary, [
+    find("Ammonite", "Blue Lias", 84, 4, 4),
+    find("Ammonite", "Blue Lias", 52, 3, 4),
+    find("Belemnite", "Blue Lias", 96, 4, 4),
+  ])
+  Circle { mary, joe, a, a_id, b, b_id }
+}
+
+pub fn rename_to(person: TestClient, name: UserName) {
+  _ = person.send(Server.account.rename(Edit.of(person.send(Server.account.me()).name, name)))
 }
