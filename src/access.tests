@@ -10,6 +10,7 @@ import ./giving { Choice, hand_over_now, promise_now, withdraw_now }
 import ./main { play }
 import ./offers { Offer, ask_for, offer_of }
 import ./people { collector, invited }
+import ./samples { Circle, rename_to, small_drawer }
 import ./specimens
 
 // This fails if a friend can see or change what's another's, or anyone can use what's above their
@@ -77,6 +78,32 @@ test "only a collector can tell what someone's email address is" with scenarios 
     )
     try_guesses(joe)
   })
+}
+
+test "nor the address of a friend who has asked for, been promised and been given a spare"
+    with scenarios {
+  set_time_limit(5m)
+
+  // Everyone here has the same password, so a guess at the address would sign in.
+  two_worlds.run(play, except: ["POST /_calls/account/sign_in"], worlds => {
+    Circle { mary, joe, a, .. } = small_drawer()
+    list_all(mary, [ammonite(20, 1, 1), ammonite(10, 1, 1)])
+    _ = worlds.secretly_either(
+      owner: mary,
+      outsiders: [joe, a, anonymous()],
+      () => befriend(mary, "ann"),
+      () => befriend(mary, "amy"),
+    )
+  })
+}
+
+// Their name is Ann, whatever their address is.
+fn befriend(mary: TestClient, mailbox: Str) -> Reply {
+  (ann, ann_id) = invited(mailbox, :friend)
+  rename_to(ann, "Ann")
+  for number in [2, 4, 5] { ask_for(ann, number) }
+  for number in [4, 5] { promise_now(mary, number, ann_id) }
+  mary.post_call(Server.giving.hand_over(giving.choice(mary, 5, ann_id)))
 }
 
 test "a friend can't tell anything about a keeper, or what's in a spare's notes" with scenarios {

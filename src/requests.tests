@@ -1,4 +1,4 @@
-import test_tabs { css }
+import test_tabs { BrowserTab, css }
 import server/scenarios { becomes_true, wait }
 import ./drawer { ammonite, list_all }
 import ./giving { Club, club, hand_over_now, promise_now }
@@ -153,5 +153,32 @@ test "the collector tells two friends of one name apart, and the family sees nam
     expect becomes_true(15s, () => joes.texts(css("tbody td")).get(2) == "A")
     expect mary.open_tab("/drawer/2").is_visible("Given to A (a@example.com)")
     expect joe.open_tab("/drawer/2").is_visible("Given to A")
+  })
+}
+
+// Returns the address that follows each mention of Ann, or "" where none does. That takes in the
+// buttons' labels, and any dialog or notice.
+fn addresses_after_ann(tab: BrowserTab) -> List<Text> {
+  tab.screen()
+    .split_text("Ann")
+    .list()[1..]
+    .map(rest => { Text(rest.strip_prefix(" (")?.cut(')').0 else "") })
+}
+
+test "wherever the collector is told who wants or gets a spare, she's told their own address"
+    with scenarios, test_tabs {
+  play(() => {
+    Circle { mary, a, b, .. } = small_drawer()
+    for friend in [a, b] { rename_to(friend, "Ann") }
+    (asker, address) = each((copy a, "a@example.com"), (copy b, "b@example.com"))
+    ask_for(asker, 2)
+    tab = mary.open_tab("/requests")
+
+    // An empty step is a visit to the specimen's own screen.
+    for step in ["Decline", "Cancel", "Promise", "", "Hand over", "Yes, it's theirs", ""] {
+      if not step.is_empty() { tab.click(css("button", text: step)) }
+      shown = addresses_after_ann(if step.is_empty() { mary.open_tab("/drawer/2") } else { tab })
+      expect (step, Set.of(shown).into_list()) == (step, [Text(address)])
+    }
   })
 }
