@@ -2,7 +2,6 @@
 
 ## Open questions about the spec
 Each has the answer that the app gives today.
-- **How does the collector tell two friends of the same name apart?** She can't. Anyone may take any name, even another friend's, and Requests shows only names, so a spare could be promised to the wrong one. Past gifts also show a friend's current name. The alternatives are to show her their email addresses there, or to let only her change names.
 - **May a spare be handed over to someone who has been disabled, or is no longer a club friend, since it was promised?** Yes, with no warning. The alternative is to put the promise on hold.
 - **Does a request stand if its specimen is corrected?** Yes, and so does a promise, even if the kind changes. The friend sees the new description, but the collector isn't told that they asked for something else. The alternative is to have them ask again.
 
@@ -30,6 +29,7 @@ Each has the answer that the app gives today.
 ### Privacy
 8. A friend is never shown a keeper, beyond what they saw of it while it was a spare. Asking for one gets the same answer as asking for a number that doesn't exist.
 9. A friend never sees the family's notes, or who else has asked for something.
+10. Only a collector is sent anyone else's email address.
 
 ## Other rules that a user would notice
 - Kinds and beds match whatever their capitals, and whatever spaces come around or between their words, even no-break ones. Invisible characters, such as a pasted soft hyphen, are ignored. Any other difference, such as "Sharktooth" for "Shark tooth", makes a different kind or bed.
@@ -48,5 +48,6 @@ Each has the answer that the app gives today.
 - If a specimen that a friend asked for stops being a spare, their request shows it only as it was when they asked. If it was only pinned, those are still its measures.
 - A friend has one request for a spare at a time. If it's declined, they can clear it and ask again.
 - If a friend withdraws and asks again while the collector is declining them, the new request is declined.
+- Anyone may take any name, even someone else's. So a collector sees a friend's email address with their name throughout Requests, including its confirmations, and where a specimen's own screen says who gets it. The rest of the family sees names alone, and so does everyone on Catalog.
 - A past gift shows the friend's current name.
 - Nothing is promised to someone who is no longer a club friend, or whose account is disabled.

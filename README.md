@@ -30,6 +30,7 @@ Open http://127.0.0.1:8081 and sign in with those, as the collector. Invite the 
 - Each of the family's queries and mutations on the drawer refuses anyone else, in the same words whatever is saved.
 - Nothing that a friend is sent about the spares or their requests depends on the family's notes. Only one function can read those, and it refuses anyone outside the family.
 - Nor does the list of spares, any one request, or the answer to asking or withdrawing depend on who else has asked. A friend is told if a spare that they asked for is promised or given to someone else, but not to whom.
+- The query that gives Requests its email addresses sends none to anyone but a collector.
 - Asking for a keeper gets the answer that an empty drawer would give. A request for what is now a keeper, and isn't promised, reads as if it had been removed.
 
 ### Where the proofs stop
@@ -45,7 +46,8 @@ Open http://127.0.0.1:8081 and sign in with those, as the collector. Invite the 
 - That every query takes under a second with 9,000 finds, crowded trays and 5,000 requests, and that no screen draws the whole of a long list.
 - That a friend's list of requests, as a whole, doesn't depend on who else has asked. Also that nothing else in a reply, such as its order, tells a friend about a keeper.
 - That a change is saved once, through races, lost replies, crashes and screens that are out of date.
-- Accounts and roles, who sees email addresses, and everything on the page.
+- That no other reply has someone else's email address, unless it's to a collector.
+- Accounts and roles, and everything on the page, such as which address goes with which name.
 
 Run `stet prove`, and `stet test --scripts`.
 

@@ -41,6 +41,16 @@ pub fn permit(user: User, action: Action) {
 
 // ## What the family sees
 
+// Everyone's email address, by account id, for a collector. The rest of the family gets none.
+pub fn addresses(user: User, accounts: members.Members) -> Map<Text, Text> {
+  claim succeeds == is_of_family(user)
+  claim if succeeds and not is_collector(user) { result.size == 0 }
+
+  permit(user, :see_drawer)
+  if not is_allowed(user, :manage_people) { return Map() }
+  Map.of(accounts.list().items, member => (member.id, member.name))
+}
+
 // This includes the ones that have been given away.
 pub fn State.all_specimens(self, user: User) -> List<Specimen> {
   claim succeeds == is_of_family(user)

@@ -90,10 +90,12 @@ test "nor the address of a friend who has asked for, been promised and been give
     list_all(mary, [ammonite(20, 1, 1), ammonite(10, 1, 1)])
     _ = worlds.secretly_either(
       owner: mary,
-      outsiders: [joe, a, anonymous()],
+      outsiders: [joe, copy a, anonymous()],
       () => befriend(mary, "ann"),
       () => befriend(mary, "amy"),
     )
+    ask_for(a, 2)
+    withdraw_now(a)
   })
 }
 

@@ -8,6 +8,11 @@ import ./state { database, State }
 
 pub fn name_of(db: State, user_id: Str) -> Text { db.names.get(user_id) else "" }
 
+// Names aren't unique, so the id lets a collector's page put an email address with this one.
+pub data Friend { id: Text, name: Text }
+
+pub fn friend(db: State, id: Str) -> Friend { Friend { id, name: name_of(db, id) } }
+
 export query me(user: User, db: State) -> Me {
   Me {
     name: db.names.get(user.id) else panic("every account is saved with a name"),

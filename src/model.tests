@@ -224,7 +224,7 @@ fn Model.expect_family_view(self, relative: TestClient) {
 
   expect relative.send(Server.catalog.rows()).map(it => (it.number, it.status, it.friend))
     == @items.map(it => (it.number, @status(it), Text(it.chosen?.name else "")))
-  expect relative.send(Server.requests.gifts()).map(it => (it.number, it.friend))
+  expect relative.send(Server.requests.gifts()).map(it => (it.number, it.friend.name))
     == @items.filter(it => it.is_given).map(it => (it.number, Text(it.chosen?.name else "")))
 
   wanted = @in_drawer().filter(it => {
@@ -232,7 +232,9 @@ fn Model.expect_family_view(self, relative: TestClient) {
   })
 
   open = relative.send(Server.requests.open())
-  expect open.map(it => (it.entry.number, it.askers.map(asker => asker.name), it.promised_to?.name))
+  expect open.map(
+    it => (it.entry.number, it.askers.map(asker => asker.friend.name), it.promised_to?.friend.name)
+  )
     == wanted.map(
       it => (
         it.number,

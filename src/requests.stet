@@ -1,12 +1,11 @@
 // What the family sees of the friends' requests, and of what has been given away.
-import fields
 import server/backend { User }
-import ./account
+import ./account { Friend }
 import ./entries { Entry }
-import ./state { Specimen, State }
+import ./state { database, Specimen, State }
 
 // `gift_count` is how many specimens they've been given or promised, to help share fairly.
-pub data Asker { key id: Text, name: Text, message: Text, asked_at: Moment, gift_count: Int }
+pub data Asker { friend: Friend, message: Text, asked_at: Moment, gift_count: Int }
 
 // A spare that's waiting for a decision, or a specimen that's promised. `askers` has the earliest
 // first.
@@ -26,7 +25,7 @@ export query open(user: User, db: State) -> List<Wanted> {
     Wanted {
       entry: in_drawer.get(specimen.number) else panic("whatever is wanted is in the drawer"),
       place: db.notes_on(user, specimen.number).place,
-      promised_to: askers.first_where(asker => specimen.standing == :promised(asker.id)),
+      promised_to: askers.first_where(asker => specimen.standing == :promised(asker.friend.id)),
       askers,
     }
   })
@@ -39,8 +38,7 @@ fn askers_of(
   gift_counts: Map<Text, Int>,
 ) -> List<Asker> {
   askers = db.open_asks(user, specimen.number).map(((id, ask)) => Asker {
-    id,
-    name: account.name_of(db, id),
+    friend: account.friend(db, id),
     message: ask.message,
     asked_at: ask.asked_at,
     gift_count: gift_counts.get(id) else 0,
@@ -56,9 +54,7 @@ export query undecided_count(user: User, db: State) -> Int {
   db.wanted_specimens(user).count(specimen => specimen.standing is :unpinned)
 }
 
-pub data GiftRow { number: Int, kind: Text, bed: Text, friend: Text, given_at: Moment }
-
-pub GiftRow is fields.Fields
+pub data GiftRow { number: Int, kind: Text, bed: Text, friend: Friend, given_at: Moment }
 
 export query gifts(user: User, db: State) -> List<GiftRow> {
   claim succeeds == state.is_of_family(user)
@@ -69,8 +65,16 @@ export query gifts(user: User, db: State) -> List<GiftRow> {
       number: specimen.number,
       kind: specimen.fossil.kind,
       bed: specimen.fossil.bed,
-      friend: account.name_of(db, gift.friend_id),
+      friend: account.friend(db, gift.friend_id),
       given_at: gift.given_at,
     }
   })
+}
+
+// A query that takes `db` can't read the accounts, and one that doesn't is run every few seconds
+// while it's shown. So this is apart from the long lists, and the page puts them together.
+export query addresses(user: User) -> Map<Text, Text> {
+  claim if succeeds and not state.is_collector(user) { result.size == 0 }
+
+  state.addresses(user, database.members())
 }

@@ -17,18 +17,20 @@ test "the collector promises a spare and hands it over, as the friends watch"
     expect tab.is_visible("To decide (1)") and tab.texts(css("nav .badge")) == ["1"]
     expect tab.is_visible("For my class") and tab.is_visible("Outdone by No. 1")
 
-    tab.click("Promise No. 2 to cy")
-    expect tab.is_visible("Promised to cy") and tab.is_visible("1 other friend asked too.")
+    tab.click("Promise No. 2 to cy (cy@example.com)")
+    expect tab.is_visible("Promised to cy (cy@example.com)")
+      and tab.is_visible("1 other friend asked too.")
     expect tab.count(css("nav .badge")) == 0
     expect becomes_true(15s, () => cys.is_visible("Promised") and bos.is_visible("Taken"))
 
     tab.click("Hand over No. 2")
     tab.click("Yes, it's theirs")
     expect tab.is_visible("Nobody is waiting")
-    expect tab.texts(css("tbody td"))[..3] == ["No. 2, Ammonite", "Blue Lias", "cy"]
+    expect tab.texts(css("tbody td"))[..3]
+      == ["No. 2, Ammonite", "Blue Lias", "cy (cy@example.com)"]
     expect becomes_true(15s, () => cys.is_visible("Yours")) and cys.count(css(".card button")) == 0
     tab.click("No. 2, Ammonite")
-    expect tab.is_visible("Given to cy") and tab.count(css("main button")) == 0
+    expect tab.is_visible("Given to cy (cy@example.com)") and tab.count(css("main button")) == 0
   })
 }
 
@@ -48,14 +50,14 @@ test "askers are listed earliest first, with how many each has had" with scenari
     mary.send(Server.specimens.set_pinned(5, true))
     tab = mary.open_tab("/requests")
     expect tab.texts(css("section > h2")) == ["To decide (1)", "To hand over (1)", "Given away"]
-    expect tab.texts(css(".asker b")) == ["cy", "bo"]
+    expect tab.texts(css(".asker b")) == ["cy (cy@example.com)", "bo (bo@example.com)"]
     tallies = tab.texts(css(".asker small"))
     expect tallies[0].ends_with("nothing from you yet")
       and tallies[1].ends_with("2 from you so far")
 
-    tab.click("Decline cy for No. 4")
+    tab.click("Decline cy (cy@example.com) for No. 4")
     tab.click("Decline it")
-    expect tab.texts(css(".asker b")) == ["bo"]
+    expect tab.texts(css(".asker b")) == ["bo (bo@example.com)"]
   })
 }
 
@@ -71,8 +73,8 @@ test "a long list of requests is in pages" with scenarios, test_tabs {
     expect tab.is_visible("To decide (26)") and tab.count(css(".wanted")) == 24
     tab.click(css("main nav button", text: "2"))
     expect tab.texts(css(".spare-side a")) == ["No. 26", "No. 27"]
-    tab.click("Promise No. 27 to bo")
-    expect tab.is_visible("Promised to bo")
+    tab.click("Promise No. 27 to bo (bo@example.com)")
+    expect tab.is_visible("Promised to bo (bo@example.com)")
       and tab.texts(css(".spare-side a")) == ["No. 26", "No. 27"]
   })
 }
@@ -94,9 +96,10 @@ test "a promise is made once, whatever the network does" with scenarios, test_ta
   play(() => {
     tab = club().mary.open_tab("/requests")
     tab.set_network(each(:lost_request(1), :lost_reply(1), :repeat(5s)))
-    tab.click("Promise No. 2 to bo")
+    tab.click("Promise No. 2 to bo (bo@example.com)")
     wait(45s)
-    expect tab.is_visible("Promised to bo") and not tab.has_text(css("body"), "already promised")
+    expect tab.is_visible("Promised to bo (bo@example.com)")
+      and not tab.has_text(css("body"), "already promised")
   })
 }
 

@@ -10,7 +10,13 @@ import ./offers { ask_for }
 import ./people { collector, invited }
 import ./specimens
 
-pub fn find(kind: Name, bed: Name, size: Millimeters, completeness: Grade, detail: Grade) -> Fossil {
+pub fn find(
+  kind: Name,
+  bed: Name,
+  size: Millimeters,
+  completeness: Grade,
+  detail: Grade,
+) -> Fossil {
   Fossil { kind, bed, measures: Measures { size, completeness, detail } }
 }
 

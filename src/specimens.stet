@@ -2,19 +2,19 @@
 import calls { Edit, Seen }
 import server/backend { User }
 import ../share/fossils { Label }
-import ./account
+import ./account { Friend }
 import ./entries { Entry }
 import ./state { Specimen, State }
 
 // What someone has looked at when they decide to remove a specimen.
 pub data Listing { number: Int, label: Label }
 
-// `recipient` is the name of the friend that it's promised to or was given to.
+// `recipient` is the friend that it's promised to or was given to.
 pub data Record {
   listing: Listing,
   entry: Entry,
   listed_by: Text,
-  recipient: Text?,
+  recipient: Friend?,
   tray: List<Entry>,
   change_refusal: Text?,
   may_remove: Bool,
@@ -34,7 +34,7 @@ export query record(user: User, db: State, number: Int) -> Record {
     listing: listing_of(db, user, specimen),
     entry: Entry(specimen, state.leaders(tray)),
     listed_by: account.name_of(db, specimen.listed_by),
-    recipient: specimen.standing.friend_id().map(id => account.name_of(db, id)),
+    recipient: specimen.standing.friend_id().map(id => account.friend(db, id)),
     tray: entries.of_tray(tray),
     change_refusal,
     may_remove: change_refusal is none and specimen.standing is :unpinned,

@@ -72,7 +72,7 @@ data SavedNotes { notes: Notes }
 
 // Only this module can read the fields that aren't `pub`, so a query has to go through access.stet.
 pub type State {
-  // By user id. Show these to others, and not email addresses.
+  // By user id. Show these to others, since only a collector may see email addresses.
   pub names: store.Table<Text, UserName> = store.Table(),
   // By catalog number.
   specimens: store.Table<Int, Specimen, store.InMemory, SpecimenIndexes> = store.Table(),

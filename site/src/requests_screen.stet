@@ -1,15 +1,18 @@
 // The friends' requests, in the order that they move: to decide, to hand over, and given away.
+import fields
 import extra/data_table { DataTable }
 import ../../src/account
 import ../../src/requests { GiftRow, Wanted }
 import ./layout { Empty, Shell }
 import ./parts/browsing { Paged }
+import ./parts/friend_name { full_name }
 import ./parts/wanted_card { WantedCard }
 
 view RequestsScreen() at "/requests" in Shell {
   live me = await Server.account.me()
   live open = await Server.requests.open()
   live gifts = await Server.requests.gifts()
+  live addresses = await Server.requests.addresses()
   live undecided = @open.filter(wanted => wanted.promised_to is none)
   live promised = @open.filter(wanted => wanted.promised_to is not none)
 
@@ -27,17 +30,17 @@ view RequestsScreen() at "/requests" in Shell {
       <p>"When a club friend asks for a spare, it appears here."</p>
     </Empty>
   }
-  <Pile title="To decide" pile={@undecided} may_give={@me.may(:give)}/>
-  <Pile title="To hand over" pile={@promised} may_give={@me.may(:give)}/>
+  <Pile title="To decide" pile={@undecided} addresses={@addresses} may_give={@me.may(:give)}/>
+  <Pile title="To hand over" pile={@promised} addresses={@addresses} may_give={@me.may(:give)}/>
   if not @gifts.is_empty() {
     <section>
       <h2>"Given away"</h2>
-      <GiftTable gifts={@gifts}/>
+      <GiftTable gifts={@gifts} addresses={@addresses}/>
     </section>
   }
 }
 
-view Pile(title: Str, pile: List<Wanted>, may_give: Bool) {
+view Pile(title: Str, pile: List<Wanted>, addresses: Map<Text, Text>, may_give: Bool) {
   if pile.is_empty() { return }
 
   <section>
@@ -45,21 +48,32 @@ view Pile(title: Str, pile: List<Wanted>, may_give: Bool) {
     <Paged items={pile}>
       view shown(page) {
         for wanted in page key wanted.entry.number {
-          <WantedCard wanted={wanted} may_give={may_give}/>
+          <WantedCard wanted={wanted} addresses={addresses} may_give={may_give}/>
         }
       }
     </Paged>
   </section>
 }
 
-view GiftTable(gifts: List<GiftRow>) {
+// The address is part of `friend`, so that the filter keeps two friends of one name apart too.
+data GiftLine { number: Int, kind: Text, bed: Text, friend: Text, given_at: Moment }
+
+GiftLine is fields.Fields
+
+view GiftTable(gifts: List<GiftRow>, addresses: Map<Text, Text>) {
+  live lines = gifts.map(gift => {
+    GiftRow { number, kind, bed, friend, given_at } = gift
+    GiftLine { number, kind, bed, friend: full_name(friend, addresses), given_at }
+  })
+
   live columns = [
     data_table.column("kind", "Specimen", also_shows: ["number"]),
     data_table.column("bed", "Rock bed"),
     data_table.column("friend", "Given to", filter: true),
     data_table.column("given_at", "When"),
   ]
-  live table = data_table.table(gifts, gift => "{gift.number}", @columns, default_sort: "-given_at")
+  live table =
+    data_table.table(@lines, gift => "{gift.number}", @columns, default_sort: "-given_at")
 
   <DataTable table={@table} label="Given away">
     view cell(gift, field) {

@@ -4,10 +4,13 @@ import icons { Icon }
 import router
 import widgets/dialog
 import widgets/toasts
+import ../../src/account { Friend }
 import ../../src/entries { Entry }
+import ../../src/requests
 import ../../src/specimens { Record }
 import ./layout { Shell }
 import ./parts/drawing { Drawing }
+import ./parts/friend_name { FriendName }
 import ./parts/measures { grade_word }
 import ./parts/pairing { Pairing }
 import ./parts/pin_button { PinButton }
@@ -15,6 +18,7 @@ import ./parts/tile { StatusBadge, Tiles }
 
 view SpecimenScreen(number: Int) at "/drawer/{number}" in Shell {
   live record = await Server.specimens.record(number)
+  live addresses = await Server.requests.addresses()
   live fossil = @record.entry.fossil
 
   <title>"No. {number}, {@fossil.kind}"</title>
@@ -31,7 +35,7 @@ view SpecimenScreen(number: Int) at "/drawer/{number}" in Shell {
       <Facts record={@record}/>
     </article>
     <article class="card stack verdict">
-      <Verdict entry={@record.entry} recipient={@record.recipient}/>
+      <Verdict entry={@record.entry} recipient={@record.recipient} addresses={@addresses}/>
     </article>
   </div>
   if @record.tray.size > 1 {
@@ -98,15 +102,18 @@ view Fact(name: Str, value: Str) {
   }
 }
 
-view Verdict(entry: Entry, recipient: Text?) {
+view Verdict(entry: Entry, recipient: Friend?, addresses: Map<Text, Text>) {
   <div><StatusBadge status={entry.status} is_promised={entry.is_promised}/></div>
-  if recipient is some(name) {
+  if recipient is some(friend) {
     if entry.status is :given {
-      <h2>"Given to {name}"</h2>
+      <h2>"Given to " <FriendName friend={friend} addresses={addresses}/></h2>
       return
     }
 
-    <p>"It's promised to " <a href="/requests">{name}</a> "."</p>
+    <p>
+      "It's promised to "
+      <a href="/requests"><FriendName friend={friend} addresses={addresses}/></a> "."
+    </p>
   }
   if entry.outdone_by is some(rival) {
     <Pairing fossil={entry.fossil} number={entry.number} rival={rival}/>

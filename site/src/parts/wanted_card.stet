@@ -6,9 +6,10 @@ import widgets/toasts
 import ../../../src/entries { Entry }
 import ../../../src/giving { Choice }
 import ../../../src/requests { Asker, Wanted }
+import ./friend_name { FriendName, full_name }
 import ./pairing { Pairing }
 
-pub view WantedCard(wanted: Wanted, may_give: Bool) {
+pub view WantedCard(wanted: Wanted, addresses: Map<Text, Text>, may_give: Bool) {
   live entry = wanted.entry
 
   <article class="card wanted">
@@ -31,37 +32,44 @@ pub view WantedCard(wanted: Wanted, may_give: Bool) {
         </p>
       }
     </div>
-    if wanted.promised_to is some(friend) {
-      <Promise entry={@entry} friend={friend} others={wanted.askers.size - 1} may_give={may_give}/>
+    if wanted.promised_to is some(asker) {
+      <Promise
+        entry={@entry}
+        asker={asker}
+        others={wanted.askers.size - 1}
+        addresses={addresses}
+        may_give={may_give}
+      />
     } else {
       <ul class="list">
-        for asker in wanted.askers {
-          <AskerRow entry={@entry} asker={asker} may_give={may_give}/>
+        for asker in wanted.askers key asker.friend.id {
+          <AskerRow entry={@entry} asker={asker} addresses={addresses} may_give={may_give}/>
         }
       </ul>
     }
   </article>
 }
 
-view AskerRow(entry: Entry, asker: Asker, may_give: Bool) {
-  live decision = calls.deciding_on(Choice { entry, friend_id: asker.id })
+view AskerRow(entry: Entry, asker: Asker, addresses: Map<Text, Text>, may_give: Bool) {
+  live decision = calls.deciding_on(Choice { entry, friend_id: asker.friend.id })
+  live name = full_name(asker.friend, addresses)
 
   fn promise() {
-    done = "No. {entry.number} is promised to {asker.name}."
+    done = "No. {entry.number} is promised to {@name}."
     await Server.giving.promise(@decision.seen)
     toasts.show(done, kind: :success)
   }
 
   fn decline() {
-    question = "Decline {asker.name}'s request for No. {entry.number}?"
+    question = "Decline the request from {@name} for No. {entry.number}?"
     if await dialog.confirm(question, accept: "Decline it") {
-      await Server.giving.decline(entry.number, asker.id)
+      await Server.giving.decline(entry.number, asker.friend.id)
     }
   }
 
   <li>
     <div class="asker">
-      <b>{asker.name}</b>
+      <b><FriendName friend={asker.friend} addresses={addresses}/></b>
       <small>
         "Asked " <RelativeTime at={asker.asked_at} is_past={true}/>
         if asker.gift_count == 0 {
@@ -74,12 +82,12 @@ view AskerRow(entry: Entry, asker: Asker, may_give: Bool) {
     </div>
     if may_give {
       <span class="row">
-        <button aria-label="Promise No. {entry.number} to {asker.name}" on.click={await promise()}>
+        <button aria-label="Promise No. {entry.number} to {@name}" on.click={await promise()}>
           "Promise"
         </button>
         <button
           class="ghost"
-          aria-label="Decline {asker.name} for No. {entry.number}"
+          aria-label="Decline {@name} for No. {entry.number}"
           on.click={await decline()}
         >
           "Decline"
@@ -89,11 +97,11 @@ view AskerRow(entry: Entry, asker: Asker, may_give: Bool) {
   </li>
 }
 
-view Promise(entry: Entry, friend: Asker, others: Int, may_give: Bool) {
-  live decision = calls.deciding_on(Choice { entry, friend_id: friend.id })
+view Promise(entry: Entry, asker: Asker, others: Int, addresses: Map<Text, Text>, may_give: Bool) {
+  live decision = calls.deciding_on(Choice { entry, friend_id: asker.friend.id })
 
   fn hand_over() {
-    (number, name) = (entry.number, copy friend.name)
+    (number, name) = (entry.number, full_name(asker.friend, addresses))
     detail = "It leaves the drawer for good. This can't be undone."
     if await dialog.confirm(
       "Has {name} got No. {number}?",
@@ -106,8 +114,8 @@ view Promise(entry: Entry, friend: Asker, others: Int, may_give: Bool) {
   }
 
   <div class="stack promise">
-    <h3>"Promised to {friend.name}"</h3>
-    if not friend.message.is_blank() { <p class="message">{friend.message}</p> }
+    <h3>"Promised to " <FriendName friend={asker.friend} addresses={addresses}/></h3>
+    if not asker.message.is_blank() { <p class="message">{asker.message}</p> }
     if others > 0 {
       <p class="muted">"{others.with_noun("other friend", "other friends")} asked too."</p>
     }
@@ -125,7 +133,7 @@ view Promise(entry: Entry, friend: Asker, others: Int, may_give: Bool) {
         <button
           class="ghost"
           aria-label="Take back No. {entry.number}"
-          on.click={await Server.giving.take_back(entry.number, friend.id)}
+          on.click={await Server.giving.take_back(entry.number, asker.friend.id)}
         >
           "Take back the promise"
         </button>
