@@ -3,8 +3,9 @@ import server/scenarios { becomes_true, wait }
 import ./drawer { ammonite, list_all }
 import ./giving { Club, club, hand_over_now, promise_now }
 import ./main { play }
-import ./offers { ask_for, progress_of }
+import ./offers { ask_for, on_offer, progress_of }
 import ./people { invited }
+import ./roles { Role }
 import ./samples { Circle, rename_to, small_drawer }
 import ./specimens { remove_now }
 
@@ -126,6 +127,61 @@ test "a friend is asked before letting a promised spare go" with scenarios, test
     tab.click("Withdraw No. 2")
     tab.click("Let it go")
     expect progress_of(bo).is_empty() and progress_of(cy) == [:waiting]
+  })
+}
+
+// ## Friends who have left
+
+test "a promise is on hold while its friend is disabled, and a past gift stands"
+    with scenarios, test_tabs {
+  play(() => {
+    Circle { mary, joe, a, a_id, b, .. } = small_drawer()
+    ask_for(a, 2)
+    promise_now(mary, 2, a_id)
+    tab = mary.open_tab("/requests")
+    tab.click("Hand over No. 2")
+    mary.send(Server.people.set_disabled(a_id, true))
+    tab.click("Yes, it's theirs")
+    expect mary.send(Server.requests.gifts()).is_empty()
+    expect tab.has_text(css("body"), "It can't be handed over, since their account is disabled.")
+
+    on_hold = "On hold, since their account is disabled."
+    expect tab.has_text(css(".promise"), on_hold) and not tab.is_visible("Hand over No. 2")
+    expect joe.open_tab("/requests").has_text(css(".promise"), on_hold) and on_offer(b).is_empty()
+
+    mary.send(Server.people.set_disabled(a_id, false))
+    expect becomes_true(15s, () => not tab.has_text(css(".promise"), "On hold"))
+    wait(1s)
+    tab.click("Hand over No. 2")
+    tab.click("Yes, it's theirs")
+    mary.send(Server.people.set_disabled(a_id, true))
+    expect mary.open_tab("/drawer/2").is_visible("Given to A (a@example.com)")
+  })
+}
+
+test "a promise to someone who is no longer a club friend can only be taken back"
+    with scenarios, test_tabs {
+  play(() => {
+    Circle { mary, a, a_id, b, b_id, .. } = small_drawer()
+    for friend in [a, copy b] { ask_for(friend, 2) }
+    promise_now(mary, 2, a_id)
+    tab = mary.open_tab("/requests")
+    for role in [Role.waiting, Role.family] {
+      mary.send(Server.people.set_role(a_id, role))
+      expect hand_over_now(mary, 2, a_id) fails e
+        and e.message == "It can't be handed over, since they're no longer a club friend."
+      wait(5s)
+      expect tab.has_text(css(".promise"), "On hold, since they're no longer a club friend.")
+      expect not tab.is_visible("Hand over No. 2")
+    }
+
+    for button in ["Take back No. 2", "Promise No. 2 to B (b@example.com)", "Hand over No. 2"] {
+      tab.click(button)
+    }
+
+    tab.click("Yes, it's theirs")
+    expect mary.send(Server.requests.gifts()).map(it => it.friend.id) == [b_id]
+    expect progress_of(b) == [:received]
   })
 }
 
