@@ -167,6 +167,28 @@ test "a hand-over races the friend's withdrawal, and just one of them is saved" 
   })
 }
 
+test "a hand-over races the friend's leaving, and one of them comes first" (head_start: HeadStart)
+    with scenarios {
+  set_time_limit(2m)
+  play(() => {
+    Club { mary, bo_id, .. } = club()
+    promise_now(mary, 2, bo_id)
+    racing = [
+      Server.giving.hand_over(choice(mary, 2, bo_id)),
+      Server.people.set_disabled(bo_id, true),
+    ]
+    collectors = [copy mary, invited("ann", :collector).0]
+    replies = race(head_start, i => collectors[i].post_call(racing[i]))
+    expect replies[1].status() == 200
+    if replies[0].status() == 200 {
+      expect verdicts(mary) == ["1 keeper"]
+    } else {
+      expect replies[0].contains("their account is disabled")
+      expect verdicts(mary) == ["1 keeper", "2 spare, outdone by 1"]
+    }
+  })
+}
+
 test "a promise is on hold while its specimen is a keeper" with scenarios {
   play(() => {
     Club { mary, bo, bo_id, .. } = club()

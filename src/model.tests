@@ -5,6 +5,7 @@ import calls { Edit, Seen }
 import server/scenarios { TestClient, wait }
 import ../share/fossils { Fossil, Label, Measures }
 import ../share/progress { Progress }
+import ./account { signed_in }
 import ./catalog
 import ./drawer { listing }
 import ./entries { Entry, Status }
@@ -13,6 +14,7 @@ import ./main { play }
 import ./offers { Offer }
 import ./people { collector, invited }
 import ./requests
+import ./roles { Role }
 import ./specimens { correct_to, remove_now }
 
 // Few values, so that steps often meet on one specimen, and ties are common.
@@ -23,6 +25,7 @@ type Relative = mary | joe
 type Bed = lias | shouted_lias | gault
 
 data Find { bed: Bed, size: Small, detail: Small }
+data Account { role: Role = :friend, is_disabled: Bool = false }
 
 type Step =
   | list(Relative, Find)
@@ -35,6 +38,8 @@ type Step =
   | promise(Friend, Number)
   | take_back(Friend, Number)
   | hand_over(Friend, Number)
+  | change_account(Friend, Account)
+  | come_back(Friend)
 
 fn Find.fossil(self) -> Fossil {
   Fossil {
@@ -69,7 +74,15 @@ data Item {
 }
 
 data Request { number: Int, friend: Friend, offered: Find, is_declined: Bool = false }
-data Model { items: List<Item> = [], requests: List<Request> = [], listed: Int = 0 }
+
+data Model {
+  items: List<Item> = [],
+  requests: List<Request> = [],
+  listed: Int = 0,
+  accounts: List<Account> = [Account {}, Account {}],
+}
+
+fn Model.is_in_club(self, friend: Friend) -> Bool { @accounts[Int(friend)] == Account {} }
 
 fn Model.item(self, number: Int) -> Item? { copy @items.first_where(it => it.number == number) }
 
@@ -110,7 +123,12 @@ fn Model.progress(self, request: Request) -> Progress {
 }
 
 fn Model.allows(self, step: Step) -> Bool {
-  if step is :list(_, _) { return true }
+  if step is :list(_, _) | :change_account(_, _) | :come_back(_) { return true }
+  if step is :ask(friend, _) | :withdraw(friend, _) | :promise(friend, _) | :hand_over(friend, _)
+      and not @is_in_club(friend) {
+    return false
+  }
+
   if step is :withdraw(friend, number) {
     return @request(friend, number) is some(request) and @progress(request) is not :received
   }
@@ -126,13 +144,13 @@ fn Model.allows(self, step: Step) -> Bool {
     :promise(friend, number) => @is_offered(item) and @askers(number).has(friend)
     :take_back(friend, _) => item.chosen == friend
     :hand_over(friend, _) => item.chosen == friend and @status(item) is :spare
-    :list(_, _) | :withdraw(_, _) => never
+    :list(_, _) | :withdraw(_, _) | :change_account(_, _) | :come_back(_) => never
   }
 }
 
 fn Step.number(self) -> Int {
   match self {
-    :list(_, _) => 0
+    :list(_, _) | :change_account(_, _) | :come_back(_) => 0
     :correct(_, number, _) | :remove(_, number) | :pin(number, _) => number
     :ask(_, number) | :withdraw(_, number) | :decline(_, number) => number
     :promise(_, number) | :take_back(_, number) | :hand_over(_, number) => number
@@ -166,6 +184,8 @@ fn Model.apply(edit self, step: Step) {
     :decline(friend, number) => for edit request in @requests {
       if request.friend == friend and request.number == number { request.is_declined = true }
     }
+    :change_account(friend, account) => @accounts[Int(friend)] = account
+    :come_back(friend) => @accounts[Int(friend)] = Account {}
     else => {}
   }
 }
@@ -174,7 +194,7 @@ fn Model.apply(edit self, step: Step) {
 
 data Cast { relatives: List<TestClient>, friends: List<TestClient>, friend_ids: List<Text> }
 
-fn Cast.send(self, step: Step, model: Model) {
+fn Cast.send(edit self, step: Step, model: Model) {
   mary = @relatives[0]
   match step {
     :list(by, find) => expect @relatives[Int(by)].send(listing(find.fossil())) == model.listed + 1
@@ -198,13 +218,29 @@ fn Cast.send(self, step: Step, model: Model) {
     :take_back(friend, number) =>
       mary.send(Server.giving.take_back(number, @friend_ids[Int(friend)]))
     :hand_over(friend, number) => hand_over_now(mary, number, @friend_ids[Int(friend)])
+    :change_account(friend, account) => @set_account(friend, account)
+    :come_back(friend) => @set_account(friend, Account {})
   }
 }
 
+fn Cast.set_account(edit self, friend: Friend, account: Account) {
+  (mary, id) = (@relatives[0], @friend_ids[Int(friend)])
+  mary.send(Server.people.set_role(id, account.role))
+  mary.send(Server.people.set_disabled(id, account.is_disabled))
+  if not account.is_disabled { @friends[Int(friend)] = signed_in(friend.name) }
+}
+
 // A broken rule or a panic is no way to refuse.
-fn Cast.is_accepted(self, step: Step, model: Model) -> Bool {
+fn Cast.is_accepted(edit self, step: Step, model: Model) -> Bool {
   @send(step, model) catch refusal {
-    expect refusal.kind is :invalid | :forbidden | :not_found
+    is_shut_out =
+      step is :ask(friend, _) | :withdraw(friend, _) and model.accounts[Int(friend)].is_disabled
+    expect if is_shut_out {
+      refusal.kind is :signed_out
+    } else {
+      refusal.kind is :invalid | :forbidden | :not_found
+    }
+
     return false
   }
 
@@ -287,7 +323,7 @@ const opening: List<Step> = [
 
 fn expect_agreement(steps: [Step]) {
   ((bo, bo_id), (cy, cy_id)) = (invited("bo", :friend), invited("cy", :friend))
-  cast = Cast {
+  var cast = Cast {
     relatives: [collector(), invited("joe", :family).0],
     friends: [bo, cy],
     friend_ids: [bo_id, cy_id],
@@ -301,11 +337,26 @@ fn expect_agreement(steps: [Step]) {
     if model.allows(step) { model.apply(step) }
     if position + 1 < opening.size { continue }
     model.expect_family_view(cast.relatives[1])
-    for friend in Friend.all { model.expect_friend_view(friend, cast.friends[Int(friend)]) }
+    for friend in Friend.all {
+      if model.is_in_club(friend) { model.expect_friend_view(friend, cast.friends[Int(friend)]) }
+    }
   }
 }
 
-test "the server agrees with a plain model, whatever happens" (steps: [Step; 24]) with scenarios {
+test "the server agrees with a plain model, whatever happens" (steps: [Step; 32]) with scenarios {
   set_time_limit(2m)
   play(() => expect_agreement(steps))
+}
+
+test "and whatever becomes of the account of a friend who has been promised a spare"
+    with scenarios {
+  account = Account { role: each(Role.all), is_disabled: each(false, true) }
+  play(() => expect_agreement([
+    :change_account(:bo, account),
+    :promise(:bo, 2),
+    :hand_over(:bo, 3),
+    :come_back(:bo),
+    :hand_over(:bo, 3),
+    :change_account(:bo, account),
+  ]))
 }

@@ -123,6 +123,16 @@ pub State is saved_state.Stored {
     )
     proved require kept_to_one
 
+    to_a_friend = specimens.all_changes(
+      before.specimens,
+      (_, was, now) => goes_to_a_friend(tx.members, was, now),
+    )
+    kept_to_a_friend = tx.keeps_rule(
+      "a spare is only promised or handed over to a club friend who isn't disabled",
+      to_a_friend,
+    )
+    proved require kept_to_a_friend
+
     stays = specimens.all_changes(
       before.specimens,
       (_, was, now) => now is not none or was?.standing == :unpinned,
@@ -253,4 +263,13 @@ fn State.goes_to_one_asker(self, number: Int, was: Specimen?, now: Specimen?) ->
     :given(gift) => from == :promised(gift.friend_id)
     :unpinned | :pinned => true
   }
+}
+
+// A promise or a gift that was made earlier stands, whatever has become of the account since.
+fn goes_to_a_friend(accounts: members.Members, was: Specimen?, now: Specimen?) -> Bool {
+  friend_id = now?.standing.friend_id() else return true
+  was?.standing == now?.standing
+    or (accounts.get(friend_id) is some(account)
+      and not account.disabled
+      and roles.with_rank(account.role) is :friend)
 }

@@ -42,6 +42,24 @@ fn refusing(person: Str, make_edit: fn(edit State)) -> Text? {
   tx.broken_rule.map(broken => Text(broken.text()))
 }
 
+// The same, for promising a spare or handing it over to someone who has an account like this.
+fn refusing_to_give(person: Str, is_hand_over: Bool, role: Role, is_disabled: Bool) -> Text? {
+  var tx = saved_state.fake_tx(person, Moment.epoch(), role_of(person).rank())
+  id = members.add_account(edit tx, "ed@example.com", members.no_password(), database).id
+  members.set_role(edit tx, id, role.rank(), members.allowed_by_app(), database)
+  if is_disabled {
+    members.disable(edit tx, id, members.allowed_by_app(), database)
+  }
+
+  var before = sample_state()
+  force_ask(edit before, 2, id)
+  if is_hand_over { before.set_standing(2, :promised(id)) }
+  var after = copy before
+  after.set_standing(2, if is_hand_over { given_to(id) } else { :promised(id) })
+  saved_state.run_rules(before, after, edit tx)
+  tx.broken_rule.map(broken => Text(broken.text()))
+}
+
 fn unless(is_allowed: Bool, rule: Str) -> Text? {
   if is_allowed { none } else { rule }
 }
@@ -128,8 +146,7 @@ test "only the collector pins or gives, though a friend may let go" {
   expected = unless(person == "mary", rule)
   expect refusing(person, db => db.set_standing(2, :pinned)) == expected
   expect refusing(person, db => db.set_standing(3, :unpinned)) == expected
-  expect refusing(person, db => db.set_standing(2, :promised("bo"))) == expected
-  expect refusing(person, db => db.set_standing(4, given_to("bo"))) == expected
+  expect refusing_to_give(person, each(false, true), :friend, is_disabled: false) == expected
   expect refusing(person, db => db.set_standing(4, :unpinned)) == unless(person != "joe", rule)
   expect refusing("cy", db => db.set_standing(4, :unpinned)) == rule
 }
@@ -158,6 +175,17 @@ test "an unpinned specimen is promised to one who asked, and goes only to them" 
   )
   expect refusing("mary", db => db.set_standing(number, standing))
     == "an unpinned specimen is promised to one who asked, and goes only to them"
+}
+
+test "a spare is only promised or handed over to a club friend who isn't disabled" {
+  rule = "a spare is only promised or handed over to a club friend who isn't disabled"
+  (role, is_disabled) = (each(Role.all), each(false, true))
+  expect refusing_to_give("mary", each(false, true), role, is_disabled)
+    == unless(role is :friend and not is_disabled, rule)
+
+  // Bo has no account here, but what was promised to him can still be corrected.
+  expect refusing("mary", db => db.set_standing(4, given_to("bo"))) == rule
+  expect refusing("mary", db => regrade(edit db, 4, ammonite(19, 3, 3))) is none
 }
 
 test "a hand-over is final" {
