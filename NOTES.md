@@ -2,7 +2,6 @@
 
 ## Open questions about the spec
 Each has the answer that the app gives today.
-- **May a spare be handed over to someone who has been disabled, or is no longer a club friend, since it was promised?** Yes, with no warning. The alternative is to put the promise on hold.
 - **Does a request stand if its specimen is corrected?** Yes, and so does a promise, even if the kind changes. The friend sees the new description, but the collector isn't told that they asked for something else. The alternative is to have them ask again.
 
 ## Rules that must always hold
@@ -29,7 +28,10 @@ Each has the answer that the app gives today.
 ### Privacy
 8. A friend is never shown a keeper, beyond what they saw of it while it was a spare. Asking for one gets the same answer as asking for a number that doesn't exist.
 9. A friend never sees the family's notes, or who else has asked for something.
+
+### Accounts
 10. Only a collector is sent anyone else's email address.
+11. A spare is only promised or handed over to someone who is then a club friend, with an account that isn't disabled.
 
 ## Other rules that a user would notice
 - Kinds and beds match whatever their capitals, and whatever spaces come around or between their words, even no-break ones. Invisible characters, such as a pasted soft hyphen, are ignored. Any other difference, such as "Sharktooth" for "Shark tooth", makes a different kind or bed.
@@ -50,4 +52,4 @@ Each has the answer that the app gives today.
 - If a friend withdraws and asks again while the collector is declining them, the new request is declined.
 - Anyone may take any name, even someone else's. So a collector sees a friend's email address with their name throughout Requests, including its confirmations, and where a specimen's own screen says who gets it. The rest of the family sees names alone, and so does everyone on Catalog.
 - A past gift shows the friend's current name.
-- Nothing is promised to someone who is no longer a club friend, or whose account is disabled.
+- A promise is also on hold while its friend is disabled, or isn't a club friend. Its card on Requests tells the whole family which, and has no Hand over button. The spare stays off the friends' list. The collector may take the promise back, or hand it over once they're an enabled club friend again. Past gifts stand.

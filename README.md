@@ -11,14 +11,15 @@ Open http://127.0.0.1:8081 and sign in with those, as the collector. Invite the 
 - A specimen is only promised or handed over while another in the drawer, of its kind and bed, outdoes it.
 - Only a spare that's on offer can be asked for. The request records the fossil as it was offered, and is never rewritten.
 - A specimen is promised only if it's unpinned, and only to someone who asked. Their request stays open for as long as the promise or the gift stands.
-- It's handed over only to that person. After that, neither its record nor its notes change.
+- It's only promised or handed over to someone who is then a club friend, with an account that isn't disabled.
+- It's handed over only to the person it was promised to. After that, neither its record nor its notes change.
 - A pinned or promised specimen is never removed, and a catalog number is never used twice.
 - Only the family lists specimens, each in their own name for good. Only whoever listed one, or the collector, changes its kind, bed, measures or notes, or removes it. Only the collector pins, promises or hands over.
 - Only a collector changes someone else's name.
 
 **For today's mutations:**
 - Each one on the drawer saves what was asked for, and leaves every other specimen and request as it was. A correction or a decline never undoes a pin or a promise.
-- Each is accepted exactly when NOTES.md allows it and, if it sends what the person saw, that's still up to date. So nothing is promised to someone who is disabled, or is no longer a club friend.
+- Each is accepted exactly when NOTES.md allows it and, if it sends what the person saw, that's still up to date.
 
 **For what's shown,** judged against all that's saved:
 - Each of the family's trays has exactly the specimens of one kind and bed that are in the drawer, and no specimen is left out.
@@ -42,7 +43,7 @@ Open http://127.0.0.1:8081 and sign in with those, as the collector. Invite the 
 - The rules in src/rules.stet are checked at each change, as well as proved. A new release won't start on saved rows that break those in `State.invariants`: a promise or gift with no open request, a specimen without its notes, or a catalog number that's out of step.
 
 ## What's only tested
-- The catalog, the requests screen, the form's forecast, and each request's progress. Also the order of lists, that no list has a row twice, and which of several keepers is shown. src/model.tests compares most of that with a plain model, on generated histories, and a script checks the spares among 3,000 finds.
+- The catalog, the requests screen and which promises it shows as on hold, the form's forecast, and each request's progress. Also the order of lists, that no list has a row twice, and which of several keepers is shown. src/model.tests compares most of that with a plain model, on generated histories, and a script checks the spares among 3,000 finds.
 - That every query takes under a second with 9,000 finds, crowded trays and 5,000 requests, and that no screen draws the whole of a long list.
 - That a friend's list of requests, as a whole, doesn't depend on who else has asked. Also that nothing else in a reply, such as its order, tells a friend about a keeper.
 - That a change is saved once, through races, lost replies, crashes and screens that are out of date.

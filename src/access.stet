@@ -39,6 +39,16 @@ pub fn permit(user: User, action: Action) {
   fail calls.forbidden(refusal(action))
 }
 
+// Returns why this person can't be promised or handed a spare, or none if they can.
+pub fn absence_of(accounts: members.Members, id: Str) -> Absence? {
+  claim (result is none) == is_enabled_friend(accounts, id)
+  claim (result == :disabled) == (accounts.get(id)?.disabled == true)
+
+  member = accounts.get(id) else return :not_a_friend
+  if member.disabled { return :disabled }
+  if roles.with_rank(member.role) is :friend { none } else { :not_a_friend }
+}
+
 // ## What the family sees
 
 // Everyone's email address, by account id, for a collector. The rest of the family gets none.
@@ -130,6 +140,18 @@ pub fn State.wanted_specimens(self, user: User) -> List<Specimen> {
     specimen.standing is :promised(_)
       or (spares.has(specimen) and not @open_asks(user, specimen.number).is_empty())
   })
+}
+
+// The people who have left since they were promised a spare, by account id.
+pub fn State.absences(self, user: User, accounts: members.Members) -> Map<Text, Absence> {
+  claim succeeds == is_of_family(user)
+
+  absent = @all_specimens(user).filter_map(specimen => {
+    :promised(id) = specimen.standing else return none
+    (id, try absence_of(accounts, id))
+  })
+
+  Map.of(absent, pair => pair)
 }
 
 // Returns why the user may not correct or remove this specimen, or none if they may.

@@ -3,8 +3,6 @@
 import calls { Seen }
 import server/backend { Tx, User }
 import ./entries { Entry }
-import ./roles
-import ./roles { Role }
 import ./state { Gift, Specimen, State }
 
 // What the collector has looked at when she decides: the spare, the keeper beside it, and the
@@ -35,16 +33,13 @@ export mutation promise(user: User, edit db: State, edit tx: Tx, seen: Seen<Choi
       and (old db).has_better(specimen.fossil)
       and (old db).saved_ask(seen.value.entry.number, seen.value.friend_id)?.is_declined == false
       and seen.value.entry == entry_now(old db, user, specimen)
-      and old tx.members.get(seen.value.friend_id) is some(member)
-      and not member.disabled
-      and Role.friend.rank() <= member.role < Role.family.rank())
+      and state.is_enabled_friend(old tx.members, seen.value.friend_id))
 
   (number, friend_id) = (seen.value.entry.number, seen.value.friend_id)
   specimen = db.specimen_to_decide(user, number, :give)
   db.check_promise(number, friend_id)
   check_as_seen(db, user, seen, specimen)
-  friend = tx.members.get(friend_id)
-  if friend?.disabled != false or roles.with_rank(friend?.role else 0) is not :friend {
+  if state.absence_of(tx.members, friend_id) is not none {
     fail calls.invalid("They're no longer a friend here, so decline their request.")
   }
 
@@ -68,6 +63,7 @@ export mutation hand_over(user: User, edit db: State, edit tx: Tx, seen: Seen<Ch
       and (old db).saved(seen.value.entry.number) is some(specimen)
       and specimen.standing == :promised(seen.value.friend_id)
       and (old db).has_as_spare(specimen)
+      and state.is_enabled_friend(old tx.members, seen.value.friend_id)
       and seen.value.entry == entry_now(old db, user, specimen))
   claim if succeeds {
     db.has_decided(old db, seen.value.entry.number, :given(Gift {
@@ -80,6 +76,10 @@ export mutation hand_over(user: User, edit db: State, edit tx: Tx, seen: Seen<Ch
   specimen = db.specimen_to_decide(user, number, :give)
   check_promised(specimen, friend_id)
   db.check_still_spare(specimen)
+  if state.absence_of(tx.members, friend_id) is some(absence) {
+    fail calls.invalid("It can't be handed over, since {absence.reason}.")
+  }
+
   check_as_seen(db, user, seen, specimen)
   db.set_standing(number, :given(Gift { friend_id, given_at: tx.now }))
 }

@@ -35,6 +35,7 @@ pub type FamilyCall =
   | open
   | undecided_count
   | gifts
+  | absences
   | promise(Seen<Choice>)
   | take_back(Int, Text)
   | hand_over(Seen<Choice>)
@@ -54,6 +55,7 @@ fn call_as_family(call: FamilyCall, user: User, edit db: State, edit tx: Tx) {
     :open => _ = requests.open(user, db)
     :undecided_count => _ = requests.undecided_count(user, db)
     :gifts => _ = requests.gifts(user, db)
+    :absences => _ = db.absences(user, tx.members)  // Its export only fetches these.
     :promise(seen) => giving.promise(user, edit db, edit tx, seen)
     :take_back(number, friend_id) => giving.take_back(user, edit db, number, friend_id)
     :hand_over(seen) => giving.hand_over(user, edit db, edit tx, seen)

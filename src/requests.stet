@@ -1,5 +1,6 @@
 // What the family sees of the friends' requests, and of what has been given away.
 import server/backend { User }
+import ../share/absence { Absence }
 import ./account { Friend }
 import ./entries { Entry }
 import ./state { database, Specimen, State }
@@ -71,10 +72,19 @@ export query gifts(user: User, db: State) -> List<GiftRow> {
   })
 }
 
+// ## From the accounts
 // A query that takes `db` can't read the accounts, and one that doesn't is run every few seconds
-// while it's shown. So this is apart from the long lists, and the page puts them together.
+// while it's shown. So these are apart from the long lists, and the page puts them together by id.
+
 export query addresses(user: User) -> Map<Text, Text> {
   claim if succeeds and not state.is_collector(user) { result.size == 0 }
 
   state.addresses(user, database.members())
+}
+
+// A promise to any of these people is on hold.
+export query absences(user: User) -> Map<Text, Absence> {
+  claim succeeds == state.is_of_family(user)
+
+  database.state().absences(user, database.members())
 }

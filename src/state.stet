@@ -12,6 +12,7 @@ import server/members
 import server/private_rows { Private }
 import server/saved_state
 import server/store
+import ../share/absence { Absence }
 import ../share/actions { Action, UserName }
 import ../share/fossils { Fossil, Label, Notes }
 import ../share/progress { Progress }

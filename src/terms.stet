@@ -11,6 +11,12 @@ pub spec fn is_of_family(user: User) -> Bool { user.role >= Role.family.rank() }
 
 pub spec fn is_friend(user: User) -> Bool { Role.friend.rank() <= user.role < Role.family.rank() }
 
+pub spec fn is_enabled_friend(accounts: members.Members, id: Str) -> Bool {
+  accounts.get(id) is some(member)
+    and not member.disabled
+    and Role.friend.rank() <= member.role < Role.family.rank()
+}
+
 // ## The drawer
 
 pub spec fn State.saved(self, number: Int) -> Specimen? { @specimens.row(number) }

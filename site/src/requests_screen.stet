@@ -1,6 +1,7 @@
 // The friends' requests, in the order that they move: to decide, to hand over, and given away.
 import fields
 import extra/data_table { DataTable }
+import ../../share/absence { Absence }
 import ../../src/account
 import ../../src/requests { GiftRow, Wanted }
 import ./layout { Empty, Shell }
@@ -13,6 +14,7 @@ view RequestsScreen() at "/requests" in Shell {
   live open = await Server.requests.open()
   live gifts = await Server.requests.gifts()
   live addresses = await Server.requests.addresses()
+  live absences = await Server.requests.absences()
   live undecided = @open.filter(wanted => wanted.promised_to is none)
   live promised = @open.filter(wanted => wanted.promised_to is not none)
 
@@ -30,8 +32,20 @@ view RequestsScreen() at "/requests" in Shell {
       <p>"When a club friend asks for a spare, it appears here."</p>
     </Empty>
   }
-  <Pile title="To decide" pile={@undecided} addresses={@addresses} may_give={@me.may(:give)}/>
-  <Pile title="To hand over" pile={@promised} addresses={@addresses} may_give={@me.may(:give)}/>
+  <Pile
+    title="To decide"
+    pile={@undecided}
+    addresses={@addresses}
+    absences={@absences}
+    may_give={@me.may(:give)}
+  />
+  <Pile
+    title="To hand over"
+    pile={@promised}
+    addresses={@addresses}
+    absences={@absences}
+    may_give={@me.may(:give)}
+  />
   if not @gifts.is_empty() {
     <section>
       <h2>"Given away"</h2>
@@ -40,7 +54,13 @@ view RequestsScreen() at "/requests" in Shell {
   }
 }
 
-view Pile(title: Str, pile: List<Wanted>, addresses: Map<Text, Text>, may_give: Bool) {
+view Pile(
+  title: Str,
+  pile: List<Wanted>,
+  addresses: Map<Text, Text>,
+  absences: Map<Text, Absence>,
+  may_give: Bool,
+) {
   if pile.is_empty() { return }
 
   <section>
@@ -48,7 +68,12 @@ view Pile(title: Str, pile: List<Wanted>, addresses: Map<Text, Text>, may_give: 
     <Paged items={pile}>
       view shown(page) {
         for wanted in page key wanted.entry.number {
-          <WantedCard wanted={wanted} addresses={addresses} may_give={may_give}/>
+          <WantedCard
+            wanted={wanted}
+            addresses={addresses}
+            absences={absences}
+            may_give={may_give}
+          />
         }
       }
     </Paged>

@@ -3,13 +3,19 @@ import calls
 import widgets/dialog
 import widgets/relative_time { RelativeTime }
 import widgets/toasts
+import ../../../share/absence { Absence }
 import ../../../src/entries { Entry }
 import ../../../src/giving { Choice }
 import ../../../src/requests { Asker, Wanted }
 import ./friend_name { FriendName, full_name }
 import ./pairing { Pairing }
 
-pub view WantedCard(wanted: Wanted, addresses: Map<Text, Text>, may_give: Bool) {
+pub view WantedCard(
+  wanted: Wanted,
+  addresses: Map<Text, Text>,
+  absences: Map<Text, Absence>,
+  may_give: Bool,
+) {
   live entry = wanted.entry
 
   <article class="card wanted">
@@ -36,6 +42,7 @@ pub view WantedCard(wanted: Wanted, addresses: Map<Text, Text>, may_give: Bool) 
       <Promise
         entry={@entry}
         asker={asker}
+        absence={absences.get(asker.friend.id)}
         others={wanted.askers.size - 1}
         addresses={addresses}
         may_give={may_give}
@@ -97,7 +104,14 @@ view AskerRow(entry: Entry, asker: Asker, addresses: Map<Text, Text>, may_give: 
   </li>
 }
 
-view Promise(entry: Entry, asker: Asker, others: Int, addresses: Map<Text, Text>, may_give: Bool) {
+view Promise(
+  entry: Entry,
+  asker: Asker,
+  absence: Absence?,
+  others: Int,
+  addresses: Map<Text, Text>,
+  may_give: Bool,
+) {
   live decision = calls.deciding_on(Choice { entry, friend_id: asker.friend.id })
 
   fn hand_over() {
@@ -119,9 +133,14 @@ view Promise(entry: Entry, asker: Asker, others: Int, addresses: Map<Text, Text>
     if others > 0 {
       <p class="muted">"{others.with_noun("other friend", "other friends")} asked too."</p>
     }
+    if absence is some(why) {
+      <p class="alert warning">
+        "On hold, since {why.reason}. It can't be handed over until they're back."
+      </p>
+    }
     if may_give {
       <div class="row">
-        if entry.status is :spare {
+        if entry.status is :spare and absence is none {
           <button
             class="primary"
             aria-label="Hand over No. {entry.number}"
