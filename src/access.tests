@@ -43,6 +43,9 @@ fn set_up_people(name: Str) -> Customer {
     ask_for(friend, number, Message.of("From {name}") else never)
   }
 
+  // The test has the others try the first promise, so that has to be one that can be made again.
+  promise_now(mary, numbers[3], friend_id)
+  mary.send(Server.giving.take_back(numbers[3], friend_id))
   for number in numbers[1..3] { promise_now(mary, number, friend_id) }
   hand_over_now(mary, numbers[1], friend_id)
   withdraw_now(friend)
