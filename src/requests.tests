@@ -1,13 +1,15 @@
+import calls { Edit }
 import test_tabs { BrowserTab, css }
-import server/scenarios { becomes_true, wait }
+import server/scenarios { TestClient, becomes_true, kill, start, wait }
+import ../share/fossils { Label, Notes }
 import ./drawer { ammonite, list_all }
 import ./giving { Club, club, hand_over_now, promise_now }
 import ./main { play }
 import ./offers { ask_for, on_offer, progress_of }
 import ./people { invited }
 import ./roles { Role }
-import ./samples { Circle, rename_to, small_drawer }
-import ./specimens { remove_now }
+import ./samples { Circle, find, rename_to, small_drawer }
+import ./specimens { correct_to, remove_now }
 
 test "the collector promises a spare and hands it over, as the friends watch"
     with scenarios, test_tabs {
@@ -127,6 +129,94 @@ test "a friend is asked before letting a promised spare go" with scenarios, test
     tab.click("Withdraw No. 2")
     tab.click("Let it go")
     expect progress_of(bo).is_empty() and progress_of(cy) == [:waiting]
+  })
+}
+
+// ## Spares that change after they're asked for
+
+const was_ammonite = "It was Ammonite, Blue Lias, 52 mm, completeness 3, detail 4."
+const was_belemnite = "It was Belemnite, Blue Lias, 25 mm, completeness 1, detail 1."
+
+fn mark(was: Str) -> List<Text> { ["Changed since asked", was] }
+
+// What the marks say in one part of a screen.
+fn marks_on(person: TestClient, path: Str, part: Str = "main") -> List<Text> {
+  tab = person.open_tab(path)
+  marks = tab.texts(css("{part} .changed > *"))
+  tab.close()
+  marks
+}
+
+test "a request is marked while its spare isn't what that friend asked for"
+    with scenarios, test_tabs {
+  play(() => {
+    Circle { mary, joe, a, b, b_id, .. } = small_drawer()
+    (as_row, bs_row) = (".list > :first-child", ".list > :last-child")
+    ask_for(a, 2)
+    correct_to(mary, 2, find("Belemnite", "Blue Lias", 25, 1, 1))
+    ask_for(b, 2)
+    for relative in [copy mary, copy joe] {
+      expect marks_on(relative, "/requests", as_row) == mark(was_ammonite)
+      expect marks_on(relative, "/requests", bs_row) == []
+    }
+
+    expect marks_on(a, "/my-requests") == mark(was_ammonite) and marks_on(b, "/my-requests") == []
+    expect a.open_tab("/my-requests").texts(css("dd")) == ["25 mm", "1 of 5", "1 of 5"]
+
+    correct_to(mary, 2, ammonite(52, 3, 4))
+    expect marks_on(joe, "/requests", as_row) == []
+    expect marks_on(joe, "/requests", bs_row) == mark(was_belemnite)
+    expect marks_on(a, "/my-requests") == [] and marks_on(b, "/my-requests") == mark(was_belemnite)
+
+    promise_now(mary, 2, b_id)
+    expect marks_on(joe, "/requests", ".promise") == mark(was_belemnite)
+    expect marks_on(b, "/my-requests") == mark(was_belemnite)
+    tab = mary.open_tab("/requests")
+    tab.click("Hand over No. 2")
+    expect tab.has_text(css("dialog"), "Changed since asked. {was_belemnite}")
+    tab.click("Yes, it's theirs")
+    expect b.open_tab("/my-requests").is_visible("Yours") and marks_on(b, "/my-requests") == []
+  })
+}
+
+test "new notes or capitals don't mark a request, but a millimeter does, even after a restart"
+    with scenarios, test_tabs {
+  play(() => {
+    Circle { mary, a, .. } = small_drawer()
+    ask_for(a, 2)
+    shouted = Label {
+      fossil: find("AMMONITE", "Blue Lias", 52, 3, 4),
+      notes: Notes { story: "Wet" },
+    }
+
+    _ = mary.send(
+      Server.specimens.correct(2, Edit.of(Label { fossil: ammonite(52, 3, 4) }, shouted))
+    )
+    expect marks_on(mary, "/requests") == [] and marks_on(a, "/my-requests") == []
+
+    correct_to(mary, 2, find("AMMONITE", "Blue Lias", 51, 3, 4))
+    for _ in 0..2 {
+      expect marks_on(mary, "/requests") == mark(was_ammonite)
+      expect marks_on(a, "/my-requests") == mark(was_ammonite)
+      kill()
+      start([])
+    }
+  })
+}
+
+test "only the family sees the mark once the spare is a keeper" with scenarios, test_tabs {
+  play(() => {
+    Circle { mary, joe, a, a_id, .. } = small_drawer()
+    ask_for(a, 2)
+    promise_now(mary, 2, a_id)
+    correct_to(mary, 2, ammonite(60, 5, 5))
+    tab = a.open_tab("/my-requests")
+    expect tab.is_visible("On hold") and tab.is_visible("No. 2 · 52 mm")
+    expect marks_on(a, "/my-requests") == [] and marks_on(joe, "/requests") == mark(was_ammonite)
+
+    mary.send(Server.giving.take_back(2, a_id))
+    expect becomes_true(15s, () => tab.is_visible("Not on offer"))
+    expect tab.is_visible("No. 2 · 52 mm") and marks_on(a, "/my-requests") == []
   })
 }
 
