@@ -112,6 +112,13 @@ fn Model.askers(self, number: Int) -> List<Friend> {
   @requests.filter(it => it.number == number and not it.is_declined).map(it => it.friend)
 }
 
+// What they asked for, if that isn't what the specimen is now.
+fn Model.mark(self, friend: Friend, number: Int) -> Fossil? {
+  (was, now) = ((try @request(friend, number)).offered, (try @item(number)).find)
+  if was.shares_tray(now) and was.size == now.size and was.detail == now.detail { return none }
+  was.fossil()
+}
+
 fn Model.progress(self, request: Request) -> Progress {
   if request.is_declined { return :declined }
   item = @item(request.number) else return :unavailable
@@ -278,7 +285,12 @@ fn Model.expect_family_view(self, relative: TestClient) {
         it.chosen.map(friend => Text(friend.name)),
       )
     )
-  for it in open { @expect_entry(it.entry) }
+  for it in open {
+    @expect_entry(it.entry)
+    marks = @askers(it.entry.number).map(friend => @mark(friend, it.entry.number))
+    expect it.askers.map(asker => asker.changed_from) == marks
+  }
+
   expect relative.send(Server.requests.undecided_count()) == wanted.count(it => it.chosen is none)
 }
 
@@ -297,7 +309,8 @@ fn Model.expect_friend_view(self, friend: Friend, client: TestClient) {
       .filter(it => @is_offered(it))
       .map(it => (it.number, it.find.fossil(), @request(friend, it.number) is not none))
 
-  expect client.send(Server.offers.my_requests()).map(it => (it.number, it.progress, it.fossil))
+  expect client.send(Server.offers.my_requests())
+      .map(it => (it.number, it.progress, it.fossil, it.changed_from))
     == @requests.reversed().filter(it => it.friend == friend).map(request => {
       progress = @progress(request)
       now = if progress is :waiting | :promised | :received {
@@ -306,7 +319,8 @@ fn Model.expect_friend_view(self, friend: Friend, client: TestClient) {
         none
       }
 
-      (request.number, progress, (now else request.offered).fossil())
+      mark = if progress is :waiting | :promised { @mark(friend, request.number) } else { none }
+      (request.number, progress, (now else request.offered).fossil(), mark)
     })
 }
 
@@ -359,4 +373,9 @@ test "and whatever becomes of the account of a friend who has been promised a sp
     :hand_over(:bo, 3),
     :change_account(:bo, account),
   ]))
+}
+
+test "and whatever a promised spare is corrected to" with scenarios {
+  find = Find { bed: each(Bed.all), size: each(1, 2, 3), detail: each(1, 2, 3) }
+  play(() => expect_agreement([:correct(:joe, 3, find), :hand_over(:bo, 3), :take_back(:bo, 3)]))
 }

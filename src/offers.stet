@@ -68,9 +68,11 @@ export mutation ask(user: User, now: Now, edit db: State, seen: Seen<Offer>, mes
   db.put_ask(number, user.id, Ask { fossil: specimen.fossil, message, asked_at: now })
 }
 
+// `changed_from` is what they asked for, if they're to be told that it has changed since.
 pub data MyRequest {
   key number: Int,
   fossil: Fossil,
+  changed_from: Fossil?,
   message: Text,
   asked_at: Moment,
   progress: Progress,
@@ -78,7 +80,7 @@ pub data MyRequest {
 
 fn MyRequest.new(own: OwnAsk) -> MyRequest {
   OwnAsk { number, ask, fossil, progress } = own
-  MyRequest { number, fossil, message: ask.message, asked_at: ask.asked_at, progress }
+  MyRequest { number, fossil, changed_from: none, message: ask.message, asked_at: ask.asked_at, progress }
 }
 
 // Gives the newest first.
@@ -95,6 +97,18 @@ export query my_requests(user: User, db: State) -> List<MyRequest> {
     every number: Int {
       if db.saved_ask(number, user.id) is not none {
         any request in result { request.number == number }
+      }
+    }
+  }
+
+  claim if succeeds {
+    every request in result {
+      if request.progress is :waiting | :promised {
+        db.saved(request.number) is some(specimen)
+          and db.saved_ask(request.number, user.id) is some(saved)
+          and request.changed_from == saved.mark_against(specimen.fossil)
+      } else {
+        request.changed_from is none
       }
     }
   }

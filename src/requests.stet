@@ -1,12 +1,14 @@
 // What the family sees of the friends' requests, and of what has been given away.
 import server/backend { User }
 import ../share/absence { Absence }
+import ../share/fossils { Fossil }
 import ./account { Friend }
 import ./entries { Entry }
 import ./state { database, Specimen, State }
 
 // `gift_count` is how many specimens they've been given or promised, to help share fairly.
-pub data Asker { friend: Friend, message: Text, asked_at: Moment, gift_count: Int }
+// `changed_from` is what they asked for, if the specimen has changed since.
+pub data Asker { friend: Friend, message: Text, asked_at: Moment, gift_count: Int, changed_from: Fossil? }
 
 // A spare that's waiting for a decision, or a specimen that's promised. `askers` has the earliest
 // first.
@@ -38,11 +40,19 @@ fn askers_of(
   specimen: Specimen,
   gift_counts: Map<Text, Int>,
 ) -> List<Asker> {
+  claim if succeeds {
+    every asker in result {
+      db.saved_ask(specimen.number, asker.friend.id) is some(saved)
+        and asker.changed_from == saved.mark_against(specimen.fossil)
+    }
+  }
+
   askers = db.open_asks(user, specimen.number).map(((id, ask)) => Asker {
     friend: account.friend(db, id),
     message: ask.message,
     asked_at: ask.asked_at,
     gift_count: gift_counts.get(id) else 0,
+    changed_from: none,
   })
 
   askers.sorted_by(asker => asker.asked_at)

@@ -94,6 +94,17 @@ pub spec fn State.may_show_asker(self, number: Int, friend_id: Str, fossil: Foss
       and (@has_as_spare(now) or (now.standing is :given(gift) and gift.friend_id == friend_id)))
 }
 
+// The mark "Changed since asked": what was asked for, if it differs from the fossil as it is now.
+pub spec fn Ask.mark_against(self, now: Fossil) -> Fossil? {
+  (was, own) = (@fossil.measures, now.measures)
+  differs = tray_of(@fossil).0 != tray_of(now).0
+    or tray_of(@fossil).1 != tray_of(now).1
+    or was.size != own.size
+    or was.completeness != own.completeness
+    or was.detail != own.detail
+  if differs { @fossil } else { none }
+}
+
 // ## Changes
 
 // Whether every other specimen is as it was, with its notes, and so is every request.
