@@ -1,8 +1,7 @@
 # Notes
 
 ## Open questions about the spec
-Each has the answer that the app gives today.
-- **Does a request stand if its specimen is corrected?** Yes, and so does a promise, even if the kind changes. The friend sees the new description, but the collector isn't told that they asked for something else. The alternative is to have them ask again.
+There are none.
 
 ## Rules that must always hold
 
@@ -48,6 +47,8 @@ Each has the answer that the app gives today.
 - If a promised spare becomes a keeper, the promise is on hold. It can't be handed over until it's a spare again, and the collector may take the promise back.
 - Friends don't see the specimen that outdoes a spare, since that's a keeper.
 - If a specimen that a friend asked for stops being a spare, their request shows it only as it was when they asked. If it was only pinned, those are still its measures.
+- Requests and promises stand when a specimen is corrected. While its kind, its bed or a measure differs from what a friend asked for, their request is marked "Changed since asked", with the kind, bed and three measures that it had then. The notes don't count, nor does a spelling that's still the same kind or bed.
+- The family sees that mark beside each asker and promise on Requests, and the collector sees it again when she confirms the hand-over. Given away has no marks. The friend sees it on My requests, with the present measures, only while the request reads Asked or Promised.
 - A friend has one request for a spare at a time. If it's declined, they can clear it and ask again.
 - If a friend withdraws and asks again while the collector is declining them, the new request is declined.
 - Anyone may take any name, even someone else's. So a collector sees a friend's email address with their name throughout Requests, including its confirmations, and where a specimen's own screen says who gets it. The rest of the family sees names alone, and so does everyone on Catalog.

@@ -26,6 +26,7 @@ Open http://127.0.0.1:8081 and sign in with those, as the collector. Invite the 
 - There, and on a specimen's own screen, it's called a spare exactly when the spec says so. The one beside it is a specimen from its tray, which outdoes it and is outdone by nothing.
 - A friend is offered all the spares that aren't promised, and nothing else, by the same definition of a spare.
 - A friend sees all their own requests, and no others. Each shows the fossil as it was offered, or as it is while it's a spare or theirs.
+- A friend's request is marked "Changed since asked" exactly when it reads Asked or Promised and the kind, the bed or a measure differs, and the mark has what they asked for. Each asker that's listed for the family is marked by the same rule, at any stage. That the list is on the right card is only tested.
 
 **For secrets,** with refusals included (src/privacy.stet):
 - Each of the family's queries and mutations on the drawer refuses anyone else, in the same words whatever is saved.

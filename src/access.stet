@@ -125,6 +125,9 @@ pub fn State.notes_on(self, user: User, number: Int) -> Notes {
 // The requests for a specimen that haven't been declined, each with its friend's id.
 pub fn State.open_asks(self, user: User, number: Int) -> List<(Text, Ask)> {
   claim succeeds == is_of_family(user)
+  claim if succeeds {
+    every open in result { @saved_ask(number, open.0) == open.1 }
+  }
 
   permit(user, :see_drawer)
   asks = @asks.all().under(number).to_list()
@@ -223,7 +226,9 @@ pub fn State.spare_on_offer(self, user: User, number: Int) -> Specimen {
 pub data OwnAsk { number: Int, ask: Ask, fossil: Fossil, progress: Progress }
 
 pub spec fn OwnAsk.is_fit_for(self, db: State, user: User) -> Bool {
-  db.saved_ask(@number, user.id) == @ask and db.may_show_asker(@number, user.id, @fossil)
+  db.saved_ask(@number, user.id) == @ask
+    and db.may_show_asker(@number, user.id, @fossil)
+    and (@progress is not :waiting | :promised or db.saved(@number)?.fossil == @fossil)
 }
 
 pub fn State.own_ask(self, user: User, number: Int) -> OwnAsk? {

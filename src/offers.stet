@@ -80,7 +80,8 @@ pub data MyRequest {
 
 fn MyRequest.new(own: OwnAsk) -> MyRequest {
   OwnAsk { number, ask, fossil, progress } = own
-  MyRequest { number, fossil, changed_from: none, message: ask.message, asked_at: ask.asked_at, progress }
+  changed_from = if progress is :waiting | :promised { ask.changed_from(fossil) } else { none }
+  MyRequest { number, fossil, changed_from, message: ask.message, asked_at: ask.asked_at, progress }
 }
 
 // Gives the newest first.

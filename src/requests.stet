@@ -8,7 +8,13 @@ import ./state { database, Specimen, State }
 
 // `gift_count` is how many specimens they've been given or promised, to help share fairly.
 // `changed_from` is what they asked for, if the specimen has changed since.
-pub data Asker { friend: Friend, message: Text, asked_at: Moment, gift_count: Int, changed_from: Fossil? }
+pub data Asker {
+  friend: Friend,
+  message: Text,
+  asked_at: Moment,
+  gift_count: Int,
+  changed_from: Fossil?,
+}
 
 // A spare that's waiting for a decision, or a specimen that's promised. `askers` has the earliest
 // first.
@@ -52,7 +58,7 @@ fn askers_of(
     message: ask.message,
     asked_at: ask.asked_at,
     gift_count: gift_counts.get(id) else 0,
-    changed_from: none,
+    changed_from: ask.changed_from(specimen.fossil),
   })
 
   askers.sorted_by(asker => asker.asked_at)

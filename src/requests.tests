@@ -204,6 +204,24 @@ test "new notes or capitals don't mark a request, but a millimeter does, even af
   })
 }
 
+test "a spare that changes while the collector is confirming isn't handed over until she's told"
+    with scenarios, test_tabs {
+  play(() => {
+    Circle { mary, a, a_id, .. } = small_drawer()
+    ask_for(a, 2)
+    promise_now(mary, 2, a_id)
+    tab = mary.open_tab("/requests")
+    tab.click("Hand over No. 2")
+    correct_to(mary, 2, ammonite(52, 3, 3))
+    wait(each(0s, 5s))
+    tab.click("Yes, it's theirs")
+    expect progress_of(a) == [:promised]
+    wait(1s)
+    tab.click("Hand over No. 2")
+    expect tab.has_text(css("dialog"), "Changed since asked. {was_ammonite}")
+  })
+}
+
 test "only the family sees the mark once the spare is a keeper" with scenarios, test_tabs {
   play(() => {
     Circle { mary, joe, a, a_id, .. } = small_drawer()

@@ -56,8 +56,15 @@ pub SpecimenIndexes is store.Indexes<Int, Specimen> {
 pub type Message = Text where it.char_count() <= 300, "Keep the message to 300 characters."
 
 // A friend's request for a spare. It keeps the fossil as it was offered, to show them if it stops
-// being a spare.
+// being a spare, and to tell whether it has changed.
 pub data Ask { fossil: Fossil, message: Message, asked_at: Moment, is_declined: Bool = false }
+
+// Returns what was asked for, if its kind, its bed or a measure isn't that of `now`.
+pub fn Ask.changed_from(self, now: Fossil) -> Fossil? {
+  claim result == @mark_against(now)
+
+  if @fossil.measures == now.measures and tray_of(@fossil) == tray_of(now) { none } else { @fossil }
+}
 
 // A catalog number, and a friend's user id.
 pub type AskKey = (Int, Text)

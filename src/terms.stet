@@ -96,6 +96,8 @@ pub spec fn State.may_show_asker(self, number: Int, friend_id: Str, fossil: Foss
 
 // The mark "Changed since asked": what was asked for, if it differs from the fossil as it is now.
 pub spec fn Ask.mark_against(self, now: Fossil) -> Fossil? {
+  opaque
+
   (was, own) = (@fossil.measures, now.measures)
   differs = tray_of(@fossil).0 != tray_of(now).0
     or tray_of(@fossil).1 != tray_of(now).1

@@ -5,7 +5,9 @@ import widgets/relative_time { RelativeTime }
 import ../../src/offers { MyRequest }
 import ./layout { Empty, Shell }
 import ./parts/browsing { Paged }
+import ./parts/changed_mark { ChangedMark }
 import ./parts/drawing { Drawing }
+import ./parts/measures { MeasureList }
 
 view MyRequestsScreen() at "/my-requests" in Shell {
   live requests = await Server.offers.my_requests()
@@ -57,6 +59,11 @@ view RequestCard(request: MyRequest) {
       </hgroup>
       <span class="badge {@progress.tone}">{@progress.badge}</span>
     </div>
+    if request.changed_from is some(was) {
+      // The card has only the size otherwise, and it may be a grade that has changed.
+      <MeasureList measures={@fossil.measures}/>
+      <ChangedMark was={was}/>
+    }
     if not request.message.is_blank() { <p class="message">{request.message}</p> }
     <div class="card-foot">
       <p>{@progress.explanation}</p>

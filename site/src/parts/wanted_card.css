@@ -6,4 +6,4 @@
 .list > li:first-child { border-top: 0; padding-top: 0 }
 .list > li:last-child { border-bottom: 0 }
 .asker { flex: 1 1 14rem; overflow-wrap: anywhere }
-.asker .message { margin-top: 0.4rem }
+.asker .message, .asker > :global(.changed) { margin-top: 0.4rem }

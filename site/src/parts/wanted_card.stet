@@ -7,6 +7,7 @@ import ../../../share/absence { Absence }
 import ../../../src/entries { Entry }
 import ../../../src/giving { Choice }
 import ../../../src/requests { Asker, Wanted }
+import ./changed_mark { ChangedMark, mark_text }
 import ./friend_name { FriendName, full_name }
 import ./pairing { Pairing }
 
@@ -85,6 +86,7 @@ view AskerRow(entry: Entry, asker: Asker, addresses: Map<Text, Text>, may_give: 
           " · {asker.gift_count} from you so far"
         }
       </small>
+      if asker.changed_from is some(was) { <ChangedMark was={was}/> }
       if not asker.message.is_blank() { <p class="message">{asker.message}</p> }
     </div>
     if may_give {
@@ -116,7 +118,8 @@ view Promise(
 
   fn hand_over() {
     (number, name) = (entry.number, full_name(asker.friend, addresses))
-    detail = "It leaves the drawer for good. This can't be undone."
+    mark = asker.changed_from.map(was => "{mark_text(was)} ") else ""
+    detail = "{mark}It leaves the drawer for good. This can't be undone."
     if await dialog.confirm(
       "Has {name} got No. {number}?",
       detail: detail,
@@ -129,6 +132,7 @@ view Promise(
 
   <div class="stack promise">
     <h3>"Promised to " <FriendName friend={asker.friend} addresses={addresses}/></h3>
+    if asker.changed_from is some(was) { <ChangedMark was={was}/> }
     if not asker.message.is_blank() { <p class="message">{asker.message}</p> }
     if others > 0 {
       <p class="muted">"{others.with_noun("other friend", "other friends")} asked too."</p>

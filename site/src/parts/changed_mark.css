@@ -1,0 +1,1 @@
+.changed { margin: 0; font-size: 0.875rem; overflow-wrap: anywhere }
