@@ -4,7 +4,7 @@ import server/scenarios { TestClient, anonymous, becomes_true, kill, start, wait
 import ./account { joined }
 import ./main { play }
 import ./people { collector, invited }
-import ./samples { sample_finds, stocked }
+import ./samples { Circle, find, sample_finds, small_drawer, stocked }
 import ../share/fossils { Grade, Measures, Millimeters }
 import ./specimens
 
@@ -108,6 +108,26 @@ test "the drawer counts keepers and spares, and lays out each tray" with scenari
   })
 }
 
+test "a search finds pasted names, and works when it's pasted itself" with scenarios, test_tabs {
+  play(() => {
+    Circle { mary, a, .. } = small_drawer()
+    list_all(mary, [find("Ammo\u{200b}nite", "Blue Lias", 20, 1, 1)])
+    (drawer, spares, offers) =
+      (mary.open_tab("/drawer"), mary.open_tab("/spares"), a.open_tab("/browse"))
+    for search in ["ammonite", "ammonite\u{a0}lias"] {
+      for tab in [drawer, spares, offers] { tab.type("Find a kind or a bed", search) }
+      expect spares.texts(css(".spare-side a")) == ["No. 2", "No. 4"]
+      expect offers.texts(css(".offer hgroup p")) == ["Blue Lias · No. 4", "Blue Lias · No. 2"]
+      expect drawer.texts(css(".tray h2")) == ["Ammonite"]
+    }
+
+    for tab in [drawer, spares, offers] {
+      tab.type("Find a kind or a bed", "ammonite gault")
+      expect tab.count(css("article")) == 0
+    }
+  })
+}
+
 test "a long drawer is in pages, and a search covers them all" with scenarios, test_tabs {
   play(() => {
     mary = collector()
@@ -176,6 +196,19 @@ test "the form offers known names, and keeps the kind and bed for the next find"
     tab.click("Add to the drawer")
     expect tab.is_visible("Listed as No. 21.")
     expect tab.value("Rock bed") == "Gault Clay" and tab.value("Longest side, in mm") == ""
+  })
+}
+
+test "the form offers a name however it or the typing was pasted" with scenarios, test_tabs {
+  play(() => {
+    mary = collector()
+    list_all(mary, [find("Ammo\u{200b}nite", "Blue Lias", 20, 1, 1)])
+    tab = mary.open_tab("/drawer/add")
+    tab.type("Kind", "ammonite")
+    expect tab.count(css("[role=option]")) == 1
+    tab.press("escape")
+    tab.type("Rock bed", "bl\u{ad}ue\u{a0}li")
+    expect tab.texts(css("[role=option]")) == ["Blue Lias"]
   })
 }
 
