@@ -29,3 +29,5 @@ pub view Sketch(shape: Shape, ...svg) {
 fn stone_of(bed: Str) -> Int {
   text_search.fold(bed).bytes.sum(byte => if byte == ' ' { 0 } else { Int(byte) }) % 5
 }
+
+expect stone_of("Bl\u{200b}ue\u{a0}Lias") == stone_of("Blue Lias")

@@ -24,6 +24,7 @@ pub fn shape_for(kind: Str) -> Shape {
 
 expect shape_for("Ichthyosaur TOOTH") is :tooth and shape_for("Ichthyosaur rib") is :bone
 expect shape_for("Coprolite") is :pebble
+expect shape_for("Am\u{200b}monite") is :ammonite
 
 pub fn Shape.outline(self) -> Text {
   match self {
