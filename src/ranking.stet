@@ -1,6 +1,7 @@
 // Which fossils outdo which. Nothing here is saved, so a verdict can't go out of date.
 import unicode
 import ../share/fossils { Fossil, Measures }
+import ../share/names
 
 // Fossils are compared only within a tray, which holds those of one kind from one bed.
 pub type TrayKey = (Text, Text)
@@ -13,10 +14,7 @@ pub fn tray_of(fossil: Fossil) -> TrayKey {
 }
 
 // Names match whatever their capitals, their spacing and any invisible characters in them.
-pub fn name_key(name: Str) -> Text {
-  visible = unicode.split_where(name, unicode.is_default_ignorable).join("")
-  unicode.words(unicode.name_key(visible)).join(" ")
-}
+pub fn name_key(name: Str) -> Text { unicode.name_key(names.tidy(name)) }
 
 pub fn outdoes(a: Measures, b: Measures) -> Bool {
   // This is the spec's wording: at least equal on all three measures, and better on one.

@@ -2,12 +2,14 @@
 import text_search
 import extra/data_table/pagination { Pagination }
 import ../../../share/fossils { Fossil }
+import ../../../share/names
 
 const page_size = 24
 
 // Each word of the search has to be somewhere in the text.
 pub fn matches(text: Str, search: Str) -> Bool {
-  search.words().all(word => text_search.contains(text, word))
+  tidy_text = names.tidy(text)
+  names.tidy(search).words().all(word => text_search.contains(tidy_text, word))
 }
 
 pub fn fossil_matches(fossil: Fossil, search: Str) -> Bool {

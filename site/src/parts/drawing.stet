@@ -2,6 +2,7 @@
 // the markings are as sharp as the detail is.
 import text_search
 import ../../../share/fossils { Fossil }
+import ../../../share/names
 import ./shapes { Shape }
 
 // These are worked out once, since a drawer may show hundreds of drawings.
@@ -27,7 +28,7 @@ pub view Sketch(shape: Shape, ...svg) {
 
 // Each bed has one of five colors of stone, which its name picks.
 fn stone_of(bed: Str) -> Int {
-  text_search.fold(bed).bytes.sum(byte => if byte == ' ' { 0 } else { Int(byte) }) % 5
+  text_search.fold(names.tidy(bed)).bytes.sum(byte => if byte == ' ' { 0 } else { Int(byte) }) % 5
 }
 
 expect stone_of("Bl\u{200b}ue\u{a0}Lias") == stone_of("Blue Lias")

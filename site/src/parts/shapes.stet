@@ -1,5 +1,6 @@
 // The outlines and markings of the fossils that are drawn, as SVG paths in a square of 100.
 import text_search
+import ../../../share/names
 
 pub table Shape | words: Str {
   ammonite      | "ammon nautil goniat ceras ceratit hoplit"
@@ -17,7 +18,7 @@ pub table Shape | words: Str {
 
 // Picks a drawing by the words in a kind's name. A kind that has none of them is drawn as a pebble.
 pub fn shape_for(kind: Str) -> Shape {
-  folded = text_search.fold(kind)
+  folded = text_search.fold(names.tidy(kind))
   Shape.all.first_where(shape => shape.words.words().any(word => folded.contains(word)))
     else :pebble
 }
