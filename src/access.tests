@@ -10,8 +10,8 @@ import ./giving { Choice, hand_over_now, promise_now, withdraw_now }
 import ./main { play }
 import ./offers { Offer, ask_for, offer_of }
 import ./people { collector, invited }
-import ./samples { Circle, rename_to, small_drawer }
-import ./specimens
+import ./samples { Circle, find, rename_to, small_drawer }
+import ./specimens { correct_to }
 
 // This fails if a friend can see or change what's another's, or anyone can use what's above their
 // role. It finds each export by itself, so it covers the ones that are added later.
@@ -129,6 +129,22 @@ test "a friend can't tell anything about a keeper, or what's in a spare's notes"
 fn list_secrets(mary: TestClient, keeper: Fossil, story: LongNote) -> Reply {
   list_all(mary, [keeper])
   mary.post_call(Server.drawer.add(Label { fossil: ammonite(40, 3, 3), notes: Notes { story } }))
+}
+
+test "a friend who browses, asks and withdraws can't tell what a keeper in another tray is"
+    with scenarios {
+  set_time_limit(5m)
+  two_worlds.run(play, worlds => {
+    Circle { mary, a, .. } = small_drawer()
+    _ = worlds.secretly(owner: mary, outsiders: [copy a], () => {
+      correct_to(mary, 3, find("Ichthyosaur vertebra", "Gault Clay", 45, 4, 3))
+      mary.post_call(Server.specimens.set_pinned(3, true))
+    })
+
+    ask_for(a, 2)
+    withdraw_now(a)
+    try_guesses(a)
+  })
 }
 
 test "a friend can't tell whether a spare became a keeper or was removed" with scenarios {
