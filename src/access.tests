@@ -11,7 +11,7 @@ import ./main { play }
 import ./offers { Offer, ask_for, offer_of }
 import ./people { collector, invited }
 import ./samples { Circle, find, rename_to, small_drawer }
-import ./specimens { correct_to }
+import ./specimens { correct_to, remove_now }
 
 // This fails if a friend can see or change what's another's, or anyone can use what's above their
 // role. It finds each export by itself, so it covers the ones that are added later.
@@ -144,6 +144,52 @@ test "a friend who browses, asks and withdraws can't tell what a keeper in anoth
     ask_for(a, 2)
     withdraw_now(a)
     try_guesses(a)
+  })
+}
+
+// Besides No. 1, which outdoes the spares, and No. 3, the keepers are those that A asked for while
+// they were spares. All of them differ between the worlds, in all that they can.
+test "a friend can't tell any keeper's kind, bed, measures or pin, whatever became of their request"
+    with scenarios {
+  set_time_limit(5m)
+  two_worlds.run(play, worlds => {
+    Circle { mary, a, a_id, b, b_id, .. } = small_drawer()
+    for number in 4..=8 {
+      list_all(mary, [ammonite(10, 1, 1)])
+      ask_for(a, number)
+    }
+
+    ask_for(b, 5)
+    promise_now(mary, 4, a_id)
+    promise_now(mary, 5, b_id)
+    mary.send(Server.giving.decline(6, a_id))
+    _ = worlds.secretly_either(
+      owner: mary,
+      outsiders: [copy a],
+      () => {
+        for number in 4..=8 { correct_to(mary, number, ammonite(84, 4, 4)) }
+        mary.post_call(Server.specimens.set_pinned(1, false))
+      },
+      () => {
+        correct_to(mary, 1, find("AMMONITE", "blue lias", 900, 5, 5))
+        correct_to(mary, 3, find("Coprolite", "Chalk", 7, 1, 2))
+        correct_to(mary, 4, find("Ammonite", "Gault Clay", 31, 2, 3))
+        correct_to(mary, 5, find("Nautilus", "Blue Lias", 32, 3, 2))
+        correct_to(mary, 6, find("Trilobite", "Wenlock", 33, 5, 1))
+        remove_now(mary, 8)
+        for number in [3, 6, 7] { mary.send(Server.specimens.set_pinned(number, true)) }
+        mary.post_call(Server.specimens.set_pinned(1, true))
+      },
+    )
+
+    ask_for(a, 2)
+    try_guesses(a)
+    for request in a.send(Server.offers.my_requests()) {
+      _ = a.post_call(
+        Server.offers.ask(Seen.of(Offer { number: request.number, fossil: request.fossil }), "")
+      )
+      if request.number == 7 { a.send(Server.offers.withdraw(Seen.of(request))) }
+    }
   })
 }
 
