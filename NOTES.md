@@ -25,7 +25,7 @@ There are none.
 7. A hand-over is final. The specimen's record, including its notes, never changes again, and it outdoes nothing.
 
 ### Privacy
-8. A friend is never shown a keeper, beyond what they saw of it while it was a spare. Asking for one gets the same answer as asking for a number that doesn't exist.
+8. Nothing sent to a friend tells them about a keeper, beyond which specimens are spares and what they saw while it was one. Asking for one gets the same answer as asking for a number that doesn't exist.
 9. A friend never sees the family's notes, or who else has asked for something.
 
 ### Accounts

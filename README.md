@@ -32,13 +32,14 @@ Open http://127.0.0.1:8081 and sign in with those, as the collector. Invite the 
 - Each of the family's queries and mutations on the drawer refuses anyone else, in the same words whatever is saved.
 - Nothing that a friend is sent about the spares or their requests depends on the family's notes. Only one function can read those, and it refuses anyone outside the family.
 - Nor does the list of spares, any one request, or the answer to asking or withdrawing depend on who else has asked. A friend is told if a spare that they asked for is promised or given to someone else, but not to whom.
+- Two drawers that have the same spares, gifts, promises and requests give a friend the very same replies, whatever their keepers are and however many. That goes for browsing, asking, My requests, withdrawing and their own name. It compares whole replies, so it covers their order, and any field that's added later.
 - The query that gives Requests its email addresses sends none to anyone but a collector.
 - Asking for a keeper gets the answer that an empty drawer would give. A request for what is now a keeper, and isn't promised, reads as if it had been removed.
 
 ### Where the proofs stop
 - They end at the server's replies, and say nothing of the page, of timing, or of a call that panics. They trust Stet's store, and take a person's id and role from its sign-in.
 - "The same kind and bed" means that `ranking.name_key` gives the same keys. Which spellings do is only tested.
-- The claims about replies cover the exports that there are today. A new one is only tested, by src/access.tests, until it has claims and a case in src/privacy.stet.
+- The claims about replies cover the exports that there are today. A new one is only tested, by src/access.tests, until it has claims and a case in src/privacy.stet. That test calls every export on two drawers whose keepers differ in kind, bed, measures and pin.
 
 ## What's checked at run time
 - The rules in src/rules.stet are checked at each change, as well as proved. A new release won't start on saved rows that break those in `State.invariants`: a promise or gift with no open request, a specimen without its notes, or a catalog number that's out of step.
@@ -46,7 +47,7 @@ Open http://127.0.0.1:8081 and sign in with those, as the collector. Invite the 
 ## What's only tested
 - The catalog, the requests screen and which promises it shows as on hold, the form's forecast, and each request's progress. Also the order of lists, that no list has a row twice, and which of several keepers is shown. src/model.tests compares most of that with a plain model, on generated histories, and a script checks the spares among 3,000 finds.
 - That every query takes under a second with 9,000 finds, crowded trays and 5,000 requests, and that no screen draws the whole of a long list.
-- That a friend's list of requests, as a whole, doesn't depend on who else has asked. Also that nothing else in a reply, such as its order, tells a friend about a keeper.
+- That a friend's list of requests, as a whole, doesn't depend on who else has asked.
 - That a change is saved once, through races, lost replies, crashes and screens that are out of date.
 - That no other reply has someone else's email address, unless it's to a collector.
 - Accounts and roles, and everything on the page, such as which address goes with which name.

@@ -206,6 +206,8 @@ pub fn State.spares_on_offer(self, user: User) -> List<Specimen> {
     }
   }
 
+  claim if succeeds and @is_valid() { result.strictly_sorted((a, b) => a.number < b.number) }
+
   permit(user, :browse)
   spares = @spares()
   prove every it in spares { @has_on_offer(it) == (it.standing is :unpinned) }
@@ -238,7 +240,8 @@ pub fn State.own_ask(self, user: User, number: Int) -> OwnAsk? {
   claim if succeeds and result is some(own) { own.is_fit_for(self, user) and own.number == number }
 
   permit(user, :browse)
-  @ask_of(user.id, number, is_spare: @specimens.get(number) is some(it) and @is_spare(it))
+  ask = try @asks.get((number, user.id))
+  @as_own(ask, user.id, number, is_spare: @specimens.get(number) is some(it) and @is_spare(it))
 }
 
 pub fn State.has_own_ask(self, user: User, number: Int) -> Bool {
@@ -250,8 +253,7 @@ pub fn State.has_own_ask(self, user: User, number: Int) -> Bool {
 }
 
 // `is_spare` is passed in, so that a list of requests can work out all the spares just once.
-fn State.ask_of(self, friend_id: Str, number: Int, is_spare: Bool) -> OwnAsk? {
-  ask = try @asks.get((number, friend_id))
+fn State.as_own(self, ask: Ask, friend_id: Str, number: Int, is_spare: Bool) -> OwnAsk {
   specimen = @specimens.get(number)
   progress = progress_of(ask, friend_id, specimen, is_spare)
   current = if progress is :waiting | :promised | :received { specimen?.fossil } else { none }
@@ -290,7 +292,7 @@ pub fn State.own_asks(self, user: User) -> List<OwnAsk> {
 
   permit(user, :browse)
   spares = @spare_set()
-  @asks.all_with_key(it => it.friend, user.id).keys().filter_map(((number, _)) => {
-    @ask_of(user.id, number, is_spare: @specimens.get(number) is some(it) and spares.has(it))
+  @asks.all_with_key(it => it.friend, user.id).to_list().map((((number, _), ask)) => {
+    @as_own(ask, user.id, number, is_spare: @specimens.get(number) is some(it) and spares.has(it))
   })
 }

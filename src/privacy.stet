@@ -5,7 +5,7 @@ part of state
 
 import calls { Edit, Seen }
 import server/backend { Now, Tx }
-import ../share/actions { Me }
+import ../share/actions { Me, UserName }
 import ./account
 import ./catalog
 import ./drawer
@@ -83,6 +83,7 @@ pub fn outsiders_learn_nothing(
 
 pub type FriendCall =
   | me
+  | rename(Edit<UserName>)
   | list
   | my_requests
   | one_request(Int)
@@ -91,26 +92,22 @@ pub type FriendCall =
 
 type Reply =
   | me(Me)
+  | name(UserName)
   | spares(List<ListedOffer>)
   | requests(List<MyRequest>)
   | request(OwnAsk?)
-  | done
+  | done(())  // If a mutation comes to return something, that has to be compared too.
 
 fn reply_to(call: FriendCall, user: User, take db: State) -> Reply {
   match call {
     :me => :me(account.me(user, db))
+    // allow(lost-edit): only the reply is compared
+    :rename(name) => :name(account.rename(user, edit db, name))
     :list => :spares(offers.list(user, db))
     :my_requests => :requests(offers.my_requests(user, db))
     :one_request(number) => :request(db.own_ask(user, number))
-    :ask(now, seen, message) => {
-      // allow(lost-edit): only the reply is compared
-      offers.ask(user, now, edit db, seen, message)
-      :done
-    }
-    :withdraw(seen) => {
-      offers.withdraw(user, edit db, seen)
-      :done
-    }
+    :ask(now, seen, message) => :done(offers.ask(user, now, edit db, seen, message))
+    :withdraw(seen) => :done(offers.withdraw(user, edit db, seen))
   }
 }
 
@@ -146,6 +143,34 @@ pub fn other_askers_are_hidden(
   if ask is some(saved) { db.asks.put(key, saved) } else { db.asks.remove(key) }
   after = outcome(() => reply_to(call, user, copy db))
   proof_only(identical(before, after))
+}
+
+// Nor on anything about a keeper. This compares whole replies, so it covers their order, and any
+// field that's added later.
+pub fn keepers_are_hidden(call: FriendCall, user: User, one: State, other: State) -> ProofOnly<Bool>
+    fails nothing {
+  claim result
+
+  spec are_alike = one.is_valid() and other.is_valid() and one.differs_only_in_keepers(other)
+
+  // Both have the same spares, in the same order, and each request reads the same in both.
+  if is_allowed(user, :browse) {
+    spares = one.spares_on_offer(user) catch _ { never }
+    other_spares = other.spares_on_offer(user) catch _ { never }
+    prove if are_alike { identical(spares, other_spares) } by {
+      if are_alike {
+        same_members_sorted(spares, other_spares, (a, b) => a.number < b.number)
+      }
+    }
+
+    asks = one.own_asks(user) catch _ { never }
+    other_asks = other.own_asks(user) catch _ { never }
+    prove if are_alike { identical(asks, other_asks) }
+  }
+
+  first = outcome(() => reply_to(call, user, copy one))
+  second = outcome(() => reply_to(call, user, copy other))
+  proof_only(not are_alike or identical(first, second))
 }
 
 // Asking for anything that isn't on offer gets the answer that an empty drawer would give.

@@ -107,8 +107,9 @@ pub const store_options: saved_state.Options = saved_state.Options {
 
 fn State.tray(self, key: TrayKey) -> List<Specimen> {
   claim @is_tray(result, key)
+  claim if @is_valid() { result.all_distinct(it => it.number) }
 
-  @specimens.all_with_key(it => it.tray, key).values()
+  @specimens.all_with_key(it => it.tray, key).to_list().map(row => row.1)
 }
 
 // The trays that have anything in them, in order.
@@ -186,6 +187,8 @@ fn State.spares(self) -> List<Specimen> {
     if @saved(number) is some(specimen) and @has_as_spare(specimen) { result.has(specimen) }
   }
 
+  claim if @is_valid() { result.strictly_sorted((a, b) => a.number < b.number) }
+
   var found = List<Specimen>()
   keys = @tray_keys()
   for done, key in keys {
@@ -197,6 +200,9 @@ fn State.spares(self) -> List<Specimen> {
         found.has(specimen)
       }
     }
+
+    invariant every specimen in found { keys[..done].has(tray_of(specimen.fossil)) }
+    invariant if @is_valid() { found.all_distinct(it => it.number) }
 
     found.append(@spares_in(key))
   }
@@ -219,6 +225,9 @@ fn State.spares_in(self, key: TrayKey) -> List<Specimen> {
       result.has(specimen)
     }
   }
+
+  claim every specimen in result { specimen.lies_in(key) }
+  claim if @is_valid() { result.all_distinct(it => it.number) }
 
   tray = @tray(key)
   rivals = leaders(tray)

@@ -107,6 +107,27 @@ pub spec fn Ask.mark_against(self, now: Fossil) -> Fossil? {
   if differs { @fossil } else { none }
 }
 
+// ## Secrets
+
+// The specimen with this number, unless that's a keeper.
+pub spec fn State.unless_keeper(self, number: Int) -> Specimen? {
+  specimen = try @saved(number)
+  if @has_as_spare(specimen) or specimen.standing is :given(_) { specimen } else { none }
+}
+
+pub spec fn State.promised_to(self, number: Int) -> Text? {
+  if @saved(number)?.standing is some(:promised(friend_id)) { friend_id } else { none }
+}
+
+// Rule 8: whether two drawers have the same spares, gifts, promises, requests and people's names.
+// Their keepers may differ in any way, even in how many there are.
+pub spec fn State.differs_only_in_keepers(self, other: State) -> Bool {
+  identical(@names, other.names) and identical(@asks, other.asks) and every number: Int {
+    @unless_keeper(number) == other.unless_keeper(number)
+      and @promised_to(number) == other.promised_to(number)
+  }
+}
+
 // ## Changes
 
 // Whether every other specimen is as it was, with its notes, and so is every request.
