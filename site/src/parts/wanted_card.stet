@@ -134,13 +134,13 @@ view Promise(
     <h3>"Promised to " <FriendName friend={asker.friend} addresses={addresses}/></h3>
     if asker.changed_from is some(was) { <ChangedMark was={was}/> }
     if not asker.message.is_blank() { <p class="message">{asker.message}</p> }
-    if others > 0 {
-      <p class="muted">"{others.with_noun("other friend", "other friends")} asked too."</p>
-    }
     if absence is some(why) {
       <p class="alert warning">
         "On hold, since {why.reason}. It can't be handed over until they're back."
       </p>
+    }
+    if others > 0 {
+      <p class="muted">"{others.with_noun("other friend", "other friends")} asked too."</p>
     }
     if may_give {
       <div class="row">
