@@ -32,7 +32,7 @@ Open http://127.0.0.1:8081 and sign in with those, as the collector. Invite the 
 - Each of the family's queries and mutations on the drawer refuses anyone else, in the same words whatever is saved.
 - Nothing that a friend is sent about the spares or their requests depends on the family's notes. Only one function can read those, and it refuses anyone outside the family.
 - Nor does the list of spares, any one request, or the answer to asking or withdrawing depend on who else has asked. A friend is told if a spare that they asked for is promised or given to someone else, but not to whom.
-- Two drawers that have the same spares, gifts, promises and requests give a friend the very same replies, whatever their keepers are and however many. That goes for browsing, asking, My requests, withdrawing and their own name. It compares whole replies, so it covers their order, and any field that's added later.
+- Two drawers that have the same spares, gifts, promises, requests and people give a friend the very same replies, whatever their keepers are and however many. That goes for browsing, asking, My requests, withdrawing and their own name. It compares whole replies, so it covers their order, and any field that's added later.
 - The query that gives Requests its email addresses sends none to anyone but a collector.
 - Asking for a keeper gets the answer that an empty drawer would give. A request for what is now a keeper, and isn't promised, reads as if it had been removed.
 
