@@ -10,7 +10,7 @@ There are none.
 |-|-|-|
 | Someone who has joined and is waiting | Their own name | Nothing, until the collector lets them in |
 | A club friend | The spares on offer, their own requests, and what they've been given | Asks for a spare, and withdraws their request |
-| The family | The whole collection, its notes, and all requests | Lists specimens, and corrects or removes the ones they listed |
+| The family | The whole collection, its notes, and all requests | Lists specimens, and corrects or removes the ones they listed. They may list and correct from a spreadsheet too |
 | The collector | All that, and everyone's email address | All that the family does. She also corrects or removes any specimen, pins, promises, declines, hands over, and lets people in |
 
 ### Keepers and spares
@@ -31,6 +31,11 @@ There are none.
 ### Accounts
 10. Only a collector is sent anyone else's email address.
 11. A spare is only promised or handed over to someone who is then a club friend, with an account that isn't disabled.
+
+### Bringing a spreadsheet in
+12. An import does exactly what its preview showed, all of it or none, and once. The preview saves nothing.
+13. It does nothing that the same person couldn't do by hand. It never unpins, promises, gives or removes.
+14. A fresh download, brought straight back, changes nothing.
 
 ## Other rules that a user would notice
 - Kinds and beds match whatever their capitals, and whatever spaces come around or between their words, even no-break ones. Invisible characters, such as a pasted soft hyphen, are ignored. Any other difference, such as "Sharktooth" for "Shark tooth", makes a different kind or bed.
@@ -55,3 +60,17 @@ There are none.
 - Anyone may take any name, even someone else's. So a collector sees a friend's email address with their name throughout Requests, including its confirmations, and where a specimen's own screen says who gets it. The rest of the family sees names alone, and so does everyone on Catalog.
 - A past gift shows the friend's current name.
 - A promise is also on hold while its friend is disabled, or isn't a club friend. Its card on Requests tells the whole family which, and has no Hand over button. The spare stays off the friends' list. The collector may take the promise back, or hand it over once they're an enabled club friend again. Past gifts stand.
+- A request that's under a minute old reads "Asked just now". Beside each asker, the family sees "2 given or promised so far", or "nothing given or promised yet".
+
+### A spreadsheet
+README.md has the file's format and limits.
+- A row with no No. is a new find, in the sender's name. New finds are numbered in the file's order.
+- A new find is marked "Already listed?", with the latest number that it matches, if the catalog has one with its kind and bed (as trays match them), measures and notes. Gifts count, and the file's other rows don't, nor do its corrections. Such rows are left out, and pin nothing, unless one box is ticked to list them all.
+- A row with a No. corrects that specimen, under the usual rules. A missing column leaves that note alone, and an empty cell clears it. A row that changes nothing is fine, even a gift's or someone else's. A new spelling is a change, even within one tray.
+- A number that isn't in the catalog is a problem, and so is each repeat of a number. A correction that isn't allowed is a problem in each column that it would change.
+- The status "Pinned" pins in the same step, so friends are never offered that specimen. Unless it's pinned already, that's a change, under the usual rules for pinning. "Given" or "Given away" on a new find is a problem. Any other status is ignored. A row that would be left out is checked like any other.
+- Problems are listed together, each with its column and its row as a spreadsheet numbers it. While there's one, nothing can be confirmed.
+- A number is digits alone, with any spaces around them. Text is kept as it's written, except that a Windows line break is the same as a plain one, and the ' that the download puts before a formula or the like is taken off again.
+- A row that stops short has empty cells. One that has something beyond the last column is a problem, since a cell was probably split. A column with no heading is ignored, and is named by its letter if there's anything in it.
+- The preview counts the rows that are new, changed, unchanged and left out, and shows all but the unchanged. Judging the drawer as it will be after the whole file, it lists each tray that's empty now and won't be, each specimen that isn't on offer now and will be, and each promised spare that will become a keeper. It lists that promise even if it's already on hold because its friend has left.
+- If the preview would read differently by the time it's confirmed, nothing is saved, and the new one is shown. No other change gets in the way. The preview has no numbers for new finds, so listing another find needn't change it.
