@@ -37,6 +37,23 @@ test "the collector promises a spare and hands it over, as the friends watch"
   })
 }
 
+test "a request was asked just now for its first minute, on both sides" with scenarios, test_tabs {
+  play(() => {
+    Circle { mary, a, .. } = small_drawer()
+    ask_for(a, 2)
+    wait(7s)
+    tabs = [mary.open_tab("/requests"), a.open_tab("/my-requests")]
+    var wordings = Set<Text>()
+    for _ in 0..70 {
+      for tab in tabs { wordings.add(tab.texts(css("main time"))[0]) }
+      wait(1s)
+    }
+
+    expect wordings.into_list() == ["just now", "1 minute ago"]
+    expect tabs[1].is_visible("Asked 1 minute ago")
+  })
+}
+
 test "askers are listed earliest first, with how many each has had" with scenarios, test_tabs {
   play(() => {
     Club { mary, bo, bo_id, cy, .. } = club()
@@ -55,8 +72,10 @@ test "askers are listed earliest first, with how many each has had" with scenari
     expect tab.texts(css("section > h2")) == ["To decide (1)", "To hand over (1)", "Given away"]
     expect tab.texts(css(".asker b")) == ["cy (cy@example.com)", "bo (bo@example.com)"]
     tallies = tab.texts(css(".asker small"))
-    expect tallies[0].ends_with("nothing from you yet")
-      and tallies[1].ends_with("2 from you so far")
+    expect tallies == [
+      "Asked just now · nothing given or promised yet",
+      "Asked just now · 2 given or promised so far",
+    ]
 
     tab.click("Decline cy (cy@example.com) for No. 4")
     tab.click("Decline it")

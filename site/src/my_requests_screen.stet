@@ -1,9 +1,9 @@
 // A club friend's own requests, and what has become of each.
 import calls
 import widgets/dialog
-import widgets/relative_time { RelativeTime }
 import ../../src/offers { MyRequest }
 import ./layout { Empty, Shell }
+import ./parts/asked_when { AskedWhen }
 import ./parts/browsing { Paged }
 import ./parts/changed_mark { ChangedMark }
 import ./parts/drawing { Drawing }
@@ -55,7 +55,7 @@ view RequestCard(request: MyRequest) {
         <h2>{@fossil.kind}</h2>
         <p>{@fossil.bed}</p>
         <p>"No. {request.number} · {@fossil.measures.size} mm"</p>
-        <p>"Asked " <RelativeTime at={request.asked_at} is_past={true}/></p>
+        <p><AskedWhen at={request.asked_at}/></p>
       </hgroup>
       <span class="badge {@progress.tone}">{@progress.badge}</span>
     </div>

@@ -1,12 +1,12 @@
 // A specimen that friends have asked for, with the collector's buttons for each of them.
 import calls
 import widgets/dialog
-import widgets/relative_time { RelativeTime }
 import widgets/toasts
 import ../../../share/absence { Absence }
 import ../../../src/entries { Entry }
 import ../../../src/giving { Choice }
 import ../../../src/requests { Asker, Wanted }
+import ./asked_when { AskedWhen }
 import ./changed_mark { ChangedMark, mark_text }
 import ./friend_name { FriendName, full_name }
 import ./pairing { Pairing }
@@ -79,11 +79,11 @@ view AskerRow(entry: Entry, asker: Asker, addresses: Map<Text, Text>, may_give: 
     <div class="asker">
       <b><FriendName friend={asker.friend} addresses={addresses}/></b>
       <small>
-        "Asked " <RelativeTime at={asker.asked_at} is_past={true}/>
+        <AskedWhen at={asker.asked_at}/>
         if asker.gift_count == 0 {
-          " · nothing from you yet"
+          " · nothing given or promised yet"
         } else {
-          " · {asker.gift_count} from you so far"
+          " · {asker.gift_count} given or promised so far"
         }
       </small>
       if asker.changed_from is some(was) { <ChangedMark was={was}/> }
