@@ -157,11 +157,28 @@ pub fn State.absences(self, user: User, accounts: members.Members) -> Map<Text, 
   Map.of(absent, pair => pair)
 }
 
+const given_refusal = "It has been given away, so its record is final."
+
+pub const promised_refusal =
+  "It's promised to a friend, so the collector has to take that back first."
+
 // Returns why the user may not correct or remove this specimen, or none if they may.
 pub fn change_refusal(user: User, specimen: Specimen) -> Str? {
-  if specimen.standing is :given(_) { return "It has been given away, so its record is final." }
+  if specimen.standing is :given(_) { return given_refusal }
   if specimen.listed_by == user.id or is_allowed(user, :change_any) { return none }
   refusal(:change_any)
+}
+
+// Returns why the user may not pin a specimen that stands like this, or none if they may.
+pub fn pin_refusal(user: User, standing: Standing) -> Str? {
+  claim (result is none) == (is_collector(user) and standing is :unpinned | :pinned)
+
+  if not is_allowed(user, :pin) { return refusal(:pin) }
+  match standing {
+    :unpinned | :pinned => none
+    :promised(_) => promised_refusal
+    :given(_) => given_refusal
+  }
 }
 
 pub fn State.specimen_to_change(self, user: User, number: Int) -> Specimen {

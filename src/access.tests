@@ -7,6 +7,7 @@ import ./account { joined }
 import ./drawer { ammonite, list_all, listing }
 import ./entries { Entry, Rival }
 import ./giving { Choice, hand_over_now, promise_now, withdraw_now }
+import ./imports { numbered, preview_by }
 import ./main { play }
 import ./offers { Offer, ask_for, offer_of }
 import ./people { collector, invited }
@@ -50,10 +51,13 @@ fn set_up_people(name: Str) -> Customer {
   hand_over_now(mary, numbers[1], friend_id)
   withdraw_now(friend)
 
+  // The test can't make up a file.
+  _ = preview_by(relative, numbered([",Coral,Bed of {name},40,3,3"]))
+
   Customer {
     people: [friend],
     staff: [copy mary, copy relative],
-    staff_only: ["catalog", "drawer", "giving", "people", "requests", "specimens"].map(
+    staff_only: ["catalog", "drawer", "giving", "imports", "people", "requests", "specimens"].map(
       file => Text("/_calls/{file}/*")
     ),
     refused: [

@@ -6,6 +6,7 @@ import ./account_mail
 import ./catalog
 import ./drawer
 import ./giving
+import ./imports
 import ./offers
 import ./people
 import ./requests
@@ -26,6 +27,7 @@ pub fn add(edit router: backend.Router) {
   catalog.add_routes(edit router)
   drawer.add_routes(edit router)
   giving.add_routes(edit router)
+  imports.add_routes(edit router)
   offers.add_routes(edit router)
   people.add_routes(edit router)
   requests.add_routes(edit router)

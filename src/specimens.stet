@@ -4,7 +4,7 @@ import server/backend { User }
 import ../share/fossils { Label }
 import ./account { Friend }
 import ./entries { Entry }
-import ./state { Specimen, State }
+import ./state { Specimen, State, promised_refusal }
 
 // What someone has looked at when they decide to remove a specimen.
 pub data Listing { number: Int, label: Label }
@@ -69,8 +69,6 @@ export mutation correct(user: User, edit db: State, number: Int, label: Edit<Lab
   db.relabel(number, corrected)
   corrected
 }
-
-const promised_refusal = "It's promised to a friend, so the collector has to take that back first."
 
 export mutation remove(user: User, edit db: State, seen: Seen<Listing>) {
   claim succeeds

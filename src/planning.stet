@@ -1,0 +1,163 @@
+// Works out what a spreadsheet's rows would do to the catalog as it is now, and which of them this
+// person couldn't do by hand.
+import server/backend { User }
+import ../share/fossils { Fossil, Label, Measures, Notes }
+import ../share/import_plan { Change, NewFind, Plan, Rewrite }
+import ../share/spreadsheet { Column }
+import ./ranking { TrayKey, tray_of }
+import ./sheet { Problem, Row, with_plain_breaks }
+import ./state { Specimen, State }
+
+// Adds to `problems`, and the plan is only of use if there are none. `lists_all` takes in the finds
+// that seem to be listed already.
+pub fn plan(
+  db: State,
+  user: User,
+  rows: [Row],
+  lists_all: Bool,
+  edit problems: List<Problem>,
+) -> Plan {
+  catalog = db.all_specimens(user)
+  by_number = Map.of(catalog, it => (it.number, it))
+  var latest_like = Map<Likeness, Int>()
+  for it in catalog {
+    latest_like[likeness(it.fossil, db.notes_on(user, it.number))] = it.number
+  }
+
+  var planned = Plan {}, first_rows = Map<Int, Int>()
+  for row in rows {
+    match row.subject {
+      :new_find => {
+        check_new_status(user, row, edit problems)
+        label = label_of(row) else continue
+        listed_as = latest_like.get(likeness(label.fossil, label.notes))
+        find = NewFind { row: row.row, label, is_pinned: row.status is :pinned, listed_as }
+        if listed_as is none or lists_all {
+          planned.new_finds.push(find)
+        } else {
+          planned.left_out.push(find)
+        }
+      }
+      :specimen(number) => {
+        specimen = by_number.get(number) else {
+          problems.push(problem(row, :number, "There's no No. {number} in the catalog."))
+          continue
+        }
+
+        if first_rows.get(number) is some(first) {
+          problems.push(problem(row, :number, "No. {number} is in row {first} too."))
+          continue
+        }
+
+        first_rows[number] = row.row
+        if change_to(specimen, db.notes_on(user, number), row) is some(change) {
+          check_change(user, specimen, row, change, edit problems)
+          planned.changes.push(change)
+        } else {
+          planned.unchanged_count += 1
+        }
+      }
+      :unreadable => {}
+    }
+  }
+
+  planned
+}
+
+fn problem(row: Row, column: Column, message: Str) -> Problem {
+  Problem { row: row.row, column: column.heading, message }
+}
+
+// ## New finds
+
+// Two finds that have the same one may well be the same fossil.
+type Likeness = (TrayKey, Measures, Notes)
+
+fn likeness(fossil: Fossil, notes: Notes) -> Likeness { (tray_of(fossil), fossil.measures, notes) }
+
+// Returns none if a required cell has a problem.
+fn label_of(row: Row) -> Label? {
+  measures = Measures {
+    size: try row.size,
+    completeness: try row.completeness,
+    detail: try row.detail,
+  }
+
+  Label {
+    fossil: Fossil { kind: try row.kind, bed: try row.bed, measures },
+    notes: Notes { finder: row.finder else "", place: row.place else "", story: row.story else "" },
+  }
+}
+
+fn check_new_status(user: User, row: Row, edit problems: List<Problem>) {
+  if row.status is :given {
+    problems.push(problem(row, :status, "A new find can't be listed as given away."))
+  } else if row.status is :pinned and state.pin_refusal(user, :unpinned) is some(reason) {
+    problems.push(problem(row, :status, reason))
+  }
+}
+
+// ## Corrections
+
+// Returns none if the row changes nothing. A cell with a problem is passed over, so that the rest
+// of its row can still be checked.
+fn change_to(specimen: Specimen, notes: Notes, row: Row) -> Change? {
+  was = specimen.fossil
+  now = Fossil {
+    kind: if row.kind is some(kind) and differs(kind, was.kind) { kind } else { was.kind },
+    bed: if row.bed is some(bed) and differs(bed, was.bed) { bed } else { was.bed },
+    measures: Measures {
+      size: row.size else was.measures.size,
+      completeness: row.completeness else was.measures.completeness,
+      detail: row.detail else was.measures.detail,
+    },
+  }
+
+  finder = if row.finder is some(cell) and differs(cell, notes.finder) {
+    some(Rewrite { was: notes.finder, now: cell })
+  } else {
+    none
+  }
+
+  place = if row.place is some(cell) and differs(cell, notes.place) {
+    some(Rewrite { was: notes.place, now: cell })
+  } else {
+    none
+  }
+
+  story = if row.story is some(cell) and differs(cell, notes.story) {
+    some(Rewrite { was: notes.story, now: cell })
+  } else {
+    none
+  }
+
+  pins = row.status is :pinned and specimen.standing is not :pinned
+  if now == was and finder is none and place is none and story is none and not pins { return none }
+  Change {
+    row: row.row,
+    number: specimen.number,
+    fossil: Rewrite { was, now },
+    finder,
+    place,
+    story,
+    pins,
+  }
+}
+
+fn differs(cell: Str, saved: Str) -> Bool { cell != with_plain_breaks(saved) }
+
+fn check_change(
+  user: User,
+  specimen: Specimen,
+  row: Row,
+  change: Change,
+  edit problems: List<Problem>,
+) {
+  if state.change_refusal(user, specimen) is some(reason) {
+    for it in change.differences() { problems.push(problem(row, it.column, reason)) }
+  }
+
+  if change.pins and state.pin_refusal(user, specimen.standing) is some(reason) {
+    problems.push(problem(row, :status, reason))
+  }
+}
