@@ -2,6 +2,9 @@
 import ./fossils { Fossil, Label, LongNote, Notes, ShortNote }
 import ./spreadsheet { Column }
 
+// The code of a confirmation's refusal, if the preview would now read differently.
+pub const out_of_date = "preview_out_of_date"
+
 // `listed_as` is the latest specimen that matches it. Listing it would become the latest, so a
 // preview that lists anything never reads the same once it has been confirmed.
 pub data NewFind { row: Int, label: Label, is_pinned: Bool, listed_as: Int? }
@@ -24,6 +27,16 @@ pub data Plan {
   left_out: List<NewFind> = [],
   changes: List<Change> = [],
   unchanged_count: Int = 0,
+}
+
+pub fn Change.over(self, saved: Notes) -> Label {
+  notes = Notes {
+    finder: @finder?.now else saved.finder,
+    place: @place?.now else saved.place,
+    story: @story?.now else saved.story,
+  }
+
+  Label { fossil: @fossil.now, notes }
 }
 
 pub data Difference { column: Column, was: Text, now: Text }

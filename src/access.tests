@@ -7,7 +7,7 @@ import ./account { joined }
 import ./drawer { ammonite, list_all, listing }
 import ./entries { Entry, Rival }
 import ./giving { Choice, hand_over_now, promise_now, withdraw_now }
-import ./imports { numbered, preview_by }
+import ./imports { bring_in, numbered, upload }
 import ./main { play }
 import ./offers { Offer, ask_for, offer_of }
 import ./people { collector, invited }
@@ -44,15 +44,15 @@ fn set_up_people(name: Str) -> Customer {
     ask_for(friend, number, Message.of("From {name}") else never)
   }
 
+  // The test can't make up a file.
+  _ = bring_in(relative, numbered(["{numbers[0]},Ammonite,Blue Lias,50,3,3"]))
+
   // The test has the others try the first promise, so that has to be one that can be made again.
   promise_now(mary, numbers[3], friend_id)
   mary.send(Server.giving.take_back(numbers[3], friend_id))
   for number in numbers[1..3] { promise_now(mary, number, friend_id) }
   hand_over_now(mary, numbers[1], friend_id)
   withdraw_now(friend)
-
-  // The test can't make up a file.
-  _ = preview_by(relative, numbered([",Coral,Bed of {name},40,3,3"]))
 
   Customer {
     people: [friend],
@@ -97,12 +97,13 @@ test "nor the address of a friend who has asked for, been promised and been give
     list_all(mary, [ammonite(20, 1, 1), ammonite(10, 1, 1)])
     _ = worlds.secretly_either(
       owner: mary,
-      outsiders: [joe, copy a, anonymous()],
+      outsiders: [copy joe, copy a, anonymous()],
       () => befriend(mary, "ann"),
       () => befriend(mary, "amy"),
     )
     ask_for(a, 2)
     withdraw_now(a)
+    try_files(joe)
   })
 }
 
@@ -239,4 +240,15 @@ fn try_guesses(outsider: TestClient) {
   _ = outsider.post_call(Server.offers.ask(Seen.of(Offer { number: 1, fossil: keeper }), ""))
   label = Label { fossil: keeper }
   _ = outsider.post_call(Server.specimens.correct(1, Edit.of(label, label)))
+  try_files(outsider)
+}
+
+// Their previews would say which of the guesses are right, and whose promise would go on hold.
+fn try_files(outsider: TestClient) {
+  for row in ["1,Ammonite,Blue Lias,1,1,1", ",Ammonite,Blue Lias,50,4,4"] {
+    file = upload(numbered([row]))
+    reply = outsider.post_call(Server.imports.preview(file, false))
+    fingerprint = if reply.status() == 200 { reply.text_at("fingerprint") } else { "a guess" }
+    _ = outsider.post_call(Server.imports.confirm(file, false, fingerprint))
+  }
 }

@@ -70,10 +70,10 @@ test "a specimen that has been given away outdoes nothing" with scenarios {
 
 // A scene is too long for one `simulate` to try many orders of its tasks. But a test that has a
 // parameter is run many times, each in another order, so each race takes a head start.
-type HeadStart = Int where -3 <= it <= 3
+pub type HeadStart = Int where -3 <= it <= 3
 
 // Makes two calls at once, with the first that many milliseconds ahead, and returns their replies.
-fn race(head_start: HeadStart, post: concurrent fn(Int) -> Reply) -> List<Reply> {
+pub fn race(head_start: HeadStart, post: concurrent fn(Int) -> Reply) -> List<Reply> {
   simulate(only: [], () => tasks.map_index(2, i => {
     wait(1ms * max(0, if i == 0 { -head_start } else { head_start }))
     post(i)

@@ -1,25 +1,59 @@
-// Bringing a spreadsheet in: a preview of what it would do.
+// Bringing a spreadsheet in: a preview of what it would do, and then doing just that.
 import calls { Upload }
+import codec
+import json { Json }
+import sha256
 import server/backend { User }
-import ../share/import_plan { Plan }
+import ../share/import_plan { Plan, out_of_date }
 import ../share/spreadsheet { max_bytes }
+import ./drawer
 import ./planning
 import ./sheet { Problem, Sheet }
+import ./specimens
 import ./state { database, State }
 
 pub type Verdict = problems(List<Problem>) | ready(Plan)
 
+// All that a preview says, and nothing that it doesn't, since any difference stops a confirmation.
 // `ignored` names the columns that aren't read.
-pub data Preview { ignored: List<Text>, verdict: Verdict }
+pub data Reading { ignored: List<Text>, verdict: Verdict }
+
+Reading is Json
+
+// A reading can run to megabytes, so a confirmation sends this in place of a `calls.Seen`.
+fn Reading.fingerprint(self) -> Text { codec.hex(sha256.sha256(json.encode(self))) }
+
+pub data Preview { reading: Reading, fingerprint: Text }
 
 // This saves nothing. It's a mutation because only those can be sent a file.
 export mutation preview(user: User, file: Upload<max_bytes>, lists_all: Bool) -> Preview {
   safe to repeat
 
-  preview_of(database.state(), user, file.bytes, lists_all)
+  reading = reading_of(database.state(), user, file.bytes, lists_all)
+  Preview { fingerprint: reading.fingerprint(), reading }
 }
 
-pub fn preview_of(db: State, user: User, file: [u8], lists_all: Bool) -> Preview {
+// Returns the catalog numbers of the plan's new finds. It reads the file again, and takes no plan
+// from the page.
+export mutation confirm(
+  user: User,
+  edit db: State,
+  file: Upload<max_bytes>,
+  lists_all: Bool,
+  fingerprint: Text,
+) -> List<Int> {
+  reading = reading_of(db, user, file.bytes, lists_all)
+  if reading.fingerprint() != fingerprint {
+    fail calls.invalid("The drawer has changed since the preview, so nothing was saved.")
+      .with_code(out_of_date)
+  }
+
+  :ready(plan) =
+    reading.verdict else fail calls.invalid("That file has problems, so nothing was saved.")
+  carry_out(edit db, user, plan)
+}
+
+pub fn reading_of(db: State, user: User, file: [u8], lists_all: Bool) -> Reading {
   state.permit(user, :list)
   read = sheet.read(file)
   var problems = copy read.problems
@@ -30,5 +64,23 @@ pub fn preview_of(db: State, user: User, file: [u8], lists_all: Bool) -> Preview
     :problems(problems.sorted_by(it => it.row))
   }
 
-  Preview { ignored: read.ignored, verdict }
+  Reading { ignored: read.ignored, verdict }
+}
+
+// Each step goes through the same checks as when it's done by hand.
+fn carry_out(edit db: State, user: User, plan: Plan) -> List<Int> {
+  for change in plan.changes {
+    _ = db.specimen_to_change(user, change.number)
+    db.relabel(change.number, change.over(db.notes_on(user, change.number)))
+    if change.pins { specimens.set_pinned(user, edit db, change.number, true) }
+  }
+
+  var numbers = List<Int>()
+  for find in plan.new_finds {
+    number = drawer.add(user, edit db, find.label)
+    if find.is_pinned { specimens.set_pinned(user, edit db, number, true) }
+    numbers.push(number)
+  }
+
+  numbers
 }

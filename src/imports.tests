@@ -1,12 +1,15 @@
-import server/scenarios { TestClient }
+import calls { ExportCall }
+import server/scenarios { TestClient, kill, start, stored_rows }
 import ../share/fossils { Label, Notes }
-import ./drawer { ammonite, list_all }
-import ./giving { hand_over_now, promise_now }
+import ./drawer { ammonite, list_all, listing, verdicts }
+import ./giving { HeadStart, hand_over_now, promise_now, race }
 import ./main { play }
-import ./offers { ask_for }
+import ./offers { ask_for, on_offer, progress_of }
 import ./people { collector, invited }
 import ./samples { find }
 import ./sheet { required }
+import ./specimens { correct_to, remove_now }
+import ./catalog
 
 // Mary is the collector, F is family, and A is a club friend.
 pub data Household { mary: TestClient, f: TestClient, a: TestClient, a_id: Text }
@@ -40,7 +43,7 @@ pub const faulty_file = """
   """
 
 // Gives a file with No., the required columns and perhaps `more`.
-pub fn numbered(rows: [Str], more: Str = "") -> Text { "No.,{required}{more}\n{rows.join("\n")}" }
+pub fn numbered(rows: [Text], more: Str = "") -> Text { "No.,{required}{more}\n{rows.join("\n")}" }
 
 pub fn upload(bytes: [u8]) -> Upload<max_bytes> {
   Upload { client_file_name: "finds.csv", client_content_type: "text/csv", bytes }
@@ -50,8 +53,26 @@ pub fn preview_by(person: TestClient, file: [u8], lists_all: Bool = false) -> Pr
   person.send(Server.imports.preview(upload(file), lists_all))
 }
 
+pub fn confirming(file: [u8], shown: Preview, lists_all: Bool = false) -> ExportCall<List<Int>> {
+  Server.imports.confirm(upload(file), lists_all, shown.fingerprint)
+}
+
+pub fn bring_in(person: TestClient, file: [u8], lists_all: Bool = false) -> List<Int> {
+  person.send(
+    confirming(file, preview_by(person, file, lists_all: lists_all), lists_all: lists_all)
+  )
+}
+
+pub fn label_on(person: TestClient, number: Int) -> Label {
+  person.send(Server.specimens.record(number)).listing.label
+}
+
+pub fn catalog_numbers(person: TestClient) -> List<Int> {
+  person.send(Server.catalog.rows()).map(row => row.number)
+}
+
 fn Preview.plan(self) -> Plan {
-  :ready(plan) = @verdict else panic("it has problems")
+  :ready(plan) = @reading.verdict else panic("it has problems")
   plan
 }
 
@@ -62,7 +83,7 @@ fn Preview.counts(self) -> (Int, Int, Int, Int) {
 }
 
 fn Preview.problems(self) -> List<Text> {
-  :problems(problems) = @verdict else return []
+  :problems(problems) = @reading.verdict else return []
   problems.map(it => "{it.row} {it.column}: {it.message}")
 }
 
@@ -71,7 +92,7 @@ fn Preview.problems(self) -> List<Text> {
 test "new finds are in the file's order, and aren't compared with each other" with scenarios {
   play(() => {
     shown = preview_by(household().mary, first_file)
-    expect shown.counts() == (5, 0, 0, 0) and shown.ignored == ["Weight"]
+    expect shown.counts() == (5, 0, 0, 0) and shown.reading.ignored == ["Weight"]
     expect shown.plan().new_finds.map(it => (it.row, it.is_pinned))
       == [(2, false), (3, true), (5, false), (6, false), (7, false)]
   })
@@ -122,5 +143,202 @@ test "a bad cell doesn't hide the rest of its row's problems" with scenarios {
     file = numbered(["2,Nautilus,Blue Lias,52,3,9,Pinned"], more: ",Status")
     expect preview_by(household().f, file).problems().map(it => it.cut(':').0)
       == ["2 Detail", "2 Kind", "2 Status"]
+  })
+}
+
+test "a preview saves nothing" with scenarios {
+  play(() => {
+    (mary, before) = (household().mary, stored_rows())
+    _ = preview_by(mary, first_file)
+    expect stored_rows() == before
+  })
+}
+
+// ## Confirming
+
+test "new finds are numbered in the file's order, and a pinned one isn't offered" with scenarios {
+  play(() => {
+    Household { mary, a, .. } = household()
+    expect bring_in(mary, first_file) == [4, 5, 6, 7, 8]
+    kill()
+    start([])
+    expect verdicts(mary)[3..6] == ["4 keeper", "5 pinned, outdone by 4", "6 keeper"]
+    expect on_offer(a) == [1, 2, 7, 8]
+  })
+}
+
+test "the same file is left out a second time, unless she lists them all" with scenarios {
+  play(() => {
+    mary = household().mary
+    _ = bring_in(mary, first_file)
+    expect preview_by(mary, first_file).counts() == (0, 0, 0, 5)
+      and bring_in(mary, first_file) == []
+    expect bring_in(mary, first_file, lists_all: true) == [9, 10, 11, 12, 13]
+  })
+}
+
+test "a preview is carried out once, whether its call is repeated or made anew" with scenarios {
+  lists_all = each(false, true)
+  play(() => {
+    mary = household().mary
+    if lists_all { _ = bring_in(mary, first_file) }
+    count = catalog_numbers(mary).size
+    call = confirming(
+      first_file,
+      preview_by(mary, first_file, lists_all: lists_all),
+      lists_all: lists_all,
+    )
+    same_call = mary.with_header("idempotency-key", "k1")
+    expect same_call.send(call) == same_call.send(call)
+    expect mary.send(call) fails e and e.code == out_of_date
+    expect catalog_numbers(mary).size == count + 5
+  })
+}
+
+test "two people confirm one file at the same time, and one lists it" (head_start: HeadStart)
+    with scenarios {
+  set_time_limit(2m)
+  play(() => {
+    Household { mary, f, .. } = household()
+    file = numbered([",Belemnite,Blue Lias,96,4,4,Hall"], more: ",Kept in")
+    call = confirming(file, preview_by(f, file, lists_all: true), lists_all: true)
+    senders = [mary, copy f]
+    replies = race(head_start, i => senders[i].post_call(call))
+    expect replies.map(reply => reply.status()).sorted() == [200, 400]
+    expect catalog_numbers(f) == [1, 2, 3, 4]
+  })
+}
+
+test "all of a file is saved or none, even if the server crashes or its disk fails" with scenarios {
+  set_time_limit(2m)
+  play(() => {
+    mary = household().mary
+    file = numbered([",Coral,Chalk,40,3,3", "3,Belemnite,Blue Lias,97,4,4", ",Coral,Chalk,41,3,3"])
+    (same_call, call) =
+      (mary.with_header("idempotency-key", "k1"), confirming(file, preview_by(mary, file)))
+    _ = simulate(() => same_call.post_call(call))
+    (none_of_it, all_of_it): (List<Int>, List<Int>) = ([84, 52, 96], [84, 52, 97, 40, 41])
+    sizes = mary.send(Server.catalog.rows()).map(row => row.size)
+    expect sizes == none_of_it or sizes == all_of_it
+    expect same_call.send(call) == [4, 5]
+    expect mary.send(Server.catalog.rows()).map(row => row.size) == all_of_it
+  })
+}
+
+test "a file with a problem saves none of its rows, and uses no number" with scenarios {
+  play(() => {
+    mary = household().mary
+    expect bring_in(mary, faulty_file) fails e
+      and e.message == "That file has problems, so nothing was saved."
+    expect mary.send(listing(ammonite(10, 1, 1))) == 4
+  })
+}
+
+test "a missing column leaves a note alone, and an empty cell clears it" with scenarios {
+  play(() => {
+    f = household().f
+    file = numbered([
+      "1,Ammonite,Blue Lias,84,4,4",
+      "2,Ammonite,Blue Lias,52,3,4",
+      "3,Belemnite,Blue Lias,97,4,4",
+    ])
+    expect preview_by(f, file).counts() == (0, 1, 2, 0) and bring_in(f, file) == []
+    fossil = find("Belemnite", "Blue Lias", 97, 4, 4)
+    expect label_on(f, 3) == Label { fossil, notes: Notes { place: "Hall" } }
+    _ = bring_in(f, numbered(["3,Belemnite,Blue Lias,97,4,4,"], more: ",Kept in"))
+    expect label_on(f, 3) == Label { fossil }
+  })
+}
+
+test "what F couldn't do by hand is a problem, and is refused if the page is bypassed"
+    with scenarios {
+  (rows, problem) = each(
+    (
+      "2,Ammonite,Blue Lias,53,3,4,",
+      "3 Size, mm: Only the collector, or whoever listed a specimen, can change it.",
+    ),
+    (
+      "3,Belemnite,Blue Lias,96,4,4,\n3,Belemnite,Blue Lias,96,4,4,",
+      "4 No.: No. 3 is in row 3 too.",
+    ),
+    (
+      "3,Belemnite,Blue Lias,96,4,4,Pinned",
+      "3 Status: Only the collector can pin or unpin a specimen.",
+    ),
+    (",Coral,Chalk,41,3,3,pinned", "3 Status: Only the collector can pin or unpin a specimen."),
+  )
+
+  play(() => {
+    Household { mary, f, .. } = household()
+    (file, before) =
+      (numbered([",Coral,Chalk,40,3,3,", rows], more: ",Status"), f.send(Server.catalog.rows()))
+    expect preview_by(f, file).problems() == [problem]
+    for previewer in [copy f, copy mary] {
+      expect f.send(confirming(file, preview_by(previewer, file))) fails e and e.kind is :invalid
+    }
+
+    expect f.send(Server.catalog.rows()) == before
+  })
+}
+
+test "a friend is refused, in the same words whatever the drawer or the file has" with scenarios {
+  file = each(numbered(["1,Ammonite,Blue Lias,84,4,4"]), numbered(["99,Coral,Chalk,4,4,4"]), "")
+  play(() => {
+    Household { mary, a, .. } = household()
+    refusal = "Only the family can list specimens."
+    expect preview_by(a, file) fails e and e.message == refusal
+    expect a.send(confirming(file, preview_by(mary, first_file))) fails e and e.message == refusal
+  })
+}
+
+test "a promised spare can't be pinned, and a gift can't be changed" with scenarios {
+  play(() => {
+    Household { mary, a, a_id, .. } = household()
+    ask_for(a, 2)
+    promise_now(mary, 2, a_id)
+    pinning = numbered(["2,Ammonite,Blue Lias,52,3,4,Pinned"], more: ",Status")
+    expect preview_by(mary, pinning).problems() == ["2 Status: {state.promised_refusal}"]
+
+    hand_over_now(mary, 2, a_id)
+    final = "It has been given away, so its record is final."
+    expect preview_by(mary, pinning).problems() == ["2 Status: {final}"]
+    expect preview_by(mary, numbered(["2,Ammonite,Blue Lias,52,3,4,Wet"], more: ",Story"))
+        .problems()
+      == ["2 Story: {final}"]
+  })
+}
+
+test "no other status does anything, so a file never unpins, promises or gives" with scenarios {
+  status = each("", "Keeper", "Spare", "Promised", "Given")
+  play(() => {
+    Household { mary, a, a_id, .. } = household()
+    ask_for(a, 2)
+    promise_now(mary, 2, a_id)
+    _ = bring_in(mary, numbered(["1,Ammonite,Blue Lias,84,4,4,PINNED"], more: ",Status"))
+    rows = [
+      "1,Ammonite,Blue Lias,85,4,4",
+      "2,Ammonite,Blue Lias,53,3,4",
+      "3,Belemnite,Blue Lias,97,4,4",
+    ]
+    _ = bring_in(mary, numbered(rows.map(row => "{row},{status},A"), more: ",Status,Goes to"))
+    expect verdicts(mary) == ["1 pinned", "2 spare, outdone by 1", "3 keeper"]
+    expect progress_of(a) == [:promised]
+  })
+}
+
+test "a correction keeps a note that was changed meanwhile, but isn't saved over an unseen value"
+    with scenarios {
+  play(() => {
+    Household { mary, f, .. } = household()
+    file = numbered(["3,Belemnite,Blue Lias,97,4,4"])
+    shown = preview_by(mary, file)
+    correct_to(f, 3, find("Belemnite", "Blue Lias", 95, 4, 4))
+    expect mary.send(confirming(file, shown)) fails e and e.code == out_of_date
+
+    shown_again = preview_by(mary, file)
+    _ = bring_in(f, numbered(["3,Belemnite,Blue Lias,95,4,4,Attic"], more: ",Kept in"))
+    _ = mary.send(confirming(file, shown_again))
+    expect label_on(f, 3)
+      == Label { fossil: find("Belemnite", "Blue Lias", 97, 4, 4), notes: Notes { place: "Attic" } }
   })
 }
