@@ -203,6 +203,38 @@ pub fn State.specimen_to_decide(self, user: User, number: Int, action: Action) -
   specimen
 }
 
+// ## What an import would change
+
+// The trays that were empty in `before`.
+pub fn State.trays_new_since(self, before: State, user: User) -> List<List<Specimen>> {
+  permit(user, :see_drawer)
+  known = Set.of(before.tray_keys())
+  @tray_keys().filter(key => not known.has(key)).map(key => @tray(key))
+}
+
+// The specimens that are on offer, and weren't in `before`.
+pub fn State.offered_since(self, before: State, user: User) -> List<Specimen> {
+  permit(user, :see_drawer)
+  were_spares = before.spare_set()
+  @spares().filter(specimen => {
+    was_on_offer = before.specimens.get(specimen.number) is some(was)
+      and was.standing is :unpinned
+      and were_spares.has(was)
+    specimen.standing is :unpinned and not was_on_offer
+  })
+}
+
+// The promised specimens that are keepers, and were spares in `before`.
+pub fn State.on_hold_since(self, before: State, user: User) -> List<Specimen> {
+  (spares, were_spares) = (@spare_set(), before.spare_set())
+  @all_specimens(user).filter(specimen => {
+    specimen.standing is :promised(_)
+      and not spares.has(specimen)
+      and before.specimens.get(specimen.number) is some(was)
+      and were_spares.has(was)
+  })
+}
+
 // ## What a friend sees
 
 fn State.is_on_offer(self, specimen: Specimen) -> Bool {

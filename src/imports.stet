@@ -7,12 +7,13 @@ import server/backend { User }
 import ../share/import_plan { Plan, out_of_date }
 import ../share/spreadsheet { max_bytes }
 import ./drawer
+import ./outlook { Outlook }
 import ./planning
 import ./sheet { Problem, Sheet }
 import ./specimens
 import ./state { database, State }
 
-pub type Verdict = problems(List<Problem>) | ready(Plan)
+pub type Verdict = problems(List<Problem>) | ready(Plan, Outlook)
 
 // All that a preview says, and nothing that it doesn't, since any difference stops a confirmation.
 // `ignored` names the columns that aren't read.
@@ -48,7 +49,7 @@ export mutation confirm(
       .with_code(out_of_date)
   }
 
-  :ready(plan) =
+  :ready(plan, _) =
     reading.verdict else fail calls.invalid("That file has problems, so nothing was saved.")
   carry_out(edit db, user, plan)
 }
@@ -58,13 +59,23 @@ pub fn reading_of(db: State, user: User, file: [u8], lists_all: Bool) -> Reading
   read = sheet.read(file)
   var problems = copy read.problems
   plan = planning.plan(db, user, read.rows, lists_all, edit problems)
-  verdict: Verdict = if problems.is_empty() {
-    :ready(plan)
-  } else {
-    :problems(problems.sorted_by(it => it.row))
+  if not problems.is_empty() {
+    return Reading { ignored: read.ignored, verdict: :problems(problems.sorted_by(it => it.row)) }
   }
 
-  Reading { ignored: read.ignored, verdict }
+  Reading { ignored: read.ignored, verdict: :ready(plan, rehearse(db, user, plan)) }
+}
+
+// Carries the plan out on a copy, by the very code that a confirmation runs.
+fn rehearse(db: State, user: User, plan: Plan) -> Outlook {
+  var after = copy db, new_rows = Map<Int, Int>()
+
+  // allow(lost-edit): it's a dry run
+  for position, number in carry_out(edit after, user, plan) {
+    new_rows[number] = plan.new_finds[position].row
+  }
+
+  outlook.between(db, after, user, new_rows)
 }
 
 // Each step goes through the same checks as when it's done by hand.

@@ -72,7 +72,7 @@ pub fn catalog_numbers(person: TestClient) -> List<Int> {
 }
 
 fn Preview.plan(self) -> Plan {
-  :ready(plan) = @reading.verdict else panic("it has problems")
+  :ready(plan, _) = @reading.verdict else panic("it has problems")
   plan
 }
 
