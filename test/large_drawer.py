@@ -1,5 +1,6 @@
 #!/usr/bin/env python3
 """Lists a lifetime's finds in the built server, and checks its spares and its speed."""
+import contextlib
 import http.client
 import json
 import os
@@ -20,7 +21,10 @@ class Client:
         self.headers = {"content-type": "application/json", "origin": f"http://127.0.0.1:{PORT}"}
 
     def call(self, export, **arguments):
-        self.connection.request("POST", f"/_calls/{export}", json.dumps(arguments), self.headers)
+        return self.post(export, json.dumps(arguments), self.headers)
+
+    def post(self, export, request, headers):
+        self.connection.request("POST", f"/_calls/{export}", request, headers)
         reply = self.connection.getresponse()
         body = reply.read()
         assert reply.status < 300, (export, reply.status, body)
@@ -48,6 +52,25 @@ def wait_for_log(pattern):
                 return found
         time.sleep(0.1)
     raise SystemExit(f"The server never printed {pattern}")
+
+
+@contextlib.contextmanager
+def running_server():
+    settings = {"ADMIN_EMAIL": "mary@example.com", "ADMIN_PASSWORD": PASSWORD, "SMTP": "log"}
+    with open("server.log", "w") as log:
+        server = subprocess.Popen(os.environ["PROGRAM"], env=os.environ | settings, stdout=log, stderr=log)
+    try:
+        wait_for_log("listening")
+        yield
+    finally:
+        server.terminate()
+        server.wait()
+
+
+def invite(mary, name, role):
+    mary.call("people/invite", name=name, email=f"{name}@example.com", role=role)
+    code = wait_for_log(rf"(?s)\b{name}@example\.com.*?/reset#([\w.-]+)")[1]
+    Client().call("reset/set_password", code=code, password=PASSWORD)
 
 
 def make_finds():
@@ -79,9 +102,7 @@ def check_spares():
     for tray, measures in finds:
         mary.call("drawer/add", label={"fossil": fossil(*tray, *measures)})
 
-    mary.call("people/invite", name="Bo", email="bo@example.com", role="friend")
-    Client().call("reset/set_password", code=wait_for_log(r"/reset#([\w.-]+)")[1], password=PASSWORD)
-
+    invite(mary, "bo", "friend")
     offered = {listed["offer"]["number"] for listed in signed_in("bo").call("offers/list")}
     entries = [entry for tray in mary.call("drawer/trays") for entry in tray["entries"]]
     shown = {entry["number"] for entry in entries if entry["status"] == "spare"}
@@ -128,13 +149,7 @@ def check_speed():
     assert "requests/open" in seconds and not slow, slow
 
 
-settings = {"ADMIN_EMAIL": "mary@example.com", "ADMIN_PASSWORD": PASSWORD, "SMTP": "log"}
-with open("server.log", "w") as log:
-    server = subprocess.Popen(os.environ["PROGRAM"], env=os.environ | settings, stdout=log, stderr=log)
-try:
-    wait_for_log("listening")
-    check_spares()
-    check_speed()
-finally:
-    server.terminate()
-    server.wait()
+if __name__ == "__main__":
+    with running_server():
+        check_spares()
+        check_speed()

@@ -1,0 +1,91 @@
+#!/usr/bin/env python3
+"""Brings the largest files into the built server, and checks what's saved and how long it takes."""
+import json
+import sys
+import time
+
+sys.dont_write_bytecode = True
+from large_drawer import fossil, invite, running_server, signed_in
+
+HEADINGS = 'No.,Kind,Rock bed,"Size, mm",Completeness,Detail'
+MAX_BYTES = 5_000_000
+
+
+def send_file(client, export, file, **arguments):
+    parts = [
+        ('name="arguments"', json.dumps({"file": 1, "lists_all": False} | arguments)),
+        ('name="file"; filename="finds.csv"', file),
+    ]
+    form = "".join(f"--edge\r\ncontent-disposition: form-data; {name}\r\n\r\n{body}\r\n" for name, body in parts)
+    headers = client.headers | {"content-type": "multipart/form-data; boundary=edge"}
+    start = time.monotonic()
+    reply = client.post(export, f"{form}--edge--\r\n".encode(), headers)
+    seconds = time.monotonic() - start
+    print(f"{export}, {len(file):,} bytes: {seconds * 1000:.0f} ms")
+    assert seconds < 5
+    return reply
+
+
+def bring_in(client, file):
+    """Returns the preview's plan and outlook, and the new numbers."""
+    preview = send_file(client, "imports/preview", file)
+    numbers = send_file(client, "imports/confirm", file, fingerprint=preview["fingerprint"])
+    return *preview["reading"]["verdict"]["ready"], numbers
+
+
+def file_of(rows, more=""):
+    return "\n".join([HEADINGS + more, *rows])
+
+
+def padded(rows):
+    """Fills the rows' stories until the file is as large as it may be."""
+    bare = len(file_of([f"{row}," for row in rows], ",Story"))
+    share, rest = divmod(MAX_BYTES - bare, len(rows))
+    return file_of([f"{row},{'x' * (share + (i < rest))}" for i, row in enumerate(rows)], ",Story")
+
+
+def list_teeth():
+    mary = signed_in("mary")
+    invite(mary, "joe", "family")
+    invite(mary, "bo", "friend")
+    joe = signed_in("joe")
+    mary.call("drawer/add", label={"fossil": fossil("Ammonite", "Blue Lias", 84, 4, 4)})
+    mary.call("drawer/add", label={"fossil": fossil("Ammonite", "Blue Lias", 52, 3, 4)})
+    joe.call("drawer/add", label={"fossil": fossil("Belemnite", "Blue Lias", 96, 4, 4)})
+
+    _, outlook, numbers = bring_in(joe, file_of(f",Shark tooth,London Clay,{size},3,3" for size in range(1, 5001)))
+    assert len(outlook["trays"]) == 1 and len(outlook["offers"]) == 4999
+    assert numbers == list(range(4, 5004))
+
+
+def check_teeth():
+    mary = signed_in("mary")
+    teeth = mary.call("catalog/rows")[3:]
+    assert [(row["number"], row["size"]) for row in teeth] == [(size + 3, size) for size in range(1, 5001)]
+    assert all(mary.call("specimens/record", number=number)["listed_by"] == "joe" for number in [4, 2500, 5003])
+    assert len(signed_in("bo").call("offers/list")) == 5000
+
+
+def check_worst_files():
+    mary = signed_in("mary")
+
+    # A tray for each row, and then a correction to everything in each row.
+    _, outlook, numbers = bring_in(mary, padded([f",Kind {i},Bed {i},1,1,1" for i in range(5000)]))
+    assert len(outlook["trays"]) == 5000
+    plan, outlook, _ = bring_in(mary, padded([f"{number},Coral,Chalk,{number - 5000},2,2" for number in numbers]))
+    assert len(plan["changes"]) == 5000 and len(outlook["offers"]) == 4999
+
+    faulty = send_file(mary, "imports/preview", file_of(["x,,,x,x,x,x"] * 5000))
+    assert len(faulty["reading"]["verdict"]["problems"]) == 35_000
+    for blank_rows in ["\n", ",\n", "," * 15_999 + "\n"]:
+        bring_in(mary, file_of([blank_rows * ((MAX_BYTES - 100) // len(blank_rows))]))
+
+    # Each of these rows is short of thousands of cells.
+    send_file(mary, "imports/preview", file_of([",Coral,Chalk,1,1,1"] * 5000, ",x" * 16_000))
+
+
+with running_server():
+    list_teeth()
+with running_server():
+    check_teeth()
+    check_worst_files()
