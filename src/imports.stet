@@ -3,7 +3,7 @@ import calls { Upload }
 import codec
 import json { Json }
 import sha256
-import server/backend { User }
+import server/backend { Request, User }
 import ../share/import_plan { Plan, out_of_date }
 import ../share/spreadsheet { max_bytes }
 import ./drawer
@@ -27,11 +27,19 @@ fn Reading.fingerprint(self) -> Text { codec.hex(sha256.sha256(json.encode(self)
 pub data Preview { reading: Reading, fingerprint: Text }
 
 // This saves nothing. It's a mutation because only those can be sent a file.
-export mutation preview(user: User, file: Upload<max_bytes>, lists_all: Bool) -> Preview {
+export mutation preview(
+  user: User,
+  request: Request,
+  file: Upload<max_bytes>,
+  lists_all: Bool,
+) -> Preview {
   safe to repeat
+  run in background
 
-  reading = reading_of(database.state(), user, file.bytes, lists_all)
-  Preview { fingerprint: reading.fingerprint(), reading }
+  database.read(request, db => {
+    reading = reading_of(db, user, file.bytes, lists_all)
+    Preview { fingerprint: reading.fingerprint(), reading }
+  })
 }
 
 // Returns the catalog numbers of the plan's new finds. It reads the file again, and takes no plan

@@ -1,6 +1,7 @@
 import calls { ExportCall }
-import server/scenarios { TestClient, kill, start, stored_rows }
-import ../share/fossils { Label, Notes }
+import test_tabs { BrowserTab, css }
+import server/scenarios { becomes_true, wait, TestClient, kill, start, stored_rows }
+import ../share/fossils { Fossil, Label, Notes }
 import ./drawer { ammonite, list_all, listing, verdicts }
 import ./giving { HeadStart, hand_over_now, promise_now, race }
 import ./main { play }
@@ -340,5 +341,159 @@ test "a correction keeps a note that was changed meanwhile, but isn't saved over
     _ = mary.send(confirming(file, shown_again))
     expect label_on(f, 3)
       == Label { fossil: find("Belemnite", "Blue Lias", 97, 4, 4), notes: Notes { place: "Attic" } }
+  })
+}
+
+// ## The page
+
+pub fn choose_file(tab: BrowserTab, file: [u8]) {
+  tab.add_file("finds.csv", "text/csv", file)
+  tab.type(css("input[type=file]"), "finds.csv")
+}
+
+pub fn tab_previewing(person: TestClient, file: [u8]) -> BrowserTab {
+  tab = person.open_tab("/catalog")
+  choose_file(tab, file)
+  tab
+}
+
+fn counts_on(tab: BrowserTab) -> List<Text> { tab.texts(css(".stats dd")) }
+
+fn in_section(tab: BrowserTab, title: Str, selector: Str) -> List<Text> {
+  tab.texts(css("section[aria-label='{title}'] {selector}"))
+}
+
+const tick_box = "List the rows marked “Already listed?” too"
+
+test "she chooses a file on Catalog, reads its preview and confirms" with scenarios, test_tabs {
+  play(() => {
+    Household { mary, a, .. } = household()
+    (watching, tab) = (a.open_tab("/browse"), tab_previewing(mary, first_file))
+    expect counts_on(tab) == ["5", "0", "0", "0"] and tab.is_visible("Ignored: Weight")
+    expect tab.is_visible(
+      "There will be 1 new tray. 3 specimens will go on offer, and no promise will go on hold."
+    )
+    expect in_section(tab, "New trays", "li") == ["Ammonites, Blue Lias"]
+    expect in_section(tab, "Going on offer", ".catalog-number")
+      == ["No. 1", "Row 2", "Row 6", "No. 3", "Row 7", "No. 3"]
+    expect in_section(tab, "New finds", "tbody tr:nth-child(2) td")
+      == ["Row 3", "Ammonite", "Blue Lias", "20 mm, 1, 1", "Pinned"]
+    expect not tab.is_visible(tick_box) and on_offer(a) == [2]
+
+    tab.click("Confirm")
+    expect tab.is_visible("finds.csv is saved. The new finds are Nos. 4 to 8.")
+    expect tab.texts(css("tbody tr:nth-child(3) td"))
+      == ["No. 6", "Ammonites", "Blue Lias", "30 mm, 2, 2", "5"]
+    expect becomes_true(2s, () => watching.count(css("main article")) == 4)
+    expect watching.received_text().contains(`"size":40`)
+      and not watching.received_text().contains(`"size":20`)
+  })
+}
+
+test "she ticks the box to list them again, and a double click and a lost reply list them once"
+    with scenarios, test_tabs {
+  play(() => {
+    mary = household().mary
+    _ = bring_in(mary, first_file)
+    tab = tab_previewing(mary, first_file)
+    expect counts_on(tab) == ["0", "0", "0", "5"]
+    expect in_section(tab, "Left out", ".badge.warning") == List.filled(5, Text("Already listed?"))
+    expect tab.is_visible("There's nothing to save.") and not tab.is_visible("Confirm")
+
+    tab.click(tick_box)
+    expect counts_on(tab) == ["5", "0", "0", "0"] and tab.is_checked(tick_box)
+    expect in_section(tab, "New trays", "li") == []
+    expect in_section(tab, "Going on offer", ".spare-side .catalog-number") == ["Row 6", "Row 7"]
+
+    tab.set_network(:lost_reply(1))
+    tab.double_click("Confirm")
+    expect becomes_true(
+      2m,
+      () => tab.is_visible("finds.csv is saved. The new finds are Nos. 9 to 13."),
+    )
+    expect catalog_numbers(mary).last() == 13
+
+    // The next file starts with the box clear.
+    choose_file(tab, first_file)
+    expect counts_on(tab) == ["0", "0", "0", "5"] and not tab.is_checked(tick_box)
+  })
+}
+
+test "problems and refusals are shown, with nothing to confirm" with scenarios, test_tabs {
+  play(() => {
+    tab = household().mary.open_tab("/drawer/add")
+    tab.click("Bring a spreadsheet in")
+    choose_file(tab, first_file)
+    choose_file(tab, faulty_file)
+    expect tab.texts(css("tbody td:nth-child(1)"))
+      == ["Row 3", "Row 3", "Row 4", "Row 4", "Row 5", "Row 6"]
+    expect tab.texts(css("tbody tr:nth-child(5) td"))
+      == ["Row 5", "No.", "There's no No. 99 in the catalog."]
+    expect not tab.is_visible("Confirm")
+
+    choose_file(tab, concat(["{required}\n", [0xc9], "chinide,Chalk,40,3,3"]))
+    expect tab.has_text(css("main .alert"), "isn't text in UTF-8")
+      and tab.count(css("tbody tr")) == 0
+    choose_file(tab, "\n".repeat(max_bytes + 1))
+    expect tab.is_visible("finds.csv: That file is over 5 MB. Split it into smaller ones.")
+  })
+}
+
+test "the preview shows each change before and after, and whose promise goes on hold"
+    with scenarios, test_tabs {
+  play(() => {
+    Household { mary, a, a_id, .. } = household()
+    ask_for(a, 2)
+    promise_now(mary, 2, a_id)
+    rows = [
+      "1,Ammonite,Blue Lias,84,4,4,,",
+      "2,Ammonite,Blue Lias,90,3,4,,",
+      "3,Belemnite,Blue Lias,96,4,4,,Pinned",
+    ]
+    tab = tab_previewing(mary, numbered(rows.map(row => Text(row)), more: ",Kept in,Status"))
+    expect counts_on(tab) == ["0", "2", "1", "0"]
+    expect in_section(tab, "Changed", "td").chunks(4).map(cells => cells.join(" | ")) == [
+      "Row 3 · No. 2, Ammonite | Size, mm | 52 | 90",
+      "Row 4 · No. 3, Belemnite | Kept in | Hall | empty",
+      "Row 4 · No. 3, Belemnite | Status | Not pinned | Pinned",
+    ]
+    expect in_section(tab, "Promises going on hold", "small")
+      == ["It's promised to A (a@example.com), but nothing will outdo it."]
+
+    // She can look at a specimen, and come back.
+    tab.click("No. 2")
+    tab.back()
+    tab.click("Confirm")
+    expect tab.is_visible("finds.csv is saved. It changed 2 specimens.")
+      and progress_of(a) == [:on_hold]
+  })
+}
+
+test "a confirmation that's out of date brings the new preview" with scenarios, test_tabs {
+  play(() => {
+    Household { mary, f, .. } = household()
+    tab = tab_previewing(mary, numbered([",Belemnite,Blue Lias,40,2,2"]))
+    remove_now(f, 3)
+    wait(1s)
+    tab.click("Confirm")
+    expect tab.is_visible(
+      "The drawer has changed since the preview, so nothing was saved. This is the new preview."
+    )
+    expect tab.is_visible(
+      "There will be 1 new tray. Nothing will go on offer, and no promise will go on hold."
+    )
+    expect catalog_numbers(mary) == [1, 2]
+
+    wait(1s)
+    tab.click("Confirm")
+    expect tab.is_visible("finds.csv is saved. The new find is No. 4.")
+  })
+}
+
+test "a friend isn't shown the screen" with scenarios, test_tabs {
+  play(() => {
+    tab = household().a.open_tab("/catalog/import")
+    expect tab.is_visible("Only the family can look in the drawer.")
+      and not tab.is_visible("Choose a file")
   })
 }

@@ -5,6 +5,7 @@ import ../share/fossils { Fossil }
 import ./account { joined }  // so that stet eval has it
 import ./drawer { ammonite, list_all }
 import ./giving { hand_over_now, promise_now }
+import ./imports { numbered, tab_previewing }
 import ./offers { ask_for }
 import ./people { collector, invited }  // so that stet eval has it
 import ./samples { busy, stocked }      // so that stet eval has it
@@ -63,5 +64,47 @@ test "no screen draws the whole of a long list" with scenarios, test_tabs {
     }
 
     expect too_long == []
+  })
+}
+
+test "nor does an import, in its problems, its preview or its numbers" with scenarios, test_tabs {
+  set_time_limit(2m)
+  play(() => {
+    (mary, (bo, bo_id), many) = (collector(), invited("bo", :friend), 30)
+    list_all(mary, [ammonite(50, 4, 4)])
+    var rows = List<Text>()
+    for i in 0..many {
+      number = mary.send(drawer.listing(ammonite(10, 3, 3)))
+      ask_for(bo, number)
+      promise_now(mary, number, bo_id)
+      rows += [
+        "{number},Ammonite,Bed {i},10,3,3",
+        ",Ammonite,Blue Lias,10,3,3",
+        ",Ammonite,Blue Lias,9,3,3",
+      ]
+    }
+
+    tab = tab_previewing(mary, numbered(rows))
+    titles = [
+      "Promises going on hold",
+      "New trays",
+      "Going on offer",
+      "Changed",
+      "New finds",
+      "Left out",
+    ]
+    expect tab.texts(css("section > h2")) == titles.map(title => "{title} ({many})")
+    for title in titles {
+      section = "section[aria-label='{title}']"
+      shown = css("{section} :is(.list > li, article, tbody tr)")
+      first_page = tab.count(shown)
+      tab.click(css("{section} [aria-label='Next page']"))
+      expect first_page < many and first_page + tab.count(shown) == many
+    }
+
+    tab.click("Confirm")
+    expect tab.count(css("tbody tr")) == 25 and tab.is_visible("Next page")
+    faulty = tab_previewing(mary, numbered(List.filled(many, Text(",Coral,Chalk,0,1,1"))))
+    expect faulty.count(css("tbody tr")) == 25 and faulty.is_visible("Next page")
   })
 }

@@ -11,7 +11,7 @@ pub type Which = listed(number: Int) | new_find(row: Int)
 
 pub data NewTray { kind: Text, bed: Text }
 pub data NewOffer { spare: Which, fossil: Fossil, rival: Which, rival_measures: Measures }
-pub data NewHold { number: Int, fossil: Fossil, friend: Friend }
+pub data NewHold { number: Int, kind: Text, bed: Text, friend: Friend }
 
 pub data Outlook { trays: List<NewTray>, offers: List<NewOffer>, holds: List<NewHold> }
 
@@ -33,7 +33,12 @@ pub fn between(before: State, after: State, user: User, new_rows: Map<Int, Int>)
 
   holds = after.on_hold_since(before, user).map(it => {
     friend_id = it.standing.friend_id() else panic("only a promise goes on hold")
-    NewHold { number: it.number, fossil: it.fossil, friend: account.friend(after, friend_id) }
+    NewHold {
+      number: it.number,
+      kind: it.fossil.kind,
+      bed: it.fossil.bed,
+      friend: account.friend(after, friend_id),
+    }
   })
 
   Outlook { trays, offers, holds }

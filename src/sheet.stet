@@ -136,8 +136,13 @@ fn columns_of(headings: [Text]) -> List<Column?> {
 fn unheaded(position: Size) -> Text { "Column {letters(position)}" }
 
 fn letters(position: Size) -> Text {
-  last = "{Char(u8(position % 26) + 'A')}"
-  if position < 26 { last } else { letters(position / 26 - 1) + last }
+  var name = "", rest = position + 1
+  while rest > 0 {
+    name = "{Char(u8((rest - 1) % 26) + 'A')}{name}"
+    rest = (rest - 1) / 26
+  }
+
+  name
 }
 
 expect [0, 25, 26, 701, 702].map(letters) == ["A", "Z", "AA", "ZZ", "AAA"]

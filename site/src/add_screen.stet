@@ -24,7 +24,10 @@ view AddScreen() at "/drawer/add" in Shell {
   <title>"List a find"</title>
   <header>
     <h1>"List a find"</h1>
-    <a class="button" href="/drawer">"Back to the drawer"</a>
+    <div class="row">
+      <a class="button" href="/catalog/import">"Bring a spreadsheet in"</a>
+      <a class="button" href="/drawer">"Back to the drawer"</a>
+    </div>
   </header>
   <div class="with-aside top">
     <form

@@ -10,6 +10,7 @@ import ./catalog_screen
 import ./correct_screen
 import ./drawer_screen
 import ./home_screen
+import ./import_screen
 import ./my_requests_screen
 import ./people_screen
 import ./requests_screen

@@ -2,8 +2,10 @@
 import browser
 import csv
 import icons { Icon }
+import router
 import extra/data_table { DataTable }
 import ../../src/catalog { CatalogRow }
+import ./import_screen { ChooseFile }
 import ./layout { Shell }
 import ./parts/measures { Pips }
 import ./parts/tile { StatusBadge }
@@ -39,7 +41,12 @@ view CatalogScreen() at "/catalog" in Shell {
       <h1>"Catalog"</h1>
       <p>"Everything that has been listed, including what has been given away."</p>
     </hgroup>
-    <button on.click={download()}><Icon name={icons.download}/>"Download as a spreadsheet"</button>
+    <div class="row">
+      <ChooseFile on.choose={router.push("/catalog/import")}>"Bring a spreadsheet in"</ChooseFile>
+      <button on.click={download()}>
+        <Icon name={icons.download}/>"Download as a spreadsheet"
+      </button>
+    </div>
   </header>
   <DataTable table={@table} label="Catalog" empty="Nothing has been listed yet.">
     view cell(row, field) {
