@@ -1,12 +1,13 @@
 import calls { ExportCall }
 import test_tabs { BrowserTab, css }
 import server/scenarios { becomes_true, wait, TestClient, kill, start, stored_rows }
-import ../share/fossils { Fossil, Label, Notes }
+import ../share/fossils { Fossil, Label, LongNote, Name, Notes, ShortNote }
 import ./drawer { ammonite, list_all, listing, verdicts }
 import ./giving { HeadStart, hand_over_now, promise_now, race }
 import ./main { play }
 import ./offers { ask_for, on_offer, progress_of }
 import ./people { collector, invited }
+import ./outlook { lines_of }
 import ./samples { find }
 import ./sheet { required }
 import ./specimens { correct_to, remove_now }
@@ -495,5 +496,93 @@ test "a friend isn't shown the screen" with scenarios, test_tabs {
     tab = household().a.open_tab("/catalog/import")
     expect tab.is_visible("Only the family can look in the drawer.")
       and not tab.is_visible("Choose a file")
+  })
+}
+
+// ## Catalog's download
+
+fn download_by(person: TestClient) -> Text {
+  tab = person.open_tab("/catalog")
+  tab.click("Download as a spreadsheet")
+  tab.downloads()[0].body.utf8_lossy()
+}
+
+test "a download changes nothing, and then only what's edited in it" with scenarios, test_tabs {
+  play(() => {
+    Household { mary, f, a, a_id } = household()
+    notes = Notes { finder: "'Gran'", place: "-2; top", story: "=1+1, \"wet\"\nAnd windy" }
+    _ = mary.send(Server.drawer.add(Label {
+      fossil: find("Ammonites", "Blue Lias", 30, 2, 2),
+      notes,
+    }))
+
+    mary.send(Server.specimens.set_pinned(1, true))
+    ask_for(a, 2)
+    promise_now(mary, 2, a_id)
+    hand_over_now(mary, 2, a_id)
+
+    file = download_by(mary)
+    for person in [copy mary, f] {
+      expect preview_by(person, file).counts() == (0, 0, 4, 0)
+      expect preview_by(person, file).reading.ignored == ["Goes to"]
+    }
+
+    // An editor may well save the story's line break as Windows's.
+    mended = file.replace("Ammonites", "Ammonite").replace("\nAnd", each("\nAnd", "\r\nAnd"))
+    expect preview_by(mary, mended).counts() == (0, 1, 3, 0)
+    expect lines_of(preview_by(mary, mended)) == ["No. 4 beside No. 1"]
+    _ = bring_in(mary, mended)
+    expect label_on(mary, 4) == Label { fossil: ammonite(30, 2, 2), notes }
+  })
+}
+
+test "a download changes nothing, whatever the labels have in them" with scenarios, test_tabs {
+  odd: [Str] = [
+    " spaced ",
+    "'",
+    "''",
+    "'=1",
+    "'007",
+    "007",
+    "1E5",
+    "true",
+    "+44 1297",
+    "@home",
+    "-",
+    "a,-b",
+    "a;'=b",
+    "\"",
+    "\ta",
+    "a\rb",
+    "a\r\nb",
+    "a\r\r\nb",
+    "a\n\n",
+    "\u{feff}a",
+    "\u{a0}",
+    "\u{200b}",
+    "e\u{301}",
+    "a\u{0}b",
+    "2027-01-09",
+    "=".repeat(80),
+  ]
+
+  play(() => {
+    Household { mary, f, .. } = household()
+    for text in odd {
+      (name, note) = (Name.of(text) else "A note may be blank", ShortNote.of(text) else never)
+      notes = Notes { finder: note, place: " ", story: LongNote.of(text) else never }
+      _ = mary.send(Server.drawer.add(Label { fossil: find(name, name, 10_000, 5, 1), notes }))
+    }
+
+    expect preview_by(f, download_by(f)).counts() == (0, 0, 3 + odd.size, 0)
+  })
+}
+
+test "nor once catalog numbers have four digits" with scenarios, test_tabs {
+  set_time_limit(2m)
+  play(() => {
+    f = household().f
+    _ = bring_in(f, numbered(List.filled_by(1_000, i => ",Tooth,London Clay,{i + 1},3,3")))
+    expect preview_by(f, download_by(f)).counts() == (0, 0, 1_003, 0)
   })
 }

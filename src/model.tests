@@ -10,8 +10,10 @@ import ./catalog
 import ./drawer { listing }
 import ./entries { Entry, Status }
 import ./giving { hand_over_now, promise_now }
+import ./imports { confirming, numbered, preview_by }
 import ./main { play }
 import ./offers { Offer }
+import ./outlook { lines_of }
 import ./people { collector, invited }
 import ./requests
 import ./roles { Role }
@@ -25,6 +27,10 @@ type Relative = mary | joe
 type Bed = lias | shouted_lias | gault
 
 data Find { bed: Bed, size: Small, detail: Small }
+
+// A spreadsheet's row, which is a new find if it has no number.
+data Line { number: Number?, find: Find, is_pinned: Bool }
+data File { lines: [Line?; 3], lists_all: Bool }
 data Account { role: Role = :friend, is_disabled: Bool = false }
 
 type Step =
@@ -40,6 +46,7 @@ type Step =
   | hand_over(Friend, Number)
   | change_account(Friend, Account)
   | come_back(Friend)
+  | bring_in(Relative, File)
 
 fn Find.fossil(self) -> Fossil {
   Fossil {
@@ -130,6 +137,7 @@ fn Model.progress(self, request: Request) -> Progress {
 }
 
 fn Model.allows(self, step: Step) -> Bool {
+  if step is :bring_in(by, file) { return @allows_file(by, file) }
   if step is :list(_, _) | :change_account(_, _) | :come_back(_) { return true }
   if step is :ask(friend, _) | :withdraw(friend, _) | :promise(friend, _) | :hand_over(friend, _)
       and not @is_in_club(friend) {
@@ -151,13 +159,13 @@ fn Model.allows(self, step: Step) -> Bool {
     :promise(friend, number) => @is_offered(item) and @askers(number).has(friend)
     :take_back(friend, _) => item.chosen == friend
     :hand_over(friend, _) => item.chosen == friend and @status(item) is :spare
-    :list(_, _) | :withdraw(_, _) | :change_account(_, _) | :come_back(_) => never
+    :list(_, _) | :withdraw(_, _) | :change_account(_, _) | :come_back(_) | :bring_in(_, _) => never
   }
 }
 
 fn Step.number(self) -> Int {
   match self {
-    :list(_, _) | :change_account(_, _) | :come_back(_) => 0
+    :list(_, _) | :change_account(_, _) | :come_back(_) | :bring_in(_, _) => 0
     :correct(_, number, _) | :remove(_, number) | :pin(number, _) => number
     :ask(_, number) | :withdraw(_, number) | :decline(_, number) => number
     :promise(_, number) | :take_back(_, number) | :hand_over(_, number) => number
@@ -193,8 +201,85 @@ fn Model.apply(edit self, step: Step) {
     }
     :change_account(friend, account) => @accounts[Int(friend)] = account
     :come_back(friend) => @accounts[Int(friend)] = Account {}
+    :bring_in(by, file) => @apply_file(by, file)
     else => {}
   }
+}
+
+// ## A spreadsheet, in the model
+
+fn Model.allows_file(self, by: Relative, file: File) -> Bool {
+  lines = file.lines.filter_map(line => line)
+  lines.all(line => {
+    number = line.number else return not line.is_pinned or by is :mary
+    item = @item(number) else return false
+    lines.count(other => other.number == number) == 1
+      and (line.find == item.find or @allows(:correct(by, number, line.find)))
+      and (not line.is_pinned or item.is_pinned or (by is :mary and @allows(:pin(number, true))))
+  })
+}
+
+// The file's new finds that aren't left out, each with its row.
+fn Model.new_in(self, file: File) -> List<(Int, Line)> {
+  var found = List<(Int, Line)>()
+  for position, cells in file.lines {
+    line = cells else continue
+    is_listed = @items.any(it => {
+      it.find.shares_tray(line.find)
+        and (it.find.size, it.find.detail) == (line.find.size, line.find.detail)
+    })
+
+    if line.number is none and (file.lists_all or not is_listed) {
+      found.push((position + 2, line))
+    }
+  }
+
+  found
+}
+
+fn Model.apply_file(edit self, lister: Relative, file: File) {
+  for (_, line) in @new_in(file) {
+    @listed += 1
+    @items.push(Item { number: @listed, find: line.find, lister, is_pinned: line.is_pinned })
+  }
+
+  for edit item in @items {
+    line = file.lines.filter_map(it => it).first_where(it => it.number == item.number) else continue
+    item.find = line.find
+    item.is_pinned = item.is_pinned or line.is_pinned
+  }
+}
+
+// What the preview should say of the trays, the offers and the holds.
+fn Model.outlook(self, by: Relative, file: File) -> List<Text> {
+  var after = copy self
+  after.apply_file(by, file)
+  var names = Map.of(@items, it => (it.number, "No. {it.number}"))
+  for position, (row, _) in @new_in(file) { names[@listed + 1 + position] = "row {row}" }
+
+  var lines = List<Text>()
+  for is_gault in [true, false] {
+    first = after.in_drawer().first_where(it => (it.find.bed is :gault) == is_gault) else continue
+    if @in_drawer().any(it => it.find.shares_tray(first.find)) { continue }
+    lines.push("new tray: Ammonite, {first.find.fossil().bed}")
+  }
+
+  for item in after.items {
+    if not after.is_offered(item) or (@item(item.number) is some(was) and @is_offered(was)) {
+      continue
+    }
+
+    rival = after.rival(item.find) else never
+    lines.push("{names.get(item.number) else never} beside {names.get(rival) else never}")
+  }
+
+  for request in @requests.sorted_by(it => it.number) {
+    if @progress(request) is :promised and after.progress(request) is :on_hold {
+      lines.push("No. {request.number} on hold for {request.friend.name}")
+    }
+  }
+
+  lines
 }
 
 // ## The server
@@ -227,7 +312,25 @@ fn Cast.send(edit self, step: Step, model: Model) {
     :hand_over(friend, number) => hand_over_now(mary, number, @friend_ids[Int(friend)])
     :change_account(friend, account) => @set_account(friend, account)
     :come_back(friend) => @set_account(friend, Account {})
+    :bring_in(by, file) => {
+      (sender, text) = (@relatives[Int(by)], file.text())
+      shown = preview_by(sender, text, lists_all: file.lists_all)
+      numbers = sender.send(confirming(text, shown, lists_all: file.lists_all))
+      expect numbers == List.filled_by(model.new_in(file).size, i => model.listed + 1 + i)
+      expect lines_of(shown) == model.outlook(by, file)
+    }
   }
+}
+
+fn File.text(self) -> Text {
+  rows = @lines.map(cells => {
+    line = cells else return ""
+    (number, status) =
+      (line.number.map(it => "{it}") else "", if line.is_pinned { "Pinned" } else { "Spare" })
+    "{number},Ammonite,{line.find.fossil().bed},{line.find.size},3,{line.find.detail},{status}"
+  })
+
+  numbered(rows, more: ",Status")
 }
 
 fn Cast.set_account(edit self, friend: Friend, account: Account) {
@@ -378,4 +481,12 @@ test "and whatever becomes of the account of a friend who has been promised a sp
 test "and whatever a promised spare is corrected to" with scenarios {
   find = Find { bed: each(Bed.all), size: each(1, 2, 3), detail: each(1, 2, 3) }
   play(() => expect_agreement([:correct(:joe, 3, find), :hand_over(:bo, 3), :take_back(:bo, 3)]))
+}
+
+// A long history seldom has a file that's allowed, so these are of little else.
+test "and whatever files are brought in" (files: [(Relative, File); 4], is_given: Bool)
+    with scenarios {
+  set_time_limit(2m)
+  start: List<Step> = if is_given { [:hand_over(:bo, 3), :promise(:cy, 2)] } else { [] }
+  play(() => expect_agreement(start + files.map(((by, file)) => Step.bring_in(by, file))))
 }
