@@ -64,7 +64,7 @@ pub fn read(bytes: [u8]) -> Sheet {
 
     rows.push(read_row(reader.row_number, reader.row, columns, edit problems))
     for position in 0..min(reader.row.size, headings.size) {
-      if not is_empty(reader.row[position]) { is_in_use[position] = true }
+      if not reader.row[position].is_blank() { is_in_use[position] = true }
     }
   }
 
@@ -93,7 +93,7 @@ fn next_row(edit reader: csv.Reader) -> Bool {
       fail calls.invalid("That file isn't CSV, since on line {e.line} {e.kind.message()}.")
     }
 
-    if not has_row or not reader.row.all(is_empty) { return has_row }
+    if not has_row or not reader.row.all(cell => cell.is_blank()) { return has_row }
   }
 }
 
@@ -164,7 +164,7 @@ fn read_row(number: Int, cells: [Text], columns: [Column?], edit problems: List<
   }
 
   for position in columns.size..cells.size {
-    if is_empty(cells[position]) { continue }
+    if cells[position].is_blank() { continue }
     message = "“{shortened(cells[position])}” is beyond the last heading. A cell that has a comma or a semicolon in it needs quotes."
     problems.push(Problem { row: number, column: unheaded(position), message })
     break
@@ -177,7 +177,7 @@ fn read_row(number: Int, cells: [Text], columns: [Column?], edit problems: List<
 fn Row.take_cell(edit self, column: Column, cell: Str) -> Bool {
   match column {
     :number => {
-      if is_empty(cell) { return true }
+      if cell.is_blank() { return true }
       @subject = whole_number(cell).map(number => Subject.specimen(number)) else :unreadable
       return @subject is not :unreadable
     }
@@ -214,13 +214,11 @@ table wanted_in(column: Column) -> Str {
 }
 
 fn complaint(column: Column, cell: Str) -> Text {
-  found = if is_empty(cell) { "It's empty" } else { "It has “{shortened(cell)}”" }
+  found = if cell.is_blank() { "It's empty" } else { "It has “{shortened(cell)}”" }
   "{found}. Enter {wanted_in(column)}."
 }
 
 // ## A cell
-
-fn is_empty(cell: Str) -> Bool { unicode.trim(cell).is_empty() }
 
 fn whole_number(cell: Str) -> Int? { unicode.trim(cell).parse_digits(10) }
 
