@@ -207,13 +207,51 @@ pub fn State.specimen_to_decide(self, user: User, number: Int, action: Action) -
 
 // The trays that were empty in `before`.
 pub fn State.trays_new_since(self, before: State, user: User) -> List<List<Specimen>> {
-  permit(user, :see_drawer)
+  claim succeeds == is_of_family(user)
+  claim if succeeds {
+    every tray in result {
+      tray.size > 0
+        and tray[0].tray_key() is some(key)
+        and @is_tray(tray, key)
+        and not before.has_tray(key)
+    }
+  }
+
+  claim if succeeds {
+    every number: Int {
+      if @saved(number) is some(specimen)
+          and specimen.tray_key() is some(key)
+          and not before.has_tray(key) {
+        any tray in result { tray.has(specimen) }
+      }
+    }
+  }
+
   known = Set.of(before.tray_keys())
-  @tray_keys().filter(key => not known.has(key)).map(key => @tray(key))
+  trays = @trays(user)
+  prove every key in known { before.has_tray(key) }
+  prove every tray in trays {
+    every specimen in tray { specimen.lies_in(tray_of(tray[0].fossil)) }
+  }
+
+  trays.filter(tray => not known.has(tray_of(tray[0].fossil)))
 }
 
 // The specimens that are on offer, and weren't in `before`.
 pub fn State.offered_since(self, before: State, user: User) -> List<Specimen> {
+  claim succeeds == is_of_family(user)
+  claim if succeeds {
+    every specimen in result { @holds(specimen) and @has_newly_on_offer(before, specimen) }
+  }
+
+  claim if succeeds {
+    every number: Int {
+      if @saved(number) is some(specimen) and @has_newly_on_offer(before, specimen) {
+        result.has(specimen)
+      }
+    }
+  }
+
   permit(user, :see_drawer)
   were_spares = before.spare_set()
   @spares().filter(specimen => {
@@ -226,6 +264,19 @@ pub fn State.offered_since(self, before: State, user: User) -> List<Specimen> {
 
 // The promised specimens that are keepers, and were spares in `before`.
 pub fn State.on_hold_since(self, before: State, user: User) -> List<Specimen> {
+  claim succeeds == is_of_family(user)
+  claim if succeeds {
+    every specimen in result { @holds(specimen) and @has_newly_on_hold(before, specimen) }
+  }
+
+  claim if succeeds {
+    every number: Int {
+      if @saved(number) is some(specimen) and @has_newly_on_hold(before, specimen) {
+        result.has(specimen)
+      }
+    }
+  }
+
   (spares, were_spares) = (@spare_set(), before.spare_set())
   @all_specimens(user).filter(specimen => {
     specimen.standing is :promised(_)

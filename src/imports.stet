@@ -4,7 +4,7 @@ import codec
 import json { Json }
 import sha256
 import server/backend { Request, User }
-import ../share/import_plan { Plan, out_of_date }
+import ../share/import_plan { Change, NewFind, Plan, out_of_date }
 import ../share/spreadsheet { max_bytes }
 import ./drawer
 import ./outlook { Outlook }
@@ -51,6 +51,17 @@ export mutation confirm(
   lists_all: Bool,
   fingerprint: Text,
 ) -> List<Int> {
+  claim succeeds
+    == (reading_of(old db, user, file.bytes, lists_all) succeeds
+      and reading_of(old db, user, file.bytes, lists_all).verdict is :ready(_, _)
+      and reading_of(old db, user, file.bytes, lists_all).fingerprint() == fingerprint)
+  claim if succeeds {
+    reading_of(old db, user, file.bytes, lists_all).verdict is :ready(plan, _)
+      and db.has_carried_out(old db, user, plan, result)
+  }
+
+  claim if succeeds { db.is_reached_by_hand(old db, user) }
+
   reading = reading_of(db, user, file.bytes, lists_all)
   if reading.fingerprint() != fingerprint {
     fail calls.invalid("The drawer has changed since the preview, so nothing was saved.")
@@ -63,6 +74,11 @@ export mutation confirm(
 }
 
 pub fn reading_of(db: State, user: User, file: [u8], lists_all: Bool) -> Reading {
+  claim if succeeds { state.is_of_family(user) }
+  claim if succeeds and result.verdict is :ready(plan, _) {
+    plan.changes.all_distinct(it => it.number)
+  }
+
   state.permit(user, :list)
   read = sheet.read(file)
   var problems = copy read.problems
@@ -86,16 +102,71 @@ fn rehearse(db: State, user: User, plan: Plan) -> Outlook {
   outlook.between(db, after, user, new_rows)
 }
 
+// ## Carrying a plan out
 // Each step goes through the same checks as when it's done by hand.
+
 fn carry_out(edit db: State, user: User, plan: Plan) -> List<Int> {
-  for change in plan.changes {
+  claim if succeeds { db.is_reached_by_hand(old db, user) }
+  claim if succeeds and plan.changes.all_distinct(it => it.number) {
+    db.has_carried_out(old db, user, plan, result)
+  }
+
+  correct_all(edit db, user, plan.changes)
+  list_each(edit db, user, plan.new_finds)
+}
+
+fn correct_all(edit db: State, user: User, changes: [Change]) {
+  claim if succeeds {
+    db.is_reached_by_hand(old db, user) and db.last_used() == old db.last_used()
+  }
+
+  claim if succeeds and changes.all_distinct(it => it.number) {
+    every change in changes { db.has_made(old db, change) }
+  }
+
+  claim if succeeds {
+    every number: Int {
+      (any change in changes { change.number == number }) or db.has_same(old db, number)
+    }
+  }
+
+  for done, change in changes {
+    invariant db.is_reached_by_hand(old db, user) and db.last_used() == old db.last_used()
+    invariant if changes.all_distinct(it => it.number) {
+      every earlier in changes[..done] { db.has_made(old db, earlier) }
+    }
+
+    invariant every number: Int {
+      (any earlier in changes[..done] { earlier.number == number }) or db.has_same(old db, number)
+    }
+
     _ = db.specimen_to_change(user, change.number)
     db.relabel(change.number, change.over(db.notes_on(user, change.number)))
     if change.pins { specimens.set_pinned(user, edit db, change.number, true) }
   }
+}
+
+fn list_each(edit db: State, user: User, finds: [NewFind]) -> List<Int> {
+  claim if succeeds {
+    db.is_reached_by_hand(old db, user) and db.has_listed(old db, user, finds, result)
+  }
+
+  claim if succeeds {
+    every number: Int {
+      db.has_same(old db, number)
+        or (old db.saved(number) is none and old db.last_used() < number <= db.last_used())
+    }
+  }
 
   var numbers = List<Int>()
-  for find in plan.new_finds {
+  for done, find in finds {
+    invariant db.is_reached_by_hand(old db, user)
+    invariant db.has_listed(old db, user, finds[..done], numbers)
+    invariant every number: Int {
+      db.has_same(old db, number)
+        or (old db.saved(number) is none and old db.last_used() < number <= db.last_used())
+    }
+
     number = drawer.add(user, edit db, find.label)
     if find.is_pinned { specimens.set_pinned(user, edit db, number, true) }
     numbers.push(number)

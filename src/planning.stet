@@ -17,6 +17,8 @@ pub fn plan(
   lists_all: Bool,
   edit problems: List<Problem>,
 ) -> Plan {
+  claim if succeeds { result.changes.all_distinct(it => it.number) }
+
   catalog = db.all_specimens(user)
   by_number = Map.of(catalog, it => (it.number, it))
   var latest_like = Map<Likeness, Int>()
@@ -26,6 +28,9 @@ pub fn plan(
 
   var planned = Plan {}, first_rows = Map<Int, Int>()
   for row in rows {
+    invariant planned.changes.all_distinct(it => it.number)
+    invariant every change in planned.changes { first_rows.has(change.number) }
+
     match row.subject {
       :new_find => {
         check_new_status(user, row, edit problems)
@@ -50,7 +55,7 @@ pub fn plan(
         }
 
         first_rows[number] = row.row
-        if change_to(specimen, db.notes_on(user, number), row) is some(change) {
+        if change_to(number, specimen, db.notes_on(user, number), row) is some(change) {
           check_change(user, specimen, row, change, edit problems)
           planned.changes.push(change)
         } else {
@@ -101,7 +106,7 @@ fn check_new_status(user: User, row: Row, edit problems: List<Problem>) {
 
 // Returns none if the row changes nothing. A cell with a problem is passed over, so that the rest
 // of its row can still be checked.
-fn change_to(specimen: Specimen, notes: Notes, row: Row) -> Change? {
+fn change_to(number: Int, specimen: Specimen, notes: Notes, row: Row) -> Change? {
   was = specimen.fossil
   now = Fossil {
     kind: if row.kind is some(kind) and differs(kind, was.kind) { kind } else { was.kind },
@@ -133,15 +138,7 @@ fn change_to(specimen: Specimen, notes: Notes, row: Row) -> Change? {
 
   pins = row.status is :pinned and specimen.standing is not :pinned
   if now == was and finder is none and place is none and story is none and not pins { return none }
-  Change {
-    row: row.row,
-    number: specimen.number,
-    fossil: Rewrite { was, now },
-    finder,
-    place,
-    story,
-    pins,
-  }
+  Change { row: row.row, number, fossil: Rewrite { was, now }, finder, place, story, pins }
 }
 
 fn differs(cell: Str, saved: Str) -> Bool { cell != with_plain_breaks(saved) }

@@ -3,13 +3,15 @@
 // Add a case here for each new export that reads the drawer.
 part of state
 
-import calls { Edit, Seen }
+import calls { Edit, Seen, Upload }
 import server/backend { Now, Tx }
 import ../share/actions { Me, UserName }
+import ../share/spreadsheet { max_bytes }
 import ./account
 import ./catalog
 import ./drawer
 import ./giving { Choice }
+import ./imports
 import ./offers { ListedOffer, MyRequest, Offer }
 import ./requests
 import ./specimens { Listing }
@@ -40,6 +42,8 @@ pub type FamilyCall =
   | take_back(Int, Text)
   | hand_over(Seen<Choice>)
   | decline(Int, Text)
+  | preview(List<u8>, Bool)
+  | confirm(Upload<max_bytes>, Bool, Text)
 
 fn call_as_family(call: FamilyCall, user: User, edit db: State, edit tx: Tx) {
   match call {
@@ -60,6 +64,9 @@ fn call_as_family(call: FamilyCall, user: User, edit db: State, edit tx: Tx) {
     :take_back(number, friend_id) => giving.take_back(user, edit db, number, friend_id)
     :hand_over(seen) => giving.hand_over(user, edit db, edit tx, seen)
     :decline(number, friend_id) => giving.decline(user, edit db, number, friend_id)
+    // Its export only fetches the drawer, and adds this reply's fingerprint.
+    :preview(file, lists_all) => _ = imports.reading_of(db, user, file, lists_all)
+    :confirm(file, lists_all, seen) => _ = imports.confirm(user, edit db, file, lists_all, seen)
   }
 }
 

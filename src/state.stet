@@ -15,6 +15,7 @@ import server/store
 import ../share/absence { Absence }
 import ../share/actions { Action, UserName }
 import ../share/fossils { Fossil, Label, Notes }
+import ../share/import_plan { Change, NewFind, Plan }
 import ../share/progress { Progress }
 import ./ranking { TrayKey, outdoes, tray_of }
 import ./roles

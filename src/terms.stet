@@ -160,3 +160,108 @@ pub spec fn State.has_same_asks(self, before: State) -> Bool { identical(@asks, 
 pub spec fn State.has_notes(self, number: Int, notes: Notes) -> Bool {
   @notes.row(number) == Private(the_family, SavedNotes { notes })
 }
+
+// ## Imports
+
+pub spec fn State.has_tray(self, key: TrayKey) -> Bool {
+  any number: Int { @saved(number)?.lies_in(key) == true }
+}
+
+pub spec fn State.has_newly_on_offer(self, before: State, specimen: Specimen) -> Bool {
+  @has_on_offer(specimen)
+    and not (before.saved(specimen.number) is some(was) and before.has_on_offer(was))
+}
+
+pub spec fn State.has_newly_on_hold(self, before: State, specimen: Specimen) -> Bool {
+  specimen.standing is :promised(_)
+    and not @has_as_spare(specimen)
+    and before.saved(specimen.number) is some(was)
+    and before.has_as_spare(was)
+}
+
+pub spec fn State.last_used(self) -> Int { @last_number }
+
+// Whether one specimen is as it was, with its notes, or is still not there.
+pub spec fn State.has_same(self, before: State, number: Int) -> Bool {
+  @saved(number) == before.saved(number) and @notes.row(number) == before.notes.row(number)
+}
+
+// Rule 13: whether this person could have got here by listing, correcting and pinning alone.
+pub spec fn State.is_reached_by_hand(self, before: State, user: User) -> Bool {
+  identical(@asks, before.asks)
+    and identical(@names, before.names)
+    and @last_number >= before.last_number
+    and every number: Int {
+      @has_same(before, number)
+        or (@saved(number) is some(now)
+          and @notes.row(number)?.owner == the_family
+          and match before.saved(number) {
+            some(was) => was.standing is not :given(_)
+              and (is_collector(user) or (is_of_family(user) and was.listed_by == user.id))
+              and (now.number, now.listed_by) == (was.number, was.listed_by)
+              and (now.standing == was.standing
+                or (is_collector(user) and was.standing is :unpinned and now.standing is :pinned))
+            none => is_of_family(user)
+              and before.last_number < number <= @last_number
+              and (now.number, now.listed_by) == (number, user.id)
+              and (now.standing is :unpinned or (is_collector(user) and now.standing is :pinned))
+          })
+    }
+}
+
+pub spec fn State.has_made(self, before: State, change: Change) -> Bool {
+  before.saved(change.number) is some(was)
+    and @saved(change.number) == Specimen {
+      ..was,
+      fossil: change.fossil.now,
+      standing: if change.pins { :pinned } else { was.standing },
+    }
+    and every notes: Notes {
+      if before.has_notes(change.number, notes) {
+        @has_notes(change.number, Notes {
+          finder: change.finder?.now else notes.finder,
+          place: change.place?.now else notes.place,
+          story: change.story?.now else notes.story,
+        })
+      }
+    }
+}
+
+// Whether these finds have been listed, in order, under the next numbers.
+pub spec fn State.has_listed(
+  self,
+  before: State,
+  user: User,
+  finds: [NewFind],
+  numbers: [Int],
+) -> Bool {
+  numbers.size == finds.size
+    and @last_number == before.last_number + finds.size
+    and every i in 0..finds.size {
+      numbers[i] == before.last_number + 1 + i
+        and @saved(numbers[i]) == Specimen {
+          number: numbers[i],
+          fossil: finds[i].label.fossil,
+          listed_by: user.id,
+          standing: if finds[i].is_pinned { :pinned } else { :unpinned },
+        }
+        and @has_notes(numbers[i], finds[i].label.notes)
+    }
+}
+
+// Rule 12: whether all of a plan has been saved, and every other specimen is as it was.
+pub spec fn State.has_carried_out(
+  self,
+  before: State,
+  user: User,
+  plan: Plan,
+  numbers: [Int],
+) -> Bool {
+  @has_listed(before, user, plan.new_finds, numbers)
+    and (every change in plan.changes { @has_made(before, change) })
+    and every number: Int {
+      before.last_number < number <= @last_number
+        or (any change in plan.changes { change.number == number })
+        or @has_same(before, number)
+    }
+}
