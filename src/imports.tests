@@ -378,13 +378,13 @@ test "she chooses a file on Catalog, reads its preview and confirms" with scenar
     expect in_section(tab, "Going on offer", ".catalog-number")
       == ["No. 1", "Row 2", "Row 6", "No. 3", "Row 7", "No. 3"]
     expect in_section(tab, "New finds", "tbody tr:nth-child(2) td")
-      == ["Row 3", "Ammonite", "Blue Lias", "20 mm, 1, 1", "Pinned"]
+      == ["Row 3", "Ammonite", "Blue Lias", "20", "1", "1", "Pinned"]
     expect not tab.is_visible(tick_box) and on_offer(a) == [2]
 
     tab.click("Confirm")
     expect tab.is_visible("finds.csv is saved. The new finds are Nos. 4 to 8.")
     expect tab.texts(css("tbody tr:nth-child(3) td"))
-      == ["No. 6", "Ammonites", "Blue Lias", "30 mm, 2, 2", "5"]
+      == ["No. 6", "Ammonites", "Blue Lias", "30", "5"]
     expect becomes_true(2s, () => watching.count(css("main article")) == 4)
     expect watching.received_text().contains(`"size":40`)
       and not watching.received_text().contains(`"size":20`)

@@ -1,6 +1,7 @@
 // The tables of an import: its problems, its rows, and the numbers that they were given.
 import fields
 import extra/data_table { DataTable }
+import ../../../share/fossils { Measures }
 import ../../../share/import_plan { Change, Difference, NewFind, Plan }
 import ../../../src/sheet { Problem }
 
@@ -45,7 +46,7 @@ data FindLine {
   row: Int,
   kind: Text,
   bed: Text,
-  measures: Text,
+  measures: Measures,
   listed_as: Int?,
   is_pinned: Bool,
   finder: Text,
@@ -61,7 +62,7 @@ fn FindLine.new(find: NewFind) -> FindLine {
     row: find.row,
     kind: fossil.kind,
     bed: fossil.bed,
-    measures: "{fossil.measures.size} mm, {fossil.measures.completeness}, {fossil.measures.detail}",
+    measures: fossil.measures,
     listed_as: find.listed_as,
     is_pinned: find.is_pinned,
     finder: notes.finder,
@@ -78,7 +79,9 @@ view FindTable(title: Str, finds: List<NewFind>) {
     data_table.column("row", "Row", cell_class: "card-top"),
     data_table.column("kind", "Kind", cell_class: "card-top"),
     data_table.column("bed", "Rock bed"),
-    data_table.column("measures", "Measures", sortable: false),
+    data_table.column("measures.size", "Size, mm"),
+    data_table.column("measures.completeness", "Completeness"),
+    data_table.column("measures.detail", "Detail"),
     data_table.column(
       "marks",
       "Marks",
@@ -184,7 +187,7 @@ pub view NumberTable(finds: List<NewFind>, numbers: List<Int>) {
     data_table.column("number", "No.", cell_class: "card-top"),
     data_table.column("find.kind", "Kind", cell_class: "card-top"),
     data_table.column("find.bed", "Rock bed"),
-    data_table.column("find.measures", "Measures", sortable: false),
+    data_table.column("find.measures.size", "Size, mm"),
     data_table.column("find.row", "Row"),
   ]
   live table = data_table.table(@lines, line => "{line.number}", @columns)
