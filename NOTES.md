@@ -1,7 +1,7 @@
 # Notes
 
 ## Open questions about the spec
-There are none.
+- Should a download of over 5,000 rows or 5 MB be let back in? Today it's refused like any other file of that size, so a larger catalog has to be filtered before it's downloaded.
 
 ## Rules that must always hold
 

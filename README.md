@@ -4,7 +4,22 @@ A family's fossil drawer. They list each find by kind and rock bed, with its siz
 
     ADMIN_EMAIL=you@example.com ADMIN_PASSWORD=a-long-password stet run --watch
 
-Open http://127.0.0.1:8081 and sign in with those, as the collector. Invite the family and friends under People, or let them in there once they've joined. Mail is printed instead of sent. The server also starts with no settings, but then there's nobody to let anyone in. `stet run --watch` and the tests need Node 22.15 or later, and one script needs Python 3.
+Open http://127.0.0.1:8081 and sign in with those, as the collector. Invite the family and friends under People, or let them in there once they've joined. Mail is printed instead of sent. The server also starts with no settings, but then there's nobody to let anyone in. `stet run --watch` and the tests need Node 22.15 or later, and two scripts need Python 3.
+
+## Bringing a spreadsheet in
+On Catalog, press "Bring a spreadsheet in" and choose a file. Nothing is saved until you've seen the preview and confirmed it. This file lists two finds, pins the second, and corrects No. 3:
+
+    No.,Kind,Rock bed,"Size, mm",Completeness,Detail,Status,Kept in
+    ,Ammonite,Blue Lias,90,4,4,,Second drawer
+    ,Sea urchin,Upper Chalk,48,4,3,Pinned,
+    3,Belemnite,Blue Lias,97,4,4,,Hall
+
+- The file is CSV in UTF-8, with commas or semicolons. It may have up to 5,000 rows, not counting the headings or blank ones, and 5 MB (5,000,000 bytes). A row may have 16,384 cells, as in Excel.
+- Its first row has the headings of Catalog's download, in any order and any capitals, and none twice. Kind, Rock bed, "Size, mm", Completeness and Detail are required. No., Status, Found by, Kept in and Story are optional. "Goes to" and any other columns are ignored.
+- Values have the form's limits: whole millimeters from 1 to 10,000, grades from 1 to 5, 1,000 characters for the story, and 80 for any other text.
+- A row with no No. is a new find, and one with a No. corrects that specimen. A missing column leaves that note alone, and an empty cell clears it. Only the collector can use the status "Pinned".
+
+**A file can't show that it's out of date, so an old download puts old values back,** including a pin that has since been taken out. Download afresh before you edit, and read the preview's changes. If the catalog is too large for one file, search or filter it first, since the download has just the rows that match.
 
 ## What's proved
 **For every mutation,** including one that's added later (src/rules.stet):
@@ -19,7 +34,13 @@ Open http://127.0.0.1:8081 and sign in with those, as the collector. Invite the 
 
 **For today's mutations:**
 - Each one on the drawer saves what was asked for, and leaves every other specimen and request as it was. A correction or a decline never undoes a pin or a promise.
-- Each is accepted exactly when NOTES.md allows it and, if it sends what the person saw, that's still up to date.
+- Each but an import is accepted exactly when NOTES.md allows it and, if it sends what the person saw, that's still up to date.
+
+**For an import** (src/imports.stet):
+- A confirmation is accepted exactly when the file's preview, worked out afresh, has no problems and has the fingerprint that was sent. Reading the file, and turning its rows into that preview's finds, changes and problems, is only tested.
+- It saves each new find and each change in that preview, with their notes and pins. The finds get the next numbers, in the preview's order and the sender's name. Every other specimen, and every request, is as it was.
+- It only lists, corrects and pins, and only where that person could by hand. It never unpins, promises, gives or removes.
+- Given the drawer before and after, the server finds exactly the trays that are new, the specimens that go on offer, and the promised spares that become keepers. Putting those in the preview, with each one's row and the specimen beside it, is only tested.
 
 **For what's shown,** judged against all that's saved:
 - Each of the family's trays has exactly the specimens of one kind and bed that are in the drawer, and no specimen is left out.
@@ -38,6 +59,7 @@ Open http://127.0.0.1:8081 and sign in with those, as the collector. Invite the 
 
 ### Where the proofs stop
 - They end at the server's replies, and say nothing of the page, of timing, or of a call that panics. They trust Stet's store, and take a person's id and role from its sign-in.
+- A preview's fingerprint is its SHA-256, and two different previews are trusted not to share one.
 - "The same kind and bed" means that `ranking.name_key` gives the same keys. Which spellings do is only tested.
 - The claims about replies cover the exports that there are today. A new one is only tested, by src/access.tests, until it has claims and a case in src/privacy.stet. That test calls every export on two drawers whose keepers differ in kind, bed, measures and pin.
 
@@ -48,18 +70,19 @@ Open http://127.0.0.1:8081 and sign in with those, as the collector. Invite the 
 - The catalog, the requests screen and which promises it shows as on hold, the form's forecast, and each request's progress. Also the order of lists, that no list has a row twice, and which of several keepers is shown. src/model.tests compares most of that with a plain model, on generated histories, and a script checks the spares among 3,000 finds.
 - That every query takes under a second with 9,000 finds, crowded trays and 5,000 requests, and that no screen draws the whole of a long list.
 - That a friend's list of requests, as a whole, doesn't depend on who else has asked.
-- That a change is saved once, through races, lost replies, crashes and screens that are out of date.
+- That a change is saved once, through races, lost replies, crashes and screens that are out of date. For an import, that includes confirming one preview twice, and that all of it is saved or none.
+- That a preview saves nothing, that a fresh download changes nothing, and which finds are "Already listed?". A script checks that the largest files take under 5 seconds.
 - That no other reply has someone else's email address, unless it's to a collector.
 - Accounts and roles, and everything on the page, such as which address goes with which name.
 
 Run `stet prove`, and `stet test --scripts`.
 
 ## The code
-- src/ is the server. Start with ranking.stet, then state.stet, rules.stet and access.stet. Most of the others export what a screen calls. terms.stet defines the words that the claims use.
+- src/ is the server. Start with ranking.stet, then state.stet, rules.stet and access.stet. Most of the others export what a screen calls. terms.stet defines the words that the claims use. An import goes from sheet.stet, which reads the file, through planning.stet and outlook.stet, to imports.stet.
 - site/src/ has a file for each screen, and parts/ has what they share. share/ has the types that both sides use.
 - After changing a saved type, run `stet accept`.
 
-Specimens are sketched, and there are no photos. A photo can record where a fossil was found, and this copy of Stet has nothing to strip that, so `uploads` and extra/zoomable aren't used. The trays and the spares are cards and not extra/data_table, since they're there to be compared by eye, and Catalog has the same specimens as a table. Each screen has an address of its own in place of widgets/tabs.
+Specimens are sketched, and there are no photos. A photo can record where a fossil was found, and this copy of Stet has nothing to strip that, so extra/zoomable isn't used. A spreadsheet is chosen with `uploads`' button, but doesn't go through its queue, since there's one file at a time and sending it saves nothing. Its changes are single cells, so they're in a table and not extra/diff_view. The trays and the spares, and those in an import's preview, are cards and not extra/data_table, since they're there to be compared by eye, and Catalog has the same specimens as a table. Each screen has an address of its own in place of widgets/tabs.
 
 ## Putting it online
 Stet's pages are experimental, and `stet doc KNOWN.pages` lists their known bugs.
