@@ -1,7 +1,7 @@
 # Notes
 
 ## Open questions about the spec
-- Should a download of over 5,000 rows or 5 MB be let back in? Today it's refused like any other file of that size, so a larger catalog has to be filtered before it's downloaded.
+- What should removing a run of numbers do with a specimen in it that's pinned, promised or given away? The ticket doesn't say, and rules 4 and 7 forbid removing one. Today it stays, she's told which and why before she confirms, and the rest of the run goes. So a wrong file's pinned rows have to be unpinned one at a time. The whole run could be refused instead.
 
 ## Rules that must always hold
 
@@ -11,7 +11,7 @@
 | Someone who has joined and is waiting | Their own name | Nothing, until the collector lets them in |
 | A club friend | The spares on offer, their own requests, and what they've been given | Asks for a spare, and withdraws their request |
 | The family | The whole collection, its notes, and all requests | Lists specimens, and corrects or removes the ones they listed. They may list and correct from a spreadsheet too |
-| The collector | All that, and everyone's email address | All that the family does. She also corrects or removes any specimen, pins, promises, declines, hands over, and lets people in |
+| The collector | All that, and everyone's email address | All that the family does. She also corrects or removes any specimen, removes a run of numbers, pins, promises, declines, hands over, and lets people in |
 
 ### Keepers and spares
 1. A specimen is a spare exactly when it isn't pinned, and another in the drawer, of the same kind and bed, is at least its equal in size, completeness and detail, and better in one of them.
@@ -36,6 +36,10 @@
 12. An import does exactly what its preview showed, all of it or none, and once. The preview saves nothing.
 13. It does nothing that the same person couldn't do by hand. It never unpins, promises, gives or removes.
 14. A fresh download, brought straight back, changes nothing.
+
+### Removing a run of numbers
+15. Exactly the specimens that she was shown as going are removed, all of them or none.
+16. Nothing is removed until she confirms.
 
 ## Other rules that a user would notice
 - Kinds and beds match whatever their capitals, and whatever spaces come around or between their words, even no-break ones. Invisible characters, such as a pasted soft hyphen, are ignored. Any other difference, such as "Sharktooth" for "Shark tooth", makes a different kind or bed.
@@ -74,3 +78,11 @@ README.md has the file's format and limits.
 - A row that stops short has empty cells. One that has something beyond the last column is a problem, since a cell was probably split. A column with no heading is ignored, and is named by its letter if there's anything in it.
 - The preview counts the rows that are new, changed, unchanged and left out, and shows all but the unchanged. Judging the drawer as it will be after the whole file, it lists each tray that's empty now and won't be, each specimen that isn't on offer now and will be, and each promised spare that will become a keeper. It lists that promise even if it's already on hold because its friend has left.
 - If the preview would read differently by the time it's confirmed, nothing is saved, and the new one is shown. No other change gets in the way. The preview has no numbers for new finds, so listing another find needn't change it.
+
+### A run of numbers
+- Only a collector has the button on Catalog, and the link on the receipt of an import that listed new finds. The link fills in their first and last numbers.
+- The first and last numbers are both included. Each is a whole number from 1 up, however large, and the first isn't greater than the last. It's written in digits, with or without commas between the thousands.
+- Numbers that aren't in use are passed over. If nothing would go, she's told so, and there's nothing to confirm.
+- She's shown how many will go, each one's number, kind, bed, measures and notes, in order, and that it can't be undone. Those that stay are listed apart, each with its reason.
+- The list stays as she was shown it, until she changes a number or asks again. If the list of those that go would read differently by the time it's confirmed, nothing is removed, and the new one is shown. No other change gets in the way, such as a request, or a change to one that stays.
+- Each goes as it would by itself: its requests read "Not on offer", whatever it alone outdid becomes a keeper, and a promise of that goes on hold.
