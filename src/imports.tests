@@ -8,7 +8,7 @@ import ./main { play }
 import ./offers { ask_for, on_offer, progress_of }
 import ./people { collector, invited }
 import ./outlook { lines_of }
-import ./samples { find }
+import ./samples { find, rename_to }
 import ./sheet { required }
 import ./specimens { correct_to, remove_now }
 import ./catalog
@@ -23,6 +23,27 @@ pub fn household() -> Household {
   fossil = find("Belemnite", "Blue Lias", 96, 4, 4)
   _ = f.send(Server.drawer.add(Label { fossil, notes: Notes { place: "Hall" } }))
   Household { mary, f, a, a_id }
+}
+
+pub const wrong_file = """
+  Kind,Rock bed,"Size, mm",Completeness,Detail
+  Ammonite,Blue Lias,900,5,5
+  Belemnite,Blue Lias,40,2,2
+  Coral,Wenlock Limestone,40,3,3
+  """
+
+// The fossils of `household`, but all F's, and with no notes.
+pub fn before_wrong_file() -> Household {
+  (mary, (f, _), (a, a_id)) = (collector(), invited("F", :family), invited("A", :friend))
+  list_all(f, [ammonite(84, 4, 4), ammonite(52, 3, 4), find("Belemnite", "Blue Lias", 96, 4, 4)])
+  Household { mary, f, a, a_id }
+}
+
+// Mary has brought that file in as Nos. 4 to 6, so Nos. 1, 2 and 5 are on offer.
+pub fn after_wrong_file() -> Household {
+  people = before_wrong_file()
+  _ = bring_in(people.mary, wrong_file)
+  people
 }
 
 pub const first_file = """
@@ -584,5 +605,40 @@ test "nor once catalog numbers have four digits" with scenarios, test_tabs {
     f = household().f
     _ = bring_in(f, numbered(List.filled_by(1_000, i => ",Tooth,London Clay,{i + 1},3,3")))
     expect preview_by(f, download_by(f)).counts() == (0, 0, 1_003, 0)
+  })
+}
+
+// ## Layout, in a real browser
+
+// A has a name of 20 characters, and is promised No. 5, which the file puts on hold.
+fn tab_with_long_texts(kind: Str) -> BrowserTab {
+  Household { mary, a, a_id, .. } = after_wrong_file()
+  rename_to(a, "Alexandra Fothergill")
+  ask_for(a, 5)
+  promise_now(mary, 5, a_id)
+  story = "Found below Black Ven after the storms. ".repeat(5)
+  rows: List<Text> = [
+    "5,Belemnite,Blue Lias,700,2,2,,",
+    ",{kind},Blue Lias,190,5,5,Top drawer,{story}",
+  ]
+  tab_previewing(mary, numbered(rows, more: ",Kept in,Story"))
+}
+
+test "a long story doesn't break a kind in the middle, and a phone has all of a hold's reason"
+    with scenarios, test_tabs {
+  set_time_limit(2m)
+  kind = each("Ammonite", "Promicroceras")
+  play(() => {
+    tab = tab_with_long_texts(kind)
+    tab.resize(1280, 900)
+    height_of_kind = tab.bounding_box(css("[aria-label='New finds'] td > span", text: kind)).height
+    expect height_of_kind
+      == tab.bounding_box(css("[aria-label='New finds'] td > span", text: "190")).height
+
+    tab.resize(390, 800)
+    reason = css("[aria-label='Promises going on hold'] small")
+    expect tab.texts(reason)
+      == ["It's promised to Alexandra Fothergill (a@example.com), but nothing will outdo it."]
+    expect not tab.overflows_horizontally(reason) and not tab.overflows_horizontally(css("html"))
   })
 }

@@ -114,7 +114,9 @@ view FindTable(title: Str, finds: List<NewFind>) {
           }
           else => {
             text = @table.cell_text(line, field)
-            if not text.is_empty() { <span class="as-written">{text}</span> }
+            if not text.is_empty() {
+              <span class="as-written" class.whole-words={field != "story"}>{text}</span>
+            }
           }
         }
       }
