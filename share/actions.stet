@@ -1,6 +1,6 @@
 // What a person can be allowed to do. The server decides, in src/access.stet, and tells the page.
 
-pub type Action = browse | see_drawer | list | change_any | pin | give | manage_people
+pub type Action = browse | see_drawer | list | change_any | remove_run | pin | give | manage_people
 
 pub type UserName = Text
   where not it.is_blank() and it.char_count() <= 100, "Enter a name of up to 100 characters."

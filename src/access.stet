@@ -15,6 +15,7 @@ table refusal(action: Action) -> Str {
   :see_drawer    => "Only the family can look in the drawer."
   :list          => "Only the family can list specimens."
   :change_any    => "Only the collector, or whoever listed a specimen, can change it."
+  :remove_run    => "Only the collector can remove a run of numbers."
   :pin           => "Only the collector can pin or unpin a specimen."
   :give          => "Only the collector decides who gets a spare."
   :manage_people => "Only the collector can do that."
@@ -24,7 +25,7 @@ pub fn is_allowed(user: User, action: Action) -> Bool {
   claim result == match action {
     :browse => is_friend(user)
     :see_drawer | :list => is_of_family(user)
-    :change_any | :pin | :give | :manage_people => is_collector(user)
+    :change_any | :remove_run | :pin | :give | :manage_people => is_collector(user)
   }
 
   may(roles.with_rank(user.role), action)
@@ -201,6 +202,14 @@ pub fn State.specimen_to_decide(self, user: User, number: Int, action: Action) -
   specimen = @specimen(user, number)
   if specimen.standing is :given(_) { fail calls.invalid("No. {number} has been given away.") }
   specimen
+}
+
+// The specimens that have a number in this run, in order, including any that have been given away.
+pub fn State.specimens_in(self, user: User, run: Run) -> List<Specimen> {
+  claim succeeds == is_collector(user)
+
+  permit(user, :remove_run)
+  @specimens.all().from(run.first).through(run.last).values()
 }
 
 // ## What an import would change

@@ -3,6 +3,7 @@ import server/access_test { Customer }
 import server/scenarios { Reply, TestClient, anonymous }
 import server/two_worlds
 import ../share/fossils { Fossil, Label, LongNote, Notes }
+import ../share/runs { Run }
 import ./account { joined }
 import ./drawer { ammonite, list_all, listing }
 import ./entries { Entry, Rival }
@@ -13,6 +14,7 @@ import ./offers { Offer, ask_for, offer_of }
 import ./people { collector, invited }
 import ./samples { Circle, find, rename_to, small_drawer }
 import ./specimens { correct_to, remove_now }
+import ./removals
 
 // This fails if a friend can see or change what's another's, or anyone can use what's above their
 // role. It finds each export by itself, so it covers the ones that are added later.
@@ -29,7 +31,9 @@ test "each route keeps people apart" with scenarios {
 // What a role may use comes after `except`, so that a route that's added later is refused too.
 const for_anyone = "/_calls/account/* /_calls/reset/* /_calls/session /_calls/sign_out"
 const refused_while_waiting = "/_calls/* except {for_anyone}"
-const refused_to_family = "/_calls/people/* /_calls/giving/* /_calls/specimens/set_pinned"
+
+const refused_to_family =
+  "/_calls/people/* /_calls/giving/* /_calls/removals/* /_calls/specimens/set_pinned"
 
 // This is called for each of two friends, on one server.
 fn set_up_people(name: Str) -> Customer {
@@ -57,9 +61,9 @@ fn set_up_people(name: Str) -> Customer {
   Customer {
     people: [friend],
     staff: [copy mary, copy relative],
-    staff_only: ["catalog", "drawer", "giving", "imports", "people", "requests", "specimens"].map(
-      file => Text("/_calls/{file}/*")
-    ),
+    staff_only: [
+      "catalog", "drawer", "giving", "imports", "people", "removals", "requests", "specimens",
+    ].map(file => Text("/_calls/{file}/*")),
     refused: [
       (signed_out, "/_calls/account/me"),
       (newcomer, refused_while_waiting),
@@ -104,6 +108,7 @@ test "nor the address of a friend who has asked for, been promised and been give
     ask_for(a, 2)
     withdraw_now(a)
     try_files(joe)
+    try_run(joe)
   })
 }
 
@@ -241,6 +246,11 @@ fn try_guesses(outsider: TestClient) {
   label = Label { fossil: keeper }
   _ = outsider.post_call(Server.specimens.correct(1, Edit.of(label, label)))
   try_files(outsider)
+  try_run(outsider)
+}
+
+fn try_run(outsider: TestClient) {
+  _ = outsider.post_call(Server.removals.preview(Run { first: 1, last: 3 }))
 }
 
 // Their previews would say which of the guesses are right, and whose promise would go on hold.

@@ -9,6 +9,7 @@ import ./giving
 import ./imports
 import ./offers
 import ./people
+import ./removals
 import ./requests
 import ./reset
 import ./specimens
@@ -30,6 +31,7 @@ pub fn add(edit router: backend.Router) {
   imports.add_routes(edit router)
   offers.add_routes(edit router)
   people.add_routes(edit router)
+  removals.add_routes(edit router)
   requests.add_routes(edit router)
   reset.add_routes(edit router)
   specimens.add_routes(edit router)

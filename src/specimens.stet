@@ -1,5 +1,6 @@
 // One specimen's own screen, where it's corrected, pinned or removed.
 import calls { Edit, Seen }
+import json { Json }
 import server/backend { User }
 import ../share/fossils { Label }
 import ./account { Friend }
@@ -8,6 +9,8 @@ import ./state { Specimen, State, promised_refusal }
 
 // What someone has looked at when they decide to remove a specimen.
 pub data Listing { number: Int, label: Label }
+
+pub Listing is Json
 
 // `recipient` is the friend that it's promised to or was given to.
 pub data Record {
@@ -42,7 +45,7 @@ export query record(user: User, db: State, number: Int) -> Record {
   }
 }
 
-fn listing_of(db: State, user: User, specimen: Specimen) -> Listing {
+pub fn listing_of(db: State, user: User, specimen: Specimen) -> Listing {
   notes = db.notes_on(user, specimen.number)
   Listing { number: specimen.number, label: Label { fossil: specimen.fossil, notes } }
 }

@@ -17,6 +17,7 @@ import ../share/actions { Action, UserName }
 import ../share/fossils { Fossil, Label, Notes }
 import ../share/import_plan { Change, NewFind, Plan }
 import ../share/progress { Progress }
+import ../share/runs { Run }
 import ./ranking { TrayKey, outdoes, tray_of }
 import ./roles
 import ./roles { Role }

@@ -141,6 +141,7 @@ def check_speed():
         mary.call("drawer/add", label={"fossil": fossil("Crinoid stem", "Blue Lias", 5, 3, 3)})
 
     arguments = {"drawer/forecast": {"fossil": tooth}, "specimens/record": {"number": number}}
+    arguments["removals/preview"] = {"run": {"first": 1, "last": 1_000_000_000}}
     seconds = {
         query: (bo if query.startswith("offers/") else mary).time(query, **arguments.get(query, {}))
         for query in exported_queries()

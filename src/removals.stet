@@ -1,0 +1,42 @@
+// Removing a run of numbers: a list of what would go, and then removing just that.
+import codec
+import json
+import sha256
+import server/backend { User }
+import ../share/runs { Run }
+import ./specimens { Listing }
+import ./state { State }
+
+// Why a specimen can't be removed (rules 4 and 7).
+pub type Reason = pinned | promised | given
+
+pub data Kept { key number: Int, kind: Text, bed: Text, reason: Reason }
+
+// Both lists are in order of number. The fingerprint is of `going` alone, so a change to one that
+// stays doesn't stop a confirmation.
+pub data Removal { going: List<Listing>, staying: List<Kept>, fingerprint: Text }
+
+// A list can run to megabytes, so a confirmation sends this in place of a `calls.Seen`.
+fn fingerprint_of(going: List<Listing>) -> Text { codec.hex(sha256.sha256(json.encode(going))) }
+
+export query preview(user: User, db: State, run: Run) -> Removal {
+  claim succeeds == state.is_collector(user)
+
+  var going = List<Listing>(), staying = List<Kept>()
+  for specimen in db.specimens_in(user, run) {
+    (number, fossil) = (specimen.number, specimen.fossil)
+    match reason_to_stay(specimen.standing) {
+      some(reason) => staying.push(Kept { number, kind: fossil.kind, bed: fossil.bed, reason })
+      none => going.push(specimens.listing_of(db, user, specimen))
+    }
+  }
+
+  Removal { fingerprint: fingerprint_of(going), going, staying }
+}
+
+table reason_to_stay(standing: state.Standing) -> Reason? {
+  :unpinned    => none
+  :pinned      => :pinned
+  :promised(_) => :promised
+  :given(_)    => :given
+}
