@@ -12,9 +12,9 @@ import ./imports { bring_in, numbered, upload }
 import ./main { play }
 import ./offers { Offer, ask_for, offer_of }
 import ./people { collector, invited }
+import ./removals { remove_run }
 import ./samples { Circle, find, rename_to, small_drawer }
 import ./specimens { correct_to, remove_now }
-import ./removals
 
 // This fails if a friend can see or change what's another's, or anyone can use what's above their
 // role. It finds each export by itself, so it covers the ones that are added later.
@@ -50,6 +50,10 @@ fn set_up_people(name: Str) -> Customer {
 
   // The test can't make up a file.
   _ = bring_in(relative, numbered(["{numbers[0]},Ammonite,Blue Lias,50,3,3"]))
+
+  // Nor a list's fingerprint.
+  mistake = relative.send(listing(ammonite(5, 3, 3)))
+  _ = remove_run(mary, mistake, mistake)
 
   // The test has the others try the first promise, so that has to be one that can be made again.
   promise_now(mary, numbers[3], friend_id)
@@ -108,7 +112,7 @@ test "nor the address of a friend who has asked for, been promised and been give
     ask_for(a, 2)
     withdraw_now(a)
     try_files(joe)
-    try_run(joe)
+    for outsider in [joe, a] { try_run(outsider) }
   })
 }
 
@@ -250,7 +254,9 @@ fn try_guesses(outsider: TestClient) {
 }
 
 fn try_run(outsider: TestClient) {
-  _ = outsider.post_call(Server.removals.preview(Run { first: 1, last: 3 }))
+  run = Run { first: 1, last: 3 }
+  _ = outsider.post_call(Server.removals.preview(run))
+  _ = outsider.post_call(Server.removals.confirm(run, "a guess"))
 }
 
 // Their previews would say which of the guesses are right, and whose promise would go on hold.

@@ -5,6 +5,7 @@ import calls { Edit, Seen }
 import server/scenarios { TestClient, wait }
 import ../share/fossils { Fossil, Label, Measures }
 import ../share/progress { Progress }
+import ../share/runs { Run }
 import ./account { signed_in }
 import ./catalog
 import ./drawer { listing }
@@ -15,6 +16,7 @@ import ./main { play }
 import ./offers { Offer }
 import ./outlook { lines_of }
 import ./people { collector, invited }
+import ./removals
 import ./requests
 import ./roles { Role }
 import ./specimens { correct_to, remove_now }
@@ -37,6 +39,7 @@ type Step =
   | list(Relative, Find)
   | correct(Relative, Number, Find)
   | remove(Relative, Number)
+  | remove_run(Relative, first: Number, count: Small)
   | pin(Number, Bool)
   | ask(Friend, Number)
   | withdraw(Friend, Number)
@@ -136,8 +139,15 @@ fn Model.progress(self, request: Request) -> Progress {
   if is_spare { :promised } else { :on_hold }
 }
 
+// The numbers in a run that could each be removed by itself.
+fn Model.going(self, first: Int, count: Int) -> List<Int> {
+  in_run = @items.filter(it => first <= it.number < first + count)
+  in_run.filter(it => not it.is_pinned and it.chosen is none).map(it => it.number)
+}
+
 fn Model.allows(self, step: Step) -> Bool {
   if step is :bring_in(by, file) { return @allows_file(by, file) }
+  if step is :remove_run(by, _, _) { return by is :mary }
   if step is :list(_, _) | :change_account(_, _) | :come_back(_) { return true }
   if step is :ask(friend, _) | :withdraw(friend, _) | :promise(friend, _) | :hand_over(friend, _)
       and not @is_in_club(friend) {
@@ -160,12 +170,14 @@ fn Model.allows(self, step: Step) -> Bool {
     :take_back(friend, _) => item.chosen == friend
     :hand_over(friend, _) => item.chosen == friend and @status(item) is :spare
     :list(_, _) | :withdraw(_, _) | :change_account(_, _) | :come_back(_) | :bring_in(_, _) => never
+    :remove_run(_, _, _) => never
   }
 }
 
 fn Step.number(self) -> Int {
   match self {
     :list(_, _) | :change_account(_, _) | :come_back(_) | :bring_in(_, _) => 0
+    :remove_run(_, _, _) => 0
     :correct(_, number, _) | :remove(_, number) | :pin(number, _) => number
     :ask(_, number) | :withdraw(_, number) | :decline(_, number) => number
     :promise(_, number) | :take_back(_, number) | :hand_over(_, number) => number
@@ -193,6 +205,10 @@ fn Model.apply(edit self, step: Step) {
       @items.push(Item { number: @listed, find, lister })
     }
     :remove(_, number) => @items.retain(it => it.number != number)
+    :remove_run(_, first, count) => {
+      going = @going(first, count)
+      @items.retain(it => not going.has(it.number))
+    }
     :ask(friend, number) =>
       @requests.push(Request { number, friend, offered: (@item(number) else never).find })
     :withdraw(friend, number) => @requests.retain(it => it.friend != friend or it.number != number)
@@ -292,6 +308,13 @@ fn Cast.send(edit self, step: Step, model: Model) {
     :list(by, find) => expect @relatives[Int(by)].send(listing(find.fossil())) == model.listed + 1
     :correct(by, number, find) => correct_to(@relatives[Int(by)], number, find.fossil())
     :remove(by, number) => remove_now(@relatives[Int(by)], number)
+    :remove_run(by, first, count) => {
+      (sender, run) = (@relatives[Int(by)], Run { first, last: first + count - 1 })
+      shown = mary.send(Server.removals.preview(run))
+      expect shown.going.map(it => it.number) == model.going(first, count)
+      removed = sender.send(Server.removals.confirm(run, shown.fingerprint))
+      expect removed == shown.going.size
+    }
     :pin(number, is_pinned) => mary.send(Server.specimens.set_pinned(number, is_pinned))
     :ask(friend, number) => {
       // Even for a keeper, they guess its measures right.
@@ -481,6 +504,18 @@ test "and whatever becomes of the account of a friend who has been promised a sp
 test "and whatever a promised spare is corrected to" with scenarios {
   find = Find { bed: each(Bed.all), size: each(1, 2, 3), detail: each(1, 2, 3) }
   play(() => expect_agreement([:correct(:joe, 3, find), :hand_over(:bo, 3), :take_back(:bo, 3)]))
+}
+
+test "and whatever run is removed, with a gift, a promise and a pin in the drawer" with scenarios {
+  (first, count): (Number, Small) = (each(1, 2, 3, 4), each(1, 2, 3))
+  play(() => expect_agreement([
+    :list(:joe, Find { bed: :gault, size: 1, detail: 1 }),
+    :list(:joe, Find { bed: :gault, size: 2, detail: 1 }),
+    :hand_over(:bo, 3),
+    :promise(:cy, 2),
+    :pin(4, true),
+    :remove_run(:mary, first, count),
+  ]))
 }
 
 // A long history seldom has a file that's allowed, so these are of little else.

@@ -1,9 +1,10 @@
 // Removing a run of numbers: a list of what would go, and then removing just that.
+import calls
 import codec
 import json
 import sha256
 import server/backend { User }
-import ../share/runs { Run }
+import ../share/runs { Run, out_of_date }
 import ./specimens { Listing }
 import ./state { State }
 
@@ -32,6 +33,18 @@ export query preview(user: User, db: State, run: Run) -> Removal {
   }
 
   Removal { fingerprint: fingerprint_of(going), going, staying }
+}
+
+// Returns how many went. It works the list out again, and takes none from the page.
+export mutation confirm(user: User, edit db: State, run: Run, fingerprint: Text) -> Int {
+  removal = preview(user, db, run)
+  if removal.fingerprint != fingerprint {
+    fail calls.invalid("The list has changed since it was shown, so nothing was removed.")
+      .with_code(out_of_date)
+  }
+
+  for listing in removal.going { db.remove_specimen(listing.number) }
+  removal.going.size
 }
 
 table reason_to_stay(standing: state.Standing) -> Reason? {
