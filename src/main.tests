@@ -5,10 +5,11 @@ import ../share/fossils { Fossil }
 import ./account { joined }  // so that stet eval has it
 import ./drawer { ammonite, list_all }
 import ./giving { hand_over_now, promise_now }
-import ./imports { numbered, tab_previewing }
+import ./imports { bring_in, numbered, tab_previewing }
 import ./offers { ask_for }
 import ./people { collector, invited }  // so that stet eval has it
-import ./samples { busy, stocked }      // so that stet eval has it
+import ./removals { tab_showing }
+import ./samples { busy, stocked }  // so that stet eval has it
 
 // Starts the server and runs a scene. Put any settings that the server needs here, as in "LIMIT=5".
 pub fn play(scene: fn()) {
@@ -106,5 +107,25 @@ test "nor does an import, in its problems, its preview or its numbers" with scen
     expect tab.count(css("tbody tr")) == 25 and tab.is_visible("Next page")
     faulty = tab_previewing(mary, numbered(List.filled(many, Text(",Coral,Chalk,0,1,1"))))
     expect faulty.count(css("tbody tr")) == 25 and faulty.is_visible("Next page")
+  })
+}
+
+test "nor does a run of numbers, in those that go or those that stay" with scenarios, test_tabs {
+  play(() => {
+    mary = collector()
+    rows = List.filled_by(60, i => ",Coral,Chalk,{i + 1},3,3,{if i < 30 { "" } else { "Pinned" }}")
+    _ = bring_in(mary, numbered(rows, more: ",Status"))
+    tab = tab_showing(mary, "1", "60")
+    for (title, first) in [("To be removed", 1), ("Staying", 31)] {
+      section = "section[aria-label='{title}']"
+      shown = css("{section} .catalog-number")
+      first_page = tab.texts(shown)
+      tab.click(css("{section} [aria-label='Next page']"))
+      expect first_page.size < 30
+        and first_page + tab.texts(shown) == List.filled_by(30, i => "No. {first + i}")
+    }
+
+    tab.click("Remove 30 specimens")
+    expect tab.is_visible("30 specimens were removed.")
   })
 }

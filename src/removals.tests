@@ -1,11 +1,15 @@
 import calls { Edit, ExportCall }
-import server/scenarios { TestClient, stored_rows }
-import ../share/fossils { Label, Notes }
+import test_tabs { BrowserTab, css }
+import server/scenarios { TestClient, becomes_true, stored_rows, wait }
+import ../share/fossils { Label, LongNote, Notes }
 import ./drawer { ammonite, list_all, listing }
 import ./giving { HeadStart, hand_over_now, promise_now, race }
-import ./imports { Household, after_wrong_file, catalog_numbers, label_on }
+import ./imports {
+  Household, after_wrong_file, before_wrong_file, catalog_numbers, choose_file, label_on, numbered,
+  tab_previewing, wrong_file,
+}
 import ./main { play }
-import ./offers { ask_for, progress_of }
+import ./offers { ask_for, on_offer, progress_of }
 import ./requests
 import ./samples { find }
 import ./specimens { correct_to, remove_now }
@@ -197,5 +201,209 @@ test "all of a run is removed or none, even if the server crashes or its disk fa
     expect left == [1, 2, 3, 4, 5, 6] or left == [1, 2, 3]
     expect same_call.send(call) == 3 and catalog_numbers(mary) == [1, 2, 3]
     expect mary.send(listing(ammonite(10, 1, 1))) == 7
+  })
+}
+
+// ## The page
+
+const link = "Remove a run of numbers"
+
+fn enter_run(tab: BrowserTab, first: Str, last: Str) {
+  tab.type("First number", first)
+  tab.type("Last number", last)
+  tab.click("Show the list")
+}
+
+pub fn tab_showing(person: TestClient, first: Str, last: Str) -> BrowserTab {
+  tab = person.open_tab("/catalog")
+  tab.click(link)
+  enter_run(tab, first, last)
+  tab
+}
+
+fn numbers_on(tab: BrowserTab) -> List<Text> { tab.texts(css("tbody td:first-child")) }
+
+fn row_on(tab: BrowserTab, position: Int) -> Text {
+  tab.texts(css("tbody tr:nth-child({position}) td")).join(" | ")
+}
+
+test "she follows the receipt's link, and a double click and a lost reply remove the finds once"
+    with scenarios, test_tabs {
+  play(() => {
+    Household { mary, a, .. } = before_wrong_file()
+    tab = tab_previewing(mary, wrong_file)
+    tab.click("Confirm")
+    tab.click(link)
+    expect tab.value("First number") == "4" and tab.value("Last number") == "6"
+
+    tab.click("Show the list")
+    expect tab.is_visible("3 specimens will be removed")
+      and tab.has_text(css("main article"), "This can't be undone.")
+    expect numbers_on(tab) == ["No. 4", "No. 5", "No. 6"] and on_offer(a) == [1, 2, 5]
+    expect row_on(tab, 3) == "No. 6 | Coral | Wenlock Limestone | 40 | 3 | 3"
+
+    tab.set_network(:lost_reply(1))
+    tab.double_click("Remove 3 specimens")
+    expect becomes_true(2m, () => tab.is_visible("3 specimens were removed."))
+    tab.click("Back to the catalog")
+    expect numbers_on(tab) == ["No. 3", "No. 2", "No. 1"] and on_offer(a) == [2]
+    expect mary.send(Server.drawer.trays()).map(tray => tray.entries[0].fossil.kind)
+      == ["Ammonite", "Belemnite"]
+
+    choose_file(tab, wrong_file)
+    expect tab.is_visible("New finds (3)") and not tab.is_visible("Already listed?")
+    tab.click("Confirm")
+    expect tab.is_visible("finds.csv is saved. The new finds are Nos. 7 to 9.")
+    tab.click(link)
+    expect tab.value("First number") == "7" and tab.value("Last number") == "9"
+  })
+}
+
+test "she removes one, finds nothing where there's nothing, and cancels a long run"
+    with scenarios, test_tabs {
+  play(() => {
+    mary = after_wrong_file().mary
+    tab = tab_showing(mary, "5", "5")
+    tab.click("Remove 1 specimen")
+    expect tab.is_visible("1 specimen was removed.")
+
+    for (first, last) in [("5", "5"), ("7", "9")] {
+      enter_run(tab, first, last)
+      expect tab.is_visible("There's nothing to remove in that run.")
+        and tab.count(css("button.danger")) == 0
+    }
+
+    for last in ["1000000000", "1,000,000,000", "99999999999999999999999"] {
+      enter_run(tab, "3", last)
+      expect numbers_on(tab) == ["No. 3", "No. 4", "No. 6"] and tab.count(css("button.danger")) == 1
+      tab.click("Cancel")
+      expect numbers_on(tab) == [] and catalog_numbers(mary) == [1, 2, 3, 4, 6]
+    }
+  })
+}
+
+test "what isn't a run is refused with a reason, and takes the last list away"
+    with scenarios, test_tabs {
+  whole = "Enter a whole number, from 1 up."
+  (first, last, reason) = each(
+    ("6", "4", "The first number can't be greater than the last."),
+    ("0", "4", whole),
+    ("4.5", "6", whole),
+    ("", "6", whole),
+    ("4", "", whole),
+  )
+  play(() => {
+    tab = tab_showing(after_wrong_file().mary, "1", "2")
+    expect tab.is_visible("Remove 2 specimens")
+    tab.type("First number", first)
+    expect not tab.is_visible("Remove 2 specimens")
+    enter_run(tab, first, last)
+    expect tab.texts(css(".field-error")) == [reason] and numbers_on(tab) == []
+
+    enter_run(tab, "1", "2")
+    expect tab.count(css(".field-error")) == 0 and numbers_on(tab) == ["No. 1", "No. 2"]
+  })
+}
+
+test "numbers that are out of order can be mended in the other box" with scenarios, test_tabs {
+  play(() => {
+    tab = tab_showing(after_wrong_file().mary, "6", "4")
+    tab.type("Last number", "6")
+    tab.press("enter")
+    expect tab.count(css(".field-error")) == 0 and numbers_on(tab) == ["No. 6"]
+  })
+}
+
+const changed =
+  "The list has changed since it was shown, so nothing was removed. This is the new list."
+
+test "the list doesn't grow under her, and a confirmation that's out of date brings the new one"
+    with scenarios, test_tabs {
+  play(() => {
+    Household { mary, f, .. } = after_wrong_file()
+    tab = tab_showing(mary, "4", "100")
+    list_all(f, [ammonite(10, 1, 1)])
+    wait(5s)
+    tab.double_click("Remove 3 specimens")
+    expect tab.is_visible(changed) and catalog_numbers(mary).size == 7
+    expect numbers_on(tab) == ["No. 4", "No. 5", "No. 6", "No. 7"]
+
+    wait(1s)
+    tab.click("Remove 4 specimens")
+    expect tab.is_visible("4 specimens were removed.") and catalog_numbers(mary) == [1, 2, 3]
+  })
+}
+
+test "the new list has the notes that were written meanwhile" with scenarios, test_tabs {
+  play(() => {
+    Household { mary, f, .. } = after_wrong_file()
+    tab = tab_showing(mary, "3", "6")
+    rewrite_notes(f, 3, Notes { finder: "Gran", place: "Hall", story: "Under Black Ven" })
+    wait(1s)
+    tab.click("Remove 4 specimens")
+    expect tab.is_visible(changed) and catalog_numbers(mary).size == 6
+    expect row_on(tab, 1)
+      == "No. 3 | Belemnite | Blue Lias | 96 | 4 | 4 | Gran | Hall | Under Black Ven"
+  })
+}
+
+test "she's told which will stay and why, and can go and unpin one" with scenarios, test_tabs {
+  play(() => {
+    mary = with_some_spoken_for().mary
+    tab = tab_showing(mary, "2", "6")
+    expect numbers_on(tab) == ["No. 3", "No. 6"]
+    expect tab.has_text(css("main article"), "3 others can't be removed, and will stay.")
+    expect tab.texts(css("[aria-label=Staying] a")) == ["No. 2", "No. 4", "No. 5"]
+    expect tab.texts(css("[aria-label=Staying] small")) == [
+      "It has been given away, so its record is final.",
+      "It's pinned. To remove it, unpin it first.",
+      "It's promised to a friend. To remove it, take that back first.",
+    ]
+
+    tab.click("No. 4")
+    tab.click("Unpin No. 4")
+    tab.back()
+    tab.click("Show the list")
+    tab.click("Remove 3 specimens")
+    expect catalog_numbers(mary) == [1, 2, 5]
+
+    tab.click("Show the list")
+    expect tab.is_visible("There's nothing to remove in that run.")
+      and tab.is_visible("Staying (2)")
+  })
+}
+
+test "F has no button, no link and no form, and a receipt with no new finds has no link"
+    with scenarios, test_tabs {
+  play(() => {
+    Household { mary, f, .. } = before_wrong_file()
+    tab = f.open_tab("/catalog")
+    expect tab.is_visible("Download as a spreadsheet") and not tab.is_visible(link)
+    choose_file(tab, wrong_file)
+    tab.click("Confirm")
+    expect tab.is_visible("finds.csv is saved. The new finds are Nos. 4 to 6.")
+      and not tab.is_visible(link)
+    tab.visit("/catalog/remove?first=4&last=6")
+    expect tab.is_visible("Only the collector can remove a run of numbers.")
+      and not tab.is_visible("Show the list")
+
+    hers = tab_previewing(mary, numbered(["3,Belemnite,Blue Lias,97,4,4"]))
+    hers.click("Confirm")
+    expect hers.is_visible("finds.csv is saved. It changed 1 specimen.")
+      and not hers.is_visible(link)
+  })
+}
+
+test "on a phone, nothing in either list is cut off" with scenarios, test_tabs {
+  set_time_limit(2m)
+  play(() => {
+    Household { mary, f, .. } = with_some_spoken_for()
+    story = LongNote.of("Found below Black Ven after the storms. ".repeat(25)) else never
+    rewrite_notes(f, 3, Notes { finder: "Grandmother", place: "Top drawer", story })
+    tab = tab_showing(mary, "1", "6")
+    tab.resize(390, 800)
+    for part in ["html", "main table", "main td", "main small"] {
+      expect not tab.overflows_horizontally(css(part))
+    }
   })
 }

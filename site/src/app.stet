@@ -13,6 +13,7 @@ import ./home_screen
 import ./import_screen
 import ./my_requests_screen
 import ./people_screen
+import ./remove_run_screen
 import ./requests_screen
 import ./reset_screens
 import ./sign_in { Welcome }

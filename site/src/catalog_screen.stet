@@ -4,6 +4,7 @@ import csv
 import icons { Icon }
 import router
 import extra/data_table { DataTable }
+import ../../src/account
 import ../../src/catalog { CatalogRow }
 import ./import_screen { ChooseFile }
 import ./layout { Shell }
@@ -11,6 +12,7 @@ import ./parts/measures { Pips }
 import ./parts/tile { StatusBadge }
 
 view CatalogScreen() at "/catalog" in Shell {
+  live me = await Server.account.me()
   live rows = await Server.catalog.rows()
   live columns = [
     data_table.column("number", "No.", cell_class: "card-top"),
@@ -46,6 +48,11 @@ view CatalogScreen() at "/catalog" in Shell {
       <button on.click={download()}>
         <Icon name={icons.download}/>"Download as a spreadsheet"
       </button>
+      if @me.may(:remove_run) {
+        <a class="button ghost" href="/catalog/remove">
+          <Icon name={icons.trash_2}/>"Remove a run of numbers"
+        </a>
+      }
     </div>
   </header>
   <DataTable table={@table} label="Catalog" empty="Nothing has been listed yet.">

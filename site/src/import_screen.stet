@@ -5,6 +5,7 @@ import icons { Icon }
 import uploads
 import ../../share/import_plan { out_of_date }
 import ../../share/spreadsheet { Column, max_bytes, max_rows }
+import ../../src/account
 import ../../src/imports { Preview }
 import ../../src/requests
 import ./layout { Shell }
@@ -97,6 +98,7 @@ pub view ChooseFile(children: view(), on.choose, ...button) {
 view ImportScreen() at "/catalog/import" in Shell {
   // This query is refused for anyone outside the family.
   live addresses = await Server.requests.addresses()
+  live me = await Server.account.me()
 
   <title>"Bring a spreadsheet in"</title>
   <header>
@@ -120,7 +122,11 @@ view ImportScreen() at "/catalog/import" in Shell {
       if notice is some(text) { <p class="alert warning" role="alert">{text}</p> }
       <PreviewOf shown={shown} addresses={@addresses}/>
     }
-    :saved(shown, numbers) => <Receipt shown={shown} numbers={numbers}/>
+    :saved(shown, numbers) => <Receipt
+      shown={shown}
+      numbers={numbers}
+      may_remove={@me.may(:remove_run)}
+    />
   }
 }
 
@@ -205,7 +211,7 @@ view Ignored(columns: List<Text>) {
   <p class="muted ignored">"Ignored: {columns.join(", ")}"</p>
 }
 
-view Receipt(shown: Shown, numbers: List<Int>) {
+view Receipt(shown: Shown, numbers: List<Int>, may_remove: Bool) {
   :ready(plan, _) = shown.preview.reading.verdict else return
 
   <p class="alert success file" role="status">
@@ -222,5 +228,14 @@ view Receipt(shown: Shown, numbers: List<Int>) {
       }
     </span>
   </p>
-  if not numbers.is_empty() { <NumberTable finds={plan.new_finds} numbers={numbers}/> }
+  if numbers.is_empty() { return }
+  if may_remove {
+    <p>
+      "Was it the wrong file? "
+      <a href="/catalog/remove?first={numbers[0]}&last={numbers[numbers.size - 1]}">
+        "Remove a run of numbers"
+      </a>
+    </p>
+  }
+  <NumberTable finds={plan.new_finds} numbers={numbers}/>
 }

@@ -30,9 +30,16 @@ pub view ProblemTable(problems: List<Problem>) {
   <Pages table={@table} label="Problems"/>
 }
 
-view Pages<T: fields.Fields + Owned + Copy>(table: data_table.table<T>, label: Str) {
+pub view Pages<T: fields.Fields + Owned + Copy>(table: data_table.table<T>, label: Str) {
   if table.records.size > data_table.Query {}.page_size {
     <data_table.Footer table={table} label="Pages of {label}"/>
+  }
+}
+
+// A cell's text. Only a story gives way when the table is short of room.
+pub view AsWritten(text: Str, is_story: Bool) {
+  if not text.is_empty() {
+    <span class="as-written" class.whole-words={not is_story}>{text}</span>
   }
 }
 
@@ -112,12 +119,7 @@ view FindTable(title: Str, finds: List<NewFind>) {
               <a class="catalog-number" href="/drawer/{number}">"No. {number}"</a>
             }
           }
-          else => {
-            text = @table.cell_text(line, field)
-            if not text.is_empty() {
-              <span class="as-written" class.whole-words={field != "story"}>{text}</span>
-            }
-          }
+          else => <AsWritten text={@table.cell_text(line, field)} is_story={field == "story"}/>
         }
       }
     </data_table.Table>

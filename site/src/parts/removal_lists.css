@@ -1,0 +1,2 @@
+.list div { min-width: 0; overflow-wrap: anywhere }
+.list small { white-space: normal }
