@@ -84,8 +84,9 @@ def check_worst_files():
     send_file(mary, "imports/preview", file_of([",Coral,Chalk,1,1,1"] * 5000, ",x" * 16_000))
 
 
-with running_server():
-    list_teeth()
-with running_server():
-    check_teeth()
-    check_worst_files()
+if __name__ == "__main__":
+    with running_server():
+        list_teeth()
+    with running_server():
+        check_teeth()
+        check_worst_files()

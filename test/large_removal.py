@@ -1,0 +1,59 @@
+#!/usr/bin/env python3
+"""Removes long runs of numbers in the built server, and checks what's left and how long it takes."""
+import sys
+import time
+
+sys.dont_write_bytecode = True
+from large_drawer import fossil, running_server, signed_in
+from large_import import bring_in, file_of, padded
+
+
+def call_within(limit, client, export, **arguments):
+    start = time.monotonic()
+    reply = client.call(export, **arguments)
+    seconds = time.monotonic() - start
+    print(f"{export}, {arguments['run']}: {seconds * 1000:.0f} ms")
+    assert seconds < limit
+    return reply
+
+
+def remove_run(client, first, last, expected):
+    run = {"first": first, "last": last}
+    shown = call_within(5, client, "removals/preview", run=run)
+    assert [listing["number"] for listing in shown["going"]] == expected
+    assert call_within(5, client, "removals/confirm", run=run, fingerprint=shown["fingerprint"]) == len(expected)
+
+
+def catalog_numbers(client):
+    return [row["number"] for row in client.call("catalog/rows")]
+
+
+def remove_teeth():
+    mary = signed_in("mary")
+    bring_in(mary, file_of(f",Ammonite,Blue Lias,{size},4,4" for size in range(50, 56)))
+    assert len(call_within(1, mary, "removals/preview", run={"first": 3, "last": 1_000_000_000})["going"]) == 4
+
+    bring_in(mary, file_of(f",Shark tooth,London Clay,{size},3,3" for size in range(1, 5001)))
+    remove_run(mary, 7, 5006, expected=list(range(7, 5007)))
+
+
+def check_restart():
+    mary = signed_in("mary")
+    assert catalog_numbers(mary) == [1, 2, 3, 4, 5, 6]
+    assert mary.call("drawer/add", label={"fossil": fossil("Coral", "Chalk", 40, 3, 3)}) == 5007
+
+
+def remove_largest_files():
+    """A run has no limit, so this one takes in four of the largest files."""
+    mary, numbers = signed_in("mary"), []
+    for file in range(4):
+        numbers += bring_in(mary, padded([f",Kind {file},Bed {i},1,1,1" for i in range(5000)]))[-1]
+    remove_run(mary, 5008, 1_000_000_000, expected=numbers)
+    assert catalog_numbers(mary) == [1, 2, 3, 4, 5, 6, 5007]
+
+
+with running_server():
+    remove_teeth()
+with running_server():
+    check_restart()
+    remove_largest_files()
