@@ -204,12 +204,23 @@ pub fn State.specimen_to_decide(self, user: User, number: Int, action: Action) -
   specimen
 }
 
-// The specimens that have a number in this run, in order, including any that have been given away.
-pub fn State.specimens_in(self, user: User, run: Run) -> List<Specimen> {
+// The specimens in a run, each with its number, including any that have been given away.
+pub fn State.specimens_in(self, user: User, run: Run) -> List<(Int, Specimen)> {
   claim succeeds == is_collector(user)
+  claim if succeeds {
+    every row in result { run.has(row.0) and @saved(row.0) == row.1 }
+  }
+
+  claim if succeeds {
+    every number: Int {
+      if run.has(number) and @saved(number) is some(specimen) { result.has((number, specimen)) }
+    }
+  }
+
+  claim if succeeds { result.strictly_sorted((a, b) => a.0 < b.0) }
 
   permit(user, :remove_run)
-  @specimens.all().from(run.first).through(run.last).values()
+  @specimens.all().from(run.first).through(run.last).to_list()
 }
 
 // ## What an import would change

@@ -13,6 +13,7 @@ import ./drawer
 import ./giving { Choice }
 import ./imports
 import ./offers { ListedOffer, MyRequest, Offer }
+import ./removals
 import ./requests
 import ./specimens { Listing }
 
@@ -84,6 +85,31 @@ pub fn outsiders_learn_nothing(
   first = outcome(() => call_as_family(call, user, edit one, edit tx))
   second = outcome(() => call_as_family(call, user, edit other, edit tx))
   proof_only(first is :refused(_) and identical(first, second))
+}
+
+// ## The collector's runs of numbers
+
+// Anyone else is refused both the list and its removal, in the same words whatever is saved.
+pub fn runs_are_the_collectors(
+  user: User,
+  run: Run,
+  fingerprint: Text,
+  edit one: State,
+  edit other: State,
+) -> ProofOnly<Bool> fails nothing {
+  claim result
+
+  if is_allowed(user, :remove_run) { return proof_only(is_collector(user)) }
+  list = outcome(() => removals.preview(user, one, run))
+  other_list = outcome(() => removals.preview(user, other, run))
+  removal = outcome(() => removals.confirm(user, edit one, run, fingerprint))
+  other_removal = outcome(() => removals.confirm(user, edit other, run, fingerprint))
+  proof_only(
+    list is :refused(_)
+      and identical(list, other_list)
+      and removal is :refused(_)
+      and identical(removal, other_removal)
+  )
 }
 
 // ## The friends' exports

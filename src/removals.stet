@@ -4,6 +4,7 @@ import codec
 import json
 import sha256
 import server/backend { User }
+import ../share/fossils { Label }
 import ../share/runs { Run, out_of_date }
 import ./specimens { Listing }
 import ./state { State }
@@ -22,21 +23,67 @@ fn fingerprint_of(going: List<Listing>) -> Text { codec.hex(sha256.sha256(json.e
 
 export query preview(user: User, db: State, run: Run) -> Removal {
   claim succeeds == state.is_collector(user)
-
-  var going = List<Listing>(), staying = List<Kept>()
-  for specimen in db.specimens_in(user, run) {
-    (number, fossil) = (specimen.number, specimen.fossil)
-    match reason_to_stay(specimen.standing) {
-      some(reason) => staying.push(Kept { number, kind: fossil.kind, bed: fossil.bed, reason })
-      none => going.push(specimens.listing_of(db, user, specimen))
+  claim if succeeds { result.fingerprint == fingerprint_of(result.going) }
+  claim if succeeds {
+    every listing in result.going {
+      db.has_removable(run, listing.number)
+        and db.saved(listing.number)?.fossil == listing.label.fossil
+        and db.has_notes(listing.number, listing.label.notes)
     }
   }
+
+  claim if succeeds {
+    every number: Int {
+      if db.has_removable(run, number) {
+        any listing in result.going { listing.number == number }
+      }
+    }
+  }
+
+  claim if succeeds { result.going.strictly_sorted((a, b) => a.number < b.number) }
+
+  rows = db.specimens_in(user, run)
+  going = rows
+    .filter(((_, specimen)) => specimen.standing is :unpinned)
+    .map(((number, specimen)) => Listing {
+      number,
+      label: Label { fossil: specimen.fossil, notes: db.notes_on(user, number) },
+    })
+
+  staying = rows.filter_map(((number, specimen)) => Kept {
+    number,
+    kind: specimen.fossil.kind,
+    bed: specimen.fossil.bed,
+    reason: try reason_to_stay(specimen.standing),
+  })
 
   Removal { fingerprint: fingerprint_of(going), going, staying }
 }
 
 // Returns how many went. It works the list out again, and takes none from the page.
 export mutation confirm(user: User, edit db: State, run: Run, fingerprint: Text) -> Int {
+  claim succeeds
+    == (state.is_collector(user) and preview(user, old db, run).fingerprint == fingerprint)
+  claim if fails { identical(db, old db) } else { result == preview(user, old db, run).going.size }
+
+  // Rule 15.
+  claim if succeeds {
+    every number: Int {
+      if any listing in preview(user, old db, run).going { listing.number == number } {
+        db.saved(number) is none
+      } else {
+        db.has_same(old db, number)
+      }
+    }
+  }
+
+  // Whatever the list says, she loses no favorite, promise or gift, and nothing outside the run.
+  claim every number: Int {
+    (old db).has_removable(run, number) or db.has_same(old db, number)
+  }
+
+  claim db.has_same_asks(old db) and db.last_used() == old db.last_used()
+
   removal = preview(user, db, run)
   if removal.fingerprint != fingerprint {
     fail calls.invalid("The list has changed since it was shown, so nothing was removed.")

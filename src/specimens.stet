@@ -45,7 +45,7 @@ export query record(user: User, db: State, number: Int) -> Record {
   }
 }
 
-pub fn listing_of(db: State, user: User, specimen: Specimen) -> Listing {
+fn listing_of(db: State, user: User, specimen: Specimen) -> Listing {
   notes = db.notes_on(user, specimen.number)
   Listing { number: specimen.number, label: Label { fossil: specimen.fossil, notes } }
 }

@@ -265,3 +265,10 @@ pub spec fn State.has_carried_out(
         or @has_same(before, number)
     }
 }
+
+// ## Runs of numbers
+
+// Whether this is a specimen in the run, and is neither pinned, promised nor given away.
+pub spec fn State.has_removable(self, run: Run, number: Int) -> Bool {
+  run.has(number) and @saved(number)?.standing == :unpinned
+}
