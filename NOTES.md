@@ -84,5 +84,5 @@ README.md has the file's format and limits.
 - The first and last numbers are both included. Each is a whole number from 1 up, however large, and the first isn't greater than the last. It's written in digits, with or without commas between the thousands.
 - Numbers that aren't in use are passed over. If nothing would go, she's told so, and there's nothing to confirm.
 - She's shown how many will go, each one's number, kind, bed, measures and notes, in order, and that it can't be undone. Those that stay are listed apart, each with its reason.
-- The list stays as she was shown it, until she changes a number or asks again. If the list of those that go would read differently by the time it's confirmed, nothing is removed, and the new one is shown. No other change gets in the way, such as a request, or a change to one that stays.
+- The list stays as she was shown it, until she changes a number, cancels, asks again or leaves the screen. If the list of those that go would read differently by the time it's confirmed, nothing is removed, and the new one is shown. No other change gets in the way, such as a request, or a change to one that stays.
 - Each goes as it would by itself: its requests read "Not on offer", whatever it alone outdid becomes a keeper, and a promise of that goes on hold.

@@ -4,7 +4,7 @@ A family's fossil drawer. They list each find by kind and rock bed, with its siz
 
     ADMIN_EMAIL=you@example.com ADMIN_PASSWORD=a-long-password stet run --watch
 
-Open http://127.0.0.1:8081 and sign in with those, as the collector. Invite the family and friends under People, or let them in there once they've joined. Mail is printed instead of sent. The server also starts with no settings, but then there's nobody to let anyone in. `stet run --watch` and the tests need Node 22.15 or later, and two scripts need Python 3.
+Open http://127.0.0.1:8081 and sign in with those, as the collector. Invite the family and friends under People, or let them in there once they've joined. Mail is printed instead of sent. The server also starts with no settings, but then there's nobody to let anyone in. `stet run --watch` and the tests need Node 22.15 or later, two tests of layout need Chromium, and three scripts need Python 3.
 
 ## Bringing a spreadsheet in
 On Catalog, press "Bring a spreadsheet in" and choose a file. Nothing is saved until you've seen the preview and confirmed it. This file lists two finds, pins the second, and corrects No. 3:
@@ -21,6 +21,11 @@ On Catalog, press "Bring a spreadsheet in" and choose a file. Nothing is saved u
 
 **A file can't show that it's out of date, so an old download puts old values back,** including a pin that has since been taken out. Download afresh before you edit, and read the preview's changes. If the catalog is too large for one file, search or filter it first, since the download has just the rows that match.
 
+## Removing a run of numbers
+If the wrong file was brought in, the collector can follow the link on its receipt, or press "Remove a run of numbers" on Catalog. She enters a first and a last number, reads the list of what would go, and confirms. It can't be undone, and the numbers aren't used again.
+
+Specimens that are pinned, promised or given away stay, and are listed with the reason. It doesn't take back a file's corrections.
+
 ## What's proved
 **For every mutation,** including one that's added later (src/rules.stet):
 - A specimen is only promised or handed over while another in the drawer, of its kind and bed, outdoes it.
@@ -34,13 +39,18 @@ On Catalog, press "Bring a spreadsheet in" and choose a file. Nothing is saved u
 
 **For today's mutations:**
 - Each one on the drawer saves what was asked for, and leaves every other specimen and request as it was. A correction or a decline never undoes a pin or a promise.
-- Each but an import is accepted exactly when NOTES.md allows it and, if it sends what the person saw, that's still up to date.
+- Each but an import or a run's removal is accepted exactly when NOTES.md allows it and, if it sends what the person saw, that's still up to date.
 
 **For an import** (src/imports.stet):
 - A confirmation is accepted exactly when the file's preview, worked out afresh, has no problems and has the fingerprint that was sent. Reading the file, and turning its rows into that preview's finds, changes and problems, is only tested.
 - It saves each new find and each change in that preview, with their notes and pins. The finds get the next numbers, in the preview's order and the sender's name. Every other specimen, and every request, is as it was.
 - It only lists, corrects and pins, and only where that person could by hand. It never unpins, promises, gives or removes.
 - Given the drawer before and after, the server finds exactly the trays that are new, the specimens that go on offer, and the promised spares that become keepers. Putting those in the preview, with each one's row and the specimen beside it, is only tested.
+
+**For a run of numbers** (src/removals.stet):
+- Its list has exactly the specimens in the run that aren't pinned, promised or given away, in order and once each, with the kind, bed, measures and notes that are saved. The list of those that stay is only tested, and so is reading the two numbers from what she types.
+- A confirmation is accepted exactly when it's a collector's, and that list, worked out afresh, has the fingerprint that was sent.
+- It removes every specimen in that list, and returns how many. Every other specimen, every request and the next catalog number are as they were. If it's refused, nothing changes.
 
 **For what's shown,** judged against all that's saved:
 - Each of the family's trays has exactly the specimens of one kind and bed that are in the drawer, and no specimen is left out.
@@ -50,7 +60,7 @@ On Catalog, press "Bring a spreadsheet in" and choose a file. Nothing is saved u
 - A friend's request is marked "Changed since asked" exactly when it reads Asked or Promised and the kind, the bed or a measure differs, and the mark has what they asked for. Each asker that's listed for the family is marked by the same rule, at any stage. That the list is on the right card is only tested.
 
 **For secrets,** with refusals included (src/privacy.stet):
-- Each of the family's queries and mutations on the drawer refuses anyone else, in the same words whatever is saved.
+- Each of the family's queries and mutations on the drawer refuses anyone else, in the same words whatever is saved. A run's list and its removal refuse anyone but a collector in that way.
 - Nothing that a friend is sent about the spares or their requests depends on the family's notes. Only one function can read those, and it refuses anyone outside the family.
 - Nor does the list of spares, any one request, or the answer to asking or withdrawing depend on who else has asked. A friend is told if a spare that they asked for is promised or given to someone else, but not to whom.
 - Two drawers that have the same spares, gifts, promises, requests and people give a friend the very same replies, whatever their keepers are and however many. That goes for browsing, asking, My requests, withdrawing and their own name. It compares whole replies, so it covers their order, and any field that's added later.
@@ -59,7 +69,7 @@ On Catalog, press "Bring a spreadsheet in" and choose a file. Nothing is saved u
 
 ### Where the proofs stop
 - They end at the server's replies, and say nothing of the page, of timing, or of a call that panics. They trust Stet's store, and take a person's id and role from its sign-in.
-- A preview's fingerprint is its SHA-256, and two different previews are trusted not to share one.
+- The fingerprint of a preview, or of a run's list, is the SHA-256 of its JSON, and two different ones are trusted not to share it.
 - "The same kind and bed" means that `ranking.name_key` gives the same keys. Which spellings do is only tested.
 - The claims about replies cover the exports that there are today. A new one is only tested, by src/access.tests, until it has claims and a case in src/privacy.stet. That test calls every export on two drawers whose keepers differ in kind, bed, measures and pin.
 
@@ -72,6 +82,7 @@ On Catalog, press "Bring a spreadsheet in" and choose a file. Nothing is saved u
 - That a friend's list of requests, as a whole, doesn't depend on who else has asked.
 - That a change is saved once, through races, lost replies, crashes and screens that are out of date. For an import, that includes confirming one preview twice, and that all of it is saved or none.
 - That a preview saves nothing, that a fresh download changes nothing, and which finds are "Already listed?". A script checks that the largest files take under 5 seconds.
+- That showing a run's list saves nothing, and that all of it is removed or none, through races and crashes. A script checks that showing and removing 20,000 specimens each take under 5 seconds.
 - That no other reply has someone else's email address, unless it's to a collector.
 - Accounts and roles, and everything on the page, such as which address goes with which name.
 
@@ -82,7 +93,7 @@ Run `stet prove`, and `stet test --scripts`.
 - site/src/ has a file for each screen, and parts/ has what they share. share/ has the types that both sides use.
 - After changing a saved type, run `stet accept`.
 
-Specimens are sketched, and there are no photos. A photo can record where a fossil was found, and this copy of Stet has nothing to strip that, so extra/zoomable isn't used. A spreadsheet is chosen with `uploads`' button, but doesn't go through its queue, since there's one file at a time and sending it saves nothing. Its changes are single cells, so they're in a table and not extra/diff_view. The trays and the spares, and those in an import's preview, are cards and not extra/data_table, since they're there to be compared by eye, and Catalog has the same specimens as a table. Each screen has an address of its own in place of widgets/tabs.
+Specimens are sketched, and there are no photos. A photo can record where a fossil was found, and this copy of Stet has nothing to strip that, so extra/zoomable isn't used. A spreadsheet is chosen with `uploads`' button, but doesn't go through its queue, since there's one file at a time and sending it saves nothing. Its changes are single cells, so they're in a table and not extra/diff_view. The specimens that stay in a run are a plain list, as promises going on hold are, since each is just a sentence. A run is confirmed above its list and not in widgets/dialog, which would cover it. The trays and the spares, and those in an import's preview, are cards and not extra/data_table, since they're there to be compared by eye, and Catalog has the same specimens as a table. Each screen has an address of its own in place of widgets/tabs.
 
 ## Putting it online
 Stet's pages are experimental, and `stet doc KNOWN.pages` lists their known bugs.
