@@ -90,7 +90,12 @@ export mutation confirm(user: User, edit db: State, run: Run, fingerprint: Text)
       .with_code(out_of_date)
   }
 
-  for listing in removal.going { db.remove_specimen(listing.number) }
+  for done, listing in removal.going {
+    invariant every earlier in removal.going[..done] { db.saved(earlier.number) is none }
+
+    db.remove_specimen(listing.number)
+  }
+
   removal.going.size
 }
 
