@@ -27,8 +27,8 @@ If the wrong file was brought in, the collector can follow the link on its recei
 Specimens that are pinned, promised or given away stay, and are listed with the reason. It doesn't take back a file's corrections.
 
 ## What's proved
-**For every mutation,** including one that's added later (src/rules.stet):
-- A specimen is only promised or handed over while another in the drawer, of its kind and bed, outdoes it.
+**For every change that's saved,** even by code that's added later (src/rules.stet):
+- When a specimen is promised, and again when it's handed over, another in the drawer, of its kind and bed, outdoes it.
 - Only a spare that's on offer can be asked for. The request records the fossil as it was offered, and is never rewritten.
 - A specimen is promised only if it's unpinned, and only to someone who asked. Their request stays open for as long as the promise or the gift stands.
 - It's only promised or handed over to someone who is then a club friend, with an account that isn't disabled.
@@ -37,19 +37,20 @@ Specimens that are pinned, promised or given away stay, and are listed with the 
 - Only the family lists specimens, each in their own name for good. Only whoever listed one, or the collector, changes its kind, bed, measures or notes, or removes it. Only the collector pins, promises or hands over.
 - Only a collector changes someone else's name.
 
-**For today's mutations:**
-- Each one on the drawer saves what was asked for, and leaves every other specimen and request as it was. A correction or a decline never undoes a pin or a promise.
-- Each but an import or a run's removal is accepted exactly when NOTES.md allows it and, if it sends what the person saw, that's still up to date.
+**For a change to one specimen or one request,** such as listing, correcting, pinning, asking or handing over:
+- It saves what was asked for, and leaves every other specimen and request as it was. A correction or a decline never undoes a pin or a promise.
+- It's accepted exactly when NOTES.md allows it. A correction, a removal, a request, a withdrawal, a promise or a hand-over is also refused if the person's screen was out of date.
+- Fetching a specimen's saved label, to correct it or to check a screen against it, is only tested. So it's only tested that a correction keeps what the person didn't touch.
 
 **For an import** (src/imports.stet):
-- A confirmation is accepted exactly when the file's preview, worked out afresh, has no problems and has the fingerprint that was sent. Reading the file, and turning its rows into that preview's finds, changes and problems, is only tested.
+- When someone confirms, the server works the preview out again. It goes ahead exactly when that has no problems, and has the same fingerprint as the one they saw (see "Where the proofs stop"). Reading the file, and turning its rows into the preview's finds, changes and problems, is only tested.
 - It saves each new find and each change in that preview, with their notes and pins. The finds get the next numbers, in the preview's order and the sender's name. Every other specimen, and every request, is as it was.
 - It only lists, corrects and pins, and only where that person could by hand. It never unpins, promises, gives or removes.
 - Given the drawer before and after, the server finds exactly the trays that are new, the specimens that go on offer, and the promised spares that become keepers. Putting those in the preview, with each one's row and the specimen beside it, is only tested.
 
 **For a run of numbers** (src/removals.stet):
 - Its list has exactly the specimens in the run that aren't pinned, promised or given away, in order and once each, with the kind, bed, measures and notes that are saved. The list of those that stay is only tested, and so is reading the two numbers from what she types.
-- A confirmation is accepted exactly when it's a collector's, and that list, worked out afresh, has the fingerprint that was sent.
+- When she confirms, the server works the list out again. It goes ahead exactly when she's a collector, and that list has the same fingerprint as the one she saw.
 - It removes every specimen in that list, and returns how many. Every other specimen, every request and the next catalog number are as they were. If it's refused, nothing changes.
 
 **For what's shown,** judged against all that's saved:
@@ -60,24 +61,24 @@ Specimens that are pinned, promised or given away stay, and are listed with the 
 - A friend's request is marked "Changed since asked" exactly when it reads Asked or Promised and the kind, the bed or a measure differs, and the mark has what they asked for. Each asker that's listed for the family is marked by the same rule, at any stage. That the list is on the right card is only tested.
 
 **For secrets,** with refusals included (src/privacy.stet):
-- Each of the family's queries and mutations on the drawer refuses anyone else, in the same words whatever is saved. A run's list and its removal refuse anyone but a collector in that way.
+- Anyone outside the family who tries to look in the drawer or change it is refused, in the same words whatever is saved. So is anyone but a collector who tries to list or remove a run.
 - Nothing that a friend is sent about the spares or their requests depends on the family's notes. Only one function can read those, and it refuses anyone outside the family.
-- Nor does the list of spares, any one request, or the answer to asking or withdrawing depend on who else has asked. A friend is told if a spare that they asked for is promised or given to someone else, but not to whom.
-- Two drawers that have the same spares, gifts, promises, requests and people give a friend the very same replies, whatever their keepers are and however many. That goes for browsing, asking, My requests, withdrawing and their own name. It compares whole replies, so it covers their order, and any field that's added later.
-- The query that gives Requests its email addresses sends none to anyone but a collector.
+- Other people's requests make no difference to a friend's list of spares, to any one of their own requests, or to the answer when they ask or withdraw. They are told if a spare that they asked for is promised or given to someone else. They aren't told to whom, but that part is neither proved nor tested.
+- A friend learns nothing more about the keepers than the spares tell them. Two drawers with the same spares, gifts, promises, requests and people give a friend the very same replies, whatever their keepers are and however many. That goes for browsing, asking, My requests, withdrawing and their own name.
+- The email addresses on Requests are sent only to a collector.
 - Asking for a keeper gets the answer that an empty drawer would give. A request for what is now a keeper, and isn't promised, reads as if it had been removed.
 
 ### Where the proofs stop
 - They end at the server's replies, and say nothing of the page, of timing, or of a call that panics. They trust Stet's store, and take a person's id and role from its sign-in.
-- The fingerprint of a preview, or of a run's list, is the SHA-256 of its JSON, and two different ones are trusted not to share it.
+- A fingerprint is a SHA-256 checksum of a preview, or of a run's list. That it changes whenever they do is only tested. So it's tested, and not proved, that an import or a removal is stopped if it's no longer what the person was shown.
 - "The same kind and bed" means that `ranking.name_key` gives the same keys. Which spellings do is only tested.
-- The claims about replies cover the exports that there are today. A new one is only tested, by src/access.tests, until it has claims and a case in src/privacy.stet. That test calls every export on two drawers whose keepers differ in kind, bed, measures and pin.
+- The proofs about replies cover the calls that the server takes today. A new call is only tested, by src/access.tests, until it has claims and a case in src/privacy.stet. That test makes every call on two drawers whose keepers differ in kind, bed, measures and pin.
 
 ## What's checked at run time
 - The rules in src/rules.stet are checked at each change, as well as proved. A new release won't start on saved rows that break those in `State.invariants`: a promise or gift with no open request, a specimen without its notes, or a catalog number that's out of step.
 
 ## What's only tested
-- The catalog, the requests screen and which promises it shows as on hold, the form's forecast, and each request's progress. Also the order of lists, that no list has a row twice, and which of several keepers is shown. src/model.tests compares most of that with a plain model, on generated histories, and a script checks the spares among 3,000 finds.
+- The catalog, the requests screen and which promises it shows as on hold, the notes and names on a specimen's own screen, the form's forecast, and whether a request reads Asked, Promised, Taken and so on. Also the order of lists, that no list has a row twice, and which of several keepers is shown. src/model.tests compares most of that with a plain model, on generated histories, and a script checks the spares among 3,000 finds.
 - That every query takes under a second with 9,000 finds, crowded trays and 5,000 requests, and that no screen draws the whole of a long list.
 - That a friend's list of requests, as a whole, doesn't depend on who else has asked.
 - That a change is saved once, through races, lost replies, crashes and screens that are out of date. For an import, that includes confirming one preview twice, and that all of it is saved or none.
