@@ -28,3 +28,34 @@ README.md or NOTES.md allows each of the first six. I tried them, and they could
 7. **On a phone, a long address is cut short under "Waiting to be let in",** from about 52 characters at 390 pixels. Its end, which says whose it is, is on no other part of that screen, and it's all that she has to go by.
 8. **Catalog's search doesn't find "Promised" or "No. 2",** though the table shows those words. The download calls a promised specimen "Spare", with the friend under "Goes to".
 9. **Nothing guards the rule that a friend isn't told who got a spare.** Today they aren't told. But in a copy that sent the chosen friend's id with each "Taken" request, `stet prove --thorough` and `stet test` both passed. It could do with a claim.
+
+## 2027-01-09, at 4d98f0a
+Three small bugs, all in what the page shows or accepts. I found no wrong verdict, no lost data and no leak. The bug above is still there, and the Rock bed filter has it too.
+
+### What I tried
+I looked where the review above didn't, on the built server and in Chromium.
+- Accounts: joining with an address that's invited or taken, inviting a member, a used or withdrawn link, and a change of role with a screen open. Two collectors demoting each other at once, 60 times. Someone else signing in on the same browser, with notes half typed, and going back.
+- The forms for listing and correcting: odd sizes, the suggestions, what carries over to the next find, the forecast while offline, a reload during a save, and a specimen removed meanwhile.
+- A hand-over, a withdrawal or a request whose spare or friend changes while its dialog is open. A row that moves under the pointer, a double click on Take back, and undoing a pin.
+- Downloading 1,333 finds of random awkward text, in English, German and Arabic browsers, and bringing each file back. None changed anything. Catalog's filters on names with punctuation, and screens of 320 to 900 pixels.
+- Starting on data saved by ba19576, and on a log that's cut short, damaged or missing. A second server on one folder, other values of ADMIN_EMAIL, and an invitation sent while mail is down.
+
+### Bugs
+1. **A friend's name can turn their address and the catalog number backwards, even when the collector confirms a hand-over.**
+   - Input: the friend eve@example.com takes the name "Eve", followed by the invisible U+202E (right-to-left override). She asks for No. 12 and is promised it. The collector presses Hand over.
+   - Right answer: "Has Eve (eve@example.com) got No. 12?", or else the name is refused. NOTES.md says that anyone may take any name, so the collector sees the address throughout Requests, including its confirmations. This one can't be undone.
+   - What it did: it drew "Has Eve?21 .oN tog (moc.elpmaxe@eve)". Given away has the address backwards too. With U+2069 before the U+202E, so does the asker's row beside Promise, and I saw the same in Decline's confirmation. It only shows in a screenshot, since the page's text is in the right order.
+2. **A find can be listed with no kind or no bed.**
+   - Input: on List a find, paste just a left-to-right mark (U+200E) as the kind, with Chalk, 30 mm, 3, 3. Then list one of 20 mm. A spreadsheet's cell may have the same, and the server also takes a lone soft hyphen.
+   - Right answer: it's refused, as an empty kind is. NOTES.md says that invisible characters in a kind or a bed are ignored.
+   - What it did: it listed both in a tray with no kind, and offered friends the smaller on a card with a blank heading.
+3. **The form's forecast draws the whole of a long list.**
+   - Input: bring in 300 rows of Shark tooth, London Clay, 10, 3, 3, which tie and so are all keepers. On List a find, enter the same at 11 mm.
+   - Right answer: a count, or the first few. README.md says that no screen draws the whole of a long list.
+   - What it did: one sentence named all 300. With 3,000, the page was over 11,000 pixels tall. The verdict was right, and the form still showed.
+
+### For the owner to decide
+NOTES.md allows the first two. I tried them, and they could hurt someone.
+1. **An edited Status is ignored without a word.** In a file, I changed the spare No. 2 to "Given away", "Keeper" or "Pin", and a pinned one to "Spare". Each row was counted as Unchanged, and Status wasn't listed as ignored. No. 2 stayed on offer, though she may think that she has kept it or recorded a gift.
+2. **Bringing a growing spreadsheet in again lists a corrected find twice.** A file had urchins of 550 mm, a slip, and 60 mm. I corrected the first to 55 mm, added a row to the file, and chose it again. The preview had the 550 mm row as a new find, with no "Already listed?", and the real best, of 60 mm, going on offer. Nothing says that the row was brought in before.
+3. **The form for correcting runs words together if a spreadsheet's cell had a line break.** "Sea", a break and "urchin" reads "Seaurchin" there, and Kept in does the same. The saved text is safe while she leaves that box alone.
