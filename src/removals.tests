@@ -5,8 +5,8 @@ import ../share/fossils { Label, LongNote, Notes }
 import ./drawer { ammonite, list_all, listing }
 import ./giving { HeadStart, hand_over_now, promise_now, race }
 import ./imports {
-  Household, after_wrong_file, before_wrong_file, catalog_numbers, choose_file, label_on, numbered,
-  tab_previewing, wrong_file,
+  Household, after_wrong_file, before_wrong_file, bring_in, catalog_numbers, choose_file, label_on,
+  numbered, tab_previewing, wrong_file,
 }
 import ./main { play }
 import ./offers { ask_for, on_offer, progress_of }
@@ -405,5 +405,46 @@ test "on a phone, nothing in either list is cut off" with scenarios, test_tabs {
     for part in ["html", "main table", "main td", "main small"] {
       expect not tab.overflows_horizontally(css(part))
     }
+  })
+}
+
+// ## The warning
+
+const pinning_file = """
+  Kind,Rock bed,"Size, mm",Completeness,Detail,Status
+  Ammonite,Blue Lias,900,5,5,Pinned
+  Belemnite,Blue Lias,400,5,5,
+  """
+
+// Mary has brought that file in as Nos. 4 and 5, so Nos. 1, 2 and 3 are on offer.
+fn after_pinning_file() -> Household {
+  people = before_wrong_file()
+  _ = bring_in(people.mary, pinning_file)
+  people
+}
+
+fn warning_on(tab: BrowserTab) -> List<Text> { tab.texts(css("[aria-label=Warning] li")) }
+
+test "she's warned of her real best, before and after the removal, until the pinned one has gone"
+    with scenarios, test_tabs {
+  play(() => {
+    Household { mary, a, .. } = after_pinning_file()
+    tab = tab_showing(mary, "4", "5")
+    expect on_offer(a) == [1, 2, 3]
+    expect numbers_on(tab) == ["No. 5"] and tab.texts(css("[aria-label=Staying] a")) == ["No. 4"]
+    expect warning_on(tab) == ["No. 1, beside No. 4"]
+
+    tab.click("Remove 1 specimen")
+    expect tab.is_visible("1 specimen was removed.") and warning_on(tab) == ["No. 1, beside No. 4"]
+
+    enter_run(tab, "4", "4")
+    expect tab.is_visible("There's nothing to remove in that run.")
+    expect warning_on(tab) == ["No. 1, beside No. 4"]
+
+    mary.send(Server.specimens.set_pinned(4, false))
+    tab.click("Show the list")
+    expect tab.is_visible("Remove 1 specimen") and tab.count(css("[aria-label=Warning]")) == 0
+    tab.click("Remove 1 specimen")
+    expect on_offer(a) == [2]
   })
 }
