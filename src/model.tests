@@ -145,6 +145,17 @@ fn Model.going(self, first: Int, count: Int) -> List<Int> {
   in_run.filter(it => not it.is_pinned and it.chosen is none).map(it => it.number)
 }
 
+// Each specimen outside a run that will be a spare, and wouldn't be if the whole run went, with the
+// one that it will be beside.
+fn Model.warning(self, first: Int, count: Int) -> List<(Int, Int)> {
+  going = @going(first, count)
+  after = Model { ..self, items: @items.filter(it => not going.has(it.number)) }
+  without = Model { ..self, items: @items.filter(it => not (first <= it.number < first + count)) }
+  without.items
+    .filter(it => after.status(it) is :spare and without.status(it) is not :spare)
+    .map(it => (it.number, after.rival(it.find) else never))
+}
+
 fn Model.allows(self, step: Step) -> Bool {
   if step is :bring_in(by, file) { return @allows_file(by, file) }
   if step is :remove_run(by, _, _) { return by is :mary }
@@ -312,6 +323,7 @@ fn Cast.send(edit self, step: Step, model: Model) {
       (sender, run) = (@relatives[Int(by)], Run { first, last: first + count - 1 })
       shown = mary.send(Server.removals.preview(run))
       expect shown.going.map(it => it.number) == model.going(first, count)
+      expect shown.warning.map(it => (it.number, it.beside)) == model.warning(first, count)
       removed = sender.send(Server.removals.confirm(run, shown.fingerprint))
       expect removed == shown.going.size
     }
@@ -516,6 +528,38 @@ test "and whatever run is removed, with a gift, a promise and a pin in the drawe
     :pin(4, true),
     :remove_run(:mary, first, count),
   ]))
+}
+
+type Fate = left | pinned | promised | given
+
+fn Fate.steps(self, number: Number) -> List<Step> {
+  promising: List<Step> = [:ask(:cy, number), :promise(:cy, number)]
+  match self {
+    :left => []
+    :pinned => [:pin(number, true)]
+    :promised => promising
+    :given => promising + [Step.hand_over(:cy, number)]
+  }
+}
+
+// A long history seldom has a run to warn of, so this ends by listing every run of four specimens.
+test "and whatever stays in a run, and whatever that outdoes" (specimens: [(Find, Fate); 4])
+    with scenarios {
+  set_time_limit(2m)
+  var steps: List<Step> = [:withdraw(:bo, 3), :withdraw(:cy, 2)]
+  steps.push(:list(:joe, Find { bed: :lias, size: 1, detail: 1 }))
+  for i, (find, _) in specimens {
+    steps.push(:correct(:mary, Number.of(i + 1) else never, find))
+  }
+
+  for i, (_, fate) in specimens { steps += fate.steps(Number.of(i + 1) else never) }
+
+  // Joe is refused, so each is listed from the same drawer.
+  for first in 1..=4 {
+    for count in 1..=3 { steps.push(:remove_run(:joe, first, count)) }
+  }
+
+  play(() => expect_agreement(steps))
 }
 
 // A long history seldom has a file that's allowed, so these are of little else.

@@ -7,16 +7,25 @@ import server/backend { User }
 import ../share/fossils { Label }
 import ../share/runs { Run, out_of_date }
 import ./specimens { Listing }
-import ./state { State }
+import ./state { Specimen, State }
 
 // Why a specimen can't be removed (rules 4 and 7).
 pub type Reason = pinned | promised | given
 
 pub data Kept { key number: Int, kind: Text, bed: Text, reason: Reason }
 
-// Both lists are in order of number. The fingerprint is of `going` alone, so a change to one that
-// stays doesn't stop a confirmation.
-pub data Removal { going: List<Listing>, staying: List<Kept>, fingerprint: Text }
+// A specimen outside the run that will be a spare only because of those that stay, and the number
+// of the one that it will be shown beside.
+pub data AtRisk { key number: Int, beside: Int }
+
+// Each list is in order of number. The fingerprint is of `going` alone, so a change to one that
+// stays, or to the warning, doesn't stop a confirmation.
+pub data Removal {
+  going: List<Listing>,
+  staying: List<Kept>,
+  warning: List<AtRisk>,
+  fingerprint: Text,
+}
 
 // A list can run to megabytes, so a confirmation sends this in place of a `calls.Seen`.
 fn fingerprint_of(going: List<Listing>) -> Text { codec.hex(sha256.sha256(json.encode(going))) }
@@ -42,6 +51,23 @@ export query preview(user: User, db: State, run: Run) -> Removal {
 
   claim if succeeds { result.going.strictly_sorted((a, b) => a.number < b.number) }
 
+  // Rule 17.
+  claim if succeeds {
+    every warned in result.warning {
+      any specimen: Specimen {
+        db.holds(specimen) and specimen.number == warned.number and db.needs_warning(run, specimen)
+      }
+    }
+  }
+
+  claim if succeeds {
+    every number: Int {
+      if db.saved(number) is some(specimen) and db.needs_warning(run, specimen) {
+        any warned in result.warning { warned.number == specimen.number }
+      }
+    }
+  }
+
   rows = db.specimens_in(user, run)
   going = rows
     .filter(((_, specimen)) => specimen.standing is :unpinned)
@@ -57,7 +83,7 @@ export query preview(user: User, db: State, run: Run) -> Removal {
     reason: try reason_to_stay(specimen.standing),
   })
 
-  Removal { fingerprint: fingerprint_of(going), going, staying }
+  Removal { fingerprint: fingerprint_of(going), going, staying, warning: [] }
 }
 
 // Returns how many went. It works the list out again, and takes none from the page.

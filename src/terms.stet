@@ -272,3 +272,33 @@ pub spec fn State.has_carried_out(
 pub spec fn State.has_removable(self, run: Run, number: Int) -> Bool {
   run.has(number) and @saved(number)?.standing == :unpinned
 }
+
+// Whether something would still outdo this fossil if the whole run went.
+pub spec fn State.has_better_outside(self, run: Run, fossil: Fossil) -> Bool {
+  any number: Int {
+    @saved(number) is some(other) and not run.has(other.number) and other.outdoes(fossil)
+  }
+}
+
+// Whether something will still outdo it once the run's list has gone.
+pub spec fn State.has_better_after(self, run: Run, fossil: Fossil) -> Bool {
+  any number: Int {
+    @saved(number) is some(other) and other.outlasts(run) and other.outdoes(fossil)
+  }
+}
+
+pub spec fn Specimen.outlasts(self, run: Run) -> Bool {
+  not run.has(@number) or @standing is not :unpinned
+}
+
+pub spec fn Specimen.outdoes(self, fossil: Fossil) -> Bool {
+  @lies_in(tray_of(fossil)) and ranking.outdoes(@fossil.measures, fossil.measures)
+}
+
+// Rule 17: it's outside the run, it will be a spare, and it wouldn't be if the whole run went.
+pub spec fn State.needs_warning(self, run: Run, specimen: Specimen) -> Bool {
+  not run.has(specimen.number)
+    and specimen.standing is :unpinned | :promised(_)
+    and @has_better_after(run, specimen.fossil)
+    and not @has_better_outside(run, specimen.fossil)
+}
