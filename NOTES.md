@@ -1,7 +1,7 @@
 # Notes
 
 ## Open questions about the spec
-- What should removing a run of numbers do with a specimen in it that's pinned, promised or given away? The ticket doesn't say, and rules 4 and 7 forbid removing one. Today it stays, she's told which and why before she confirms, and the rest of the run goes. So a wrong file's pinned rows have to be unpinned one at a time. The whole run could be refused instead.
+None.
 
 ## Rules that must always hold
 
@@ -40,6 +40,7 @@
 ### Removing a run of numbers
 15. Exactly the specimens that she was shown as going are removed, all of them or none.
 16. Nothing is removed until she confirms.
+17. A run's warning names exactly the specimens outside it that will be spares, and wouldn't be if the whole run went.
 
 ## Other rules that a user would notice
 - Kinds and beds match whatever their capitals, and whatever spaces come around or between their words, even no-break ones. Invisible characters, such as a pasted soft hyphen, are ignored. Any other difference, such as "Sharktooth" for "Shark tooth", makes a different kind or bed.
@@ -83,6 +84,7 @@ README.md has the file's format and limits.
 - Only a collector has the button on Catalog, and the link on the receipt of an import that listed new finds. The link fills in their first and last numbers.
 - The first and last numbers are both included. Each is a whole number from 1 up, however large, and the first isn't greater than the last. It's written in digits, with or without commas between the thousands.
 - Numbers that aren't in use are passed over. If nothing would go, she's told so, and there's nothing to confirm.
-- She's shown how many will go, each one's number, kind, bed, measures and notes, in order, and that it can't be undone. Those that stay are listed apart, each with its reason.
-- The list stays as she was shown it, until she changes a number, cancels, asks again or leaves the screen. If the list of those that go would read differently by the time it's confirmed, nothing is removed, and the new one is shown. No other change gets in the way, such as a request, or a change to one that stays.
+- She's shown how many will go, each one's number, kind, bed, measures and notes, in order, and that it can't be undone. Those that are pinned, promised or given away stay, and are listed apart, each with its reason.
+- The warning gives each specimen's number and that of the one it will be shown beside, in order, and takes in promised spares. She has it even if nothing would go, and again after the removal, as things stood at that moment.
+- The list stays as she was shown it, until she changes a number, cancels, asks again or leaves the screen. If the list of those that go would read differently by the time it's confirmed, nothing is removed, and the new one is shown. No other change gets in the way, such as a request, or a change to one that stays or to the warning.
 - Each goes as it would by itself: its requests read "Not on offer", whatever it alone outdid becomes a keeper, and a promise of that goes on hold.

@@ -24,7 +24,7 @@ On Catalog, press "Bring a spreadsheet in" and choose a file. Nothing is saved u
 ## Removing a run of numbers
 If the wrong file was brought in, the collector can follow the link on its receipt, or press "Remove a run of numbers" on Catalog. She enters a first and a last number, reads the list of what would go, and confirms. It can't be undone, and the numbers aren't used again.
 
-Specimens that are pinned, promised or given away stay, and are listed with the reason. It doesn't take back a file's corrections.
+Specimens that are pinned, promised or given away stay, and are listed with the reason. If that leaves a specimen outside the run a spare, which it wouldn't be if the whole run went, she's warned of it before and after the removal. It doesn't take back a file's corrections.
 
 ## What's proved
 **For every change that's saved,** even by code that's added later (src/rules.stet):
@@ -50,6 +50,7 @@ Specimens that are pinned, promised or given away stay, and are listed with the 
 
 **For a run of numbers** (src/removals.stet):
 - Its list has exactly the specimens in the run that aren't pinned, promised or given away, in order and once each, with the kind, bed, measures and notes that are saved. The list of those that stay is only tested, and so is reading the two numbers from what she types.
+- Its warning has exactly the specimens outside the run that will be spares, and wouldn't be if the whole run went (src/run_warning.stet). A removal returns that warning as it is at that moment. Its order, and which specimen each is shown beside, are only tested.
 - When she confirms, the server works the list out again. It goes ahead exactly when she's a collector, and that list has the same fingerprint as the one she saw.
 - It removes every specimen in that list, and returns how many. Every other specimen, every request and the next catalog number are as they were. If it's refused, nothing changes.
 

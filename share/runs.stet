@@ -9,7 +9,7 @@ pub const out_of_date = "list_out_of_date"
 pub data Run { first: Int, last: Int }
   where 1 <= first <= last, "A run starts at 1 or later, and doesn't end before it starts."
 
-pub spec fn Run.has(self, number: Int) -> Bool { @first <= number <= @last }
+pub fn Run.has(self, number: Int) -> Bool { @first <= number <= @last }
 
 // Reads what was typed in the two boxes, or fails with the reason for one of them.
 pub fn read(first: Str, last: Str) -> Run {

@@ -110,15 +110,17 @@ test "nor does an import, in its problems, its preview or its numbers" with scen
   })
 }
 
-test "nor does a run of numbers, in those that go or those that stay" with scenarios, test_tabs {
+test "nor does a run of numbers, in those that go, those that stay or its warning"
+    with scenarios, test_tabs {
   play(() => {
     mary = collector()
     rows = List.filled_by(60, i => ",Coral,Chalk,{i + 1},3,3,{if i < 30 { "" } else { "Pinned" }}")
     _ = bring_in(mary, numbered(rows, more: ",Status"))
+    _ = bring_in(mary, numbered(List.filled(30, Text(",Coral,Chalk,1,1,1"))))
     tab = tab_showing(mary, "1", "60")
-    for (title, first) in [("To be removed", 1), ("Staying", 31)] {
+    for (title, first) in [("To be removed", 1), ("Staying", 31), ("Warning", 61)] {
       section = "section[aria-label='{title}']"
-      shown = css("{section} .catalog-number")
+      shown = css("{section} .catalog-number:first-child")
       first_page = tab.texts(shown)
       tab.click(css("{section} [aria-label='Next page']"))
       expect first_page.size < 30
@@ -127,5 +129,6 @@ test "nor does a run of numbers, in those that go or those that stay" with scena
 
     tab.click("Remove 30 specimens")
     expect tab.is_visible("30 specimens were removed.")
+    expect tab.count(css("main .list > li")) == 24 and tab.is_visible("Next page")
   })
 }

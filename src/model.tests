@@ -325,7 +325,7 @@ fn Cast.send(edit self, step: Step, model: Model) {
       expect shown.going.map(it => it.number) == model.going(first, count)
       expect shown.warning.map(it => (it.number, it.beside)) == model.warning(first, count)
       removed = sender.send(Server.removals.confirm(run, shown.fingerprint))
-      expect removed == shown.going.size
+      expect removed.count == shown.going.size and removed.warning == shown.warning
     }
     :pin(number, is_pinned) => mary.send(Server.specimens.set_pinned(number, is_pinned))
     :ask(friend, number) => {

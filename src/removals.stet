@@ -7,16 +7,13 @@ import server/backend { User }
 import ../share/fossils { Label }
 import ../share/runs { Run, out_of_date }
 import ./specimens { Listing }
-import ./state { Specimen, State }
+import ./state { State }
+import ./run_warning { AtRisk, is_exact, warning_for }
 
 // Why a specimen can't be removed (rules 4 and 7).
 pub type Reason = pinned | promised | given
 
 pub data Kept { key number: Int, kind: Text, bed: Text, reason: Reason }
-
-// A specimen outside the run that will be a spare only because of those that stay, and the number
-// of the one that it will be shown beside.
-pub data AtRisk { key number: Int, beside: Int }
 
 // Each list is in order of number. The fingerprint is of `going` alone, so a change to one that
 // stays, or to the warning, doesn't stop a confirmation.
@@ -50,23 +47,7 @@ export query preview(user: User, db: State, run: Run) -> Removal {
   }
 
   claim if succeeds { result.going.strictly_sorted((a, b) => a.number < b.number) }
-
-  // Rule 17.
-  claim if succeeds {
-    every warned in result.warning {
-      any specimen: Specimen {
-        db.holds(specimen) and specimen.number == warned.number and db.needs_warning(run, specimen)
-      }
-    }
-  }
-
-  claim if succeeds {
-    every number: Int {
-      if db.saved(number) is some(specimen) and db.needs_warning(run, specimen) {
-        any warned in result.warning { warned.number == specimen.number }
-      }
-    }
-  }
+  claim if succeeds { is_exact(result.warning, db, run) }
 
   rows = db.specimens_in(user, run)
   going = rows
@@ -76,6 +57,8 @@ export query preview(user: User, db: State, run: Run) -> Removal {
       label: Label { fossil: specimen.fossil, notes: db.notes_on(user, number) },
     })
 
+  prove every listing in going { db.has_notes(listing.number, listing.label.notes) }
+
   staying = rows.filter_map(((number, specimen)) => Kept {
     number,
     kind: specimen.fossil.kind,
@@ -83,14 +66,26 @@ export query preview(user: User, db: State, run: Run) -> Removal {
     reason: try reason_to_stay(specimen.standing),
   })
 
-  Removal { fingerprint: fingerprint_of(going), going, staying, warning: [] }
+  Removal {
+    fingerprint: fingerprint_of(going),
+    going,
+    staying,
+    warning: warning_for(db, user, run),
+  }
 }
 
-// Returns how many went. It works the list out again, and takes none from the page.
-export mutation confirm(user: User, edit db: State, run: Run, fingerprint: Text) -> Int {
+pub data Removed { count: Int, warning: List<AtRisk> }
+
+// It works the list and the warning out again, and takes neither from the page.
+export mutation confirm(user: User, edit db: State, run: Run, fingerprint: Text) -> Removed {
   claim succeeds
     == (state.is_collector(user) and preview(user, old db, run).fingerprint == fingerprint)
-  claim if fails { identical(db, old db) } else { result == preview(user, old db, run).going.size }
+  claim if fails {
+    identical(db, old db)
+  } else {
+    result.count == preview(user, old db, run).going.size
+      and result.warning == preview(user, old db, run).warning
+  }
 
   // Rule 15.
   claim if succeeds {
@@ -122,7 +117,7 @@ export mutation confirm(user: User, edit db: State, run: Run, fingerprint: Text)
     db.remove_specimen(listing.number)
   }
 
-  removal.going.size
+  Removed { count: removal.going.size, warning: removal.warning }
 }
 
 table reason_to_stay(standing: state.Standing) -> Reason? {

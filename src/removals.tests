@@ -18,12 +18,12 @@ pub fn shown_to(person: TestClient, first: Int, last: Int) -> Removal {
   person.send(Server.removals.preview(Run { first, last }))
 }
 
-fn confirming(person: TestClient, first: Int, last: Int) -> ExportCall<Int> {
+fn confirming(person: TestClient, first: Int, last: Int) -> ExportCall<Removed> {
   Server.removals.confirm(Run { first, last }, shown_to(person, first, last).fingerprint)
 }
 
 pub fn remove_run(person: TestClient, first: Int, last: Int) -> Int {
-  person.send(confirming(person, first, last))
+  person.send(confirming(person, first, last)).count
 }
 
 fn rewrite_notes(person: TestClient, number: Int, notes: Notes) {
@@ -142,7 +142,7 @@ test "no other change gets in the way" with scenarios {
 
     // This makes No. 5 a keeper, which the list doesn't say.
     correct_to(f, 3, find("Belemnite", "Gault", 96, 4, 4))
-    expect mary.send(call) == 3 and catalog_numbers(mary) == [1, 2, 3, 7]
+    expect mary.send(call).count == 3 and catalog_numbers(mary) == [1, 2, 3, 7]
   })
 }
 
@@ -152,7 +152,7 @@ test "nor does a change to one that stays" with scenarios {
     call = confirming(mary, 1, 6)
     correct_to(mary, 4, find("Nautilus", "Blue Lias", 900, 5, 5))
     hand_over_now(mary, 5, a_id)
-    expect mary.send(call) == 3 and catalog_numbers(mary) == [2, 4, 5]
+    expect mary.send(call).count == 3 and catalog_numbers(mary) == [2, 4, 5]
   })
 }
 
@@ -199,7 +199,7 @@ test "all of a run is removed or none, even if the server crashes or its disk fa
     _ = simulate(() => same_call.post_call(call))
     left = catalog_numbers(mary)
     expect left == [1, 2, 3, 4, 5, 6] or left == [1, 2, 3]
-    expect same_call.send(call) == 3 and catalog_numbers(mary) == [1, 2, 3]
+    expect same_call.send(call).count == 3 and catalog_numbers(mary) == [1, 2, 3]
     expect mary.send(listing(ammonite(10, 1, 1))) == 7
   })
 }
@@ -360,7 +360,7 @@ test "she's told which will stay and why, and can go and unpin one" with scenari
       "It's promised to a friend. To remove it, take that back first.",
     ]
 
-    tab.click("No. 4")
+    tab.click(css("[aria-label=Staying] a", text: "No. 4"))
     tab.click("Unpin No. 4")
     tab.back()
     tab.click("Show the list")
@@ -423,6 +423,43 @@ fn after_pinning_file() -> Household {
   people
 }
 
+fn warned_of(person: TestClient, first: Int, last: Int) -> List<(Int, Int)> {
+  shown_to(person, first, last).warning.map(it => (it.number, it.beside))
+}
+
+test "a promised specimen is warned of too" with scenarios {
+  play(() => {
+    Household { mary, a, a_id, .. } = after_pinning_file()
+    ask_for(a, 1)
+    promise_now(mary, 1, a_id)
+    expect warned_of(mary, 4, 5) == [(1, 4)]
+  })
+}
+
+test "a promised one that stays is a reason to warn, until it's handed over" with scenarios {
+  play(() => {
+    Household { mary, f, a, a_id } = before_wrong_file()
+    list_all(f, [ammonite(900, 5, 5), ammonite(800, 5, 5)])
+    ask_for(a, 5)
+    promise_now(mary, 5, a_id)
+    shown = shown_to(mary, 4, 5)
+    expect shown.numbers() == [4] and shown.staying.map(it => it.number) == [5]
+    expect warned_of(mary, 4, 5) == [(1, 5)]
+
+    hand_over_now(mary, 5, a_id)
+    expect warned_of(mary, 4, 5) == []
+  })
+}
+
+test "the warning is in order across trays, and has those after the run too" with scenarios {
+  play(() => {
+    Household { mary, f, .. } = after_pinning_file()
+    mary.send(Server.specimens.set_pinned(5, true))
+    list_all(f, [ammonite(20, 5, 5), ammonite(84, 4, 4)])
+    expect warned_of(mary, 4, 5) == [(1, 4), (3, 5), (6, 4), (7, 4)]
+  })
+}
+
 fn warning_on(tab: BrowserTab) -> List<Text> { tab.texts(css("[aria-label=Warning] li")) }
 
 test "she's warned of her real best, before and after the removal, until the pinned one has gone"
@@ -446,5 +483,24 @@ test "she's warned of her real best, before and after the removal, until the pin
     expect tab.is_visible("Remove 1 specimen") and tab.count(css("[aria-label=Warning]")) == 0
     tab.click("Remove 1 specimen")
     expect on_offer(a) == [2]
+  })
+}
+
+test "a warning that has changed doesn't stop her, and she's shown it as it then stands"
+    with scenarios, test_tabs {
+  is_pinning = each(true, false)
+  play(() => {
+    Household { mary, f, .. } = after_pinning_file()
+    tab = tab_showing(mary, "4", "5")
+    if is_pinning {
+      mary.send(Server.specimens.set_pinned(1, true))
+    } else {
+      list_all(f, [ammonite(90, 4, 4)])
+    }
+
+    tab.click("Remove 1 specimen")
+    expect tab.is_visible("1 specimen was removed.") and not catalog_numbers(mary).has(5)
+    expected: List<Text> = if is_pinning { [] } else { ["No. 6, beside No. 4"] }
+    expect warning_on(tab) == expected
   })
 }

@@ -297,6 +297,8 @@ pub spec fn Specimen.outdoes(self, fossil: Fossil) -> Bool {
 
 // Rule 17: it's outside the run, it will be a spare, and it wouldn't be if the whole run went.
 pub spec fn State.needs_warning(self, run: Run, specimen: Specimen) -> Bool {
+  opaque
+
   not run.has(specimen.number)
     and specimen.standing is :unpinned | :promised(_)
     and @has_better_after(run, specimen.fossil)

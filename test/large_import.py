@@ -26,10 +26,10 @@ def send_file(client, export, file, **arguments):
     return reply
 
 
-def bring_in(client, file):
+def bring_in(client, file, **arguments):
     """Returns the preview's plan and outlook, and the new numbers."""
-    preview = send_file(client, "imports/preview", file)
-    numbers = send_file(client, "imports/confirm", file, fingerprint=preview["fingerprint"])
+    preview = send_file(client, "imports/preview", file, **arguments)
+    numbers = send_file(client, "imports/confirm", file, fingerprint=preview["fingerprint"], **arguments)
     return *preview["reading"]["verdict"]["ready"], numbers
 
 

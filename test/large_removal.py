@@ -17,11 +17,13 @@ def call_within(limit, client, export, **arguments):
     return reply
 
 
-def remove_run(client, first, last, expected):
+def remove_run(client, first, last, expected, warning=[]):
     run = {"first": first, "last": last}
     shown = call_within(5, client, "removals/preview", run=run)
     assert [listing["number"] for listing in shown["going"]] == expected
-    assert call_within(5, client, "removals/confirm", run=run, fingerprint=shown["fingerprint"]) == len(expected)
+    assert shown["warning"] == warning
+    removed = call_within(5, client, "removals/confirm", run=run, fingerprint=shown["fingerprint"])
+    assert removed == {"count": len(expected), "warning": warning}
 
 
 def catalog_numbers(client):
@@ -52,8 +54,19 @@ def remove_largest_files():
     assert catalog_numbers(mary) == [1, 2, 3, 4, 5, 6, 5007]
 
 
+def warn_of_a_crowded_tray():
+    """20,000 that tie are spares only because of 5,000 that are pinned."""
+    mary, numbers = signed_in("mary"), []
+    for _ in range(4):
+        numbers += bring_in(mary, file_of([",Shark tooth,London Clay,10,3,3"] * 5000), lists_all=True)[-1]
+    pinned = bring_in(mary, file_of((f",Shark tooth,London Clay,{size},3,3,Pinned" for size in range(11, 5011)), ",Status"))[-1]
+    warning = [{"number": number, "beside": pinned[-1]} for number in numbers]
+    remove_run(mary, pinned[0], pinned[-1], expected=[], warning=warning)
+
+
 with running_server():
     remove_teeth()
 with running_server():
     check_restart()
     remove_largest_files()
+    warn_of_a_crowded_tray()

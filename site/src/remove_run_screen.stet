@@ -2,12 +2,12 @@
 import icons { Icon }
 import ../../share/runs { Run, out_of_date }
 import ../../src/account
-import ../../src/removals { Removal }
+import ../../src/removals { Removal, Removed }
 import ./layout { Empty, Field, Shell }
-import ./parts/removal_lists { GoingTable, StayingList }
+import ./parts/removal_lists { GoingTable, StayingList, Warning }
 
 // A list is fetched once and kept, so that it can't change between her reading and confirming it.
-type Stage = entering | showing(Run, Removal, notice: Text?) | removed(count: Int)
+type Stage = entering | showing(Run, Removal, notice: Text?) | removed(Removed)
 
 view RemoveRunScreen(edit first: Text = "", edit last: Text = "") at "/catalog/remove" in Shell {
   live me = await Server.account.me()
@@ -22,13 +22,13 @@ view RemoveRunScreen(edit first: Text = "", edit last: Text = "") at "/catalog/r
   action confirm(run: Run, removal: Removal) {
     skip if running
 
-    count = await Server.removals.confirm(run, removal.fingerprint) catch refusal {
+    removed = await Server.removals.confirm(run, removal.fingerprint) catch refusal {
       if refusal.code != out_of_date { fail refusal }
       await show(run, notice: "{refusal.message} This is the new list.")
       return
     }
 
-    @stage = :removed(count)
+    @stage = :removed(removed)
   }
 
   <title>"Remove a run of numbers"</title>
@@ -59,6 +59,7 @@ view RemoveRunScreen(edit first: Text = "", edit last: Text = "") at "/catalog/r
     :entering => {}
     :showing(run, removal, notice) => {
       if notice is some(text) { <p class="alert warning" role="alert">{text}</p> }
+      <Warning at_risk={removal.warning}/>
       <Decision
         removal={removal}
         is_busy={confirm.running}
@@ -68,9 +69,12 @@ view RemoveRunScreen(edit first: Text = "", edit last: Text = "") at "/catalog/r
       <GoingTable going={removal.going}/>
       <StayingList staying={removal.staying}/>
     }
-    :removed(count) => <p class="alert success" role="status">
-      "{count.with_noun("specimen was", "specimens were")} removed."
-    </p>
+    :removed(removed) => {
+      <p class="alert success" role="status">
+        "{removed.count.with_noun("specimen was", "specimens were")} removed."
+      </p>
+      <Warning at_risk={removed.warning}/>
+    }
   }
 }
 

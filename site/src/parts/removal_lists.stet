@@ -1,8 +1,9 @@
-// The specimens in a run of numbers: those that will be removed, and those that can't be.
+// A run of numbers' lists: those that will be removed, those that can't be, and what they outdo.
 import fields
 import extra/data_table
 import ../../../share/fossils { Fossil, Notes }
 import ../../../src/removals { Kept, Reason }
+import ../../../src/run_warning { AtRisk }
 import ../../../src/specimens { Listing }
 import ./browsing { Paged }
 import ./import_lists { AsWritten, Pages }
@@ -78,6 +79,30 @@ pub view StayingList(staying: List<Kept>) {
               <div>
                 <NumberLink number={kept.number}/> ", {kept.kind}, {kept.bed}"
                 <small>{explanation(kept.reason)}</small>
+              </div>
+            </li>
+          }
+        </ul>
+      }
+    </Paged>
+  </section>
+}
+
+pub view Warning(at_risk: List<AtRisk>) {
+  if at_risk.is_empty() { return }
+
+  <section aria-label="Warning">
+    <h2>"Spare only because of those that stay ({at_risk.size.with_commas()})"</h2>
+    <p class="alert warning" role="alert">
+      "Each of these is outside the run, and is left a spare beside one that stays in it. If that one was listed by mistake, you could give your real best away."
+    </p>
+    <Paged items={at_risk}>
+      view shown(page) {
+        <ul class="list">
+          for spare in page {
+            <li>
+              <div>
+                <NumberLink number={spare.number}/> ", beside " <NumberLink number={spare.beside}/>
               </div>
             </li>
           }
