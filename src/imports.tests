@@ -642,3 +642,33 @@ test "a long story doesn't break a kind in the middle, and a phone has all of a 
     expect not tab.overflows_horizontally(reason) and not tab.overflows_horizontally(css("html"))
   })
 }
+
+// ## A Status that's ignored
+
+fn ignored_on(tab: BrowserTab) -> List<Text> {
+  in_section(tab, "Ignored statuses", "td").chunks(2).map(cells => cells.join(": "))
+}
+
+test "she's told each Status that will be ignored, and can still confirm"
+    with scenarios, test_tabs {
+  play(() => {
+    Household { mary, a, .. } = before_wrong_file()
+    mary.send(Server.specimens.set_pinned(3, true))
+    rows: List<Text> = [
+      "1,Ammonite,Blue Lias,84,4,4, keeper",
+      "2,Ammonite,Blue Lias,52,3,4,Keeper",
+      "3,Belemnite,Blue Lias,96,4,4,Spare",
+      ",Ammonite,Blue Lias,20,2,2,Pin",
+      ",Coral,Chalk,30,3,3,Pinned",
+      ",Coral,Chalk,10,1,1,",
+    ]
+    tab = tab_previewing(mary, numbered(rows, more: ",Status"))
+    expect counts_on(tab) == ["3", "0", "3", "0"]
+    expect ignored_on(tab) == ["Row 3: Keeper", "Row 4: Spare", "Row 5: Pin"]
+    expect tab.is_visible("The Status in 3 rows will be ignored. Only “Pinned” does anything.")
+
+    tab.click("Confirm")
+    pinned = mary.send(Server.catalog.rows()).filter(row => row.status is :pinned)
+    expect pinned.map(row => row.number) == [3, 5] and on_offer(a) == [2, 4, 6]
+  })
+}
