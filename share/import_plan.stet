@@ -62,3 +62,6 @@ pub fn Change.differences(self) -> List<Difference> {
 
   all.filter(it => it.was != it.now)
 }
+
+// A row whose Status does nothing, with what's written there.
+pub data IgnoredStatus { row: Int, written: Text }

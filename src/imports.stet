@@ -4,7 +4,7 @@ import codec
 import json { Json }
 import sha256
 import server/backend { Request, User }
-import ../share/import_plan { Change, NewFind, Plan, out_of_date }
+import ../share/import_plan { Change, IgnoredStatus, NewFind, Plan, out_of_date }
 import ../share/spreadsheet { max_bytes }
 import ./drawer
 import ./outlook { Outlook }
@@ -17,7 +17,7 @@ pub type Verdict = problems(List<Problem>) | ready(Plan, Outlook)
 
 // All that a preview says, and nothing that it doesn't, since any difference stops a confirmation.
 // `ignored` names the columns that aren't read.
-pub data Reading { ignored: List<Text>, verdict: Verdict }
+pub data Reading { ignored: List<Text>, ignored_statuses: List<IgnoredStatus>, verdict: Verdict }
 
 Reading is Json
 
@@ -84,10 +84,10 @@ pub fn reading_of(db: State, user: User, file: [u8], lists_all: Bool) -> Reading
   var problems = copy read.problems
   plan = planning.plan(db, user, read.rows, lists_all, edit problems)
   if not problems.is_empty() {
-    return Reading { ignored: read.ignored, verdict: :problems(problems.sorted_by(it => it.row)) }
+    return Reading { ignored: read.ignored, ignored_statuses: [], verdict: :problems(problems.sorted_by(it => it.row)) }
   }
 
-  Reading { ignored: read.ignored, verdict: :ready(plan, rehearse(db, user, plan)) }
+  Reading { ignored: read.ignored, ignored_statuses: [], verdict: :ready(plan, rehearse(db, user, plan)) }
 }
 
 // Carries the plan out on a copy, by the very code that a confirmation runs.

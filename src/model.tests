@@ -30,8 +30,23 @@ type Bed = lias | shouted_lias | gault
 
 data Find { bed: Bed, size: Small, detail: Small }
 
+// What's in a row's Status, and the status that a download writes with the same word.
+table Written | text: Str      | word: Status? {
+  empty       | ""             | none
+  blank       | " \u{200e}"    | none
+  pinned      | "Pinned"       | some(:pinned)
+  odd_pinned  | " PINNED"      | some(:pinned)
+  keeper      | "Keeper"       | some(:keeper)
+  odd_keeper  | "keeper\u{a0}" | some(:keeper)
+  spare       | "Spare"        | some(:spare)
+  given       | "Given"        | some(:given)
+  given_away  | "Given away"   | none
+  promised    | "Promised"     | none
+  pin         | "Pin"          | none
+}
+
 // A spreadsheet's row, which is a new find if it has no number.
-data Line { number: Number?, find: Find, is_pinned: Bool }
+data Line { number: Number?, find: Find, status: Written }
 data File { lines: [Line?; 3], lists_all: Bool }
 data Account { role: Role = :friend, is_disabled: Bool = false }
 
@@ -235,14 +250,17 @@ fn Model.apply(edit self, step: Step) {
 
 // ## A spreadsheet, in the model
 
+fn Line.is_pinned(self) -> Bool { @status.word == :pinned }
+
 fn Model.allows_file(self, by: Relative, file: File) -> Bool {
   lines = file.lines.filter_map(line => line)
   lines.all(line => {
-    number = line.number else return not line.is_pinned or by is :mary
+    if line.number is none and line.status is :given | :given_away { return false }
+    number = line.number else return not line.is_pinned() or by is :mary
     item = @item(number) else return false
     lines.count(other => other.number == number) == 1
       and (line.find == item.find or @allows(:correct(by, number, line.find)))
-      and (not line.is_pinned or item.is_pinned or (by is :mary and @allows(:pin(number, true))))
+      and (not line.is_pinned() or item.is_pinned or (by is :mary and @allows(:pin(number, true))))
   })
 }
 
@@ -267,14 +285,32 @@ fn Model.new_in(self, file: File) -> List<(Int, Line)> {
 fn Model.apply_file(edit self, lister: Relative, file: File) {
   for (_, line) in @new_in(file) {
     @listed += 1
-    @items.push(Item { number: @listed, find: line.find, lister, is_pinned: line.is_pinned })
+    @items.push(Item { number: @listed, find: line.find, lister, is_pinned: line.is_pinned() })
   }
 
   for edit item in @items {
     line = file.lines.filter_map(it => it).first_where(it => it.number == item.number) else continue
     item.find = line.find
-    item.is_pinned = item.is_pinned or line.is_pinned
+    item.is_pinned = item.is_pinned or line.is_pinned()
   }
+}
+
+// Each row whose Status says something, and neither pins nor is what a download would give now.
+fn Model.ignored_in(self, file: File) -> List<(Int, Text)> {
+  var found = List<(Int, Text)>()
+  for position, cells in file.lines {
+    line = cells else continue
+    if line.status is :empty | :blank or line.is_pinned() { continue }
+    is_told = if line.number is some(number) {
+      line.status.word != @status(@item(number) else never)
+    } else {
+      @new_in(file).any(((row, _)) => row == position + 2)
+    }
+
+    if is_told { found.push((position + 2, line.status.text)) }
+  }
+
+  found
 }
 
 // What the preview should say of the trays, the offers and the holds.
@@ -353,6 +389,8 @@ fn Cast.send(edit self, step: Step, model: Model) {
       numbers = sender.send(confirming(text, shown, lists_all: file.lists_all))
       expect numbers == List.filled_by(model.new_in(file).size, i => model.listed + 1 + i)
       expect lines_of(shown) == model.outlook(by, file)
+      expect shown.reading.ignored_statuses.map(it => (it.row, it.written))
+        == model.ignored_in(file)
     }
   }
 }
@@ -360,8 +398,7 @@ fn Cast.send(edit self, step: Step, model: Model) {
 fn File.text(self) -> Text {
   rows = @lines.map(cells => {
     line = cells else return ""
-    (number, status) =
-      (line.number.map(it => "{it}") else "", if line.is_pinned { "Pinned" } else { "Spare" })
+    (number, status) = (line.number.map(it => "{it}") else "", line.status.text)
     "{number},Ammonite,{line.find.fossil().bed},{line.find.size},3,{line.find.detail},{status}"
   })
 
@@ -568,4 +605,27 @@ test "and whatever files are brought in" (files: [(Relative, File); 4], is_given
   set_time_limit(2m)
   start: List<Step> = if is_given { [:hand_over(:bo, 3), :promise(:cy, 2)] } else { [] }
   play(() => expect_agreement(start + files.map(((by, file)) => Step.bring_in(by, file))))
+}
+
+test "and whatever Status a keeper, a pin, a promise, a gift or a new find is given"
+    with scenarios {
+  set_time_limit(2m)
+  status = each(Written.all)
+  (best, spare) = (Find { bed: :lias, size: 3, detail: 2 }, Find { bed: :lias, size: 2, detail: 2 })
+  (gift, favorite) =
+    (Find { bed: :shouted_lias, size: 1, detail: 2 }, Find { bed: :gault, size: 1, detail: 1 })
+
+  // The first new find is already listed.
+  lines = [
+    Line { number: 1, find: best, status },
+    Line { number: 2, find: spare, status },
+    Line { number: 3, find: gift, status },
+    Line { number: 4, find: favorite, status },
+    Line { number: none, find: spare, status },
+    Line { number: none, find: Find { ..spare, detail: 1 }, status },
+  ]
+  start: List<Step> = [:hand_over(:bo, 3), :promise(:cy, 2), :list(:joe, favorite), :pin(4, true)]
+  files =
+    lines.map(line => Step.bring_in(:mary, File { lines: [none, line, none], lists_all: false }))
+  play(() => expect_agreement(start + files))
 }
