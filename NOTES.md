@@ -35,12 +35,13 @@ None.
 ### Bringing a spreadsheet in
 12. An import does exactly what its preview showed, all of it or none, and once. The preview saves nothing.
 13. It does nothing that the same person couldn't do by hand. It never unpins, promises, gives or removes.
-14. A fresh download, brought straight back, changes nothing.
+14. A fresh download, brought straight back, changes nothing, and has no problems and no ignored Status.
+15. No Status is ignored without a word, unless it's empty, already true, or in a row that's left out.
 
 ### Removing a run of numbers
-15. Exactly the specimens that she was shown as going are removed, all of them or none.
-16. Nothing is removed until she confirms.
-17. A run's warning names exactly the specimens outside it that will be spares, and wouldn't be if the whole run went.
+16. Exactly the specimens that she was shown as going are removed, all of them or none.
+17. Nothing is removed until she confirms.
+18. A run's warning names exactly the specimens outside it that will be spares, and wouldn't be if the whole run went.
 
 ## Other rules that a user would notice
 - Kinds and beds match whatever their capitals, and whatever spaces come around or between their words, even no-break ones. Invisible characters, such as a pasted soft hyphen, are ignored. Any other difference, such as "Sharktooth" for "Shark tooth", makes a different kind or bed.
@@ -74,6 +75,7 @@ README.md has the file's format and limits.
 - A row with a No. corrects that specimen, under the usual rules. A missing column leaves that note alone, and an empty cell clears it. A row that changes nothing is fine, even a gift's or someone else's. A new spelling is a change, even within one tray.
 - A number that isn't in the catalog is a problem, and so is each repeat of a number. A correction that isn't allowed is a problem in each column that it would change.
 - The status "Pinned" pins in the same step, so friends are never offered that specimen. Unless it's pinned already, that's a change, under the usual rules for pinning. "Given" or "Given away" on a new find is a problem. Any other status is ignored. A row that would be left out is checked like any other.
+- The preview lists each ignored Status, with its row and what's written there, even if there are problems or nothing to save. That doesn't stop a confirmation. It skips a row that's left out or whose No. isn't in the catalog, an empty cell, and what a download would give that specimen before the import, matched as kinds are. A download gives Keeper, Spare, Pinned or Given, so "Promised" and "Given away" are listed even where they're true, and so is "Keeper" or "Spare" on a new find.
 - Problems are listed together, each with its column and its row as a spreadsheet numbers it. While there's one, nothing can be confirmed.
 - A number is digits alone, with any spaces around them. Text is kept as it's written, except that a Windows line break is the same as a plain one, and the ' that the download puts before a formula or the like is taken off again.
 - A row that stops short has empty cells. One that has something beyond the last column is a problem, since a cell was probably split. A column with no heading is ignored, and is named by its letter if there's anything in it.

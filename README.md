@@ -17,7 +17,7 @@ On Catalog, press "Bring a spreadsheet in" and choose a file. Nothing is saved u
 - The file is CSV in UTF-8, with commas or semicolons. It may have up to 5,000 rows, not counting the headings or blank ones, and 5 MB (5,000,000 bytes). A row may have 16,384 cells, as in Excel.
 - Its first row has the headings of Catalog's download, in any order and any capitals, and none twice. Kind, Rock bed, "Size, mm", Completeness and Detail are required. No., Status, Found by, Kept in and Story are optional. "Goes to" and any other columns are ignored.
 - Values have the form's limits: whole millimeters from 1 to 10,000, grades from 1 to 5, 1,000 characters for the story, and 80 for any other text.
-- A row with no No. is a new find, and one with a No. corrects that specimen. A missing column leaves that note alone, and an empty cell clears it. Only the collector can use the status "Pinned".
+- A row with no No. is a new find, and one with a No. corrects that specimen. A missing column leaves that note alone, and an empty cell clears it. Only the status "Pinned" does anything, and only the collector can use it. The preview lists any other that isn't what a download would give.
 
 **A file can't show that it's out of date, so an old download puts old values back,** including a pin that has since been taken out. Download afresh before you edit, and read the preview's changes. If the catalog is too large for one file, search or filter it first, since the download has just the rows that match.
 
@@ -83,7 +83,7 @@ Specimens that are pinned, promised or given away stay, and are listed with the 
 - That every query takes under a second with 9,000 finds, crowded trays and 5,000 requests, and that no screen draws the whole of a long list.
 - That a friend's list of requests, as a whole, doesn't depend on who else has asked.
 - That a change is saved once, through races, lost replies, crashes and screens that are out of date. For an import, that includes confirming one preview twice, and that all of it is saved or none.
-- That a preview saves nothing, that a fresh download changes nothing, and which finds are "Already listed?". A script checks that the largest files take under 5 seconds.
+- That a preview saves nothing, that a fresh download changes nothing, which finds are "Already listed?", and which statuses are listed as ignored. A script checks that the largest files take under 5 seconds.
 - That showing a run's list saves nothing, and that all of it is removed or none, through races and crashes. A script checks that showing and removing 20,000 specimens each take under 5 seconds.
 - That no other reply has someone else's email address, unless it's to a collector.
 - Accounts and roles, and everything on the page, such as which address goes with which name.

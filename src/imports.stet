@@ -83,11 +83,15 @@ pub fn reading_of(db: State, user: User, file: [u8], lists_all: Bool) -> Reading
   read = sheet.read(file)
   var problems = copy read.problems
   plan = planning.plan(db, user, read.rows, lists_all, edit problems)
-  if not problems.is_empty() {
-    return Reading { ignored: read.ignored, ignored_statuses: [], verdict: :problems(problems.sorted_by(it => it.row)) }
+  Reading {
+    ignored: read.ignored,
+    ignored_statuses: planning.ignored_statuses(db, user, read.rows, plan.left_out),
+    verdict: if problems.is_empty() {
+      :ready(plan, rehearse(db, user, plan))
+    } else {
+      :problems(problems.sorted_by(it => it.row))
+    },
   }
-
-  Reading { ignored: read.ignored, ignored_statuses: [], verdict: :ready(plan, rehearse(db, user, plan)) }
 }
 
 // Carries the plan out on a copy, by the very code that a confirmation runs.

@@ -110,6 +110,10 @@ fn Preview.problems(self) -> List<Text> {
   problems.map(it => "{it.row} {it.column}: {it.message}")
 }
 
+fn Preview.ignored_statuses(self) -> List<Text> {
+  @reading.ignored_statuses.map(it => "{it.row} {it.written}")
+}
+
 // ## The preview
 
 test "new finds are in the file's order, and aren't compared with each other" with scenarios {
@@ -522,11 +526,12 @@ test "a friend isn't shown the screen" with scenarios, test_tabs {
 
 // ## Catalog's download
 
-fn download_by(person: TestClient) -> Text {
-  tab = person.open_tab("/catalog")
+pub fn download_from(tab: BrowserTab) -> Text {
   tab.click("Download as a spreadsheet")
-  tab.downloads()[0].body.utf8_lossy()
+  (tab.downloads().last() else never).body.utf8_lossy()
 }
+
+fn download_by(person: TestClient) -> Text { download_from(person.open_tab("/catalog")) }
 
 test "a download changes nothing, and then only what's edited in it" with scenarios, test_tabs {
   play(() => {
@@ -546,6 +551,7 @@ test "a download changes nothing, and then only what's edited in it" with scenar
     for person in [copy mary, f] {
       expect preview_by(person, file).counts() == (0, 0, 4, 0)
       expect preview_by(person, file).reading.ignored == ["Goes to"]
+      expect preview_by(person, file).ignored_statuses() == []
     }
 
     // An editor may well save the story's line break as Windows's.
@@ -670,5 +676,53 @@ test "she's told each Status that will be ignored, and can still confirm"
     tab.click("Confirm")
     pinned = mary.send(Server.catalog.rows()).filter(row => row.status is :pinned)
     expect pinned.map(row => row.number) == [3, 5] and on_offer(a) == [2, 4, 6]
+  })
+}
+
+test "she's told even if there's nothing to save, or something to mend" with scenarios, test_tabs {
+  play(() => {
+    (mary, row) = (before_wrong_file().mary, "2,Ammonite,Blue Lias,52,3,4,Given away")
+    tab = tab_previewing(mary, numbered([row], more: ",Status"))
+    expect tab.is_visible("There's nothing to save.") and ignored_on(tab) == ["Row 2: Given away"]
+
+    choose_file(
+      tab,
+      numbered([row, ",Coral,Chalk,30,3,3,Given", ",Coral,Chalk,0,3,3,Keep"], more: ",Status"),
+    )
+    expect tab.has_text(css("main .danger"), "It has 2 problems")
+    expect ignored_on(tab) == ["Row 2: Given away", "Row 4: Keep"]
+  })
+}
+
+test "a download's statuses aren't listed, even if its edits will change them"
+    with scenarios, test_tabs {
+  play(() => {
+    Household { mary, f, a, a_id } = before_wrong_file()
+    edited = download_by(mary).replace("52,3,4", "90,4,4")
+    expect lines_of(preview_by(mary, edited)) == ["No. 1 beside No. 2"]
+    expect preview_by(mary, edited).ignored_statuses() == []
+
+    list_all(f, [ammonite(20, 1, 1), ammonite(10, 1, 1)])
+    mary.send(Server.specimens.set_pinned(3, true))
+    for number in [4, 5] {
+      ask_for(a, number)
+      promise_now(mary, number, a_id)
+    }
+
+    hand_over_now(mary, 5, a_id)
+    shown = preview_by(mary, download_by(mary))
+    expect shown.counts() == (0, 0, 5, 0) and shown.ignored_statuses() == []
+  })
+}
+
+test "a Status that's no longer true by the time she confirms brings a new preview" with scenarios {
+  play(() => {
+    Household { mary, f, .. } = before_wrong_file()
+    file =
+      numbered(["3,Belemnite,Blue Lias,96,4,4,Keeper", ",Coral,Chalk,30,3,3,"], more: ",Status")
+    shown = preview_by(mary, file)
+    list_all(f, [find("Belemnite", "Blue Lias", 97, 4, 4)])
+    expect mary.send(confirming(file, shown)) fails e and e.code == out_of_date
+    expect preview_by(mary, file).ignored_statuses() == ["2 Keeper"]
   })
 }

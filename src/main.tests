@@ -81,12 +81,13 @@ test "nor does an import, in its problems, its preview or its numbers" with scen
       rows += [
         "{number},Ammonite,Bed {i},10,3,3",
         ",Ammonite,Blue Lias,10,3,3",
-        ",Ammonite,Blue Lias,9,3,3",
+        ",Ammonite,Blue Lias,9,3,3,Keep",
       ]
     }
 
-    tab = tab_previewing(mary, numbered(rows))
+    tab = tab_previewing(mary, numbered(rows, more: ",Status"))
     titles = [
+      "Ignored statuses",
       "Promises going on hold",
       "New trays",
       "Going on offer",

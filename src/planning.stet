@@ -2,9 +2,10 @@
 // person couldn't do by hand.
 import server/backend { User }
 import ../share/fossils { Fossil, Label, Measures, Notes }
-import ../share/import_plan { Change, NewFind, Plan, Rewrite }
+import ../share/import_plan { Change, IgnoredStatus, NewFind, Plan, Rewrite }
 import ../share/spreadsheet { Column }
-import ./ranking { TrayKey, tray_of }
+import ./catalog
+import ./ranking { TrayKey, name_key, tray_of }
 import ./sheet { Problem, Row, with_plain_breaks }
 import ./state { Specimen, State }
 
@@ -19,10 +20,10 @@ pub fn plan(
 ) -> Plan {
   claim if succeeds { result.changes.all_distinct(it => it.number) }
 
-  catalog = db.all_specimens(user)
-  by_number = Map.of(catalog, it => (it.number, it))
+  listed = db.all_specimens(user)
+  by_number = Map.of(listed, it => (it.number, it))
   var latest_like = Map<Likeness, Int>()
-  for it in catalog {
+  for it in listed {
     latest_like[likeness(it.fossil, db.notes_on(user, it.number))] = it.number
   }
 
@@ -67,6 +68,28 @@ pub fn plan(
   }
 
   planned
+}
+
+// The rows whose Status does nothing, and isn't what a download would give them now. A Status or a
+// No. that's a problem is told as one instead.
+pub fn ignored_statuses(
+  db: State,
+  user: User,
+  rows: [Row],
+  left_out: [NewFind],
+) -> List<IgnoredStatus> {
+  downloaded = Map.of(catalog.rows(user, db), it => (it.number, it.status))
+  left_out_rows = Set.of(left_out.map(it => it.row))
+  ignored = rows.filter(row => {
+    word = name_key(row.written_status)
+    not word.is_empty() and row.status is not :pinned and match row.subject {
+      :new_find => row.status is not :given and not left_out_rows.has(row.row)
+      :specimen(number) => downloaded.get(number) is some(status) and status.name != word
+      :unreadable => false
+    }
+  })
+
+  ignored.map(row => IgnoredStatus { row: row.row, written: row.written_status })
 }
 
 fn problem(row: Row, column: Column, message: Str) -> Problem {

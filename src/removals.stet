@@ -87,7 +87,7 @@ export mutation confirm(user: User, edit db: State, run: Run, fingerprint: Text)
       and result.warning == preview(user, old db, run).warning
   }
 
-  // Rule 15.
+  // Rule 16.
   claim if succeeds {
     every number: Int {
       if any listing in preview(user, old db, run).going { listing.number == number } {

@@ -10,7 +10,7 @@ import ./state { Specimen, State }
 // of the one that it will be shown beside.
 pub data AtRisk { key number: Int, beside: Int }
 
-// Rule 17: whether it names each specimen that needs a warning, and no other.
+// Rule 18: whether it names each specimen that needs a warning, and no other.
 pub spec fn is_exact(warning: [AtRisk], db: State, run: Run) -> Bool {
   opaque
 

@@ -22,6 +22,7 @@ pub data Row {
   completeness: Grade? = none,
   detail: Grade? = none,
   status: Status = :other,
+  written_status: Text = "",
   finder: ShortNote? = none,
   place: ShortNote? = none,
   story: LongNote? = none,
@@ -187,7 +188,7 @@ fn Row.take_cell(edit self, column: Column, cell: Str) -> Bool {
     :completeness =>
       @completeness = Grade.of(whole_number(cell) else return false) else return false
     :detail => @detail = Grade.of(whole_number(cell) else return false) else return false
-    :status => @status = status_of(name_key(cell))
+    :status => (@status, @written_status) = (status_of(name_key(cell)), cell)
     :friend => {}
     :finder => @finder = ShortNote.of(cell) else return false
     :place => @place = ShortNote.of(cell) else return false

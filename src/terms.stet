@@ -295,7 +295,7 @@ pub spec fn Specimen.outdoes(self, fossil: Fossil) -> Bool {
   @lies_in(tray_of(fossil)) and ranking.outdoes(@fossil.measures, fossil.measures)
 }
 
-// Rule 17: it's outside the run, it will be a spare, and it wouldn't be if the whole run went.
+// Rule 18: it's outside the run, it will be a spare, and it wouldn't be if the whole run went.
 pub spec fn State.needs_warning(self, run: Run, specimen: Specimen) -> Bool {
   opaque
 

@@ -75,6 +75,9 @@ def check_worst_files():
     plan, outlook, _ = bring_in(mary, padded([f"{number},Coral,Chalk,{number - 5000},2,2" for number in numbers]))
     assert len(plan["changes"]) == 5000 and len(outlook["offers"]) == 4999
 
+    kept = send_file(mary, "imports/preview", file_of((f",Urchin,Chalk,{i + 1},3,3,Keep" for i in range(5000)), ",Status"))
+    assert kept["reading"]["ignored_statuses"] == [{"row": i + 2, "written": "Keep"} for i in range(5000)]
+
     faulty = send_file(mary, "imports/preview", file_of(["x,,,x,x,x,x"] * 5000))
     assert len(faulty["reading"]["verdict"]["problems"]) == 35_000
     for blank_rows in ["\n", ",\n", "," * 15_999 + "\n"]:

@@ -6,10 +6,10 @@ import uploads
 import ../../share/import_plan { out_of_date }
 import ../../share/spreadsheet { Column, max_bytes, max_rows }
 import ../../src/account
-import ../../src/imports { Preview }
+import ../../src/imports { Preview, Reading }
 import ../../src/requests
 import ./layout { Shell }
-import ./parts/import_lists { NumberTable, ProblemTable, PlanLists }
+import ./parts/import_lists { NumberTable, ProblemTable, PlanLists, StatusTable }
 import ./parts/import_outlook { OutlookLists, summary_of }
 
 // A preview, with what it was made from. A confirmation sends just these.
@@ -164,9 +164,10 @@ view PreviewOf(shown: Shown, addresses: Map<Text, Text>) {
         <p class="alert danger" role="alert">
           "It has {problems.size.with_noun("problem", "problems")}, so nothing can be saved. Mend the file, and choose it again."
         </p>
-        <Ignored columns={@reading.ignored}/>
+        <Ignored reading={@reading}/>
       </article>
       <ProblemTable problems={problems}/>
+      <StatusTable ignored={@reading.ignored_statuses}/>
     }
     :ready(plan, outlook) => {
       repeats = (plan.new_finds + plan.left_out).count(find => find.listed_as is not none)
@@ -179,7 +180,7 @@ view PreviewOf(shown: Shown, addresses: Map<Text, Text>) {
           <div><dt>"Left out"</dt><dd>{plan.left_out.size.with_commas()}</dd></div>
         </dl>
         <p>{summary_of(outlook)}</p>
-        <Ignored columns={@reading.ignored}/>
+        <Ignored reading={@reading}/>
         if repeats > 0 {
           <label>
             <input
@@ -200,15 +201,23 @@ view PreviewOf(shown: Shown, addresses: Map<Text, Text>) {
           <button class="ghost" disabled={@is_busy} on.click={@stage = :choosing}>"Cancel"</button>
         </div>
       </article>
+      <StatusTable ignored={@reading.ignored_statuses} key={shown.preview.fingerprint}/>
       <OutlookLists outlook={outlook} addresses={addresses} key={shown.preview.fingerprint}/>
       <PlanLists plan={plan} key={shown.preview.fingerprint}/>
     }
   }
 }
 
-view Ignored(columns: List<Text>) {
-  if columns.is_empty() { return }
-  <p class="muted ignored">"Ignored: {columns.join(", ")}"</p>
+view Ignored(reading: Reading) {
+  if not reading.ignored.is_empty() {
+    <p class="muted ignored">"Ignored: {reading.ignored.join(", ")}"</p>
+  }
+  if not reading.ignored_statuses.is_empty() {
+    rows = reading.ignored_statuses.size.with_noun("row", "rows")
+    <p class="alert warning">
+      "The Status in {rows} will be ignored. Only “Pinned” does anything."
+    </p>
+  }
 }
 
 view Receipt(shown: Shown, numbers: List<Int>, may_remove: Bool) {

@@ -2,7 +2,7 @@
 import fields
 import extra/data_table { DataTable }
 import ../../../share/fossils { Measures }
-import ../../../share/import_plan { Change, Difference, NewFind, Plan }
+import ../../../share/import_plan { Change, Difference, IgnoredStatus, NewFind, Plan }
 import ../../../src/sheet { Problem }
 
 data ProblemLine { id: Int, row: Int, column: Text, message: Text }
@@ -41,6 +41,34 @@ pub view AsWritten(text: Str, is_story: Bool) {
   if not text.is_empty() {
     <span class="as-written" class.whole-words={not is_story}>{text}</span>
   }
+}
+
+data StatusLine { row: Int, written: Text }
+
+StatusLine is fields.Fields
+
+pub view StatusTable(ignored: List<IgnoredStatus>) {
+  live lines = ignored.map(it => StatusLine { row: it.row, written: it.written })
+  live columns = [
+    data_table.column("row", "Row", cell_class: "card-top"),
+    data_table.column("written", "Status", cell_class: "wrap"),
+  ]
+  live table = data_table.table(@lines, line => "{line.row}", @columns)
+
+  if ignored.is_empty() { return }
+  <section aria-label="Ignored statuses">
+    <h2>"Ignored statuses ({ignored.size.with_commas()})"</h2>
+    <data_table.Table table={@table} label="Ignored statuses">
+      view cell(line, field) {
+        if field == "row" {
+          "Row {line.row}"
+        } else {
+          <span class="as-written">{line.written}</span>
+        }
+      }
+    </data_table.Table>
+    <Pages table={@table} label="Ignored statuses"/>
+  </section>
 }
 
 pub view PlanLists(plan: Plan) {
