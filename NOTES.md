@@ -43,6 +43,9 @@ None.
 17. Nothing is removed until she confirms.
 18. A run's warning names exactly the specimens outside it that will be spares, and wouldn't be if the whole run went.
 
+### Names
+19. No name changes how the text around it reads, on any screen, dialog or message. That goes for a person, a kind, a bed and a file, whenever it was saved.
+
 ## Other rules that a user would notice
 - Kinds and beds match whatever their capitals, and whatever spaces come around or between their words, even no-break ones. Invisible characters, such as a pasted soft hyphen, are ignored. Any other difference, such as "Sharktooth" for "Shark tooth", makes a different kind or bed.
 - The search boxes on Drawer and both Spares screens, and the form's suggestions, treat spaces and invisible characters in the same way, both in what's typed and in the names.
@@ -63,7 +66,8 @@ None.
 - The family sees that mark beside each asker and promise on Requests, and the collector sees it again when she confirms the hand-over. Given away has no marks. The friend sees it on My requests, with the present measures, only while the request reads Asked or Promised.
 - A friend has one request for a spare at a time. If it's declined, they can clear it and ask again.
 - If a friend withdraws and asks again while the collector is declining them, the new request is declined.
-- Anyone may take any name, even someone else's. So a collector sees a friend's email address with their name throughout Requests, including its confirmations, and where a specimen's own screen says who gets it. The rest of the family sees names alone, and so does everyone on Catalog.
+- Anyone may take any name, even someone else's. So a collector sees a friend's email address with their name throughout Requests, including its confirmations, where a specimen's own screen says who gets it, and when she's asked about making someone a collector. The rest of the family sees names alone, and so does everyone on Catalog.
+- A name is saved and downloaded as it was typed. Among other text it's shown without any characters that force a direction, such as U+202E, and one in Arabic or Hebrew still reads from right to left.
 - A past gift shows the friend's current name.
 - A promise is also on hold while its friend is disabled, or isn't a club friend. Its card on Requests tells the whole family which, and has no Hand over button. The spare stays off the friends' list. The collector may take the promise back, or hand it over once they're an enabled club friend again. Past gifts stand.
 - A request that's under a minute old reads "Asked just now". Beside each asker, the family sees "2 given or promised so far", or "nothing given or promised yet".

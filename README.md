@@ -86,7 +86,7 @@ Specimens that are pinned, promised or given away stay, and are listed with the 
 - That a preview saves nothing, that a fresh download changes nothing, which finds are "Already listed?", and which statuses are listed as ignored. A script checks that the largest files take under 5 seconds.
 - That showing a run's list saves nothing, and that all of it is removed or none, through races and crashes. A script checks that showing and removing 20,000 specimens each take under 5 seconds.
 - That no other reply has someone else's email address, unless it's to a collector.
-- Accounts and roles, and everything on the page, such as which address goes with which name.
+- Accounts and roles, and everything on the page, such as which address goes with which name, and that no name turns the text around it backwards.
 
 Run `stet prove`, and `stet test --scripts`.
 

@@ -3,10 +3,15 @@ import calls { Edit }
 import server/backend { Password, Session, User }
 import ../share/actions { Action, Me, UserName }
 import ../share/joining { anyone_may_join }
+import ../share/names
 import ./account_mail
 import ./state { database, State }
 
-pub fn name_of(db: State, user_id: Str) -> Text { db.names.get(user_id) else "" }
+// Someone's name as it's sent to other people's screens, which can put it in any sentence.
+pub fn name_of(db: State, user_id: Str) -> Text { names.isolated(name_as_typed(db, user_id)) }
+
+// This is only for a spreadsheet's cell.
+pub fn name_as_typed(db: State, user_id: Str) -> Text { db.names.get(user_id) else "" }
 
 // Names aren't unique, so the id lets a collector's page put an email address with this one.
 pub data Friend { id: Text, name: Text }

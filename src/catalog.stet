@@ -43,7 +43,7 @@ fn row_for(db: State, user: User, specimen: Specimen, status: Status) -> Catalog
     completeness: fossil.measures.completeness,
     detail: fossil.measures.detail,
     status,
-    friend: specimen.standing.friend_id().map(id => account.name_of(db, id)) else "",
+    friend: specimen.standing.friend_id().map(id => account.name_as_typed(db, id)) else "",
     finder: notes.finder,
     place: notes.place,
     story: notes.story,

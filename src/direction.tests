@@ -4,6 +4,7 @@ import test_tabs { BrowserTab, css }
 import server/scenarios
 import ../share/actions { UserName }
 import ../share/fossils { Label, Name, Notes }
+import ../share/names
 import ./drawer { list_all }
 import ./giving { hand_over_now, promise_now }
 import ./imports { label_on, numbered }
@@ -90,14 +91,18 @@ const paragraphs =
 fn expect_forwards(tab: BrowserTab, name: Str) {
   texts = tab.texts(css(paragraphs))
   expect texts.any(text => text.contains("Eve"))
-  expect texts.filter(text => not reads_forwards(text.strip_suffix(name) else text)) == []
+  unfenced = texts.filter(text => not reads_forwards(text))
+  expect unfenced.filter(text => not reads_forwards(text.strip_suffix(name) else text)) == []
+}
+
+test "a name that's isolated disturbs nothing, whatever is in it" (pieces: List<Piece>) {
+  expect reads_forwards(names.isolated(pieces.map(it => "{it.character}").join("")))
 }
 
 // Add each new screen, dialog or message that names a person, a kind, a bed or a file.
-test "no name disturbs the text that follows it, anywhere" (pieces: [Piece; 3])
-    with scenarios, test_tabs {
+test "no name disturbs the text that follows it, anywhere" with scenarios, test_tabs {
   set_time_limit(2m)
-  name = Name.of("Eve{pieces.map(it => "{it.character}").join("")}") else never
+  name = Name.of("Eve\u{2069}{each(Piece.all).character}") else never
   play(() => {
     Circle { mary, joe, a, a_id, .. } = small_drawer()
     for person in [copy joe, copy a] { rename_to(person, name) }
@@ -130,7 +135,7 @@ test "no name disturbs the text that follows it, anywhere" (pieces: [Piece; 3])
 
     // The first file is refused, and the second has a problem. The last puts No. 6 on hold.
     tab.visit("/catalog/import")
-    for rows in ["\"", ",Coral,Chalk,{name},3,3", "6,{name} II,{name},20,3,3"] {
+    for rows in ["\"", ",Coral,Chalk,{name},3,3", "6,Other {name},{name},20,3,3"] {
       tab.add_file("{name}.csv", "text/csv", numbered([rows], more: ",{name},Weight"))
       tab.type(css("input[type=file]"), "{name}.csv")
       expect_forwards(tab, name)

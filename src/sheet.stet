@@ -3,6 +3,7 @@ import calls
 import csv
 import unicode
 import ../share/fossils { Grade, LongNote, Millimeters, Name, ShortNote }
+import ../share/names
 import ../share/spreadsheet { Column, max_rows }
 import ./ranking { name_key }
 
@@ -226,8 +227,8 @@ fn whole_number(cell: Str) -> Int? { unicode.trim(cell).parse_digits(10) }
 // The form's line breaks are plain ones, but an editor may save a whole file with Windows's.
 pub fn with_plain_breaks(text: Str) -> Text { text.replace("\r\n", "\n") }
 
-// Enough of a cell or a heading to find it by.
+// Enough of a cell or a heading to find it by, to quote in a sentence.
 fn shortened(text: Str) -> Text {
   start = text.first_bytes(60)
-  if start.size == text.size { text } else { "{start}…" }
+  names.isolated(if start.size == text.size { Text(text) } else { "{start}…" })
 }

@@ -3,6 +3,7 @@ import calls
 import icons { Icon }
 import widgets/dialog
 import widgets/toasts
+import ../../share/names { isolated, kind_and_bed }
 import ../../src/offers { Offer }
 import ./layout { Empty, Shell }
 import ./parts/browsing { Paged, SearchBox, fossil_matches }
@@ -57,7 +58,7 @@ view OfferCard(offer: Offer, is_asked_for: Bool, on.ask) {
     <div class="plinth"><Drawing fossil={offer.fossil}/></div>
     <hgroup>
       <h2>{offer.fossil.kind}</h2>
-      <p>"{offer.fossil.bed} · No. {offer.number}"</p>
+      <p>"{isolated(offer.fossil.bed)} · No. {offer.number}"</p>
     </hgroup>
     <MeasureList measures={offer.fossil.measures}/>
     if is_asked_for {
@@ -95,7 +96,7 @@ view AskFields(offer: Offer) {
     <Drawing fossil={offer.fossil}/>
     <hgroup class="grow">
       <h2>"Ask for No. {offer.number}"</h2>
-      <p>"{offer.fossil.kind}, {offer.fossil.bed}"</p>
+      <p>{kind_and_bed(offer.fossil.kind, offer.fossil.bed)}</p>
     </hgroup>
   </div>
   <MeasureList measures={offer.fossil.measures}/>

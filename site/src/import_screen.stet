@@ -4,6 +4,7 @@ import calls
 import icons { Icon }
 import uploads
 import ../../share/import_plan { out_of_date }
+import ../../share/names { isolated }
 import ../../share/spreadsheet { Column, max_bytes, max_rows }
 import ../../src/account
 import ../../src/imports { Preview, Reading }
@@ -25,10 +26,12 @@ type Stage =
 // This outlasts the screen, so that she can look at a specimen and come back to the preview.
 var stage = Stage.choosing
 
+fn name_of(file: File) -> Text { isolated(Files.name(file)) }
+
 action choose(chosen: File) {
   restart if running
 
-  name = Files.name(chosen)
+  name = name_of(chosen)
   @stage = :reading(name)
   if Files.size(chosen) > max_bytes {
     @stage =
@@ -42,7 +45,7 @@ action choose(chosen: File) {
     return
   }
 
-  await show_preview(Files.from_bytes(name, "text/csv", bytes), lists_all: false)
+  await show_preview(Files.from_bytes(Files.name(chosen), "text/csv", bytes), lists_all: false)
 }
 
 action preview_again(file: File, lists_all: Bool, notice: Text? = none) {
@@ -53,11 +56,11 @@ action preview_again(file: File, lists_all: Bool, notice: Text? = none) {
 
 fn show_preview(file: File, lists_all: Bool, notice: Text? = none) {
   preview = await Server.imports.preview(file, lists_all) catch refusal {
-    @stage = :refused(Files.name(file), refusal.message)
+    @stage = :refused(name_of(file), refusal.message)
     return
   }
 
-  @stage = :previewing(Shown { name: Files.name(file), file, lists_all, preview }, notice)
+  @stage = :previewing(Shown { name: name_of(file), file, lists_all, preview }, notice)
 }
 
 action confirm(shown: Shown) {

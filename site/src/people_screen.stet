@@ -107,7 +107,10 @@ view PersonMenu(person: Person) {
   fn give_role(role: Role) {
     warning = "They'll be able to give specimens away, and to demote or disable you."
     if role is not :collector
-        or await dialog.confirm("Make {person.name} a collector?", detail: warning) {
+        or await dialog.confirm(
+          "Make {person.name} ({person.email}) a collector?",
+          detail: warning,
+        ) {
       await Server.people.set_role(person.id, role)
     }
   }

@@ -4,6 +4,7 @@ import icons { Icon }
 import router
 import widgets/dialog
 import widgets/toasts
+import ../../share/names { isolated }
 import ../../src/account { Friend }
 import ../../src/entries { Entry }
 import ../../src/requests
@@ -25,7 +26,7 @@ view SpecimenScreen(number: Int) at "/drawer/{number}" in Shell {
   <header>
     <hgroup>
       <h1>"No. {number}, {@fossil.kind}"</h1>
-      <p>"{@fossil.bed} · listed by {@record.listed_by}"</p>
+      <p>"{isolated(@fossil.bed)} · listed by {@record.listed_by}"</p>
     </hgroup>
     <Buttons record={@record}/>
   </header>

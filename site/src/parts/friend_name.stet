@@ -7,8 +7,8 @@ pub fn full_name(friend: Friend, addresses: Map<Text, Text>) -> Text {
   "{friend.name} ({address})"
 }
 
-// The address is set apart, so that nothing in a name can pass for it or turn it round.
+// The address is set apart, so that nothing in a name can pass for it.
 pub view FriendName(friend: Friend, addresses: Map<Text, Text>) {
-  <bdi>{friend.name}</bdi>
+  {friend.name}
   if addresses.get(friend.id) is some(address) { " " <span class="address">"({address})"</span> }
 }

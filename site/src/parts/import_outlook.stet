@@ -1,4 +1,5 @@
 // What an import would mean for the promises, the trays and the spares.
+import ../../../share/names { kind_and_bed }
 import ../../../src/outlook { NewOffer, Outlook, Which }
 import ./browsing { Paged }
 import ./friend_name { FriendName }
@@ -30,7 +31,7 @@ pub view OutlookLists(outlook: Outlook, addresses: Map<Text, Text>) {
         for hold in page key hold.number {
           <li>
             <div>
-              <NumberLink number={hold.number}/> ", {hold.kind}, {hold.bed}"
+              <NumberLink number={hold.number}/> ", {kind_and_bed(hold.kind, hold.bed)}"
               <small>
                 "It's promised to " <FriendName friend={hold.friend} addresses={addresses}/>
                 ", but nothing will outdo it."
@@ -44,7 +45,9 @@ pub view OutlookLists(outlook: Outlook, addresses: Map<Text, Text>) {
   <Part title="New trays" items={outlook.trays}>
     view shown(page) {
       <ul class="list">
-        for position, tray in page key position { <li><div>"{tray.kind}, {tray.bed}"</div></li> }
+        for position, tray in page key position {
+          <li><div>{kind_and_bed(tray.kind, tray.bed)}</div></li>
+        }
       </ul>
     }
   </Part>

@@ -2,6 +2,7 @@
 import fields
 import extra/data_table
 import ../../../share/fossils { Fossil, Notes }
+import ../../../share/names { kind_and_bed }
 import ../../../src/removals { Kept, Reason }
 import ../../../src/run_warning { AtRisk }
 import ../../../src/specimens { Listing }
@@ -77,7 +78,7 @@ pub view StayingList(staying: List<Kept>) {
           for kept in page {
             <li>
               <div>
-                <NumberLink number={kept.number}/> ", {kept.kind}, {kept.bed}"
+                <NumberLink number={kept.number}/> ", {kind_and_bed(kept.kind, kept.bed)}"
                 <small>{explanation(kept.reason)}</small>
               </div>
             </li>

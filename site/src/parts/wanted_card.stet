@@ -3,6 +3,7 @@ import calls
 import widgets/dialog
 import widgets/toasts
 import ../../../share/absence { Absence }
+import ../../../share/names { isolated }
 import ../../../src/entries { Entry }
 import ../../../src/giving { Choice }
 import ../../../src/requests { Asker, Wanted }
@@ -24,7 +25,7 @@ pub view WantedCard(
       <hgroup>
         <h3>{@entry.fossil.kind}</h3>
         <p>
-          {@entry.fossil.bed}
+          {isolated(@entry.fossil.bed)}
           if not wanted.place.is_blank() { " · kept in: {wanted.place}" }
         </p>
       </hgroup>
