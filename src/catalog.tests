@@ -1,9 +1,13 @@
-import test_tabs { css }
+import test_tabs { BrowserTab, css }
 import server/scenarios
 import ../share/fossils { Label, Notes }
-import ./drawer { ammonite }
+import ../share/import_plan { Plan }
+import ./drawer { ammonite, list_all }
 import ./giving { Club, club, hand_over_now, promise_now }
+import ./imports { Household, before_wrong_file, download_from, preview_by }
 import ./main { play }
+import ./offers { ask_for }
+import ./samples { find }
 
 test "the catalog has every specimen, and downloads the ones that match" with scenarios, test_tabs {
   play(() => {
@@ -22,5 +26,69 @@ test "the catalog has every specimen, and downloads the ones that match" with sc
     tab.click("Download as a spreadsheet")
     expect tab.downloads()[0].text().lines()[1..]
       == [`3,Ammonite,Blue Lias,20,1,2,Spare,,Gran,Hall,"Wet, windy"`]
+  })
+}
+
+// ## Spellings of one kind or bed
+
+// Each box's name, and how many specimens it has.
+fn boxes_under(tab: BrowserTab, filter: Str) -> List<Text> {
+  tab.click("Filter by {filter}")
+  boxes = tab.texts(css("label:has([type=checkbox])"))
+  tab.press("escape")
+  boxes
+}
+
+fn tick(tab: BrowserTab, filter: Str, box: Str) {
+  tab.click("Filter by {filter}")
+  tab.click(css("label", text: box))
+  tab.press("escape")
+}
+
+fn search(tab: BrowserTab, typed: Str) { tab.type(css("input[type=search]"), typed) }
+
+fn numbers_on(tab: BrowserTab) -> List<Int> {
+  cells = tab.texts(css("tbody a"))
+  cells.map(cell => cell["No. ".size..].cut(',').0.to_int() else never).sorted()
+}
+
+test "five ammonites in four spellings have one box, and keep their spellings"
+    with scenarios, test_tabs {
+  play(() => {
+    Household { mary, f, a, a_id } = before_wrong_file()
+    list_all(f, [
+      find("ammonite", "blue lias", 40, 2, 2),
+      find("Ammonite ", "Blue Lias", 30, 2, 2),
+      find("Ammo\u{200b}nite", "Blue\u{a0}Lias", 20, 2, 2),
+    ])
+    tab = mary.open_tab("/catalog")
+    expect boxes_under(tab, "Kind") == ["Ammonite 5", "Belemnite 1"]
+    expect boxes_under(tab, "Rock bed") == ["Blue Lias 6"]
+
+    tick(tab, "Kind", "Ammonite 5")
+    expect numbers_on(tab) == [1, 2, 4, 5, 6]
+    expect tab.texts(css("tbody td:nth-child(2)"))[..3]
+      == ["Ammo\u{200b}nite", "Ammonite", "ammonite"]
+    file = download_from(tab)
+    expect file.lines()[1..] == [
+      "6,Ammo\u{200b}nite,Blue\u{a0}Lias,20,2,2,Spare,,,,",
+      "5,Ammonite ,Blue Lias,30,2,2,Spare,,,,",
+      "4,ammonite,blue lias,40,2,2,Spare,,,,",
+      "2,Ammonite,Blue Lias,52,3,4,Spare,,,,",
+      "1,Ammonite,Blue Lias,84,4,4,Keeper,,,,",
+    ]
+    expect preview_by(mary, file).reading.verdict is :ready(plan, _)
+      and plan == Plan { unchanged_count: 5 }
+
+    tab.click("Reset")
+    search(tab, "ammonite")
+    expect numbers_on(tab) == [1, 2, 4, 5, 6]
+
+    ask_for(a, 6)
+    promise_now(mary, 6, a_id)
+    hand_over_now(mary, 6, a_id)
+    tab.visit("/requests")
+    search(tab, "ammonite")
+    expect numbers_on(tab) == [6]
   })
 }
