@@ -1,12 +1,14 @@
 import test_tabs { BrowserTab, css }
-import server/scenarios
-import ../share/fossils { Label, Notes }
+import unicode
+import server/scenarios { TestClient }
+import ../share/fossils { Label, Name, Notes }
 import ../share/import_plan { Plan }
 import ./drawer { ammonite, list_all }
 import ./giving { Club, club, hand_over_now, promise_now }
 import ./imports { Household, before_wrong_file, download_from, preview_by }
 import ./main { play }
 import ./offers { ask_for }
+import ./people { collector, invited }
 import ./samples { find }
 
 test "the catalog has every specimen, and downloads the ones that match" with scenarios, test_tabs {
@@ -90,5 +92,73 @@ test "five ammonites in four spellings have one box, and keep their spellings"
     tab.visit("/requests")
     search(tab, "ammonite")
     expect numbers_on(tab) == [6]
+  })
+}
+
+// A name is one of two, and may be written in any of these ways.
+type Species = shark | ray
+
+table Spelling | before: Str | after: Str           | is_shouted: Bool {
+  plain        | ""          | " tooth"             | false
+  shouted      | ""          | " tooth"             | true
+  padded       | "\u{3000}"  | "  tooth "           | false
+  no_break     | ""          | "\u{a0}tooth"        | false
+  next_line    | ""          | "\u{85}tooth"        | false
+  hyphened     | "\u{ad}"    | "\u{ad} too\u{ad}th" | false
+  marked       | "\u{200e} " | " t\u{200b}ooth"     | true
+}
+
+fn spelled(species: Species, spelling: Spelling) -> Name {
+  name = "{spelling.before}{species.name}{spelling.after}"
+  Name.of(if spelling.is_shouted { unicode.upper(name) } else { name }) else never
+}
+
+data Named { kind: (Species, Spelling), bed: (Species, Spelling) }
+
+// Lists each find after one that outdoes it, and gives it away. So the gifts have the even numbers.
+fn give_each(finds: [Named]) -> TestClient {
+  (mary, (a, a_id)) = (collector(), invited("A", :friend))
+  for i, it in finds {
+    (kind, bed) = (spelled(it.kind.0, it.kind.1), spelled(it.bed.0, it.bed.1))
+    list_all(mary, [find(kind, bed, 20, 3, 3), find(kind, bed, 10, 3, 3)])
+    ask_for(a, 2 * i + 2)
+    promise_now(mary, 2 * i + 2, a_id)
+    hand_over_now(mary, 2 * i + 2, a_id)
+  }
+
+  mary
+}
+
+fn numbers_where(finds: [Named], is_wanted: fn(Named) -> Bool) -> List<Int> {
+  List.filled_by(2 * finds.size, i => i + 1).filter(number => is_wanted(finds[(number - 1) / 2]))
+}
+
+test "however names are spelled, a box or a search finds just the specimens that have its name" (
+  finds: [Named; 3],
+  typed: Spelling,
+) with scenarios, test_tabs {
+  set_time_limit(2m)
+  play(() => {
+    tab = give_each(finds).open_tab("/catalog")
+    for filter in ["Kind", "Rock bed"] {
+      names = finds.map(it => if filter == "Kind" { it.kind } else { it.bed })
+      boxes = boxes_under(tab, filter)
+      expect boxes.size == Set.of(names.map(name => name.0)).size
+
+      (species, spelling) = names[0]
+      expected =
+        numbers_where(finds, it => (if filter == "Kind" { it.kind } else { it.bed }).0 == species)
+      earliest = unicode.words("{spelled(species, spelling)} {expected.size}")
+      tick(tab, filter, boxes.first_where(box => unicode.words(box) == earliest) else "no such box")
+      expect numbers_on(tab) == expected
+      tab.click("Reset")
+    }
+
+    sharks = numbers_where(finds, it => it.kind.0 is :shark or it.bed.0 is :shark)
+    search(tab, spelled(:shark, typed))
+    expect numbers_on(tab) == sharks
+    tab.visit("/requests")
+    search(tab, spelled(:shark, typed))
+    expect numbers_on(tab) == sharks.filter(number => number % 2 == 0)
   })
 }
