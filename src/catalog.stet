@@ -3,13 +3,17 @@ import fields
 import server/backend { User }
 import ./account
 import ./entries { Entry, Status }
+import ./ranking { tray_of }
 import ./state { Specimen, State }
 
-// `friend` is whom it's promised to or was given to, or else "".
+// `friend` is whom it's promised to or was given to, or else "". The keys are what trays match a
+// kind and a bed by.
 pub data CatalogRow {
   number: Int,
   kind: Text,
   bed: Text,
+  kind_key: Text,
+  bed_key: Text,
   size: Int,
   completeness: Int,
   detail: Int,
@@ -35,10 +39,13 @@ export query rows(user: User, db: State) -> List<CatalogRow> {
 
 fn row_for(db: State, user: User, specimen: Specimen, status: Status) -> CatalogRow {
   (fossil, notes) = (specimen.fossil, db.notes_on(user, specimen.number))
+  (kind_key, bed_key) = tray_of(fossil)
   CatalogRow {
     number: specimen.number,
     kind: fossil.kind,
     bed: fossil.bed,
+    kind_key,
+    bed_key,
     size: fossil.measures.size,
     completeness: fossil.measures.completeness,
     detail: fossil.measures.detail,

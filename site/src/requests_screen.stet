@@ -1,11 +1,12 @@
 // The friends' requests, in the order that they move: to decide, to hand over, and given away.
 import fields
-import extra/data_table { DataTable }
+import extra/data_table { DataTable, Query }
 import ../../share/absence { Absence }
+import ../../share/names
 import ../../src/account
 import ../../src/requests { GiftRow, Wanted }
 import ./layout { Empty, Shell }
-import ./parts/browsing { Paged }
+import ./parts/browsing { Paged, with_tidy_search }
 import ./parts/friend_name { full_name }
 import ./parts/wanted_card { WantedCard }
 
@@ -81,24 +82,33 @@ view Pile(
 }
 
 // The address is part of `friend`, so that the filter keeps two friends of one name apart too.
-data GiftLine { number: Int, kind: Text, bed: Text, friend: Text, given_at: Moment }
+// `words` is for the search.
+data GiftLine { number: Int, kind: Text, bed: Text, friend: Text, given_at: Moment, words: Text }
 
 GiftLine is fields.Fields
 
 view GiftTable(gifts: List<GiftRow>, addresses: Map<Text, Text>) {
+  var query = Query {}
   live lines = gifts.map(gift => {
-    GiftRow { number, kind, bed, friend, given_at } = gift
-    GiftLine { number, kind, bed, friend: full_name(friend, addresses), given_at }
+    GiftRow { number, kind, bed, given_at, .. } = gift
+    friend = full_name(gift.friend, addresses)
+    GiftLine { number, kind, bed, friend, given_at, words: names.tidy("{kind} {bed} {friend}") }
   })
 
   live columns = [
-    data_table.column("kind", "Specimen", also_shows: ["number"]),
+    data_table.column("kind", "Specimen", also_shows: ["number", "words"]),
     data_table.column("bed", "Rock bed"),
     data_table.column("friend", "Given to", filter: true),
     data_table.column("given_at", "When"),
   ]
-  live table =
-    data_table.table(@lines, gift => "{gift.number}", @columns, default_sort: "-given_at")
+  live table = data_table.table(
+    @lines,
+    gift => "{gift.number}",
+    @columns,
+    @query,
+    default_sort: "-given_at",
+    on.query: @query = with_tidy_search(value),
+  )
 
   <DataTable table={@table} label="Given away">
     view cell(gift, field) {
