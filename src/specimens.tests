@@ -1,10 +1,13 @@
-import test_tabs { css }
+import test_tabs { BrowserTab, css }
 import server/scenarios { TestClient }
-import ../share/fossils { Fossil, Notes }
+import ../share/fossils { Fossil, Name, Notes }
 import ./drawer { ammonite, list_all, verdicts }
+import ./catalog
+import ./imports { before_wrong_file, bring_in, numbered, preview_by }
 import ./main { play }
 import ./people { collector, invited }
-import ./samples { stocked }
+import ./samples { find, stocked }
+import ./sheet { Problem }
 
 pub fn correct_to(person: TestClient, number: Int, fossil: Fossil) {
   saved = person.send(Server.specimens.record(number)).listing.label
@@ -134,5 +137,49 @@ test "two people's corrections don't overwrite each other unasked" with scenario
     tab.click("Save")
     expect tab.has_text(css("body"), "while you were editing")
     expect mary.send(Server.specimens.record(2)).entry.fossil.measures.size == 54
+  })
+}
+
+// ## Invisible kinds and beds
+
+const as_if_empty = "Enter a name of up to 80 characters."
+
+fn fill_in(tab: BrowserTab, kind: Str, bed: Str) {
+  tab.type("Kind", kind)
+  tab.type("Rock bed", bed)
+  tab.type("Longest side, in mm", "30")
+  tab.click("Completeness 3, Most of it")
+  tab.click("Detail 1, Worn")
+}
+
+test "an invisible kind or bed is refused as an empty one is, in both forms and in a file"
+    with scenarios, test_tabs {
+  (kind, bed, column): (Name, Name, Str) =
+    each(("\u{200e}", "Chalk", "Kind"), ("Coral", "\u{ad} \u{200e}", "Rock bed"))
+  play(() => {
+    mary = before_wrong_file().mary
+    before = mary.send(Server.catalog.rows())
+    for (path, button) in [("/drawer/add", "Add to the drawer"), ("/drawer/2/correct", "Save")] {
+      tab = mary.open_tab(path)
+      fill_in(tab, kind, bed)
+      expect not tab.is_visible("This would be a keeper")
+      tab.click(button)
+      expect tab.texts(css(".field-error")) == [as_if_empty]
+      expect tab.attribute(css("[aria-invalid=true]"), "placeholder")
+        == if column == "Kind" { "Ammonite" } else { "Blue Lias" }
+    }
+
+    file = numbered([",{kind},{bed},30,3,3", "2,{kind},{bed},30,3,3"])
+    expect preview_by(mary, file).reading.verdict is :problems(problems)
+      and problems
+        == [2, 3].map(row => Problem { row, column, message: "It's empty. {as_if_empty}" })
+
+    // The page is bypassed.
+    expect list_all(mary, [find(kind, bed, 30, 3, 3)]) fails e and e.message == as_if_empty
+    expect correct_to(mary, 2, find(kind, bed, 30, 3, 3)) fails e and e.message == as_if_empty
+    expect bring_in(mary, file) fails e and e.kind is :invalid
+    expect mary.send(Server.catalog.rows()) == before
+
+    list_all(mary, [find("Ammo\u{ad}nite", "Chalk", 30, 3, 3)])
   })
 }
