@@ -8,6 +8,9 @@ pub fn tidy(text: Str) -> Text {
   unicode.words(visible).join(" ")
 }
 
+// Whether it has anything but spaces and invisible characters.
+pub fn is_visible(name: Str) -> Bool { not tidy(name).is_empty() }
+
 // A name as it goes among other text, whose direction it then can't change. A `<bdi>` wouldn't do,
 // since a name can break out of one, and a dialog or a notice takes only text.
 pub fn isolated(name: Str) -> Text {

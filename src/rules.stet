@@ -82,6 +82,17 @@ pub State is saved_state.Stored {
     kept_unused = tx.keeps_rule("a new specimen gets a number that was never used", is_unused)
     proved require kept_unused
 
+    // ## Kinds and beds
+
+    // `Name` can't say this, since it has to take those that were saved before there was a rule.
+    named = specimens.all_changes(before.specimens, (_, was, now) => {
+      Fossil { kind, bed, .. } = now?.fossil else return true
+      (was?.fossil.kind == kind or is_visible(kind)) and (was?.fossil.bed == bed or is_visible(bed))
+    })
+
+    kept_named = tx.keeps_rule("a specimen is never given an invisible kind or bed", named)
+    proved require kept_named
+
     // ## What a request records
 
     for_spares = asks.all_changes(before.asks, (key, was, now) => {

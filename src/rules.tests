@@ -95,6 +95,16 @@ test "only the collector, or whoever listed a specimen, corrects or removes it" 
   expect refusing(person, db => db.remove_specimen(1)) == expected
 }
 
+test "a specimen is never given an invisible kind or bed" {
+  fossil = each(
+    Fossil { ..ammonite(9, 1, 1), kind: "\u{200e}" },
+    Fossil { ..ammonite(9, 1, 1), bed: "\u{ad} \u{3164}" },
+  )
+  rule = "a specimen is never given an invisible kind or bed"
+  expect refusing("joe", db => { _ = db.add_specimen(Label { fossil }, "joe") }) == rule
+  expect refusing("joe", db => regrade(edit db, 1, fossil)) == rule
+}
+
 test "a specimen stays in the name of whoever listed it" {
   person = each("mary", "liz")
   expect refusing(person, db => {

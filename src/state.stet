@@ -16,6 +16,7 @@ import ../share/absence { Absence }
 import ../share/actions { Action, UserName }
 import ../share/fossils { Fossil, Label, Notes }
 import ../share/import_plan { Change, NewFind, Plan }
+import ../share/names { is_visible }
 import ../share/progress { Progress }
 import ../share/runs { Run }
 import ./ranking { TrayKey, outdoes, tray_of }
