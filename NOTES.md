@@ -45,9 +45,11 @@ None.
 
 ### Names
 19. No name changes how the text around it reads, on any screen, dialog or message. That goes for a person, a kind, a bed and a file, whenever it was saved.
+20. No specimen is given a kind or a bed of nothing but spaces and invisible characters. One that was saved like that still opens, and can be corrected.
 
 ## Other rules that a user would notice
 - Kinds and beds match whatever their capitals, and whatever spaces come around or between their words, even no-break ones. Invisible characters, such as a pasted soft hyphen, are ignored. Any other difference, such as "Sharktooth" for "Shark tooth", makes a different kind or bed.
+- An invisible kind or bed is refused in the words for an empty one, on either form and in a file. A correction may leave one that's already saved as it is, but the form never suggests it.
 - The search boxes on Drawer, both Spares screens, Catalog and Given away, and the form's suggestions, treat spaces and invisible characters in the same way, both in what's typed and in the names.
 - Catalog's filters have one box for each kind and each bed, matched as trays match them, and spelled as on its earliest specimen, even if that has been given away. Sorting by either keeps its spellings together. The table and the download keep each specimen's own spelling.
 - Size is the longest dimension, in whole millimeters from 1 to 10,000, and bigger is better. Grades run from 1 to 5, and 5 is best.

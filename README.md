@@ -4,7 +4,7 @@ A family's fossil drawer. They list each find by kind and rock bed, with its siz
 
     ADMIN_EMAIL=you@example.com ADMIN_PASSWORD=a-long-password stet run --watch
 
-Open http://127.0.0.1:8081 and sign in with those, as the collector. Invite the family and friends under People, or let them in there once they've joined. Mail is printed instead of sent. The server also starts with no settings, but then there's nobody to let anyone in. `stet run --watch` and the tests need Node 22.15 or later, two tests of layout need Chromium, and three scripts need Python 3.
+Open http://127.0.0.1:8081 and sign in with those, as the collector. Invite the family and friends under People, or let them in there once they've joined. Mail is printed instead of sent. The server also starts with no settings, but then there's nobody to let anyone in. `stet run --watch` and the tests need Node 22.15 or later, two tests of layout need Chromium, and four scripts need Python 3.
 
 ## Bringing a spreadsheet in
 On Catalog, press "Bring a spreadsheet in" and choose a file. Nothing is saved until you've seen the preview and confirmed it. This file lists two finds, pins the second, and corrects No. 3:
@@ -35,6 +35,7 @@ Specimens that are pinned, promised or given away stay, and are listed with the 
 - It's handed over only to the person it was promised to. After that, neither its record nor its notes change.
 - A pinned or promised specimen is never removed, and a catalog number is never used twice.
 - Only the family lists specimens, each in their own name for good. Only whoever listed one, or the collector, changes its kind, bed, measures or notes, or removes it. Only the collector pins, promises or hands over.
+- No specimen is listed with an invisible kind or bed, or corrected to one. Which names count as invisible is only tested.
 - Only a collector changes someone else's name.
 
 **For a change to one specimen or one request,** such as listing, correcting, pinning, asking or handing over:
@@ -79,12 +80,13 @@ Specimens that are pinned, promised or given away stay, and are listed with the 
 - The rules in src/rules.stet are checked at each change, as well as proved. A new release won't start on saved rows that break those in `State.invariants`: a promise or gift with no open request, a specimen without its notes, or a catalog number that's out of step.
 
 ## What's only tested
-- The catalog, the requests screen and which promises it shows as on hold, the notes and names on a specimen's own screen, the form's forecast, and whether a request reads Asked, Promised, Taken and so on. Also the order of lists, that no list has a row twice, and which of several keepers is shown. src/model.tests compares most of that with a plain model, on generated histories, and a script checks the spares among 3,000 finds.
-- That every query takes under a second with 9,000 finds, crowded trays and 5,000 requests, and that no screen draws the whole of a long list.
+- The catalog, with its filters and its search, the requests screen and which promises it shows as on hold, the notes and names on a specimen's own screen, the form's forecast, and whether a request reads Asked, Promised, Taken and so on. Also the order of lists, that no list has a row twice, and which of several keepers is shown. src/model.tests compares most of that with a plain model, on generated histories, and a script checks the spares among 3,000 finds.
+- That every query takes under a second with 9,000 finds, crowded trays and 5,000 requests, and that no screen draws the whole of a long list. The form's forecast is an exception, and names every keeper that a find would outdo.
 - That a friend's list of requests, as a whole, doesn't depend on who else has asked.
 - That a change is saved once, through races, lost replies, crashes and screens that are out of date. For an import, that includes confirming one preview twice, and that all of it is saved or none.
 - That a preview saves nothing, that a fresh download changes nothing, which finds are "Already listed?", and which statuses are listed as ignored. A script checks that the largest files take under 5 seconds.
 - That showing a run's list saves nothing, and that all of it is removed or none, through races and crashes. A script checks that showing and removing 20,000 specimens each take under 5 seconds.
+- That a specimen which an older release saved with an invisible kind or bed still opens, comes back from a file unchanged, and can be corrected. A script starts the server on such data.
 - That no other reply has someone else's email address, unless it's to a collector.
 - Accounts and roles, and everything on the page, such as which address goes with which name, and that no name turns the text around it backwards.
 
@@ -95,7 +97,7 @@ Run `stet prove`, and `stet test --scripts`.
 - site/src/ has a file for each screen, and parts/ has what they share. share/ has the types that both sides use.
 - After changing a saved type, run `stet accept`.
 
-Specimens are sketched, and there are no photos. A photo can record where a fossil was found, and this copy of Stet has nothing to strip that, so extra/zoomable isn't used. A spreadsheet is chosen with `uploads`' button, but doesn't go through its queue, since there's one file at a time and sending it saves nothing. Its changes are single cells, so they're in a table and not extra/diff_view. The specimens that stay in a run are a plain list, as promises going on hold are, since each is just a sentence. A run is confirmed above its list and not in widgets/dialog, which would cover it. The trays and the spares, and those in an import's preview, are cards and not extra/data_table, since they're there to be compared by eye, and Catalog has the same specimens as a table. Each screen has an address of its own in place of widgets/tabs.
+Specimens are sketched, and there are no photos. A photo can record where a fossil was found, and this copy of Stet has nothing to strip that, so extra/zoomable isn't used. A spreadsheet is chosen with `uploads`' button, but doesn't go through its queue, since there's one file at a time and sending it saves nothing. Its changes are single cells, so they're in a table and not extra/diff_view. The specimens that stay in a run, and its warning, are plain lists, as promises going on hold are, since each is just a sentence. A run is confirmed above its list and not in widgets/dialog, which would cover it. The trays and the spares, and those in an import's preview, are cards and not extra/data_table, since they're there to be compared by eye, and Catalog has the same specimens as a table. Each screen has an address of its own in place of widgets/tabs.
 
 ## Putting it online
 Stet's pages are experimental, and `stet doc KNOWN.pages` lists their known bugs.

@@ -1,6 +1,7 @@
 // How a fossil is described. A form shows the message that follows each `where`.
 
-// The name of a kind of fossil, or of a rock bed.
+// The name of a kind of fossil, or of a rock bed. An old one may be invisible, so a new one has to
+// pass `state.check_names` too.
 pub type Name = Text
   where not it.is_blank() and it.char_count() <= 80, "Enter a name of up to 80 characters."
 

@@ -1,6 +1,7 @@
 // The family's list of specimens.
 import server/backend { User }
 import ../share/fossils { Fossil, Label }
+import ../share/names { is_visible }
 import ./entries { Entry, Rival }
 import ./ranking
 import ./state { Specimen, State }
@@ -91,7 +92,10 @@ export query names_in_use(user: User, db: State) -> NamesInUse {
 }
 
 fn distinct(names: [Text]) -> List<Text> {
-  Map.of(names, name => (ranking.name_key(name), name)).values().sorted_by(ranking.name_key)
+  Map
+    .of(names.filter(name => is_visible(name)), name => (ranking.name_key(name), name))
+    .values()
+    .sorted_by(ranking.name_key)
 }
 
 // What listing a fossil would do. `new_spares` are the numbers of the keepers that it would outdo.
@@ -112,7 +116,7 @@ export query forecast(user: User, db: State, fossil: Fossil) -> Forecast {
 
 // Returns the new specimen's catalog number.
 export mutation add(user: User, edit db: State, label: Label) -> Int {
-  claim succeeds == state.is_of_family(user)
+  claim succeeds == (state.is_of_family(user) and state.has_no_new_blank(label.fossil, none))
   claim if succeeds {
     db.saved(result) == Specimen { number: result, fossil: label.fossil, listed_by: user.id }
       and db.has_notes(result, label.notes)
@@ -120,5 +124,6 @@ export mutation add(user: User, edit db: State, label: Label) -> Int {
   }
 
   state.permit(user, :list)
+  state.check_names(label.fossil, none)
   db.add_specimen(label, user.id)
 }

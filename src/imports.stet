@@ -144,7 +144,7 @@ fn correct_all(edit db: State, user: User, changes: [Change]) {
       (any earlier in changes[..done] { earlier.number == number }) or db.has_same(old db, number)
     }
 
-    _ = db.specimen_to_change(user, change.number)
+    state.check_names(change.fossil.now, db.specimen_to_change(user, change.number).fossil)
     db.relabel(change.number, change.over(db.notes_on(user, change.number)))
     if change.pins { specimens.set_pinned(user, edit db, change.number, true) }
   }

@@ -1,8 +1,9 @@
 // Works out what a spreadsheet's rows would do to the catalog as it is now, and which of them this
 // person couldn't do by hand.
 import server/backend { User }
-import ../share/fossils { Fossil, Label, Measures, Notes }
+import ../share/fossils { Fossil, Label, Measures, Name, Notes }
 import ../share/import_plan { Change, IgnoredStatus, NewFind, Plan, Rewrite }
+import ../share/names { is_visible }
 import ../share/spreadsheet { Column }
 import ./catalog
 import ./ranking { TrayKey, name_key, tray_of }
@@ -28,9 +29,16 @@ pub fn plan(
   }
 
   var planned = Plan {}, first_rows = Map<Int, Int>()
-  for row in rows {
+  for read in rows {
     invariant planned.changes.all_distinct(it => it.number)
     invariant every change in planned.changes { first_rows.has(change.number) }
+
+    saved = if read.subject is :specimen(number) { by_number.get(number)?.fossil } else { none }
+    row = Row {
+      ..read,
+      kind: checked_name(read, :kind, read.kind, saved?.kind, edit problems),
+      bed: checked_name(read, :bed, read.bed, saved?.bed, edit problems),
+    }
 
     match row.subject {
       :new_find => {
@@ -94,6 +102,20 @@ pub fn ignored_statuses(
 
 fn problem(row: Row, column: Column, message: Str) -> Problem {
   Problem { row: row.row, column: column.heading, message }
+}
+
+// An invisible cell counts as an empty one, unless it leaves an old specimen's name as it is.
+fn checked_name(
+  row: Row,
+  column: Column,
+  cell: Name?,
+  saved: Name?,
+  edit problems: List<Problem>,
+) -> Name? {
+  name = try cell
+  if is_visible(name) or (saved is some(was) and not differs(name, was)) { return name }
+  problems.push(problem(row, column, sheet.complaint(column, "")))
+  none
 }
 
 // ## New finds

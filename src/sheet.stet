@@ -215,7 +215,7 @@ table wanted_in(column: Column) -> Str {
   :status or :friend       => "anything"
 }
 
-fn complaint(column: Column, cell: Str) -> Text {
+pub fn complaint(column: Column, cell: Str) -> Text {
   found = if cell.is_blank() { "It's empty" } else { "It has “{shortened(cell)}”" }
   "{found}. Enter {wanted_in(column)}."
 }

@@ -55,7 +55,11 @@ export mutation correct(user: User, edit db: State, number: Int, label: Edit<Lab
     == ((old db).saved(number) is some(saved)
       and saved.standing is not :given(_)
       and (state.is_collector(user) or (state.is_of_family(user) and saved.listed_by == user.id))
-      and label.over(listing_of(old db, user, saved).label) succeeds)
+      and label.over(listing_of(old db, user, saved).label) succeeds
+      and state.has_no_new_blank(
+        label.over(listing_of(old db, user, saved).label).fossil,
+        saved.fossil,
+      ))
   claim if succeeds {
     db.saved(number)?.fossil == result.fossil and db.has_notes(number, result.notes)
   }
@@ -69,6 +73,7 @@ export mutation correct(user: User, edit db: State, number: Int, label: Edit<Lab
 
   specimen = db.specimen_to_change(user, number)
   corrected = label.over(listing_of(db, user, specimen).label)
+  state.check_names(corrected.fossil, specimen.fossil)
   db.relabel(number, corrected)
   corrected
 }

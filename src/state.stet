@@ -246,6 +246,20 @@ pub fn State.check_still_spare(self, specimen: Specimen) {
   }
 }
 
+// Refuses an invisible kind or bed as the form does an empty one, unless it's left as it was saved.
+pub fn check_names(fossil: Fossil, saved: Fossil?) {
+  claim succeeds == has_no_new_blank(fossil, saved)
+
+  message = "Enter a name of up to 80 characters."
+  if saved?.kind != fossil.kind and not is_visible(fossil.kind) {
+    fail calls.invalid(message, field: "label.fossil.kind")
+  }
+
+  if saved?.bed != fossil.bed and not is_visible(fossil.bed) {
+    fail calls.invalid(message, field: "label.fossil.bed")
+  }
+}
+
 // The rules would all hold if every promise were refused, so this claims exactly when one is
 // allowed.
 pub fn State.check_promise(self, number: Int, friend_id: Str) {

@@ -1,5 +1,6 @@
 // The words that the claims use, written from SPEC.md and NOTES.md. None of this is built. It
-// shares only `outdoes`, `tray_of` and `tray_key` with the code, and each of those has a claim.
+// shares only `outdoes`, `tray_of` and `tray_key` with the code, which each have a claim, and
+// `Run.has` and `is_visible`, which are tested.
 part of state
 
 // ## People
@@ -52,6 +53,12 @@ pub spec fn Specimen.is_as_good_as(self, other: Specimen) -> Bool {
   own.size >= theirs.size
     and own.completeness >= theirs.completeness
     and own.detail >= theirs.detail
+}
+
+// Rule 20: whether its kind and its bed can each be seen, or else are as they were saved.
+pub spec fn has_no_new_blank(fossil: Fossil, saved: Fossil?) -> Bool {
+  (is_visible(fossil.kind) or saved?.kind == fossil.kind)
+    and (is_visible(fossil.bed) or saved?.bed == fossil.bed)
 }
 
 // ## Keepers and spares
@@ -195,6 +202,7 @@ pub spec fn State.is_reached_by_hand(self, before: State, user: User) -> Bool {
       @has_same(before, number)
         or (@saved(number) is some(now)
           and @notes.row(number)?.owner == the_family
+          and has_no_new_blank(now.fossil, before.saved(number)?.fossil)
           and match before.saved(number) {
             some(was) => was.standing is not :given(_)
               and (is_collector(user) or (is_of_family(user) and was.listed_by == user.id))

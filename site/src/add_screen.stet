@@ -2,6 +2,7 @@
 import editing { Draft }
 import widgets/toasts
 import ../../share/fossils { Fossil, Label }
+import ../../share/names { is_visible }
 import ../../src/drawer
 import ./layout { Shell }
 import ./parts/drawing { Drawing, Sketch }
@@ -45,7 +46,9 @@ view AddScreen() at "/drawer/add" in Shell {
       <footer><button class="primary">"Add to the drawer"</button></footer>
     </form>
     <aside class="card stack verdict" aria-live="polite">
-      if @draft.fossil.value() is some(fossil) {
+      if @draft.fossil.value() is some(fossil)
+          and is_visible(fossil.kind)
+          and is_visible(fossil.bed) {
         <Forecast fossil={fossil}/>
       } else {
         <Sketch shape={:ammonite}/>
