@@ -1,76 +1,13 @@
 #!/usr/bin/env python3
 """Lists a lifetime's finds in the built server, and checks its spares and its speed."""
-import contextlib
-import http.client
-import json
-import os
 import pathlib
 import random
 import re
-import subprocess
-import time
+import sys
 import timeit
 
-PORT = int(os.environ["PORT"])
-PASSWORD = "a-long-test-password"
-
-
-class Client:
-    def __init__(self):
-        self.connection = http.client.HTTPConnection("127.0.0.1", PORT, timeout=60)
-        self.headers = {"content-type": "application/json", "origin": f"http://127.0.0.1:{PORT}"}
-
-    def call(self, export, **arguments):
-        return self.post(export, json.dumps(arguments), self.headers)
-
-    def post(self, export, request, headers):
-        self.connection.request("POST", f"/_calls/{export}", request, headers)
-        reply = self.connection.getresponse()
-        body = reply.read()
-        assert reply.status < 300, (export, reply.status, body)
-        if cookie := reply.getheader("set-cookie"):
-            self.headers["cookie"] = cookie.split(";")[0]
-        return json.loads(body) if body else None
-
-    def time(self, export, **arguments):
-        """Returns the seconds that the best of three tries took, since a busy machine can stall one."""
-        seconds = min(timeit.repeat(lambda: self.call(export, **arguments), number=1, repeat=3))
-        print(f"{export}: {seconds * 1000:.0f} ms")
-        return seconds
-
-
-def signed_in(name):
-    client = Client()
-    client.call("account/sign_in", email=f"{name}@example.com", password=PASSWORD)
-    return client
-
-
-def wait_for_log(pattern):
-    for _ in range(300):
-        with open("server.log") as log:
-            if found := re.search(pattern, log.read()):
-                return found
-        time.sleep(0.1)
-    raise SystemExit(f"The server never printed {pattern}")
-
-
-@contextlib.contextmanager
-def running_server():
-    settings = {"ADMIN_EMAIL": "mary@example.com", "ADMIN_PASSWORD": PASSWORD, "SMTP": "log"}
-    with open("server.log", "w") as log:
-        server = subprocess.Popen(os.environ["PROGRAM"], env=os.environ | settings, stdout=log, stderr=log)
-    try:
-        wait_for_log("listening")
-        yield
-    finally:
-        server.terminate()
-        server.wait()
-
-
-def invite(mary, name, role):
-    mary.call("people/invite", name=name, email=f"{name}@example.com", role=role)
-    code = wait_for_log(rf"(?s)\b{name}@example\.com.*?/reset#([\w.-]+)")[1]
-    Client().call("reset/set_password", code=code, password=PASSWORD)
+sys.dont_write_bytecode = True
+from helpers import fossil, invite, running_server, signed_in
 
 
 def make_finds():
@@ -90,11 +27,6 @@ def model_spares(finds):
         for number, (tray, own) in enumerate(finds, 1)
         if any(other_tray == tray and outdoes(other, own) for other_tray, other in finds)
     }
-
-
-def fossil(kind, bed, size, completeness, detail):
-    measures = {"size": size, "completeness": completeness, "detail": detail}
-    return {"kind": kind, "bed": bed, "measures": measures}
 
 
 def check_spares():
@@ -117,6 +49,13 @@ def exported_queries():
         for path in sorted((pathlib.Path(__file__).resolve().parent.parent / "src").glob("*.stet"))
         for name in re.findall(r"^export query (\w+)", path.read_text(), re.MULTILINE)
     ]
+
+
+def best_time(client, query, **arguments):
+    """Returns the seconds that the best of three tries took, since a busy machine can stall one."""
+    seconds = min(timeit.repeat(lambda: client.call(query, **arguments), number=1, repeat=3))
+    print(f"{query}: {seconds * 1000:.0f} ms")
+    return seconds
 
 
 def check_speed():
@@ -143,14 +82,13 @@ def check_speed():
     arguments = {"drawer/forecast": {"fossil": tooth}, "specimens/record": {"number": number}}
     arguments["removals/preview"] = {"run": {"first": 1, "last": 1_000_000_000}}
     seconds = {
-        query: (bo if query.startswith("offers/") else mary).time(query, **arguments.get(query, {}))
+        query: best_time(bo if query.startswith("offers/") else mary, query, **arguments.get(query, {}))
         for query in exported_queries()
     }
     slow = {query: f"{taken:.1f} s" for query, taken in seconds.items() if taken >= 1}
     assert "requests/open" in seconds and not slow, slow
 
 
-if __name__ == "__main__":
-    with running_server():
-        check_spares()
-        check_speed()
+with running_server():
+    check_spares()
+    check_speed()

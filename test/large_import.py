@@ -1,47 +1,9 @@
 #!/usr/bin/env python3
 """Brings the largest files into the built server, and checks what's saved and how long it takes."""
-import json
 import sys
-import time
 
 sys.dont_write_bytecode = True
-from large_drawer import fossil, invite, running_server, signed_in
-
-HEADINGS = 'No.,Kind,Rock bed,"Size, mm",Completeness,Detail'
-MAX_BYTES = 5_000_000
-
-
-def send_file(client, export, file, **arguments):
-    parts = [
-        ('name="arguments"', json.dumps({"file": 1, "lists_all": False} | arguments)),
-        ('name="file"; filename="finds.csv"', file),
-    ]
-    form = "".join(f"--edge\r\ncontent-disposition: form-data; {name}\r\n\r\n{body}\r\n" for name, body in parts)
-    headers = client.headers | {"content-type": "multipart/form-data; boundary=edge"}
-    start = time.monotonic()
-    reply = client.post(export, f"{form}--edge--\r\n".encode(), headers)
-    seconds = time.monotonic() - start
-    print(f"{export}, {len(file):,} bytes: {seconds * 1000:.0f} ms")
-    assert seconds < 5
-    return reply
-
-
-def bring_in(client, file, **arguments):
-    """Returns the preview's plan and outlook, and the new numbers."""
-    preview = send_file(client, "imports/preview", file, **arguments)
-    numbers = send_file(client, "imports/confirm", file, fingerprint=preview["fingerprint"], **arguments)
-    return *preview["reading"]["verdict"]["ready"], numbers
-
-
-def file_of(rows, more=""):
-    return "\n".join([HEADINGS + more, *rows])
-
-
-def padded(rows):
-    """Fills the rows' stories until the file is as large as it may be."""
-    bare = len(file_of([f"{row}," for row in rows], ",Story"))
-    share, rest = divmod(MAX_BYTES - bare, len(rows))
-    return file_of([f"{row},{'x' * (share + (i < rest))}" for i, row in enumerate(rows)], ",Story")
+from helpers import MAX_BYTES, bring_in, file_of, fossil, invite, padded, running_server, send_file, signed_in
 
 
 def list_teeth():
@@ -87,9 +49,8 @@ def check_worst_files():
     send_file(mary, "imports/preview", file_of([",Coral,Chalk,1,1,1"] * 5000, ",x" * 16_000))
 
 
-if __name__ == "__main__":
-    with running_server():
-        list_teeth()
-    with running_server():
-        check_teeth()
-        check_worst_files()
+with running_server():
+    list_teeth()
+with running_server():
+    check_teeth()
+    check_worst_files()

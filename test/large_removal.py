@@ -1,28 +1,19 @@
 #!/usr/bin/env python3
 """Removes long runs of numbers in the built server, and checks what's left and how long it takes."""
 import sys
-import time
 
 sys.dont_write_bytecode = True
-from large_drawer import fossil, running_server, signed_in
-from large_import import bring_in, file_of, padded
-
-
-def call_within(limit, client, export, **arguments):
-    start = time.monotonic()
-    reply = client.call(export, **arguments)
-    seconds = time.monotonic() - start
-    print(f"{export}, {arguments['run']}: {seconds * 1000:.0f} ms")
-    assert seconds < limit
-    return reply
+from helpers import bring_in, file_of, fossil, padded, running_server, signed_in, within
 
 
 def remove_run(client, first, last, expected, warning=[]):
     run = {"first": first, "last": last}
-    shown = call_within(5, client, "removals/preview", run=run)
+    with within(5, f"removals/preview, {run}"):
+        shown = client.call("removals/preview", run=run)
     assert [listing["number"] for listing in shown["going"]] == expected
     assert shown["warning"] == warning
-    removed = call_within(5, client, "removals/confirm", run=run, fingerprint=shown["fingerprint"])
+    with within(5, f"removals/confirm, {run}"):
+        removed = client.call("removals/confirm", run=run, fingerprint=shown["fingerprint"])
     assert removed == {"count": len(expected), "warning": warning}
 
 
@@ -33,7 +24,8 @@ def catalog_numbers(client):
 def remove_teeth():
     mary = signed_in("mary")
     bring_in(mary, file_of(f",Ammonite,Blue Lias,{size},4,4" for size in range(50, 56)))
-    assert len(call_within(1, mary, "removals/preview", run={"first": 3, "last": 1_000_000_000})["going"]) == 4
+    with within(1, "removals/preview, a billion numbers"):
+        assert len(mary.call("removals/preview", run={"first": 3, "last": 1_000_000_000})["going"]) == 4
 
     bring_in(mary, file_of(f",Shark tooth,London Clay,{size},3,3" for size in range(1, 5001)))
     remove_run(mary, 7, 5006, expected=list(range(7, 5007)))

@@ -8,8 +8,7 @@ import shutil
 import sys
 
 sys.dont_write_bytecode = True
-from large_drawer import fossil, running_server, signed_in
-from large_import import bring_in, file_of, send_file
+from helpers import bring_in, file_of, fossil, running_server, send_file, signed_in
 
 
 def correct(client, number, **changes):
