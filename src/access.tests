@@ -101,18 +101,18 @@ test "nor the address of a friend who has asked for, been promised and been give
 
   // Everyone here has the same password, so a guess at the address would sign in.
   two_worlds.run(play, except: ["POST /_calls/account/sign_in"], worlds => {
-    Circle { mary, joe, a, .. } = small_drawer()
+    Circle { mary, f, a, .. } = small_drawer(ammonites_by: :mary)
     list_all(mary, [ammonite(20, 1, 1), ammonite(10, 1, 1)])
     _ = worlds.secretly_either(
       owner: mary,
-      outsiders: [copy joe, copy a, anonymous()],
+      outsiders: [copy f, copy a, anonymous()],
       () => befriend(mary, "ann"),
       () => befriend(mary, "amy"),
     )
     ask_for(a, 2)
     withdraw_now(a)
-    try_files(joe)
-    for outsider in [joe, a] { try_run(outsider) }
+    try_files(f)
+    for outsider in [f, a] { try_run(outsider) }
   })
 }
 

@@ -5,11 +5,11 @@ import ../share/fossils { Label, Name, Notes }
 import ../share/import_plan { Plan }
 import ./drawer { ammonite, list_all }
 import ./giving { Club, club, hand_over_now, promise_now }
-import ./imports { Household, before_wrong_file, download_from, preview_by }
+import ./imports { download_from, preview_by }
 import ./main { play }
 import ./offers { ask_for }
 import ./people { collector, invited }
-import ./samples { find }
+import ./samples { Circle, find, small_drawer }
 
 test "the catalog has every specimen, and downloads the ones that match" with scenarios, test_tabs {
   play(() => {
@@ -57,7 +57,7 @@ fn numbers_on(tab: BrowserTab) -> List<Int> {
 test "five ammonites in four spellings have one box, and keep their spellings"
     with scenarios, test_tabs {
   play(() => {
-    Household { mary, f, a, a_id } = before_wrong_file()
+    Circle { mary, f, a, a_id, .. } = small_drawer()
     list_all(f, [
       find("ammonite", "blue lias", 40, 2, 2),
       find("Ammonite ", "Blue Lias", 30, 2, 2),

@@ -104,17 +104,17 @@ test "no name disturbs the text that follows it, anywhere" with scenarios, test_
   set_time_limit(2m)
   name = Name.of("Eve\u{2069}{each(Piece.all).character}") else never
   play(() => {
-    Circle { mary, joe, a, a_id, .. } = small_drawer()
-    for person in [copy joe, copy a] { rename_to(person, name) }
+    Circle { mary, f, a, a_id, .. } = small_drawer()
+    for person in [copy f, copy a] { rename_to(person, name) }
     mary.send(Server.people.invite(name, "new@example.com", :waiting))
 
     // No. 5 is asked for and then corrected, No. 6 is promised, and No. 7 is given away.
-    list_all(joe, [90, 30, 20, 10, 5].map(size => find(name, name, size, 3, 3)))
+    list_all(f, [90, 30, 20, 10, 5].map(size => find(name, name, size, 3, 3)))
     for number in 5..=7 { ask_for(a, number) }
     for number in 6..=7 { promise_now(mary, number, a_id) }
     hand_over_now(mary, 7, a_id)
     corrected = Label { fossil: find(name, name, 31, 3, 3), notes: Notes { place: "Hall" } }
-    _ = joe.send(Server.specimens.correct(5, Edit.of(label_on(joe, 5), corrected)))
+    _ = f.send(Server.specimens.correct(5, Edit.of(label_on(f, 5), corrected)))
 
     friends = a.open_tab("/my-requests")
     expect_forwards(friends, name)

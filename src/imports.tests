@@ -6,24 +6,11 @@ import ./drawer { ammonite, list_all, listing, verdicts }
 import ./giving { HeadStart, hand_over_now, promise_now, race }
 import ./main { play }
 import ./offers { ask_for, on_offer, progress_of }
-import ./people { collector, invited }
 import ./outlook { lines_of }
-import ./samples { find, rename_to }
+import ./samples { Circle, find, rename_to, small_drawer }
 import ./sheet { required }
 import ./specimens { correct_to, remove_now }
 import ./catalog
-
-// Mary is the collector, F is family, and A is a club friend.
-pub data Household { mary: TestClient, f: TestClient, a: TestClient, a_id: Text }
-
-// No. 1 outdoes No. 2, which is the only spare. No. 3 is F's.
-pub fn household() -> Household {
-  (mary, (f, _), (a, a_id)) = (collector(), invited("F", :family), invited("A", :friend))
-  list_all(mary, [ammonite(84, 4, 4), ammonite(52, 3, 4)])
-  fossil = find("Belemnite", "Blue Lias", 96, 4, 4)
-  _ = f.send(Server.drawer.add(Label { fossil, notes: Notes { place: "Hall" } }))
-  Household { mary, f, a, a_id }
-}
 
 pub const wrong_file = """
   Kind,Rock bed,"Size, mm",Completeness,Detail
@@ -32,16 +19,9 @@ pub const wrong_file = """
   Coral,Wenlock Limestone,40,3,3
   """
 
-// The fossils of `household`, but all F's, and with no notes.
-pub fn before_wrong_file() -> Household {
-  (mary, (f, _), (a, a_id)) = (collector(), invited("F", :family), invited("A", :friend))
-  list_all(f, [ammonite(84, 4, 4), ammonite(52, 3, 4), find("Belemnite", "Blue Lias", 96, 4, 4)])
-  Household { mary, f, a, a_id }
-}
-
 // Mary has brought that file in as Nos. 4 to 6, so Nos. 1, 2 and 5 are on offer.
-pub fn after_wrong_file() -> Household {
-  people = before_wrong_file()
+pub fn after_wrong_file() -> Circle {
+  people = small_drawer()
   _ = bring_in(people.mary, wrong_file)
   people
 }
@@ -118,7 +98,7 @@ fn Preview.ignored_statuses(self) -> List<Text> {
 
 test "new finds are in the file's order, and aren't compared with each other" with scenarios {
   play(() => {
-    shown = preview_by(household().mary, first_file)
+    shown = preview_by(small_drawer().mary, first_file)
     expect shown.counts() == (5, 0, 0, 0) and shown.reading.ignored == ["Weight"]
     expect shown.plan().new_finds.map(it => (it.row, it.is_pinned))
       == [(2, false), (3, true), (5, false), (6, false), (7, false)]
@@ -128,7 +108,7 @@ test "new finds are in the file's order, and aren't compared with each other" wi
 test "a find is already listed only if its tray, its measures and its notes all match"
     with scenarios {
   play(() => {
-    Household { mary, a, a_id, .. } = household()
+    Circle { mary, a, a_id, .. } = small_drawer(belemnite_in: "Hall")
     ask_for(a, 2)
     promise_now(mary, 2, a_id)
     hand_over_now(mary, 2, a_id)
@@ -154,7 +134,7 @@ test "a find is already listed only if its tray, its measures and its notes all 
 test "problems are listed together, by row" with scenarios {
   play(() => {
     size = "Enter whole millimeters, from 1 to 10,000, in digits alone."
-    expect preview_by(household().mary, faulty_file).problems() == [
+    expect preview_by(small_drawer().mary, faulty_file).problems() == [
       "3 Size, mm: It has “5 cm”. {size}",
       "3 Completeness: It has “6”. Enter a grade from 1 to 5.",
       "4 Rock bed: It's empty. Enter a name of up to 80 characters.",
@@ -168,14 +148,14 @@ test "problems are listed together, by row" with scenarios {
 test "a bad cell doesn't hide the rest of its row's problems" with scenarios {
   play(() => {
     file = numbered(["2,Nautilus,Blue Lias,52,3,9,Pinned"], more: ",Status")
-    expect preview_by(household().f, file).problems().map(it => it.cut(':').0)
+    expect preview_by(small_drawer(ammonites_by: :mary).f, file).problems().map(it => it.cut(':').0)
       == ["2 Detail", "2 Kind", "2 Status"]
   })
 }
 
 test "a preview saves nothing" with scenarios {
   play(() => {
-    (mary, before) = (household().mary, stored_rows())
+    (mary, before) = (small_drawer().mary, stored_rows())
     _ = preview_by(mary, first_file)
     expect stored_rows() == before
   })
@@ -185,7 +165,7 @@ test "a preview saves nothing" with scenarios {
 
 test "new finds are numbered in the file's order, and a pinned one isn't offered" with scenarios {
   play(() => {
-    Household { mary, a, .. } = household()
+    Circle { mary, a, .. } = small_drawer()
     expect bring_in(mary, first_file) == [4, 5, 6, 7, 8]
     kill()
     start([])
@@ -196,7 +176,7 @@ test "new finds are numbered in the file's order, and a pinned one isn't offered
 
 test "the same file is left out a second time, unless she lists them all" with scenarios {
   play(() => {
-    mary = household().mary
+    mary = small_drawer().mary
     _ = bring_in(mary, first_file)
     expect preview_by(mary, first_file).counts() == (0, 0, 0, 5)
       and bring_in(mary, first_file) == []
@@ -207,7 +187,7 @@ test "the same file is left out a second time, unless she lists them all" with s
 test "a preview is carried out once, whether its call is repeated or made anew" with scenarios {
   lists_all = each(false, true)
   play(() => {
-    mary = household().mary
+    mary = small_drawer().mary
     if lists_all { _ = bring_in(mary, first_file) }
     count = catalog_numbers(mary).size
     call = confirming(
@@ -226,7 +206,7 @@ test "two people confirm one file at the same time, and one lists it" (head_star
     with scenarios {
   set_time_limit(2m)
   play(() => {
-    Household { mary, f, .. } = household()
+    Circle { mary, f, .. } = small_drawer(belemnite_in: "Hall")
     file = numbered([",Belemnite,Blue Lias,96,4,4,Hall"], more: ",Kept in")
     call = confirming(file, preview_by(f, file, lists_all: true), lists_all: true)
     senders = [mary, copy f]
@@ -239,7 +219,7 @@ test "two people confirm one file at the same time, and one lists it" (head_star
 test "all of a file is saved or none, even if the server crashes or its disk fails" with scenarios {
   set_time_limit(2m)
   play(() => {
-    mary = household().mary
+    mary = small_drawer().mary
     file = numbered([",Coral,Chalk,40,3,3", "3,Belemnite,Blue Lias,97,4,4", ",Coral,Chalk,41,3,3"])
     (same_call, call) =
       (mary.with_header("idempotency-key", "k1"), confirming(file, preview_by(mary, file)))
@@ -254,7 +234,7 @@ test "all of a file is saved or none, even if the server crashes or its disk fai
 
 test "a file with a problem saves none of its rows, and uses no number" with scenarios {
   play(() => {
-    mary = household().mary
+    mary = small_drawer().mary
     expect bring_in(mary, faulty_file) fails e
       and e.message == "That file has problems, so nothing was saved."
     expect mary.send(listing(ammonite(10, 1, 1))) == 4
@@ -263,7 +243,7 @@ test "a file with a problem saves none of its rows, and uses no number" with sce
 
 test "a missing column leaves a note alone, and an empty cell clears it" with scenarios {
   play(() => {
-    f = household().f
+    f = small_drawer(ammonites_by: :mary, belemnite_in: "Hall").f
     file = numbered([
       "1,Ammonite,Blue Lias,84,4,4",
       "2,Ammonite,Blue Lias,52,3,4",
@@ -296,7 +276,7 @@ test "what F couldn't do by hand is a problem, and is refused if the page is byp
   )
 
   play(() => {
-    Household { mary, f, .. } = household()
+    Circle { mary, f, .. } = small_drawer(ammonites_by: :mary)
     (file, before) =
       (numbered([",Coral,Chalk,40,3,3,", rows], more: ",Status"), f.send(Server.catalog.rows()))
     expect preview_by(f, file).problems() == [problem]
@@ -311,7 +291,7 @@ test "what F couldn't do by hand is a problem, and is refused if the page is byp
 test "a friend is refused, in the same words whatever the drawer or the file has" with scenarios {
   file = each(numbered(["1,Ammonite,Blue Lias,84,4,4"]), numbered(["99,Coral,Chalk,4,4,4"]), "")
   play(() => {
-    Household { mary, a, .. } = household()
+    Circle { mary, a, .. } = small_drawer()
     refusal = "Only the family can list specimens."
     expect preview_by(a, file) fails e and e.message == refusal
     expect a.send(confirming(file, preview_by(mary, first_file))) fails e and e.message == refusal
@@ -320,7 +300,7 @@ test "a friend is refused, in the same words whatever the drawer or the file has
 
 test "a promised spare can't be pinned, and a gift can't be changed" with scenarios {
   play(() => {
-    Household { mary, a, a_id, .. } = household()
+    Circle { mary, a, a_id, .. } = small_drawer()
     ask_for(a, 2)
     promise_now(mary, 2, a_id)
     pinning = numbered(["2,Ammonite,Blue Lias,52,3,4,Pinned"], more: ",Status")
@@ -338,7 +318,7 @@ test "a promised spare can't be pinned, and a gift can't be changed" with scenar
 test "no other status does anything, so a file never unpins, promises or gives" with scenarios {
   status = each("", "Keeper", "Spare", "Promised", "Given")
   play(() => {
-    Household { mary, a, a_id, .. } = household()
+    Circle { mary, a, a_id, .. } = small_drawer()
     ask_for(a, 2)
     promise_now(mary, 2, a_id)
     _ = bring_in(mary, numbered(["1,Ammonite,Blue Lias,84,4,4,PINNED"], more: ",Status"))
@@ -356,7 +336,7 @@ test "no other status does anything, so a file never unpins, promises or gives" 
 test "a correction keeps a note that was changed meanwhile, but isn't saved over an unseen value"
     with scenarios {
   play(() => {
-    Household { mary, f, .. } = household()
+    Circle { mary, f, .. } = small_drawer(belemnite_in: "Hall")
     file = numbered(["3,Belemnite,Blue Lias,97,4,4"])
     shown = preview_by(mary, file)
     correct_to(f, 3, find("Belemnite", "Blue Lias", 95, 4, 4))
@@ -393,7 +373,7 @@ const tick_box = "List the rows marked “Already listed?” too"
 
 test "she chooses a file on Catalog, reads its preview and confirms" with scenarios, test_tabs {
   play(() => {
-    Household { mary, a, .. } = household()
+    Circle { mary, a, .. } = small_drawer()
     (watching, tab) = (a.open_tab("/browse"), tab_previewing(mary, first_file))
     expect counts_on(tab) == ["5", "0", "0", "0"] and tab.is_visible("Ignored: Weight")
     expect tab.is_visible(
@@ -419,7 +399,7 @@ test "she chooses a file on Catalog, reads its preview and confirms" with scenar
 test "she ticks the box to list them again, and a double click and a lost reply list them once"
     with scenarios, test_tabs {
   play(() => {
-    mary = household().mary
+    mary = small_drawer().mary
     _ = bring_in(mary, first_file)
     tab = tab_previewing(mary, first_file)
     expect counts_on(tab) == ["0", "0", "0", "5"]
@@ -447,7 +427,7 @@ test "she ticks the box to list them again, and a double click and a lost reply 
 
 test "problems and refusals are shown, with nothing to confirm" with scenarios, test_tabs {
   play(() => {
-    tab = household().mary.open_tab("/drawer/add")
+    tab = small_drawer().mary.open_tab("/drawer/add")
     tab.click("Bring a spreadsheet in")
     choose_file(tab, first_file)
     choose_file(tab, faulty_file)
@@ -468,7 +448,7 @@ test "problems and refusals are shown, with nothing to confirm" with scenarios, 
 test "the preview shows each change before and after, and whose promise goes on hold"
     with scenarios, test_tabs {
   play(() => {
-    Household { mary, a, a_id, .. } = household()
+    Circle { mary, a, a_id, .. } = small_drawer(belemnite_in: "Hall")
     ask_for(a, 2)
     promise_now(mary, 2, a_id)
     rows = [
@@ -497,7 +477,7 @@ test "the preview shows each change before and after, and whose promise goes on 
 
 test "a confirmation that's out of date brings the new preview" with scenarios, test_tabs {
   play(() => {
-    Household { mary, f, .. } = household()
+    Circle { mary, f, .. } = small_drawer()
     tab = tab_previewing(mary, numbered([",Belemnite,Blue Lias,40,2,2"]))
     remove_now(f, 3)
     wait(1s)
@@ -518,7 +498,7 @@ test "a confirmation that's out of date brings the new preview" with scenarios, 
 
 test "a friend isn't shown the screen" with scenarios, test_tabs {
   play(() => {
-    tab = household().a.open_tab("/catalog/import")
+    tab = small_drawer().a.open_tab("/catalog/import")
     expect tab.is_visible("Only the family can look in the drawer.")
       and not tab.is_visible("Choose a file")
   })
@@ -535,7 +515,7 @@ fn download_by(person: TestClient) -> Text { download_from(person.open_tab("/cat
 
 test "a download changes nothing, and then only what's edited in it" with scenarios, test_tabs {
   play(() => {
-    Household { mary, f, a, a_id } = household()
+    Circle { mary, f, a, a_id, .. } = small_drawer(ammonites_by: :mary, belemnite_in: "Hall")
     notes = Notes { finder: "'Gran'", place: "-2; top", story: "=1+1, \"wet\"\nAnd windy" }
     _ = mary.send(Server.drawer.add(Label {
       fossil: find("Ammonites", "Blue Lias", 30, 2, 2),
@@ -594,7 +574,7 @@ test "a download changes nothing, whatever the labels have in them" with scenari
   ]
 
   play(() => {
-    Household { mary, f, .. } = household()
+    Circle { mary, f, .. } = small_drawer()
     for text in odd {
       (name, note) = (Name.of(text) else "A note may be blank", ShortNote.of(text) else never)
       notes = Notes { finder: note, place: " ", story: LongNote.of(text) else never }
@@ -608,7 +588,7 @@ test "a download changes nothing, whatever the labels have in them" with scenari
 test "nor once catalog numbers have four digits" with scenarios, test_tabs {
   set_time_limit(2m)
   play(() => {
-    f = household().f
+    f = small_drawer().f
     _ = bring_in(f, numbered(List.filled_by(1_000, i => ",Tooth,London Clay,{i + 1},3,3")))
     expect preview_by(f, download_by(f)).counts() == (0, 0, 1_003, 0)
   })
@@ -618,7 +598,7 @@ test "nor once catalog numbers have four digits" with scenarios, test_tabs {
 
 // A has a name of 20 characters, and is promised No. 5, which the file puts on hold.
 fn tab_with_long_texts(kind: Str) -> BrowserTab {
-  Household { mary, a, a_id, .. } = after_wrong_file()
+  Circle { mary, a, a_id, .. } = after_wrong_file()
   rename_to(a, "Alexandra Fothergill")
   ask_for(a, 5)
   promise_now(mary, 5, a_id)
@@ -658,7 +638,7 @@ fn ignored_on(tab: BrowserTab) -> List<Text> {
 test "she's told each Status that will be ignored, and can still confirm"
     with scenarios, test_tabs {
   play(() => {
-    Household { mary, a, .. } = before_wrong_file()
+    Circle { mary, a, .. } = small_drawer()
     mary.send(Server.specimens.set_pinned(3, true))
     rows: List<Text> = [
       "1,Ammonite,Blue Lias,84,4,4, keeper",
@@ -681,7 +661,7 @@ test "she's told each Status that will be ignored, and can still confirm"
 
 test "she's told even if there's nothing to save, or something to mend" with scenarios, test_tabs {
   play(() => {
-    (mary, row) = (before_wrong_file().mary, "2,Ammonite,Blue Lias,52,3,4,Given away")
+    (mary, row) = (small_drawer().mary, "2,Ammonite,Blue Lias,52,3,4,Given away")
     tab = tab_previewing(mary, numbered([row], more: ",Status"))
     expect tab.is_visible("There's nothing to save.") and ignored_on(tab) == ["Row 2: Given away"]
 
@@ -697,7 +677,7 @@ test "she's told even if there's nothing to save, or something to mend" with sce
 test "a download's statuses aren't listed, even if its edits will change them"
     with scenarios, test_tabs {
   play(() => {
-    Household { mary, f, a, a_id } = before_wrong_file()
+    Circle { mary, f, a, a_id, .. } = small_drawer()
     edited = download_by(mary).replace("52,3,4", "90,4,4")
     expect lines_of(preview_by(mary, edited)) == ["No. 1 beside No. 2"]
     expect preview_by(mary, edited).ignored_statuses() == []
@@ -717,7 +697,7 @@ test "a download's statuses aren't listed, even if its edits will change them"
 
 test "a Status that's no longer true by the time she confirms brings a new preview" with scenarios {
   play(() => {
-    Household { mary, f, .. } = before_wrong_file()
+    Circle { mary, f, .. } = small_drawer()
     file =
       numbered(["3,Belemnite,Blue Lias,96,4,4,Keeper", ",Coral,Chalk,30,3,3,"], more: ",Status")
     shown = preview_by(mary, file)

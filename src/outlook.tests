@@ -3,12 +3,11 @@ import ../share/import_plan { out_of_date }
 import ./drawer { ammonite, list_all }
 import ./giving { hand_over_now, promise_now }
 import ./imports {
-  Household, Preview, bring_in, catalog_numbers, confirming, first_file, household, numbered,
-  preview_by,
+  Preview, bring_in, catalog_numbers, confirming, first_file, numbered, preview_by,
 }
 import ./main { play }
 import ./offers { ask_for, on_offer, progress_of }
-import ./samples { find }
+import ./samples { Circle, find, small_drawer }
 import ./specimens { remove_now }
 
 fn name_of(which: Which) -> Text {
@@ -28,7 +27,7 @@ pub fn lines_of(shown: Preview) -> List<Text> {
 
 test "the preview has each new tray, and just what isn't on offer yet and will be" with scenarios {
   play(() => {
-    Household { mary, a, .. } = household()
+    Circle { mary, a, .. } = small_drawer()
     belemnites: List<Text> = ["row 6 beside No. 3", "row 7 beside No. 3"]
     expect lines_of(preview_by(mary, first_file))
       == ["new tray: Ammonites, Blue Lias", "No. 1 beside row 2"] + belemnites
@@ -42,7 +41,7 @@ test "the preview has each new tray, and just what isn't on offer yet and will b
 
 test "a promise is judged after the whole file, and not row by row" with scenarios {
   play(() => {
-    Household { mary, a, a_id, .. } = household()
+    Circle { mary, a, a_id, .. } = small_drawer()
     ask_for(a, 2)
     promise_now(mary, 2, a_id)
     correction = "2,Ammonite,Blue Lias,90,3,4"
@@ -59,7 +58,7 @@ test "a promise is judged after the whole file, and not row by row" with scenari
 test "a promise goes on hold when its keeper is moved away, and only the first time"
     with scenarios {
   play(() => {
-    Household { mary, a, a_id, .. } = household()
+    Circle { mary, a, a_id, .. } = small_drawer()
     ask_for(a, 2)
     promise_now(mary, 2, a_id)
     file = numbered(["1,Belemnite,Blue Lias,84,4,4"])
@@ -72,7 +71,7 @@ test "a promise goes on hold when its keeper is moved away, and only the first t
 
 test "a tray is new if only a gift was ever in it, and is named once" with scenarios {
   play(() => {
-    Household { mary, a, a_id, .. } = household()
+    Circle { mary, a, a_id, .. } = small_drawer()
     ask_for(a, 2)
     promise_now(mary, 2, a_id)
     hand_over_now(mary, 2, a_id)
@@ -86,7 +85,7 @@ fn one_belemnite() -> Text { numbered([",Belemnite,Blue Lias,40,2,2"]) }
 
 test "a change that the preview doesn't show doesn't get in the way" with scenarios {
   play(() => {
-    Household { mary, f, a, .. } = household()
+    Circle { mary, f, a, .. } = small_drawer()
     shown = preview_by(mary, one_belemnite())
     expect lines_of(shown) == ["row 2 beside No. 3"]
     list_all(f, [find("Coral", "Wenlock Limestone", 40, 3, 3)])
@@ -97,7 +96,7 @@ test "a change that the preview doesn't show doesn't get in the way" with scenar
 
 test "a change that it would show stops the confirmation" with scenarios {
   play(() => {
-    Household { mary, f, .. } = household()
+    Circle { mary, f, .. } = small_drawer()
     shown = preview_by(mary, one_belemnite())
     remove_now(f, 3)
     expect mary.send(confirming(one_belemnite(), shown)) fails e and e.code == out_of_date

@@ -5,13 +5,13 @@ import ../share/fossils { Label, LongNote, Notes }
 import ./drawer { ammonite, list_all, listing }
 import ./giving { HeadStart, hand_over_now, promise_now, race }
 import ./imports {
-  Household, after_wrong_file, before_wrong_file, bring_in, catalog_numbers, choose_file, label_on,
-  numbered, tab_previewing, wrong_file,
+  after_wrong_file, bring_in, catalog_numbers, choose_file, label_on, numbered, tab_previewing,
+  wrong_file,
 }
 import ./main { play }
 import ./offers { ask_for, on_offer, progress_of }
 import ./requests
-import ./samples { find }
+import ./samples { Circle, find, small_drawer }
 import ./specimens { correct_to, remove_now }
 
 pub fn shown_to(person: TestClient, first: Int, last: Int) -> Removal {
@@ -34,7 +34,7 @@ fn rewrite_notes(person: TestClient, number: Int, notes: Notes) {
 fn Removal.numbers(self) -> List<Int> { @going.map(it => it.number) }
 
 // Mary has pinned No. 4. No. 5 is promised to A, and No. 2 has been given to them.
-fn with_some_spoken_for() -> Household {
+fn with_some_spoken_for() -> Circle {
   people = after_wrong_file()
   people.mary.send(Server.specimens.set_pinned(4, true))
   for number in [2, 5] {
@@ -87,7 +87,7 @@ test "the server refuses what isn't a run, if the page is bypassed" with scenari
 
 test "afterwards, requests are as they are after any removal" with scenarios {
   play(() => {
-    Household { mary, a, .. } = after_wrong_file()
+    Circle { mary, a, .. } = after_wrong_file()
     for number in [1, 2, 5] { ask_for(a, number) }
     expect remove_run(mary, 4, 6) == 3 and catalog_numbers(mary) == [1, 2, 3]
     expect progress_of(a).map(it => it.badge) == ["Not on offer", "Asked", "Not on offer"]
@@ -99,7 +99,7 @@ test "afterwards, requests are as they are after any removal" with scenarios {
 
 test "what's pinned, promised or given away stays, and a promise may go on hold" with scenarios {
   play(() => {
-    Household { mary, a, .. } = with_some_spoken_for()
+    Circle { mary, a, .. } = with_some_spoken_for()
     expect remove_run(mary, 1, 6) == 3 and catalog_numbers(mary) == [2, 4, 5]
     expect progress_of(a) == [:received, :on_hold]
   })
@@ -110,7 +110,7 @@ type Meddling = list | remove | pin | unpin | promise | respell | measure | find
 test "nothing is removed if the list would read differently in any way" with scenarios {
   meddling = each(Meddling.all)
   play(() => {
-    Household { mary, f, a, a_id } = after_wrong_file()
+    Circle { mary, f, a, a_id, .. } = after_wrong_file()
     mary.send(Server.specimens.set_pinned(6, true))
     ask_for(a, 5)
     call = confirming(mary, 3, 100)
@@ -135,7 +135,7 @@ test "nothing is removed if the list would read differently in any way" with sce
 
 test "no other change gets in the way" with scenarios {
   play(() => {
-    Household { mary, f, a, .. } = after_wrong_file()
+    Circle { mary, f, a, .. } = after_wrong_file()
     call = confirming(mary, 4, 6)
     list_all(f, [ammonite(10, 1, 1)])
     ask_for(a, 5)
@@ -148,7 +148,7 @@ test "no other change gets in the way" with scenarios {
 
 test "nor does a change to one that stays" with scenarios {
   play(() => {
-    Household { mary, a_id, .. } = with_some_spoken_for()
+    Circle { mary, a_id, .. } = with_some_spoken_for()
     call = confirming(mary, 1, 6)
     correct_to(mary, 4, find("Nautilus", "Blue Lias", 900, 5, 5))
     hand_over_now(mary, 5, a_id)
@@ -158,7 +158,7 @@ test "nor does a change to one that stays" with scenarios {
 
 test "anyone else is refused, in the same words whatever the drawer has" with scenarios {
   play(() => {
-    Household { mary, f, a, .. } = after_wrong_file()
+    Circle { mary, f, a, .. } = after_wrong_file()
     refusal = "Only the collector can remove a run of numbers."
 
     // The second time, Nos. 1 to 3 have gone.
@@ -179,7 +179,7 @@ test "she confirms just as F corrects one of them, and only one succeeds" (head_
     with scenarios {
   set_time_limit(2m)
   play(() => {
-    Household { mary, f, .. } = after_wrong_file()
+    Circle { mary, f, .. } = after_wrong_file()
     (removing, saved) = (confirming(mary, 3, 6), label_on(f, 3))
     correcting =
       Server.specimens.correct(3, Edit.of(saved, Label { ..saved, notes: Notes { story: "Wet" } }))
@@ -230,7 +230,7 @@ fn row_on(tab: BrowserTab, position: Int) -> Text {
 test "she follows the receipt's link, and a double click and a lost reply remove the finds once"
     with scenarios, test_tabs {
   play(() => {
-    Household { mary, a, .. } = before_wrong_file()
+    Circle { mary, a, .. } = small_drawer()
     tab = tab_previewing(mary, wrong_file)
     tab.click("Confirm")
     tab.click(link)
@@ -320,7 +320,7 @@ const changed =
 test "the list doesn't grow under her, and a confirmation that's out of date brings the new one"
     with scenarios, test_tabs {
   play(() => {
-    Household { mary, f, .. } = after_wrong_file()
+    Circle { mary, f, .. } = after_wrong_file()
     tab = tab_showing(mary, "4", "100")
     list_all(f, [ammonite(10, 1, 1)])
     wait(5s)
@@ -336,7 +336,7 @@ test "the list doesn't grow under her, and a confirmation that's out of date bri
 
 test "the new list has the notes that were written meanwhile" with scenarios, test_tabs {
   play(() => {
-    Household { mary, f, .. } = after_wrong_file()
+    Circle { mary, f, .. } = after_wrong_file()
     tab = tab_showing(mary, "3", "6")
     rewrite_notes(f, 3, Notes { finder: "Gran", place: "Hall", story: "Under Black Ven" })
     wait(1s)
@@ -376,7 +376,7 @@ test "she's told which will stay and why, and can go and unpin one" with scenari
 test "F has no button, no link and no form, and a receipt with no new finds has no link"
     with scenarios, test_tabs {
   play(() => {
-    Household { mary, f, .. } = before_wrong_file()
+    Circle { mary, f, .. } = small_drawer()
     tab = f.open_tab("/catalog")
     expect tab.is_visible("Download as a spreadsheet") and not tab.is_visible(link)
     choose_file(tab, wrong_file)
@@ -397,7 +397,7 @@ test "F has no button, no link and no form, and a receipt with no new finds has 
 test "on a phone, nothing in either list is cut off" with scenarios, test_tabs {
   set_time_limit(2m)
   play(() => {
-    Household { mary, f, .. } = with_some_spoken_for()
+    Circle { mary, f, .. } = with_some_spoken_for()
     story = LongNote.of("Found below Black Ven after the storms. ".repeat(25)) else never
     rewrite_notes(f, 3, Notes { finder: "Grandmother", place: "Top drawer", story })
     tab = tab_showing(mary, "1", "6")
@@ -417,8 +417,8 @@ const pinning_file = """
   """
 
 // Mary has brought that file in as Nos. 4 and 5, so Nos. 1, 2 and 3 are on offer.
-fn after_pinning_file() -> Household {
-  people = before_wrong_file()
+fn after_pinning_file() -> Circle {
+  people = small_drawer()
   _ = bring_in(people.mary, pinning_file)
   people
 }
@@ -429,7 +429,7 @@ fn warned_of(person: TestClient, first: Int, last: Int) -> List<(Int, Int)> {
 
 test "a promised specimen is warned of too" with scenarios {
   play(() => {
-    Household { mary, a, a_id, .. } = after_pinning_file()
+    Circle { mary, a, a_id, .. } = after_pinning_file()
     ask_for(a, 1)
     promise_now(mary, 1, a_id)
     expect warned_of(mary, 4, 5) == [(1, 4)]
@@ -438,7 +438,7 @@ test "a promised specimen is warned of too" with scenarios {
 
 test "a promised one that stays is a reason to warn, until it's handed over" with scenarios {
   play(() => {
-    Household { mary, f, a, a_id } = before_wrong_file()
+    Circle { mary, f, a, a_id, .. } = small_drawer()
     list_all(f, [ammonite(900, 5, 5), ammonite(800, 5, 5)])
     ask_for(a, 5)
     promise_now(mary, 5, a_id)
@@ -453,7 +453,7 @@ test "a promised one that stays is a reason to warn, until it's handed over" wit
 
 test "the warning is in order across trays, and has those after the run too" with scenarios {
   play(() => {
-    Household { mary, f, .. } = after_pinning_file()
+    Circle { mary, f, .. } = after_pinning_file()
     mary.send(Server.specimens.set_pinned(5, true))
     list_all(f, [ammonite(20, 5, 5), ammonite(84, 4, 4)])
     expect warned_of(mary, 4, 5) == [(1, 4), (3, 5), (6, 4), (7, 4)]
@@ -465,7 +465,7 @@ fn warning_on(tab: BrowserTab) -> List<Text> { tab.texts(css("[aria-label=Warnin
 test "she's warned of her real best, before and after the removal, until the pinned one has gone"
     with scenarios, test_tabs {
   play(() => {
-    Household { mary, a, .. } = after_pinning_file()
+    Circle { mary, a, .. } = after_pinning_file()
     tab = tab_showing(mary, "4", "5")
     expect on_offer(a) == [1, 2, 3]
     expect numbers_on(tab) == ["No. 5"] and tab.texts(css("[aria-label=Staying] a")) == ["No. 4"]
@@ -490,7 +490,7 @@ test "a warning that has changed doesn't stop her, and she's shown it as it then
     with scenarios, test_tabs {
   is_pinning = each(true, false)
   play(() => {
-    Household { mary, f, .. } = after_pinning_file()
+    Circle { mary, f, .. } = after_pinning_file()
     tab = tab_showing(mary, "4", "5")
     if is_pinning {
       mary.send(Server.specimens.set_pinned(1, true))

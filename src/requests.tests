@@ -169,12 +169,12 @@ fn marks_on(person: TestClient, path: Str, part: Str = "main") -> List<Text> {
 test "a request is marked while its spare isn't what that friend asked for"
     with scenarios, test_tabs {
   play(() => {
-    Circle { mary, joe, a, b, b_id, .. } = small_drawer()
+    Circle { mary, f, a, b, b_id, .. } = small_drawer()
     (as_row, bs_row) = (".list > :first-child", ".list > :last-child")
     ask_for(a, 2)
     correct_to(mary, 2, find("Belemnite", "Blue Lias", 25, 1, 1))
     ask_for(b, 2)
-    for relative in [copy mary, copy joe] {
+    for relative in [copy mary, copy f] {
       expect marks_on(relative, "/requests", as_row) == mark(was_ammonite)
       expect marks_on(relative, "/requests", bs_row) == []
     }
@@ -183,12 +183,12 @@ test "a request is marked while its spare isn't what that friend asked for"
     expect a.open_tab("/my-requests").texts(css("dd")) == ["25 mm", "1 of 5", "1 of 5"]
 
     correct_to(mary, 2, ammonite(52, 3, 4))
-    expect marks_on(joe, "/requests", as_row) == []
-    expect marks_on(joe, "/requests", bs_row) == mark(was_belemnite)
+    expect marks_on(f, "/requests", as_row) == []
+    expect marks_on(f, "/requests", bs_row) == mark(was_belemnite)
     expect marks_on(a, "/my-requests") == [] and marks_on(b, "/my-requests") == mark(was_belemnite)
 
     promise_now(mary, 2, b_id)
-    expect marks_on(joe, "/requests", ".promise") == mark(was_belemnite)
+    expect marks_on(f, "/requests", ".promise") == mark(was_belemnite)
     expect marks_on(b, "/my-requests") == mark(was_belemnite)
     tab = mary.open_tab("/requests")
     tab.click("Hand over No. 2")
@@ -243,13 +243,13 @@ test "a spare that changes while the collector is confirming isn't handed over u
 
 test "only the family sees the mark once the spare is a keeper" with scenarios, test_tabs {
   play(() => {
-    Circle { mary, joe, a, a_id, .. } = small_drawer()
+    Circle { mary, f, a, a_id, .. } = small_drawer()
     ask_for(a, 2)
     promise_now(mary, 2, a_id)
     correct_to(mary, 2, ammonite(60, 5, 5))
     tab = a.open_tab("/my-requests")
     expect tab.is_visible("On hold") and tab.is_visible("No. 2 · 52 mm")
-    expect marks_on(a, "/my-requests") == [] and marks_on(joe, "/requests") == mark(was_ammonite)
+    expect marks_on(a, "/my-requests") == [] and marks_on(f, "/requests") == mark(was_ammonite)
 
     mary.send(Server.giving.take_back(2, a_id))
     expect becomes_true(15s, () => tab.is_visible("Not on offer"))
@@ -262,7 +262,7 @@ test "only the family sees the mark once the spare is a keeper" with scenarios, 
 test "a promise is on hold while its friend is disabled, and a past gift stands"
     with scenarios, test_tabs {
   play(() => {
-    Circle { mary, joe, a, a_id, b, .. } = small_drawer()
+    Circle { mary, f, a, a_id, b, .. } = small_drawer()
     ask_for(a, 2)
     promise_now(mary, 2, a_id)
     tab = mary.open_tab("/requests")
@@ -274,7 +274,7 @@ test "a promise is on hold while its friend is disabled, and a past gift stands"
 
     on_hold = "On hold, since their account is disabled."
     expect tab.has_text(css(".promise"), on_hold) and not tab.is_visible("Hand over No. 2")
-    expect joe.open_tab("/requests").has_text(css(".promise"), on_hold) and on_offer(b).is_empty()
+    expect f.open_tab("/requests").has_text(css(".promise"), on_hold) and on_offer(b).is_empty()
 
     mary.send(Server.people.set_disabled(a_id, false))
     expect becomes_true(15s, () => not tab.has_text(css(".promise"), "On hold"))
@@ -317,28 +317,28 @@ test "a promise to someone who is no longer a club friend can only be taken back
 test "the collector tells two friends of one name apart, and the family sees names alone"
     with scenarios, test_tabs {
   play(() => {
-    Circle { mary, joe, a, b, .. } = small_drawer()
+    Circle { mary, f, a, b, .. } = small_drawer()
     rename_to(b, "A")
     ask_for(a, 2)
     wait(1s)
     ask_for(b, 2)
-    (tab, joes) = (mary.open_tab("/requests"), joe.open_tab("/requests"))
+    (tab, relatives_tab) = (mary.open_tab("/requests"), f.open_tab("/requests"))
     expect tab.texts(css(".asker b")) == ["A (a@example.com)", "A (b@example.com)"]
-    expect joes.texts(css(".asker b")) == ["A", "A"]
+    expect relatives_tab.texts(css(".asker b")) == ["A", "A"]
 
     tab.click("Promise No. 2 to A (a@example.com)")
     expect tab.is_visible("Promised to A (a@example.com)")
-    expect becomes_true(15s, () => joes.is_visible("Promised to A"))
+    expect becomes_true(15s, () => relatives_tab.is_visible("Promised to A"))
     expect mary.open_tab("/drawer/2").is_visible("It's promised to A (a@example.com).")
-    expect joe.open_tab("/drawer/2").is_visible("It's promised to A.")
+    expect f.open_tab("/drawer/2").is_visible("It's promised to A.")
 
     tab.click("Hand over No. 2")
     expect tab.is_visible("Has A (a@example.com) got No. 2?")
     tab.click("Yes, it's theirs")
     expect tab.texts(css("tbody td"))[2] == "A (a@example.com)"
-    expect becomes_true(15s, () => joes.texts(css("tbody td")).get(2) == "A")
+    expect becomes_true(15s, () => relatives_tab.texts(css("tbody td")).get(2) == "A")
     expect mary.open_tab("/drawer/2").is_visible("Given to A (a@example.com)")
-    expect joe.open_tab("/drawer/2").is_visible("Given to A")
+    expect f.open_tab("/drawer/2").is_visible("Given to A")
   })
 }
 

@@ -1,10 +1,10 @@
-// A realistic drawer, for tests and for taking screenshots with `stet eval`.
+// The drawers that tests start from. The realistic one suits screenshots with `stet eval` too.
 import calls { Edit }
 import server/scenarios { TestClient, wait }
 import ../share/actions { UserName }
-import ../share/fossils { Fossil, Grade, Label, Measures, Millimeters, Name, Notes }
+import ../share/fossils { Fossil, Grade, Label, Measures, Millimeters, Name, Notes, ShortNote }
 import ./account { joined }
-import ./drawer { list_all }
+import ./drawer { ammonite, list_all }
 import ./giving { hand_over_now, promise_now }
 import ./offers { ask_for }
 import ./people { collector, invited }
@@ -75,26 +75,27 @@ pub fn busy() -> (TestClient, TestClient) {
   (mary, liz)
 }
 
-// Mary is the collector and Joe is family. The friends are a@example.com and b@example.com.
+// Mary is the collector and F is family. The friends are a@example.com and b@example.com.
 pub data Circle {
   mary: TestClient,
-  joe: TestClient,
+  f: TestClient,
   a: TestClient,
   a_id: Text,
   b: TestClient,
   b_id: Text,
 }
 
-// No. 1 outdoes No. 2, which is the only spare, and nobody has asked for it yet.
-pub fn small_drawer() -> Circle {
-  (mary, (joe, _)) = (collector(), invited("joe", :family))
+pub type Lister = mary | f
+
+// No. 1 outdoes No. 2, which is the only spare, and nobody has asked for it yet. F has listed all
+// three with no notes, unless a test needs some that F can't change, or a note on No. 3.
+pub fn small_drawer(ammonites_by: Lister = :f, belemnite_in: ShortNote = "") -> Circle {
+  (mary, (f, _)) = (collector(), invited("F", :family))
   ((a, a_id), (b, b_id)) = (invited("A", :friend), invited("B", :friend))
-  list_all(mary, [
-    find("Ammonite", "Blue Lias", 84, 4, 4),
-    find("Ammonite", "Blue Lias", 52, 3, 4),
-    find("Belemnite", "Blue Lias", 96, 4, 4),
-  ])
-  Circle { mary, joe, a, a_id, b, b_id }
+  list_all(if ammonites_by is :mary { mary } else { f }, [ammonite(84, 4, 4), ammonite(52, 3, 4)])
+  fossil = find("Belemnite", "Blue Lias", 96, 4, 4)
+  _ = f.send(Server.drawer.add(Label { fossil, notes: Notes { place: belemnite_in } }))
+  Circle { mary, f, a, a_id, b, b_id }
 }
 
 pub fn rename_to(person: TestClient, name: UserName) {

@@ -3,10 +3,10 @@ import server/scenarios { TestClient }
 import ../share/fossils { Fossil, Name, Notes }
 import ./drawer { ammonite, list_all, verdicts }
 import ./catalog
-import ./imports { before_wrong_file, bring_in, numbered, preview_by }
+import ./imports { bring_in, numbered, preview_by }
 import ./main { play }
 import ./people { collector, invited }
-import ./samples { find, stocked }
+import ./samples { find, small_drawer, stocked }
 import ./sheet { Problem }
 
 pub fn correct_to(person: TestClient, number: Int, fossil: Fossil) {
@@ -157,7 +157,7 @@ test "an invisible kind or bed is refused as an empty one is, in both forms and 
   (kind, bed, column): (Name, Name, Str) =
     each(("\u{200e}", "Chalk", "Kind"), ("Coral", "\u{ad} \u{200e}", "Rock bed"))
   play(() => {
-    mary = before_wrong_file().mary
+    mary = small_drawer().mary
     before = mary.send(Server.catalog.rows())
     for (path, button) in [("/drawer/add", "Add to the drawer"), ("/drawer/2/correct", "Save")] {
       tab = mary.open_tab(path)
