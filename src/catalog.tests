@@ -4,10 +4,9 @@ import server/scenarios { TestClient }
 import ../share/fossils { Label, Name, Notes }
 import ../share/import_plan { Plan }
 import ./drawer { ammonite, list_all }
-import ./giving { Club, club, hand_over_now, promise_now }
+import ./giving { Club, club, give_spare, hand_over_now, promise_now }
 import ./imports { download_from, preview_by }
 import ./main { play }
-import ./offers { ask_for }
 import ./people { collector, invited }
 import ./samples { Circle, find, small_drawer }
 
@@ -86,9 +85,7 @@ test "five ammonites in four spellings have one box, and keep their spellings"
     search(tab, "ammonite")
     expect numbers_on(tab) == [1, 2, 4, 5, 6]
 
-    ask_for(a, 6)
-    promise_now(mary, 6, a_id)
-    hand_over_now(mary, 6, a_id)
+    give_spare(mary, 6, a, a_id)
     tab.visit("/requests")
     search(tab, "ammonite")
     expect numbers_on(tab) == [6]
@@ -121,9 +118,7 @@ fn give_each(finds: [Named]) -> TestClient {
   for i, it in finds {
     (kind, bed) = (spelled(it.kind.0, it.kind.1), spelled(it.bed.0, it.bed.1))
     list_all(mary, [find(kind, bed, 20, 3, 3), find(kind, bed, 10, 3, 3)])
-    ask_for(a, 2 * i + 2)
-    promise_now(mary, 2 * i + 2, a_id)
-    hand_over_now(mary, 2 * i + 2, a_id)
+    give_spare(mary, 2 * i + 2, a, a_id)
   }
 
   mary

@@ -6,14 +6,14 @@ import ../share/actions { UserName }
 import ../share/fossils { Label, Name, Notes }
 import ../share/names
 import ./drawer { list_all }
-import ./giving { hand_over_now, promise_now }
-import ./imports { label_on, numbered }
+import ./giving { give_spare, promise_spare }
+import ./imports { numbered }
 import ./main { play }
 import ./offers { ask_for }
 import ./removals { tab_showing }
 import ./samples { Circle, find, rename_to, small_drawer }
 import ./people
-import ./specimens
+import ./specimens { correct_to }
 
 test "the collector's questions and messages read forwards, whatever a friend is called"
     with scenarios, test_tabs {
@@ -110,11 +110,10 @@ test "no name disturbs the text that follows it, anywhere" with scenarios, test_
 
     // No. 5 is asked for and then corrected, No. 6 is promised, and No. 7 is given away.
     list_all(f, [90, 30, 20, 10, 5].map(size => find(name, name, size, 3, 3)))
-    for number in 5..=7 { ask_for(a, number) }
-    for number in 6..=7 { promise_now(mary, number, a_id) }
-    hand_over_now(mary, 7, a_id)
-    corrected = Label { fossil: find(name, name, 31, 3, 3), notes: Notes { place: "Hall" } }
-    _ = f.send(Server.specimens.correct(5, Edit.of(label_on(f, 5), corrected)))
+    ask_for(a, 5)
+    promise_spare(mary, 6, a, a_id)
+    give_spare(mary, 7, a, a_id)
+    correct_to(f, 5, find(name, name, 31, 3, 3), notes: Notes { place: "Hall" })
 
     friends = a.open_tab("/my-requests")
     expect_forwards(friends, name)

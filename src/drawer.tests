@@ -157,9 +157,17 @@ test "a crowded tray shows its keepers first, and the rest on request" with scen
   })
 }
 
-fn fill_in(tab: BrowserTab, size: Str, completeness: Str, detail: Str) {
-  tab.type("Kind", "Ammonite")
-  tab.type("Rock bed", "Blue Lias")
+// Fills in the form for listing or correcting a find.
+pub fn fill_in(
+  tab: BrowserTab,
+  size: Str,
+  completeness: Str,
+  detail: Str,
+  kind: Str = "Ammonite",
+  bed: Str = "Blue Lias",
+) {
+  tab.type("Kind", kind)
+  tab.type("Rock bed", bed)
   tab.type("Longest side, in mm", size)
   tab.click("Completeness {completeness}")
   tab.click("Detail {detail}")

@@ -29,6 +29,18 @@ pub fn hand_over_now(mary: TestClient, number: Int, friend_id: Str) {
   mary.send(Server.giving.hand_over(choice(mary, number, friend_id)))
 }
 
+// The friend asks for it, and Mary promises it to them.
+pub fn promise_spare(mary: TestClient, number: Int, friend: TestClient, friend_id: Str) {
+  ask_for(friend, number)
+  promise_now(mary, number, friend_id)
+}
+
+// The same, and then she hands it over.
+pub fn give_spare(mary: TestClient, number: Int, friend: TestClient, friend_id: Str) {
+  promise_spare(mary, number, friend, friend_id)
+  hand_over_now(mary, number, friend_id)
+}
+
 // Withdraws their newest request.
 pub fn withdraw_now(friend: TestClient) {
   friend.send(Server.offers.withdraw(Seen.of(friend.send(Server.offers.my_requests())[0])))

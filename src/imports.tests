@@ -3,13 +3,13 @@ import test_tabs { BrowserTab, css }
 import server/scenarios { becomes_true, wait, TestClient, kill, start, stored_rows }
 import ../share/fossils { Fossil, Label, LongNote, Name, Notes, ShortNote }
 import ./drawer { ammonite, list_all, listing, verdicts }
-import ./giving { HeadStart, hand_over_now, promise_now, race }
+import ./giving { HeadStart, give_spare, hand_over_now, promise_spare, race }
 import ./main { play }
 import ./offers { ask_for, on_offer, progress_of }
 import ./outlook { lines_of }
 import ./samples { Circle, find, rename_to, small_drawer }
 import ./sheet { required }
-import ./specimens { correct_to, remove_now }
+import ./specimens { correct_to, label_on, remove_now }
 import ./catalog
 
 pub const wrong_file = """
@@ -66,10 +66,6 @@ pub fn bring_in(person: TestClient, file: [u8], lists_all: Bool = false) -> List
   )
 }
 
-pub fn label_on(person: TestClient, number: Int) -> Label {
-  person.send(Server.specimens.record(number)).listing.label
-}
-
 pub fn catalog_numbers(person: TestClient) -> List<Int> {
   person.send(Server.catalog.rows()).map(row => row.number)
 }
@@ -109,9 +105,7 @@ test "a find is already listed only if its tray, its measures and its notes all 
     with scenarios {
   play(() => {
     Circle { mary, a, a_id, .. } = small_drawer(belemnite_in: "Hall")
-    ask_for(a, 2)
-    promise_now(mary, 2, a_id)
-    hand_over_now(mary, 2, a_id)
+    give_spare(mary, 2, a, a_id)
     file = numbered(
       [
         ",AMMONITE, blue\u{a0}lias,52,3,4,",
@@ -301,8 +295,7 @@ test "a friend is refused, in the same words whatever the drawer or the file has
 test "a promised spare can't be pinned, and a gift can't be changed" with scenarios {
   play(() => {
     Circle { mary, a, a_id, .. } = small_drawer()
-    ask_for(a, 2)
-    promise_now(mary, 2, a_id)
+    promise_spare(mary, 2, a, a_id)
     pinning = numbered(["2,Ammonite,Blue Lias,52,3,4,Pinned"], more: ",Status")
     expect preview_by(mary, pinning).problems() == ["2 Status: {state.promised_refusal}"]
 
@@ -319,8 +312,7 @@ test "no other status does anything, so a file never unpins, promises or gives" 
   status = each("", "Keeper", "Spare", "Promised", "Given")
   play(() => {
     Circle { mary, a, a_id, .. } = small_drawer()
-    ask_for(a, 2)
-    promise_now(mary, 2, a_id)
+    promise_spare(mary, 2, a, a_id)
     _ = bring_in(mary, numbered(["1,Ammonite,Blue Lias,84,4,4,PINNED"], more: ",Status"))
     rows = [
       "1,Ammonite,Blue Lias,85,4,4",
@@ -449,8 +441,7 @@ test "the preview shows each change before and after, and whose promise goes on 
     with scenarios, test_tabs {
   play(() => {
     Circle { mary, a, a_id, .. } = small_drawer(belemnite_in: "Hall")
-    ask_for(a, 2)
-    promise_now(mary, 2, a_id)
+    promise_spare(mary, 2, a, a_id)
     rows = [
       "1,Ammonite,Blue Lias,84,4,4,,",
       "2,Ammonite,Blue Lias,90,3,4,,",
@@ -523,9 +514,7 @@ test "a download changes nothing, and then only what's edited in it" with scenar
     }))
 
     mary.send(Server.specimens.set_pinned(1, true))
-    ask_for(a, 2)
-    promise_now(mary, 2, a_id)
-    hand_over_now(mary, 2, a_id)
+    give_spare(mary, 2, a, a_id)
 
     file = download_by(mary)
     for person in [copy mary, f] {
@@ -600,8 +589,7 @@ test "nor once catalog numbers have four digits" with scenarios, test_tabs {
 fn tab_with_long_texts(kind: Str) -> BrowserTab {
   Circle { mary, a, a_id, .. } = after_wrong_file()
   rename_to(a, "Alexandra Fothergill")
-  ask_for(a, 5)
-  promise_now(mary, 5, a_id)
+  promise_spare(mary, 5, a, a_id)
   story = "Found below Black Ven after the storms. ".repeat(5)
   rows: List<Text> = [
     "5,Belemnite,Blue Lias,700,2,2,,",
@@ -684,12 +672,8 @@ test "a download's statuses aren't listed, even if its edits will change them"
 
     list_all(f, [ammonite(20, 1, 1), ammonite(10, 1, 1)])
     mary.send(Server.specimens.set_pinned(3, true))
-    for number in [4, 5] {
-      ask_for(a, number)
-      promise_now(mary, number, a_id)
-    }
-
-    hand_over_now(mary, 5, a_id)
+    promise_spare(mary, 4, a, a_id)
+    give_spare(mary, 5, a, a_id)
     shown = preview_by(mary, download_by(mary))
     expect shown.counts() == (0, 0, 5, 0) and shown.ignored_statuses() == []
   })

@@ -4,7 +4,7 @@ import server/scenarios
 import ../share/fossils { Fossil }
 import ./account { joined }  // so that stet eval has it
 import ./drawer { ammonite, list_all }
-import ./giving { hand_over_now, promise_now }
+import ./giving { hand_over_now, promise_now, promise_spare }
 import ./imports { bring_in, numbered, tab_previewing }
 import ./offers { ask_for }
 import ./people { collector, invited }  // so that stet eval has it
@@ -76,8 +76,7 @@ test "nor does an import, in its problems, its preview or its numbers" with scen
     var rows = List<Text>()
     for i in 0..many {
       number = mary.send(drawer.listing(ammonite(10, 3, 3)))
-      ask_for(bo, number)
-      promise_now(mary, number, bo_id)
+      promise_spare(mary, number, bo, bo_id)
       rows += [
         "{number},Ammonite,Bed {i},10,3,3",
         ",Ammonite,Blue Lias,10,3,3",

@@ -242,10 +242,7 @@ test "whatever happens to a spare meanwhile, a friend's form stays and tells the
       :made_keeper => correct_to(mary, 2, ammonite(777, 3, 3))
       :removed => remove_now(mary, 2)
       :pinned | :off_and_back => mary.send(Server.specimens.set_pinned(2, true))
-      :promised => {
-        ask_for(cy, 2)
-        giving.promise_now(mary, 2, cy_id)
-      }
+      :promised => giving.promise_spare(mary, 2, cy, cy_id)
     }
 
     wait(15s)

@@ -1,7 +1,7 @@
 import server/scenarios
 import ../share/import_plan { out_of_date }
 import ./drawer { ammonite, list_all }
-import ./giving { hand_over_now, promise_now }
+import ./giving { give_spare, promise_spare }
 import ./imports {
   Preview, bring_in, catalog_numbers, confirming, first_file, numbered, preview_by,
 }
@@ -42,8 +42,7 @@ test "the preview has each new tray, and just what isn't on offer yet and will b
 test "a promise is judged after the whole file, and not row by row" with scenarios {
   play(() => {
     Circle { mary, a, a_id, .. } = small_drawer()
-    ask_for(a, 2)
-    promise_now(mary, 2, a_id)
+    promise_spare(mary, 2, a, a_id)
     correction = "2,Ammonite,Blue Lias,90,3,4"
     expect lines_of(preview_by(mary, numbered([correction]))) == ["No. 2 on hold for A"]
 
@@ -59,8 +58,7 @@ test "a promise goes on hold when its keeper is moved away, and only the first t
     with scenarios {
   play(() => {
     Circle { mary, a, a_id, .. } = small_drawer()
-    ask_for(a, 2)
-    promise_now(mary, 2, a_id)
+    promise_spare(mary, 2, a, a_id)
     file = numbered(["1,Belemnite,Blue Lias,84,4,4"])
     expect lines_of(preview_by(mary, file)) == ["No. 1 beside No. 3", "No. 2 on hold for A"]
     _ = bring_in(mary, file)
@@ -72,9 +70,7 @@ test "a promise goes on hold when its keeper is moved away, and only the first t
 test "a tray is new if only a gift was ever in it, and is named once" with scenarios {
   play(() => {
     Circle { mary, a, a_id, .. } = small_drawer()
-    ask_for(a, 2)
-    promise_now(mary, 2, a_id)
-    hand_over_now(mary, 2, a_id)
+    give_spare(mary, 2, a, a_id)
     remove_now(mary, 1)
     file = numbered([",AMMONITE,Blue Lias,9,1,2", ",ammonite,blue lias,9,2,1"])
     expect lines_of(preview_by(mary, file)) == ["new tray: AMMONITE, Blue Lias"]

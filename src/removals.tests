@@ -3,16 +3,15 @@ import test_tabs { BrowserTab, css }
 import server/scenarios { TestClient, becomes_true, stored_rows, wait }
 import ../share/fossils { Label, LongNote, Notes }
 import ./drawer { ammonite, list_all, listing }
-import ./giving { HeadStart, hand_over_now, promise_now, race }
+import ./giving { HeadStart, give_spare, hand_over_now, promise_now, promise_spare, race }
 import ./imports {
-  after_wrong_file, bring_in, catalog_numbers, choose_file, label_on, numbered, tab_previewing,
-  wrong_file,
+  after_wrong_file, bring_in, catalog_numbers, choose_file, numbered, tab_previewing, wrong_file,
 }
 import ./main { play }
 import ./offers { ask_for, on_offer, progress_of }
 import ./requests
 import ./samples { Circle, find, small_drawer }
-import ./specimens { correct_to, remove_now }
+import ./specimens { correct_to, correction, remove_now }
 
 pub fn shown_to(person: TestClient, first: Int, last: Int) -> Removal {
   person.send(Server.removals.preview(Run { first, last }))
@@ -26,23 +25,14 @@ pub fn remove_run(person: TestClient, first: Int, last: Int) -> Int {
   person.send(confirming(person, first, last)).count
 }
 
-fn rewrite_notes(person: TestClient, number: Int, notes: Notes) {
-  saved = label_on(person, number)
-  _ = person.send(Server.specimens.correct(number, Edit.of(saved, Label { ..saved, notes })))
-}
-
 fn Removal.numbers(self) -> List<Int> { @going.map(it => it.number) }
 
 // Mary has pinned No. 4. No. 5 is promised to A, and No. 2 has been given to them.
 fn with_some_spoken_for() -> Circle {
   people = after_wrong_file()
   people.mary.send(Server.specimens.set_pinned(4, true))
-  for number in [2, 5] {
-    ask_for(people.a, number)
-    promise_now(people.mary, number, people.a_id)
-  }
-
-  hand_over_now(people.mary, 2, people.a_id)
+  promise_spare(people.mary, 5, people.a, people.a_id)
+  give_spare(people.mary, 2, people.a, people.a_id)
   people
 }
 
@@ -122,9 +112,9 @@ test "nothing is removed if the list would read differently in any way" with sce
       :promise => promise_now(mary, 5, a_id)
       :respell => correct_to(f, 3, find("belemnite", "Blue Lias", 96, 4, 4))
       :measure => correct_to(f, 3, find("Belemnite", "Blue Lias", 96, 4, 5))
-      :finder => rewrite_notes(f, 3, Notes { finder: "Gran" })
-      :place => rewrite_notes(f, 3, Notes { place: "Hall" })
-      :story => rewrite_notes(f, 3, Notes { story: "Wet" })
+      :finder => correct_to(f, 3, notes: Notes { finder: "Gran" })
+      :place => correct_to(f, 3, notes: Notes { place: "Hall" })
+      :story => correct_to(f, 3, notes: Notes { story: "Wet" })
     }
 
     before = catalog_numbers(mary)
@@ -180,9 +170,8 @@ test "she confirms just as F corrects one of them, and only one succeeds" (head_
   set_time_limit(2m)
   play(() => {
     Circle { mary, f, .. } = after_wrong_file()
-    (removing, saved) = (confirming(mary, 3, 6), label_on(f, 3))
-    correcting =
-      Server.specimens.correct(3, Edit.of(saved, Label { ..saved, notes: Notes { story: "Wet" } }))
+    (removing, correcting) =
+      (confirming(mary, 3, 6), correction(f, 3, notes: Notes { story: "Wet" }))
     replies =
       race(head_start, i => if i == 0 { mary.post_call(removing) } else { f.post_call(correcting) })
     outcome = (replies[0].status(), replies[1].status(), catalog_numbers(mary).size)
@@ -338,7 +327,7 @@ test "the new list has the notes that were written meanwhile" with scenarios, te
   play(() => {
     Circle { mary, f, .. } = after_wrong_file()
     tab = tab_showing(mary, "3", "6")
-    rewrite_notes(f, 3, Notes { finder: "Gran", place: "Hall", story: "Under Black Ven" })
+    correct_to(f, 3, notes: Notes { finder: "Gran", place: "Hall", story: "Under Black Ven" })
     wait(1s)
     tab.click("Remove 4 specimens")
     expect tab.is_visible(changed) and catalog_numbers(mary).size == 6
@@ -399,7 +388,7 @@ test "on a phone, nothing in either list is cut off" with scenarios, test_tabs {
   play(() => {
     Circle { mary, f, .. } = with_some_spoken_for()
     story = LongNote.of("Found below Black Ven after the storms. ".repeat(25)) else never
-    rewrite_notes(f, 3, Notes { finder: "Grandmother", place: "Top drawer", story })
+    correct_to(f, 3, notes: Notes { finder: "Grandmother", place: "Top drawer", story })
     tab = tab_showing(mary, "1", "6")
     tab.resize(390, 800)
     for part in ["html", "main table", "main td", "main small"] {
@@ -430,8 +419,7 @@ fn warned_of(person: TestClient, first: Int, last: Int) -> List<(Int, Int)> {
 test "a promised specimen is warned of too" with scenarios {
   play(() => {
     Circle { mary, a, a_id, .. } = after_pinning_file()
-    ask_for(a, 1)
-    promise_now(mary, 1, a_id)
+    promise_spare(mary, 1, a, a_id)
     expect warned_of(mary, 4, 5) == [(1, 4)]
   })
 }
@@ -440,8 +428,7 @@ test "a promised one that stays is a reason to warn, until it's handed over" wit
   play(() => {
     Circle { mary, f, a, a_id, .. } = small_drawer()
     list_all(f, [ammonite(900, 5, 5), ammonite(800, 5, 5)])
-    ask_for(a, 5)
-    promise_now(mary, 5, a_id)
+    promise_spare(mary, 5, a, a_id)
     shown = shown_to(mary, 4, 5)
     expect shown.numbers() == [4] and shown.staying.map(it => it.number) == [5]
     expect warned_of(mary, 4, 5) == [(1, 5)]

@@ -3,7 +3,7 @@ import test_tabs { BrowserTab, css }
 import server/scenarios { TestClient, becomes_true, kill, start, wait }
 import ../share/fossils { Label, Notes }
 import ./drawer { ammonite, list_all }
-import ./giving { Club, club, hand_over_now, promise_now }
+import ./giving { Club, club, hand_over_now, promise_now, promise_spare }
 import ./main { play }
 import ./offers { ask_for, on_offer, progress_of }
 import ./people { invited }
@@ -203,14 +203,7 @@ test "new notes or capitals don't mark a request, but a millimeter does, even af
   play(() => {
     Circle { mary, a, .. } = small_drawer()
     ask_for(a, 2)
-    shouted = Label {
-      fossil: find("AMMONITE", "Blue Lias", 52, 3, 4),
-      notes: Notes { story: "Wet" },
-    }
-
-    _ = mary.send(
-      Server.specimens.correct(2, Edit.of(Label { fossil: ammonite(52, 3, 4) }, shouted))
-    )
+    correct_to(mary, 2, find("AMMONITE", "Blue Lias", 52, 3, 4), notes: Notes { story: "Wet" })
     expect marks_on(mary, "/requests") == [] and marks_on(a, "/my-requests") == []
 
     correct_to(mary, 2, find("AMMONITE", "Blue Lias", 51, 3, 4))
@@ -227,8 +220,7 @@ test "a spare that changes while the collector is confirming isn't handed over u
     with scenarios, test_tabs {
   play(() => {
     Circle { mary, a, a_id, .. } = small_drawer()
-    ask_for(a, 2)
-    promise_now(mary, 2, a_id)
+    promise_spare(mary, 2, a, a_id)
     tab = mary.open_tab("/requests")
     tab.click("Hand over No. 2")
     correct_to(mary, 2, ammonite(52, 3, 3))
@@ -244,8 +236,7 @@ test "a spare that changes while the collector is confirming isn't handed over u
 test "only the family sees the mark once the spare is a keeper" with scenarios, test_tabs {
   play(() => {
     Circle { mary, f, a, a_id, .. } = small_drawer()
-    ask_for(a, 2)
-    promise_now(mary, 2, a_id)
+    promise_spare(mary, 2, a, a_id)
     correct_to(mary, 2, ammonite(60, 5, 5))
     tab = a.open_tab("/my-requests")
     expect tab.is_visible("On hold") and tab.is_visible("No. 2 · 52 mm")
@@ -263,8 +254,7 @@ test "a promise is on hold while its friend is disabled, and a past gift stands"
     with scenarios, test_tabs {
   play(() => {
     Circle { mary, f, a, a_id, b, .. } = small_drawer()
-    ask_for(a, 2)
-    promise_now(mary, 2, a_id)
+    promise_spare(mary, 2, a, a_id)
     tab = mary.open_tab("/requests")
     tab.click("Hand over No. 2")
     mary.send(Server.people.set_disabled(a_id, true))

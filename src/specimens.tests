@@ -1,7 +1,8 @@
+import calls { ExportCall }
 import test_tabs { BrowserTab, css }
 import server/scenarios { TestClient }
 import ../share/fossils { Fossil, Name, Notes }
-import ./drawer { ammonite, list_all, verdicts }
+import ./drawer { ammonite, fill_in, list_all, verdicts }
 import ./catalog
 import ./imports { bring_in, numbered, preview_by }
 import ./main { play }
@@ -9,9 +10,24 @@ import ./people { collector, invited }
 import ./samples { find, small_drawer, stocked }
 import ./sheet { Problem }
 
-pub fn correct_to(person: TestClient, number: Int, fossil: Fossil) {
-  saved = person.send(Server.specimens.record(number)).listing.label
-  _ = person.send(Server.specimens.correct(number, Edit.of(saved, Label { ..saved, fossil })))
+pub fn label_on(person: TestClient, number: Int) -> Label {
+  person.send(Server.specimens.record(number)).listing.label
+}
+
+// Whichever of the fossil and the notes isn't given stays as it's saved.
+pub fn correction(
+  person: TestClient,
+  number: Int,
+  fossil: Fossil? = none,
+  notes: Notes? = none,
+) -> ExportCall<Label> {
+  saved = label_on(person, number)
+  corrected = Label { fossil: fossil else saved.fossil, notes: notes else saved.notes }
+  Server.specimens.correct(number, Edit.of(saved, corrected))
+}
+
+pub fn correct_to(person: TestClient, number: Int, fossil: Fossil? = none, notes: Notes? = none) {
+  _ = person.send(correction(person, number, fossil: fossil, notes: notes))
 }
 
 pub fn remove_now(person: TestClient, number: Int) {
@@ -144,14 +160,6 @@ test "two people's corrections don't overwrite each other unasked" with scenario
 
 const as_if_empty = "Enter a name of up to 80 characters."
 
-fn fill_in(tab: BrowserTab, kind: Str, bed: Str) {
-  tab.type("Kind", kind)
-  tab.type("Rock bed", bed)
-  tab.type("Longest side, in mm", "30")
-  tab.click("Completeness 3, Most of it")
-  tab.click("Detail 1, Worn")
-}
-
 test "an invisible kind or bed is refused as an empty one is, in both forms and in a file"
     with scenarios, test_tabs {
   (kind, bed, column): (Name, Name, Str) =
@@ -161,7 +169,7 @@ test "an invisible kind or bed is refused as an empty one is, in both forms and 
     before = mary.send(Server.catalog.rows())
     for (path, button) in [("/drawer/add", "Add to the drawer"), ("/drawer/2/correct", "Save")] {
       tab = mary.open_tab(path)
-      fill_in(tab, kind, bed)
+      fill_in(tab, "30", "3, Most of it", "1, Worn", kind: kind, bed: bed)
       expect not tab.is_visible("This would be a keeper")
       tab.click(button)
       expect tab.texts(css(".field-error")) == [as_if_empty]
