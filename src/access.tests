@@ -8,7 +8,7 @@ import ./account { joined }
 import ./drawer { ammonite, list_all, listing }
 import ./entries { Entry, Rival }
 import ./giving { Choice, hand_over_now, promise_now, withdraw_now }
-import ./imports { bring_in, numbered, upload }
+import ./importing { bring_in, numbered, upload }
 import ./main { play }
 import ./offers { Offer, ask_for, offer_of }
 import ./people { collector, invited }

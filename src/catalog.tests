@@ -5,10 +5,14 @@ import ../share/fossils { Label, Name, Notes }
 import ../share/import_plan { Plan }
 import ./drawer { ammonite, list_all }
 import ./giving { Club, club, give_spare, hand_over_now, promise_now }
-import ./imports { download_from, preview_by }
+import ./importing { download_from, preview_by }
 import ./main { play }
 import ./people { collector, invited }
 import ./samples { Circle, find, small_drawer }
+
+pub fn catalog_numbers(person: TestClient) -> List<Int> {
+  person.send(Server.catalog.rows()).map(row => row.number)
+}
 
 test "the catalog has every specimen, and downloads the ones that match" with scenarios, test_tabs {
   play(() => {

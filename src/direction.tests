@@ -7,7 +7,7 @@ import ../share/fossils { Label, Name, Notes }
 import ../share/names
 import ./drawer { list_all }
 import ./giving { give_spare, promise_spare }
-import ./imports { numbered }
+import ./importing { numbered }
 import ./main { play }
 import ./offers { ask_for }
 import ./removals { tab_showing }

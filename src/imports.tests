@@ -2,101 +2,26 @@ import calls { ExportCall }
 import test_tabs { BrowserTab, css }
 import server/scenarios { becomes_true, wait, TestClient, kill, start, stored_rows }
 import ../share/fossils { Fossil, Label, LongNote, Name, Notes, ShortNote }
+import ./catalog { catalog_numbers }
 import ./drawer { ammonite, list_all, listing, verdicts }
 import ./giving { HeadStart, give_spare, hand_over_now, promise_spare, race }
+import ./importing {
+  after_wrong_file, bring_in, choose_file, confirming, counts_in, download_by, faulty_file,
+  first_file, ignored_in, lines_of, numbered, plan_in, preview_by, problems_in, required,
+  tab_previewing,
+}
 import ./main { play }
 import ./offers { ask_for, on_offer, progress_of }
-import ./outlook { lines_of }
 import ./samples { Circle, find, rename_to, small_drawer }
-import ./sheet { required }
 import ./specimens { correct_to, label_on, remove_now }
-import ./catalog
-
-pub const wrong_file = """
-  Kind,Rock bed,"Size, mm",Completeness,Detail
-  Ammonite,Blue Lias,900,5,5
-  Belemnite,Blue Lias,40,2,2
-  Coral,Wenlock Limestone,40,3,3
-  """
-
-// Mary has brought that file in as Nos. 4 to 6, so Nos. 1, 2 and 5 are on offer.
-pub fn after_wrong_file() -> Circle {
-  people = small_drawer()
-  _ = bring_in(people.mary, wrong_file)
-  people
-}
-
-pub const first_file = """
-  Kind,Rock bed,"Size, mm",Completeness,Detail,Status,Weight
-  ammonite,Blue Lias,90,4,4,,310
-  Ammonite,Blue Lias,20,1,1,Pinned,8
-  ,,,,,,
-  Ammonites,Blue Lias,30,2,2,,25
-  Belemnite,Blue Lias,40,2,2,,12
-  Belemnite,Blue Lias,40,2,2,,12
-  """
-
-pub const faulty_file = """
-  No.;KIND;Rock bed;Size, mm;Completeness;Detail;Status
-  ;Coral;Wenlock Limestone;40;3;3;
-  ;Coral;Wenlock Limestone;5 cm;6;3;
-  ;Coral;;52.5;3;3;
-  99;Coral;Wenlock Limestone;40;3;3;
-  ;Coral;Wenlock Limestone;41;3;3;Given
-  """
-
-// Gives a file with No., the required columns and perhaps `more`.
-pub fn numbered(rows: [Text], more: Str = "") -> Text { "No.,{required}{more}\n{rows.join("\n")}" }
-
-pub fn upload(bytes: [u8]) -> Upload<max_bytes> {
-  Upload { client_file_name: "finds.csv", client_content_type: "text/csv", bytes }
-}
-
-pub fn preview_by(person: TestClient, file: [u8], lists_all: Bool = false) -> Preview {
-  person.send(Server.imports.preview(upload(file), lists_all))
-}
-
-pub fn confirming(file: [u8], shown: Preview, lists_all: Bool = false) -> ExportCall<List<Int>> {
-  Server.imports.confirm(upload(file), lists_all, shown.fingerprint)
-}
-
-pub fn bring_in(person: TestClient, file: [u8], lists_all: Bool = false) -> List<Int> {
-  person.send(
-    confirming(file, preview_by(person, file, lists_all: lists_all), lists_all: lists_all)
-  )
-}
-
-pub fn catalog_numbers(person: TestClient) -> List<Int> {
-  person.send(Server.catalog.rows()).map(row => row.number)
-}
-
-fn Preview.plan(self) -> Plan {
-  :ready(plan, _) = @reading.verdict else panic("it has problems")
-  plan
-}
-
-// How many rows are new, changed, unchanged and left out.
-fn Preview.counts(self) -> (Int, Int, Int, Int) {
-  plan = @plan()
-  (plan.new_finds.size, plan.changes.size, plan.unchanged_count, plan.left_out.size)
-}
-
-fn Preview.problems(self) -> List<Text> {
-  :problems(problems) = @reading.verdict else return []
-  problems.map(it => "{it.row} {it.column}: {it.message}")
-}
-
-fn Preview.ignored_statuses(self) -> List<Text> {
-  @reading.ignored_statuses.map(it => "{it.row} {it.written}")
-}
 
 // ## The preview
 
 test "new finds are in the file's order, and aren't compared with each other" with scenarios {
   play(() => {
     shown = preview_by(small_drawer().mary, first_file)
-    expect shown.counts() == (5, 0, 0, 0) and shown.reading.ignored == ["Weight"]
-    expect shown.plan().new_finds.map(it => (it.row, it.is_pinned))
+    expect counts_in(shown) == (5, 0, 0, 0) and shown.reading.ignored == ["Weight"]
+    expect plan_in(shown).new_finds.map(it => (it.row, it.is_pinned))
       == [(2, false), (3, true), (5, false), (6, false), (7, false)]
   })
 }
@@ -117,10 +42,10 @@ test "a find is already listed only if its tray, its measures and its notes all 
       more: ",Kept in",
     )
 
-    expect preview_by(mary, file).counts() == (3, 0, 0, 2)
-    expect preview_by(mary, file).plan().left_out.map(it => (it.row, it.listed_as))
+    expect counts_in(preview_by(mary, file)) == (3, 0, 0, 2)
+    expect plan_in(preview_by(mary, file)).left_out.map(it => (it.row, it.listed_as))
       == [(2, 2), (3, 3)]
-    expect preview_by(mary, file, lists_all: true).plan().new_finds.map(it => it.listed_as)
+    expect plan_in(preview_by(mary, file, lists_all: true)).new_finds.map(it => it.listed_as)
       == [2, 3, none, none, none]
   })
 }
@@ -128,7 +53,7 @@ test "a find is already listed only if its tray, its measures and its notes all 
 test "problems are listed together, by row" with scenarios {
   play(() => {
     size = "Enter whole millimeters, from 1 to 10,000, in digits alone."
-    expect preview_by(small_drawer().mary, faulty_file).problems() == [
+    expect problems_in(preview_by(small_drawer().mary, faulty_file)) == [
       "3 Size, mm: It has “5 cm”. {size}",
       "3 Completeness: It has “6”. Enter a grade from 1 to 5.",
       "4 Rock bed: It's empty. Enter a name of up to 80 characters.",
@@ -142,7 +67,8 @@ test "problems are listed together, by row" with scenarios {
 test "a bad cell doesn't hide the rest of its row's problems" with scenarios {
   play(() => {
     file = numbered(["2,Nautilus,Blue Lias,52,3,9,Pinned"], more: ",Status")
-    expect preview_by(small_drawer(ammonites_by: :mary).f, file).problems().map(it => it.cut(':').0)
+    expect problems_in(preview_by(small_drawer(ammonites_by: :mary).f, file))
+        .map(it => it.cut(':').0)
       == ["2 Detail", "2 Kind", "2 Status"]
   })
 }
@@ -172,7 +98,7 @@ test "the same file is left out a second time, unless she lists them all" with s
   play(() => {
     mary = small_drawer().mary
     _ = bring_in(mary, first_file)
-    expect preview_by(mary, first_file).counts() == (0, 0, 0, 5)
+    expect counts_in(preview_by(mary, first_file)) == (0, 0, 0, 5)
       and bring_in(mary, first_file) == []
     expect bring_in(mary, first_file, lists_all: true) == [9, 10, 11, 12, 13]
   })
@@ -243,7 +169,7 @@ test "a missing column leaves a note alone, and an empty cell clears it" with sc
       "2,Ammonite,Blue Lias,52,3,4",
       "3,Belemnite,Blue Lias,97,4,4",
     ])
-    expect preview_by(f, file).counts() == (0, 1, 2, 0) and bring_in(f, file) == []
+    expect counts_in(preview_by(f, file)) == (0, 1, 2, 0) and bring_in(f, file) == []
     fossil = find("Belemnite", "Blue Lias", 97, 4, 4)
     expect label_on(f, 3) == Label { fossil, notes: Notes { place: "Hall" } }
     _ = bring_in(f, numbered(["3,Belemnite,Blue Lias,97,4,4,"], more: ",Kept in"))
@@ -273,7 +199,7 @@ test "what F couldn't do by hand is a problem, and is refused if the page is byp
     Circle { mary, f, .. } = small_drawer(ammonites_by: :mary)
     (file, before) =
       (numbered([",Coral,Chalk,40,3,3,", rows], more: ",Status"), f.send(Server.catalog.rows()))
-    expect preview_by(f, file).problems() == [problem]
+    expect problems_in(preview_by(f, file)) == [problem]
     for previewer in [copy f, copy mary] {
       expect f.send(confirming(file, preview_by(previewer, file))) fails e and e.kind is :invalid
     }
@@ -297,14 +223,14 @@ test "a promised spare can't be pinned, and a gift can't be changed" with scenar
     Circle { mary, a, a_id, .. } = small_drawer()
     promise_spare(mary, 2, a, a_id)
     pinning = numbered(["2,Ammonite,Blue Lias,52,3,4,Pinned"], more: ",Status")
-    expect preview_by(mary, pinning).problems() == ["2 Status: {state.promised_refusal}"]
+    expect problems_in(preview_by(mary, pinning)) == ["2 Status: {state.promised_refusal}"]
 
     hand_over_now(mary, 2, a_id)
     final = "It has been given away, so its record is final."
-    expect preview_by(mary, pinning).problems() == ["2 Status: {final}"]
-    expect preview_by(mary, numbered(["2,Ammonite,Blue Lias,52,3,4,Wet"], more: ",Story"))
-        .problems()
-      == ["2 Story: {final}"]
+    expect problems_in(preview_by(mary, pinning)) == ["2 Status: {final}"]
+    expect problems_in(
+      preview_by(mary, numbered(["2,Ammonite,Blue Lias,52,3,4,Wet"], more: ",Story"))
+    ) == ["2 Story: {final}"]
   })
 }
 
@@ -343,17 +269,6 @@ test "a correction keeps a note that was changed meanwhile, but isn't saved over
 }
 
 // ## The page
-
-pub fn choose_file(tab: BrowserTab, file: [u8]) {
-  tab.add_file("finds.csv", "text/csv", file)
-  tab.type(css("input[type=file]"), "finds.csv")
-}
-
-pub fn tab_previewing(person: TestClient, file: [u8]) -> BrowserTab {
-  tab = person.open_tab("/catalog")
-  choose_file(tab, file)
-  tab
-}
 
 fn counts_on(tab: BrowserTab) -> List<Text> { tab.texts(css(".stats dd")) }
 
@@ -497,13 +412,6 @@ test "a friend isn't shown the screen" with scenarios, test_tabs {
 
 // ## Catalog's download
 
-pub fn download_from(tab: BrowserTab) -> Text {
-  tab.click("Download as a spreadsheet")
-  (tab.downloads().last() else never).body.utf8_lossy()
-}
-
-fn download_by(person: TestClient) -> Text { download_from(person.open_tab("/catalog")) }
-
 test "a download changes nothing, and then only what's edited in it" with scenarios, test_tabs {
   play(() => {
     Circle { mary, f, a, a_id, .. } = small_drawer(ammonites_by: :mary, belemnite_in: "Hall")
@@ -518,14 +426,14 @@ test "a download changes nothing, and then only what's edited in it" with scenar
 
     file = download_by(mary)
     for person in [copy mary, f] {
-      expect preview_by(person, file).counts() == (0, 0, 4, 0)
+      expect counts_in(preview_by(person, file)) == (0, 0, 4, 0)
       expect preview_by(person, file).reading.ignored == ["Goes to"]
-      expect preview_by(person, file).ignored_statuses() == []
+      expect ignored_in(preview_by(person, file)) == []
     }
 
     // An editor may well save the story's line break as Windows's.
     mended = file.replace("Ammonites", "Ammonite").replace("\nAnd", each("\nAnd", "\r\nAnd"))
-    expect preview_by(mary, mended).counts() == (0, 1, 3, 0)
+    expect counts_in(preview_by(mary, mended)) == (0, 1, 3, 0)
     expect lines_of(preview_by(mary, mended)) == ["No. 4 beside No. 1"]
     _ = bring_in(mary, mended)
     expect label_on(mary, 4) == Label { fossil: ammonite(30, 2, 2), notes }
@@ -570,7 +478,7 @@ test "a download changes nothing, whatever the labels have in them" with scenari
       _ = mary.send(Server.drawer.add(Label { fossil: find(name, name, 10_000, 5, 1), notes }))
     }
 
-    expect preview_by(f, download_by(f)).counts() == (0, 0, 3 + odd.size, 0)
+    expect counts_in(preview_by(f, download_by(f))) == (0, 0, 3 + odd.size, 0)
   })
 }
 
@@ -579,7 +487,7 @@ test "nor once catalog numbers have four digits" with scenarios, test_tabs {
   play(() => {
     f = small_drawer().f
     _ = bring_in(f, numbered(List.filled_by(1_000, i => ",Tooth,London Clay,{i + 1},3,3")))
-    expect preview_by(f, download_by(f)).counts() == (0, 0, 1_003, 0)
+    expect counts_in(preview_by(f, download_by(f))) == (0, 0, 1_003, 0)
   })
 }
 
@@ -668,14 +576,14 @@ test "a download's statuses aren't listed, even if its edits will change them"
     Circle { mary, f, a, a_id, .. } = small_drawer()
     edited = download_by(mary).replace("52,3,4", "90,4,4")
     expect lines_of(preview_by(mary, edited)) == ["No. 1 beside No. 2"]
-    expect preview_by(mary, edited).ignored_statuses() == []
+    expect ignored_in(preview_by(mary, edited)) == []
 
     list_all(f, [ammonite(20, 1, 1), ammonite(10, 1, 1)])
     mary.send(Server.specimens.set_pinned(3, true))
     promise_spare(mary, 4, a, a_id)
     give_spare(mary, 5, a, a_id)
     shown = preview_by(mary, download_by(mary))
-    expect shown.counts() == (0, 0, 5, 0) and shown.ignored_statuses() == []
+    expect counts_in(shown) == (0, 0, 5, 0) and ignored_in(shown) == []
   })
 }
 
@@ -687,6 +595,6 @@ test "a Status that's no longer true by the time she confirms brings a new previ
     shown = preview_by(mary, file)
     list_all(f, [find("Belemnite", "Blue Lias", 97, 4, 4)])
     expect mary.send(confirming(file, shown)) fails e and e.code == out_of_date
-    expect preview_by(mary, file).ignored_statuses() == ["2 Keeper"]
+    expect ignored_in(preview_by(mary, file)) == ["2 Keeper"]
   })
 }

@@ -5,7 +5,7 @@ import ../share/fossils { Fossil }
 import ./account { joined }  // so that stet eval has it
 import ./drawer { ammonite, list_all }
 import ./giving { hand_over_now, promise_now, promise_spare }
-import ./imports { bring_in, numbered, tab_previewing }
+import ./importing { bring_in, numbered, tab_previewing }
 import ./offers { ask_for }
 import ./people { collector, invited }  // so that stet eval has it
 import ./removals { tab_showing }

@@ -11,10 +11,9 @@ import ./catalog
 import ./drawer { listing }
 import ./entries { Entry, Status }
 import ./giving { hand_over_now, promise_now }
-import ./imports { confirming, numbered, preview_by }
+import ./importing { confirming, lines_of, numbered, preview_by }
 import ./main { play }
 import ./offers { Offer }
-import ./outlook { lines_of }
 import ./people { collector, invited }
 import ./removals
 import ./requests

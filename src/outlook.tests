@@ -2,28 +2,12 @@ import server/scenarios
 import ../share/import_plan { out_of_date }
 import ./drawer { ammonite, list_all }
 import ./giving { give_spare, promise_spare }
-import ./imports {
-  Preview, bring_in, catalog_numbers, confirming, first_file, numbered, preview_by,
-}
+import ./catalog { catalog_numbers }
+import ./importing { bring_in, confirming, first_file, lines_of, numbered, preview_by }
 import ./main { play }
 import ./offers { ask_for, on_offer, progress_of }
 import ./samples { Circle, find, small_drawer }
 import ./specimens { remove_now }
-
-fn name_of(which: Which) -> Text {
-  match which {
-    :listed(number) => "No. {number}"
-    :new_find(row) => "row {row}"
-  }
-}
-
-// Gives a line for each new tray, then each offer, and then each hold.
-pub fn lines_of(shown: Preview) -> List<Text> {
-  :ready(_, outlook) = shown.reading.verdict else panic("it has problems")
-  outlook.trays.map(it => "new tray: {it.kind}, {it.bed}")
-    + outlook.offers.map(it => "{name_of(it.spare)} beside {name_of(it.rival)}")
-    + outlook.holds.map(it => "No. {it.number} on hold for {it.friend.name}")
-}
 
 test "the preview has each new tray, and just what isn't on offer yet and will be" with scenarios {
   play(() => {

@@ -2,11 +2,10 @@ import calls { Edit, ExportCall }
 import test_tabs { BrowserTab, css }
 import server/scenarios { TestClient, becomes_true, stored_rows, wait }
 import ../share/fossils { Label, LongNote, Notes }
+import ./catalog { catalog_numbers }
 import ./drawer { ammonite, list_all, listing }
 import ./giving { HeadStart, give_spare, hand_over_now, promise_now, promise_spare, race }
-import ./imports {
-  after_wrong_file, bring_in, catalog_numbers, choose_file, numbered, tab_previewing, wrong_file,
-}
+import ./importing { after_wrong_file, bring_in, choose_file, numbered, tab_previewing, wrong_file }
 import ./main { play }
 import ./offers { ask_for, on_offer, progress_of }
 import ./requests

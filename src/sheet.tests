@@ -1,4 +1,4 @@
-pub const required = `Kind,Rock bed,"Size, mm",Completeness,Detail`
+import ./importing { required }
 
 fn refusal_of(file: [u8]) -> Text {
   _ = read(file) catch refusal { return refusal.message }

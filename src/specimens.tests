@@ -4,7 +4,7 @@ import server/scenarios { TestClient }
 import ../share/fossils { Fossil, Name, Notes }
 import ./drawer { ammonite, fill_in, list_all, verdicts }
 import ./catalog
-import ./imports { bring_in, numbered, preview_by }
+import ./importing { bring_in, numbered, preview_by }
 import ./main { play }
 import ./people { collector, invited }
 import ./samples { find, small_drawer, stocked }
