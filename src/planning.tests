@@ -1,0 +1,79 @@
+import server/scenarios
+import ./giving { give_spare, hand_over_now, promise_spare }
+import ./importing {
+  counts_in, faulty_file, first_file, numbered, plan_in, preview_by, problems_in,
+}
+import ./main { play }
+import ./samples { Circle, find, small_drawer }
+
+test "new finds are in the file's order, and aren't compared with each other" with scenarios {
+  play(() => {
+    shown = preview_by(small_drawer().mary, first_file)
+    expect counts_in(shown) == (5, 0, 0, 0) and shown.reading.ignored == ["Weight"]
+    expect plan_in(shown).new_finds.map(it => (it.row, it.is_pinned))
+      == [(2, false), (3, true), (5, false), (6, false), (7, false)]
+  })
+}
+
+test "a find is already listed only if its tray, its measures and its notes all match"
+    with scenarios {
+  play(() => {
+    Circle { mary, a, a_id, .. } = small_drawer(belemnite_in: "Hall")
+    give_spare(mary, 2, a, a_id)
+    file = numbered(
+      [
+        ",AMMONITE, blue\u{a0}lias,52,3,4,",
+        ",Belemnite,Blue Lias,96,4,4,Hall",
+        ",Belemnite,Blue Lias,96,4,4,",
+        ",Belemnite,Blue Lias,96,4,3,Hall",
+        ",Belemnite,Gault,96,4,4,Hall",
+      ],
+      more: ",Kept in",
+    )
+
+    expect counts_in(preview_by(mary, file)) == (3, 0, 0, 2)
+    expect plan_in(preview_by(mary, file)).left_out.map(it => (it.row, it.listed_as))
+      == [(2, 2), (3, 3)]
+    expect plan_in(preview_by(mary, file, lists_all: true)).new_finds.map(it => it.listed_as)
+      == [2, 3, none, none, none]
+  })
+}
+
+test "problems are listed together, by row" with scenarios {
+  play(() => {
+    size = "Enter whole millimeters, from 1 to 10,000, in digits alone."
+    expect problems_in(preview_by(small_drawer().mary, faulty_file)) == [
+      "3 Size, mm: It has “5 cm”. {size}",
+      "3 Completeness: It has “6”. Enter a grade from 1 to 5.",
+      "4 Rock bed: It's empty. Enter a name of up to 80 characters.",
+      "4 Size, mm: It has “52.5”. {size}",
+      "5 No.: There's no No. 99 in the catalog.",
+      "6 Status: A new find can't be listed as given away.",
+    ]
+  })
+}
+
+test "a bad cell doesn't hide the rest of its row's problems" with scenarios {
+  play(() => {
+    file = numbered(["2,Nautilus,Blue Lias,52,3,9,Pinned"], more: ",Status")
+    expect problems_in(preview_by(small_drawer(ammonites_by: :mary).f, file))
+        .map(it => it.cut(':').0)
+      == ["2 Detail", "2 Kind", "2 Status"]
+  })
+}
+
+test "a promised spare can't be pinned, and a gift can't be changed" with scenarios {
+  play(() => {
+    Circle { mary, a, a_id, .. } = small_drawer()
+    promise_spare(mary, 2, a, a_id)
+    pinning = numbered(["2,Ammonite,Blue Lias,52,3,4,Pinned"], more: ",Status")
+    expect problems_in(preview_by(mary, pinning)) == ["2 Status: {state.promised_refusal}"]
+
+    hand_over_now(mary, 2, a_id)
+    final = "It has been given away, so its record is final."
+    expect problems_in(preview_by(mary, pinning)) == ["2 Status: {final}"]
+    expect problems_in(
+      preview_by(mary, numbered(["2,Ammonite,Blue Lias,52,3,4,Wet"], more: ",Story"))
+    ) == ["2 Story: {final}"]
+  })
+}
