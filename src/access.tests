@@ -237,6 +237,29 @@ test "a friend can't tell that another has asked for the same spare" with scenar
   })
 }
 
+test "a friend who wasn't chosen can't tell who was, before or after the hand-over" with scenarios {
+  set_time_limit(5m)
+  is_handed_over = each(false, true)
+  two_worlds.run(play, worlds => {
+    (Circle { mary, a, b, b_id, .. }, (c, c_id)) = (small_drawer(), invited("C", :friend))
+    for friend in [copy a, b, c] { ask_for(friend, 2) }
+    _ = worlds.secretly_either(
+      owner: mary,
+      outsiders: [copy a],
+      () => choose(mary, b_id, is_handed_over),
+      () => choose(mary, c_id, is_handed_over),
+    )
+    expect offers.progress_of(a) == [:taken]
+    try_guesses(a)
+  })
+}
+
+fn choose(mary: TestClient, friend_id: Str, is_handed_over: Bool) -> Reply {
+  promised = mary.post_call(Server.giving.promise(giving.choice(mary, 2, friend_id)))
+  if not is_handed_over { return promised }
+  mary.post_call(Server.giving.hand_over(giving.choice(mary, 2, friend_id)))
+}
+
 // Sends the calls that the test can't make up, with guesses at Nos. 1 and 2 that may well be right.
 fn try_guesses(outsider: TestClient) {
   (keeper, spare) = (ammonite(50, 4, 4), ammonite(40, 3, 3))

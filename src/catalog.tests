@@ -96,6 +96,18 @@ test "five ammonites in four spellings have one box, and keep their spellings"
   })
 }
 
+test "a box keeps a gift's spelling, and a tray takes that of the earliest that's still in it"
+    with scenarios, test_tabs {
+  play(() => {
+    Circle { mary, f, a, a_id, .. } = small_drawer()
+    list_all(f, [find("CORAL", "Chalk", 10, 1, 1), find("Coral", "Chalk", 20, 2, 2)])
+    give_spare(mary, 4, a, a_id)
+    expect boxes_under(mary.open_tab("/catalog"), "Kind")
+      == ["Ammonite 2", "Belemnite 1", "CORAL 2"]
+    expect mary.open_tab("/drawer").texts(css(".tray h2")) == ["Ammonite", "Belemnite", "Coral"]
+  })
+}
+
 // A name is one of two, and may be written in any of these ways.
 type Species = shark | ray
 

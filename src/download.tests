@@ -4,10 +4,32 @@ import server/scenarios
 import ../share/fossils { Label, LongNote, Name, Notes, ShortNote }
 import ./drawer { ammonite, list_all }
 import ./giving { give_spare, promise_spare }
-import ./importing { bring_in, counts_in, download_by, ignored_in, lines_of, numbered, preview_by }
+import ./importing {
+  bring_in, counts_in, download_by, ignored_in, lines_of, numbered, preview_by, required,
+}
 import ./main { play }
 import ./samples { Circle, find, small_drawer }
-import ./specimens { label_on }
+import ./specimens { correct_to, label_on }
+
+test "a download has every column, and a word for each status" with scenarios, test_tabs {
+  play(() => {
+    Circle { mary, f, a, a_id, b, b_id } = small_drawer()
+    list_all(f, [ammonite(20, 1, 2), find("Coral", "Chalk", 10_000, 5, 1)])
+    correct_to(f, 1, notes: Notes { finder: "Gran", place: "Hall", story: "Wet" })
+    mary.send(Server.specimens.set_pinned(3, true))
+    give_spare(mary, 2, a, a_id)
+    promise_spare(mary, 4, b, b_id)
+    expect download_by(f).split_text("\r\n").list() == [
+      "\u{feff}No.,{required},Status,Goes to,Found by,Kept in,Story",
+      "5,Coral,Chalk,10000,5,1,Keeper,,,,",
+      "4,Ammonite,Blue Lias,20,1,2,Spare,B,,,",
+      "3,Belemnite,Blue Lias,96,4,4,Pinned,,,,",
+      "2,Ammonite,Blue Lias,52,3,4,Given,A,,,",
+      "1,Ammonite,Blue Lias,84,4,4,Keeper,,Gran,Hall,Wet",
+      "",
+    ]
+  })
+}
 
 test "a download changes nothing, and then only what's edited in it" with scenarios, test_tabs {
   play(() => {

@@ -10,6 +10,7 @@ import ./importing {
 }
 import ./main { play }
 import ./offers { on_offer, progress_of }
+import ./removals { tab_showing }
 import ./samples { Circle, find, rename_to, small_drawer }
 import ./specimens { remove_now }
 
@@ -142,6 +143,21 @@ test "a confirmation that's out of date brings the new preview" with scenarios, 
     wait(1s)
     tab.click("Confirm")
     expect tab.is_visible("finds.csv is saved. The new find is No. 4.")
+  })
+}
+
+test "a preview and a run's list have a column for a note only if some row has one"
+    with scenarios, test_tabs {
+  play(() => {
+    mary = small_drawer().mary
+    always: List<Text> = ["Kind", "Rock bed", "Size, mm", "Completeness", "Detail"]
+    tab = tab_previewing(mary, "{required},Found by,Kept in,Story\nCoral,Chalk,30,3,3,,Hall,")
+    expect in_section(tab, "New finds", "th") == ["Row"] + always + ["Kept in"]
+
+    tab.click("Confirm")
+    expect in_section(tab_showing(mary, "3", "4"), "To be removed", "th")
+      == ["No."] + always + ["Kept in"]
+    expect in_section(tab_showing(mary, "1", "3"), "To be removed", "th") == ["No."] + always
   })
 }
 
