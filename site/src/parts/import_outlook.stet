@@ -3,6 +3,7 @@ import ../../../share/names { kind_and_bed }
 import ../../../src/outlook { NewOffer, Outlook, Which }
 import ./browsing { Paged }
 import ./friend_name { FriendName }
+import ./lists { CountedSection, PagedList }
 import ./pairing { NumberLink, SideBySide }
 
 // It says so if a list is empty, since the list itself is then left out.
@@ -25,48 +26,31 @@ pub fn summary_of(outlook: Outlook) -> Text {
 }
 
 pub view OutlookLists(outlook: Outlook, addresses: Map<Text, Text>) {
-  <Part title="Promises going on hold" items={outlook.holds}>
-    view shown(page) {
-      <ul class="list">
-        for hold in page key hold.number {
-          <li>
-            <div>
-              <NumberLink number={hold.number}/> ", {kind_and_bed(hold.kind, hold.bed)}"
-              <small>
-                "It's promised to " <FriendName friend={hold.friend} addresses={addresses}/>
-                ", but nothing will outdo it."
-              </small>
-            </div>
-          </li>
-        }
-      </ul>
-    }
-  </Part>
-  <Part title="New trays" items={outlook.trays}>
-    view shown(page) {
-      <ul class="list">
-        for position, tray in page key position {
-          <li><div>{kind_and_bed(tray.kind, tray.bed)}</div></li>
-        }
-      </ul>
-    }
-  </Part>
-  <Part title="Going on offer" items={outlook.offers}>
-    view shown(page) {
-      <div class="cards wide-cards">
-        for position, offer in page key position { <OfferCard offer={offer}/> }
-      </div>
-    }
-  </Part>
-}
-
-view Part<T: Owned + Copy>(title: Str, items: List<T>, shown: view([T])) {
-  if items.is_empty() { return }
-
-  <section aria-label={title}>
-    <h2>"{title} ({items.size.with_commas()})"</h2>
-    <Paged items={items} shown={shown}/>
-  </section>
+  <CountedSection title="Promises going on hold" count={outlook.holds.size}>
+    <PagedList items={outlook.holds}>
+      view line(hold) {
+        <NumberLink number={hold.number}/> ", {kind_and_bed(hold.kind, hold.bed)}"
+        <small>
+          "It's promised to " <FriendName friend={hold.friend} addresses={addresses}/>
+          ", but nothing will outdo it."
+        </small>
+      }
+    </PagedList>
+  </CountedSection>
+  <CountedSection title="New trays" count={outlook.trays.size}>
+    <PagedList items={outlook.trays}>
+      view line(tray) { {kind_and_bed(tray.kind, tray.bed)} }
+    </PagedList>
+  </CountedSection>
+  <CountedSection title="Going on offer" count={outlook.offers.size}>
+    <Paged items={outlook.offers}>
+      view shown(page) {
+        <div class="cards wide-cards">
+          for position, offer in page key position { <OfferCard offer={offer}/> }
+        </div>
+      }
+    </Paged>
+  </CountedSection>
 }
 
 view OfferCard(offer: NewOffer) {
