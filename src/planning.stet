@@ -1,7 +1,7 @@
 // Works out what a spreadsheet's rows would do to the catalog as it is now, and which of them this
 // person couldn't do by hand.
 import server/backend { User }
-import ../share/fossils { Fossil, Label, Measures, Name, Notes }
+import ../share/fossils { Fossil, Label, LongNote, Measures, Name, Notes, ShortNote }
 import ../share/import_plan { Change, IgnoredStatus, NewFind, Plan, Rewrite }
 import ../share/names { is_visible }
 import ../share/spreadsheet { Column }
@@ -23,60 +23,31 @@ pub fn plan(
 
   listed = db.all_specimens(user)
   by_number = Map.of(listed, it => (it.number, it))
-  var latest_like = Map<Likeness, Int>()
-  for it in listed {
-    latest_like[likeness(it.fossil, db.notes_on(user, it.number))] = it.number
-  }
-
-  var planned = Plan {}, first_rows = Map<Int, Int>()
-  for read in rows {
-    invariant planned.changes.all_distinct(it => it.number)
-    invariant every change in planned.changes { first_rows.has(change.number) }
-
-    saved = if read.subject is :specimen(number) { by_number.get(number)?.fossil } else { none }
-    row = Row {
-      ..read,
-      kind: checked_name(read, :kind, read.kind, saved?.kind, edit problems),
-      bed: checked_name(read, :bed, read.bed, saved?.bed, edit problems),
-    }
-
-    match row.subject {
-      :new_find => {
-        check_new_status(user, row, edit problems)
-        label = label_of(row) else continue
-        listed_as = latest_like.get(likeness(label.fossil, label.notes))
-        find = NewFind { row: row.row, label, is_pinned: row.status is :pinned, listed_as }
-        if listed_as is none or lists_all {
-          planned.new_finds.push(find)
-        } else {
-          planned.left_out.push(find)
-        }
-      }
-      :specimen(number) => {
-        specimen = by_number.get(number) else {
-          problems.push(problem(row, :number, "There's no No. {number} in the catalog."))
-          continue
-        }
-
-        if first_rows.get(number) is some(first) {
-          problems.push(problem(row, :number, "No. {number} is in row {first} too."))
-          continue
-        }
-
-        first_rows[number] = row.row
-        if change_to(number, specimen, db.notes_on(user, number), row) is some(change) {
-          check_change(user, specimen, row, change, edit problems)
-          planned.changes.push(change)
-        } else {
-          planned.unchanged_count += 1
-        }
-      }
-      :unreadable => {}
-    }
-  }
-
-  planned
+  checked = rows.map(row => with_visible_names(row, by_number, edit problems))
+  (new_finds, left_out) =
+    plan_finds(user, checked, latest_alike(db, user, listed), lists_all, edit problems)
+  (changes, unchanged_count) = plan_changes(db, user, checked, by_number, edit problems)
+  Plan { new_finds, left_out, changes, unchanged_count }
 }
+
+fn problem(row: Row, column: Column, message: Str) -> Problem {
+  Problem { row: row.row, column: column.heading, message }
+}
+
+fn differs(cell: Str, saved: Str) -> Bool { cell != with_plain_breaks(saved) }
+
+// ## Statuses
+
+// What a row's Status asks for. A file can pin, and is never allowed to give.
+type Intent = pin | give | nothing
+
+table intent_in(key: Str) -> Intent {
+  "pinned"                => :pin
+  "given" or "given away" => :give
+  else                    => :nothing
+}
+
+fn intent_of(row: Row) -> Intent { intent_in(name_key(row.status)) }
 
 // The rows whose Status does nothing, and isn't what a download would give them now. A Status or a
 // No. that's a problem is told as one instead.
@@ -89,22 +60,35 @@ pub fn ignored_statuses(
   downloaded = Map.of(catalog.rows(user, db), it => (it.number, it.status))
   left_out_rows = Set.of(left_out.map(it => it.row))
   ignored = rows.filter(row => {
-    word = name_key(row.written_status)
-    not word.is_empty() and row.status is not :pinned and match row.subject {
-      :new_find => row.status is not :given and not left_out_rows.has(row.row)
-      :specimen(number) => downloaded.get(number) is some(status) and status.name != word
+    key = name_key(row.status)
+    intent = intent_in(key)
+    not key.is_empty() and intent is not :pin and match row.subject {
+      :new_find => intent is not :give and not left_out_rows.has(row.row)
+      :specimen(number) => downloaded.get(number) is some(status) and status.name != key
       :unreadable => false
     }
   })
 
-  ignored.map(row => IgnoredStatus { row: row.row, written: row.written_status })
+  ignored.map(row => IgnoredStatus { row: row.row, written: row.status })
 }
 
-fn problem(row: Row, column: Column, message: Str) -> Problem {
-  Problem { row: row.row, column: column.heading, message }
+// ## Invisible names
+
+// Rule 20: an invisible kind or bed counts as an empty cell, unless it leaves an old specimen's as
+// it is. Only the catalog can tell that, so it isn't checked when the file is read.
+fn with_visible_names(
+  row: Row,
+  by_number: Map<Int, Specimen>,
+  edit problems: List<Problem>,
+) -> Row {
+  saved = if row.subject is :specimen(number) { by_number.get(number)?.fossil } else { none }
+  Row {
+    ..row,
+    kind: checked_name(row, :kind, row.kind, saved?.kind, edit problems),
+    bed: checked_name(row, :bed, row.bed, saved?.bed, edit problems),
+  }
 }
 
-// An invisible cell counts as an empty one, unless it leaves an old specimen's name as it is.
 fn checked_name(
   row: Row,
   column: Column,
@@ -120,10 +104,53 @@ fn checked_name(
 
 // ## New finds
 
+// Returns those that will be listed, and those that are left out.
+fn plan_finds(
+  user: User,
+  rows: [Row],
+  latest: Map<Likeness, Int>,
+  lists_all: Bool,
+  edit problems: List<Problem>,
+) -> (List<NewFind>, List<NewFind>) {
+  var new_finds = List<NewFind>(), left_out = List<NewFind>()
+  for row in rows {
+    if row.subject is not :new_find { continue }
+    intent = intent_of(row)
+    if new_find_refusal(user, intent) is some(reason) {
+      problems.push(problem(row, :status, reason))
+    }
+
+    label = label_of(row) else continue
+    listed_as = latest.get(likeness(label.fossil, label.notes))
+    find = NewFind { row: row.row, label, is_pinned: intent is :pin, listed_as }
+    if listed_as is none or lists_all { new_finds.push(find) } else { left_out.push(find) }
+  }
+
+  (new_finds, left_out)
+}
+
+fn new_find_refusal(user: User, intent: Intent) -> Text? {
+  match intent {
+    :pin => state.pin_refusal(user, :unpinned).map(reason => Text(reason))
+    :give => "A new find can't be listed as given away."
+    :nothing => none
+  }
+}
+
 // Two finds that have the same one may well be the same fossil.
 type Likeness = (TrayKey, Measures, Notes)
 
 fn likeness(fossil: Fossil, notes: Notes) -> Likeness { (tray_of(fossil), fossil.measures, notes) }
+
+// The number of the latest specimen that has each likeness.
+fn latest_alike(db: State, user: User, listed: [Specimen]) -> Map<Likeness, Int> {
+  var latest = Map<Likeness, Int>()
+  for it in listed {
+    latest[likeness(it.fossil, db.notes_on(user, it.number))] = it.number
+  }
+
+  latest
+}
 
 // Returns none if a required cell has a problem.
 fn label_of(row: Row) -> Label? {
@@ -139,23 +166,53 @@ fn label_of(row: Row) -> Label? {
   }
 }
 
-fn check_new_status(user: User, row: Row, edit problems: List<Problem>) {
-  if row.status is :given {
-    problems.push(problem(row, :status, "A new find can't be listed as given away."))
-  } else if row.status is :pinned and state.pin_refusal(user, :unpinned) is some(reason) {
-    problems.push(problem(row, :status, reason))
-  }
-}
-
 // ## Corrections
+
+// Returns the changes, and how many rows change nothing.
+fn plan_changes(
+  db: State,
+  user: User,
+  rows: [Row],
+  by_number: Map<Int, Specimen>,
+  edit problems: List<Problem>,
+) -> (List<Change>, Int) {
+  claim if succeeds { result.0.all_distinct(it => it.number) }
+
+  var changes = List<Change>(), unchanged_count = 0, first_rows = Map<Int, Int>()
+  for row in rows {
+    invariant changes.all_distinct(it => it.number)
+    invariant every change in changes { first_rows.has(change.number) }
+
+    :specimen(number) = row.subject else continue
+    specimen = by_number.get(number) else {
+      problems.push(problem(row, :number, "There's no No. {number} in the catalog."))
+      continue
+    }
+
+    if first_rows.get(number) is some(first) {
+      problems.push(problem(row, :number, "No. {number} is in row {first} too."))
+      continue
+    }
+
+    first_rows[number] = row.row
+    if change_to(number, specimen, db.notes_on(user, number), row) is some(change) {
+      check_change(user, specimen, row, change, edit problems)
+      changes.push(change)
+    } else {
+      unchanged_count += 1
+    }
+  }
+
+  (changes, unchanged_count)
+}
 
 // Returns none if the row changes nothing. A cell with a problem is passed over, so that the rest
 // of its row can still be checked.
 fn change_to(number: Int, specimen: Specimen, notes: Notes, row: Row) -> Change? {
   was = specimen.fossil
   now = Fossil {
-    kind: if row.kind is some(kind) and differs(kind, was.kind) { kind } else { was.kind },
-    bed: if row.bed is some(bed) and differs(bed, was.bed) { bed } else { was.bed },
+    kind: rewrite<Name>(was.kind, row.kind)?.now else was.kind,
+    bed: rewrite<Name>(was.bed, row.bed)?.now else was.bed,
     measures: Measures {
       size: row.size else was.measures.size,
       completeness: row.completeness else was.measures.completeness,
@@ -163,30 +220,19 @@ fn change_to(number: Int, specimen: Specimen, notes: Notes, row: Row) -> Change?
     },
   }
 
-  finder = if row.finder is some(cell) and differs(cell, notes.finder) {
-    some(Rewrite { was: notes.finder, now: cell })
-  } else {
-    none
-  }
-
-  place = if row.place is some(cell) and differs(cell, notes.place) {
-    some(Rewrite { was: notes.place, now: cell })
-  } else {
-    none
-  }
-
-  story = if row.story is some(cell) and differs(cell, notes.story) {
-    some(Rewrite { was: notes.story, now: cell })
-  } else {
-    none
-  }
-
-  pins = row.status is :pinned and specimen.standing is not :pinned
+  finder = rewrite<ShortNote>(notes.finder, row.finder)
+  place = rewrite<ShortNote>(notes.place, row.place)
+  story = rewrite<LongNote>(notes.story, row.story)
+  pins = intent_of(row) is :pin and specimen.standing is not :pinned
   if now == was and finder is none and place is none and story is none and not pins { return none }
   Change { row: row.row, number, fossil: Rewrite { was, now }, finder, place, story, pins }
 }
 
-fn differs(cell: Str, saved: Str) -> Bool { cell != with_plain_breaks(saved) }
+// Returns none if there's no cell, or it says what's saved.
+fn rewrite<T: Shown + Owned + Copy>(was: T, cell: T?) -> Rewrite<T>? {
+  now = try cell
+  if differs("{now}", "{was}") { Rewrite { was, now } } else { none }
+}
 
 fn check_change(
   user: User,

@@ -11,6 +11,13 @@ import ./offers { on_offer }
 import ./samples { Circle, find, small_drawer }
 import ./specimens { correct_to, label_on }
 
+test "only three statuses mean anything, in any capitals" {
+  cells = ["Pinned", " PINNED ", "given", "Given Away", "Spare", "Promised", "Unpinned", ""]
+  file = "{required},Status\n{cells.map(cell => "Coral,Wenlock,40,3,2,{cell}").join("\n")}"
+  expect sheet.read(file).rows.map(intent_of)
+    == [:pin, :pin, :give, :give, :nothing, :nothing, :nothing, :nothing]
+}
+
 test "new finds are in the file's order, and aren't compared with each other" with scenarios {
   play(() => {
     shown = preview_by(small_drawer().mary, first_file)

@@ -10,10 +10,8 @@ import ./ranking { name_key }
 // What a row is about, by its No.
 pub type Subject = new_find | specimen(number: Int) | unreadable
 
-pub type Status = pinned | given | other
-
 // `row` is the number that a spreadsheet shows beside it. A value is none if the file has no such
-// column, or if its cell has a problem.
+// column, or if its cell has a problem. `status` is as it's written, since any text will do there.
 pub data Row {
   row: Int,
   subject: Subject = :new_find,
@@ -22,8 +20,7 @@ pub data Row {
   size: Millimeters? = none,
   completeness: Grade? = none,
   detail: Grade? = none,
-  status: Status = :other,
-  written_status: Text = "",
+  status: Text = "",
   finder: ShortNote? = none,
   place: ShortNote? = none,
   story: LongNote? = none,
@@ -189,7 +186,7 @@ fn Row.take_cell(edit self, column: Column, cell: Str) -> Bool {
     :completeness =>
       @completeness = Grade.of(whole_number(cell) else return false) else return false
     :detail => @detail = Grade.of(whole_number(cell) else return false) else return false
-    :status => (@status, @written_status) = (status_of(name_key(cell)), cell)
+    :status => @status = cell
     :friend => {}
     :finder => @finder = ShortNote.of(cell) else return false
     :place => @place = ShortNote.of(cell) else return false
@@ -197,12 +194,6 @@ fn Row.take_cell(edit self, column: Column, cell: Str) -> Bool {
   }
 
   true
-}
-
-table status_of(key: Str) -> Status {
-  "pinned"                => :pinned
-  "given" or "given away" => :given
-  else                    => :other
 }
 
 table wanted_in(column: Column) -> Str {

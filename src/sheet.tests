@@ -89,13 +89,6 @@ test "a cell that was split at a comma is a problem, and isn't cut short" {
   expect places_of_problems("{required},Story\nCoral,Wenlock,40,3,2,Wet,, ") == []
 }
 
-test "only three statuses mean anything, in any capitals" {
-  cells = ["Pinned", " PINNED ", "given", "Given Away", "Spare", "Promised", "Unpinned", ""]
-  file = "{required},Status\n{cells.map(cell => "Coral,Wenlock,40,3,2,{cell}").join("\n")}"
-  expect read(file).rows.map(row => row.status)
-    == [:pinned, :pinned, :given, :given, :other, :other, :other, :other]
-}
-
 // Each of these means something to CSV or to a spreadsheet.
 const awkward: [Str] = ["'", "\"", "=", "-", "+", "@", ",", ";", "\n", "\t", " ", "0", "7", "é"]
 
