@@ -3,9 +3,15 @@
 import unicode
 
 // Drops the invisible characters, and leaves just one plain space between words.
-pub fn tidy(text: Str) -> Text {
-  visible = unicode.split_where(text, unicode.is_default_ignorable).join("")
-  unicode.words(visible).join(" ")
+pub fn tidy(text: Str) -> Text { unicode.words(visible_part(text)).join(" ") }
+
+// The same for text that's still being typed, so each space stays, as a plain one.
+pub fn tidy_while_typing(text: Str) -> Text {
+  unicode.split_where(visible_part(text), it => it.is_space()).join(" ")
+}
+
+fn visible_part(text: Str) -> Text {
+  unicode.split_where(text, unicode.is_default_ignorable).join("")
 }
 
 // Whether it has anything but spaces and invisible characters.

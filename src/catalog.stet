@@ -1,8 +1,9 @@
 // Every specimen as a flat row, to sort, filter or download.
 import fields
 import server/backend { User }
+import ../share/status { Status }
 import ./account
-import ./entries { Entry, Status }
+import ./entries
 import ./ranking { tray_of }
 import ./state { Specimen, State }
 

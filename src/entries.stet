@@ -1,10 +1,8 @@
 // A specimen as the family's screens show it, with its verdict.
 import ../share/fossils { Fossil, Measures }
+import ../share/status { Status }
 import ./ranking { TrayKey, outdoes, tray_of }
 import ./state { Specimen, Standing, State }
-
-// A pinned specimen is a keeper too, whether or not it's outdone.
-pub type Status = keeper | pinned | spare | given
 
 // Another specimen from the same tray.
 pub data Rival { key number: Int, measures: Measures }
@@ -24,17 +22,17 @@ pub spec fn Entry.describes(self, db: State, specimen: Specimen) -> Bool {
   @number == specimen.number
     and @fossil == specimen.fossil
     and @is_promised == (specimen.standing is :promised(_))
-    and @status.fits(db, specimen)
+    and is_status_of(@status, db, specimen)
     and match @outdone_by {
       some(rival) => rival.is_best_for(db, specimen.fossil)
       none => not db.has_better(specimen.fossil)
     }
 }
 
-pub spec fn Status.fits(self, db: State, specimen: Specimen) -> Bool {
-  (self is :spare) == db.has_as_spare(specimen)
-    and (self is :pinned) == (specimen.standing is :pinned)
-    and (self is :given) == (specimen.standing is :given(_))
+spec fn is_status_of(status: Status, db: State, specimen: Specimen) -> Bool {
+  (status is :spare) == db.has_as_spare(specimen)
+    and (status is :pinned) == (specimen.standing is :pinned)
+    and (status is :given) == (specimen.standing is :given(_))
 }
 
 // Rule 2: it's a specimen in the same tray, it outdoes the fossil, and nothing outdoes it.

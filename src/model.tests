@@ -6,10 +6,11 @@ import server/scenarios { TestClient, wait }
 import ../share/fossils { Fossil, Label, Measures }
 import ../share/progress { Progress }
 import ../share/runs { Run }
+import ../share/status { Status }
 import ./account { signed_in }
 import ./catalog
 import ./drawer { listing }
-import ./entries { Entry, Status }
+import ./entries { Entry }
 import ./giving { hand_over_now, promise_now }
 import ./importing { confirming, lines_of, numbered, preview_by }
 import ./main { play }

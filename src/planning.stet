@@ -64,7 +64,7 @@ pub fn ignored_statuses(
     intent = intent_in(key)
     not key.is_empty() and intent is not :pin and match row.subject {
       :new_find => intent is not :give and not left_out_rows.has(row.row)
-      :specimen(number) => downloaded.get(number) is some(status) and status.name != key
+      :specimen(number) => downloaded.get(number) is some(it) and it.word.lower_ascii() != key
       :unreadable => false
     }
   })

@@ -1,29 +1,30 @@
 // The whole collection as a table, including what has been given away.
 import browser
-import csv
 import fields
 import icons { Icon }
 import locale
 import router
 import extra/data_table { DataTable, FilterOption, Query }
 import ../../share/names
+import ../../share/spreadsheet { Column }
 import ../../src/account
 import ../../src/catalog { CatalogRow }
 import ./import_screen { ChooseFile }
 import ./layout { Shell }
 import ./parts/browsing { with_tidy_search }
+import ./parts/catalog_file
 import ./parts/measures { Pips }
 import ./parts/tile { StatusBadge }
 
-// The table filters and sorts by `kind` and `bed`, which are the same for every spelling, and
-// searches `words`. What's shown and downloaded is `row`.
-data Line { row: CatalogRow, kind: Text, bed: Text, words: Text }
+// `row` has the specimen's own spellings, to show and download. The table filters and sorts by the
+// two boxes, which are the same for every spelling, and searches `words`.
+data Line { row: CatalogRow, kind_box: Text, bed_box: Text, words: Text }
 
 Line is fields.Fields
 
 fn Line.new(row: CatalogRow) -> Line {
   words = names.tidy("{row.kind} {row.bed} {row.friend} {row.finder} {row.place} {row.story}")
-  Line { kind: box_of(row.kind_key), bed: box_of(row.bed_key), words, row }
+  Line { kind_box: box_of(row.kind_key), bed_box: box_of(row.bed_key), words, row }
 }
 
 // An old specimen's name may be invisible, and the table can't filter by an empty text. No key has
@@ -45,26 +46,46 @@ fn boxes(spellings: List<(Text, Text)>) -> List<FilterOption> {
   found
 }
 
+// The table would search each text as it's spelled, so those are left out, and `words` stands in
+// for them. It searches only what a column names, so `words` goes with No., which can't be hidden.
+fn columns_of(lines: [Line]) -> List<data_table.Column> {
+  kinds = boxes(lines.map(line => (line.kind_box, line.row.kind)))
+  beds = boxes(lines.map(line => (line.bed_box, line.row.bed)))
+  [
+    data_table.column("row.number", Column.number.heading, cell_class: "card-top", also_shows: [
+      "words",
+    ]),
+    data_table.column(
+      "kind_box",
+      Column.kind.heading,
+      options: kinds,
+      cell_class: "card-top",
+      searchable: false,
+    ),
+    data_table.column("bed_box", Column.bed.heading, options: beds, searchable: false),
+    data_table.column("row.size", Column.size.heading),
+    data_table.column("row.completeness", Column.completeness.heading, searchable: false),
+    data_table.column("row.detail", Column.detail.heading, searchable: false),
+    data_table.column("row.status", Column.status.heading, filter: true),
+    data_table.column("row.friend", Column.friend.heading, hidden: true, searchable: false),
+    data_table.column("row.finder", Column.finder.heading, searchable: false),
+    data_table.column("row.place", Column.place.heading, searchable: false),
+    data_table.column(
+      "row.story",
+      Column.story.heading,
+      hidden: true,
+      cell_class: "wrap",
+      searchable: false,
+    ),
+  ]
+}
+
 view CatalogScreen() at "/catalog" in Shell {
   live me = await Server.account.me()
   live rows = await Server.catalog.rows()
   var query = Query {}
   live lines = @rows.map(row => Line(row))
-  live kinds = boxes(@lines.map(line => (line.kind, line.row.kind)))
-  live beds = boxes(@lines.map(line => (line.bed, line.row.bed)))
-  live columns = [
-    data_table.column("row.number", "No.", cell_class: "card-top", also_shows: ["words"]),
-    data_table.column("kind", "Kind", options: @kinds, cell_class: "card-top", searchable: false),
-    data_table.column("bed", "Rock bed", options: @beds, searchable: false),
-    data_table.column("row.size", "Size, mm"),
-    data_table.column("row.completeness", "Completeness", searchable: false),
-    data_table.column("row.detail", "Detail", searchable: false),
-    data_table.column("row.status", "Status", filter: true),
-    data_table.column("row.friend", "Goes to", hidden: true, searchable: false),
-    data_table.column("row.finder", "Found by", searchable: false),
-    data_table.column("row.place", "Kept in", searchable: false),
-    data_table.column("row.story", "Story", hidden: true, cell_class: "wrap", searchable: false),
-  ]
+  live columns = columns_of(@lines)
   live table = data_table.table(
     @lines,
     line => "{line.row.number}",
@@ -76,18 +97,8 @@ view CatalogScreen() at "/catalog" in Shell {
 
   // The file has every column of the rows that match, on whichever page they are.
   fn download() {
-    var sheet = csv.Writer.for_people(',')
-    sheet.write_row(@columns.map(column => column.label))
-    as_spelled = @columns.map(column => {
-      if column.field is "kind" | "bed" {
-        data_table.column("row.{column.field}", column.label)
-      } else {
-        column
-      }
-    })
-
-    for line in @table.matching_rows() { sheet.write_row(@table.cell_texts(line, as_spelled)) }
-    Files.download(File(["\u{feff}{sheet.take_text()}"], "fossils.csv"))
+    file = catalog_file.file_of(@table.matching_rows().map(line => line.row))
+    Files.download(File([file], "fossils.csv"))
   }
 
   <title>"Catalog"</title>
@@ -115,8 +126,8 @@ view CatalogScreen() at "/catalog" in Shell {
         "row.number" => <a class="row-link catalog-number" href="/drawer/{row.number}">
           "No. {row.number}"
         </a>
-        "kind" => "{row.kind}"
-        "bed" => "{row.bed}"
+        "kind_box" => "{row.kind}"
+        "bed_box" => "{row.bed}"
         "row.completeness" => <Pips scale={:completeness} grade={row.completeness}/>
         "row.detail" => <Pips scale={:detail} grade={row.detail}/>
         "row.status" => <StatusBadge status={row.status} is_promised={not row.friend.is_empty()}/>

@@ -1,7 +1,6 @@
 // Searching a long list, and showing it a page at a time.
 import fields
 import text_search
-import unicode
 import extra/data_table { Query }
 import extra/data_table/pagination { Pagination }
 import ../../../share/fossils { Fossil }
@@ -22,8 +21,7 @@ pub fn fossil_matches(fossil: Fossil, search: Str) -> Bool {
 // The same for a table, which does its own matching, and whose rows have to be tidied too. Its box
 // shows this search, so a space that has just been typed has to stay.
 pub fn with_tidy_search(query: Query) -> Query {
-  visible = unicode.split_where(query.search, unicode.is_default_ignorable).join("")
-  Query { ..query, search: unicode.split_where(visible, it => it.is_space()).join(" ") }
+  Query { ..query, search: names.tidy_while_typing(query.search) }
 }
 
 pub view SearchBox(edit search: Text) {

@@ -1,6 +1,7 @@
 // A specimen as it lies in its tray.
 import icons { Icon }
-import ../../../src/entries { Entry, Status }
+import ../../../share/status { Status }
+import ../../../src/entries { Entry }
 import ./drawing { Drawing }
 import ./measures { MeasureList }
 
