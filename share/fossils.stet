@@ -5,6 +5,9 @@
 pub type Name = Text
   where not it.is_blank() and it.char_count() <= 80, "Enter a name of up to 80 characters."
 
+// For refusing a name elsewhere, in the same words. A `where` can't take its own from a constant.
+pub const name_wanted = "a name of up to 80 characters"
+
 pub type Millimeters = Int where 1 <= it <= 10_000, "Enter whole millimeters, from 1 to 10,000."
 pub type Grade = Int where 1 <= it <= 5, "Choose a grade from 1 to 5."
 

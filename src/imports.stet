@@ -1,12 +1,11 @@
 // Bringing a spreadsheet in: a preview of what it would do, and then doing just that.
 import calls { Upload }
-import codec
 import json { Json }
-import sha256
 import server/backend { Request, User }
 import ../share/import_plan { Change, IgnoredStatus, NewFind, Plan, out_of_date }
 import ../share/spreadsheet { max_bytes }
 import ./drawer
+import ./fingerprints { fingerprint_of }
 import ./outlook { Outlook }
 import ./planning
 import ./sheet { Problem, Sheet }
@@ -20,9 +19,6 @@ pub type Verdict = problems(List<Problem>) | ready(Plan, Outlook)
 pub data Reading { ignored: List<Text>, ignored_statuses: List<IgnoredStatus>, verdict: Verdict }
 
 Reading is Json
-
-// A reading can run to megabytes, so a confirmation sends this in place of a `calls.Seen`.
-fn Reading.fingerprint(self) -> Text { codec.hex(sha256.sha256(json.encode(self))) }
 
 pub data Preview { reading: Reading, fingerprint: Text }
 
@@ -38,7 +34,7 @@ export mutation preview(
 
   database.read(request, db => {
     reading = reading_of(db, user, file.bytes, lists_all)
-    Preview { fingerprint: reading.fingerprint(), reading }
+    Preview { fingerprint: fingerprint_of(reading), reading }
   })
 }
 
@@ -54,7 +50,7 @@ export mutation confirm(
   claim succeeds
     == (reading_of(old db, user, file.bytes, lists_all) succeeds
       and reading_of(old db, user, file.bytes, lists_all).verdict is :ready(_, _)
-      and reading_of(old db, user, file.bytes, lists_all).fingerprint() == fingerprint)
+      and fingerprint_of(reading_of(old db, user, file.bytes, lists_all)) == fingerprint)
   claim if succeeds {
     reading_of(old db, user, file.bytes, lists_all).verdict is :ready(plan, _)
       and db.has_carried_out(old db, user, plan, result)
@@ -63,7 +59,7 @@ export mutation confirm(
   claim if succeeds { db.is_reached_by_hand(old db, user) }
 
   reading = reading_of(db, user, file.bytes, lists_all)
-  if reading.fingerprint() != fingerprint {
+  if fingerprint_of(reading) != fingerprint {
     fail calls.invalid("The drawer has changed since the preview, so nothing was saved.")
       .with_code(out_of_date)
   }

@@ -1,12 +1,9 @@
 // Removing a run of numbers: a list of what would go, and then removing just that.
 import calls
-import codec
-import json
-import sha256
 import server/backend { User }
-import ../share/fossils { Label }
 import ../share/runs { Run, out_of_date }
-import ./specimens { Listing }
+import ./fingerprints { fingerprint_of }
+import ./specimens { Listing, listing_of }
 import ./state { State }
 import ./run_warning { AtRisk, is_exact, warning_for }
 
@@ -23,9 +20,6 @@ pub data Removal {
   warning: List<AtRisk>,
   fingerprint: Text,
 }
-
-// A list can run to megabytes, so a confirmation sends this in place of a `calls.Seen`.
-fn fingerprint_of(going: List<Listing>) -> Text { codec.hex(sha256.sha256(json.encode(going))) }
 
 export query preview(user: User, db: State, run: Run) -> Removal {
   claim succeeds == state.is_collector(user)
@@ -52,10 +46,7 @@ export query preview(user: User, db: State, run: Run) -> Removal {
   rows = db.specimens_in(user, run)
   going = rows
     .filter(((_, specimen)) => specimen.standing is :unpinned)
-    .map(((number, specimen)) => Listing {
-      number,
-      label: Label { fossil: specimen.fossil, notes: db.notes_on(user, number) },
-    })
+    .map(((number, specimen)) => listing_of(db, user, number, specimen))
 
   prove every listing in going { db.has_notes(listing.number, listing.label.notes) }
 

@@ -2,7 +2,7 @@
 import calls
 import csv
 import unicode
-import ../share/fossils { Grade, LongNote, Millimeters, Name, ShortNote }
+import ../share/fossils { Grade, LongNote, Millimeters, Name, ShortNote, name_wanted }
 import ../share/names
 import ../share/spreadsheet { Column, max_rows }
 import ./ranking { name_key }
@@ -198,7 +198,7 @@ fn Row.take_cell(edit self, column: Column, cell: Str) -> Bool {
 
 table wanted_in(column: Column) -> Str {
   :number                  => "a catalog number, or nothing for a new find"
-  :kind or :bed            => "a name of up to 80 characters"
+  :kind or :bed            => name_wanted
   :size                    => "whole millimeters, from 1 to 10,000, in digits alone"
   :completeness or :detail => "a grade from 1 to 5"
   :finder or :place        => "80 characters at most"

@@ -34,20 +34,22 @@ export query record(user: User, db: State, number: Int) -> Record {
   tray = db.tray_for(user, specimen.fossil)
   change_refusal = state.change_refusal(user, specimen).map(reason => Text(reason))
   Record {
-    listing: listing_of(db, user, specimen),
+    listing: listing_of(db, user, number, specimen),
     entry: Entry(specimen, state.leaders(tray)),
     listed_by: account.name_of(db, specimen.listed_by),
     recipient: specimen.standing.friend_id().map(id => account.friend(db, id)),
     tray: entries.of_tray(tray),
     change_refusal,
     may_remove: change_refusal is none and specimen.standing is :unpinned,
-    may_pin: state.is_allowed(user, :pin) and specimen.standing is :unpinned | :pinned,
+    may_pin: state.pin_refusal(user, specimen.standing) is none,
   }
 }
 
-fn listing_of(db: State, user: User, specimen: Specimen) -> Listing {
-  notes = db.notes_on(user, specimen.number)
-  Listing { number: specimen.number, label: Label { fossil: specimen.fossil, notes } }
+pub fn listing_of(db: State, user: User, number: Int, specimen: Specimen) -> Listing {
+  claim succeeds == state.is_of_family(user)
+  claim if succeeds { result.number == number and result.label.fossil == specimen.fossil }
+
+  Listing { number, label: Label { fossil: specimen.fossil, notes: db.notes_on(user, number) } }
 }
 
 export mutation correct(user: User, edit db: State, number: Int, label: Edit<Label>) -> Label {
@@ -55,9 +57,9 @@ export mutation correct(user: User, edit db: State, number: Int, label: Edit<Lab
     == ((old db).saved(number) is some(saved)
       and saved.standing is not :given(_)
       and (state.is_collector(user) or (state.is_of_family(user) and saved.listed_by == user.id))
-      and label.over(listing_of(old db, user, saved).label) succeeds
+      and label.over(listing_of(old db, user, number, saved).label) succeeds
       and state.has_no_new_blank(
-        label.over(listing_of(old db, user, saved).label).fossil,
+        label.over(listing_of(old db, user, number, saved).label).fossil,
         saved.fossil,
       ))
   claim if succeeds {
@@ -65,14 +67,14 @@ export mutation correct(user: User, edit db: State, number: Int, label: Edit<Lab
   }
 
   claim if succeeds {
-    label.over(listing_of(old db, user, (old db).specimen(user, number)).label) == result
+    label.over(listing_of(old db, user, number, (old db).specimen(user, number)).label) == result
   }
 
   claim db.only_changed(old db, number)
     and db.saved(number)?.standing == old db.saved(number)?.standing
 
   specimen = db.specimen_to_change(user, number)
-  corrected = label.over(listing_of(db, user, specimen).label)
+  corrected = label.over(listing_of(db, user, number, specimen).label)
   state.check_names(corrected.fossil, specimen.fossil)
   db.relabel(number, corrected)
   corrected
@@ -83,13 +85,13 @@ export mutation remove(user: User, edit db: State, seen: Seen<Listing>) {
     == ((old db).saved(seen.value.number) is some(saved)
       and saved.standing is :unpinned
       and (state.is_collector(user) or (state.is_of_family(user) and saved.listed_by == user.id))
-      and seen.value == listing_of(old db, user, saved))
+      and seen.value == listing_of(old db, user, seen.value.number, saved))
   claim if succeeds { db.saved(seen.value.number) is none }
   claim db.only_changed(old db, seen.value.number)
 
   number = seen.value.number
   specimen = db.specimen_to_change(user, number)
-  seen.check_unchanged(listing_of(db, user, specimen))
+  seen.check_unchanged(listing_of(db, user, number, specimen))
   match specimen.standing {
     :pinned => fail calls.invalid("It's pinned, so the collector has to unpin it first.")
     :promised(_) => fail calls.invalid(promised_refusal)
@@ -114,9 +116,10 @@ export mutation set_pinned(user: User, edit db: State, number: Int, is_pinned: B
     }
   }
 
-  if db.specimen_to_decide(user, number, :pin).standing is :promised(_) {
-    if is_pinned { fail calls.invalid(promised_refusal) }
-    return
+  specimen = db.specimen_to_decide(user, number, :pin)
+  if state.pin_refusal(user, specimen.standing) is some(reason) {
+    if is_pinned { fail calls.invalid(reason) }
+    return  // What can't be pinned has no pin to take out.
   }
 
   db.set_standing(number, if is_pinned { :pinned } else { :unpinned })

@@ -14,7 +14,7 @@ import server/saved_state
 import server/store
 import ../share/absence { Absence }
 import ../share/actions { Action, UserName }
-import ../share/fossils { Fossil, Label, Notes }
+import ../share/fossils { Fossil, Label, Notes, name_wanted }
 import ../share/import_plan { Change, NewFind, Plan }
 import ../share/names { is_visible }
 import ../share/progress { Progress }
@@ -250,7 +250,7 @@ pub fn State.check_still_spare(self, specimen: Specimen) {
 pub fn check_names(fossil: Fossil, saved: Fossil?) {
   claim succeeds == has_no_new_blank(fossil, saved)
 
-  message = "Enter a name of up to 80 characters."
+  message = "Enter {name_wanted}."
   if saved?.kind != fossil.kind and not is_visible(fossil.kind) {
     fail calls.invalid(message, field: "label.fossil.kind")
   }
