@@ -116,7 +116,8 @@ export query forecast(user: User, db: State, fossil: Fossil) -> Forecast {
 
 // Returns the new specimen's catalog number.
 export mutation add(user: User, edit db: State, label: Label) -> Int {
-  claim succeeds == (state.is_of_family(user) and state.has_no_new_blank(label.fossil, none))
+  claim succeeds
+    == (state.is_of_family(user) and state.has_no_new_invisible_name(label.fossil, none))
   claim if succeeds {
     db.saved(result) == Specimen { number: result, fossil: label.fossil, listed_by: user.id }
       and db.has_notes(result, label.notes)

@@ -57,18 +57,6 @@ pub fn Entry.new(specimen: Specimen, leaders: [Specimen]) -> Entry {
     }
   }
 
-  claim (result.status is :spare)
-    == (specimen.standing is :unpinned | :promised(_)
-      and any other in leaders { outdoes(other.fossil.measures, specimen.fossil.measures) })
-  claim if result.status is :spare { result.outdone_by is not none }
-  claim if result.outdone_by is some(rival) {
-    (any other in leaders {
-      other.number == rival.number and other.fossil.measures == rival.measures
-    })
-      and outdoes(rival.measures, specimen.fossil.measures)
-      and every other in leaders { not outdoes(other.fossil.measures, rival.measures) }
-  }
-
   outdone_by = best_rival(specimen.fossil, leaders)
   Entry {
     number: specimen.number,

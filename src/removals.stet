@@ -10,18 +10,19 @@ import ./run_warning { AtRisk, is_exact, warning_for }
 // Why a specimen can't be removed (rules 4 and 7).
 pub type Reason = pinned | promised | given
 
-pub data Kept { key number: Int, kind: Text, bed: Text, reason: Reason }
+// One that stays needn't be a keeper, since it may be a promised spare or a gift.
+pub data Staying { key number: Int, kind: Text, bed: Text, reason: Reason }
 
 // Each list is in order of number. The fingerprint is of `going` alone, so a change to one that
 // stays, or to the warning, doesn't stop a confirmation.
-pub data Removal {
+pub data RunPreview {
   going: List<Listing>,
-  staying: List<Kept>,
+  staying: List<Staying>,
   warning: List<AtRisk>,
   fingerprint: Text,
 }
 
-export query preview(user: User, db: State, run: Run) -> Removal {
+export query preview(user: User, db: State, run: Run) -> RunPreview {
   claim succeeds == state.is_collector(user)
   claim if succeeds { result.fingerprint == fingerprint_of(result.going) }
   claim if succeeds {
@@ -50,14 +51,14 @@ export query preview(user: User, db: State, run: Run) -> Removal {
 
   prove every listing in going { db.has_notes(listing.number, listing.label.notes) }
 
-  staying = rows.filter_map(((number, specimen)) => Kept {
+  staying = rows.filter_map(((number, specimen)) => Staying {
     number,
     kind: specimen.fossil.kind,
     bed: specimen.fossil.bed,
     reason: try reason_to_stay(specimen.standing),
   })
 
-  Removal {
+  RunPreview {
     fingerprint: fingerprint_of(going),
     going,
     staying,
@@ -96,19 +97,19 @@ export mutation confirm(user: User, edit db: State, run: Run, fingerprint: Text)
 
   claim db.has_same_asks(old db) and db.last_used() == old db.last_used()
 
-  removal = preview(user, db, run)
-  if removal.fingerprint != fingerprint {
+  current = preview(user, db, run)
+  if current.fingerprint != fingerprint {
     fail calls.invalid("The list has changed since it was shown, so nothing was removed.")
       .with_code(out_of_date)
   }
 
-  for done, listing in removal.going {
-    invariant every earlier in removal.going[..done] { db.saved(earlier.number) is none }
+  for done, listing in current.going {
+    invariant every earlier in current.going[..done] { db.saved(earlier.number) is none }
 
     db.remove_specimen(listing.number)
   }
 
-  Removed { count: removal.going.size, warning: removal.warning }
+  Removed { count: current.going.size, warning: current.warning }
 }
 
 table reason_to_stay(standing: state.Standing) -> Reason? {

@@ -12,7 +12,7 @@ import ./requests
 import ./samples { Circle, find, small_drawer }
 import ./specimens { correct_to, correction, remove_now }
 
-pub fn shown_to(person: TestClient, first: Int, last: Int) -> Removal {
+pub fn shown_to(person: TestClient, first: Int, last: Int) -> RunPreview {
   person.send(Server.removals.preview(Run { first, last }))
 }
 
@@ -24,7 +24,7 @@ pub fn remove_run(person: TestClient, first: Int, last: Int) -> Int {
   person.send(confirming(person, first, last)).count
 }
 
-fn Removal.numbers(self) -> List<Int> { @going.map(it => it.number) }
+fn RunPreview.numbers(self) -> List<Int> { @going.map(it => it.number) }
 
 // Mary has pinned No. 4. No. 5 is promised to A, and No. 2 has been given to them.
 fn with_some_spoken_for() -> Circle {

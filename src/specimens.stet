@@ -47,7 +47,9 @@ export query record(user: User, db: State, number: Int) -> Record {
 
 pub fn listing_of(db: State, user: User, number: Int, specimen: Specimen) -> Listing {
   claim succeeds == state.is_of_family(user)
-  claim if succeeds { result.number == number and result.label.fossil == specimen.fossil }
+  claim if succeeds {
+    result.number == number and result.label.fossil == specimen.fossil
+  }
 
   Listing { number, label: Label { fossil: specimen.fossil, notes: db.notes_on(user, number) } }
 }
@@ -58,7 +60,7 @@ export mutation correct(user: User, edit db: State, number: Int, label: Edit<Lab
       and saved.standing is not :given(_)
       and (state.is_collector(user) or (state.is_of_family(user) and saved.listed_by == user.id))
       and label.over(listing_of(old db, user, number, saved).label) succeeds
-      and state.has_no_new_blank(
+      and state.has_no_new_invisible_name(
         label.over(listing_of(old db, user, number, saved).label).fossil,
         saved.fossil,
       ))

@@ -248,7 +248,7 @@ pub fn State.check_still_spare(self, specimen: Specimen) {
 
 // Refuses an invisible kind or bed as the form does an empty one, unless it's left as it was saved.
 pub fn check_names(fossil: Fossil, saved: Fossil?) {
-  claim succeeds == has_no_new_blank(fossil, saved)
+  claim succeeds == has_no_new_invisible_name(fossil, saved)
 
   message = "Enter {name_wanted}."
   if saved?.kind != fossil.kind and not is_visible(fossil.kind) {

@@ -56,7 +56,7 @@ pub spec fn Specimen.is_as_good_as(self, other: Specimen) -> Bool {
 }
 
 // Rule 20: whether its kind and its bed can each be seen, or else are as they were saved.
-pub spec fn has_no_new_blank(fossil: Fossil, saved: Fossil?) -> Bool {
+pub spec fn has_no_new_invisible_name(fossil: Fossil, saved: Fossil?) -> Bool {
   (is_visible(fossil.kind) or saved?.kind == fossil.kind)
     and (is_visible(fossil.bed) or saved?.bed == fossil.bed)
 }
@@ -202,7 +202,7 @@ pub spec fn State.is_reached_by_hand(self, before: State, user: User) -> Bool {
       @has_same(before, number)
         or (@saved(number) is some(now)
           and @notes.row(number)?.owner == the_family
-          and has_no_new_blank(now.fossil, before.saved(number)?.fossil)
+          and has_no_new_invisible_name(now.fossil, before.saved(number)?.fossil)
           and match before.saved(number) {
             some(was) => was.standing is not :given(_)
               and (is_collector(user) or (is_of_family(user) and was.listed_by == user.id))
@@ -284,14 +284,14 @@ pub spec fn State.has_removable(self, run: Run, number: Int) -> Bool {
 // Whether something would still outdo this fossil if the whole run went.
 pub spec fn State.has_better_outside(self, run: Run, fossil: Fossil) -> Bool {
   any number: Int {
-    @saved(number) is some(other) and not run.has(other.number) and other.outdoes(fossil)
+    @saved(number) is some(other) and not run.has(other.number) and other.outdoes_in_tray(fossil)
   }
 }
 
 // Whether something will still outdo it once the run's list has gone.
 pub spec fn State.has_better_after(self, run: Run, fossil: Fossil) -> Bool {
   any number: Int {
-    @saved(number) is some(other) and other.outlasts(run) and other.outdoes(fossil)
+    @saved(number) is some(other) and other.outlasts(run) and other.outdoes_in_tray(fossil)
   }
 }
 
@@ -299,8 +299,9 @@ pub spec fn Specimen.outlasts(self, run: Run) -> Bool {
   not run.has(@number) or @standing is not :unpinned
 }
 
-pub spec fn Specimen.outdoes(self, fossil: Fossil) -> Bool {
-  @lies_in(tray_of(fossil)) and ranking.outdoes(@fossil.measures, fossil.measures)
+// `outdoes` compares only measures. This also takes being in the drawer, in that fossil's tray.
+pub spec fn Specimen.outdoes_in_tray(self, fossil: Fossil) -> Bool {
+  @lies_in(tray_of(fossil)) and outdoes(@fossil.measures, fossil.measures)
 }
 
 // Rule 18: it's outside the run, it will be a spare, and it wouldn't be if the whole run went.

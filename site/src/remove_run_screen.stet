@@ -2,12 +2,12 @@
 import icons { Icon }
 import ../../share/runs { Run, out_of_date }
 import ../../src/account
-import ../../src/removals { Removal, Removed }
+import ../../src/removals { Removed, RunPreview }
 import ./layout { Empty, Field, Shell }
 import ./parts/removal_lists { GoingTable, StayingList, Warning }
 
 // A list is fetched once and kept, so that it can't change between her reading and confirming it.
-type Stage = entering | showing(Run, Removal, notice: Text?) | removed(Removed)
+type Stage = entering | showing(Run, RunPreview, notice: Text?) | removed(Removed)
 
 view RemoveRunScreen(edit first: Text = "", edit last: Text = "") at "/catalog/remove" in Shell {
   live me = await Server.account.me()
@@ -15,14 +15,14 @@ view RemoveRunScreen(edit first: Text = "", edit last: Text = "") at "/catalog/r
 
   fn show(run: Run, notice: Text? = none) {
     @stage = :entering
-    removal = await Server.removals.preview(run)
-    @stage = :showing(run, removal, notice)
+    shown = await Server.removals.preview(run)
+    @stage = :showing(run, shown, notice)
   }
 
-  action confirm(run: Run, removal: Removal) {
+  action confirm(run: Run, shown: RunPreview) {
     skip if running
 
-    removed = await Server.removals.confirm(run, removal.fingerprint) catch refusal {
+    removed = await Server.removals.confirm(run, shown.fingerprint) catch refusal {
       if refusal.code != out_of_date { fail refusal }
       await show(run, notice: "{refusal.message} This is the new list.")
       return
@@ -57,17 +57,17 @@ view RemoveRunScreen(edit first: Text = "", edit last: Text = "") at "/catalog/r
   </form>
   match @stage {
     :entering => {}
-    :showing(run, removal, notice) => {
+    :showing(run, shown, notice) => {
       if notice is some(text) { <p class="alert warning" role="alert">{text}</p> }
-      <Warning at_risk={removal.warning}/>
+      <Warning at_risk={shown.warning}/>
       <Decision
-        removal={removal}
+        shown={shown}
         is_busy={confirm.running}
-        on.confirm={confirm(run, removal)}
+        on.confirm={confirm(run, shown)}
         on.cancel={@stage = :entering}
       />
-      <GoingTable going={removal.going}/>
-      <StayingList staying={removal.staying}/>
+      <GoingTable going={shown.going}/>
+      <StayingList staying={shown.staying}/>
     }
     :removed(removed) => {
       <p class="alert success" role="status">
@@ -78,22 +78,22 @@ view RemoveRunScreen(edit first: Text = "", edit last: Text = "") at "/catalog/r
   }
 }
 
-view Decision(removal: Removal, is_busy: Bool, on.confirm, on.cancel) {
-  if removal.going.is_empty() {
+view Decision(shown: RunPreview, is_busy: Bool, on.confirm, on.cancel) {
+  if shown.going.is_empty() {
     <p class="alert" role="status">"There's nothing to remove in that run."</p>
     return
   }
 
-  specimens = removal.going.size.with_noun("specimen", "specimens")
+  specimens = shown.going.size.with_noun("specimen", "specimens")
 
   <article class="card stack">
     <div role="status"><h2>"{specimens} will be removed"</h2></div>
     <p>
       "This can't be undone. The notes go too, and a spare that nothing else outdoes becomes a keeper."
     </p>
-    if not removal.staying.is_empty() {
+    if not shown.staying.is_empty() {
       <p>
-        "{removal.staying.size.with_noun("other", "others")} can't be removed, and will stay. The end of this page says why."
+        "{shown.staying.size.with_noun("other", "others")} can't be removed, and will stay. The end of this page says why."
       </p>
     }
     <div class="row">

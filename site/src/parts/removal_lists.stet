@@ -1,7 +1,7 @@
 // A run of numbers' lists: those that will be removed, those that can't be, and what they outdo.
 import ../../../share/names { kind_and_bed }
 import ../../../share/spreadsheet { Column }
-import ../../../src/removals { Kept, Reason }
+import ../../../src/removals { Reason, Staying }
 import ../../../src/run_warning { AtRisk }
 import ../../../src/specimens { Listing }
 import ./label_table { LabelLine, LabelTable }
@@ -27,7 +27,7 @@ table explanation(reason: Reason) -> Str {
   :given    => "It has been given away, so its record is final."
 }
 
-pub view StayingList(staying: List<Kept>) {
+pub view StayingList(staying: List<Staying>) {
   <CountedSection title="Staying" count={staying.size}>
     <PagedList items={staying}>
       view line(specimen) {
