@@ -1,5 +1,4 @@
 // Searching a long list, and showing it a page at a time.
-import fields
 import text_search
 import extra/data_table { Query }
 import extra/data_table/pagination { Pagination }
@@ -40,13 +39,5 @@ pub view Paged<T: Owned + Copy>(items: List<T>, shown: view([T])) {
   shown(items[@start..min(items.size, @start + page_size)])
   if @page_count > 1 {
     <Pagination page={@page} page_count={@page_count} on.change={@chosen = value}/>
-  }
-}
-
-// A table is put in pages by extra/data_table, and not by `Paged`. So this is just its buttons,
-// which are left out if all the rows fit on a page of the usual size.
-pub view TablePager<T: fields.Fields + Owned + Copy>(table: data_table.table<T>, pages_of: Str) {
-  if table.records.size > Query {}.page_size {
-    <data_table.Footer table={table} label="Pages of {pages_of}"/>
   }
 }

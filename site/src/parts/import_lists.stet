@@ -4,9 +4,8 @@ import extra/data_table
 import ../../../share/fossils { Fossil }
 import ../../../share/import_plan { Change, Difference, IgnoredStatus, NewFind, Plan }
 import ../../../src/sheet { Problem }
-import ./browsing { TablePager }
 import ./label_table { LabelLine, LabelTable }
-import ./lists { AsWritten, CountedSection }
+import ./lists { AsWritten, CountedSection, TablePager }
 
 data ProblemLine { id: Int, row: Int, column: Text, message: Text }
 
@@ -73,9 +72,7 @@ view FindTable(title: Str, finds: List<NewFind>) {
     listed_as: it.listed_as,
   })
 
-  <LabelTable title={title} lines={@lines} id_heading="Row" pages_of={title}>
-    view id_cell(row) { "Row {row}" }
-  </LabelTable>
+  <LabelTable title={title} lines={@lines} numbering={:by_row} pages_of={title}/>
 }
 
 data ChangeLine { row: Int, number: Int, kind: Text, column: Text, was: Text, now: Text }

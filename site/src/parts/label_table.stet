@@ -3,8 +3,7 @@ import fields
 import extra/data_table
 import ../../../share/fossils { Label }
 import ../../../share/spreadsheet { Column }
-import ./browsing { TablePager }
-import ./lists { AsWritten, CountedSection }
+import ./lists { AsWritten, CountedSection, TablePager }
 import ./pairing { NumberLink }
 
 // `id` is a file's row or a catalog number. Only an import's finds have the last two, as marks.
@@ -12,16 +11,14 @@ pub data LabelLine { id: Int, label: Label, is_pinned: Bool = false, listed_as: 
 
 pub LabelLine is fields.Fields
 
-pub view LabelTable(
-  title: Str,
-  lines: List<LabelLine>,
-  id_heading: Str,
-  id_cell: view(Int),
-  pages_of: Str,
-) {
+pub type Numbering = by_row | by_catalog
+
+pub view LabelTable(title: Str, lines: List<LabelLine>, numbering: Numbering, pages_of: Str) {
+  live id_heading = if numbering is :by_row { "Row" } else { Column.number.heading }
+
   // A column that's empty in every row would only lengthen a phone's cards.
   live columns = [
-    data_table.column("id", id_heading, cell_class: "card-top"),
+    data_table.column("id", @id_heading, cell_class: "card-top"),
     data_table.column("label.fossil.kind", Column.kind.heading, cell_class: "card-top"),
     data_table.column("label.fossil.bed", Column.bed.heading),
     data_table.column("label.fossil.measures.size", Column.size.heading),
@@ -56,7 +53,11 @@ pub view LabelTable(
     <data_table.Table table={@table} label={title}>
       view cell(line, field) {
         match field {
-          "id" => id_cell(line.id)
+          "id" => if numbering is :by_row {
+            "Row {line.id}"
+          } else {
+            <NumberLink number={line.id}/>
+          }
           "marks" => {
             if line.is_pinned { <span class="badge primary">"Pinned"</span> " " }
             if line.listed_as is some(number) {

@@ -1,4 +1,6 @@
 // What the lists of an import and of a run of numbers are built from.
+import fields
+import extra/data_table { Query }
 import ./browsing { Paged }
 
 // It's left out if there's nothing to count. `label` names it in place of a long title.
@@ -22,6 +24,14 @@ pub view PagedList<T: Owned + Copy>(items: List<T>, line: view(T)) {
       </ul>
     }
   </Paged>
+}
+
+// A table is put in pages by extra/data_table, and not by `Paged`. So this is just its buttons,
+// which are left out if all the rows fit on a page of the usual size.
+pub view TablePager<T: fields.Fields + Owned + Copy>(table: data_table.table<T>, pages_of: Str) {
+  if table.records.size > Query {}.page_size {
+    <data_table.Footer table={table} label="Pages of {pages_of}"/>
+  }
 }
 
 // A cell's text, with its own spaces and line breaks.

@@ -1,6 +1,5 @@
 // A run of numbers' lists: those that will be removed, those that can't be, and what they outdo.
 import ../../../share/names { kind_and_bed }
-import ../../../share/spreadsheet { Column }
 import ../../../src/removals { Reason, Staying }
 import ../../../src/run_warning { AtRisk }
 import ../../../src/specimens { Listing }
@@ -11,14 +10,7 @@ import ./pairing { NumberLink }
 pub view GoingTable(going: List<Listing>) {
   live lines = going.map(it => LabelLine { id: it.number, label: it.label })
 
-  <LabelTable
-    title="To be removed"
-    lines={@lines}
-    id_heading={Column.number.heading}
-    pages_of="the list"
-  >
-    view id_cell(number) { <NumberLink number={number}/> }
-  </LabelTable>
+  <LabelTable title="To be removed" lines={@lines} numbering={:by_catalog} pages_of="the list"/>
 }
 
 table explanation(reason: Reason) -> Str {
