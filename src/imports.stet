@@ -76,9 +76,9 @@ pub fn reading_of(db: State, user: User, file: [u8], lists_all: Bool) -> Reading
   }
 
   state.permit(user, :list)
-  read = sheet.read(file)
+  var read = sheet.read(file)
   var problems = copy read.problems
-  plan = planning.plan(db, user, read.rows, lists_all, edit problems)
+  plan = planning.plan(db, user, edit read.rows, lists_all, edit problems)
   Reading {
     ignored: read.ignored,
     ignored_statuses: planning.ignored_statuses(db, user, read.rows, plan.left_out),

@@ -10,12 +10,13 @@ import ./ranking { TrayKey, name_key, tray_of }
 import ./sheet { Problem, Row, with_plain_breaks }
 import ./state { Specimen, State }
 
-// Adds to `problems`, and the plan is only of use if there are none. `lists_all` takes in the finds
+// Adds to `problems`, and the plan is only of use if there are none. It takes an invisible name out
+// of its row, as the sheet does any other cell that has a problem. `lists_all` takes in the finds
 // that seem to be listed already.
 pub fn plan(
   db: State,
   user: User,
-  rows: [Row],
+  edit rows: [Row],
   lists_all: Bool,
   edit problems: List<Problem>,
 ) -> Plan {
@@ -23,10 +24,11 @@ pub fn plan(
 
   listed = db.all_specimens(user)
   by_number = Map.of(listed, it => (it.number, it))
-  checked = rows.map(row => with_visible_names(row, by_number, edit problems))
+  for edit row in rows { check_names(edit row, by_number, edit problems) }
+
   (new_finds, left_out) =
-    plan_finds(user, checked, latest_alike(db, user, listed), lists_all, edit problems)
-  (changes, unchanged_count) = plan_changes(db, user, checked, by_number, edit problems)
+    plan_finds(user, rows, latest_alike(db, user, listed), lists_all, edit problems)
+  (changes, unchanged_count) = plan_changes(db, user, rows, by_number, edit problems)
   Plan { new_finds, left_out, changes, unchanged_count }
 }
 
@@ -76,30 +78,24 @@ pub fn ignored_statuses(
 
 // Rule 20: an invisible kind or bed counts as an empty cell, unless it leaves an old specimen's as
 // it is. Only the catalog can tell that, so it isn't checked when the file is read.
-fn with_visible_names(
-  row: Row,
-  by_number: Map<Int, Specimen>,
-  edit problems: List<Problem>,
-) -> Row {
+fn check_names(edit row: Row, by_number: Map<Int, Specimen>, edit problems: List<Problem>) {
   saved = if row.subject is :specimen(number) { by_number.get(number)?.fossil } else { none }
-  Row {
-    ..row,
-    kind: checked_name(row, :kind, row.kind, saved?.kind, edit problems),
-    bed: checked_name(row, :bed, row.bed, saved?.bed, edit problems),
+  if is_newly_invisible(row.kind, saved?.kind) {
+    problems.push(problem(row, :kind, sheet.complaint(:kind, "")))
+    row.kind = none
+  }
+
+  if is_newly_invisible(row.bed, saved?.bed) {
+    problems.push(problem(row, :bed, sheet.complaint(:bed, "")))
+    row.bed = none
   }
 }
 
-fn checked_name(
-  row: Row,
-  column: Column,
-  cell: Name?,
-  saved: Name?,
-  edit problems: List<Problem>,
-) -> Name? {
-  name = try cell
-  if is_visible(name) or (saved is some(was) and not differs(name, was)) { return name }
-  problems.push(problem(row, column, sheet.complaint(column, "")))
-  none
+fn is_newly_invisible(cell: Name?, saved: Name?) -> Bool {
+  name = cell else return false
+  if is_visible(name) { return false }
+  was = saved else return true
+  differs(name, was)
 }
 
 // ## New finds
